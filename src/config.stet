@@ -1,0 +1,38 @@
+// The airfield, as its operator describes it. Each rule here is tested as the file is read.
+import json { Json }
+
+// These sizes keep a report within one packet, and bound the work that it takes.
+pub const max_name_size = 16
+pub const max_runways = 32
+pub const max_sensors_per_runway = 8
+
+pub type Name = Text where is_name(it), "must be 1 to 16 letters, digits, - or _"
+
+pub fn is_name(text: Str) -> Bool {
+  1 <= text.size <= max_name_size
+    and text.bytes.all(byte => byte.is_letter() or byte.is_digit() or byte is '-' | '_')
+}
+
+// North is both 0 and 360.
+pub type Degrees = Int where 0 <= it <= 360
+
+// One direction of a strip, so 09 and 27 are two runways.
+pub data Runway is Json { name: Name, heading: Degrees, sensors: SensorNames }
+
+pub type SensorNames = List<Name>
+  where 1 <= it.size <= max_sensors_per_runway and Set.of(it).size == it.size,
+    "must be 1 to 8 different names"
+
+pub type Runways = List<Runway>
+  where 1 <= it.size <= max_runways and has_distinct_names(it),
+    "must be 1 to 32 runways with different names"
+
+fn has_distinct_names(runways: [Runway]) -> Bool {
+  runways.all(runway => runways.count(other => other.name == runway.name) == 1)
+}
+
+pub data Config is Json { runways: Runways }
+
+pub fn Config.find_runway(self, name: Str) -> Int? {
+  @runways.find_where(runway => runway.name == name)
+}

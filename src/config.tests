@@ -1,0 +1,19 @@
+fn runway(name: Str, sensors: Str = `"west"`) -> Text {
+  "\{\"name\": \"{name}\", \"heading\": 90, \"sensors\": [{sensors}]}"
+}
+
+fn is_valid(runways: Str) -> Bool {
+  json.try_decode<Config>("\{\"runways\": [{runways}]}") is not none
+}
+
+test "runways need different names, and sensors of their own" {
+  expect is_valid("{runway("09L")}, {runway("09R")}")
+  expect not is_valid("")
+  expect not is_valid("{runway("09")}, {runway("09")}")
+  expect not is_valid(runway("09", sensors: ""))
+  expect not is_valid(runway("09", sensors: `"west", "west"`))
+}
+
+test "a name can't hold what would confuse a reply" {
+  expect not is_valid(runway(each("", "0 9", "a=b", "a,b", "a:b", "12345678901234567")))
+}

@@ -1,0 +1,32 @@
+// A UDP server that summarizes the wind for each runway, and advises which runway to use.
+import cli
+import io
+import net
+import serving
+import settings
+import tasks
+import ./config { Config }
+import ./serve
+
+data Options is cli.Cli {
+  config: cli.File,       // the airfield, in JSON
+  displays: net.Address,  // where displays poll
+}
+
+// The exit code is 0 after SIGTERM, 2 for a bad option or config, and 1 for any other failure.
+fn main() -> u8 {
+  options = cli.read<Options>("runway-wind") catch e { return cli.report(e) }
+  config = settings.json_file<Config>(options.config.path())
+  _serving = serving.begin()
+  displays = net.listen_udp(options.displays.host, options.displays.port)
+  Console.line("ready")
+
+  was_told_to_stop = tasks.cancel_when(
+    () => {
+      serve.serve_displays(displays, config)
+      tasks.is_canceled()
+    },
+    () => { _ = Signal.wait_for_term() },
+  )
+  if was_told_to_stop { 0 } else { io.report(1, "runway-wind: a socket failed") }
+}
