@@ -1,5 +1,6 @@
 // The airfield, as its operator describes it. Each rule here is tested as the file is read.
 import json { Json }
+import ./compass { Degrees }
 
 // These sizes keep a report within one packet, and bound the work that it takes.
 pub const max_name_size = 16
@@ -12,9 +13,6 @@ pub fn is_name(text: Str) -> Bool {
   1 <= text.size <= max_name_size
     and text.bytes.all(byte => byte.is_letter() or byte.is_digit() or byte is '-' | '_')
 }
-
-// North is both 0 and 360.
-pub type Degrees = Int where 0 <= it <= 360
 
 // One direction of a strip, so 09 and 27 are two runways.
 pub data Runway is Json { name: Name, heading: Degrees, sensors: SensorNames }
