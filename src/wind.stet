@@ -1,0 +1,92 @@
+// What a set of wind readings means for a runway: their average, gusts and components.
+import ./compass { Degrees, cosine, scale, sine }
+
+pub type Knots = Decimal(1)
+
+// The strongest gust on record is 220 knots.
+pub type Speed = Knots where 0 <= it <= 250
+
+const calm_below: Knots = 1
+const gust_margin: Knots = 5
+
+// The direction is the one that the wind comes from.
+pub data Wind { direction: Degrees, speed: Speed }
+
+pub type Direction = calm | variable | from(Degrees)
+
+// A negative headwind is a tailwind, and a negative crosswind is from the left. The peaks are the
+// worst of any one reading, from either side, and aren't negative.
+pub data Summary {
+  direction: Direction,
+  speed: Knots,
+  gust: Knots?,
+  headwind: Knots,
+  crosswind: Knots,
+  peak_crosswind: Knots,
+  peak_tailwind: Knots,
+}
+
+// A wind's component along some direction, in tenths of a knot times `scale`.
+type Component = Int where -2500 * scale <= it <= 2500 * scale
+
+fn Wind.component(self, toward: Int) -> Component { @speed.units * cosine(@direction - toward) }
+
+pub fn summarize(winds: [Wind], heading: Degrees) -> Summary {
+  require not winds.is_empty()
+
+  speed = mean_speed(winds)
+  top_speed = peak(winds, wind => wind.speed.units * scale)
+  Summary {
+    direction: mean_direction(winds),
+    speed,
+    gust: if top_speed - speed >= gust_margin { top_speed } else { none },
+    headwind: mean(winds, wind => wind.component(heading)),
+    crosswind: mean(winds, wind => wind.component(heading + 90)),
+    peak_crosswind: peak(winds, wind => wind.component(heading + 90).abs()),
+    peak_tailwind: peak(winds, wind => -wind.component(heading)),
+  }
+}
+
+pub fn mean_speed(winds: [Wind]) -> Knots {
+  require not winds.is_empty()
+
+  mean(winds, wind => wind.speed.units * scale)
+}
+
+// Adds the winds as vectors, so a strong one counts for more than a light one.
+fn mean_direction(winds: [Wind]) -> Direction {
+  claim (result is :calm) == every wind in winds { wind.speed < 1 }
+
+  // Winds from either side of north never average to the southern half of the compass.
+  claim if winds.all(wind => wind.direction <= 90 or wind.direction >= 270) {
+    if result is :from(direction) { direction <= 90 or direction >= 270 }
+  }
+
+  if winds.all(wind => wind.speed < calm_below) { return :calm }
+  north = total(winds, wind => wind.component(0))
+  east = total(winds, wind => wind.component(90))
+  direction = compass.bearing(north, east)
+
+  // If over half of the wind cancels out, what's left of it has no direction worth reporting.
+  net = total(winds, wind => wind.component(direction))
+  if 2 * net < total(winds, wind => wind.speed.units * scale) { return :variable }
+  :from(direction)
+}
+
+fn total(winds: [Wind], part: fn(Wind) -> Component) -> i128 { winds.sum(wind => i128(part(wind))) }
+
+// Rounds to the nearest tenth, and a half away from zero, so that opposite runways agree.
+fn mean(winds: [Wind], part: fn(Wind) -> Component) -> Knots {
+  require not winds.is_empty()
+
+  exact = Int(total(winds, part) / winds.size)
+  Knots.units(exact.sign() * ((exact.abs() + scale / 2) / scale))
+}
+
+// Rounds up, so that a wind that's only just beyond a limit is still beyond it.
+fn peak(winds: [Wind], part: fn(Wind) -> Component) -> Knots {
+  var highest: Component = 0
+  for wind in winds { highest = max(highest, part(wind)) }
+
+  Knots.units(highest.ceil_div(scale))
+}
