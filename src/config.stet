@@ -1,5 +1,6 @@
 // The airfield, as its operator describes it. Each rule here is tested as the file is read.
 import json { Json }
+import time
 import ./compass { Degrees }
 
 // These sizes keep a report within one packet, and bound the work that it takes.
@@ -29,7 +30,18 @@ fn has_distinct_names(runways: [Runway]) -> Bool {
   runways.all(runway => runways.count(other => other.name == runway.name) == 1)
 }
 
-pub data Config is Json { runways: Runways }
+pub type Period = time.Seconds where it > 0s, "must be over 0"
+
+// This bounds how many samples a sensor holds. Ten minutes is the longest average in aviation.
+pub type Window = Period where it <= 10m, "must be at most 600"
+
+pub data Timing is Json {
+  window: Window = 2m,    // how long a sample counts toward the average and the peaks
+  stale: Period = 15s,    // how long a sensor may be silent
+  warm_up: Period = 10s,  // how long a sensor has to report before it's relied on
+} where stale <= window, "stale can't be longer than window"
+
+pub data Config is Json { runways: Runways, seconds: Timing = Timing {} }
 
 pub fn Config.find_runway(self, name: Str) -> Int? {
   @runways.find_where(runway => runway.name == name)

@@ -17,3 +17,9 @@ test "runways need different names, and sensors of their own" {
 test "a name can't hold what would confuse a reply" {
   expect not is_valid(runway(each("", "0 9", "a=b", "a,b", "a:b", "12345678901234567")))
 }
+
+test "a fresh sample is always inside the window" {
+  expect json.decode<Timing>(`{"stale": 1.5}`) == Timing { stale: 1.5s }
+  expect json.try_decode<Timing>(`{"stale": 30, "window": 20}`) is none
+  expect json.try_decode<Timing>(each(`{"window": 601}`, `{"stale": 0}`, `{"warm_up": -1}`)) is none
+}

@@ -1,0 +1,61 @@
+const timing = Timing {}
+
+fn at(seconds: Int) -> MonotonicTime { MonotonicTime.distant_past() + 24h + 1s * seconds }
+
+// A wind that changes every second, as a real one does.
+fn lively(second: Int) -> Wind {
+  Wind { direction: 270 + second % 3, speed: if second % 2 == 0 { 10 } else { 11 } }
+}
+
+// Records a sample for each second after the latest, up to and including `last`.
+fn Sensor.run(edit self, last: Int, wind_at: fn(Int) -> Wind) {
+  for second in (@latest.taken - at(0)).seconds() + 1..=last { @hear(second, wind_at(second)) }
+}
+
+fn Sensor.hear(edit self, second: Int, wind: Wind) {
+  @record(Sample { taken: at(second), wind }, at(second), timing)
+}
+
+fn running(last: Int, wind_at: fn(Int) -> Wind) -> Sensor {
+  var sensor = Sensor.new(Sample { taken: at(0), wind: wind_at(0) })
+  sensor.run(last, wind_at)
+  sensor
+}
+
+test "a sensor warms up for 10 seconds, and is stale after 15 of silence" {
+  expect running(9, lively).health(at(9), timing) == :warming_up
+  expect running(9, lively).health(at(20), timing) == :warming_up
+  sensor = running(10, lively)
+  expect sensor.health(at(10), timing) == :ok
+  expect sensor.health(at(25), timing) == :ok
+  expect sensor.health(at(25) + 1ms, timing) == :stale
+}
+
+test "after a silence it warms up again, and keeps what it measured before" {
+  var sensor = running(10, lively)
+  sensor.hear(26, lively(26))
+  expect sensor.health(at(26), timing) == :warming_up and sensor.samples.size == 12
+  sensor.run(36, lively)
+  expect sensor.health(at(36), timing) == :ok
+}
+
+test "samples leave the window after two minutes" {
+  sensor = running(500, lively)
+  expect sensor.samples.size == 121 and sensor.samples[0].taken == at(380)
+  expect sensor.recent_samples(at(620), timing).size == 1
+  expect sensor.recent_samples(at(621), timing).is_empty()
+}
+
+test "a repeated or overtaken sample changes nothing" {
+  var sensor = running(10, lively)
+  sample = Sample { taken: each(at(9), at(10), at(10) + 99ms), wind: lively(0) }
+  expect sensor.record(sample, at(11), timing) fails :too_soon
+  expect sensor == running(10, lively)
+}
+
+test "a sample is dated by when it was taken, and not by when it came" {
+  expect Sample.dated(lively(0), 15s, at(20), timing).taken == at(5)
+  expect Sample.dated(lively(0), -1s, at(20), timing).age(at(20)) == 0s
+  expect Sample.dated(lively(0), 15001ms, at(20), timing) fails :too_old
+  expect Sample.dated(lively(0), -1001ms, at(20), timing) fails :in_future
+}
