@@ -46,3 +46,7 @@ pub data Config is Json { runways: Runways, seconds: Timing = Timing {} }
 pub fn Config.find_runway(self, name: Str) -> Int? {
   @runways.find_where(runway => runway.name == name)
 }
+
+pub fn Config.has_sensor(self, name: Str) -> Bool {
+  @runways.any(runway => runway.sensors.any(sensor => sensor == name))
+}

@@ -5,11 +5,13 @@ import net
 import serving
 import settings
 import tasks
+import ./airfield { Airfield }
 import ./config { Config }
-import ./serve
+import ./serve { Tower }
 
 data Options is cli.Cli {
   config: cli.File,       // the airfield, in JSON
+  sensors: net.Address,   // where sensors send samples
   displays: net.Address,  // where displays poll
 }
 
@@ -18,12 +20,13 @@ fn main() -> u8 {
   options = cli.read<Options>("runway-wind") catch e { return cli.report(e) }
   config = settings.json_file<Config>(options.config.path())
   _serving = serving.begin()
+  sensors = net.listen_udp(options.sensors.host, options.sensors.port)
   displays = net.listen_udp(options.displays.host, options.displays.port)
   Console.line("ready")
 
   was_told_to_stop = tasks.cancel_when(
     () => {
-      serve.serve_displays(displays, config)
+      with Tower = Airfield.new(config) { serve.serve(sensors, displays) }
       tasks.is_canceled()
     },
     () => { _ = Signal.wait_for_term() },

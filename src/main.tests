@@ -1,10 +1,13 @@
 // These tests run the real main on a simulated network and clock.
-import server/scenarios { checkpoint, run_command, send_sigterm, udp_connect_to, write_bytes }
+import server/scenarios {
+  checkpoint, kill, move_clock, run_command, send_sigterm, start, udp_connect_to, wait, write_bytes,
+}
 
 with scenarios
 
 const displays_port: net.Port = 8090
-const arguments = "--config airfield.json --displays 127.0.0.1:8090"
+const sensors_port: net.Port = 8091
+const arguments = "--config airfield.json --sensors 127.0.0.1:8091 --displays 127.0.0.1:8090"
 
 const one_strip = """
   "runways": [
@@ -20,6 +23,7 @@ fn with_server(scene: fn()) {
     files: [("airfield.json", "\{ {one_strip} }")],
     () => {
       udp_connect_to("display", displays_port)
+      udp_connect_to("sensor", sensors_port)
       scene()
     },
   )
@@ -30,10 +34,93 @@ fn send(client: Str, datagram: [u8]) -> Text {
   write_bytes(client, datagram, 100ms).bytes().utf8_lossy()
 }
 
+fn sample(wind: Str, age: Duration = 0s) -> Text {
+  send("sensor", "SAMPLE west {(Clock.now() - age).ms()} {wind}\n")
+}
+
+// Sends each wind in turn, five seconds apart.
+fn blow(winds: [Str]) {
+  for wind in winds {
+    wait(5s)
+    expect sample(wind) == "OK\n"
+  }
+}
+
+// Polls, and returns one field of the report.
+fn field(runway: Str, name: Str) -> Text? {
+  words = send("display", "WIND {runway}").words().list()
+  words.filter_map(word => word.strip_prefix("{name}=")).first()
+}
+
+test "a report has the wind for its runway, and the age of the evidence" {
+  with_server(() => {
+    blow(["350 8", "10 8", "360 20.0"])
+    wait(2s)
+    expect send("display", "WIND 27 a7")
+      == "REPORT runway=27 tag=a7 wind=360 speed=12.0"
+        + " gust=20.0 headwind=0.0 crosswind=11.9 crosswind_from=right peak_crosswind=20.0"
+        + " peak_tailwind=1.4 age=2.1 oldest=12.1 samples=3 sensors=west:ok\n"
+    expect field("09", "crosswind_from") == "left"
+  })
+}
+
+test "a measured calm is calm, until the sensor falls silent" {
+  with_server(() => {
+    blow(["0 0", "270 0.4"])
+    expect field("27", "wind") == "unavailable" and field("27", "sensors") == "west:warming_up"
+    blow(["0 0"])
+    expect field("27", "wind") == "calm" and field("27", "crosswind_from") == "none"
+    wait(15s)
+    expect send("display", "WIND 27") == "REPORT runway=27 wind=unavailable sensors=west:stale\n"
+  })
+}
+
+test "setting the clock back doesn't freshen old readings, or block new ones" {
+  with_server(() => {
+    blow(["270 8", "275 9", "270 8"])
+    wait(20s)
+    move_clock(each(-20s, -1h))
+    expect field("27", "wind") == "unavailable"
+    blow(["270 8", "275 9", "270 8"])
+    expect field("27", "wind") == "272"
+  })
+}
+
+test "after a restart the wind is unavailable" {
+  with_server(() => {
+    blow(["270 8", "275 9", "270 8"])
+    kill()
+    start([])
+    expect field("27", "wind") == "unavailable"
+  })
+}
+
+test "a bad sample is refused, and only the sensors' address takes samples" {
+  with_server(() => {
+    for bad in ["361 5", "-1 5", "90 -1", "90 250.1", "90 5.25", "90 nan", "90", "90 5 x"] {
+      expect sample(bad) == "ERROR malformed\n"
+    }
+
+    expect send("sensor", "SAMPLE west 9223372036854775807 90 5") == "ERROR malformed\n"
+    expect send("sensor", "SAMPLE east {Clock.now().ms()} 90 5") == "ERROR unknown_sensor\n"
+    expect sample("90 5", age: 16s) == "ERROR too_old\n"
+    expect sample("90 5", age: -2s) == "ERROR in_future\n"
+    expect send("display", "SAMPLE west {Clock.now().ms()} 90 5") == ""
+    expect field("27", "sensors") == "west:missing"
+
+    datagram = "SAMPLE west {Clock.now().ms()} 90 5"
+    expect send("sensor", datagram) == "OK\n"
+    wait(1s)
+    expect send("sensor", datagram) == "ERROR too_soon\n"
+  })
+}
+
 test "with no readings, the wind is unavailable" {
   with_server(() => {
-    expect send("display", "WIND 27\n") == "REPORT runway=27 wind=unavailable\n"
-    expect send("display", "WIND 09 a7") == "REPORT runway=09 tag=a7 wind=unavailable\n"
+    expect send("display", "WIND 27\n")
+      == "REPORT runway=27 wind=unavailable sensors=west:missing\n"
+    expect send("display", "WIND 09 a7")
+      == "REPORT runway=09 tag=a7 wind=unavailable sensors=west:missing\n"
   })
 }
 

@@ -1,35 +1,106 @@
 // The text of each datagram. README.md describes it.
-import ./config { Name, Runway }
+import ./airfield { Evidence, Outcome, Report }
+import ./compass { Degrees }
+import ./config { Name }
+import ./wind { Direction, Knots, Speed, Wind }
 
 pub const max_request_size = 256
 
 // The reply repeats the tag, so that a display can tell it from a late reply to an earlier poll.
 pub data Poll { runway: Name, tag: Name? }
 
+pub data Reading { sensor: Name, taken: Moment, wind: Wind }
+
 // A datagram that isn't meant for us gets no reply, or two servers could answer each other forever.
 pub type Request<T> = valid(T) | malformed | foreign
 
 pub fn parse_poll(datagram: [u8]) -> Request<Poll> {
-  match datagram.words().list() {
-    ["WIND", runway] =>
-      :valid(Poll { runway: parse_name(runway) else return :malformed, tag: none })
-    ["WIND", runway, tag] => :valid(Poll {
-      runway: parse_name(runway) else return :malformed,
-      tag: parse_name(tag) else return :malformed,
-    })
-    ["WIND", ..] => :malformed
-    else => :foreign
+  words = datagram.words().list()
+  ["WIND", ..] = words else return :foreign
+  :valid(poll_of(words[1..]) else return :malformed)
+}
+
+pub fn parse_reading(datagram: [u8]) -> Request<Reading> {
+  words = datagram.words().list()
+  ["SAMPLE", ..] = words else return :foreign
+  :valid(reading_of(words[1..]) else return :malformed)
+}
+
+fn poll_of(fields: [[u8]]) -> Poll? {
+  match fields {
+    [runway] => Poll { runway: try name_of(runway), tag: none }
+    [runway, tag] => Poll { runway: try name_of(runway), tag: try name_of(tag) }
+    else => none
   }
 }
 
-fn parse_name(word: [u8]) -> Name? { Name.of(try word.utf8()) }
+fn reading_of(fields: [[u8]]) -> Reading? {
+  [sensor, taken, direction, speed] = fields else return none
+  Reading {
+    sensor: try name_of(sensor),
+    taken: try Moment.checked_from_ms(try taken.parse_digits(10)),
+    wind: Wind {
+      direction: try Degrees.of(try direction.parse_digits(10)),
+      speed: try Speed.of(try Knots.read(try speed.utf8())),
+    },
+  }
+}
+
+fn name_of(word: [u8]) -> Name? { Name.of(try word.utf8()) }
 
 pub const malformed_reply = "ERROR malformed\n"
 
+pub fn reading_reply(outcome: Outcome) -> Text {
+  match outcome {
+    :accepted => "OK\n"
+    :unknown_sensor => "ERROR unknown_sensor\n"
+    :refused(refusal) => "ERROR {refusal.name}\n"
+  }
+}
+
 pub fn unknown_runway_reply(poll: Poll) -> Text { "ERROR unknown_runway {echo(poll)}\n" }
 
-pub fn report_reply(poll: Poll) -> Text { "REPORT {echo(poll)} wind=unavailable\n" }
+pub fn report_reply(poll: Poll, report: Report) -> Text {
+  wind = if report.evidence is some(evidence) { wind_fields(evidence) } else { "wind=unavailable" }
+  sensors = report.sensors.map(((name, health)) => "{name}:{health.name}").join(",")
+  "REPORT {echo(poll)} {wind} sensors={sensors}\n"
+}
 
 fn echo(poll: Poll) -> Text {
   if poll.tag is some(tag) { "runway={poll.runway} tag={tag}" } else { "runway={poll.runway}" }
+}
+
+fn wind_fields(evidence: Evidence) -> Text {
+  summary = evidence.summary
+  [
+    "wind={direction_text(summary.direction)}",
+    "speed={summary.speed}",
+    "gust={summary.gust?.text() else "none"}",
+    "headwind={summary.headwind}",
+    "crosswind={summary.crosswind.abs()}",
+    "crosswind_from={side_of(summary.crosswind)}",
+    "peak_crosswind={summary.peak_crosswind}",
+    "peak_tailwind={summary.peak_tailwind}",
+    "age={seconds_text(evidence.age)}",
+    "oldest={seconds_text(evidence.oldest)}",
+    "samples={evidence.samples}",
+  ].join(" ")
+}
+
+fn direction_text(direction: Direction) -> Text {
+  match direction {
+    :calm => "calm"
+    :variable => "variable"
+    :from(degrees) => degrees.zero_pad(3)
+  }
+}
+
+fn side_of(crosswind: Knots) -> Str {
+  if crosswind < 0 { "left" } else if crosswind > 0 { "right" } else { "none" }
+}
+
+// Rounds up to a tenth, so that evidence never looks fresher than it is.
+fn seconds_text(age: Duration) -> Text {
+  tenths = age.micros().ceil_div(100_000)
+  "{tenths / 10}.{tenths % 10}"
 }

@@ -1,12 +1,17 @@
 // Receives datagrams and answers them.
 import net
 import tasks
-import ./config { Config }
+import ./airfield { Airfield }
 import ./protocol
 
-// Returns when it's canceled, or when the socket fails.
-pub fn serve_displays(socket: net.Socket, config: Config) {
-  answer_each(socket, datagram => answer_display(datagram, config))
+pub shared port Tower = Airfield { record, report }
+
+// Returns when it's canceled, or when a socket fails.
+pub fn serve(sensors: net.Socket, displays: net.Socket) {
+  _ = tasks.race(
+    () => answer_each(sensors, answer_sensor),
+    () => answer_each(displays, answer_display),
+  )
 }
 
 fn answer_each(socket: net.Socket, answer: fn([u8]) -> Text?) {
@@ -22,13 +27,24 @@ fn answer_each(socket: net.Socket, answer: fn([u8]) -> Text?) {
   }
 }
 
-fn answer_display(datagram: [u8], config: Config) -> Text? {
+fn answer_sensor(datagram: [u8]) -> Text? {
+  match protocol.parse_reading(datagram) {
+    :foreign => none
+    :malformed => protocol.malformed_reply
+    :valid(reading) => {
+      age = Clock.now() - reading.taken
+      protocol.reading_reply(Tower.record(reading.sensor, reading.wind, age, Clock.monotonic()))
+    }
+  }
+}
+
+fn answer_display(datagram: [u8]) -> Text? {
   match protocol.parse_poll(datagram) {
     :foreign => none
     :malformed => protocol.malformed_reply
-    :valid(poll) => {
-      if config.find_runway(poll.runway) is none { return protocol.unknown_runway_reply(poll) }
-      protocol.report_reply(poll)
+    :valid(poll) => match Tower.report(poll.runway, Clock.monotonic()) {
+      some(report) => protocol.report_reply(poll, report)
+      none => protocol.unknown_runway_reply(poll)
     }
   }
 }

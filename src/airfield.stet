@@ -1,0 +1,67 @@
+// All that the server knows, and the reports that it makes from that.
+import ./config { Config, Name, Runway }
+import ./sensor { Health, Sample, Sensor }
+import ./wind { Summary, Wind }
+
+// A sensor isn't in the map until its first sample.
+pub type Airfield { config: Config, sensors: Map<Text, Sensor> = Map() }
+
+pub fn Airfield.new(config: Config) -> Airfield { Airfield { config } }
+
+pub type Outcome = accepted | unknown_sensor | refused(sensor.Refusal)
+
+// `age` is how long ago the newest sample was taken, and `oldest` is the same for the oldest.
+pub data Evidence { summary: Summary, samples: Int, age: Duration, oldest: Duration }
+
+pub data Report { evidence: Evidence?, sensors: List<(Name, Health)> }
+
+// Records a wind that was measured `age` ago.
+pub fn Airfield.record(
+  edit self,
+  name: Str,
+  wind: Wind,
+  age: Duration,
+  now: MonotonicTime,
+) -> Outcome {
+  if not @config.has_sensor(name) { return :unknown_sensor }
+  timing = @config.seconds
+  sample = Sample.dated(wind, age, now, timing) catch refusal { return :refused(refusal) }
+  if edit @sensors.get(name) is some(known) {
+    known.record(sample, now, timing) catch refusal { return :refused(refusal) }
+  } else {
+    @sensors[name] = Sensor.new(sample)
+  }
+
+  :accepted
+}
+
+// Returns none if there's no such runway.
+pub fn Airfield.report(edit self, name: Str, now: MonotonicTime) -> Report? {
+  runway = @config.runways[try @config.find_runway(name)]
+  Report {
+    evidence: @evidence(runway, now),
+    sensors: runway.sensors.map(sensor => (sensor, @health(sensor, now))),
+  }
+}
+
+fn Airfield.health(self, name: Str, now: MonotonicTime) -> Health {
+  @sensors.get(name)?.health(now, @config.seconds) else :missing
+}
+
+// One working sensor is enough. What the others measured in the window still counts, so that a
+// gust isn't forgotten when the sensor that saw it falls silent.
+fn Airfield.evidence(self, runway: Runway, now: MonotonicTime) -> Evidence? {
+  if not runway.sensors.any(name => @health(name, now) is :ok) { return none }
+  samples = runway.sensors.flat_map(name => @recent_samples(name, now))
+  ages = samples.map(sample => sample.age(now))
+  Evidence {
+    summary: wind.summarize(samples.map(sample => sample.wind), runway.heading),
+    samples: samples.size,
+    age: ages.min() else panic("a working sensor has a recent sample"),
+    oldest: ages.max() else panic("a working sensor has a recent sample"),
+  }
+}
+
+fn Airfield.recent_samples(self, name: Str, now: MonotonicTime) -> List<Sample> {
+  @sensors.get(name)?.recent_samples(now, @config.seconds) else []
+}
