@@ -1,7 +1,10 @@
 // All that the server knows, and the reports that it makes from that.
 import ./config { Config, Name, Runway }
 import ./sensor { Health, Sample, Sensor }
-import ./wind { Summary, Wind }
+import ./wind { Knots, Summary, Wind }
+
+// A mean wind of this much at one sensor rules out a dead calm at another.
+const windy: Knots = 5
 
 // A sensor isn't in the map until its first sample.
 pub type Airfield { config: Config, sensors: Map<Text, Sensor> = Map() }
@@ -26,13 +29,22 @@ pub fn Airfield.record(
   if not @config.has_sensor(name) { return :unknown_sensor }
   timing = @config.seconds
   sample = Sample.dated(wind, age, now, timing) catch refusal { return :refused(refusal) }
+  is_windy_elsewhere = @is_windy_apart_from(name, now)
   if edit @sensors.get(name) is some(known) {
-    known.record(sample, now, timing) catch refusal { return :refused(refusal) }
+    known.record(sample, is_windy_elsewhere, now, timing) catch refusal { return :refused(refusal) }
   } else {
     @sensors[name] = Sensor.new(sample)
   }
 
   :accepted
+}
+
+fn Airfield.is_windy_apart_from(self, name: Str, now: MonotonicTime) -> Bool {
+  timing = @config.seconds
+  @sensors.any((other_name, other) => {
+    if other_name == name or other.health(now, timing) is not :ok { return false }
+    wind.mean_speed(other.recent_samples(now, timing).map(sample => sample.wind)) >= windy
+  })
 }
 
 // Returns none if there's no such runway.

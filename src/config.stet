@@ -39,6 +39,7 @@ pub data Timing is Json {
   window: Window = 2m,    // how long a sample counts toward the average and the peaks
   stale: Period = 15s,    // how long a sensor may be silent
   warm_up: Period = 10s,  // how long a sensor has to report before it's relied on
+  stuck: Period = 2m,     // how long a speed or a direction may stay the same
 } where stale <= window, "stale can't be longer than window"
 
 pub data Config is Json { runways: Runways, seconds: Timing = Timing {} }

@@ -1,6 +1,6 @@
 // One instrument: its recent samples, and whether they can be relied on.
 import ./config { Timing }
-import ./wind { Wind }
+import ./wind { Knots, Wind }
 
 // How far a sensor's clock may be ahead of ours.
 const max_clock_lead = 1s
@@ -8,11 +8,14 @@ const max_clock_lead = 1s
 // This weeds out repeated datagrams, and bounds how many samples a window holds.
 const min_spacing = 100ms
 
+// In lighter air than this, a healthy vane may rest.
+const moves_a_vane: Knots = 3
+
 // The time is on the steady clock, so setting the date can't make an old sample look fresh.
 pub data Sample { taken: MonotonicTime, wind: Wind }
 
 pub type Refusal = too_old | in_future | too_soon
-pub type Health = ok | warming_up | stale | missing
+pub type Health = ok | warming_up | stuck | stale | missing
 
 // `age` is the server's time less the time that the sensor gave.
 pub fn Sample.dated(wind: Wind, age: Duration, now: MonotonicTime, timing: Timing) -> Sample {
@@ -24,23 +27,77 @@ pub fn Sample.dated(wind: Wind, age: Duration, now: MonotonicTime, timing: Timin
 // A sample from a clock that's a little ahead is new.
 pub fn Sample.age(self, now: MonotonicTime) -> Duration { max(now - @taken, 0s) }
 
+// The vane, which gives the direction, or the cups, which give the speed. Either can jam by itself.
+// Once a part is stuck, it stays so until it moves, whatever the weather does.
+type Part = still_since(MonotonicTime) | stuck
+
+// `should_move` is false when the weather could explain why the part is still.
+fn Part.next(self, has_moved: Bool, should_move: Bool, at: MonotonicTime, timing: Timing) -> Part {
+  if has_moved { return :still_since(at) }
+  :still_since(since) = self else return :stuck
+  if not should_move { return :still_since(at) }
+  if at - since >= timing.stuck { :stuck } else { self }
+}
+
 pub type Sensor {
   pub readonly samples: List<Sample>,
   pub readonly latest: Sample,
-  reporting_since: MonotonicTime,  // the first sample after the latest silence
+  reporting_since: MonotonicTime,  // the first sample since it was last silent or stuck
+  vane: Part,
+  cups: Part,
 }
+  // Nothing that a stuck sensor measured is kept.
+  claim if @vane is :stuck or @cups is :stuck { @samples.is_empty() }
 
 pub fn Sensor.new(first: Sample) -> Sensor {
-  Sensor { samples: [first], latest: first, reporting_since: first.taken }
+  Sensor {
+    samples: [first],
+    latest: first,
+    reporting_since: first.taken,
+    vane: :still_since(first.taken),
+    cups: :still_since(first.taken),
+  }
 }
 
-pub fn Sensor.record(edit self, sample: Sample, now: MonotonicTime, timing: Timing) {
+// Cups that stay at 0 may be in a dead calm, so they're only suspect if `is_windy_elsewhere`.
+pub fn Sensor.record(
+  edit self,
+  sample: Sample,
+  is_windy_elsewhere: Bool,
+  now: MonotonicTime,
+  timing: Timing,
+) {
   gap = sample.taken - @latest.taken
   if gap < min_spacing { fail Refusal.too_soon }
-  if gap > timing.stale { @reporting_since = sample.taken }
-  @samples = @recent_samples(now, timing) + [sample]
+  if gap > timing.stale or @is_stuck() { @reporting_since = sample.taken }
+
+  Wind { direction, speed } = sample.wind
+  vane = @vane.next(
+    has_moved: direction % 360 != @latest.wind.direction % 360,
+    should_move: speed >= moves_a_vane,
+    sample.taken,
+    timing,
+  )
+  cups = @cups.next(
+    has_moved: speed != @latest.wind.speed,
+    should_move: speed > 0 or is_windy_elsewhere,
+    sample.taken,
+    timing,
+  )
+
+  // Dropping the frozen samples keeps them out of the average when the sensor recovers.
+  @samples = if vane is :stuck or cups is :stuck {
+    []
+  } else {
+    @recent_samples(now, timing) + [sample]
+  }
+
   @latest = sample
+  @vane = vane
+  @cups = cups
 }
+
+pub fn Sensor.is_stuck(self) -> Bool { @vane is :stuck or @cups is :stuck }
 
 pub fn Sensor.recent_samples(self, now: MonotonicTime, timing: Timing) -> List<Sample> {
   @samples.filter(sample => sample.age(now) <= timing.window)
@@ -48,6 +105,7 @@ pub fn Sensor.recent_samples(self, now: MonotonicTime, timing: Timing) -> List<S
 
 pub fn Sensor.health(self, now: MonotonicTime, timing: Timing) -> Health {
   if @latest.age(now) > timing.stale { return :stale }
+  if @is_stuck() { return :stuck }
   if @latest.taken - @reporting_since < timing.warm_up { return :warming_up }
   :ok
 }

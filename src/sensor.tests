@@ -8,12 +8,14 @@ fn lively(second: Int) -> Wind {
 }
 
 // Records a sample for each second after the latest, up to and including `last`.
-fn Sensor.run(edit self, last: Int, wind_at: fn(Int) -> Wind) {
-  for second in (@latest.taken - at(0)).seconds() + 1..=last { @hear(second, wind_at(second)) }
+fn Sensor.run(edit self, last: Int, wind_at: fn(Int) -> Wind, is_windy: Bool = false) {
+  for second in (@latest.taken - at(0)).seconds() + 1..=last {
+    @hear(second, wind_at(second), is_windy)
+  }
 }
 
-fn Sensor.hear(edit self, second: Int, wind: Wind) {
-  @record(Sample { taken: at(second), wind }, at(second), timing)
+fn Sensor.hear(edit self, second: Int, wind: Wind, is_windy: Bool = false) {
+  @record(Sample { taken: at(second), wind }, is_windy, at(second), timing)
 }
 
 fn running(last: Int, wind_at: fn(Int) -> Wind) -> Sensor {
@@ -49,7 +51,7 @@ test "samples leave the window after two minutes" {
 test "a repeated or overtaken sample changes nothing" {
   var sensor = running(10, lively)
   sample = Sample { taken: each(at(9), at(10), at(10) + 99ms), wind: lively(0) }
-  expect sensor.record(sample, at(11), timing) fails :too_soon
+  expect sensor.record(sample, false, at(11), timing) fails :too_soon
   expect sensor == running(10, lively)
 }
 
@@ -58,4 +60,49 @@ test "a sample is dated by when it was taken, and not by when it came" {
   expect Sample.dated(lively(0), -1s, at(20), timing).age(at(20)) == 0s
   expect Sample.dated(lively(0), 15001ms, at(20), timing) fails :too_old
   expect Sample.dated(lively(0), -1001ms, at(20), timing) fails :in_future
+}
+
+fn jammed_vane(second: Int) -> Wind { Wind { ..lively(second), direction: 180 } }
+
+fn jammed_cups(second: Int) -> Wind { Wind { ..lively(second), speed: 7 } }
+
+fn still_air(_second: Int) -> Wind { Wind { direction: 0, speed: 0 } }
+
+test "either part is stuck after two minutes without moving" {
+  expect running(119, jammed_vane).health(at(119), timing) == :ok
+  expect running(120, jammed_vane).health(at(120), timing) == :stuck
+  expect running(119, jammed_cups).health(at(119), timing) == :ok
+  expect running(120, jammed_cups).health(at(120), timing) == :stuck
+}
+
+test "0 and 360 are the same direction to a vane" {
+  sensor = running(120, second => Wind { ..lively(second), direction: second % 2 * 360 })
+  expect sensor.is_stuck()
+}
+
+test "a vane may rest in light air, but a lull doesn't free one that's stuck" {
+  var sensor =
+    running(600, second => Wind { direction: 180, speed: if second % 2 == 0 { 2 } else { 2.9 } })
+  expect not sensor.is_stuck()
+  sensor.run(720, jammed_vane)
+  sensor.hear(721, Wind { direction: 180, speed: 1 })
+  expect sensor.is_stuck()
+}
+
+test "cups at 0 are stuck only if it's windy elsewhere, and then stay so" {
+  var sensor = running(600, still_air)
+  sensor.run(719, still_air, is_windy: true)
+  expect not sensor.is_stuck()
+  sensor.run(720, still_air, is_windy: true)
+  sensor.run(900, still_air)
+  expect sensor.is_stuck()
+}
+
+test "a sensor that moves again warms up, without its frozen samples" {
+  var sensor = running(130, jammed_vane)
+  sensor.run(140, lively)
+  expect sensor.health(at(140), timing) == :warming_up
+  sensor.run(141, lively)
+  expect sensor.health(at(141), timing) == :ok
+  expect sensor.samples.map(sample => sample.wind) == List.filled_by(11, i => lively(131 + i))
 }

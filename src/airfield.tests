@@ -1,0 +1,93 @@
+import json
+import ./compass { Degrees }
+import ./wind { Speed }
+
+// One strip, with a sensor at each end and one that both directions share.
+const layout = """
+  \{ "runways": [
+    \{ "name": "09", "heading": 90, "sensors": ["west", "middle"] },
+    \{ "name": "27", "heading": 270, "sensors": ["east", "middle"] }
+  ] }
+  """
+
+// An airfield and its clock.
+type Trial { airfield: Airfield, second: Int = 0 }
+
+fn Trial.new() -> Trial {
+  Trial { airfield: Airfield.new(json.decode<Config>(layout)) }
+}
+
+fn Trial.now(self) -> MonotonicTime { MonotonicTime.distant_past() + 24h + 1s * @second }
+
+// A lively sensor wavers a little around its wind, and a frozen one repeats it.
+type Feed = lively(Str, Degrees, Speed) | frozen(Str, Degrees, Speed)
+
+// Sends a sample for each feed, once a second.
+fn Trial.run(edit self, time: Duration, feeds: [Feed]) {
+  for _ in 0..time.seconds() {
+    @second += 1
+    for feed in feeds {
+      (name, wind) = match feed {
+        :frozen(name, direction, speed) => (name, Wind { direction, speed })
+        :lively(name, direction, speed) => (
+          name,
+          Wind {
+            direction: (direction + @second % 3 - 1).floor_mod(360),
+            speed: if @second % 2 == 0 { speed } else { (speed - 0.1).abs() },
+          },
+        )
+      }
+
+      expect @airfield.record(name, wind, 0s, @now()) == :accepted
+    }
+  }
+}
+
+fn Trial.report(edit self, runway: Str) -> Report {
+  @airfield.report(runway, @now()) else panic("the layout has that runway")
+}
+
+fn Trial.direction(edit self, runway: Str) -> wind.Direction? {
+  @report(runway).evidence?.summary.direction
+}
+
+fn Trial.health(edit self, runway: Str) -> List<Health> {
+  @report(runway).sensors.map(((_, health)) => health)
+}
+
+test "a runway's wind comes from all of its own sensors, and no others" {
+  var trial = Trial()
+  trial.run(1m, [:lively("west", 350, 10), :lively("middle", 10, 10), :lively("east", 30, 10)])
+  expect trial.direction("09") == :from(360) and trial.direction("27") == :from(20)
+}
+
+test "a stuck sensor is set aside, and the runway's other one carries on" {
+  var trial = Trial()
+  trial.run(121s, [:frozen("west", 180, 40), :lively("middle", 90, 10)])
+  expect trial.health("09") == [:stuck, :ok]
+  expect trial.direction("09") == :from(90) and trial.report("09").evidence?.summary.gust is none
+}
+
+test "a runway whose only sensor is stuck has no wind to report" {
+  var trial = Trial()
+  trial.run(121s, [:frozen("west", 180, 4)])
+  expect trial.health("09") == [:stuck, :missing] and trial.report("09").evidence is none
+}
+
+test "seized cups aren't taken for a calm while another sensor has wind" {
+  var trial = Trial()
+  trial.run(5m, [:frozen("west", 0, 0), :frozen("east", 0, 0)])
+  expect trial.direction("09") == :calm
+  trial.run(4m, [:frozen("west", 0, 0), :lively("east", 270, 12)])
+  expect trial.health("09") == [:stuck, :missing] and trial.report("09").evidence is none
+}
+
+test "a gust is remembered after the sensor that saw it falls silent" {
+  var trial = Trial()
+  trial.run(20s, [:lively("west", 90, 10), :lively("middle", 90, 10)])
+  trial.run(1s, [:frozen("west", 180, 30)])
+  trial.run(120s, [:lively("middle", 90, 10)])
+  expect trial.health("09") == [:stale, :ok] and trial.report("09").evidence?.summary.gust == 30
+  trial.run(1s, [:lively("middle", 90, 10)])
+  expect trial.report("09").evidence?.summary.gust is none
+}
