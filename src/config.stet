@@ -40,6 +40,7 @@ pub data Timing is Json {
   stale: Period = 15s,    // how long a sensor may be silent
   warm_up: Period = 10s,  // how long a sensor has to report before it's relied on
   stuck: Period = 2m,     // how long a speed or a direction may stay the same
+  hold: Period = 3m,      // how long another runway has to be better before it's advised
 } where stale <= window, "stale can't be longer than window"
 
 pub data Config is Json { runways: Runways, seconds: Timing = Timing {} }

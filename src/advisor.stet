@@ -1,0 +1,78 @@
+// Decides which runway to use. A runway is its position in the config.
+import ./wind { Knots }
+
+// What the wind says about one runway.
+pub type Outlook = unknown | beyond_limits | usable(headwind: Headwind)
+
+pub type Headwind = Knots where -250 <= it <= 250
+
+// `no_runway` means that every one is known to be beyond the limits.
+pub type Advice = use(Int) | no_runway | unavailable
+
+// A rival has to have `margin` more headwind than the chosen runway, for all of `hold`.
+pub data Reluctance { margin: Knots, hold: Duration }
+
+pub type Advisor {
+  reluctance: Reluctance,
+
+  // This is kept while no runway can be advised, so that the same one is taken up again.
+  chosen: Int? = none,
+
+  // For each runway, when it began to be better than the chosen one. Each has its own time, so two
+  // that take turns at being best don't hold each other back.
+  pub readonly better_since: List<MonotonicTime?>,
+}
+  claim if @chosen is some(runway) { 0 <= runway < @better_since.size }
+
+pub fn Advisor.new(runways: Size, reluctance: Reluctance) -> Advisor {
+  Advisor { reluctance, better_since: List.filled(runways, none) }
+}
+
+pub fn Advisor.review(edit self, outlooks: [Outlook], now: MonotonicTime) -> Advice {
+  require outlooks.size == @better_since.size
+
+  current = @chosen_outlook(outlooks)
+  for runway, outlook in outlooks {
+    is_rival = @chosen != runway and is_better(outlook, current, @reluctance.margin)
+    @better_since[runway] = if is_rival { @better_since[runway] else now } else { none }
+  }
+
+  // The first choice waits to hear of every runway, or it would go to whichever sensor starts
+  // first.
+  is_urgent = current is :beyond_limits or (@chosen is none and not outlooks.has(:unknown))
+  if @best_rival(outlooks, is_urgent, now) is some(runway) {
+    @chosen = runway
+    @better_since = List.filled(outlooks.size, none)
+  }
+
+  @advice(outlooks)
+}
+
+// Of the rivals that have lasted, returns the one with most headwind, or the first in a tie.
+fn Advisor.best_rival(self, outlooks: [Outlook], is_urgent: Bool, now: MonotonicTime) -> Int? {
+  var best: (Int, Headwind)? = none
+  for runway, outlook in outlooks {
+    :usable(headwind) = outlook else continue
+    since = @better_since[runway] else continue
+    if not is_urgent and now - since < @reluctance.hold { continue }
+    if best is some((_, most)) and most >= headwind { continue }
+    best = (runway, headwind)
+  }
+
+  best?.0
+}
+
+fn Advisor.chosen_outlook(self, outlooks: [Outlook]) -> Outlook {
+  if @chosen is some(runway) { outlooks[runway] } else { :unknown }
+}
+
+fn is_better(rival: Outlook, current: Outlook, margin: Knots) -> Bool {
+  :usable(rival_headwind) = rival else return false
+  :usable(current_headwind) = current else return true
+  rival_headwind - current_headwind >= margin
+}
+
+fn Advisor.advice(self, outlooks: [Outlook]) -> Advice {
+  if @chosen is some(runway) and outlooks[runway] is :usable(_) { return :use(runway) }
+  if outlooks.all(outlook => outlook is :beyond_limits) { :no_runway } else { :unavailable }
+}
