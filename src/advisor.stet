@@ -7,7 +7,7 @@ pub type Outlook = unknown | beyond_limits | usable(headwind: Headwind)
 pub type Headwind = Knots where -250 <= it <= 250
 
 // `no_runway` means that every one is known to be beyond the limits.
-pub type Advice = use(Int) | no_runway | unavailable
+pub type Advice<Runway> = use(Runway) | no_runway | unavailable
 
 // A rival has to have `margin` more headwind than the chosen runway, for all of `hold`.
 pub data Reluctance { margin: Knots, hold: Duration }
@@ -28,7 +28,7 @@ pub fn Advisor.new(runways: Size, reluctance: Reluctance) -> Advisor {
   Advisor { reluctance, better_since: List.filled(runways, none) }
 }
 
-pub fn Advisor.review(edit self, outlooks: [Outlook], now: MonotonicTime) -> Advice {
+pub fn Advisor.review(edit self, outlooks: [Outlook], now: MonotonicTime) -> Advice<Int> {
   require outlooks.size == @better_since.size
 
   current = @chosen_outlook(outlooks)
@@ -72,7 +72,7 @@ fn is_better(rival: Outlook, current: Outlook, margin: Knots) -> Bool {
   rival_headwind - current_headwind >= margin
 }
 
-fn Advisor.advice(self, outlooks: [Outlook]) -> Advice {
+fn Advisor.advice(self, outlooks: [Outlook]) -> Advice<Int> {
   if @chosen is some(runway) and outlooks[runway] is :usable(_) { return :use(runway) }
   if outlooks.all(outlook => outlook is :beyond_limits) { :no_runway } else { :unavailable }
 }

@@ -76,7 +76,7 @@ fn Model.has_lasted(self, runway: Int, second: Int) -> Bool {
   false
 }
 
-fn Model.review(edit self, outlooks: [Outlook; 3], second: Int) -> Advice {
+fn Model.review(edit self, outlooks: [Outlook; 3], second: Int) -> Advice<Int> {
   @reviews.push((second, outlooks))
   is_forced = match @chosen {
     some(chosen) => outlooks[chosen] is :beyond_limits

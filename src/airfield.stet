@@ -1,22 +1,38 @@
 // All that the server knows, and the reports that it makes from that.
-import ./config { Config, Name, Runway }
+import ./advisor { Advice, Advisor, Outlook, Reluctance }
+import ./config { Config, Limits, Name, Runway }
 import ./sensor { Health, Sample, Sensor }
 import ./wind { Knots, Summary, Wind }
 
 // A mean wind of this much at one sensor rules out a dead calm at another.
 const windy: Knots = 5
 
-// A sensor isn't in the map until its first sample.
-pub type Airfield { config: Config, sensors: Map<Text, Sensor> = Map() }
+// Samples prompt a review of the advice at most this often. A poll always does.
+const review_interval = 500ms
 
-pub fn Airfield.new(config: Config) -> Airfield { Airfield { config } }
+pub type Airfield {
+  config: Config,
+  sensors: Map<Text, Sensor> = Map(),  // those that have sent a sample
+  advisor: Advisor,
+  reviewed: MonotonicTime = MonotonicTime.distant_past(),
+}
+
+pub fn Airfield.new(config: Config) -> Airfield {
+  reluctance = Reluctance { margin: config.knots.change_margin, hold: config.seconds.hold }
+  Airfield { config, advisor: Advisor(config.runways.size, reluctance) }
+}
 
 pub type Outcome = accepted | unknown_sensor | refused(sensor.Refusal)
 
 // `age` is how long ago the newest sample was taken, and `oldest` is the same for the oldest.
 pub data Evidence { summary: Summary, samples: Int, age: Duration, oldest: Duration }
 
-pub data Report { evidence: Evidence?, sensors: List<(Name, Health)> }
+pub data Report {
+  evidence: Evidence?,
+  outlook: Outlook,
+  sensors: List<(Name, Health)>,
+  advice: Advice<Name>,  // for the whole airfield
+}
 
 // Records a wind that was measured `age` ago.
 pub fn Airfield.record(
@@ -29,6 +45,11 @@ pub fn Airfield.record(
   if not @config.has_sensor(name) { return :unknown_sensor }
   timing = @config.seconds
   sample = Sample.dated(wind, age, now, timing) catch refusal { return :refused(refusal) }
+
+  // This comes before the sample is added, so that a silence that it ends is seen, and doesn't
+  // count toward a change of runway.
+  if now - @reviewed >= review_interval { _ = @review(now) }
+
   is_windy_elsewhere = @is_windy_apart_from(name, now)
   if edit @sensors.get(name) is some(known) {
     known.record(sample, is_windy_elsewhere, now, timing) catch refusal { return :refused(refusal) }
@@ -49,11 +70,36 @@ fn Airfield.is_windy_apart_from(self, name: Str, now: MonotonicTime) -> Bool {
 
 // Returns none if there's no such runway.
 pub fn Airfield.report(edit self, name: Str, now: MonotonicTime) -> Report? {
-  runway = @config.runways[try @config.find_runway(name)]
+  position = try @config.find_runway(name)
+  advice = @review(now)
+  runway = @config.runways[position]
+  evidence = @evidence(runway, now)
   Report {
-    evidence: @evidence(runway, now),
+    evidence,
+    outlook: outlook(evidence, @config.knots),
     sensors: runway.sensors.map(sensor => (sensor, @health(sensor, now))),
+    advice: match advice {
+      :use(chosen) => :use(@config.runways[chosen].name)
+      :no_runway => :no_runway
+      :unavailable => :unavailable
+    },
   }
+}
+
+fn Airfield.review(edit self, now: MonotonicTime) -> Advice<Int> {
+  outlooks = @config.runways.map(runway => outlook(@evidence(runway, now), @config.knots))
+  @reviewed = now
+  @advisor.review(outlooks, now)
+}
+
+// The limits apply to gusts, and not just to the mean.
+fn outlook(evidence: Evidence?, limits: Limits) -> Outlook {
+  summary = evidence?.summary else return :unknown
+  if summary.peak_crosswind > limits.max_crosswind or summary.peak_tailwind > limits.max_tailwind {
+    return :beyond_limits
+  }
+
+  :usable(summary.headwind)
 }
 
 fn Airfield.health(self, name: Str, now: MonotonicTime) -> Health {

@@ -7,7 +7,7 @@ const layout = """
   \{ "runways": [
     \{ "name": "09", "heading": 90, "sensors": ["west", "middle"] },
     \{ "name": "27", "heading": 270, "sensors": ["east", "middle"] }
-  ] }
+  ], "knots": \{ "max_crosswind": 15, "max_tailwind": 5 } }
   """
 
 // An airfield and its clock.
@@ -90,4 +90,66 @@ test "a gust is remembered after the sensor that saw it falls silent" {
   expect trial.health("09") == [:stale, :ok] and trial.report("09").evidence?.summary.gust == 30
   trial.run(1s, [:lively("middle", 90, 10)])
   expect trial.report("09").evidence?.summary.gust is none
+}
+
+fn Trial.advice(edit self) -> Advice<Name> { @report("09").advice }
+
+// Runs the shared sensor, and polls every second. Returns how long the advice stayed as it was.
+fn Trial.time_to_change(edit self, limit: Duration, direction: Degrees, speed: Speed) -> Duration? {
+  before = @advice()
+  for second in 1..=limit.seconds() {
+    @run(1s, [:lively("middle", direction, speed)])
+    if @advice() != before { return 1s * second }
+  }
+
+  none
+}
+
+fn using_27() -> Trial {
+  var trial = Trial()
+  trial.run(3m, [:lively("middle", 270, 4)])
+  expect trial.advice() == :use("27")
+  trial
+}
+
+test "a reversal of a minute or two doesn't change the advice" {
+  var trial = using_27()
+  expect trial.time_to_change(each(1s, 1m, 2m), 90, 4) is none
+  expect trial.time_to_change(10m, 270, 4) is none
+}
+
+// The mean takes 83 seconds to favor 09 by the margin, and then the hold is 180.
+test "a lasting reversal changes the advice, whether or not anyone polls" {
+  var polled = using_27()
+  expect polled.time_to_change(10m, 90, 4) == 263s
+
+  var unwatched = using_27()
+  unwatched.run(each(262s, 264s), [:lively("middle", 90, 4)])
+  expect unwatched.advice() == if unwatched.second > 180 + 263 { :use("09") } else { :use("27") }
+}
+
+test "a silence that nobody polled in doesn't count toward a change" {
+  var trial = using_27()
+  trial.run(2m, [:lively("middle", 90, 4)])
+  trial.run(each(20s, 1h), [])
+  trial.run(3m, [:lively("middle", 90, 4)])
+  expect trial.advice() == :use("27")
+}
+
+test "a wind exactly at a limit is within it, and a tenth more is beyond it" {
+  for (direction, speed) in [(360, 15), (180, 15), (300, 30), (90, 5), (30, 10)] {
+    limit = Speed.of(Knots.units(speed * 10)) else panic("that's a speed")
+    var trial = using_27()
+    trial.run(1s, [:frozen("east", direction, limit)])
+    expect trial.advice() == :use("27")
+    trial.run(1s, [:frozen("east", direction, limit + 0.1)])
+    expect trial.report("27").outlook == :beyond_limits and trial.advice() == :use("09")
+  }
+}
+
+test "no runway is advised until a gust across both has left the window" {
+  var trial = using_27()
+  trial.run(1s, [:frozen("middle", 360, 16)])
+  expect trial.advice() == :no_runway
+  expect trial.time_to_change(10m, 270, 4) == 121s and trial.advice() == :use("27")
 }

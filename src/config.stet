@@ -2,6 +2,7 @@
 import json { Json }
 import time
 import ./compass { Degrees }
+import ./wind { Speed }
 
 // These sizes keep a report within one packet, and bound the work that it takes.
 pub const max_name_size = 16
@@ -43,7 +44,16 @@ pub data Timing is Json {
   hold: Period = 3m,      // how long another runway has to be better before it's advised
 } where stale <= window, "stale can't be longer than window"
 
-pub data Config is Json { runways: Runways, seconds: Timing = Timing {} }
+pub type Margin = Speed where it > 0, "must be over 0"
+
+// The limits have no defaults, since only the airfield knows what's safe there.
+pub data Limits is Json {
+  max_crosswind: Speed,
+  max_tailwind: Speed,
+  change_margin: Margin = 3,  // how much more headwind makes another runway better
+}
+
+pub data Config is Json { runways: Runways, knots: Limits, seconds: Timing = Timing {} }
 
 pub fn Config.find_runway(self, name: Str) -> Int? {
   @runways.find_where(runway => runway.name == name)

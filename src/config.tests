@@ -1,9 +1,11 @@
+const limits = `{"max_crosswind": 15, "max_tailwind": 5}`
+
 fn runway(name: Str, sensors: Str = `"west"`) -> Text {
   "\{\"name\": \"{name}\", \"heading\": 90, \"sensors\": [{sensors}]}"
 }
 
 fn is_valid(runways: Str) -> Bool {
-  json.try_decode<Config>("\{\"runways\": [{runways}]}") is not none
+  json.try_decode<Config>("\{\"runways\": [{runways}], \"knots\": {limits}}") is not none
 }
 
 test "runways need different names, and sensors of their own" {
@@ -22,4 +24,11 @@ test "a fresh sample is always inside the window" {
   expect json.decode<Timing>(`{"stale": 1.5}`) == Timing { stale: 1.5s }
   expect json.try_decode<Timing>(`{"stale": 30, "window": 20}`) is none
   expect json.try_decode<Timing>(each(`{"window": 601}`, `{"stale": 0}`, `{"warm_up": -1}`)) is none
+}
+
+test "both limits have to be given, and a tie is never a reason to change" {
+  expect json.decode<Limits>(limits) == Limits { max_crosswind: 15, max_tailwind: 5 }
+  expect json.try_decode<Limits>(`{"max_crosswind": 15}`) is none
+  expect json.try_decode<Limits>(`{"max_crosswind": 15, "max_tailwind": -1}`) is none
+  expect json.try_decode<Limits>(limits.replace("}", `, "change_margin": 0}`)) is none
 }

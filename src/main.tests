@@ -1,4 +1,5 @@
 // These tests run the real main on a simulated network and clock.
+import tasks
 import server/scenarios {
   checkpoint, kill, move_clock, run_command, send_sigterm, start, udp_connect_to, wait, write_bytes,
 }
@@ -13,8 +14,11 @@ const one_strip = """
   "runways": [
     \{ "name": "09", "heading": 90, "sensors": ["west"] },
     \{ "name": "27", "heading": 270, "sensors": ["west"] }
-  ]
+  ],
+  "knots": \{ "max_crosswind": 15, "max_tailwind": 5 }
   """
+
+const no_verdict = "limits=unavailable advice=unavailable"
 
 fn with_server(scene: fn()) {
   scenarios.run(
@@ -59,7 +63,8 @@ test "a report has the wind for its runway, and the age of the evidence" {
     expect send("display", "WIND 27 a7")
       == "REPORT runway=27 tag=a7 wind=360 speed=12.0"
         + " gust=20.0 headwind=0.0 crosswind=11.9 crosswind_from=right peak_crosswind=20.0"
-        + " peak_tailwind=1.4 age=2.1 oldest=12.1 samples=3 sensors=west:ok\n"
+        + " peak_tailwind=1.4 age=2.1 oldest=12.1 samples=3 sensors=west:ok"
+        + " limits=beyond advice=no_runway\n"
     expect field("09", "crosswind_from") == "left"
   })
 }
@@ -71,7 +76,44 @@ test "a measured calm is calm, until the sensor falls silent" {
     blow(["0 0"])
     expect field("27", "wind") == "calm" and field("27", "crosswind_from") == "none"
     wait(15s)
-    expect send("display", "WIND 27") == "REPORT runway=27 wind=unavailable sensors=west:stale\n"
+    expect send("display", "WIND 27")
+      == "REPORT runway=27 wind=unavailable sensors=west:stale {no_verdict}\n"
+  })
+}
+
+test "the advice outlasts a brief shift, but not a lasting one" {
+  with_server(() => {
+    blow(["270 4", "275 3", "270 4"])
+    expect field("09", "advice") == "use:27" and field("09", "limits") == "within"
+    for _ in 0..12 { blow(["90 4", "95 3"]) }
+
+    // Nor does setting the date forward hurry it.
+    move_clock(1h)
+    expect field("09", "advice") == "use:27"
+    for _ in 0..11 { blow(["90 4", "95 3"]) }
+
+    expect field("27", "advice") == "use:09"
+  })
+}
+
+test "displays that poll as a gust arrives see all of it or none of it" {
+  with_server(() => {
+    blow(["270 4", "275 3", "270 4"])
+    wait(1s)
+    for i in 1..4 { udp_connect_to("display-{i}", displays_port) }
+
+    replies = simulate(only: [], () => tasks.map_index(4, i => {
+      if i == 0 { sample("90 6") } else { send("display-{i}", "WIND 27 {i}") }
+    }))
+
+    expect replies[0] == "OK\n"
+    for i in 1..4 {
+      expect replies[i].starts_with("REPORT runway=27 tag={i} ")
+      expect replies[i].ends_with("samples=3 sensors=west:ok limits=within advice=use:27\n")
+        or replies[i].ends_with("samples=4 sensors=west:ok limits=beyond advice=use:09\n")
+    }
+
+    expect field("27", "advice") == "use:09"
   })
 }
 
@@ -118,9 +160,9 @@ test "a bad sample is refused, and only the sensors' address takes samples" {
 test "with no readings, the wind is unavailable" {
   with_server(() => {
     expect send("display", "WIND 27\n")
-      == "REPORT runway=27 wind=unavailable sensors=west:missing\n"
+      == "REPORT runway=27 wind=unavailable sensors=west:missing {no_verdict}\n"
     expect send("display", "WIND 09 a7")
-      == "REPORT runway=09 tag=a7 wind=unavailable sensors=west:missing\n"
+      == "REPORT runway=09 tag=a7 wind=unavailable sensors=west:missing {no_verdict}\n"
   })
 }
 

@@ -1,4 +1,5 @@
 // The text of each datagram. README.md describes it.
+import ./advisor { Advice, Outlook }
 import ./airfield { Evidence, Outcome, Report }
 import ./compass { Degrees }
 import ./config { Name }
@@ -63,7 +64,8 @@ pub fn unknown_runway_reply(poll: Poll) -> Text { "ERROR unknown_runway {echo(po
 pub fn report_reply(poll: Poll, report: Report) -> Text {
   wind = if report.evidence is some(evidence) { wind_fields(evidence) } else { "wind=unavailable" }
   sensors = report.sensors.map(((name, health)) => "{name}:{health.name}").join(",")
-  "REPORT {echo(poll)} {wind} sensors={sensors}\n"
+  verdict = "limits={limits_text(report.outlook)} advice={advice_text(report.advice)}"
+  "REPORT {echo(poll)} {wind} sensors={sensors} {verdict}\n"
 }
 
 fn echo(poll: Poll) -> Text {
@@ -92,6 +94,22 @@ fn direction_text(direction: Direction) -> Text {
     :calm => "calm"
     :variable => "variable"
     :from(degrees) => degrees.zero_pad(3)
+  }
+}
+
+fn limits_text(outlook: Outlook) -> Str {
+  match outlook {
+    :usable(_) => "within"
+    :beyond_limits => "beyond"
+    :unknown => "unavailable"
+  }
+}
+
+fn advice_text(advice: Advice<Name>) -> Text {
+  match advice {
+    :use(runway) => "use:{runway}"
+    :no_runway => "no_runway"
+    :unavailable => "unavailable"
   }
 }
 
