@@ -181,6 +181,22 @@ test "a bad poll is refused, and anything else is ignored" {
   })
 }
 
+test "a flood of polls from one machine is cut off, but not its samples or its later polls" {
+  with_server(() => {
+    since = Clock.monotonic()
+    answered = tasks
+      .map_index(300, i => {
+        udp_connect_to("display-{i}", displays_port)
+        send("display-{i}", "WIND 27") != ""
+      })
+      .count(was_answered => was_answered)
+    expect 200 <= answered <= 200 + (Clock.monotonic() - since) / 50ms
+    expect sample("90 5") == "OK\n"
+    wait(1s)
+    expect field("27", "sensors") == "west:warming_up"
+  })
+}
+
 test "a bad config stops the server from starting" {
   config = `{"runways": [{"name": "09", "heading": 900, "sensors": ["west"]}]}`
   scenarios.run(main, autostart: false, files: [("airfield.json", config)], () => {

@@ -1,26 +1,33 @@
 // Receives datagrams and answers them.
 import net
 import tasks
+import server/rate
 import ./airfield { Airfield }
 import ./protocol
+
+// A report is many times the size of its poll, and a poll's address can be forged. This limits what
+// can be aimed at any one machine, and keeps one display from crowding out the rest.
+const polls = rate.Rate { name: "polls", n: 20, per: 1s, burst: 200 }
 
 pub shared port Tower = Airfield { record, report }
 
 // Returns when it's canceled, or when a socket fails.
 pub fn serve(sensors: net.Socket, displays: net.Socket) {
   _ = tasks.race(
-    () => answer_each(sensors, answer_sensor),
+    () => answer_each(sensors, (datagram, _) => answer_sensor(datagram)),
     () => answer_each(displays, answer_display),
   )
 }
 
-fn answer_each(socket: net.Socket, answer: fn([u8]) -> Text?) {
+fn answer_each(socket: net.Socket, answer: fn([u8], net.Peer) -> Text?) {
   var datagram = List<u8>()
   while tasks.yield_now() {
     datagram.clear()
     match Udp.receive(socket, edit datagram, protocol.max_request_size) {
-      // A reply that can't be sent is like one that's lost on the way.
-      :ok(_, sender) => if answer(datagram) is some(reply) { _ = Udp.reply(socket, sender, reply) }
+      :ok(_, sender) => {
+        reply = answer(datagram, sender) else continue
+        _ = Udp.reply(socket, sender, reply)  // If this fails, it's like a reply that was lost.
+      }
       :refused | :timed_out => {}
       :closed | :canceled | :malformed => return
     }
@@ -38,7 +45,9 @@ fn answer_sensor(datagram: [u8]) -> Text? {
   }
 }
 
-fn answer_display(datagram: [u8]) -> Text? {
+fn answer_display(datagram: [u8], sender: net.Peer) -> Text? {
+  endpoint = try sender.endpoint()
+  if not rate.spend(polls, "{endpoint.address}", 1) { return none }
   match protocol.parse_poll(datagram) {
     :foreign => none
     :malformed => protocol.malformed_reply
