@@ -15,6 +15,7 @@ pub type Airfield {
   sensors: Map<Text, Sensor> = Map(),  // those that have sent a sample
   advisor: Advisor,
   reviewed: MonotonicTime = MonotonicTime.distant_past(),
+  windy_sensors: List<Text> = [],  // as of that review, since finding them reads every sample
 }
 
 pub fn Airfield.new(config: Config) -> Airfield {
@@ -50,7 +51,7 @@ pub fn Airfield.record(
   // count toward a change of runway.
   if now - @reviewed >= review_interval { _ = @review(now) }
 
-  is_windy_elsewhere = @is_windy_apart_from(name, now)
+  is_windy_elsewhere = @windy_sensors.any(other => other != name)
   if edit @sensors.get(name) is some(known) {
     known.record(sample, is_windy_elsewhere, now, timing) catch refusal { return :refused(refusal) }
   } else {
@@ -58,14 +59,6 @@ pub fn Airfield.record(
   }
 
   :accepted
-}
-
-fn Airfield.is_windy_apart_from(self, name: Str, now: MonotonicTime) -> Bool {
-  timing = @config.seconds
-  @sensors.any((other_name, other) => {
-    if other_name == name or other.health(now, timing) is not :ok { return false }
-    wind.mean_speed(other.recent_samples(now, timing).map(sample => sample.wind)) >= windy
-  })
 }
 
 // Returns none if there's no such runway.
@@ -89,7 +82,13 @@ pub fn Airfield.report(edit self, name: Str, now: MonotonicTime) -> Report? {
 fn Airfield.review(edit self, now: MonotonicTime) -> Advice<Int> {
   outlooks = @config.runways.map(runway => outlook(@evidence(runway, now), @config.knots))
   @reviewed = now
+  @windy_sensors = @sensors.keys().filter(name => @is_windy(name, now))
   @advisor.review(outlooks, now)
+}
+
+fn Airfield.is_windy(self, name: Str, now: MonotonicTime) -> Bool {
+  @health(name, now) is :ok
+    and wind.mean_speed(@recent_samples(name, now).map(sample => sample.wind)) >= windy
 }
 
 // The limits apply to gusts, and not just to the mean.

@@ -86,10 +86,11 @@ pub fn Sensor.record(
   )
 
   // Dropping the frozen samples keeps them out of the average when the sensor recovers.
-  @samples = if vane is :stuck or cups is :stuck {
-    []
+  if vane is :stuck or cups is :stuck {
+    @samples.clear()
   } else {
-    @recent_samples(now, timing) + [sample]
+    @samples.retain(earlier => earlier.age(now) <= timing.window)
+    @samples.push(sample)
   }
 
   @latest = sample

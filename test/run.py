@@ -1,0 +1,116 @@
+#!/usr/bin/env python3
+"""Runs the built server on real sockets: a change of runway, junk, and the largest airfield."""
+import contextlib
+import json
+import os
+import random
+import socket
+import subprocess
+import time
+
+DISPLAYS = int(os.environ["PORT"])
+SENSORS = DISPLAYS + 1
+LIMITS = {"max_crosswind": 15, "max_tailwind": 5}
+
+
+@contextlib.contextmanager
+def server(runways, seconds):
+    with open("airfield.json", "w") as file:
+        json.dump({"runways": runways, "knots": LIMITS, "seconds": seconds}, file)
+    command = [os.environ["PROGRAM"], "--config", "airfield.json"]
+    command += ["--sensors", f"127.0.0.1:{SENSORS}", "--displays", f"127.0.0.1:{DISPLAYS}"]
+    process = subprocess.Popen(command, stdout=subprocess.PIPE)
+    try:
+        assert process.stdout.readline() == b"ready\n"
+        yield
+        process.terminate()
+        assert process.wait(10) == 0
+    finally:
+        process.kill()
+
+
+def connect(port):
+    client = socket.socket(socket.AF_INET, socket.SOCK_DGRAM)
+    client.settimeout(10)
+    client.connect(("127.0.0.1", port))
+    return client
+
+
+sensor, display = connect(SENSORS), connect(DISPLAYS)
+
+
+def now_ms():
+    return time.time_ns() // 1_000_000
+
+
+def send_samples(samples):
+    for name, taken, direction, speed in samples:
+        sensor.send(f"SAMPLE {name} {taken} {direction} {speed}".encode())
+    for sample in samples:
+        reply = sensor.recv(2000)
+        assert reply == b"OK\n", (sample, reply)
+
+
+def poll(runway, tag="t"):
+    display.send(f"WIND {runway} {tag}".encode())
+    reply = display.recv(2000)
+    assert reply.startswith(b"REPORT ") and len(reply) <= 1200, reply
+    return dict(field.split("=") for field in reply.decode().split()[1:])
+
+
+def check_a_change_of_runway():
+    def blow(direction, speed):
+        send_samples([("west", now_ms(), direction, speed)])
+        time.sleep(0.2)
+
+    runways = [
+        {"name": "18", "heading": 180, "sensors": ["west"]},
+        {"name": "36", "heading": 360, "sensors": ["west"]},
+    ]
+    with server(runways, {"stale": 4, "warm_up": 0.1}):
+        assert poll("36")["wind"] == "unavailable"
+        blow(350, 4)
+        blow(10, 4)
+        report = poll("36")
+        assert (report["wind"], report["headwind"], report["advice"]) == ("360", "3.9", "use:36")
+        blow(180, 4)
+        assert poll("36")["advice"] == "use:36"
+        blow(180, 6)
+        report = poll("36")
+        assert (report["limits"], report["advice"]) == ("beyond", "use:18")
+
+        rng = random.Random(1)
+        for size in [0, 1, 200, 256, 257, 60_000]:
+            for port in [SENSORS, DISPLAYS]:
+                with connect(port) as stranger:
+                    for prefix in [b"", b"WIND ", b"SAMPLE west "]:
+                        stranger.send(prefix + rng.randbytes(size))
+            time.sleep(0.05)
+
+        time.sleep(4)
+        report = poll("18")
+        assert (report["wind"], report["advice"]) == ("unavailable", "unavailable")
+
+
+def check_the_largest_airfield():
+    """Every runway has the most sensors, and each of those has a nearly full window."""
+    names = [f"sensor-{i:09}" for i in range(32 * 8)]
+    runways = [
+        {"name": f"runway-{i:09}", "heading": i * 11, "sensors": names[i::32]} for i in range(32)
+    ]
+    with server(runways, {"window": 600, "stale": 600}):
+        first = now_ms() - 590_000
+        for i in range(5300):
+            samples = [(name, first + i * 110, i % 7, 1 + i % 2) for name in names]
+            for at in range(0, len(samples), 64):  # few enough to fit in a socket's buffer
+                send_samples(samples[at : at + 64])
+
+        began = time.monotonic()
+        for runway in runways:
+            report = poll(runway["name"], tag="x" * 16)
+            assert (report["wind"], report["advice"]) == ("003", "use:runway-000000000"), report
+        print(f"{report['samples']} samples: {(time.monotonic() - began) / 32 * 1000:.0f} ms a poll")
+
+
+check_a_change_of_runway()
+check_the_largest_airfield()
