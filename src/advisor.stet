@@ -13,10 +13,10 @@ pub type Advice<Runway> = use(Runway) | no_runway | unavailable
 pub data Reluctance { margin: Knots, hold: Duration }
 
 pub type Advisor {
-  reluctance: Reluctance,
+  pub readonly reluctance: Reluctance,
 
   // This is kept while no runway can be advised, so that the same one is taken up again.
-  chosen: Int? = none,
+  pub readonly chosen: Int? = none,
 
   // For each runway, when it began to be better than the chosen one. Each has its own time, so two
   // that take turns at being best don't hold each other back.
@@ -28,8 +28,40 @@ pub fn Advisor.new(runways: Size, reluctance: Reluctance) -> Advisor {
   Advisor { reluctance, better_since: List.filled(runways, none) }
 }
 
+spec fn beats(rival: Outlook, current: Outlook, margin: Knots) -> Bool {
+  rival is :usable(more) and if current is :usable(less) { more >= less + margin }
+}
+
 pub fn Advisor.review(edit self, outlooks: [Outlook], now: MonotonicTime) -> Advice<Int> {
   require outlooks.size == @better_since.size
+  claim @better_since.size == outlooks.size and @reluctance == old @reluctance
+  spec before = (old self).chosen_outlook(outlooks)
+
+  // Only a runway that's known to be within the limits is advised.
+  claim if result is :use(runway) { @chosen == runway and outlooks[runway] is :usable(_) }
+  claim (result is :no_runway) == every outlook in outlooks { outlook is :beyond_limits }
+
+  // If the chosen runway is usable, or a limit rules it out and another is, a runway is advised.
+  claim if before is :usable(_) { result is :use(_) }
+  claim if before is :beyond_limits and outlooks.any(outlook => outlook is :usable(_)) {
+    result is :use(_)
+  }
+
+  // Unless a limit forces it, a change goes to a runway that's better, and has been for the hold.
+  claim if old @chosen is not none and @chosen != old @chosen and before is not :beyond_limits {
+    @chosen is some(runway)
+      and beats(outlooks[runway], before, @reluctance.margin)
+      and now - ((old @better_since)[runway] else now) >= @reluctance.hold
+  }
+
+  // That time is dropped at any review where the runway isn't better, and at every change.
+  claim every runway, time in @better_since {
+    if time is some(since) {
+      @chosen == old @chosen
+        and beats(outlooks[runway], before, @reluctance.margin)
+        and since == ((old @better_since)[runway] else now)
+    }
+  }
 
   current = @chosen_outlook(outlooks)
   for runway, outlook in outlooks {
