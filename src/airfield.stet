@@ -17,6 +17,7 @@ pub type Airfield {
   reviewed: MonotonicTime = MonotonicTime.distant_past(),
   windy_sensors: List<Text> = [],  // as of that review, since finding them reads every sample
 }
+  claim @advisor.better_since.size == @config.runways.size
 
 pub fn Airfield.new(config: Config) -> Airfield {
   reluctance = Reluctance { margin: config.knots.change_margin, hold: config.seconds.hold }
@@ -43,6 +44,13 @@ pub fn Airfield.record(
   age: Duration,
   now: MonotonicTime,
 ) -> Outcome {
+  // An accepted wind is held under the time when it was measured, unless its sensor is stuck.
+  claim if result is :accepted {
+    @sensors.get(name) is some(sensor)
+      and sensor.latest == Sample { taken: now - age, wind }
+      and (sensor.is_stuck() or sensor.samples.has(sensor.latest))
+  }
+
   if not @config.has_sensor(name) { return :unknown_sensor }
   timing = @config.seconds
   sample = Sample.dated(wind, age, now, timing) catch refusal { return :refused(refusal) }
@@ -61,8 +69,56 @@ pub fn Airfield.record(
   :accepted
 }
 
+// One of the runway's sensors isn't stuck, and has measured the wind lately.
+spec fn is_observed(airfield: Airfield, runway: Runway, now: MonotonicTime) -> Bool {
+  any name in runway.sensors {
+    airfield.sensors.get(name) is some(sensor)
+      and not sensor.is_stuck()
+      and now - sensor.latest.taken <= airfield.config.seconds.stale
+  }
+}
+
+spec fn is_safe(airfield: Airfield, runway: Runway, now: MonotonicTime) -> Bool {
+  limits = airfield.config.knots
+  stays_within(airfield, runway, limits.max_crosswind, limits.max_tailwind, now)
+}
+
+// None of the runway's sensors holds a sample from the window that's beyond these components.
+spec fn stays_within(
+  airfield: Airfield,
+  runway: Runway,
+  crosswind: Knots,
+  tailwind: Knots,
+  now: MonotonicTime,
+) -> Bool {
+  every name in runway.sensors {
+    if airfield.sensors.get(name) is some(sensor) {
+      every sample in sensor.samples {
+        if now - sample.taken <= airfield.config.seconds.window {
+          wind.is_within(sample.wind, runway.heading, crosswind, tailwind)
+        }
+      }
+    }
+  }
+}
+
 // Returns none if there's no such runway.
 pub fn Airfield.report(edit self, name: Str, now: MonotonicTime) -> Report? {
+  claim identical(@sensors, old @sensors) and @config == old @config
+  claim (result is none) == every runway in @config.runways { runway.name != name }
+
+  // No wind is reported, calm or otherwise, without a fresh sample.
+  claim if result is some(report) and report.evidence is not none {
+    any runway in @config.runways { runway.name == name and is_observed(self, runway, now) }
+  }
+
+  // No runway is advised blindly, or after a recent wind beyond a limit.
+  claim if result is some(report) and report.advice is :use(advised) {
+    any runway in @config.runways {
+      runway.name == advised and is_observed(self, runway, now) and is_safe(self, runway, now)
+    }
+  }
+
   position = try @config.find_runway(name)
   advice = @review(now)
   runway = @config.runways[position]
@@ -80,6 +136,11 @@ pub fn Airfield.report(edit self, name: Str, now: MonotonicTime) -> Report? {
 }
 
 fn Airfield.review(edit self, now: MonotonicTime) -> Advice<Int> {
+  claim identical(@sensors, old @sensors) and @config == old @config
+  claim if result is :use(chosen) {
+    is_observed(self, @config.runways[chosen], now) and is_safe(self, @config.runways[chosen], now)
+  }
+
   outlooks = @config.runways.map(runway => outlook(@evidence(runway, now), @config.knots))
   @reviewed = now
   @windy_sensors = @sensors.keys().filter(name => @is_windy(name, now))
@@ -108,11 +169,28 @@ fn Airfield.health(self, name: Str, now: MonotonicTime) -> Health {
 // One working sensor is enough. What the others measured in the window still counts, so that a
 // gust isn't forgotten when the sensor that saw it falls silent.
 fn Airfield.evidence(self, runway: Runway, now: MonotonicTime) -> Evidence? {
+  claim (result is not none) == runway.sensors.any(name => @health(name, now) is :ok)
+  claim if result is some(evidence) {
+    is_observed(self, runway, now)
+      and stays_within(
+        self, runway, evidence.summary.peak_crosswind, evidence.summary.peak_tailwind, now,
+      )
+  }
+
   if not runway.sensors.any(name => @health(name, now) is :ok) { return none }
   samples = runway.sensors.flat_map(name => @recent_samples(name, now))
   ages = samples.map(sample => sample.age(now))
+  summary = wind.summarize(samples.map(sample => sample.wind), runway.heading)
+  prove every sample in samples {
+    wind.is_within(sample.wind, runway.heading, summary.peak_crosswind, summary.peak_tailwind)
+  }
+
+  prove every name in runway.sensors {
+    every sample in @recent_samples(name, now) { samples.has(sample) }
+  }
+
   Evidence {
-    summary: wind.summarize(samples.map(sample => sample.wind), runway.heading),
+    summary,
     samples: samples.size,
     age: ages.min() else panic("a working sensor has a recent sample"),
     oldest: ages.max() else panic("a working sensor has a recent sample"),
@@ -120,5 +198,11 @@ fn Airfield.evidence(self, runway: Runway, now: MonotonicTime) -> Evidence? {
 }
 
 fn Airfield.recent_samples(self, name: Str, now: MonotonicTime) -> List<Sample> {
+  claim if @sensors.get(name) is some(sensor) {
+    every sample in sensor.samples {
+      if now - sample.taken <= @config.seconds.window { result.has(sample) }
+    }
+  }
+
   @sensors.get(name)?.recent_samples(now, @config.seconds) else []
 }

@@ -47,7 +47,7 @@ pub type Sensor {
   cups: Part,
 }
   // Nothing that a stuck sensor measured is kept.
-  claim if @vane is :stuck or @cups is :stuck { @samples.is_empty() }
+  claim if @vane is :stuck or @cups is :stuck { @samples.is_empty() } else { @samples.has(@latest) }
 
 pub fn Sensor.new(first: Sample) -> Sensor {
   Sensor {
@@ -67,6 +67,14 @@ pub fn Sensor.record(
   now: MonotonicTime,
   timing: Timing,
 ) {
+  claim fails == (sample.taken - old @latest.taken < 100ms)
+  claim if fails { self == old self } else { @latest == sample }
+
+  // A sample is kept until it leaves the window, unless the sensor sticks.
+  claim if succeeds and not @is_stuck() {
+    @samples == (old self).recent_samples(now, timing) + [sample]
+  }
+
   gap = sample.taken - @latest.taken
   if gap < min_spacing { fail Refusal.too_soon }
   if gap > timing.stale or @is_stuck() { @reporting_since = sample.taken }

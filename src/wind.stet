@@ -26,13 +26,32 @@ pub data Summary {
   peak_tailwind: Knots,
 }
 
-// A wind's component along some direction, in tenths of a knot times `scale`.
+// A wind's component along or across some heading, in tenths of a knot times `scale`.
 type Component = Int where -2500 * scale <= it <= 2500 * scale
 
-fn Wind.component(self, toward: Int) -> Component { @speed.units * cosine(@direction - toward) }
+fn Wind.along(self, heading: Degrees) -> Component { @speed.units * cosine(@direction - heading) }
+
+fn Wind.across(self, heading: Degrees) -> Component { @speed.units * sine(@direction - heading) }
+
+pub spec fn is_within(wind: Wind, heading: Int, crosswind: Knots, tailwind: Knots) -> Bool {
+  off_the_nose = wind.direction - heading
+  (wind.speed.units * sine(off_the_nose)).abs() <= crosswind.units * scale
+    and -wind.speed.units * cosine(off_the_nose) <= tailwind.units * scale
+}
 
 pub fn summarize(winds: [Wind], heading: Degrees) -> Summary {
   require not winds.is_empty()
+  claim (result.direction is :calm) == every wind in winds { wind.speed < 1 }
+
+  // Winds from either side of north never average to the southern half of the compass.
+  claim if winds.all(wind => wind.direction <= 90 or wind.direction >= 270) {
+    if result.direction is :from(direction) { direction <= 90 or direction >= 270 }
+  }
+
+  // The peaks cover every reading.
+  claim every wind in winds {
+    is_within(wind, heading, result.peak_crosswind, result.peak_tailwind)
+  }
 
   speed = mean_speed(winds)
   top_speed = peak(winds, wind => wind.speed.units * scale)
@@ -40,10 +59,10 @@ pub fn summarize(winds: [Wind], heading: Degrees) -> Summary {
     direction: mean_direction(winds),
     speed,
     gust: if top_speed - speed >= gust_margin { top_speed } else { none },
-    headwind: mean(winds, wind => wind.component(heading)),
-    crosswind: mean(winds, wind => wind.component(heading + 90)),
-    peak_crosswind: peak(winds, wind => wind.component(heading + 90).abs()),
-    peak_tailwind: peak(winds, wind => -wind.component(heading)),
+    headwind: mean(winds, wind => wind.along(heading)),
+    crosswind: mean(winds, wind => wind.across(heading)),
+    peak_crosswind: peak(winds, wind => wind.across(heading).abs()),
+    peak_tailwind: peak(winds, wind => -wind.along(heading)),
   }
 }
 
@@ -55,20 +74,13 @@ pub fn mean_speed(winds: [Wind]) -> Knots {
 
 // Adds the winds as vectors, so a strong one counts for more than a light one.
 fn mean_direction(winds: [Wind]) -> Direction {
-  claim (result is :calm) == every wind in winds { wind.speed < 1 }
-
-  // Winds from either side of north never average to the southern half of the compass.
-  claim if winds.all(wind => wind.direction <= 90 or wind.direction >= 270) {
-    if result is :from(direction) { direction <= 90 or direction >= 270 }
-  }
-
   if winds.all(wind => wind.speed < calm_below) { return :calm }
-  north = total(winds, wind => wind.component(0))
-  east = total(winds, wind => wind.component(90))
+  north = total(winds, wind => wind.along(0))
+  east = total(winds, wind => wind.across(0))
   direction = compass.bearing(north, east)
 
   // If over half of the wind cancels out, what's left of it has no direction worth reporting.
-  net = total(winds, wind => wind.component(direction))
+  net = total(winds, wind => wind.along(direction))
   if 2 * net < total(winds, wind => wind.speed.units * scale) { return :variable }
   :from(direction)
 }
@@ -85,8 +97,6 @@ fn mean(winds: [Wind], part: fn(Wind) -> Component) -> Knots {
 
 // Rounds up, so that a wind that's only just beyond a limit is still beyond it.
 fn peak(winds: [Wind], part: fn(Wind) -> Component) -> Knots {
-  var highest: Component = 0
-  for wind in winds { highest = max(highest, part(wind)) }
-
+  highest = max(winds.map(wind => part(wind)).max() else 0, 0)
   Knots.units(highest.ceil_div(scale))
 }
