@@ -1,10 +1,8 @@
 // Decides which runway to use. A runway is its position in the config.
-import ./wind { Knots }
+import ./wind { Knots, Velocity }
 
 // What the wind says about one runway.
-pub type Outlook = unknown | beyond_limits | usable(headwind: Headwind)
-
-pub type Headwind = Knots where -250 <= it <= 250
+pub type Outlook = unknown | beyond_limits | usable(headwind: Velocity)
 
 // `no_runway` means that every one is known to be beyond the limits.
 pub type Advice<Runway> = use(Runway) | no_runway | unavailable
@@ -82,7 +80,9 @@ pub fn Advisor.review(edit self, outlooks: [Outlook], now: MonotonicTime) -> Adv
 
 // Of the rivals that have lasted, returns the one with most headwind, or the first in a tie.
 fn Advisor.best_rival(self, outlooks: [Outlook], is_urgent: Bool, now: MonotonicTime) -> Int? {
-  var best: (Int, Headwind)? = none
+  require outlooks.size == @better_since.size
+
+  var best: (Int, Velocity)? = none
   for runway, outlook in outlooks {
     :usable(headwind) = outlook else continue
     since = @better_since[runway] else continue
@@ -95,6 +95,8 @@ fn Advisor.best_rival(self, outlooks: [Outlook], is_urgent: Bool, now: Monotonic
 }
 
 fn Advisor.chosen_outlook(self, outlooks: [Outlook]) -> Outlook {
+  require outlooks.size == @better_since.size
+
   if @chosen is some(runway) { outlooks[runway] } else { :unknown }
 }
 
@@ -105,6 +107,8 @@ fn is_better(rival: Outlook, current: Outlook, margin: Knots) -> Bool {
 }
 
 fn Advisor.advice(self, outlooks: [Outlook]) -> Advice<Int> {
+  require outlooks.size == @better_since.size
+
   if @chosen is some(runway) and outlooks[runway] is :usable(_) { return :use(runway) }
   if outlooks.all(outlook => outlook is :beyond_limits) { :no_runway } else { :unavailable }
 }

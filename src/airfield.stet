@@ -1,5 +1,8 @@
 // All that the server knows, and the reports that it makes from that.
+must not panic
+
 import ./advisor { Advice, Advisor, Outlook, Reluctance }
+import ./compass { Degrees }
 import ./config { Config, Limits, Name, Runway }
 import ./sensor { Health, Sample, Sensor }
 import ./wind { Knots, Summary, Wind }
@@ -179,21 +182,32 @@ fn Airfield.evidence(self, runway: Runway, now: MonotonicTime) -> Evidence? {
 
   if not runway.sensors.any(name => @health(name, now) is :ok) { return none }
   samples = runway.sensors.flat_map(name => @recent_samples(name, now))
-  ages = samples.map(sample => sample.age(now))
-  summary = wind.summarize(samples.map(sample => sample.wind), runway.heading)
-  prove every sample in samples {
-    wind.is_within(sample.wind, runway.heading, summary.peak_crosswind, summary.peak_tailwind)
-  }
-
   prove every name in runway.sensors {
     every sample in @recent_samples(name, now) { samples.has(sample) }
   }
 
+  prove every name in runway.sensors {
+    if @health(name, now) is :ok { not @recent_samples(name, now).is_empty() }
+  }
+
+  prove every name in runway.sensors { @recent_samples(name, now).size <= samples.size }
+  Evidence.of(samples, runway.heading, now)
+}
+
+fn Evidence.of(samples: [Sample], heading: Degrees, now: MonotonicTime) -> Evidence {
+  require not samples.is_empty()
+  claim every sample in samples {
+    wind.is_within(
+      sample.wind, heading, result.summary.peak_crosswind, result.summary.peak_tailwind,
+    )
+  }
+
+  ages = samples.map(sample => sample.age(now))
   Evidence {
-    summary,
+    summary: wind.summarize(samples.map(sample => sample.wind), heading),
     samples: samples.size,
-    age: ages.min() else panic("a working sensor has a recent sample"),
-    oldest: ages.max() else panic("a working sensor has a recent sample"),
+    age: ages.min() else panic("there's a sample"),
+    oldest: ages.max() else panic("there's a sample"),
   }
 }
 

@@ -1,5 +1,4 @@
 import json
-import ./compass { Degrees }
 import ./wind { Speed }
 
 // One strip, with a sensor at each end and one that both directions share.

@@ -1,4 +1,6 @@
 // A UDP server that summarizes the wind for each runway, and advises which runway to use.
+must only panic explicitly
+
 import cli
 import io
 import net

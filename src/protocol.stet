@@ -1,4 +1,6 @@
 // The text of each datagram. README.md describes it.
+must not panic
+
 import ./advisor { Advice, Outlook }
 import ./airfield { Evidence, Outcome, Report }
 import ./compass { Degrees }
@@ -79,7 +81,7 @@ fn wind_fields(evidence: Evidence) -> Text {
     "speed={summary.speed}",
     "gust={summary.gust?.text() else "none"}",
     "headwind={summary.headwind}",
-    "crosswind={summary.crosswind.abs()}",
+    "crosswind={max(summary.crosswind, -summary.crosswind)}",
     "crosswind_from={side_of(summary.crosswind)}",
     "peak_crosswind={summary.peak_crosswind}",
     "peak_tailwind={summary.peak_tailwind}",

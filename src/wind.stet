@@ -5,6 +5,7 @@ pub type Knots = Decimal(1)
 
 // The strongest gust on record is 220 knots.
 pub type Speed = Knots where 0 <= it <= 250
+pub type Velocity = Knots where -250 <= it <= 250
 
 const calm_below: Knots = 1
 const gust_margin: Knots = 5
@@ -20,8 +21,8 @@ pub data Summary {
   direction: Direction,
   speed: Knots,
   gust: Knots?,
-  headwind: Knots,
-  crosswind: Knots,
+  headwind: Velocity,
+  crosswind: Velocity,
   peak_crosswind: Knots,
   peak_tailwind: Knots,
 }
@@ -88,7 +89,7 @@ fn mean_direction(winds: [Wind]) -> Direction {
 fn total(winds: [Wind], part: fn(Wind) -> Component) -> i128 { winds.sum(wind => i128(part(wind))) }
 
 // Rounds to the nearest tenth, and a half away from zero, so that opposite runways agree.
-fn mean(winds: [Wind], part: fn(Wind) -> Component) -> Knots {
+fn mean(winds: [Wind], part: fn(Wind) -> Component) -> Velocity {
   require not winds.is_empty()
 
   exact = Int(total(winds, part) / winds.size)
