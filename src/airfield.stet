@@ -181,17 +181,20 @@ fn Airfield.evidence(self, runway: Runway, now: MonotonicTime) -> Evidence? {
   }
 
   if not runway.sensors.any(name => @health(name, now) is :ok) { return none }
-  samples = runway.sensors.flat_map(name => @recent_samples(name, now))
-  prove every name in runway.sensors {
-    every sample in @recent_samples(name, now) { samples.has(sample) }
+  Evidence.of(@pooled_samples(runway, now), runway.heading, now)
+}
+
+fn Airfield.pooled_samples(self, runway: Runway, now: MonotonicTime) -> List<Sample> {
+  claim if runway.sensors.any(name => @health(name, now) is :ok) { not result.is_empty() }
+  claim every name in runway.sensors {
+    if @sensors.get(name) is some(sensor) {
+      every sample in sensor.samples {
+        if now - sample.taken <= @config.seconds.window { result.has(sample) }
+      }
+    }
   }
 
-  prove every name in runway.sensors {
-    if @health(name, now) is :ok { not @recent_samples(name, now).is_empty() }
-  }
-
-  prove every name in runway.sensors { @recent_samples(name, now).size <= samples.size }
-  Evidence.of(samples, runway.heading, now)
+  runway.sensors.flat_map(name => @recent_samples(name, now))
 }
 
 fn Evidence.of(samples: [Sample], heading: Degrees, now: MonotonicTime) -> Evidence {

@@ -40,14 +40,18 @@ pub spec fn is_within(wind: Wind, heading: Int, crosswind: Knots, tailwind: Knot
     and -wind.speed.units * cosine(off_the_nose) <= tailwind.units * scale
 }
 
+pub spec fn stays_northerly(winds: [Wind], average: Direction) -> Bool {
+  if winds.all(wind => wind.direction <= 90 or wind.direction >= 270) {
+    if average is :from(direction) { direction <= 90 or direction >= 270 }
+  }
+}
+
 pub fn summarize(winds: [Wind], heading: Degrees) -> Summary {
   require not winds.is_empty()
   claim (result.direction is :calm) == every wind in winds { wind.speed < 1 }
 
   // Winds from either side of north never average to the southern half of the compass.
-  claim if winds.all(wind => wind.direction <= 90 or wind.direction >= 270) {
-    if result.direction is :from(direction) { direction <= 90 or direction >= 270 }
-  }
+  claim stays_northerly(winds, result.direction)
 
   // The peaks cover every reading.
   claim every wind in winds {
@@ -75,6 +79,8 @@ pub fn mean_speed(winds: [Wind]) -> Knots {
 
 // Adds the winds as vectors, so a strong one counts for more than a light one.
 fn mean_direction(winds: [Wind]) -> Direction {
+  claim stays_northerly(winds, result)
+
   if winds.all(wind => wind.speed < calm_below) { return :calm }
   north = total(winds, wind => wind.along(0))
   east = total(winds, wind => wind.across(0))
