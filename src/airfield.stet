@@ -54,6 +54,15 @@ pub fn Airfield.record(
       and (sensor.is_stuck() or sensor.samples.has(sensor.latest))
   }
 
+  // No sensor loses a sample from the window, unless it sticks.
+  claim every other, before in old @sensors {
+    @sensors.get(other) is some(after) and every sample in before.samples {
+      if now - sample.taken <= @config.seconds.window {
+        after.is_stuck() or after.samples.has(sample)
+      }
+    }
+  }
+
   if not @config.has_sensor(name) { return :unknown_sensor }
   timing = @config.seconds
   sample = Sample.dated(wind, age, now, timing) catch refusal { return :refused(refusal) }
