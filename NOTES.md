@@ -12,3 +12,18 @@
 4. While the advised runway is within the limits, the advice moves to another only when the evidence has lasted.
 5. A sensor that appears stuck counts for nothing in a report or in the advice.
 6. No datagram stops the server.
+
+## Other rules
+- A runway's figures pool the samples of all its sensors, so a faster sensor counts for more. Samples from one that's stale or warming up count until they leave the window, as long as another is `ok`.
+- Directions are averaged as vectors, weighted by speed. The wind is `variable` if over half of it cancels out, and `calm` if every sample is under 1 knot.
+- A wind exactly at a limit is within it.
+- A refused sample counts for nothing, even if it holds a gust.
+- A sensor is stuck if either its speed or its direction stops changing. Its direction may rest below 3 knots. Its speed may rest at 0, unless another working sensor has a mean of 5 knots or more.
+- A stuck sensor stays so until the stuck reading changes. Then, as after being stale, it warms up again.
+- When the advised runway goes beyond a limit, the usable one with most headwind is advised at once. A tie goes to the first in the config. If there's none, the same runway is taken up again when it's usable, unless another is usable sooner.
+- When the advised runway's wind is unavailable, so is the advice, until that wind returns or another runway has been usable for the hold. Any usable runway counts as better than one whose wind is unknown.
+- The first advice comes as soon as every runway's wind is known, or else when one has been usable for the hold.
+- The advice is reviewed at each poll, and as samples arrive, up to twice a second. Any review at which a runway isn't better starts its hold again.
+- Ages and holds run on the steady clock, so setting the date doesn't change them.
+- Nothing is saved. After a restart the sensors warm up again, and the runway is chosen afresh.
+- The exit code is 0 after SIGTERM, 2 for a bad option or config, and 1 for any other failure.

@@ -1,6 +1,72 @@
 # Wind for Each Runway
 
-A UDP server that summarizes wind readings for each runway, and advises which runway to use.
+A UDP server for a control tower's training room. It takes timed samples from simulated wind sensors, and answers each display's poll with a runway's average wind, gusts, headwind and crosswind, the age of that evidence, and which runway to use.
+
+## Running it
 
     stet build
     tmp/main --config airfield.json --sensors 127.0.0.1:9001 --displays 127.0.0.1:9000
+
+It prints `ready`, and runs until SIGTERM. In another bash, play a sensor for 12 seconds, and then a display:
+
+    for i in {1..12}; do
+      echo "SAMPLE middle $(date +%s)000 $((295 + i % 3 * 5)) $((10 + i % 4))" >/dev/udp/127.0.0.1/9001
+      sleep 1
+    done
+    exec 3<>/dev/udp/127.0.0.1/9000; echo "WIND 27" >&3; head -n 1 <&3
+
+The reply is one line, and the ages will vary:
+
+    REPORT runway=27 wind=300 speed=11.5 gust=none headwind=9.9 crosswind=5.7 crosswind_from=right peak_crosswind=7.5 peak_tailwind=0.0 age=1.9 oldest=12.9 samples=12 sensors=east:missing,middle:ok limits=within advice=use:27
+
+Anyone who can reach the `--sensors` address can send samples, so keep it private.
+
+## The config
+[airfield.json](airfield.json) is an example. Each of up to 32 `runways` is one direction of a strip, with a `name`, a `heading` in degrees, and the names of 1 to 8 `sensors`, which runways may share. A name is 1 to 16 letters, digits, `-` or `_`. Headings and winds must use the same north.
+
+| Setting | Default | Meaning |
+|-|-|-|
+| `knots.max_crosswind`, `knots.max_tailwind` | required | The limits, including gusts |
+| `knots.change_margin` | 3 | How much more mean headwind makes another runway better |
+| `seconds.hold` | 180 | How long it has to be better before it's advised. Keep this longer than `window`, since a brief shift stays in the average that long |
+| `seconds.window` | 120 | How long a sample counts, up to 600 |
+| `seconds.stale` | 15 | How long a sensor may be silent, up to `window` |
+| `seconds.warm_up` | 10 | How long a sensor has to report before it's relied on |
+| `seconds.stuck` | 120 | How long a sensor's speed or direction may stay exactly the same |
+
+## The protocol
+A request is one datagram of up to 256 bytes, with spaces between its words. A reply is one line. A datagram that's longer, or that begins with any other word, is ignored.
+
+**`SAMPLE sensor time direction speed`** goes to the sensors' address. The time is in Unix milliseconds, the direction is whole degrees from 0 to 360, and the speed is 0 to 250 knots, with at most one decimal. The reply is `OK`, or `ERROR` and one of:
+- `malformed` or `unknown_sensor`
+- `too_old`, if it's already stale, or `in_future`, if it's over a second ahead of the server's clock
+- `too_soon`, if it isn't at least 100 ms after that sensor's latest, as with a repeated or overtaken datagram
+
+**`WIND runway [tag]`** goes to the displays' address. The tag is any name, and the reply repeats it, so that a display can discard a late reply to an earlier poll. The reply is `ERROR malformed`, `ERROR unknown_runway runway=… [tag=…]`, or `REPORT runway=… [tag=…]` and these fields:
+
+| Field | Value |
+|-|-|
+| `wind` | The mean direction, `001` to `360`, or `calm`, `variable` or `unavailable`. If it's unavailable, `speed` to `samples` are left out |
+| `speed`, `gust` | The mean speed in knots, and the highest if that's at least 5 more, or else `none` |
+| `headwind` | The mean, which is negative for a tailwind |
+| `crosswind`, `crosswind_from` | The mean, and `left`, `right` or `none` |
+| `peak_crosswind`, `peak_tailwind` | The worst in any one sample, rounded up. The limits apply to these |
+| `age`, `oldest`, `samples` | Seconds since the newest and the oldest sample were taken, and how many there are |
+| `sensors` | Each of the runway's, as `ok`, `warming_up`, `stuck`, `stale` or `missing`. The wind is unavailable unless one is `ok` |
+| `limits` | Whether this runway is `within` or `beyond` them, or `unavailable` |
+| `advice` | For the airfield: `use:` and a runway, `no_runway` if all are beyond the limits, or `unavailable` |
+
+One IP address gets 20 replies a second to its polls, in bursts of up to 200, and the rest are dropped. [NOTES.md](NOTES.md) has the finer rules.
+
+## What's proved
+- Winds that are all from the northern half of the compass never average to a direction in the southern half. That the average is accurate, and lies among the readings, is only tested.
+- A runway is advised only if it has a sensor that's neither stale nor stuck, and none of the samples that its sensors hold from the window is beyond a limit. A sensor holds each sample that it accepts for the whole window, unless it sticks. The table of sines behind this is only tested.
+- No wind is reported, calm or otherwise, without such a sensor. A set of readings is called calm exactly when all are under 1 knot.
+- Unless a limit forces it, the advisor changes runway only to one that was better at every review for the whole hold. If a limit rules its runway out and another is usable, it advises one at once. That the reviews come often enough, and get the right headwinds, is only tested.
+- A stuck sensor holds no samples. Telling that it's stuck is only tested.
+- Reading a datagram, recording a sample and writing a reply never panic.
+
+The other figures in a report, the protocol's text, the clocks, the sockets and the limit on polls are only tested: by the real `main` on a simulated network, and by test/run.py on the built program. The config is checked at startup.
+
+## The code
+In src/, `compass` and `wind` do the arithmetic, `sensor` judges one instrument, `advisor` chooses a runway, and `airfield` joins them into reports. `protocol` has the text, and `serve` and `main` the sockets and clocks.
