@@ -69,4 +69,4 @@ One IP address gets 20 replies a second to its polls, in bursts of up to 200, an
 The other figures in a report, the protocol's text, the clocks, the sockets and the limit on polls are only tested: by the real `main` on a simulated network, and by test/run.py on the built program. The config is checked at startup.
 
 ## The code
-In src/, `compass` and `wind` do the arithmetic, `sensor` judges one instrument, `advisor` chooses a runway, and `airfield` joins them into reports. `protocol` has the text, and `serve` and `main` the sockets and clocks.
+In src/, `compass` and `wind` do the arithmetic, `sensor` judges one instrument, `advisor` chooses a runway, and `airfield` joins them into reports. `protocol` has the text, `calendar` keeps the two clocks in step, and `serve` and `main` have the sockets.

@@ -3,6 +3,7 @@ import net
 import tasks
 import server/rate
 import ./airfield { Airfield }
+import ./calendar { Calendar, Glance }
 import ./protocol
 
 // A report is many times the size of its poll, and a poll's address can be forged. This limits what
@@ -13,10 +14,18 @@ pub shared port Tower = Airfield { record, report }
 
 // Returns when it's canceled, or when a socket fails.
 pub fn serve(sensors: net.Socket, displays: net.Socket) {
-  _ = tasks.race(
-    () => answer_each(sensors, (datagram, _) => answer_sensor(datagram)),
-    () => answer_each(displays, answer_display),
-  )
+  _ = tasks.race(() => answer_sensors(sensors), () => answer_each(displays, answer_display))
+}
+
+fn answer_sensors(socket: net.Socket) {
+  var calendar = Calendar(read_clocks())
+  answer_each(socket, (datagram, _) => answer_sensor(datagram, edit calendar))
+}
+
+fn read_clocks() -> Glance {
+  before = Clock.monotonic()
+  date = Clock.now()
+  Glance { before, date, after: Clock.monotonic() }
 }
 
 fn answer_each(socket: net.Socket, answer: fn([u8], net.Peer) -> Text?) {
@@ -34,13 +43,14 @@ fn answer_each(socket: net.Socket, answer: fn([u8], net.Peer) -> Text?) {
   }
 }
 
-fn answer_sensor(datagram: [u8]) -> Text? {
+fn answer_sensor(datagram: [u8], edit calendar: Calendar) -> Text? {
   match protocol.parse_reading(datagram) {
     :foreign => none
     :malformed => protocol.malformed_reply
     :valid(reading) => {
-      age = Clock.now() - reading.taken
-      protocol.reading_reply(Tower.record(reading.sensor, reading.wind, age, Clock.monotonic()))
+      glance = read_clocks()
+      age = calendar.read(glance) - reading.taken
+      protocol.reading_reply(Tower.record(reading.sensor, reading.wind, age, glance.after))
     }
   }
 }

@@ -1,5 +1,6 @@
 #!/usr/bin/env python3
-"""Runs the built server on real sockets: a change of runway, junk, and the largest airfield."""
+"""Runs the built server on real sockets: a change of runway, junk, the fastest sensor, and the
+largest airfield."""
 import contextlib
 import json
 import os
@@ -92,6 +93,17 @@ def check_a_change_of_runway():
         assert (report["wind"], report["advice"]) == ("unavailable", "unavailable")
 
 
+def check_the_fastest_sensor():
+    """Samples exactly 100 ms apart all count. Simulated clocks don't tick between two readings."""
+    with server([{"name": "36", "heading": 360, "sensors": ["west"]}], {"stale": 120}):
+        first = now_ms() - 60_000
+        for i in range(600):
+            send_samples([("west", first + i * 100, i % 7, 1 + i % 2)])
+        sensor.send(f"SAMPLE west {first + 599 * 100 + 99} 180 30".encode())
+        assert sensor.recv(2000) == b"ERROR too_soon\n"
+        assert poll("36")["samples"] == "600"
+
+
 def check_the_largest_airfield():
     """Every runway has the most sensors, and each of those has a nearly full window."""
     names = [f"sensor-{i:09}" for i in range(32 * 8)]
@@ -113,4 +125,5 @@ def check_the_largest_airfield():
 
 
 check_a_change_of_runway()
+check_the_fastest_sensor()
 check_the_largest_airfield()
