@@ -1,4 +1,5 @@
 import json
+import ./config { Timing }
 import ./wind { Speed }
 
 // One strip, with a sensor at each end and one that both directions share.
@@ -12,8 +13,8 @@ const layout = """
 // An airfield and its clock.
 type Trial { airfield: Airfield, second: Int = 0 }
 
-fn Trial.new() -> Trial {
-  Trial { airfield: Airfield.new(json.decode<Config>(layout)) }
+fn Trial.new(seconds: Timing = Timing {}) -> Trial {
+  Trial { airfield: Airfield.new(Config { ..json.decode<Config>(layout), seconds }) }
 }
 
 fn Trial.now(self) -> MonotonicTime { MonotonicTime.distant_past() + 24h + 1s * @second }
@@ -79,6 +80,56 @@ test "seized cups aren't taken for a calm while another sensor has wind" {
   expect trial.direction("09") == :calm
   trial.run(4m, [:frozen("west", 0, 0), :lively("east", 270, 12)])
   expect trial.health("09") == [:stuck, :missing] and trial.report("09").evidence is none
+}
+
+// Runs the west sensor at 0 beside the feeds, and returns whether it has been set aside.
+fn Trial.doubts_calm(edit self, time: Duration, feeds: [Feed]) -> Bool {
+  @run(time, feeds + [:frozen("west", 0, 0)])
+  @health("09")[0] is :stuck
+}
+
+test "cups at 0 are stuck beside a mean of 5 knots, but not of 4.9, whatever the gusts" {
+  cases: List<(Speed, Speed, Bool)> = [(4, 6, true), (4, 5.8, false), (0, 9.6, false)]
+  (lull, gust, is_windy) = each(cases)
+  var trial = Trial()
+  for _ in 0..150 {
+    trial.run(1s, [:frozen("east", 270, lull), :frozen("west", 0, 0)])
+    trial.run(1s, [:frozen("east", 275, gust), :frozen("west", 0, 0)])
+  }
+
+  expect trial.health("09")[0] == if is_windy { :stuck } else { :ok }
+}
+
+// The east sensor is ok from its 11th sample.
+test "cups at 0 are stuck once another sensor has been ok and windy for two minutes" {
+  var trial = Trial()
+  expect not trial.doubts_calm(130s, [:lively("east", 270, 12)])
+  expect trial.doubts_calm(1s, [:lively("east", 270, 12)])
+}
+
+test "a stale sensor's wind doesn't discredit cups at 0, though it's still in the window" {
+  var trial = Trial()
+  expect not trial.doubts_calm(1m, [:lively("east", 270, 12)])
+  expect not trial.doubts_calm(5m, [])
+}
+
+test "a sensor that's warming up doesn't discredit cups at 0" {
+  var trial = Trial(Timing { warm_up: 5m })
+  expect not trial.doubts_calm(5m, [:lively("east", 270, 12)])
+  expect trial.health("27") == [:warming_up, :missing]
+}
+
+test "a sensor that sticks doesn't discredit cups at 0" {
+  var trial = Trial()
+  expect not trial.doubts_calm(5m, [:frozen("east", 270, 12)])
+  expect trial.health("27") == [:stuck, :missing]
+}
+
+// In this window, its own mean stays over 5 knots for longer than the two minutes.
+test "a sensor's own earlier wind doesn't discredit its cups at 0" {
+  var trial = Trial(Timing { window: 10m })
+  trial.run(2m, [:lively("west", 90, 40)])
+  expect not trial.doubts_calm(5m, [])
 }
 
 test "a gust is remembered after the sensor that saw it falls silent" {
