@@ -46,6 +46,63 @@ pub spec fn stays_northerly(winds: [Wind], average: Direction) -> Bool {
   }
 }
 
+// The nearest whole number to the mean of `count` components, in tenths of a knot.
+spec fn mean_tenths(sum: Int, count: Int) -> Int {
+  if count <= 0 { return 0 }
+  nearest = (2 * sum.abs() + count * scale) / (2 * count * scale)
+  if sum < 0 { -nearest } else { nearest }
+}
+
+pub spec fn speed_tenths(winds: [Wind]) -> Int {
+  mean_tenths(winds.sum(wind => wind.speed.units * scale), winds.size)
+}
+
+pub spec fn headwind_tenths(winds: [Wind], heading: Degrees) -> Int {
+  mean_tenths(winds.sum(wind => wind.speed.units * cosine(wind.direction - heading)), winds.size)
+}
+
+spec fn crosswind_tenths(winds: [Wind], heading: Degrees) -> Int {
+  mean_tenths(winds.sum(wind => wind.speed.units * sine(wind.direction - heading)), winds.size)
+}
+
+// The summary's figures are those of exactly these winds.
+pub spec fn describes(summary: Summary, winds: [Wind], heading: Degrees) -> Bool {
+  (summary.direction is :calm) == (every wind in winds { wind.speed < 1 })
+    and stays_northerly(winds, summary.direction)
+    and has_means(summary, winds, heading)
+    and has_gust(summary, winds)
+    and has_peaks(summary, winds, heading)
+}
+
+spec fn has_means(summary: Summary, winds: [Wind], heading: Degrees) -> Bool {
+  summary.speed.units == speed_tenths(winds)
+    and summary.headwind.units == headwind_tenths(winds, heading)
+    and summary.crosswind.units == crosswind_tenths(winds, heading)
+}
+
+// The gust is the highest speed, if that's at least 5 knots over the mean.
+spec fn has_gust(summary: Summary, winds: [Wind]) -> Bool {
+  gust = summary.gust else return every wind in winds { wind.speed < summary.speed + 5 }
+  gust >= summary.speed + 5
+    and (any wind in winds { wind.speed == gust })
+    and every wind in winds { wind.speed <= gust }
+}
+
+// The peaks cover every wind, and each is 0 or couldn't be a tenth lower.
+spec fn has_peaks(summary: Summary, winds: [Wind], heading: Degrees) -> Bool {
+  crosswind = summary.peak_crosswind
+  tailwind = summary.peak_tailwind
+  (every wind in winds { is_within(wind, heading, crosswind, tailwind) })
+    and (crosswind == 0 or any wind in winds {
+      (wind.speed.units * sine(wind.direction - heading)).abs() > (crosswind.units - 1) * scale
+    })
+    and (tailwind == 0 or any wind in winds {
+      -wind.speed.units * cosine(wind.direction - heading) > (tailwind.units - 1) * scale
+    })
+    and crosswind >= 0
+    and tailwind >= 0
+}
+
 pub fn summarize(winds: [Wind], heading: Degrees) -> Summary {
   require not winds.is_empty()
   claim (result.direction is :calm) == every wind in winds { wind.speed < 1 }
@@ -57,6 +114,8 @@ pub fn summarize(winds: [Wind], heading: Degrees) -> Summary {
   claim every wind in winds {
     is_within(wind, heading, result.peak_crosswind, result.peak_tailwind)
   }
+
+  claim describes(result, winds, heading)
 
   speed = mean_speed(winds)
   top_speed = peak(winds, wind => wind.speed.units * scale)
@@ -73,6 +132,7 @@ pub fn summarize(winds: [Wind], heading: Degrees) -> Summary {
 
 pub fn mean_speed(winds: [Wind]) -> Knots {
   require not winds.is_empty()
+  claim result.units == speed_tenths(winds)
 
   mean(winds, wind => wind.speed.units * scale)
 }
@@ -97,9 +157,26 @@ fn total(winds: [Wind], part: fn(Wind) -> Component) -> i128 { winds.sum(wind =>
 // Rounds to the nearest tenth, and a half away from zero, so that opposite runways agree.
 fn mean(winds: [Wind], part: fn(Wind) -> Component) -> Velocity {
   require not winds.is_empty()
+  claim result.units == mean_tenths(winds.sum(wind => part(wind)), winds.size)
 
   exact = Int(total(winds, part) / winds.size)
+  prove total(winds, part) == winds.sum(wind => part(wind))
+  proof rounds_in_two_steps(winds.sum(wind => part(wind)), winds.size)
   Knots.units(exact.sign() * ((exact.abs() + scale / 2) / scale))
+}
+
+proof fn rounds_in_two_steps(sum: Int, count: Int) {
+  require count > 0
+  claim mean_tenths(sum, count)
+    == (sum / count).sign() * (((sum / count).abs() + scale / 2) / scale)
+
+  spec whole = sum.abs() / count
+  spec nearest = (whole + scale / 2) / scale
+  prove (sum / count).abs() == whole
+  prove whole * count <= sum.abs() < (whole + 1) * count
+  prove nearest * scale * count <= (whole + scale / 2) * count
+  prove (whole + 1 + scale / 2) * count <= (nearest + 1) * scale * count
+  prove (2 * sum.abs() + count * scale) / (2 * count * scale) == nearest
 }
 
 // Rounds up, so that a wind that's only just beyond a limit is still beyond it.
