@@ -49,7 +49,17 @@ pub type Sensor {
   // Nothing that a stuck sensor measured is kept.
   claim if @vane is :stuck or @cups is :stuck { @samples.is_empty() } else { @samples.has(@latest) }
 
+// It holds just that sample, and its warm-up and its time to stick both start there.
+pub spec fn Sensor.is_new(self, first: Sample) -> Bool {
+  @samples == [first]
+    and @reporting_since == first.taken
+    and @vane == :still_since(first.taken)
+    and @cups == @vane
+}
+
 pub fn Sensor.new(first: Sample) -> Sensor {
+  claim result.is_new(first)
+
   Sensor {
     samples: [first],
     latest: first,
@@ -57,6 +67,46 @@ pub fn Sensor.new(first: Sample) -> Sensor {
     vane: :still_since(first.taken),
     cups: :still_since(first.taken),
   }
+}
+
+// A part is stuck just when it hasn't moved, and either it was stuck already, or it has now been
+// still for `limit` with no excuse. Only a move or an excuse starts that time again.
+spec fn Part.follows(
+  self,
+  before: Part,
+  has_moved: Bool,
+  has_excuse: Bool,
+  at: MonotonicTime,
+  limit: Duration,
+) -> Bool {
+  match self {
+    :stuck => not has_moved
+      and if before is :still_since(since) { not has_excuse and at - since >= limit }
+    :still_since(since) => if has_moved or (has_excuse and before is not :stuck) {
+      since == at
+    } else {
+      self == before and at - since < limit
+    }
+  }
+}
+
+// This is what becomes of `before` when it takes the sample that's now the latest.
+pub spec fn Sensor.follows(self, before: Sensor, is_windy_elsewhere: Bool, timing: Timing) -> Bool {
+  Sample { taken, wind } = @latest
+  has_turned = (wind.direction - before.latest.wind.direction) % 360 != 0
+  has_changed_speed = wind.speed != before.latest.wind.speed
+  may_be_calm = wind.speed == 0 and not is_windy_elsewhere
+  was_out = before.is_stuck() or taken - before.latest.taken > timing.stale
+  @vane.follows(before.vane, has_turned, has_excuse: wind.speed < 3, taken, timing.stuck)
+    and @cups.follows(before.cups, has_changed_speed, has_excuse: may_be_calm, taken, timing.stuck)
+    and @reporting_since == if was_out { taken } else { before.reporting_since }
+}
+
+// It isn't stuck, has measured the wind lately, and has warmed up.
+pub spec fn Sensor.is_working(self, now: MonotonicTime, timing: Timing) -> Bool {
+  not @is_stuck()
+    and now - @latest.taken <= timing.stale
+    and @latest.taken - @reporting_since >= timing.warm_up
 }
 
 // Cups that stay at 0 may be in a dead calm, so they're only suspect if `is_windy_elsewhere`.
@@ -74,6 +124,18 @@ pub fn Sensor.record(
   claim if succeeds and not @is_stuck() {
     @samples == (old self).recent_samples(now, timing) + [sample]
   }
+
+  claim if succeeds { @follows(old self, is_windy_elsewhere, timing) }
+
+  // A sensor that follows the wind is never set aside.
+  spec last = old @latest.wind
+  claim if succeeds and sample.wind.speed != last.speed {
+    if sample.wind.direction % 360 != last.direction % 360 { not @is_stuck() }
+  }
+
+  // Repeating a reading never frees a stuck sensor, and one sample never makes one `ok` again.
+  claim if (old self).is_stuck() and sample.wind == last { @is_stuck() }
+  claim if succeeds and (old self).is_stuck() { not @is_working(now, timing) }
 
   gap = sample.taken - @latest.taken
   if gap < min_spacing { fail Refusal.too_soon }
@@ -113,6 +175,11 @@ pub fn Sensor.recent_samples(self, now: MonotonicTime, timing: Timing) -> List<S
 }
 
 pub fn Sensor.health(self, now: MonotonicTime, timing: Timing) -> Health {
+  claim (result is :ok) == @is_working(now, timing)
+  claim (result is :stale) == (now - @latest.taken > timing.stale)
+  claim (result is :stuck) == (@is_stuck() and result is not :stale)
+  claim result is not :missing
+
   if @latest.age(now) > timing.stale { return :stale }
   if @is_stuck() { return :stuck }
   if @latest.taken - @reporting_since < timing.warm_up { return :warming_up }
