@@ -1,6 +1,8 @@
 // All that the server knows, and the reports that it makes from that.
 must not panic
 
+part airfield_terms
+
 import ./advisor { Advice, Advisor, Outlook, Reluctance }
 import ./compass { Degrees }
 import ./config { Config, Limits, Name, Runway }
@@ -81,39 +83,6 @@ pub fn Airfield.record(
   :accepted
 }
 
-// One of the runway's sensors isn't stuck, and has measured the wind lately.
-spec fn is_observed(airfield: Airfield, runway: Runway, now: MonotonicTime) -> Bool {
-  any name in runway.sensors {
-    airfield.sensors.get(name) is some(sensor)
-      and not sensor.is_stuck()
-      and now - sensor.latest.taken <= airfield.config.seconds.stale
-  }
-}
-
-spec fn is_safe(airfield: Airfield, runway: Runway, now: MonotonicTime) -> Bool {
-  limits = airfield.config.knots
-  stays_within(airfield, runway, limits.max_crosswind, limits.max_tailwind, now)
-}
-
-// None of the runway's sensors holds a sample from the window that's beyond these components.
-spec fn stays_within(
-  airfield: Airfield,
-  runway: Runway,
-  crosswind: Knots,
-  tailwind: Knots,
-  now: MonotonicTime,
-) -> Bool {
-  every name in runway.sensors {
-    if airfield.sensors.get(name) is some(sensor) {
-      every sample in sensor.samples {
-        if now - sample.taken <= airfield.config.seconds.window {
-          wind.is_within(sample.wind, runway.heading, crosswind, tailwind)
-        }
-      }
-    }
-  }
-}
-
 // Returns none if there's no such runway.
 pub fn Airfield.report(edit self, name: Str, now: MonotonicTime) -> Report? {
   claim identical(@sensors, old @sensors) and @config == old @config
@@ -122,6 +91,25 @@ pub fn Airfield.report(edit self, name: Str, now: MonotonicTime) -> Report? {
   // No wind is reported, calm or otherwise, without a fresh sample.
   claim if result is some(report) and report.evidence is not none {
     any runway in @config.runways { runway.name == name and is_observed(self, runway, now) }
+  }
+
+  // A wind is reported whenever there's a working sensor, from just the runway's own samples in the
+  // window. What the report says of the limits is true.
+  claim every runway in @config.runways {
+    if runway.name == name and result is some(report) {
+      (report.evidence is not none) == is_observed(self, runway, now)
+        and is_true(report.outlook, self, runway, now)
+        and if report.evidence is some(evidence) {
+          evidence.describes(samples_for(self, runway, now), runway.heading, now)
+        }
+    }
+  }
+
+  // If those samples are all from the north, the wind that's reported isn't from the south.
+  claim every runway in @config.runways {
+    if runway.name == name and result is some(report) and report.evidence is some(evidence) {
+      wind.stays_northerly(winds_of(samples_for(self, runway, now)), evidence.summary.direction)
+    }
   }
 
   // No runway is advised blindly, or after a recent wind beyond a limit.
@@ -182,6 +170,12 @@ fn Airfield.health(self, name: Str, now: MonotonicTime) -> Health {
 // gust isn't forgotten when the sensor that saw it falls silent.
 fn Airfield.evidence(self, runway: Runway, now: MonotonicTime) -> Evidence? {
   claim (result is not none) == runway.sensors.any(name => @health(name, now) is :ok)
+  claim (result is not none) == is_observed(self, runway, now)
+  claim if result is some(evidence) {
+    evidence.describes(samples_for(self, runway, now), runway.heading, now)
+  }
+
+  claim is_true(outlook(result, @config.knots), self, runway, now)
   claim if result is some(evidence) {
     is_observed(self, runway, now)
       and stays_within(
@@ -190,10 +184,13 @@ fn Airfield.evidence(self, runway: Runway, now: MonotonicTime) -> Evidence? {
   }
 
   if not runway.sensors.any(name => @health(name, now) is :ok) { return none }
-  Evidence.of(@pooled_samples(runway, now), runway.heading, now)
+  evidence = Evidence.of(@pooled_samples(runway, now), runway.heading, now)
+  proof peaks_show_what_is_safe(self, runway, evidence.summary, now)
+  evidence
 }
 
 fn Airfield.pooled_samples(self, runway: Runway, now: MonotonicTime) -> List<Sample> {
+  claim result == samples_for(self, runway, now)
   claim if runway.sensors.any(name => @health(name, now) is :ok) { not result.is_empty() }
   claim every name in runway.sensors {
     if @sensors.get(name) is some(sensor) {
@@ -208,6 +205,7 @@ fn Airfield.pooled_samples(self, runway: Runway, now: MonotonicTime) -> List<Sam
 
 fn Evidence.of(samples: [Sample], heading: Degrees, now: MonotonicTime) -> Evidence {
   require not samples.is_empty()
+  claim result.describes(samples, heading, now)
   claim every sample in samples {
     wind.is_within(
       sample.wind, heading, result.summary.peak_crosswind, result.summary.peak_tailwind,
@@ -224,6 +222,7 @@ fn Evidence.of(samples: [Sample], heading: Degrees, now: MonotonicTime) -> Evide
 }
 
 fn Airfield.recent_samples(self, name: Str, now: MonotonicTime) -> List<Sample> {
+  claim result == in_window(self, name, now)
   claim if @sensors.get(name) is some(sensor) {
     every sample in sensor.samples {
       if now - sample.taken <= @config.seconds.window { result.has(sample) }

@@ -1,0 +1,104 @@
+// The terms that the airfield's claims use. They're worked out from the samples and the config,
+// apart from the code that they judge.
+part of airfield
+
+spec fn is_working(airfield: Airfield, name: Str, now: MonotonicTime) -> Bool {
+  airfield.sensors.get(name) is some(sensor) and sensor.is_working(now, airfield.config.seconds)
+}
+
+// One of the runway's sensors isn't stuck, has measured the wind lately, and has warmed up.
+spec fn is_observed(airfield: Airfield, runway: Runway, now: MonotonicTime) -> Bool {
+  any name in runway.sensors { is_working(airfield, name, now) }
+}
+
+spec fn in_window(airfield: Airfield, name: Str, now: MonotonicTime) -> [Sample] {
+  sensor = airfield.sensors.get(name) else return []
+  sensor.samples.filter(sample => now - sample.taken <= airfield.config.seconds.window)
+}
+
+// What the runway's own sensors hold from the window, each sample once.
+spec fn samples_for(airfield: Airfield, runway: Runway, now: MonotonicTime) -> [Sample] {
+  claim every sample in result {
+    now - sample.taken <= airfield.config.seconds.window and any name in runway.sensors {
+      airfield.sensors.get(name) is some(sensor) and sensor.samples.has(sample)
+    }
+  }
+
+  runway.sensors.flat_map(name => in_window(airfield, name, now))
+}
+
+spec fn winds_of(samples: [Sample]) -> [Wind] { samples.map(sample => sample.wind) }
+
+// Every figure is that of exactly these samples. One from a clock that's ahead has an age of 0.
+spec fn Evidence.describes(self, samples: [Sample], heading: Degrees, now: MonotonicTime) -> Bool {
+  wind.describes(@summary, winds_of(samples), heading)
+    and @samples == samples.size
+    and (every sample in samples { @age <= max(now - sample.taken, 0s) <= @oldest })
+    and (any sample in samples { max(now - sample.taken, 0s) == @age })
+    and (any sample in samples { max(now - sample.taken, 0s) == @oldest })
+}
+
+// The runway's wind is unknown unless it's observed, and it's usable just when it's safe.
+spec fn is_true(outlook: Outlook, airfield: Airfield, runway: Runway, now: MonotonicTime) -> Bool {
+  match outlook {
+    :unknown => not is_observed(airfield, runway, now)
+    :beyond_limits => is_observed(airfield, runway, now) and not is_safe(airfield, runway, now)
+    :usable(headwind) => is_observed(airfield, runway, now)
+      and is_safe(airfield, runway, now)
+      and headwind.units == headwind_tenths(airfield, runway, now)
+  }
+}
+
+spec fn headwind_tenths(airfield: Airfield, runway: Runway, now: MonotonicTime) -> Int {
+  wind.headwind_tenths(winds_of(samples_for(airfield, runway, now)), runway.heading)
+}
+
+spec fn is_safe(airfield: Airfield, runway: Runway, now: MonotonicTime) -> Bool {
+  limits = airfield.config.knots
+  stays_within(airfield, runway, limits.max_crosswind, limits.max_tailwind, now)
+}
+
+// None of the runway's sensors holds a sample from the window that's beyond these components.
+spec fn stays_within(
+  airfield: Airfield,
+  runway: Runway,
+  crosswind: Knots,
+  tailwind: Knots,
+  now: MonotonicTime,
+) -> Bool {
+  every name in runway.sensors {
+    if airfield.sensors.get(name) is some(sensor) {
+      every sample in sensor.samples {
+        if now - sample.taken <= airfield.config.seconds.window {
+          wind.is_within(sample.wind, runway.heading, crosswind, tailwind)
+        }
+      }
+    }
+  }
+}
+
+proof fn peaks_show_what_is_safe(
+  airfield: Airfield,
+  runway: Runway,
+  summary: Summary,
+  now: MonotonicTime,
+) {
+  spec winds = winds_of(samples_for(airfield, runway, now))
+  spec limits = airfield.config.knots
+
+  require wind.describes(summary, winds, runway.heading)
+
+  claim if is_safe(airfield, runway, now) {
+    summary.peak_crosswind <= limits.max_crosswind and summary.peak_tailwind <= limits.max_tailwind
+  }
+
+  if is_safe(airfield, runway, now) {
+    prove every sample in samples_for(airfield, runway, now) {
+      wind.is_within(sample.wind, runway.heading, limits.max_crosswind, limits.max_tailwind)
+    }
+
+    prove every reading in winds {
+      wind.is_within(reading, runway.heading, limits.max_crosswind, limits.max_tailwind)
+    }
+  }
+}
