@@ -61,6 +61,28 @@ pub fn Advisor.review(edit self, outlooks: [Outlook], now: MonotonicTime) -> Adv
     }
   }
 
+  // Otherwise it's kept, and a runway that has lasted the hold is never left waiting.
+  claim if @chosen == old @chosen {
+    every runway, outlook in outlooks {
+      if beats(outlook, before, @reluctance.margin) and @chosen != runway {
+        @better_since[runway] is some(since) and now - since < @reluctance.hold
+      }
+    }
+  }
+
+  // The first choice is made as soon as every runway is known and one is usable. Until then, it
+  // waits for the hold.
+  claim if old @chosen is none and not outlooks.has(:unknown) {
+    if outlooks.any(outlook => outlook is :usable(_)) { result is :use(_) }
+  }
+
+  claim if old @chosen is none and outlooks.has(:unknown) and @chosen is some(runway) {
+    now - ((old @better_since)[runway] else now) >= @reluctance.hold
+  }
+
+  // The choice only moves to a usable runway, which is then advised.
+  claim if @chosen != old @chosen { result is :use(_) }
+
   current = @chosen_outlook(outlooks)
   for runway, outlook in outlooks {
     is_rival = @chosen != runway and is_better(outlook, current, @reluctance.margin)

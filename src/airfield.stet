@@ -23,8 +23,13 @@ pub type Airfield {
   windy_sensors: List<Text> = [],  // as of that review, since finding them reads every sample
 }
   claim @advisor.better_since.size == @config.runways.size
+  claim @advisor.reluctance.margin == @config.knots.change_margin
+  claim @advisor.reluctance.hold == @config.seconds.hold
 
 pub fn Airfield.new(config: Config) -> Airfield {
+  claim result.config == config and result.sensors.is_empty() and result.advisor.chosen is none
+  claim every since in result.advisor.better_since { since is none }
+
   reluctance = Reluctance { margin: config.knots.change_margin, hold: config.seconds.hold }
   Airfield { config, advisor: Advisor(config.runways.size, reluctance) }
 }
@@ -64,6 +69,11 @@ pub fn Airfield.record(
       }
     }
   }
+
+  // A sample only changes the advice by a review, and isn't accepted if one is overdue.
+  claim (@advisor == old @advisor and @reviewed == old @reviewed)
+    or (@reviewed == now and is_fair_review(old self, @advisor, now))
+  claim if result is :accepted { now - @reviewed < 500ms }
 
   if not @config.has_sensor(name) { return :unknown_sensor }
   timing = @config.seconds
@@ -119,6 +129,28 @@ pub fn Airfield.report(edit self, name: Str, now: MonotonicTime) -> Report? {
     }
   }
 
+  // Each report reviews the choice of runway, and its advice is that choice if it's usable.
+  claim if result is some(report) {
+    is_fair_review(old self, @advisor, now) and match report.advice {
+      :use(advised) => @advisor.chosen is some(chosen) and @config.runways[chosen].name == advised
+      :no_runway | :unavailable => not is_usable(old self, @advisor.chosen, now)
+    }
+  }
+
+  claim if result is none { @advisor == old @advisor }
+
+  // If every runway's wind is known and one is within the limits, a runway is advised. The tower is
+  // told that there's none just when all are known to be beyond them.
+  claim if result is some(report) and is_all_observed(old self, now) {
+    if (any runway in @config.runways { is_safe(old self, runway, now) }) {
+      report.advice is :use(_)
+    } else {
+      report.advice is :no_runway
+    }
+  }
+
+  claim if result is some(report) and report.advice is :no_runway { is_all_observed(old self, now) }
+
   position = try @config.find_runway(name)
   advice = @review(now)
   runway = @config.runways[position]
@@ -141,10 +173,30 @@ fn Airfield.review(edit self, now: MonotonicTime) -> Advice<Int> {
     is_observed(self, @config.runways[chosen], now) and is_safe(self, @config.runways[chosen], now)
   }
 
-  outlooks = @config.runways.map(runway => outlook(@evidence(runway, now), @config.knots))
+  claim @reviewed == now and is_fair_review(old self, @advisor, now)
+  claim if result is :use(chosen) {
+    @advisor.chosen == chosen
+  } else {
+    not is_usable(old self, @advisor.chosen, now)
+  }
+
+  claim (result is :no_runway) == every runway in @config.runways {
+    is_observed(old self, runway, now) and not is_safe(old self, runway, now)
+  }
+
+  claim if is_all_observed(old self, now) { result is not :unavailable }
+
+  outlooks = @outlooks(now)
   @reviewed = now
   @windy_sensors = @sensors.keys().filter(name => @is_windy(name, now))
   @advisor.review(outlooks, now)
+}
+
+fn Airfield.outlooks(self, now: MonotonicTime) -> List<Outlook> {
+  claim result.size == @config.runways.size
+  claim every position, runway in @config.runways { is_true(result[position], self, runway, now) }
+
+  @config.runways.map(runway => outlook(@evidence(runway, now), @config.knots))
 }
 
 fn Airfield.is_windy(self, name: Str, now: MonotonicTime) -> Bool {

@@ -77,6 +77,64 @@ spec fn stays_within(
   }
 }
 
+spec fn is_all_observed(airfield: Airfield, now: MonotonicTime) -> Bool {
+  every runway in airfield.config.runways { is_observed(airfield, runway, now) }
+}
+
+spec fn runway_at(airfield: Airfield, position: Int?) -> Runway? {
+  airfield.config.runways.get(try position)
+}
+
+spec fn is_usable(airfield: Airfield, position: Int?, now: MonotonicTime) -> Bool {
+  runway_at(airfield, position) is some(runway)
+    and is_observed(airfield, runway, now)
+    and is_safe(airfield, runway, now)
+}
+
+// It's usable, and either the chosen runway isn't, or it has more headwind by the config's margin.
+spec fn is_better(airfield: Airfield, position: Int, now: MonotonicTime) -> Bool {
+  if not is_usable(airfield, position, now) { return false }
+  if not is_usable(airfield, airfield.advisor.chosen, now) { return true }
+  runway_at(airfield, position) is some(rival)
+    and runway_at(airfield, airfield.advisor.chosen) is some(chosen)
+    and headwind_tenths(airfield, rival, now) - headwind_tenths(airfield, chosen, now)
+      >= airfield.config.knots.change_margin.units
+}
+
+// A limit rules out the chosen runway, or none has been chosen yet and every wind is known.
+spec fn is_urgent(airfield: Airfield, now: MonotonicTime) -> Bool {
+  chosen = runway_at(airfield, airfield.advisor.chosen) else return is_all_observed(airfield, now)
+  is_observed(airfield, chosen, now) and not is_safe(airfield, chosen, now)
+}
+
+// It's better, and either the choice is urgent, or it has been better for the config's hold.
+spec fn is_due(airfield: Airfield, position: Int, now: MonotonicTime) -> Bool {
+  is_better(airfield, position, now)
+    and (is_urgent(airfield, now)
+      or now - (airfield.advisor.better_since[position] else now) >= airfield.config.seconds.hold)
+}
+
+// The choice moves just when a runway is due, and only to such a runway. A runway's time runs from
+// the first of an unbroken series of reviews at which it was better than the same choice.
+spec fn is_fair_review(before: Airfield, after: Advisor, now: MonotonicTime) -> Bool {
+  runways = before.config.runways.size
+  if after.better_since.size != runways { return false }
+  if after.chosen != before.advisor.chosen {
+    return after.chosen is some(chosen)
+      and is_due(before, chosen, now)
+      and every since in after.better_since { since is none }
+  }
+
+  every position in 0..runways {
+    not is_due(before, position, now)
+      and if is_better(before, position, now) {
+        after.better_since[position] == (before.advisor.better_since[position] else now)
+      } else {
+        after.better_since[position] is none
+      }
+  }
+}
+
 proof fn peaks_show_what_is_safe(
   airfield: Airfield,
   runway: Runway,
