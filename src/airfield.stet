@@ -54,6 +54,11 @@ pub fn Airfield.record(
   age: Duration,
   now: MonotonicTime,
 ) -> Outcome {
+  // A sample is refused only for the reasons in the protocol, and then it counts for nothing.
+  claim (result is :accepted) == is_acceptable(old self, name, age, now)
+  claim if result is not :accepted { identical(@sensors, old @sensors) }
+  claim @config == old @config
+
   // An accepted wind is held under the time when it was measured, unless its sensor is stuck.
   claim if result is :accepted {
     @sensors.get(name) is some(sensor)
@@ -70,9 +75,26 @@ pub fn Airfield.record(
     }
   }
 
+  // No sensor gains any other sample. This one is judged by the config's times, and its cups may
+  // rest at 0 unless another sensor had wind at the latest review.
+  claim every other: Text {
+    other == name or @sensors.get(other) == (old @sensors).get(other)
+  }
+
+  claim if result is :accepted and @sensors.get(name) is some(after) {
+    match (old @sensors).get(name) {
+      none => after.is_new(after.latest)
+      some(before) => after.follows(
+        before,
+        @windy_sensors.any(other => other != name),
+        @config.seconds,
+      ) and (after.is_stuck() or after.samples == in_window(old self, name, now) + [after.latest])
+    }
+  }
+
   // A sample only changes the advice by a review, and isn't accepted if one is overdue.
-  claim (@advisor == old @advisor and @reviewed == old @reviewed)
-    or (@reviewed == now and is_fair_review(old self, @advisor, now))
+  claim has_reviewed(old self, self, now)
+    or (@advisor, @reviewed, @windy_sensors) == old (@advisor, @reviewed, @windy_sensors)
   claim if result is :accepted { now - @reviewed < 500ms }
 
   if not @config.has_sensor(name) { return :unknown_sensor }
@@ -115,7 +137,16 @@ pub fn Airfield.report(edit self, name: Str, now: MonotonicTime) -> Report? {
     }
   }
 
-  // If those samples are all from the north, the wind that's reported isn't from the south.
+  // It lists the runway's sensors in order, and just the working ones are `ok`.
+  claim every runway in @config.runways {
+    if runway.name == name and result is some(report) {
+      report.sensors.size == runway.sensors.size and every at, (sensor, health) in report.sensors {
+        sensor == runway.sensors[at] and (health is :ok) == is_working(self, sensor, now)
+      }
+    }
+  }
+
+  // If the runway's samples are all from the north, the reported wind isn't from the south.
   claim every runway in @config.runways {
     if runway.name == name and result is some(report) and report.evidence is some(evidence) {
       wind.stays_northerly(winds_of(samples_for(self, runway, now)), evidence.summary.direction)
@@ -131,7 +162,7 @@ pub fn Airfield.report(edit self, name: Str, now: MonotonicTime) -> Report? {
 
   // Each report reviews the choice of runway, and its advice is that choice if it's usable.
   claim if result is some(report) {
-    is_fair_review(old self, @advisor, now) and match report.advice {
+    has_reviewed(old self, self, now) and match report.advice {
       :use(advised) => @advisor.chosen is some(chosen) and @config.runways[chosen].name == advised
       :no_runway | :unavailable => not is_usable(old self, @advisor.chosen, now)
     }
@@ -173,7 +204,7 @@ fn Airfield.review(edit self, now: MonotonicTime) -> Advice<Int> {
     is_observed(self, @config.runways[chosen], now) and is_safe(self, @config.runways[chosen], now)
   }
 
-  claim @reviewed == now and is_fair_review(old self, @advisor, now)
+  claim has_reviewed(old self, self, now)
   claim if result is :use(chosen) {
     @advisor.chosen == chosen
   } else {
@@ -200,6 +231,8 @@ fn Airfield.outlooks(self, now: MonotonicTime) -> List<Outlook> {
 }
 
 fn Airfield.is_windy(self, name: Str, now: MonotonicTime) -> Bool {
+  claim result == has_wind(self, name, now)
+
   @health(name, now) is :ok
     and wind.mean_speed(@recent_samples(name, now).map(sample => sample.wind)) >= windy
 }

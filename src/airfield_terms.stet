@@ -2,6 +2,14 @@
 // apart from the code that they judge.
 part of airfield
 
+spec fn is_acceptable(airfield: Airfield, name: Str, age: Duration, now: MonotonicTime) -> Bool {
+  (any runway in airfield.config.runways {
+    any sensor in runway.sensors { sensor == name }
+  })
+    and -1s <= age <= airfield.config.seconds.stale
+    and if airfield.sensors.get(name) is some(sensor) { now - age - sensor.latest.taken >= 100ms }
+}
+
 spec fn is_working(airfield: Airfield, name: Str, now: MonotonicTime) -> Bool {
   airfield.sensors.get(name) is some(sensor) and sensor.is_working(now, airfield.config.seconds)
 }
@@ -133,6 +141,18 @@ spec fn is_fair_review(before: Airfield, after: Advisor, now: MonotonicTime) -> 
         after.better_since[position] is none
       }
   }
+}
+
+// Only a working sensor with a mean of 5 knots or more rules out a dead calm at another.
+spec fn has_wind(airfield: Airfield, name: Str, now: MonotonicTime) -> Bool {
+  is_working(airfield, name, now)
+    and wind.speed_tenths(winds_of(in_window(airfield, name, now))) >= 50
+}
+
+spec fn has_reviewed(before: Airfield, after: Airfield, now: MonotonicTime) -> Bool {
+  after.reviewed == now
+    and is_fair_review(before, after.advisor, now)
+    and every name: Text { after.windy_sensors.has(name) == has_wind(before, name, now) }
 }
 
 proof fn peaks_show_what_is_safe(
