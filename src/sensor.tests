@@ -106,3 +106,96 @@ test "a sensor that moves again warms up, without its frozen samples" {
   expect sensor.health(at(141), timing) == :ok
   expect sensor.samples.map(sample => sample.wind) == List.filled_by(11, i => lively(131 + i))
 }
+
+// The model keeps every sample with the weather elsewhere, and looks back through them.
+data Heard { second: Int, wind: Wind, is_windy: Bool }
+
+// A part is stuck if its reading hasn't changed since a stretch of `stuck` when it should have.
+fn is_frozen(
+  heard: [Heard],
+  limits: Timing,
+  reading: fn(Wind) -> Int,
+  should_move: fn(Heard) -> Bool,
+) -> Bool {
+  latest = heard.last() else return false
+  any from in 0..heard.size {
+    heard[from..].all(one => reading(one.wind) == reading(latest.wind))
+      and any to in from..heard.size {
+        1s * (heard[to].second - heard[from].second) >= limits.stuck
+          and heard[from + 1..to + 1].all(one => should_move(one))
+      }
+  }
+}
+
+fn was_stuck(heard: [Heard], limits: Timing) -> Bool {
+  is_frozen(heard, limits, wind => wind.direction % 360, one => one.wind.speed >= 3)
+    or is_frozen(heard, limits, wind => wind.speed.units, one => one.wind.speed > 0 or one.is_windy)
+}
+
+// It has warmed up if it has sent samples for that long, with no silence and without sticking.
+fn model_health(heard: [Heard], second: Int, limits: Timing) -> Health {
+  last = heard.size - 1
+  if 1s * (second - heard[last].second) > limits.stale { return :stale }
+  for i in reverse 0..heard.size {
+    if was_stuck(heard[..i + 1], limits) {
+      return if i == last { :stuck } else { :warming_up }
+    }
+
+    if 1s * (heard[last].second - heard[i].second) >= limits.warm_up { return :ok }
+    if i > 0 and 1s * (heard[i].second - heard[i - 1].second) > limits.stale { break }
+  }
+
+  :warming_up
+}
+
+// The samples in the window, of those that came after it was last stuck.
+fn model_samples(heard: [Heard], second: Int, limits: Timing) -> List<Sample> {
+  var samples = List<Sample>()
+  for i, one in heard {
+    if 1s * (second - one.second) <= limits.window {
+      samples.push(Sample { taken: at(one.second), wind: one.wind })
+    }
+
+    if was_stuck(heard[..i + 1], limits) { samples.clear() }
+  }
+
+  samples
+}
+
+// There are few readings and short times, so that repeats and exact limits are common.
+table Reading | wind: Wind {
+  still       | Wind { direction: 0, speed: 0 }
+  light       | Wind { direction: 360, speed: 2.9 }
+  moderate    | Wind { direction: 0, speed: 3 }
+  veered      | Wind { direction: 1, speed: 3 }
+  strong      | Wind { direction: 1, speed: 20 }
+}
+
+type Seconds = Int where 1 <= it <= 4
+type Steps = List<(Seconds, Reading, Bool)> where it.size <= 16
+
+test "a sensor agrees with a model that remembers everything" (
+  times: [Seconds; 4],
+  first: Reading,
+  steps: Steps,
+) {
+  [stale, extra, warm_up, stuck] = times
+  brisk = Timing {
+    window: 1s * (stale + extra),
+    stale: 1s * stale,
+    warm_up: 1s * warm_up,
+    stuck: 1s * stuck,
+  }
+
+  var sensor = Sensor.new(Sample { taken: at(0), wind: first.wind }), second = 0
+  var heard: List<Heard> = [Heard { second, wind: first.wind, is_windy: false }]
+  for (pause, reading, is_windy) in steps {
+    second += pause
+    sensor.record(Sample { taken: at(second), wind: reading.wind }, is_windy, at(second), brisk)
+    heard.push(Heard { second, wind: reading.wind, is_windy })
+    for later in second..second + 6 {
+      expect sensor.health(at(later), brisk) == model_health(heard, later, brisk)
+      expect sensor.recent_samples(at(later), brisk) == model_samples(heard, later, brisk)
+    }
+  }
+}
