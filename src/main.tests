@@ -223,6 +223,19 @@ test "setting the clock back doesn't freshen old readings, or block new ones" {
   })
 }
 
+test "a sample's age is from when it was taken, and setting the clock forward doesn't add to it" {
+  with_server(() => {
+    blow(["270 8", "275 9", "270 8"])
+    wait(10s)
+    expect sample("275 9", age: 4s) == "OK\n"
+    expect field("27", "age") == "4.1"
+    move_clock(1h)
+    expect field("27", "age") == "4.1" and field("27", "sensors") == "west:ok"
+    blow(["270 8"])
+    expect field("27", "age") == "0.1" and field("27", "samples") == "5"
+  })
+}
+
 test "after a restart the wind is unavailable" {
   with_server(() => {
     blow(["270 8", "275 9", "270 8"])
@@ -276,6 +289,43 @@ test "a bad poll is refused, and anything else is ignored" {
   })
 }
 
+test "a request of 256 bytes is answered, and the sensors' address ignores anything else" {
+  with_server(() => {
+    expect send("display", "WIND 27".pad_end(256)).starts_with("REPORT")
+    datagram = "SAMPLE west {Clock.now().ms()} 90 5"
+    for foreign in [datagram.pad_end(257), "WIND 27", "OK", "ERROR malformed", " "] {
+      expect send("sensor", foreign) == ""
+    }
+
+    expect send("sensor", datagram.pad_end(256)) == "OK\n"
+  })
+}
+
+// Random bytes would seldom get past the first word.
+type Datagram = reading(Age, Int, Int) | stamped(Int) | poll(List<u8>) | junk(List<u8>)
+type Datagrams = List<Datagram> where it.size <= 8
+type Age = Duration where -2s <= it <= 20s
+
+test "no datagram stops the server" (datagrams: Datagrams) {
+  with_server(() => {
+    blow(["270 8", "275 9", "270 8"])
+    for datagram in datagrams {
+      bytes = match datagram {
+        :reading(age, direction, speed) =>
+          concat(["SAMPLE west {(Clock.now() - age).ms()} {direction} {speed}"])
+        :stamped(time) => concat(["SAMPLE west {time} 90 5"])
+        :poll(rest) => concat(["WIND ", rest])
+        :junk(rest) => concat(["SAMPLE ", rest])
+      }
+
+      for client in ["sensor", "display"] { _ = send(client, bytes) }
+    }
+
+    blow(["280 7"])
+    expect field("27", "runway") == "27"
+  })
+}
+
 test "a flood of polls from one machine is cut off, but not its samples or its later polls" {
   with_server(() => {
     since = Clock.monotonic()
@@ -297,6 +347,13 @@ test "a bad config stops the server from starting" {
   scenarios.run(main, autostart: false, files: [("airfield.json", config)], () => {
     result = run_command(arguments)
     expect result.exit_code == 2 and result.stderr.contains("heading must be 0 to 360")
+  })
+}
+
+test "a missing option stops the server from starting" {
+  scenarios.run(main, autostart: false, () => {
+    result = run_command("--config airfield.json --sensors 127.0.0.1:8091")
+    expect result.exit_code == 2 and result.stderr.contains("--displays")
   })
 }
 
