@@ -16,6 +16,15 @@ test "runways need different names, and sensors of their own" {
   expect not is_valid(runway("09", sensors: `"west", "west"`))
 }
 
+test "there may be 32 runways, with 8 sensors each and a window of ten minutes" {
+  runways = List.filled_by(33, i => runway("{i}"))
+  expect is_valid(runways[..32].join(", ")) and not is_valid(runways.join(", "))
+  sensors = List.filled_by(9, i => "\"{i}\"")
+  expect is_valid(runway("09", sensors[..8].join(", ")))
+  expect not is_valid(runway("09", sensors.join(", ")))
+  expect json.decode<Timing>(`{"window": 600}`).window == 10m
+}
+
 test "a name can't hold what would confuse a reply" {
   expect not is_valid(runway(each("", "0 9", "a=b", "a,b", "a:b", "12345678901234567")))
 }

@@ -326,19 +326,34 @@ test "no datagram stops the server" (datagrams: Datagrams) {
   })
 }
 
+// Polls from that many ports of one machine at once, and returns how many were answered.
+fn flood(polls: Size) -> Int {
+  tasks
+    .map_index(polls, i => {
+      udp_connect_to("display-{i}", displays_port)
+      send("display-{i}", "WIND 27") != ""
+    })
+    .count(was_answered => was_answered)
+}
+
 test "a flood of polls from one machine is cut off, but not its samples or its later polls" {
   with_server(() => {
     since = Clock.monotonic()
-    answered = tasks
-      .map_index(300, i => {
-        udp_connect_to("display-{i}", displays_port)
-        send("display-{i}", "WIND 27") != ""
-      })
-      .count(was_answered => was_answered)
+    answered = flood(300)
     expect 200 <= answered <= 200 + (Clock.monotonic() - since) / 50ms
     expect sample("90 5") == "OK\n"
     wait(1s)
     expect field("27", "sensors") == "west:warming_up"
+  })
+}
+
+test "a machine that has used up its polls gets 20 more each second" {
+  with_server(() => {
+    since = Clock.monotonic()
+    first = flood(300)
+    wait(5s)
+    second = flood(300)
+    expect second >= 100 and first + second <= 200 + (Clock.monotonic() - since) / 50ms
   })
 }
 

@@ -52,6 +52,18 @@ test "a report's verdicts read back, and one with no evidence has no figures" (
   }
 }
 
+test "a report lists its sensors in order" {
+  report = Report {
+    evidence: none,
+    outlook: :unknown,
+    sensors: [("west", :stuck), ("east", :warming_up)],
+    advice: :unavailable,
+  }
+
+  expect fields_of(report_reply(Poll { runway: "27", tag: none }, report))["sensors"]
+    == "west:stuck,east:warming_up"
+}
+
 // A sample leaves the window after ten minutes at most.
 type Age = Duration where 0s <= it <= 10m
 

@@ -36,6 +36,11 @@ test "winds that cancel are variable, and not calm" {
   expect mean_direction([blowing(90, 0), blowing(270, 1)]) == :from(270)
 }
 
+test "the wind is variable only if over half of it cancels out" {
+  expect mean_direction([blowing(90, 30), blowing(270, 10)]) == :from(90)
+  expect mean_direction([blowing(90, 30), blowing(270, 10.1)]) == :variable
+}
+
 test "a gust is 5 knots or more above the mean" {
   expect summarize([blowing(90, 10), blowing(90, 20)], 90).gust == 20
   expect summarize([blowing(90, 10), blowing(90, 19.8)], 90).gust is none

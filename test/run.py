@@ -1,6 +1,6 @@
 #!/usr/bin/env python3
-"""Runs the built server on real sockets: a change of runway, junk, the fastest sensor, and the
-largest airfield."""
+"""Runs the built server on real sockets: a change of runway, junk, the fastest sensor, a flood of
+polls, a port that's taken, and the largest airfield."""
 import contextlib
 import json
 import os
@@ -23,7 +23,7 @@ def server(runways, seconds):
     process = subprocess.Popen(command, stdout=subprocess.PIPE)
     try:
         assert process.stdout.readline() == b"ready\n"
-        yield
+        yield command
         process.terminate()
         assert process.wait(10) == 0
     finally:
@@ -104,6 +104,23 @@ def check_the_fastest_sensor():
         assert poll("36")["samples"] == "600"
 
 
+def check_a_flood_of_polls():
+    """One machine's flood doesn't use up another's polls. Simulated clients share an address."""
+    with server([{"name": "36", "heading": 360, "sensors": ["west"]}], {}):
+        with socket.socket(socket.AF_INET, socket.SOCK_DGRAM) as flooder:
+            flooder.bind(("127.0.0.2", 0))
+            for _ in range(30):
+                for _ in range(50):  # few enough to fit in a socket's buffer
+                    flooder.sendto(b"WIND 36", ("127.0.0.1", DISPLAYS))
+                assert poll("36")["wind"] == "unavailable"
+
+
+def check_a_port_that_is_taken():
+    with server([{"name": "36", "heading": 360, "sensors": ["west"]}], {}) as command:
+        second = subprocess.run(command, capture_output=True, timeout=10)
+        assert (second.returncode, second.stdout) == (1, b""), second
+
+
 def check_the_largest_airfield():
     """Every runway has the most sensors, and each of those has a nearly full window."""
     names = [f"sensor-{i:09}" for i in range(32 * 8)]
@@ -126,4 +143,6 @@ def check_the_largest_airfield():
 
 check_a_change_of_runway()
 check_the_fastest_sensor()
+check_a_flood_of_polls()
+check_a_port_that_is_taken()
 check_the_largest_airfield()
