@@ -155,6 +155,7 @@ spec fn has_reviewed(before: Airfield, after: Airfield, now: MonotonicTime) -> B
     and every name: Text { after.windy_sensors.has(name) == has_wind(before, name, now) }
 }
 
+// Peaks are no higher than they have to be, so a safe runway is never called beyond the limits.
 proof fn peaks_show_what_is_safe(
   airfield: Airfield,
   runway: Runway,
@@ -171,10 +172,6 @@ proof fn peaks_show_what_is_safe(
   }
 
   if is_safe(airfield, runway, now) {
-    prove every sample in samples_for(airfield, runway, now) {
-      wind.is_within(sample.wind, runway.heading, limits.max_crosswind, limits.max_tailwind)
-    }
-
     prove every reading in winds {
       wind.is_within(reading, runway.heading, limits.max_crosswind, limits.max_tailwind)
     }

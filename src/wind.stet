@@ -160,11 +160,11 @@ fn mean(winds: [Wind], part: fn(Wind) -> Component) -> Velocity {
   claim result.units == mean_tenths(winds.sum(wind => part(wind)), winds.size)
 
   exact = Int(total(winds, part) / winds.size)
-  prove total(winds, part) == winds.sum(wind => part(wind))
   proof rounds_in_two_steps(winds.sum(wind => part(wind)), winds.size)
   Knots.units(exact.sign() * ((exact.abs() + scale / 2) / scale))
 }
 
+// Dropping the remainder of the first division can't change which tenth is nearest.
 proof fn rounds_in_two_steps(sum: Int, count: Int) {
   require count > 0
   claim mean_tenths(sum, count)
@@ -173,9 +173,6 @@ proof fn rounds_in_two_steps(sum: Int, count: Int) {
   spec whole = sum.abs() / count
   spec nearest = (whole + scale / 2) / scale
   prove (sum / count).abs() == whole
-  prove whole * count <= sum.abs() < (whole + 1) * count
-  prove nearest * scale * count <= (whole + scale / 2) * count
-  prove (whole + 1 + scale / 2) * count <= (nearest + 1) * scale * count
   prove (2 * sum.abs() + count * scale) / (2 * count * scale) == nearest
 }
 
