@@ -54,6 +54,8 @@ pub fn Airfield.record(
   age: Duration,
   now: MonotonicTime,
 ) -> Outcome {
+  claim terminates
+
   // A sample is refused only for the reasons in the protocol, and then it counts for nothing.
   claim (result is :accepted) == is_acceptable(old self, name, age, now)
   claim if result is not :accepted { identical(@sensors, old @sensors) }
@@ -117,6 +119,7 @@ pub fn Airfield.record(
 
 // Returns none if there's no such runway.
 pub fn Airfield.report(edit self, name: Str, now: MonotonicTime) -> Report? {
+  claim terminates
   claim identical(@sensors, old @sensors) and @config == old @config
   claim (result is none) == every runway in @config.runways { runway.name != name }
 
@@ -168,7 +171,7 @@ pub fn Airfield.report(edit self, name: Str, now: MonotonicTime) -> Report? {
     }
   }
 
-  claim if result is none { @advisor == old @advisor }
+  claim if result is none { identical(self, old self) }
 
   // If every runway's wind is known and one is within the limits, a runway is advised. The tower is
   // told that there's none just when all are known to be beyond them.

@@ -18,12 +18,16 @@ pub data Reading { sensor: Name, taken: Moment, wind: Wind }
 pub type Request<T> = valid(T) | malformed | foreign
 
 pub fn parse_poll(datagram: [u8]) -> Request<Poll> {
+  claim terminates
+
   words = datagram.words().list()
   ["WIND", ..] = words else return :foreign
   :valid(poll_of(words[1..]) else return :malformed)
 }
 
 pub fn parse_reading(datagram: [u8]) -> Request<Reading> {
+  claim terminates
+
   words = datagram.words().list()
   ["SAMPLE", ..] = words else return :foreign
   :valid(reading_of(words[1..]) else return :malformed)
@@ -64,6 +68,8 @@ pub fn reading_reply(outcome: Outcome) -> Text {
 pub fn unknown_runway_reply(poll: Poll) -> Text { "ERROR unknown_runway {echo(poll)}\n" }
 
 pub fn report_reply(poll: Poll, report: Report) -> Text {
+  claim terminates
+
   wind = if report.evidence is some(evidence) { wind_fields(evidence) } else { "wind=unavailable" }
   sensors = report.sensors.map(((name, health)) => "{name}:{health.name}").join(",")
   verdict = "limits={limits_text(report.outlook)} advice={advice_text(report.advice)}"
