@@ -59,14 +59,20 @@ A request is one datagram of up to 256 bytes, with spaces between its words. A r
 One IP address gets 20 replies a second to its polls, in bursts of up to 200, and the rest are dropped. [NOTES.md](NOTES.md) has the finer rules.
 
 ## What's proved
-- Winds that are all from the northern half of the compass never average to a direction in the southern half. That the average is accurate, and lies among the readings, is only tested.
-- A runway is advised only if it has a sensor that's neither stale nor stuck, and none of the samples that its sensors hold from the window is beyond a limit. A sensor holds each sample that it accepts for the whole window, unless it sticks. The table of sines behind this is only tested.
-- No wind is reported, calm or otherwise, without such a sensor. A set of readings is called calm exactly when all are under 1 knot.
-- Unless a limit forces it, the advisor changes runway only to one that was better at every review for the whole hold. If a limit rules its runway out and another is usable, it advises one at once. That the reviews come often enough, and get the right headwinds, is only tested.
-- A stuck sensor holds no samples. Telling that it's stuck is only tested.
-- Reading a datagram, recording a sample and writing a reply never panic.
+These hold for every config, from a parsed sample or poll up to the report that's then written as text. A *working* sensor is one that's neither stale, stuck nor warming up.
 
-The other figures in a report, the protocol's text, the clocks, the sockets and the limit on polls are only tested: by the real `main` on a simulated network, and by test/run.py on the built program. The config is checked at startup.
+- **Samples.** A sample is accepted just when its sensor is known and it isn't too old, in the future or too soon. A sensor holds each one that it accepts for the whole window, unless it sticks, and holds no others.
+- **Figures.** A wind is reported, calm or otherwise, just when one of the runway's sensors is working. Its speed, gust, components, peaks, ages and count are those of exactly the samples that the runway's own sensors hold from the window. It's `calm` just when all of those are under 1 knot.
+- **North.** If those samples are all from the northern half of the compass, the reported direction isn't in the southern half. That it's accurate, that it lies among the readings, and when it's `variable` are only tested.
+- **Limits.** A runway is reported as `within` just when it has a working sensor and none of those samples is beyond a limit. Only such a runway is advised.
+- **Advice is given.** The chosen runway is advised whenever it's within the limits. If a limit rules it out, another that's within them is advised at once. If every runway's wind is known, the advice is never `unavailable`, and it's `no_runway` just when all are known to be beyond the limits.
+- **The hold.** Unless a limit forces it, the advice moves only to a runway that was better at every review for the config's `hold`, and it does move then. Better means `change_margin` more mean headwind, or being usable while the chosen runway isn't. Each report makes a review, and no sample is accepted unless there was one in the last half second. The proof doesn't cover the wind between reviews. Which runway is picked, if several qualify, is only tested.
+- **Stuck sensors.** A sensor sticks just when its speed or its direction has stayed the same for the config's `stuck`, with the exceptions for light air in NOTES.md. It then holds no samples, stays stuck until that reading changes, and warms up again. Cups at 0 are only doubted if another sensor was working at the latest review, with a mean of 5 knots or more.
+- **Datagrams.** Parsing one, recording a sample, making a report and writing it as text never panic, and always end.
+
+The rules about time are proved a step at a time, for each sample and each review. Whole histories are tested against models of a sensor and of the advisor. The components and the limits rest on a table of sines, which is only tested.
+
+The protocol's text, the names for a sensor that isn't `ok`, reading the config and its defaults, the clocks, the sockets and the limit on polls are only tested: mostly by the real `main` on a simulated network, and by test/run.py on the built program. The config's own rules are checked at startup. Stopping when a socket fails while the server runs isn't tested.
 
 ## The code
-In src/, `compass` and `wind` do the arithmetic, `sensor` judges one instrument, `advisor` chooses a runway, and `airfield` joins them into reports. `protocol` has the text, `calendar` keeps the two clocks in step, and `serve` and `main` have the sockets.
+In src/, `compass` and `wind` do the arithmetic, `sensor` judges one instrument, `advisor` chooses a runway, and `airfield` joins them into reports. `airfield_terms` defines the words in its claims. `protocol` has the text, `calendar` keeps the two clocks in step, and `serve` and `main` have the sockets.

@@ -37,7 +37,7 @@ spec fn samples_for(airfield: Airfield, runway: Runway, now: MonotonicTime) -> [
 
 spec fn winds_of(samples: [Sample]) -> [Wind] { samples.map(sample => sample.wind) }
 
-// Every figure is that of exactly these samples. One from a clock that's ahead has an age of 0.
+// The figures are those of exactly these samples. One from a clock that's ahead has an age of 0.
 spec fn Evidence.describes(self, samples: [Sample], heading: Degrees, now: MonotonicTime) -> Bool {
   wind.describes(@summary, winds_of(samples), heading)
     and @samples == samples.size

@@ -65,7 +65,7 @@ spec fn crosswind_tenths(winds: [Wind], heading: Degrees) -> Int {
   mean_tenths(winds.sum(wind => wind.speed.units * sine(wind.direction - heading)), winds.size)
 }
 
-// The summary's figures are those of exactly these winds.
+// The summary's figures are those of exactly these winds. Its direction is only loosely bounded.
 pub spec fn describes(summary: Summary, winds: [Wind], heading: Degrees) -> Bool {
   (summary.direction is :calm) == (every wind in winds { wind.speed < 1 })
     and stays_northerly(winds, summary.direction)
