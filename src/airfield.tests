@@ -74,6 +74,19 @@ test "a runway whose only sensor is stuck has no wind to report" {
   expect trial.health("09") == [:stuck, :missing] and trial.report("09").evidence is none
 }
 
+test "a jammed vane is set aside in a gusty wind that has lulls" {
+  var trial = Trial()
+  for _ in 0..2 {
+    for second in 0..89 {
+      trial.run(1s, [:frozen("middle", 270, if second % 2 == 0 { 10 } else { 18 })])
+    }
+
+    trial.run(1s, [:frozen("middle", 270, 2.5)])
+  }
+
+  expect trial.health("27") == [:missing, :stuck] and trial.advice() == :unavailable
+}
+
 test "seized cups aren't taken for a calm while another sensor has wind" {
   var trial = Trial()
   trial.run(5m, [:frozen("west", 0, 0), :frozen("east", 0, 0)])
@@ -105,6 +118,13 @@ test "cups at 0 are stuck once another sensor has been ok and windy for two minu
   var trial = Trial()
   expect not trial.doubts_calm(130s, [:lively("east", 270, 12)])
   expect trial.doubts_calm(1s, [:lively("east", 270, 12)])
+}
+
+test "cups at 0 are stuck though the sensor that has wind keeps dropping out" {
+  var trial = Trial()
+  expect not trial.doubts_calm(80s, [:lively("east", 270, 20)])
+  expect not trial.doubts_calm(20s, [])
+  expect trial.doubts_calm(80s, [:lively("east", 270, 20)])
 }
 
 test "a stale sensor's wind doesn't discredit cups at 0, though it's still in the window" {
