@@ -107,6 +107,30 @@ test "a sensor that moves again warms up, without its frozen samples" {
   expect sensor.samples.map(sample => sample.wind) == List.filled_by(11, i => lively(131 + i))
 }
 
+// A spell of wind, or else of air so light that a part may rest.
+data Spell { seconds: SpellLength, is_windy: Bool }
+type SpellLength = Int where 1 <= it <= 100
+type Spells = List<Spell> where it.size <= 8
+
+test "a part that never moves is stuck after two minutes of wind, however that's broken up" (
+  is_vane: Bool,
+  spells: Spells,
+) {
+  var sensor = running(0, still_air), second = 0, windy_seconds = 0
+  for Spell { seconds, is_windy } in spells {
+    base: Knots = if is_windy { 3 } else { 1 }
+    second += seconds
+    if is_vane {
+      sensor.run(second, i => Wind { direction: 0, speed: base + Knots.units(i % 2) })
+    } else {
+      sensor.run(second, i => Wind { ..lively(i), speed: 0 }, is_windy)
+    }
+
+    if is_windy { windy_seconds += seconds }
+    expect sensor.is_stuck() == (windy_seconds >= 120)
+  }
+}
+
 // The model keeps every sample with the weather elsewhere, and looks back through them.
 data Heard { second: Int, wind: Wind, is_windy: Bool }
 
