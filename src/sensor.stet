@@ -29,14 +29,15 @@ pub fn Sample.age(self, now: MonotonicTime) -> Duration { max(now - @taken, 0s) 
 
 // The vane, which gives the direction, or the cups, which give the speed. Either can jam by itself.
 // Once a part is stuck, it stays so until it moves, whatever the weather does.
-type Part = still_since(MonotonicTime) | stuck
+type Part = still_for(Duration) | stuck
 
-// `should_move` is false when the weather could explain why the part is still.
-fn Part.next(self, has_moved: Bool, should_move: Bool, at: MonotonicTime, timing: Timing) -> Part {
-  if has_moved { return :still_since(at) }
-  :still_since(since) = self else return :stuck
-  if not should_move { return :still_since(at) }
-  if at - since >= timing.stuck { :stuck } else { self }
+// `should_move` is false when the weather could explain why the part is still. That time doesn't
+// count, but it doesn't clear the part either, or each lull in a gusty wind would hide a jam.
+fn Part.next(self, has_moved: Bool, should_move: Bool, elapsed: Duration, timing: Timing) -> Part {
+  if has_moved { return :still_for(0s) }
+  :still_for(time) = self else return :stuck
+  if not should_move { return self }
+  if time + elapsed >= timing.stuck { :stuck } else { :still_for(time + elapsed) }
 }
 
 pub type Sensor {
@@ -53,7 +54,7 @@ pub type Sensor {
 pub spec fn Sensor.is_new(self, first: Sample) -> Bool {
   @samples == [first]
     and @reporting_since == first.taken
-    and @vane == :still_since(first.taken)
+    and @vane == :still_for(0s)
     and @cups == @vane
 }
 
@@ -64,28 +65,30 @@ pub fn Sensor.new(first: Sample) -> Sensor {
     samples: [first],
     latest: first,
     reporting_since: first.taken,
-    vane: :still_since(first.taken),
-    cups: :still_since(first.taken),
+    vane: :still_for(0s),
+    cups: :still_for(0s),
   }
 }
 
-// A part is stuck just when it hasn't moved, and either it was stuck already, or it has now been
-// still for `limit` with no excuse. Only a move or an excuse starts that time again.
+// A part is stuck just when it hasn't moved, and either it was stuck already, or its time with no
+// excuse now adds up to `limit`. Only a move starts that time again.
 spec fn Part.follows(
   self,
   before: Part,
   has_moved: Bool,
   has_excuse: Bool,
-  at: MonotonicTime,
+  elapsed: Duration,
   limit: Duration,
 ) -> Bool {
   match self {
     :stuck => not has_moved
-      and if before is :still_since(since) { not has_excuse and at - since >= limit }
-    :still_since(since) => if has_moved or (has_excuse and before is not :stuck) {
-      since == at
+      and if before is :still_for(earlier) { not has_excuse and earlier + elapsed >= limit }
+    :still_for(time) => if has_moved {
+      time == 0s
+    } else if has_excuse {
+      self == before
     } else {
-      self == before and at - since < limit
+      before is :still_for(earlier) and time == earlier + elapsed and time < limit
     }
   }
 }
@@ -96,9 +99,16 @@ pub spec fn Sensor.follows(self, before: Sensor, is_windy_elsewhere: Bool, timin
   has_turned = (wind.direction - before.latest.wind.direction) % 360 != 0
   has_changed_speed = wind.speed != before.latest.wind.speed
   may_be_calm = wind.speed == 0 and not is_windy_elsewhere
+  elapsed = taken - before.latest.taken
   was_out = before.is_stuck() or taken - before.latest.taken > timing.stale
-  @vane.follows(before.vane, has_turned, has_excuse: wind.speed < 3, taken, timing.stuck)
-    and @cups.follows(before.cups, has_changed_speed, has_excuse: may_be_calm, taken, timing.stuck)
+  @vane.follows(before.vane, has_turned, has_excuse: wind.speed < 3, elapsed, timing.stuck)
+    and @cups.follows(
+      before.cups,
+      has_changed_speed,
+      has_excuse: may_be_calm,
+      elapsed,
+      timing.stuck,
+    )
     and @reporting_since == if was_out { taken } else { before.reporting_since }
 }
 
@@ -145,13 +155,13 @@ pub fn Sensor.record(
   vane = @vane.next(
     has_moved: direction % 360 != @latest.wind.direction % 360,
     should_move: speed >= moves_a_vane,
-    sample.taken,
+    gap,
     timing,
   )
   cups = @cups.next(
     has_moved: speed != @latest.wind.speed,
     should_move: speed > 0 or is_windy_elsewhere,
-    sample.taken,
+    gap,
     timing,
   )
 

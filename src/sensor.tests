@@ -134,7 +134,7 @@ test "a part that never moves is stuck after two minutes of wind, however that's
 // The model keeps every sample with the weather elsewhere, and looks back through them.
 data Heard { second: Int, wind: Wind, is_windy: Bool }
 
-// A part is stuck if its reading hasn't changed since a stretch of `stuck` when it should have.
+// A part is stuck if its reading hasn't changed in a total of `stuck` when it should have.
 fn is_frozen(
   heard: [Heard],
   limits: Timing,
@@ -142,13 +142,13 @@ fn is_frozen(
   should_move: fn(Heard) -> Bool,
 ) -> Bool {
   latest = heard.last() else return false
-  any from in 0..heard.size {
-    heard[from..].all(one => reading(one.wind) == reading(latest.wind))
-      and any to in from..heard.size {
-        1s * (heard[to].second - heard[from].second) >= limits.stuck
-          and heard[from + 1..to + 1].all(one => should_move(one))
-      }
+  var total = 0s
+  for i in reverse 1..heard.size {
+    if reading(heard[i - 1].wind) != reading(latest.wind) { break }
+    if should_move(heard[i]) { total += 1s * (heard[i].second - heard[i - 1].second) }
   }
+
+  total >= limits.stuck
 }
 
 fn was_stuck(heard: [Heard], limits: Timing) -> Bool {
