@@ -217,6 +217,15 @@ test "a wind exactly at a limit is within it, and a tenth more is beyond it" {
   }
 }
 
+test "a sensor that returns from an outage with its last direction isn't taken for stuck" {
+  var trial = using_27()
+  trial.run(1s, [:frozen("east", 300, 8)])
+  trial.run(130s, [:lively("middle", 270, 4)])
+  trial.run(1s, [:frozen("east", 300, 40)])
+  expect trial.health("27") == [:warming_up, :ok]
+  expect trial.report("27").outlook == :beyond_limits
+}
+
 test "no runway is advised until a gust across both has left the window" {
   var trial = using_27()
   trial.run(1s, [:frozen("middle", 360, 16)])
