@@ -131,6 +131,31 @@ test "a part that never moves is stuck after two minutes of wind, however that's
   }
 }
 
+type Pause = Int where 1 <= it <= 3600
+
+// A sample stands for 15 seconds at most, so two minutes take eight repeats.
+test "however long its pauses, a sensor isn't stuck before its eighth repeat" (
+  wind: Wind,
+  pauses: [Pause; 7],
+) {
+  var sensor = running(0, _ => wind), second = 0
+  for pause in pauses {
+    second += pause
+    sensor.hear(second, wind, is_windy: true)
+    expect not sensor.is_stuck() and sensor.samples.has(sensor.latest)
+  }
+}
+
+test "a frozen sensor is stuck even if it keeps dropping out" (pauses: [Pause; 8]) {
+  var sensor = running(0, jammed_vane), second = 0
+  for pause in pauses {
+    second += 15 + pause
+    sensor.hear(second, jammed_vane(second))
+  }
+
+  expect sensor.is_stuck()
+}
+
 // The model keeps every sample with the weather elsewhere, and looks back through them.
 data Heard { second: Int, wind: Wind, is_windy: Bool }
 
