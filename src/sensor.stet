@@ -99,7 +99,7 @@ pub spec fn Sensor.follows(self, before: Sensor, is_windy_elsewhere: Bool, timin
   has_turned = (wind.direction - before.latest.wind.direction) % 360 != 0
   has_changed_speed = wind.speed != before.latest.wind.speed
   may_be_calm = wind.speed == 0 and not is_windy_elsewhere
-  elapsed = taken - before.latest.taken
+  elapsed = min(taken - before.latest.taken, timing.stale)
   was_out = before.is_stuck() or taken - before.latest.taken > timing.stale
   @vane.follows(before.vane, has_turned, has_excuse: wind.speed < 3, elapsed, timing.stuck)
     and @cups.follows(
@@ -151,17 +151,19 @@ pub fn Sensor.record(
   if gap < min_spacing { fail Refusal.too_soon }
   if gap > timing.stale or @is_stuck() { @reporting_since = sample.taken }
 
+  // Nothing is known of the parts once the sensor is stale, so the rest of a silence doesn't count.
+  elapsed = min(gap, timing.stale)
   Wind { direction, speed } = sample.wind
   vane = @vane.next(
     has_moved: direction % 360 != @latest.wind.direction % 360,
     should_move: speed >= moves_a_vane,
-    gap,
+    elapsed,
     timing,
   )
   cups = @cups.next(
     has_moved: speed != @latest.wind.speed,
     should_move: speed > 0 or is_windy_elsewhere,
-    gap,
+    elapsed,
     timing,
   )
 

@@ -170,7 +170,8 @@ fn is_frozen(
   var total = 0s
   for i in reverse 1..heard.size {
     if reading(heard[i - 1].wind) != reading(latest.wind) { break }
-    if should_move(heard[i]) { total += 1s * (heard[i].second - heard[i - 1].second) }
+    pause = 1s * (heard[i].second - heard[i - 1].second)
+    if should_move(heard[i]) { total += min(pause, limits.stale) }
   }
 
   total >= limits.stuck
