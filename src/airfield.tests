@@ -152,6 +152,13 @@ test "a sensor's own earlier wind doesn't discredit its cups at 0" {
   expect not trial.doubts_calm(5m, [])
 }
 
+test "two sensors that fall calm together don't discredit each other" {
+  var trial = Trial(Timing { window: 10m })
+  trial.run(3m, [:lively("west", 270, 20), :lively("east", 270, 20)])
+  expect not trial.doubts_calm(11m, [:frozen("east", 0, 0)])
+  expect trial.direction("09") == :calm and trial.direction("27") == :calm
+}
+
 test "a gust is remembered after the sensor that saw it falls silent" {
   var trial = Trial()
   trial.run(20s, [:lively("west", 90, 10), :lively("middle", 90, 10)])
