@@ -159,6 +159,20 @@ test "two sensors that fall calm together don't discredit each other" {
   expect trial.direction("09") == :calm and trial.direction("27") == :calm
 }
 
+type Seconds = Int where 2 <= it <= 40
+type LightAir = Speed where it < 5
+
+test "cups at 0 are believed while no sensor reads 5 knots, whatever blew before" (
+  window: Seconds,
+  stuck: Seconds,
+  before: Speed,
+  after: LightAir,
+) {
+  var trial = Trial(Timing { window: 1s * window, stale: 2s, stuck: 1s * stuck })
+  trial.run(40s, [:lively("west", 270, before), :lively("east", 270, before)])
+  expect not trial.doubts_calm(45s, [:lively("east", 270, after)])
+}
+
 test "a gust is remembered after the sensor that saw it falls silent" {
   var trial = Trial()
   trial.run(20s, [:lively("west", 90, 10), :lively("middle", 90, 10)])
