@@ -18,7 +18,7 @@
 - Directions are averaged as vectors, weighted by speed. The wind is `variable` if over half of it cancels out, and `calm` if every sample is under 1 knot.
 - A wind exactly at a limit is within it.
 - A refused sample counts for nothing, even if it holds a gust.
-- A sensor is stuck if either its speed or its direction stops changing. Its direction may rest below 3 knots. Its speed may rest at 0, unless another sensor was `ok` at the latest review, with a mean of 5 knots or more. A rest doesn't count toward `stuck`, but the time before and after it adds up.
+- A sensor is stuck if either its speed or its direction stops changing. Its direction may rest below 3 knots. Its speed may rest at 0, unless another sensor was `ok` at the latest review, with a mean and a latest speed of 5 knots or more. A rest doesn't count toward `stuck`, but the time before and after it adds up.
 - A silence between two equal readings counts toward `stuck` for no more than `stale`.
 - A stuck sensor stays so until the stuck reading changes. Then, as after being stale, it warms up again.
 - When the advised runway goes beyond a limit, the usable one with most headwind is advised at once. A tie goes to the first in the config. If there's none, the same runway is taken up again when it's usable, unless another is usable sooner.

@@ -67,7 +67,7 @@ These hold for every config, from a parsed sample or poll up to the report that'
 - **Limits.** A runway is reported as `within` just when it has a working sensor and none of those samples is beyond a limit. Only such a runway is advised.
 - **Advice is given.** The chosen runway is advised whenever it's within the limits. If a limit rules it out, another that's within them is advised at once. If every runway's wind is known, the advice is never `unavailable`, and it's `no_runway` just when all are known to be beyond the limits.
 - **The hold.** Unless a limit forces it, the advice moves only to a runway that was better at every review for the config's `hold`, and it does move then. Better means `change_margin` more mean headwind, or being usable while the chosen runway isn't. Each report makes a review, and no sample is accepted unless there was one in the last half second. The proof doesn't cover the wind between reviews. Which runway is picked, if several qualify, is only tested.
-- **Stuck sensors.** A sensor sticks just when its speed or its direction has stayed the same for a total of the config's `stuck`, not counting its rests in light air or the time that it was stale (see NOTES.md). It then holds no samples, stays stuck until that reading changes, and warms up again. Cups at 0 are only doubted if another sensor was working at the latest review, with a mean of 5 knots or more.
+- **Stuck sensors.** A sensor sticks just when its speed or its direction has stayed the same for a total of the config's `stuck`, not counting its rests in light air or the time that it was stale (see NOTES.md). It then holds no samples, stays stuck until that reading changes, and warms up again. Cups at 0 are only doubted if another sensor was working at the latest review, with a mean and a latest speed of 5 knots or more.
 - **Datagrams.** Parsing one, recording a sample, making a report and writing it as text never panic, and always end.
 
 The rules about time are proved a step at a time, for each sample and each review. Whole histories are tested against models of a sensor and of the advisor. The components and the limits rest on a table of sines, which is only tested.

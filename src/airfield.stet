@@ -9,7 +9,7 @@ import ./config { Config, Limits, Name, Runway }
 import ./sensor { Health, Sample, Sensor }
 import ./wind { Knots, Summary, Wind }
 
-// A mean wind of this much at one sensor rules out a dead calm at another.
+// A wind of this much at one sensor rules out a dead calm at another.
 const windy: Knots = 5
 
 // Samples prompt a review of the advice at most this often. A poll always does.
@@ -233,10 +233,13 @@ fn Airfield.outlooks(self, now: MonotonicTime) -> List<Outlook> {
   @config.runways.map(runway => outlook(@evidence(runway, now), @config.knots))
 }
 
+// The mean alone won't do, since it stays up for most of a window after the wind has dropped.
 fn Airfield.is_windy(self, name: Str, now: MonotonicTime) -> Bool {
   claim result == has_wind(self, name, now)
 
+  sensor = @sensors.get(name) else return false
   @health(name, now) is :ok
+    and sensor.latest.wind.speed >= windy
     and wind.mean_speed(@recent_samples(name, now).map(sample => sample.wind)) >= windy
 }
 

@@ -143,9 +143,12 @@ spec fn is_fair_review(before: Airfield, after: Advisor, now: MonotonicTime) -> 
   }
 }
 
-// Only a working sensor with a mean of 5 knots or more rules out a dead calm at another.
+// Only a working sensor whose mean and latest speed are both 5 knots or more rules out a dead calm
+// at another.
 spec fn has_wind(airfield: Airfield, name: Str, now: MonotonicTime) -> Bool {
   is_working(airfield, name, now)
+    and airfield.sensors.get(name) is some(sensor)
+    and sensor.latest.wind.speed >= 5
     and wind.speed_tenths(winds_of(in_window(airfield, name, now))) >= 50
 }
 
