@@ -5,6 +5,7 @@ import contextlib
 import json
 import os
 import random
+import signal
 import socket
 import subprocess
 import time
@@ -23,7 +24,7 @@ def server(runways, seconds):
     process = subprocess.Popen(command, stdout=subprocess.PIPE)
     try:
         assert process.stdout.readline() == b"ready\n"
-        yield command
+        yield process
         process.terminate()
         assert process.wait(10) == 0
     finally:
@@ -54,6 +55,10 @@ def send_samples(samples):
 
 def poll(runway, tag="t"):
     display.send(f"WIND {runway} {tag}".encode())
+    return read_report()
+
+
+def read_report():
     reply = display.recv(2000)
     assert reply.startswith(b"REPORT ") and len(reply) <= 1200, reply
     return dict(field.split("=") for field in reply.decode().split()[1:])
@@ -116,9 +121,29 @@ def check_a_flood_of_polls():
 
 
 def check_a_port_that_is_taken():
-    with server([{"name": "36", "heading": 360, "sensors": ["west"]}], {}) as command:
-        second = subprocess.run(command, capture_output=True, timeout=10)
+    with server([{"name": "36", "heading": 360, "sensors": ["west"]}], {}) as first:
+        second = subprocess.run(first.args, capture_output=True, timeout=10)
         assert (second.returncode, second.stdout) == (1, b""), second
+
+
+@contextlib.contextmanager
+def paused(process):
+    """What's sent meanwhile is all waiting when the server resumes, on a machine of any speed."""
+    process.send_signal(signal.SIGSTOP)
+    os.waitpid(process.pid, os.WUNTRACED)
+    yield
+    process.send_signal(signal.SIGCONT)
+
+
+def check_a_gust_among_polls(process, names, runways):
+    """A display polls every runway at once, just as every sensor reports and one has a gust."""
+    with connect(SENSORS) as sensors, paused(process):
+        for runway in runways:
+            display.send(f"WIND {runway['name']}".encode())
+        for name in names:
+            sensors.send(f"SAMPLE {name} {now_ms()} 90 {40 if name == names[-32] else 1}".encode())
+    advice = [read_report()["advice"] for _ in runways]
+    assert "use:runway-000000000" not in advice[1:], advice
 
 
 def check_the_largest_airfield():
@@ -127,7 +152,7 @@ def check_the_largest_airfield():
     runways = [
         {"name": f"runway-{i:09}", "heading": i * 11, "sensors": names[i::32]} for i in range(32)
     ]
-    with server(runways, {"window": 600, "stale": 600}):
+    with server(runways, {"window": 600, "stale": 600}) as process:
         first = now_ms() - 590_000
         for i in range(5300):
             samples = [(name, first + i * 110, i % 7, 1 + i % 2) for name in names]
@@ -139,6 +164,8 @@ def check_the_largest_airfield():
             report = poll(runway["name"], tag="x" * 16)
             assert (report["wind"], report["advice"]) == ("003", "use:runway-000000000"), report
         print(f"{report['samples']} samples: {(time.monotonic() - began) / 32 * 1000:.0f} ms a poll")
+
+        check_a_gust_among_polls(process, names, runways)
 
 
 check_a_change_of_runway()
