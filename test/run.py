@@ -137,6 +137,7 @@ def paused(process):
 
 def check_a_gust_among_polls(process, names, runways):
     """A display polls every runway at once, just as every sensor reports and one has a gust."""
+    time.sleep(0.2)  # or a sample would be too soon
     with connect(SENSORS) as sensors, paused(process):
         for runway in runways:
             display.send(f"WIND {runway['name']}".encode())
@@ -144,6 +145,29 @@ def check_a_gust_among_polls(process, names, runways):
             sensors.send(f"SAMPLE {name} {now_ms()} 90 {40 if name == names[-32] else 1}".encode())
     advice = [read_report()["advice"] for _ in runways]
     assert "use:runway-000000000" not in advice[1:], advice
+
+
+def check_that_samples_wait_for_one_poll_at_most(process, names, runways):
+    """All of a burst comes from one socket, so its replies show the order of the server's work."""
+    rng = random.Random(1)
+    with socket.socket(socket.AF_INET, socket.SOCK_DGRAM) as client:
+        client.settimeout(10)
+        client.setsockopt(socket.SOL_SOCKET, socket.SO_RCVBUF, 1 << 20)
+        for _ in range(10):
+            time.sleep(0.2)  # or a sample would be too soon
+            senders = rng.sample(names, rng.randint(1, len(names)))
+            polled = rng.sample(runways, rng.randint(2, 6))
+            burst = [(f"SAMPLE {name} {now_ms()} 0 1", SENSORS) for name in senders]
+            burst += [(f"WIND {runway['name']}", DISPLAYS) for runway in polled]
+            rng.shuffle(burst)
+            with paused(process):
+                for datagram, port in burst:
+                    client.sendto(datagram.encode(), ("127.0.0.1", port))
+
+            replies = [client.recv(2000).split()[0] for _ in burst]
+            early = replies[: len(senders) + 1].count(b"OK")
+            assert early == len(senders), f"{len(senders) - early} of {len(senders)} samples waited"
+            assert replies.count(b"REPORT") == len(polled), replies
 
 
 def check_the_largest_airfield():
@@ -165,6 +189,7 @@ def check_the_largest_airfield():
             assert (report["wind"], report["advice"]) == ("003", "use:runway-000000000"), report
         print(f"{report['samples']} samples: {(time.monotonic() - began) / 32 * 1000:.0f} ms a poll")
 
+        check_that_samples_wait_for_one_poll_at_most(process, names, runways)
         check_a_gust_among_polls(process, names, runways)
 
 
