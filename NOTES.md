@@ -25,6 +25,7 @@
 - When the advised runway's wind is unavailable, so is the advice, until that wind returns or another runway has been usable for the hold. Any usable runway counts as better than one whose wind is unknown.
 - The first advice comes as soon as every runway's wind is known, or else when one has been usable for the hold.
 - The advice is reviewed at each poll, and as samples arrive, up to twice a second. Any review at which a runway isn't better starts its hold again.
+- Samples that are waiting go before polls, though a flood of them can't shut the polls out.
 - Ages and holds run on the steady clock, so setting the date doesn't change them. New samples are dated by the new date, if it was set by over 10 ms.
 - Nothing is saved. After a restart the sensors warm up again, and the runway is chosen afresh.
 - The exit code is 0 after SIGTERM, 2 for a bad option or config, and 1 for any other failure.

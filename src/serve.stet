@@ -4,22 +4,68 @@ import tasks
 import server/rate
 import ./airfield { Airfield }
 import ./calendar { Calendar, Glance }
+import ./config
 import ./protocol
 
 // A report is many times the size of its poll, and a poll's address can be forged. This limits what
 // can be aimed at any one machine, and keeps one display from crowding out the rest.
 const polls = rate.Rate { name: "polls", n: 20, per: 1s, burst: 200 }
 
+// A turn takes at most a second's worth of samples from the largest airfield, and a poll waits for
+// just one turn, so that a flood at the sensors' address can't shut out the displays.
+const samples_per_turn = config.max_runways * config.max_sensors_per_runway * 10
+const max_wait_for_turn = 1s
+
 pub shared port Tower = Airfield { record, report }
+
+// A poll can take thousands of times as long as a sample. So polls stand back while the waiting
+// samples are answered, or those would pile up and be lost.
+shared port SensorsTurn = Turn { begin, end, coming_end }
+
+type Turn { is_under_way: Bool = false, ended: tasks.Notify }
+
+fn Turn.begin(edit self) { @is_under_way = true }
+
+fn Turn.end(edit self) {
+  @is_under_way = false
+  @ended.wake_all()
+}
+
+fn Turn.coming_end(self) -> tasks.Notify? {
+  if @is_under_way { @ended } else { none }
+}
 
 // Returns when it's canceled, or when a socket fails.
 pub fn serve(sensors: net.Socket, displays: net.Socket) {
-  _ = tasks.race(() => answer_sensors(sensors), () => answer_each(displays, answer_display))
+  with SensorsTurn = Turn { ended: tasks.Notify.new() } {
+    _ = tasks.race(() => answer_sensors(sensors), () => answer_displays(displays))
+  }
 }
 
 fn answer_sensors(socket: net.Socket) {
-  var calendar = Calendar(read_clocks())
-  answer_each(socket, (datagram, _) => answer_sensor(datagram, edit calendar))
+  var calendar = Calendar(read_clocks()), next = List<u8>()
+  receive_each(socket, (first, first_sender) => {
+    SensorsTurn.begin()
+    send_reply(socket, first_sender, answer_sensor(first, edit calendar))
+    for _ in 1..samples_per_turn {
+      next.clear()
+      :ok(_, sender) = Udp.receive_now(socket, edit next, protocol.max_request_size) else break
+      send_reply(socket, sender, answer_sensor(next, edit calendar))
+    }
+
+    SensorsTurn.end()
+  })
+}
+
+fn answer_displays(socket: net.Socket) {
+  receive_each(socket, (datagram, sender) => {
+    send_reply(socket, sender, answer_display(datagram, sender))
+  })
+}
+
+fn let_samples_go_first() {
+  _ = tasks.sleep(0s)  // This lets a turn begin, for samples that came during the last poll.
+  if SensorsTurn.coming_end() is some(end) { _ = end.wait(max_wait_for_turn) }
 }
 
 fn read_clocks() -> Glance {
@@ -28,19 +74,21 @@ fn read_clocks() -> Glance {
   Glance { before, date, after: Clock.monotonic() }
 }
 
-fn answer_each(socket: net.Socket, answer: fn([u8], net.Peer) -> Text?) {
+fn receive_each(socket: net.Socket, handle: fn([u8], net.Peer)) {
   var datagram = List<u8>()
   while tasks.yield_now() {
     datagram.clear()
     match Udp.receive(socket, edit datagram, protocol.max_request_size) {
-      :ok(_, sender) => {
-        reply = answer(datagram, sender) else continue
-        _ = Udp.reply(socket, sender, reply)  // If this fails, it's like a reply that was lost.
-      }
+      :ok(_, sender) => handle(datagram, sender)
       :refused | :timed_out => {}
       :closed | :canceled | :malformed => return
     }
   }
+}
+
+// If this fails, it's like a reply that was lost.
+fn send_reply(socket: net.Socket, to: net.Peer, reply: Text?) {
+  if reply is some(text) { _ = Udp.reply(socket, to, text) }
 }
 
 fn answer_sensor(datagram: [u8], edit calendar: Calendar) -> Text? {
@@ -61,9 +109,12 @@ fn answer_display(datagram: [u8], sender: net.Peer) -> Text? {
   match protocol.parse_poll(datagram) {
     :foreign => none
     :malformed => protocol.malformed_reply
-    :valid(poll) => match Tower.report(poll.runway, Clock.monotonic()) {
-      some(report) => protocol.report_reply(poll, report)
-      none => protocol.unknown_runway_reply(poll)
+    :valid(poll) => {
+      let_samples_go_first()
+      match Tower.report(poll.runway, Clock.monotonic()) {
+        some(report) => protocol.report_reply(poll, report)
+        none => protocol.unknown_runway_reply(poll)
+      }
     }
   }
 }

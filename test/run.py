@@ -1,6 +1,6 @@
 #!/usr/bin/env python3
 """Runs the built server on real sockets: a change of runway, junk, the fastest sensor, a flood of
-polls, a port that's taken, and the largest airfield."""
+polls, a port that's taken, and the largest airfield, with polls and samples that come together."""
 import contextlib
 import json
 import os
@@ -165,8 +165,7 @@ def check_that_samples_wait_for_one_poll_at_most(process, names, runways):
                     client.sendto(datagram.encode(), ("127.0.0.1", port))
 
             replies = [client.recv(2000).split()[0] for _ in burst]
-            early = replies[: len(senders) + 1].count(b"OK")
-            assert early == len(senders), f"{len(senders) - early} of {len(senders)} samples waited"
+            assert replies[: len(senders) + 1].count(b"OK") == len(senders), replies
             assert replies.count(b"REPORT") == len(polled), replies
 
 
