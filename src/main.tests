@@ -379,3 +379,12 @@ test "SIGTERM stops the server at once" {
     expect since.exit_codes() == [0] and checkpoint().at - since.at < 1000
   })
 }
+
+test "a socket that fails stops the server with exit code 1" {
+  Udp.receive.answer_next(:closed)
+  config = "\{ {one_strip}, {usual_limits} }"
+  scenarios.run(main, autostart: false, files: [("airfield.json", config)], () => {
+    result = run_command(arguments)
+    expect result.exit_code == 1 and result.stderr.contains("a socket failed")
+  })
+}
