@@ -2,6 +2,11 @@
 
 ## Open questions
 - **A brief gust beyond a limit.** The spec resists brief shifts, and also never keeps a runway that's beyond a limit. Here the limit wins, and it includes gusts: one sample beyond it rules a runway out at once, until that sample leaves the averaging window. Should the limits apply to the mean wind alone?
+- **Which runway after `no_runway`?** The first to be usable again is advised. So one gust that passes 09's sensor three seconds before 27's can move the advice from 27 to 09, in a light tailwind, for the whole hold. The other choice is to keep saying `no_runway` a little longer.
+- **How brief is a brief shift?** The hold is timed on the window's mean, which a strong shift keeps up after it has ended. With the defaults, 115 seconds of 15 knots in light air changed the runway 91 seconds after it ended. With a `window` of 600, 90 seconds did. Should the newest samples have to agree too, or should a `hold` that's shorter than `window` be refused?
+- **A gust from a sensor that later sticks.** All of its samples are dropped, so if `window` is longer than `stuck`, a real gust from before the jam stops ruling out its runway early. The other choice is to keep the samples from before the jam.
+- **A gust that's refused as `too_soon`.** It counts for nothing, so a gust in an overtaken datagram, or from a sensor that sends over ten a second, can be missed. Should it still count toward the limits?
+- **A machine that sleeps.** The steady clock stops meanwhile, so on waking, the wind from before can be reported as fresh for up to `stale`, and stays in the average for up to `window`. The other choice is to count a jump forward in the date as time passed, so that setting the date makes the wind unavailable for a while.
 - **Dead calm or a seized sensor?** A sensor that keeps reading 0 knots is believed unless another one measures a wind. So an airfield's only sensor, if it seizes at 0, reads as calm. The other choice is to report every long calm as unavailable.
 - **Who may send samples?** The spec names no credentials, so anyone who can reach the sensors' address can. It's separate from the displays' address, so that it can stay on a private interface.
 

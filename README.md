@@ -32,7 +32,7 @@ Anyone who can reach the `--sensors` address can send samples, so keep it privat
 | `seconds.window` | 120 | How long a sample counts, up to 600 |
 | `seconds.stale` | 15 | How long a sensor may be silent, up to `window` |
 | `seconds.warm_up` | 10 | How long a sensor has to report before it's relied on |
-| `seconds.stuck` | 120 | How long a sensor's speed or direction may stay exactly the same |
+| `seconds.stuck` | 120 | How long a sensor's speed or direction may stay exactly the same, not counting rests in light air |
 
 ## The protocol
 A request is one datagram of up to 256 bytes, with spaces between its words. A reply is one line. A datagram that's longer, or that begins with any other word, is ignored.
@@ -66,13 +66,13 @@ These hold for every config, from a parsed sample or poll up to the report that'
 - **North.** If those samples are all from the northern half of the compass, the reported direction isn't in the southern half. That it's accurate, that it lies among the readings, and when it's `variable` are only tested.
 - **Limits.** A runway is reported as `within` just when it has a working sensor and none of those samples is beyond a limit. Only such a runway is advised.
 - **Advice is given.** The chosen runway is advised whenever it's within the limits. If a limit rules it out, another that's within them is advised at once. If every runway's wind is known, the advice is never `unavailable`, and it's `no_runway` just when all are known to be beyond the limits.
-- **The hold.** Unless a limit forces it, the advice moves only to a runway that was better at every review for the config's `hold`, and it does move then. Better means `change_margin` more mean headwind, or being usable while the chosen runway isn't. Each report makes a review, and no sample is accepted unless there was one in the last half second. The proof doesn't cover the wind between reviews. Which runway is picked, if several qualify, is only tested.
+- **The hold.** Unless a limit forces it, the advice moves only to a runway that was better at every review for the config's `hold`, and it does move then. Better means `change_margin` more mean headwind, or being usable while the chosen runway isn't. Each report makes a review, and no sample is accepted unless there was one in the last half second. The mean is the whole window's, so a strong shift that's shorter than `hold` can be enough. The proof doesn't cover the wind between reviews. Which runway is picked, if several qualify, is only tested.
 - **Stuck sensors.** A sensor sticks just when its speed or its direction has stayed the same for a total of the config's `stuck`, not counting its rests in light air or the time that it was stale (see NOTES.md). It then holds no samples, stays stuck until that reading changes, and warms up again. Cups at 0 are only doubted if another sensor was working at the latest review, with a mean and a latest speed of 5 knots or more.
 - **Datagrams.** Parsing one, recording a sample, making a report and writing it as text never panic, and always end.
 
 The rules about time are proved a step at a time, for each sample and each review. Whole histories are tested against models of a sensor and of the advisor. The components and the limits rest on a table of sines, which is only tested.
 
-The protocol's text, the names for a sensor that isn't `ok`, reading the config and its defaults, the clocks, the sockets and the limit on polls are only tested: mostly by the real `main` on a simulated network, and by test/run.py on the built program. The config's own rules are checked at startup.
+The protocol's text, the names for a sensor that isn't `ok`, reading the config and its defaults, the clocks, the sockets, taking samples before polls and the limit on polls are only tested: mostly by the real `main` on a simulated network, and by test/run.py on the built program. The config's own rules are checked at startup.
 
 ## The code
 In src/, `compass` and `wind` do the arithmetic, `sensor` judges one instrument, `advisor` chooses a runway, and `airfield` joins them into reports. `airfield_terms` defines the words in its claims. `protocol` has the text, `calendar` keeps the two clocks in step, and `serve` and `main` have the sockets.
