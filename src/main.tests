@@ -3,6 +3,7 @@ import tasks
 import server/scenarios {
   checkpoint, kill, move_clock, run_command, send_sigterm, start, udp_connect_to, wait, write_bytes,
 }
+import ./wind { Knots }
 
 with scenarios
 
@@ -24,11 +25,13 @@ const no_verdict = "limits=unavailable advice=unavailable"
 fn with_server(scene: fn()) { with_settings(usual_limits, scene) }
 
 // `settings` is the rest of the config, after the runways.
-fn with_settings(settings: Str, scene: fn()) {
+fn with_settings(settings: Str, scene: fn()) { with_config(one_strip, settings, scene) }
+
+fn with_config(runways: Str, settings: Str, scene: fn()) {
   scenarios.run(
     main,
     settings: arguments.words().list(),
-    files: [("airfield.json", "\{ {one_strip}, {settings} }")],
+    files: [("airfield.json", "\{ {runways}, {settings} }")],
     () => {
       udp_connect_to("display", displays_port)
       udp_connect_to("sensor", sensors_port)
@@ -97,6 +100,93 @@ test "the advice outlasts a brief shift, but not a lasting one" {
     for _ in 0..11 { blow(["90 4", "95 3"]) }
 
     expect field("27", "advice") == "use:09"
+  })
+}
+
+data Layout { runways: Text, sensors: List<Text> }
+
+const strip = Layout {
+  runways: """
+    "runways": [
+      \{ "name": "09", "heading": 90, "sensors": ["west"] },
+      \{ "name": "27", "heading": 270, "sensors": ["east"] }
+    ]
+    """,
+  sensors: ["west", "east"],
+}
+
+// It alternates around that wind, so that nothing sticks.
+fn wavering(direction: Int, speed: Knots, second: Int) -> Text {
+  if second % 2 == 0 { return "{direction - 1} {speed - 0.1}" }
+  "{(direction + 1) % 360} {speed + 0.1}"
+}
+
+// Each second, every sensor sends its wind, and then a display polls. Returns each advice with the
+// second when it began.
+fn Layout.watch(self, seconds: Int, wind_at: fn(Str, Int) -> Text) -> List<(Int, Text)> {
+  began = Clock.monotonic()
+  var changes = List<(Int, Text)>()
+  for second in 0..seconds {
+    for sensor in @sensors {
+      datagram = "SAMPLE {sensor} {Clock.now().ms()} {wind_at(sensor, second)}"
+      expect send("sensor", datagram) == "OK\n"
+    }
+
+    advice = field("27", "advice") else panic("a report has advice")
+    if changes.last()?.1 != advice { changes.push((second, advice)) }
+    wait(began + 1s * (second + 1) - Clock.monotonic())
+  }
+
+  changes
+}
+
+// The scene begins after 130 seconds of a west wind.
+fn Layout.using_27(self, speed: Knots, scene: fn()) {
+  with_config(@runways, usual_limits, () => {
+    expect @watch(130, (_, second) => wavering(270, speed, second))
+      == [(0, "unavailable"), (10, "use:27")]
+    scene()
+  })
+}
+
+test "one gust that passes both ends of a strip doesn't send the tower downwind" {
+  strip.using_27(4, () => {
+    advice = strip.watch(400, (sensor, second) => {
+      if (sensor, second) is ("west", 0) | ("east", 3) { return "180 20" }
+      wavering(270, 4, second)
+    })
+
+    expect advice == [(0, "use:27"), (3, "no_runway"), (120, "wait"), (123, "use:27")]
+  })
+}
+
+test "a gust at the chosen runway alone is waited out, though the other is within the limits" {
+  strip.using_27(4, () => {
+    advice = strip.watch(120, (sensor, second) => {
+      if (sensor, second) is ("east", 0) { return "180 20" }
+      expect field("09", "limits") == "within"
+      wavering(270, 4, second)
+    })
+
+    expect advice == [(0, "wait")]
+    expect strip.watch(200, (_, second) => wavering(270, 4, second)) == [(0, "use:27")]
+  })
+}
+
+test "a lasting crosswind gives way to a runway with less headwind after the hold" {
+  strip.using_27(4, () => {
+    advice = strip.watch(200, (sensor, second) => {
+      if sensor == "east" { wavering(200, 20, second) } else { wavering(270, 4, second) }
+    })
+
+    expect advice == [(0, "wait"), (180, "use:09")]
+  })
+}
+
+test "a strong reversal changes the runway as soon as the recent wind shows it" {
+  strip.using_27(4, () => {
+    advice = strip.watch(200, (_, second) => wavering(90, 12, second))
+    expect advice == [(0, "wait"), (3, "use:09")]
   })
 }
 
