@@ -253,3 +253,81 @@ test "no runway is advised until a gust across both has left the window" {
   expect trial.advice() == :no_runway
   expect trial.time_to_change(10m, 270, 4) == 121s and trial.advice() == :use("27")
 }
+
+table Breeze | direction: Degrees | speed: Speed | down_27: Int {
+  light_west | 270                | 1            | 1
+  west       | 270                | 4            | 4
+  light_east | 90                 | 1            | -1
+  east       | 90                 | 4            | -4
+  east_gale  | 90                 | 12           | -12
+  cross_gale | 180                | 20           | 0
+}
+
+// A spell has a wind for 09's sensor and one for 27's. It may be one gust, or outlast the hold.
+type SpellLength = Int where 1 <= it <= 12
+type Spells = List<(SpellLength, [Breeze; 2])> where it.size <= 8
+
+const brisk = Timing { window: 8s, stale: 3s, warm_up: 1s, hold: 6s }
+
+// A change of runway. `recent_gain` is how much more recent headwind the new one had.
+data Change { recent_gain: F64, was_better_for_hold: Bool }
+
+// A display's record of the polls it made, and of the winds that really blew.
+type Logbook {
+  winds: List<(Int, [Breeze; 2])> = [],
+  advised: Name = "27",
+  better_since: Int? = none,  // of the other runway
+  changes: List<Change> = [],
+}
+
+fn Logbook.poll(edit self, edit trial: Trial) {
+  other: Name = if @advised == "27" { "09" } else { "27" }
+  current = trial.report(@advised)
+  rival = trial.report(other)
+  is_within = current.outlook is :usable(_)
+  is_better = rival.outlook is :usable(_)
+    and (not is_within or mean_headwind(rival) - mean_headwind(current) >= 3)
+  @better_since = if is_better { @better_since else trial.second } else { none }
+  if current.advice != :use(other) { return }
+
+  recent = @winds.filter(((second, _)) => 1s * (trial.second - second) <= brisk.stale)
+  lead_of_27 = F64(recent.sum(((_, ends)) => ends[0].down_27 + ends[1].down_27)) / F64(recent.size)
+  @changes.push(Change {
+    recent_gain: if other == "27" { lead_of_27 } else { -lead_of_27 },
+    was_better_for_hold: @better_since is some(since) and 1s * (trial.second - since) >= brisk.hold,
+  })
+
+  @advised = other
+  @better_since = none
+}
+
+fn mean_headwind(report: Report) -> Knots {
+  report.evidence?.summary.headwind else panic("the sensors never fall silent")
+}
+
+// It polls before each second's samples as well as after, so that it sees every review.
+fn changes_in(spells: Spells) -> List<Change> {
+  var trial = Trial(brisk), logbook = Logbook {}
+  opening: Spells = [(10, [:west, :west])]
+  for (seconds, ends) in opening + spells {
+    for _ in 0..seconds {
+      trial.second += 1
+      if trial.second > 10 { logbook.poll(edit trial) }
+      for (name, breeze) in [("west", ends[0]), ("east", ends[1])] {
+        wind = Wind { direction: breeze.direction, speed: breeze.speed }
+        expect trial.airfield.record(name, wind, 0s, trial.now()) == :accepted
+      }
+
+      logbook.winds.push((trial.second, ends))
+      if trial.second >= 10 { logbook.poll(edit trial) }
+    }
+  }
+
+  logbook.changes
+}
+
+test "the advice moves to less recent headwind only if that runway was better for the hold" (
+  spells: Spells,
+) {
+  for change in changes_in(spells) { expect change.recent_gain >= 0 or change.was_better_for_hold }
+}
