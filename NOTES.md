@@ -2,7 +2,6 @@
 
 ## Open questions
 - **A brief gust beyond a limit.** The spec resists brief shifts, and also never keeps a runway that's beyond a limit. Here the limit wins, and it includes gusts: one sample beyond it rules a runway out at once, until that sample leaves the averaging window. Should the limits apply to the mean wind alone?
-- **Which runway after `no_runway`?** The first to be usable again is advised. So one gust that passes 09's sensor three seconds before 27's can move the advice from 27 to 09, in a light tailwind, for the whole hold. The other choice is to keep saying `no_runway` a little longer.
 - **How brief is a brief shift?** The hold is timed on the window's mean, which a strong shift keeps up after it has ended. With the defaults, 115 seconds of 15 knots in light air changed the runway 91 seconds after it ended. With a `window` of 600, 90 seconds did. Should the newest samples have to agree too, or should a `hold` that's shorter than `window` be refused?
 - **A gust from a sensor that later sticks.** All of its samples are dropped, so if `window` is longer than `stuck`, a real gust from before the jam stops ruling out its runway early. The other choice is to keep the samples from before the jam.
 - **A gust that's refused as `too_soon`.** It counts for nothing, so a gust in an overtaken datagram, or from a sensor that sends over ten a second, can be missed. Should it still count toward the limits?
@@ -17,6 +16,7 @@
 4. While the advised runway is within the limits, the advice moves to another only when the evidence has lasted.
 5. A sensor that appears stuck counts for nothing in a report or in the advice.
 6. No datagram stops the server.
+7. While the chosen runway's wind is known, the advice never moves to one with less recent headwind unless that one has been better for the hold.
 
 ## Other rules
 - A runway's figures pool the samples of all its sensors, so a faster sensor counts for more. Samples from one that's stale or warming up count until they leave the window, as long as another is `ok`.
@@ -26,7 +26,8 @@
 - A sensor is stuck if either its speed or its direction stops changing. Its direction may rest below 3 knots. Its speed may rest at 0, unless another sensor was `ok` at the latest review, with a mean and a latest speed of 5 knots or more. A rest doesn't count toward `stuck`, but the time before and after it adds up.
 - A silence between two equal readings counts toward `stuck` for no more than `stale`.
 - A stuck sensor stays so until the stuck reading changes. Then, as after being stale, it warms up again.
-- When the advised runway goes beyond a limit, the usable one with most headwind is advised at once. A tie goes to the first in the config. If there's none, the same runway is taken up again when it's usable, unless another is usable sooner.
+- If the runways that qualify tie on mean headwind, the first in the config is advised.
+- When the chosen runway is beyond a limit and none is usable, the advice is `unavailable` if any runway's wind is.
 - When the advised runway's wind is unavailable, so is the advice, until that wind returns or another runway has been usable for the hold. Any usable runway counts as better than one whose wind is unknown.
 - The first advice comes as soon as every runway's wind is known, or else when one has been usable for the hold.
 - The advice is reviewed at each poll, and as samples arrive, up to twice a second. Any review at which a runway isn't better starts its hold again.

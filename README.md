@@ -54,9 +54,17 @@ A request is one datagram of up to 256 bytes, with spaces between its words. A r
 | `age`, `oldest`, `samples` | Seconds since the newest and the oldest sample were taken, and how many there are |
 | `sensors` | Each of the runway's, as `ok`, `warming_up`, `stuck`, `stale` or `missing`. The wind is unavailable unless one is `ok` |
 | `limits` | Whether this runway is `within` or `beyond` them, or `unavailable` |
-| `advice` | For the airfield: `use:` and a runway, `no_runway` if all are beyond the limits, or `unavailable` |
+| `advice` | For the airfield: `use:` and a runway, `wait` if the chosen runway is beyond the limits and no usable one qualifies yet, `no_runway` if all are beyond the limits, or `unavailable` |
 
 One IP address gets 20 replies a second to its polls, in bursts of up to 200, and the rest are dropped. [NOTES.md](NOTES.md) has the finer rules.
+
+## The advice
+The *chosen* runway is the one that was last advised. Another is *better* if it has `change_margin` more mean headwind, or is usable while the chosen one isn't. A runway's *recent headwind* is the mean headwind of its samples that are no older than `stale`, rounded as `headwind` is. It isn't reported.
+
+- While the chosen runway is within the limits, another qualifies once it has been better for `hold`.
+- While it's beyond a limit, a usable one qualifies at once if it has at least as much recent headwind, and otherwise once it has been better for `hold`. Until one does, the chosen runway is advised again as soon as it's usable.
+
+Of those that qualify, the one with most mean headwind is advised.
 
 ## What's proved
 These hold for every config, from a parsed sample or poll up to the report that's then written as text. A *working* sensor is one that's neither stale, stuck nor warming up.
@@ -65,8 +73,8 @@ These hold for every config, from a parsed sample or poll up to the report that'
 - **Figures.** A wind is reported, calm or otherwise, just when one of the runway's sensors is working. Its speed, gust, components, peaks, ages and count are those of exactly the samples that the runway's own sensors hold from the window. It's `calm` just when all of those are under 1 knot.
 - **North.** If those samples are all from the northern half of the compass, the reported direction isn't in the southern half. That it's accurate, that it lies among the readings, and when it's `variable` are only tested.
 - **Limits.** A runway is reported as `within` just when it has a working sensor and none of those samples is beyond a limit. Only such a runway is advised.
-- **Advice is given.** The chosen runway is advised whenever it's within the limits. If a limit rules it out, another that's within them is advised at once. If every runway's wind is known, the advice is never `unavailable`, and it's `no_runway` just when all are known to be beyond the limits.
-- **The hold.** Unless a limit forces it, the advice moves only to a runway that was better at every review for the config's `hold`, and it does move then. Better means `change_margin` more mean headwind, or being usable while the chosen runway isn't. Each report makes a review, and no sample is accepted unless there was one in the last half second. The mean is the whole window's, so a strong shift that's shorter than `hold` can be enough. The proof doesn't cover the wind between reviews. Which runway is picked, if several qualify, is only tested.
+- **Advice is given.** The chosen runway is advised whenever it's within the limits. If a limit rules it out and another is within them, the advice is `wait` just when none qualifies. If every runway's wind is known, the advice is never `unavailable`, and it's `no_runway` just when all are known to be beyond the limits.
+- **The hold.** The advice moves just when a runway qualifies, as above, and only to such a runway. So while the chosen runway's wind is known, it never moves to one with less recent headwind, unless that one was better at every review for the config's `hold`. Each report makes a review, and no sample is accepted unless there was one in the last half second. The mean is the whole window's, so a strong shift that's shorter than `hold` can be enough. The proof doesn't cover the wind between reviews. Which runway is picked, if several qualify, is only tested.
 - **Stuck sensors.** A sensor sticks just when its speed or its direction has stayed the same for a total of the config's `stuck`, not counting its rests in light air or the time that it was stale (see NOTES.md). It then holds no samples, stays stuck until that reading changes, and warms up again. Cups at 0 are only doubted if another sensor was working at the latest review, with a mean and a latest speed of 5 knots or more.
 - **Datagrams.** Parsing one, recording a sample, making a report and writing it as text never panic, and always end.
 

@@ -1,11 +1,16 @@
 // Decides which runway to use. A runway is its position in the config.
 import ./wind { Knots, Velocity }
 
-// What the wind says about one runway.
-pub type Outlook = unknown | beyond_limits | usable(headwind: Velocity)
+// What the wind says about one runway. `headwind` is the mean of the whole window, and `recent` is
+// that of the samples that are no older than `stale`.
+pub type Outlook =
+  | unknown
+  | beyond_limits(recent: Velocity)
+  | usable(headwind: Velocity, recent: Velocity)
 
-// `no_runway` means that every one is known to be beyond the limits.
-pub type Advice<Runway> = use(Runway) | no_runway | unavailable
+// `wait` means that the chosen runway is beyond the limits, and no usable one qualifies yet.
+// `no_runway` means that every one is known to be beyond them.
+pub type Advice<Runway> = use(Runway) | wait | no_runway | unavailable
 
 // A rival has to have `margin` more headwind than the chosen runway, for all of `hold`.
 pub data Reluctance { margin: Knots, hold: Duration }
@@ -27,7 +32,11 @@ pub fn Advisor.new(runways: Size, reluctance: Reluctance) -> Advisor {
 }
 
 spec fn beats(rival: Outlook, current: Outlook, margin: Knots) -> Bool {
-  rival is :usable(more) and if current is :usable(less) { more >= less + margin }
+  rival is :usable(more, _) and if current is :usable(less, _) { more >= less + margin }
+}
+
+spec fn can_stand_in(rival: Outlook, current: Outlook) -> Bool {
+  rival is :usable(_, more) and current is :beyond_limits(less) and more >= less
 }
 
 pub fn Advisor.review(edit self, outlooks: [Outlook], now: MonotonicTime) -> Advice<Int> {
@@ -36,20 +45,24 @@ pub fn Advisor.review(edit self, outlooks: [Outlook], now: MonotonicTime) -> Adv
   spec before = (old self).chosen_outlook(outlooks)
 
   // Only a runway that's known to be within the limits is advised.
-  claim if result is :use(runway) { @chosen == runway and outlooks[runway] is :usable(_) }
-  claim (result is :no_runway) == every outlook in outlooks { outlook is :beyond_limits }
+  claim if result is :use(runway) { @chosen == runway and outlooks[runway] is :usable(_, _) }
+  claim (result is :no_runway) == every outlook in outlooks { outlook is :beyond_limits(_) }
 
-  // If the chosen runway is usable, or a limit rules it out and another is, a runway is advised.
-  claim if before is :usable(_) { result is :use(_) }
-  claim if before is :beyond_limits and outlooks.any(outlook => outlook is :usable(_)) {
-    result is :use(_)
-  }
+  // A runway is advised if the chosen one is usable, or if a limit rules that out and a usable one
+  // has as much recent headwind. The tower waits just when the usable ones are passed over.
+  claim if before is :usable(_, _) { result is :use(_) }
+  claim if outlooks.any(outlook => can_stand_in(outlook, before)) { result is :use(_) }
+  claim (result is :wait)
+    == (before is :beyond_limits(_)
+      and @chosen == old @chosen
+      and outlooks.any(outlook => outlook is :usable(_, _)))
 
-  // Unless a limit forces it, a change goes to a runway that's better, and has been for the hold.
-  claim if old @chosen is not none and @chosen != old @chosen and before is not :beyond_limits {
+  // A change goes to a runway that's better. Unless it can stand in, it has been so for the hold.
+  claim if old @chosen is not none and @chosen != old @chosen {
     @chosen is some(runway)
       and beats(outlooks[runway], before, @reluctance.margin)
-      and now - ((old @better_since)[runway] else now) >= @reluctance.hold
+      and (can_stand_in(outlooks[runway], before)
+        or now - ((old @better_since)[runway] else now) >= @reluctance.hold)
   }
 
   // That time is dropped at any review where the runway isn't better, and at every change.
@@ -73,7 +86,7 @@ pub fn Advisor.review(edit self, outlooks: [Outlook], now: MonotonicTime) -> Adv
   // The first choice is made as soon as every runway is known and one is usable. Until then, it
   // waits for the hold.
   claim if old @chosen is none and not outlooks.has(:unknown) {
-    if outlooks.any(outlook => outlook is :usable(_)) { result is :use(_) }
+    if outlooks.any(outlook => outlook is :usable(_, _)) { result is :use(_) }
   }
 
   claim if old @chosen is none and outlooks.has(:unknown) and @chosen is some(runway) {
@@ -89,10 +102,7 @@ pub fn Advisor.review(edit self, outlooks: [Outlook], now: MonotonicTime) -> Adv
     @better_since[runway] = if is_rival { @better_since[runway] else now } else { none }
   }
 
-  // The first choice waits to hear of every runway, or it would go to whichever sensor starts
-  // first.
-  is_urgent = current is :beyond_limits or (@chosen is none and not outlooks.has(:unknown))
-  if @best_rival(outlooks, is_urgent, now) is some(runway) {
+  if @best_rival(outlooks, now) is some(runway) {
     @chosen = runway
     @better_since = List.filled(outlooks.size, none)
   }
@@ -100,20 +110,36 @@ pub fn Advisor.review(edit self, outlooks: [Outlook], now: MonotonicTime) -> Adv
   @advice(outlooks)
 }
 
-// Of the rivals that have lasted, returns the one with most headwind, or the first in a tie.
-fn Advisor.best_rival(self, outlooks: [Outlook], is_urgent: Bool, now: MonotonicTime) -> Int? {
+// Of the rivals that qualify, returns the one with most headwind, or the first in a tie.
+fn Advisor.best_rival(self, outlooks: [Outlook], now: MonotonicTime) -> Int? {
   require outlooks.size == @better_since.size
 
   var best: (Int, Velocity)? = none
   for runway, outlook in outlooks {
-    :usable(headwind) = outlook else continue
+    :usable(headwind, recent) = outlook else continue
     since = @better_since[runway] else continue
-    if not is_urgent and now - since < @reluctance.hold { continue }
+    if not @qualifies(recent, has_lasted: now - since >= @reluctance.hold, outlooks) { continue }
     if best is some((_, most)) and most >= headwind { continue }
     best = (runway, headwind)
   }
 
   best?.0
+}
+
+// Whether a better runway, which has that recent headwind, may replace the chosen one.
+fn Advisor.qualifies(self, recent: Velocity, has_lasted: Bool, outlooks: [Outlook]) -> Bool {
+  require outlooks.size == @better_since.size
+
+  match @chosen_outlook(outlooks) {
+    :usable(_, _) => has_lasted
+
+    // One gust rules a runway out for a whole window, though the wind may still favor it.
+    :beyond_limits(to_match) => has_lasted or recent >= to_match
+
+    // The first choice waits to hear of every runway, or it would go to whichever sensor starts
+    // first.
+    :unknown => has_lasted or (@chosen is none and not outlooks.has(:unknown))
+  }
 }
 
 fn Advisor.chosen_outlook(self, outlooks: [Outlook]) -> Outlook {
@@ -123,14 +149,16 @@ fn Advisor.chosen_outlook(self, outlooks: [Outlook]) -> Outlook {
 }
 
 fn is_better(rival: Outlook, current: Outlook, margin: Knots) -> Bool {
-  :usable(rival_headwind) = rival else return false
-  :usable(current_headwind) = current else return true
+  :usable(rival_headwind, _) = rival else return false
+  :usable(current_headwind, _) = current else return true
   rival_headwind - current_headwind >= margin
 }
 
 fn Advisor.advice(self, outlooks: [Outlook]) -> Advice<Int> {
   require outlooks.size == @better_since.size
 
-  if @chosen is some(runway) and outlooks[runway] is :usable(_) { return :use(runway) }
-  if outlooks.all(outlook => outlook is :beyond_limits) { :no_runway } else { :unavailable }
+  if @chosen is some(runway) and outlooks[runway] is :usable(_, _) { return :use(runway) }
+  is_any_usable = outlooks.any(outlook => outlook is :usable(_, _))
+  if @chosen_outlook(outlooks) is :beyond_limits(_) and is_any_usable { return :wait }
+  if outlooks.all(outlook => outlook is :beyond_limits(_)) { :no_runway } else { :unavailable }
 }

@@ -2,16 +2,19 @@ const reluctance = Reluctance { margin: 3, hold: 3m }
 
 fn at(seconds: Int) -> MonotonicTime { MonotonicTime.distant_past() + 24h + 1s * seconds }
 
+// A usable runway whose wind hasn't shifted.
+fn steady(headwind: Velocity) -> Outlook { :usable(headwind, headwind) }
+
 // An advisor for three runways, which has chosen the first.
 fn using_first() -> Advisor {
   var advisor = Advisor(3, reluctance)
-  expect advisor.review([:usable(5), :usable(5), :usable(0)], at(0)) == :use(0)
+  expect advisor.review([steady(5), steady(5), steady(0)], at(0)) == :use(0)
   advisor
 }
 
 test "a better runway is advised once it has been better for the whole hold" {
   var advisor = using_first()
-  outlooks: List<Outlook> = [:usable(1), :usable(4), :usable(3.9)]
+  outlooks: List<Outlook> = [steady(1), steady(4), steady(3.9)]
   expect advisor.review(outlooks, at(10)) == :use(0)
   expect advisor.review(outlooks, at(189)) == :use(0)
   expect advisor.review(outlooks, at(190)) == :use(1)
@@ -19,9 +22,12 @@ test "a better runway is advised once it has been better for the whole hold" {
 
 test "a lapse starts the hold again" {
   var advisor = using_first()
-  better: List<Outlook> = [:usable(1), :usable(9), :unknown]
+  better: List<Outlook> = [steady(1), steady(9), :unknown]
   _ = advisor.review(better, at(10))
-  _ = advisor.review([:usable(1), each(:usable(3.9), :unknown, :beyond_limits), :unknown], at(100))
+  _ = advisor.review(
+    [steady(1), each(steady(3.9), :unknown, :beyond_limits(-2)), :unknown],
+    at(100),
+  )
   _ = advisor.review(better, at(101))
   expect advisor.review(better, at(280)) == :use(0)
   expect advisor.review(better, at(281)) == :use(1)
@@ -29,42 +35,57 @@ test "a lapse starts the hold again" {
 
 test "two rivals that take turns at being best don't hold each other back" {
   var advisor = using_first()
-  _ = advisor.review([:usable(0), :usable(9), :usable(8)], at(0))
-  _ = advisor.review([:usable(0), :usable(8), :usable(9)], at(100))
-  expect advisor.review([:usable(0), :usable(8), :usable(9)], at(180)) == :use(2)
+  _ = advisor.review([steady(0), steady(9), steady(8)], at(0))
+  _ = advisor.review([steady(0), steady(8), steady(9)], at(100))
+  expect advisor.review([steady(0), steady(8), steady(9)], at(180)) == :use(2)
 }
 
 test "a runway beyond the limits is given up at once, even if no other will do" {
-  expect using_first().review([:beyond_limits, :usable(-4), :usable(-2)], at(1)) == :use(2)
-  expect using_first().review([:beyond_limits, :beyond_limits, :unknown], at(1)) == :unavailable
+  expect using_first().review([:beyond_limits(-2), steady(-4), steady(-2)], at(1)) == :use(2)
+  expect using_first().review([:beyond_limits(-2), :beyond_limits(-2), :unknown], at(1))
+    == :unavailable
 
   var advisor = using_first()
-  expect advisor.review([:beyond_limits, :beyond_limits, :beyond_limits], at(1)) == :no_runway
-  expect advisor.review([:usable(0), :usable(1), :usable(2)], at(2)) == :use(0)
+  expect advisor.review([:beyond_limits(-2), :beyond_limits(-2), :beyond_limits(-2)], at(1))
+    == :no_runway
+  expect advisor.review([steady(0), steady(1), steady(2)], at(2)) == :use(0)
+}
+
+test "a runway with less recent headwind replaces one beyond the limits only after the hold" {
+  var advisor = using_first()
+  outlooks: List<Outlook> = [:beyond_limits(4), :usable(9, 3.9), :unknown]
+  expect advisor.review(outlooks, at(10)) == :wait
+  expect advisor.review(outlooks, at(189)) == :wait
+  expect advisor.review(outlooks, at(190)) == :use(1)
+}
+
+test "of the runways that qualify, the one with most mean headwind is picked" {
+  expect using_first().review([:beyond_limits(4), :usable(9, 3.9), :usable(1, 4)], at(1)) == :use(2)
+  expect using_first().review([:beyond_limits(4), :usable(1, 9), :usable(2, 4)], at(1)) == :use(2)
 }
 
 test "a short outage doesn't change the runway, but a long one does" {
   var advisor = using_first()
-  outage: List<Outlook> = [:unknown, :usable(5), :usable(0)]
+  outage: List<Outlook> = [:unknown, steady(5), steady(0)]
   expect advisor.review(outage, at(10)) == :unavailable
-  expect advisor.review([:usable(5), :usable(5), :usable(0)], at(100)) == :use(0)
+  expect advisor.review([steady(5), steady(5), steady(0)], at(100)) == :use(0)
   expect advisor.review(outage, at(110)) == :unavailable
   expect advisor.review(outage, at(290)) == :use(1)
 }
 
 test "the first choice doesn't go to whichever sensor starts first" {
   var advisor = Advisor(2, reluctance)
-  expect advisor.review([:usable(-4), :unknown], at(0)) == :unavailable
-  expect advisor.review([:usable(-4), :usable(4)], at(1)) == :use(1)
+  expect advisor.review([steady(-4), :unknown], at(0)) == :unavailable
+  expect advisor.review([steady(-4), steady(4)], at(1)) == :use(1)
 }
 
 // The model keeps every review since the last change, and looks back through them.
 type Model { chosen: Int? = none, reviews: List<(Int, [Outlook; 3])> = [] }
 
 fn Model.beats_chosen(self, runway: Int, outlooks: [Outlook]) -> Bool {
-  :usable(headwind) = outlooks[runway] else return false
+  :usable(headwind, _) = outlooks[runway] else return false
   chosen = @chosen else return true
-  if outlooks[chosen] is :usable(other) { headwind >= other + 3 } else { true }
+  if outlooks[chosen] is :usable(other, _) { headwind >= other + 3 } else { true }
 }
 
 fn Model.has_lasted(self, runway: Int, second: Int) -> Bool {
@@ -78,32 +99,38 @@ fn Model.has_lasted(self, runway: Int, second: Int) -> Bool {
 
 fn Model.review(edit self, outlooks: [Outlook; 3], second: Int) -> Advice<Int> {
   @reviews.push((second, outlooks))
-  is_forced = match @chosen {
-    some(chosen) => outlooks[chosen] is :beyond_limits
-    none => outlooks.all(outlook => outlook is not :unknown)
-  }
-
   var options = List<(Knots, Int)>()
   for runway, outlook in outlooks {
-    if outlook is :usable(headwind) and (is_forced or @has_lasted(runway, second)) {
-      options.push((-headwind, runway))
+    :usable(headwind, recent) = outlook else continue
+    skips_hold = match @chosen {
+      some(chosen) => outlooks[chosen] is :beyond_limits(other) and recent >= other
+      none => outlooks.all(each => each is not :unknown)
     }
+
+    if skips_hold or @has_lasted(runway, second) { options.push((-headwind, runway)) }
   }
 
   if options.min() is some((_, runway)) { self = Model { chosen: runway } }
-  if @chosen is some(chosen) and outlooks[chosen] is :usable(_) { return :use(chosen) }
-  if outlooks == [:beyond_limits, :beyond_limits, :beyond_limits] { return :no_runway }
+  if @chosen is some(chosen) and outlooks[chosen] is :usable(_, _) { return :use(chosen) }
+  if outlooks.all(outlook => outlook is :beyond_limits(_)) { return :no_runway }
+  if @chosen is some(chosen) and outlooks[chosen] is :beyond_limits(_) {
+    if outlooks.any(outlook => outlook is :usable(_, _)) { return :wait }
+  }
+
   :unavailable
 }
 
 // There are few outlooks and pauses, so that ties and exact margins and holds are common.
 table Weather | outlook: Outlook {
   dark        | :unknown
-  rough       | :beyond_limits
-  behind      | :usable(-2)
-  light       | :usable(1)
-  nearly      | :usable(3.9)
-  strong      | :usable(8)
+  rough       | :beyond_limits(-2)
+  gusty       | :beyond_limits(4)
+  behind      | steady(-2)
+  light       | steady(1)
+  nearly      | steady(3.9)
+  strong      | steady(8)
+  rising      | :usable(1, 4)
+  fading      | :usable(8, 3.9)
 }
 
 type Minutes = Int where 0 <= it <= 3

@@ -7,7 +7,7 @@ import ./advisor { Advice, Advisor, Outlook, Reluctance }
 import ./compass { Degrees }
 import ./config { Config, Limits, Name, Runway }
 import ./sensor { Health, Sample, Sensor }
-import ./wind { Knots, Summary, Wind }
+import ./wind { Knots, Summary, Velocity, Wind }
 
 // A wind of this much at one sensor rules out a dead calm at another.
 const windy: Knots = 5
@@ -37,7 +37,13 @@ pub fn Airfield.new(config: Config) -> Airfield {
 pub type Outcome = accepted | unknown_sensor | refused(sensor.Refusal)
 
 // `age` is how long ago the newest sample was taken, and `oldest` is the same for the oldest.
-pub data Evidence { summary: Summary, samples: Int, age: Duration, oldest: Duration }
+pub data Evidence {
+  summary: Summary,
+  recent_headwind: Velocity,  // the mean of the samples that are no older than `stale`
+  samples: Int,
+  age: Duration,
+  oldest: Duration,
+}
 
 pub data Report {
   evidence: Evidence?,
@@ -167,17 +173,22 @@ pub fn Airfield.report(edit self, name: Str, now: MonotonicTime) -> Report? {
   claim if result is some(report) {
     has_reviewed(old self, self, now) and match report.advice {
       :use(advised) => @advisor.chosen is some(chosen) and @config.runways[chosen].name == advised
-      :no_runway | :unavailable => not is_usable(old self, @advisor.chosen, now)
+      :wait | :no_runway | :unavailable => not is_usable(old self, @advisor.chosen, now)
     }
   }
 
   claim if result is none { identical(self, old self) }
 
-  // If every runway's wind is known and one is within the limits, a runway is advised. The tower is
-  // told that there's none just when all are known to be beyond them.
+  // The tower waits just when the runway that's still chosen is beyond a limit, and another isn't.
+  claim if result is some(report) {
+    (report.advice is :wait) == is_waiting(old self, @advisor.chosen, now)
+  }
+
+  // If every runway's wind is known and one is within the limits, a runway is advised or awaited.
+  // The tower is told that there's none just when all are known to be beyond them.
   claim if result is some(report) and is_all_observed(old self, now) {
     if (any runway in @config.runways { is_safe(old self, runway, now) }) {
-      report.advice is :use(_)
+      report.advice is :use(_) | :wait
     } else {
       report.advice is :no_runway
     }
@@ -195,6 +206,7 @@ pub fn Airfield.report(edit self, name: Str, now: MonotonicTime) -> Report? {
     sensors: runway.sensors.map(sensor => (sensor, @health(sensor, now))),
     advice: match advice {
       :use(chosen) => :use(@config.runways[chosen].name)
+      :wait => :wait
       :no_runway => :no_runway
       :unavailable => :unavailable
     },
@@ -218,7 +230,17 @@ fn Airfield.review(edit self, now: MonotonicTime) -> Advice<Int> {
     is_observed(old self, runway, now) and not is_safe(old self, runway, now)
   }
 
+  claim (result is :wait) == is_waiting(old self, @advisor.chosen, now)
   claim if is_all_observed(old self, now) { result is not :unavailable }
+
+  // While the chosen runway's wind is known, the tower is never sent to one with less recent
+  // headwind, unless that one has been better for the hold.
+  claim if runway_at(old self, old @advisor.chosen) is some(left)
+      and @advisor.chosen is some(taken) {
+    if is_observed(old self, left, now) and not has_lasted(old self, taken, now) {
+      recent_tenths(old self, @config.runways[taken], now) >= recent_tenths(old self, left, now)
+    }
+  }
 
   outlooks = @outlooks(now)
   @reviewed = now
@@ -245,12 +267,12 @@ fn Airfield.is_windy(self, name: Str, now: MonotonicTime) -> Bool {
 
 // The limits apply to gusts, and not just to the mean.
 fn outlook(evidence: Evidence?, limits: Limits) -> Outlook {
-  summary = evidence?.summary else return :unknown
+  Evidence { summary, recent_headwind, .. } = evidence else return :unknown
   if summary.peak_crosswind > limits.max_crosswind or summary.peak_tailwind > limits.max_tailwind {
-    return :beyond_limits
+    return :beyond_limits(recent_headwind)
   }
 
-  :usable(summary.headwind)
+  :usable(summary.headwind, recent_headwind)
 }
 
 fn Airfield.health(self, name: Str, now: MonotonicTime) -> Health {
@@ -275,14 +297,17 @@ fn Airfield.evidence(self, runway: Runway, now: MonotonicTime) -> Evidence? {
   }
 
   if not runway.sensors.any(name => @health(name, now) is :ok) { return none }
-  evidence = Evidence.of(@pooled_samples(runway, now), runway.heading, now)
+  evidence = Evidence.of(@pooled_samples(runway, now), runway.heading, @config.seconds.stale, now)
   proof peaks_show_what_is_safe(self, runway, evidence.summary, now)
   evidence
 }
 
 fn Airfield.pooled_samples(self, runway: Runway, now: MonotonicTime) -> List<Sample> {
   claim result == samples_for(self, runway, now)
-  claim if runway.sensors.any(name => @health(name, now) is :ok) { not result.is_empty() }
+  claim if runway.sensors.any(name => @health(name, now) is :ok) {
+    any sample in result { now - sample.taken <= @config.seconds.stale }
+  }
+
   claim every name in runway.sensors {
     if @sensors.get(name) is some(sensor) {
       every sample in sensor.samples {
@@ -294,9 +319,16 @@ fn Airfield.pooled_samples(self, runway: Runway, now: MonotonicTime) -> List<Sam
   runway.sensors.flat_map(name => @recent_samples(name, now))
 }
 
-fn Evidence.of(samples: [Sample], heading: Degrees, now: MonotonicTime) -> Evidence {
-  require not samples.is_empty()
+fn Evidence.of(
+  samples: [Sample],
+  heading: Degrees,
+  stale: Duration,
+  now: MonotonicTime,
+) -> Evidence {
+  require samples.any(sample => now - sample.taken <= stale)
   claim result.describes(samples, heading, now)
+  claim result.recent_headwind.units
+    == wind.headwind_tenths(winds_within(samples, stale, now), heading)
   claim every sample in samples {
     wind.is_within(
       sample.wind, heading, result.summary.peak_crosswind, result.summary.peak_tailwind,
@@ -304,8 +336,10 @@ fn Evidence.of(samples: [Sample], heading: Degrees, now: MonotonicTime) -> Evide
   }
 
   ages = samples.map(sample => sample.age(now))
+  recent = samples.filter(sample => now - sample.taken <= stale).map(sample => sample.wind)
   Evidence {
     summary: wind.summarize(samples.map(sample => sample.wind), heading),
+    recent_headwind: wind.mean_headwind(recent, heading),
     samples: samples.size,
     age: ages.min() else panic("there's a sample"),
     oldest: ages.max() else panic("there's a sample"),

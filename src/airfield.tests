@@ -234,7 +234,7 @@ test "a wind exactly at a limit is within it, and a tenth more is beyond it" {
     trial.run(1s, [:frozen("east", direction, limit)])
     expect trial.advice() == :use("27")
     trial.run(1s, [:frozen("east", direction, limit + 0.1)])
-    expect trial.report("27").outlook == :beyond_limits and trial.advice() == :use("09")
+    expect trial.report("27").outlook is :beyond_limits(_) and trial.advice() == :wait
   }
 }
 
@@ -244,7 +244,17 @@ test "a sensor that returns from an outage with its last direction isn't taken f
   trial.run(130s, [:lively("middle", 270, 4)])
   trial.run(1s, [:frozen("east", 300, 40)])
   expect trial.health("27") == [:warming_up, :ok]
-  expect trial.report("27").outlook == :beyond_limits
+  expect trial.report("27").outlook is :beyond_limits(_)
+}
+
+test "the recent headwind is of the runway's samples that are no older than stale" {
+  var trial = Trial()
+  trial.run(1m, [:lively("east", 270, 4)])
+  trial.run(1s, [:frozen("east", 90, 100)])
+  trial.run(15s, [:frozen("east", 270, 4)])
+  expect trial.report("27").evidence?.recent_headwind == -2.5
+  trial.run(1s, [:frozen("east", 270, 4)])
+  expect trial.report("27").evidence?.recent_headwind == 4
 }
 
 test "no runway is advised until a gust across both has left the window" {
@@ -284,8 +294,8 @@ fn Logbook.poll(edit self, edit trial: Trial) {
   other: Name = if @advised == "27" { "09" } else { "27" }
   current = trial.report(@advised)
   rival = trial.report(other)
-  is_within = current.outlook is :usable(_)
-  is_better = rival.outlook is :usable(_)
+  is_within = current.outlook is :usable(_, _)
+  is_better = rival.outlook is :usable(_, _)
     and (not is_within or mean_headwind(rival) - mean_headwind(current) >= 3)
   @better_since = if is_better { @better_since else trial.second } else { none }
   if current.advice != :use(other) { return }

@@ -37,6 +37,10 @@ spec fn samples_for(airfield: Airfield, runway: Runway, now: MonotonicTime) -> [
 
 spec fn winds_of(samples: [Sample]) -> [Wind] { samples.map(sample => sample.wind) }
 
+spec fn winds_within(samples: [Sample], age: Duration, now: MonotonicTime) -> [Wind] {
+  winds_of(samples.filter(sample => now - sample.taken <= age))
+}
+
 // The figures are those of exactly these samples. One from a clock that's ahead has an age of 0.
 spec fn Evidence.describes(self, samples: [Sample], heading: Degrees, now: MonotonicTime) -> Bool {
   wind.describes(@summary, winds_of(samples), heading)
@@ -50,15 +54,24 @@ spec fn Evidence.describes(self, samples: [Sample], heading: Degrees, now: Monot
 spec fn is_true(outlook: Outlook, airfield: Airfield, runway: Runway, now: MonotonicTime) -> Bool {
   match outlook {
     :unknown => not is_observed(airfield, runway, now)
-    :beyond_limits => is_observed(airfield, runway, now) and not is_safe(airfield, runway, now)
-    :usable(headwind) => is_observed(airfield, runway, now)
+    :beyond_limits(recent) => is_observed(airfield, runway, now)
+      and not is_safe(airfield, runway, now)
+      and recent.units == recent_tenths(airfield, runway, now)
+    :usable(headwind, recent) => is_observed(airfield, runway, now)
       and is_safe(airfield, runway, now)
       and headwind.units == headwind_tenths(airfield, runway, now)
+      and recent.units == recent_tenths(airfield, runway, now)
   }
 }
 
 spec fn headwind_tenths(airfield: Airfield, runway: Runway, now: MonotonicTime) -> Int {
   wind.headwind_tenths(winds_of(samples_for(airfield, runway, now)), runway.heading)
+}
+
+// The runway's recent headwind.
+spec fn recent_tenths(airfield: Airfield, runway: Runway, now: MonotonicTime) -> Int {
+  winds = winds_within(samples_for(airfield, runway, now), airfield.config.seconds.stale, now)
+  wind.headwind_tenths(winds, runway.heading)
 }
 
 spec fn is_safe(airfield: Airfield, runway: Runway, now: MonotonicTime) -> Bool {
@@ -109,17 +122,32 @@ spec fn is_better(airfield: Airfield, position: Int, now: MonotonicTime) -> Bool
       >= airfield.config.knots.change_margin.units
 }
 
-// A limit rules out the chosen runway, or none has been chosen yet and every wind is known.
-spec fn is_urgent(airfield: Airfield, now: MonotonicTime) -> Bool {
-  chosen = runway_at(airfield, airfield.advisor.chosen) else return is_all_observed(airfield, now)
-  is_observed(airfield, chosen, now) and not is_safe(airfield, chosen, now)
+// It's better, and has been for the config's hold.
+spec fn has_lasted(airfield: Airfield, position: Int, now: MonotonicTime) -> Bool {
+  is_better(airfield, position, now)
+    and now - (airfield.advisor.better_since[position] else now) >= airfield.config.seconds.hold
 }
 
-// It's better, and either the choice is urgent, or it has been better for the config's hold.
+// It has lasted the hold. Being better is enough for a first choice once every wind is known, and
+// so is as much recent headwind as a chosen runway that's beyond a limit.
 spec fn is_due(airfield: Airfield, position: Int, now: MonotonicTime) -> Bool {
-  is_better(airfield, position, now)
-    and (is_urgent(airfield, now)
-      or now - (airfield.advisor.better_since[position] else now) >= airfield.config.seconds.hold)
+  if not is_better(airfield, position, now) { return false }
+  if has_lasted(airfield, position, now) { return true }
+  chosen = runway_at(airfield, airfield.advisor.chosen) else return is_all_observed(airfield, now)
+  is_observed(airfield, chosen, now)
+    and not is_safe(airfield, chosen, now)
+    and runway_at(airfield, position) is some(rival)
+    and recent_tenths(airfield, rival, now) >= recent_tenths(airfield, chosen, now)
+}
+
+// The chosen runway is known to be beyond a limit, and some runway is usable.
+spec fn is_waiting(airfield: Airfield, chosen: Int?, now: MonotonicTime) -> Bool {
+  runway_at(airfield, chosen) is some(runway)
+    and is_observed(airfield, runway, now)
+    and not is_safe(airfield, runway, now)
+    and any other in airfield.config.runways {
+      is_observed(airfield, other, now) and is_safe(airfield, other, now)
+    }
 }
 
 // The choice moves just when a runway is due, and only to such a runway. A runway's time runs from

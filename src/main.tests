@@ -282,23 +282,24 @@ test "the config's limits are obeyed" {
 }
 
 test "displays that poll as a gust arrives see all of it or none of it" {
+  (gust, advice) = each(("90 6", "wait"), ("90 12", "use:09"))
   with_server(() => {
     blow(["270 4", "275 3", "270 4"])
     wait(1s)
     for i in 1..4 { udp_connect_to("display-{i}", displays_port) }
 
     replies = simulate(only: [], () => tasks.map_index(4, i => {
-      if i == 0 { sample("90 6") } else { send("display-{i}", "WIND 27 {i}") }
+      if i == 0 { sample(gust) } else { send("display-{i}", "WIND 27 {i}") }
     }))
 
     expect replies[0] == "OK\n"
     for i in 1..4 {
       expect replies[i].starts_with("REPORT runway=27 tag={i} ")
       expect replies[i].ends_with("samples=3 sensors=west:ok limits=within advice=use:27\n")
-        or replies[i].ends_with("samples=4 sensors=west:ok limits=beyond advice=use:09\n")
+        or replies[i].ends_with("samples=4 sensors=west:ok limits=beyond advice={advice}\n")
     }
 
-    expect field("27", "advice") == "use:09"
+    expect field("27", "advice") == advice
   })
 }
 

@@ -107,8 +107,8 @@ fn direction_text(direction: Direction) -> Text {
 
 fn limits_text(outlook: Outlook) -> Str {
   match outlook {
-    :usable(_) => "within"
-    :beyond_limits => "beyond"
+    :usable(_, _) => "within"
+    :beyond_limits(_) => "beyond"
     :unknown => "unavailable"
   }
 }
@@ -116,6 +116,7 @@ fn limits_text(outlook: Outlook) -> Str {
 fn advice_text(advice: Advice<Name>) -> Text {
   match advice {
     :use(runway) => "use:{runway}"
+    :wait => "wait"
     :no_runway => "no_runway"
     :unavailable => "unavailable"
   }

@@ -38,9 +38,10 @@ test "a report's verdicts read back, and one with no evidence has no figures" (
 ) {
   fields = fields_of(report_reply(poll, report))
   expect fields["runway"] == poll.runway and fields.get("tag") == poll.tag
-  expect (fields["limits"] == "within") == (report.outlook is :usable(_))
-  expect (fields["limits"] == "beyond") == (report.outlook is :beyond_limits)
+  expect (fields["limits"] == "within") == (report.outlook is :usable(_, _))
+  expect (fields["limits"] == "beyond") == (report.outlook is :beyond_limits(_))
   expect (fields["limits"] == "unavailable") == (report.outlook is :unknown)
+  expect (fields["advice"] == "wait") == (report.advice is :wait)
   expect (fields["advice"] == "no_runway") == (report.advice is :no_runway)
   expect (fields["advice"] == "unavailable") == (report.advice is :unavailable)
   if report.advice is :use(runway) { expect fields["advice"] == "use:{runway}" }
@@ -68,8 +69,8 @@ test "a report lists its sensors in order" {
 type Age = Duration where 0s <= it <= 10m
 
 test "a report's figures read back" (summary: wind.Summary, samples: Size, age: Age, oldest: Age) {
-  evidence = Evidence { summary, samples, age, oldest }
-  report = Report { evidence, outlook: :beyond_limits, sensors: [], advice: :no_runway }
+  evidence = Evidence { summary, recent_headwind: 0, samples, age, oldest }
+  report = Report { evidence, outlook: :beyond_limits(0), sensors: [], advice: :no_runway }
   fields = fields_of(report_reply(Poll { runway: "27", tag: none }, report))
   expect (fields["wind"] == "calm") == (summary.direction is :calm)
   expect (fields["wind"] == "variable") == (summary.direction is :variable)

@@ -123,7 +123,7 @@ pub fn summarize(winds: [Wind], heading: Degrees) -> Summary {
     direction: mean_direction(winds),
     speed,
     gust: if top_speed - speed >= gust_margin { top_speed } else { none },
-    headwind: mean(winds, wind => wind.along(heading)),
+    headwind: mean_headwind(winds, heading),
     crosswind: mean(winds, wind => wind.across(heading)),
     peak_crosswind: peak(winds, wind => wind.across(heading).abs()),
     peak_tailwind: peak(winds, wind => -wind.along(heading)),
@@ -135,6 +135,13 @@ pub fn mean_speed(winds: [Wind]) -> Knots {
   claim result.units == speed_tenths(winds)
 
   mean(winds, wind => wind.speed.units * scale)
+}
+
+pub fn mean_headwind(winds: [Wind], heading: Degrees) -> Velocity {
+  require not winds.is_empty()
+  claim result.units == headwind_tenths(winds, heading)
+
+  mean(winds, wind => wind.along(heading))
 }
 
 // Adds the winds as vectors, so a strong one counts for more than a light one.
