@@ -115,6 +115,16 @@ const strip = Layout {
   sensors: ["west", "east"],
 }
 
+const crossing = Layout {
+  runways: """
+    "runways": [
+      \{ "name": "27", "heading": 270, "sensors": ["middle"] },
+      \{ "name": "36", "heading": 360, "sensors": ["middle"] }
+    ]
+    """,
+  sensors: ["middle"],
+}
+
 // It alternates around that wind, so that nothing sticks.
 fn wavering(direction: Int, speed: Knots, second: Int) -> Text {
   if second % 2 == 0 { return "{direction - 1} {speed - 0.1}" }
@@ -187,6 +197,23 @@ test "a strong reversal changes the runway as soon as the recent wind shows it" 
   strip.using_27(4, () => {
     advice = strip.watch(200, (_, second) => wavering(90, 12, second))
     expect advice == [(0, "wait"), (3, "use:09")]
+  })
+}
+
+test "a shift that has ended doesn't change the runway" {
+  crossing.using_27(2, () => {
+    advice = crossing.watch(500, (_, second) => {
+      if second < 150 { wavering(360, 14, second) } else { wavering(270, 2, second) }
+    })
+
+    expect advice == [(0, "use:27")]
+  })
+}
+
+test "the same shift changes the runway if it stays" {
+  crossing.using_27(2, () => {
+    advice = crossing.watch(300, (_, second) => wavering(360, 14, second))
+    expect advice == [(0, "use:27"), (217, "use:36")]
   })
 }
 
