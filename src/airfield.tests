@@ -280,7 +280,7 @@ type Spells = List<(SpellLength, [Breeze; 2])> where it.size <= 8
 const brisk = Timing { window: 8s, stale: 3s, warm_up: 1s, hold: 6s }
 
 // A change of runway. `recent_gain` is how much more recent headwind the new one had.
-data Change { recent_gain: F64, was_better_for_hold: Bool }
+data Change { was_within_limits: Bool, recent_gain: F64, was_better_for_hold: Bool }
 
 // A display's record of the polls it made, and of the winds that really blew.
 type Logbook {
@@ -303,6 +303,7 @@ fn Logbook.poll(edit self, edit trial: Trial) {
   recent = @winds.filter(((second, _)) => 1s * (trial.second - second) <= brisk.stale)
   lead_of_27 = F64(recent.sum(((_, ends)) => ends[0].down_27 + ends[1].down_27)) / F64(recent.size)
   @changes.push(Change {
+    was_within_limits: is_within,
     recent_gain: if other == "27" { lead_of_27 } else { -lead_of_27 },
     was_better_for_hold: @better_since is some(since) and 1s * (trial.second - since) >= brisk.hold,
   })
@@ -340,4 +341,14 @@ test "the advice moves to less recent headwind only if that runway was better fo
   spells: Spells,
 ) {
   for change in changes_in(spells) { expect change.recent_gain >= 0 or change.was_better_for_hold }
+}
+
+test "a runway within the limits is left only for one that the recent wind favors by the margin" (
+  spells: Spells,
+) {
+  for change in changes_in(spells) {
+    if change.was_within_limits {
+      expect change.recent_gain >= 3 and change.was_better_for_hold
+    }
+  }
 }
