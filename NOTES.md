@@ -2,7 +2,6 @@
 
 ## Open questions
 - **A brief gust beyond a limit.** The spec resists brief shifts, and also never keeps a runway that's beyond a limit. Here the limit wins, and it includes gusts: one sample beyond it rules a runway out at once, until that sample leaves the averaging window. Should the limits apply to the mean wind alone?
-- **How brief is a brief shift?** The hold is timed on the window's mean, which a strong shift keeps up after it has ended. With the defaults, 115 seconds of 15 knots in light air changed the runway 91 seconds after it ended. With a `window` of 600, 90 seconds did. Should the newest samples have to agree too, or should a `hold` that's shorter than `window` be refused?
 - **A gust from a sensor that later sticks.** All of its samples are dropped, so if `window` is longer than `stuck`, a real gust from before the jam stops ruling out its runway early. The other choice is to keep the samples from before the jam.
 - **A gust that's refused as `too_soon`.** It counts for nothing, so a gust in an overtaken datagram, or from a sensor that sends over ten a second, can be missed. Should it still count toward the limits?
 - **A machine that sleeps.** The steady clock stops meanwhile, so on waking, the wind from before can be reported as fresh for up to `stale`, and stays in the average for up to `window`. The other choice is to count a jump forward in the date as time passed, so that setting the date makes the wind unavailable for a while.
@@ -13,7 +12,7 @@
 1. Winds just either side of north never average to south.
 2. A runway beyond a wind limit is never recommended, even to avoid a change.
 3. Stale or missing readings are reported as unavailable, and never as calm.
-4. While the advised runway is within the limits, the advice moves to another only when the evidence has lasted.
+4. While the advised runway is within the limits, the advice moves to another only when the evidence has lasted, and the recent wind still shows it.
 5. A sensor that appears stuck counts for nothing in a report or in the advice.
 6. No datagram stops the server.
 7. While the chosen runway's wind is known, the advice never moves to one with less recent headwind unless that one has been better for the hold.

@@ -27,10 +27,10 @@ Anyone who can reach the `--sensors` address can send samples, so keep it privat
 | Setting | Default | Meaning |
 |-|-|-|
 | `knots.max_crosswind`, `knots.max_tailwind` | required | The limits, including gusts |
-| `knots.change_margin` | 3 | How much more mean headwind makes another runway better |
+| `knots.change_margin` | 3 | How much more headwind another runway needs |
 | `seconds.hold` | 180 | How long it has to be better before it's advised. Keep this longer than `window`, since a brief shift stays in the average that long |
 | `seconds.window` | 120 | How long a sample counts, up to 600 |
-| `seconds.stale` | 15 | How long a sensor may be silent, up to `window` |
+| `seconds.stale` | 15 | How long a sensor may be silent, and how long a sample is recent, up to `window` |
 | `seconds.warm_up` | 10 | How long a sensor has to report before it's relied on |
 | `seconds.stuck` | 120 | How long a sensor's speed or direction may stay exactly the same, not counting rests in light air |
 
@@ -61,7 +61,7 @@ One IP address gets 20 replies a second to its polls, in bursts of up to 200, an
 ## The advice
 The *chosen* runway is the one that was last advised. Another is *better* if it has `change_margin` more mean headwind, or is usable while the chosen one isn't. A runway's *recent headwind* is the mean headwind of its samples that are no older than `stale`, rounded as `headwind` is. It isn't reported.
 
-- While the chosen runway is within the limits, another qualifies once it has been better for `hold`.
+- While the chosen runway is within the limits, another qualifies once it has been better for `hold`, and then only at a review where it also has `change_margin` more recent headwind. Failing that test doesn't start its hold again.
 - While it's beyond a limit, a usable one qualifies at once if it has at least as much recent headwind, and otherwise once it has been better for `hold`. Until one does, the chosen runway is advised again as soon as it's usable.
 
 Of those that qualify, the one with most mean headwind is advised.
@@ -74,7 +74,7 @@ These hold for every config, from a parsed sample or poll up to the report that'
 - **North.** If those samples are all from the northern half of the compass, the reported direction isn't in the southern half. That it's accurate, that it lies among the readings, and when it's `variable` are only tested.
 - **Limits.** A runway is reported as `within` just when it has a working sensor and none of those samples is beyond a limit. Only such a runway is advised.
 - **Advice is given.** The chosen runway is advised whenever it's within the limits. If a limit rules it out and another is within them, the advice is `wait` just when none qualifies. If every runway's wind is known, the advice is never `unavailable`, and it's `no_runway` just when all are known to be beyond the limits.
-- **The hold.** The advice moves just when a runway qualifies, as above, and only to such a runway. So while the chosen runway's wind is known, it never moves to one with less recent headwind, unless that one was better at every review for the config's `hold`. Each report makes a review, and no sample is accepted unless there was one in the last half second. The mean is the whole window's, so a strong shift that's shorter than `hold` can be enough. The proof doesn't cover the wind between reviews. Which runway is picked, if several qualify, is only tested.
+- **The hold.** The advice moves just when a runway qualifies, as above, and only to such a runway. So while the chosen runway's wind is known, it never moves to one with less recent headwind, unless that one was better at every review for the config's `hold`. Each report makes a review, and no sample is accepted unless there was one in the last half second. The proof doesn't cover the wind between reviews. Which runway is picked, if several qualify, is only tested.
 - **Stuck sensors.** A sensor sticks just when its speed or its direction has stayed the same for a total of the config's `stuck`, not counting its rests in light air or the time that it was stale (see NOTES.md). It then holds no samples, stays stuck until that reading changes, and warms up again. Cups at 0 are only doubted if another sensor was working at the latest review, with a mean and a latest speed of 5 knots or more.
 - **Datagrams.** Parsing one, recording a sample, making a report and writing it as text never panic, and always end.
 

@@ -35,6 +35,11 @@ spec fn beats(rival: Outlook, current: Outlook, margin: Knots) -> Bool {
   rival is :usable(more, _) and if current is :usable(less, _) { more >= less + margin }
 }
 
+// Only against a usable runway does the recent wind have to show the margin too.
+spec fn still_beats(rival: Outlook, current: Outlook, margin: Knots) -> Bool {
+  rival is :usable(_, more) and if current is :usable(_, less) { more >= less + margin }
+}
+
 spec fn can_stand_in(rival: Outlook, current: Outlook) -> Bool {
   rival is :usable(_, more) and current is :beyond_limits(less) and more >= less
 }
@@ -57,10 +62,12 @@ pub fn Advisor.review(edit self, outlooks: [Outlook], now: MonotonicTime) -> Adv
       and @chosen == old @chosen
       and outlooks.any(outlook => outlook is :usable(_, _)))
 
-  // A change goes to a runway that's better. Unless it can stand in, it has been so for the hold.
+  // A change goes to a runway that's better, and still is in the recent wind. Unless it can stand
+  // in, it has been better for the hold.
   claim if old @chosen is not none and @chosen != old @chosen {
     @chosen is some(runway)
       and beats(outlooks[runway], before, @reluctance.margin)
+      and still_beats(outlooks[runway], before, @reluctance.margin)
       and (can_stand_in(outlooks[runway], before)
         or now - ((old @better_since)[runway] else now) >= @reluctance.hold)
   }
@@ -74,11 +81,12 @@ pub fn Advisor.review(edit self, outlooks: [Outlook], now: MonotonicTime) -> Adv
     }
   }
 
-  // Otherwise it's kept, and a runway that has lasted the hold is never left waiting.
+  // Otherwise it's kept, and only the recent wind holds back a runway that has lasted the hold.
   claim if @chosen == old @chosen {
     every runway, outlook in outlooks {
       if beats(outlook, before, @reluctance.margin) and @chosen != runway {
-        @better_since[runway] is some(since) and now - since < @reluctance.hold
+        @better_since[runway] is some(since)
+          and if still_beats(outlook, before, @reluctance.margin) { now - since < @reluctance.hold }
       }
     }
   }
@@ -131,7 +139,8 @@ fn Advisor.qualifies(self, recent: Velocity, has_lasted: Bool, outlooks: [Outloo
   require outlooks.size == @better_since.size
 
   match @chosen_outlook(outlooks) {
-    :usable(_, _) => has_lasted
+    // A strong shift keeps the window's mean up long after it has ended.
+    :usable(_, to_beat) => has_lasted and recent - to_beat >= @reluctance.margin
 
     // One gust rules a runway out for a whole window, though the wind may still favor it.
     :beyond_limits(to_match) => has_lasted or recent >= to_match

@@ -33,6 +33,14 @@ test "a lapse starts the hold again" {
   expect advisor.review(better, at(281)) == :use(1)
 }
 
+test "a runway that has lasted waits for the recent wind, and its hold doesn't start again" {
+  var advisor = using_first()
+  faded: List<Outlook> = [steady(1), :usable(9, 3.9), :unknown]
+  expect advisor.review(faded, at(10)) == :use(0)
+  expect advisor.review(faded, at(190)) == :use(0)
+  expect advisor.review([steady(1), :usable(9, 4), :unknown], at(191)) == :use(1)
+}
+
 test "two rivals that take turns at being best don't hold each other back" {
   var advisor = using_first()
   _ = advisor.review([steady(0), steady(9), steady(8)], at(0))
@@ -102,12 +110,15 @@ fn Model.review(edit self, outlooks: [Outlook; 3], second: Int) -> Advice<Int> {
   var options = List<(Knots, Int)>()
   for runway, outlook in outlooks {
     :usable(headwind, recent) = outlook else continue
-    skips_hold = match @chosen {
-      some(chosen) => outlooks[chosen] is :beyond_limits(other) and recent >= other
-      none => outlooks.all(each => each is not :unknown)
+    has_lasted = @has_lasted(runway, second)
+    qualifies = match @chosen.map(chosen => outlooks[chosen]) {
+      some(:usable(_, other)) => has_lasted and recent >= other + 3
+      some(:beyond_limits(other)) => has_lasted or recent >= other
+      some(:unknown) => has_lasted
+      none => has_lasted or outlooks.all(each => each is not :unknown)
     }
 
-    if skips_hold or @has_lasted(runway, second) { options.push((-headwind, runway)) }
+    if qualifies { options.push((-headwind, runway)) }
   }
 
   if options.min() is some((_, runway)) { self = Model { chosen: runway } }

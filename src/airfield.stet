@@ -325,7 +325,7 @@ fn Evidence.of(
   stale: Duration,
   now: MonotonicTime,
 ) -> Evidence {
-  require samples.any(sample => now - sample.taken <= stale)
+  proved require samples.any(sample => now - sample.taken <= stale)
   claim result.describes(samples, heading, now)
   claim result.recent_headwind.units
     == wind.headwind_tenths(winds_within(samples, stale, now), heading)

@@ -128,16 +128,21 @@ spec fn has_lasted(airfield: Airfield, position: Int, now: MonotonicTime) -> Boo
     and now - (airfield.advisor.better_since[position] else now) >= airfield.config.seconds.hold
 }
 
-// It has lasted the hold. Being better is enough for a first choice once every wind is known, and
-// so is as much recent headwind as a chosen runway that's beyond a limit.
+// It qualifies to replace the chosen runway, by README.md's rules.
 spec fn is_due(airfield: Airfield, position: Int, now: MonotonicTime) -> Bool {
   if not is_better(airfield, position, now) { return false }
-  if has_lasted(airfield, position, now) { return true }
-  chosen = runway_at(airfield, airfield.advisor.chosen) else return is_all_observed(airfield, now)
-  is_observed(airfield, chosen, now)
-    and not is_safe(airfield, chosen, now)
-    and runway_at(airfield, position) is some(rival)
-    and recent_tenths(airfield, rival, now) >= recent_tenths(airfield, chosen, now)
+  rival = runway_at(airfield, position) else return false
+  is_lasting = has_lasted(airfield, position, now)
+  chosen = runway_at(airfield, airfield.advisor.chosen)
+    else return is_lasting or is_all_observed(airfield, now)
+  if not is_observed(airfield, chosen, now) { return is_lasting }
+
+  gain = recent_tenths(airfield, rival, now) - recent_tenths(airfield, chosen, now)
+  if is_safe(airfield, chosen, now) {
+    is_lasting and gain >= airfield.config.knots.change_margin.units
+  } else {
+    is_lasting or gain >= 0
+  }
 }
 
 // The chosen runway is known to be beyond a limit, and some runway is usable.
