@@ -354,6 +354,19 @@ test "a sample's age is from when it was taken, and setting the clock forward do
   })
 }
 
+// The steady clock stops while the machine sleeps, so a sleep is a jump in the date alone.
+test "after a sleep the wind is unavailable, until new samples have warmed up" {
+  strip.using_27(4, () => {
+    move_clock(1h)
+    expect send("display", "WIND 27")
+      == "REPORT runway=27 wind=unavailable sensors=east:stale {no_verdict}\n"
+    expect strip.watch(10, (_, second) => wavering(280, 4, second)) == [(0, "unavailable")]
+    expect field("27", "sensors") == "east:warming_up"
+    expect strip.watch(2, (_, second) => wavering(280, 4, second)) == [(0, "use:27")]
+    expect field("27", "wind") == "280" and field("27", "samples") == "12"
+  })
+}
+
 test "after a restart the wind is unavailable" {
   with_server(() => {
     blow(["270 8", "275 9", "270 8"])
