@@ -367,6 +367,51 @@ test "after a sleep the wind is unavailable, until new samples have warmed up" {
   })
 }
 
+type LongSleep = Duration where 15s < it <= 24h
+type ClockLead = Duration where 0s <= it <= 1s
+type FirstArrival = poll | new_sample | sample_from_before
+
+test "no wind from before a sleep longer than stale is reported as fresh" (
+  sleep: LongSleep,
+  lead: ClockLead,
+  first: FirstArrival,
+  was_date_set_back: Bool,
+) {
+  with_server(() => {
+    blow(["270 8", "275 9", "270 8"])
+    wait(1s)
+    expect sample("275 9", age: -lead) == "OK\n"
+    if was_date_set_back { move_clock(-24h) }
+    expect field("27", "advice") == "use:27"
+
+    move_clock(sleep)
+    match first {
+      :poll => {}
+      :new_sample => expect sample("270 8", age: -lead) == "OK\n"
+      :sample_from_before => _ = sample("270 8", age: sleep - lead)
+    }
+
+    expect field("27", "wind") == "unavailable" and field("27", "advice") == "unavailable"
+  })
+}
+
+type JumpInTenths = Int where -20 <= it <= 40
+type Jumps = List<JumpInTenths> where it.size <= 3
+
+test "each jump forward of over a second adds its whole length to an age, and no other does" (
+  jumps: Jumps,
+) {
+  with_server(() => {
+    blow(["270 8", "275 9", "270 8"])
+    var tenths = 1
+    for jump in jumps {
+      move_clock(100ms * jump)
+      tenths += if jump > 10 { jump } else { 0 }
+      expect field("27", "age") == "{tenths / 10}.{tenths % 10}"
+    }
+  })
+}
+
 test "after a restart the wind is unavailable" {
   with_server(() => {
     blow(["270 8", "275 9", "270 8"])
