@@ -4,7 +4,6 @@
 - **A brief gust beyond a limit.** The spec resists brief shifts, and also never keeps a runway that's beyond a limit. Here the limit wins, and it includes gusts: one sample beyond it rules a runway out at once, until that sample leaves the averaging window. Should the limits apply to the mean wind alone?
 - **A gust from a sensor that later sticks.** All of its samples are dropped, so if `window` is longer than `stuck`, a real gust from before the jam stops ruling out its runway early. The other choice is to keep the samples from before the jam.
 - **A gust that's refused as `too_soon`.** It counts for nothing, so a gust in an overtaken datagram, or from a sensor that sends over ten a second, can be missed. Should it still count toward the limits?
-- **A machine that sleeps.** The steady clock stops meanwhile, so on waking, the wind from before can be reported as fresh for up to `stale`, and stays in the average for up to `window`. The other choice is to count a jump forward in the date as time passed, so that setting the date makes the wind unavailable for a while.
 - **Dead calm or a seized sensor?** A sensor that keeps reading 0 knots is believed unless another one measures a wind. So an airfield's only sensor, if it seizes at 0, reads as calm. The other choice is to report every long calm as unavailable.
 - **Who may send samples?** The spec names no credentials, so anyone who can reach the sensors' address can. It's separate from the displays' address, so that it can stay on a private interface.
 
@@ -16,6 +15,7 @@
 5. A sensor that appears stuck counts for nothing in a report or in the advice.
 6. No datagram stops the server.
 7. While the chosen runway's wind is known, the advice never moves to one with less recent headwind unless that one has been better for the hold.
+8. Wind from before a sleep longer than `stale` is never, by itself, reported as fresh.
 
 ## Other rules
 - A runway's figures pool the samples of all its sensors, so a faster sensor counts for more. Samples from one that's stale or warming up count until they leave the window, as long as another is `ok`.
@@ -31,6 +31,7 @@
 - The first advice comes as soon as every runway's wind is known, or else when one has been usable for the hold.
 - The advice is reviewed at each poll, and as samples arrive, up to twice a second. Any review at which a runway isn't better starts its hold again.
 - Samples that are waiting go before polls, though a flood of them can't shut the polls out.
-- Ages and holds run on the steady clock, so setting the date doesn't change them. New samples are dated by the new date, if it was set by over 10 ms.
+- Setting the date back, or forward by a second or less, doesn't change ages or holds. A jump is judged in whole milliseconds. New samples are dated by the new date, if it was set by over 10 ms.
+- A sleep longer than `stale` makes every sensor stale, even one whose clock is ahead. So may one that's up to 10 ms shorter. The chosen runway is kept, and so are the samples that are still in the window.
 - Nothing is saved. After a restart the sensors warm up again, and the runway is chosen afresh.
 - The exit code is 0 after SIGTERM, 2 for a bad option or config, and 1 for any other failure.

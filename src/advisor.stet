@@ -112,11 +112,13 @@ pub fn Advisor.review(edit self, outlooks: [Outlook], now: MonotonicTime) -> Adv
 
   if @best_rival(outlooks, now) is some(runway) {
     @chosen = runway
-    @better_since = List.filled(outlooks.size, none)
+    @restart_holds()
   }
 
   @advice(outlooks)
 }
+
+pub fn Advisor.restart_holds(edit self) { @better_since = List.filled(@better_since.size, none) }
 
 // Of the rivals that qualify, returns the one with most headwind, or the first in a tie.
 fn Advisor.best_rival(self, outlooks: [Outlook], now: MonotonicTime) -> Int? {

@@ -87,7 +87,7 @@ test "the first choice doesn't go to whichever sensor starts first" {
   expect advisor.review([steady(-4), steady(4)], at(1)) == :use(1)
 }
 
-// The model keeps every review since the last change, and looks back through them.
+// The model keeps every review since the last change or sleep, and looks back through them.
 type Model { chosen: Int? = none, reviews: List<(Int, [Outlook; 3])> = [] }
 
 fn Model.beats_chosen(self, runway: Int, outlooks: [Outlook]) -> Bool {
@@ -148,9 +148,15 @@ type Minutes = Int where 0 <= it <= 3
 
 test "the advisor agrees with a model that remembers everything" (
   steps: List<(Minutes, [Weather; 3])>,
+  sleep_before: u8,
 ) {
   var advisor = Advisor(3, reluctance), model = Model {}, second = 0
-  for (minutes, [a, b, c]) in steps {
+  for step, (minutes, [a, b, c]) in steps {
+    if step == sleep_before {
+      advisor.restart_holds()
+      model.reviews.clear()
+    }
+
     second += 60 * minutes
     outlooks = [a.outlook, b.outlook, c.outlook]
     expect advisor.review(outlooks, at(second)) == model.review(outlooks, second)

@@ -16,7 +16,7 @@ const windy: Knots = 5
 const review_interval = 500ms
 
 pub type Airfield {
-  config: Config,
+  pub readonly config: Config,
   sensors: Map<Text, Sensor> = Map(),  // those that have sent a sample
   advisor: Advisor,
   reviewed: MonotonicTime = MonotonicTime.distant_past(),
@@ -121,6 +121,29 @@ pub fn Airfield.record(
   }
 
   :accepted
+}
+
+// Nobody watched the wind during a sleep, so no runway is known to have stayed better. The caller's
+// later times include the sleep.
+pub fn Airfield.wake(edit self, sleep: Duration) {
+  claim @config == old @config and @advisor.chosen == old @advisor.chosen
+  claim every since in @advisor.better_since { since is none }
+
+  // The sensors hold what they held, but none of them is working after a long sleep.
+  claim every name: Text {
+    @sensors.get(name)?.samples == (old @sensors).get(name)?.samples
+  }
+
+  claim if sleep > @config.seconds.stale {
+    every _, sensor in @sensors { sensor.is_cut_off }
+  } else {
+    identical(@sensors, old @sensors)
+  }
+
+  @advisor.restart_holds()
+  if sleep > @config.seconds.stale {
+    for _, edit sensor in @sensors { sensor.cut_off() }
+  }
 }
 
 // Returns none if there's no such runway.

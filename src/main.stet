@@ -7,9 +7,8 @@ import net
 import serving
 import settings
 import tasks
-import ./airfield { Airfield }
 import ./config { Config }
-import ./serve { Tower }
+import ./serve
 
 data Options is cli.Cli {
   config: cli.File,       // the airfield, in JSON
@@ -28,7 +27,7 @@ fn main() -> u8 {
 
   was_told_to_stop = tasks.cancel_when(
     () => {
-      with Tower = Airfield.new(config) { serve.serve(sensors, displays) }
+      serve.serve(config, sensors, displays)
       tasks.is_canceled()
     },
     () => { _ = Signal.wait_for_term() },

@@ -94,8 +94,8 @@ test "the advice outlasts a brief shift, but not a lasting one" {
     expect field("09", "advice") == "use:27" and field("09", "limits") == "within"
     for _ in 0..12 { blow(["90 4", "95 3"]) }
 
-    // Nor does setting the date forward hurry it.
-    move_clock(1h)
+    // Nor does a jump in the date that's too small for a sleep hurry it, or start it again.
+    move_clock(1s)
     expect field("09", "advice") == "use:27"
     for _ in 0..11 { blow(["90 4", "95 3"]) }
 
@@ -341,13 +341,13 @@ test "setting the clock back doesn't freshen old readings, or block new ones" {
   })
 }
 
-test "a sample's age is from when it was taken, and setting the clock forward doesn't add to it" {
+test "a sample's age is from when it was taken, and setting the date by a second doesn't add to it" {
   with_server(() => {
     blow(["270 8", "275 9", "270 8"])
     wait(10s)
     expect sample("275 9", age: 4s) == "OK\n"
     expect field("27", "age") == "4.1"
-    move_clock(1h)
+    move_clock(1s)
     expect field("27", "age") == "4.1" and field("27", "sensors") == "west:ok"
     blow(["270 8"])
     expect field("27", "age") == "0.1" and field("27", "samples") == "5"
@@ -364,6 +364,29 @@ test "after a sleep the wind is unavailable, until new samples have warmed up" {
     expect field("27", "sensors") == "east:warming_up"
     expect strip.watch(2, (_, second) => wavering(280, 4, second)) == [(0, "use:27")]
     expect field("27", "wind") == "280" and field("27", "samples") == "12"
+  })
+}
+
+// A sleep of 2 seconds leaves the sensor ok, so nothing else would start the hold again.
+test "a sleep starts the hold again, and keeps the chosen runway" {
+  cases: List<(Duration, List<(Int, Text)>)> = [
+    (2s, [(0, "use:27"), (180, "use:36")]),
+    (1h, [(0, "unavailable"), (10, "use:27"), (190, "use:36")]),
+  ]
+  (sleep, expected) = each(cases)
+  crossing.using_27(2, () => {
+    expect crossing.watch(200, (_, second) => wavering(360, 14, second)) == [(0, "use:27")]
+    move_clock(sleep)
+    expect crossing.watch(200, (_, second) => wavering(360, 14, second)) == expected
+  })
+}
+
+test "a gust from before a sleep counts until it leaves the window" {
+  strip.using_27(4, () => {
+    expect strip.watch(1, (_, _) => "180 20") == [(0, "no_runway")]
+    move_clock(1m)
+    expect strip.watch(70, (_, second) => wavering(270, 4, second))
+      == [(0, "unavailable"), (10, "no_runway"), (59, "use:27")]
   })
 }
 

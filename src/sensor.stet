@@ -46,6 +46,10 @@ pub type Sensor {
   reporting_since: MonotonicTime,  // the first sample since it was last silent or stuck
   vane: Part,
   cups: Part,
+
+  // The machine has slept for longer than `stale` since the latest sample came. That sample's age
+  // may not show it, if the sensor's clock is ahead.
+  pub readonly is_cut_off: Bool = false,
 }
   // Nothing that a stuck sensor measured is kept.
   claim if @vane is :stuck or @cups is :stuck { @samples.is_empty() } else { @samples.has(@latest) }
@@ -56,6 +60,7 @@ pub spec fn Sensor.is_new(self, first: Sample) -> Bool {
     and @reporting_since == first.taken
     and @vane == :still_for(0s)
     and @cups == @vane
+    and not @is_cut_off
 }
 
 pub fn Sensor.new(first: Sample) -> Sensor {
@@ -100,7 +105,7 @@ pub spec fn Sensor.follows(self, before: Sensor, is_windy_elsewhere: Bool, timin
   has_changed_speed = wind.speed != before.latest.wind.speed
   may_be_calm = wind.speed == 0 and not is_windy_elsewhere
   elapsed = min(taken - before.latest.taken, timing.stale)
-  was_out = before.is_stuck() or taken - before.latest.taken > timing.stale
+  was_out = before.is_stuck() or before.is_cut_off or taken - before.latest.taken > timing.stale
   @vane.follows(before.vane, has_turned, has_excuse: wind.speed < 3, elapsed, timing.stuck)
     and @cups.follows(
       before.cups,
@@ -110,11 +115,13 @@ pub spec fn Sensor.follows(self, before: Sensor, is_windy_elsewhere: Bool, timin
       timing.stuck,
     )
     and @reporting_since == if was_out { taken } else { before.reporting_since }
+    and not @is_cut_off
 }
 
 // It isn't stuck, has measured the wind lately, and has warmed up.
 pub spec fn Sensor.is_working(self, now: MonotonicTime, timing: Timing) -> Bool {
   not @is_stuck()
+    and not @is_cut_off
     and now - @latest.taken <= timing.stale
     and @latest.taken - @reporting_since >= timing.warm_up
 }
@@ -149,7 +156,7 @@ pub fn Sensor.record(
 
   gap = sample.taken - @latest.taken
   if gap < min_spacing { fail Refusal.too_soon }
-  if gap > timing.stale or @is_stuck() { @reporting_since = sample.taken }
+  if gap > timing.stale or @is_cut_off or @is_stuck() { @reporting_since = sample.taken }
 
   // Nothing is known of the parts once the sensor is stale, so the rest of a silence doesn't count.
   elapsed = min(gap, timing.stale)
@@ -178,7 +185,10 @@ pub fn Sensor.record(
   @latest = sample
   @vane = vane
   @cups = cups
+  @is_cut_off = false
 }
+
+pub fn Sensor.cut_off(edit self) { @is_cut_off = true }
 
 pub fn Sensor.is_stuck(self) -> Bool { @vane is :stuck or @cups is :stuck }
 
@@ -188,11 +198,11 @@ pub fn Sensor.recent_samples(self, now: MonotonicTime, timing: Timing) -> List<S
 
 pub fn Sensor.health(self, now: MonotonicTime, timing: Timing) -> Health {
   claim (result is :ok) == @is_working(now, timing)
-  claim (result is :stale) == (now - @latest.taken > timing.stale)
+  claim (result is :stale) == (now - @latest.taken > timing.stale or @is_cut_off)
   claim (result is :stuck) == (@is_stuck() and result is not :stale)
   claim result is not :missing
 
-  if @latest.age(now) > timing.stale { return :stale }
+  if @latest.age(now) > timing.stale or @is_cut_off { return :stale }
   if @is_stuck() { return :stuck }
   if @latest.taken - @reporting_since < timing.warm_up { return :warming_up }
   :ok

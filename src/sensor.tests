@@ -41,6 +41,16 @@ test "after a silence it warms up again, and keeps what it measured before" {
   expect sensor.health(at(36), timing) == :ok
 }
 
+test "a sensor that's cut off is stale, and warms up again however new its latest sample looks" {
+  var sensor = running(10, lively)
+  sensor.cut_off()
+  expect sensor.health(at(10), timing) == :stale
+  sensor.run(20, lively)
+  expect sensor.health(at(20), timing) == :warming_up and sensor.samples.size == 21
+  sensor.run(21, lively)
+  expect sensor.health(at(21), timing) == :ok
+}
+
 test "samples leave the window after two minutes" {
   sensor = running(500, lively)
   expect sensor.samples.size == 121 and sensor.samples[0].taken == at(380)

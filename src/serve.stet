@@ -2,10 +2,10 @@
 import net
 import tasks
 import server/rate
-import ./airfield { Airfield }
-import ./calendar { Calendar, Glance }
-import ./config
+import ./calendar { Glance }
+import ./config { Config }
 import ./protocol
+import ./station { Station }
 
 // A report is many times the size of its poll, and a poll's address can be forged. This limits what
 // can be aimed at any one machine, and keeps one display from crowding out the rest.
@@ -16,7 +16,7 @@ const polls = rate.Rate { name: "polls", n: 20, per: 1s, burst: 200 }
 const samples_per_turn = config.max_runways * config.max_sensors_per_runway * 10
 const max_wait_for_turn = 1s
 
-pub shared port Tower = Airfield { record, report }
+shared port Tower = Station { record, report }
 
 // A poll can take thousands of times as long as a sample. So polls stand back while the waiting
 // samples are answered, or those would pile up and be lost.
@@ -36,21 +36,21 @@ fn Turn.coming_end(self) -> tasks.Notify? {
 }
 
 // Returns when it's canceled, or when a socket fails.
-pub fn serve(sensors: net.Socket, displays: net.Socket) {
-  with SensorsTurn = Turn { ended: tasks.Notify.new() } {
+pub fn serve(layout: Config, sensors: net.Socket, displays: net.Socket) {
+  with Tower = Station(layout, read_clocks()), SensorsTurn = Turn { ended: tasks.Notify.new() } {
     _ = tasks.race(() => answer_sensors(sensors), () => answer_displays(displays))
   }
 }
 
 fn answer_sensors(socket: net.Socket) {
-  var calendar = Calendar(read_clocks()), next = List<u8>()
+  var next = List<u8>()
   receive_each(socket, (first, first_sender) => {
     SensorsTurn.begin()
-    send_reply(socket, first_sender, answer_sensor(first, edit calendar))
+    send_reply(socket, first_sender, answer_sensor(first))
     for _ in 1..samples_per_turn {
       next.clear()
       :ok(_, sender) = Udp.receive_now(socket, edit next, protocol.max_request_size) else break
-      send_reply(socket, sender, answer_sensor(next, edit calendar))
+      send_reply(socket, sender, answer_sensor(next))
     }
 
     SensorsTurn.end()
@@ -91,15 +91,11 @@ fn send_reply(socket: net.Socket, to: net.Peer, reply: Text?) {
   if reply is some(text) { _ = Udp.reply(socket, to, text) }
 }
 
-fn answer_sensor(datagram: [u8], edit calendar: Calendar) -> Text? {
+fn answer_sensor(datagram: [u8]) -> Text? {
   match protocol.parse_reading(datagram) {
     :foreign => none
     :malformed => protocol.malformed_reply
-    :valid(reading) => {
-      glance = read_clocks()
-      age = calendar.read(glance) - reading.taken
-      protocol.reading_reply(Tower.record(reading.sensor, reading.wind, age, glance.after))
-    }
+    :valid(reading) => protocol.reading_reply(Tower.record(reading, read_clocks()))
   }
 }
 
@@ -111,7 +107,7 @@ fn answer_display(datagram: [u8], sender: net.Peer) -> Text? {
     :malformed => protocol.malformed_reply
     :valid(poll) => {
       let_samples_go_first()
-      match Tower.report(poll.runway, Clock.monotonic()) {
+      match Tower.report(poll.runway, read_clocks()) {
         some(report) => protocol.report_reply(poll, report)
         none => protocol.unknown_runway_reply(poll)
       }

@@ -1,0 +1,40 @@
+// The airfield and its calendar. Samples and polls share the calendar, so that whichever comes
+// first after a sleep is the one that finds it.
+must not panic
+
+import ./airfield { Airfield, Outcome, Report }
+import ./calendar { Calendar, Glance, Present }
+import ./config { Config }
+import ./protocol { Reading }
+
+pub type Station { airfield: Airfield, calendar: Calendar }
+
+pub fn Station.new(config: Config, glance: Glance) -> Station {
+  Station { airfield: Airfield.new(config), calendar: Calendar(glance) }
+}
+
+pub fn Station.record(edit self, reading: Reading, glance: Glance) -> Outcome {
+  claim terminates
+
+  now = @catch_up(glance)
+  @airfield.record(reading.sensor, reading.wind, now.date - reading.taken, now.time)
+}
+
+pub fn Station.report(edit self, runway: Str, glance: Glance) -> Report? {
+  claim terminates
+
+  // A poll that finds a sleep longer than `stale` is given no wind from before it, and no runway.
+  spec lead = (old @calendar).lead_of(glance)
+  claim if lead >= 1001ms and lead > @airfield.config.seconds.stale {
+    if result is some(report) { report.evidence is none and report.advice is :unavailable }
+  }
+
+  now = @catch_up(glance)
+  @airfield.report(runway, now.time)
+}
+
+fn Station.catch_up(edit self, glance: Glance) -> Present {
+  now = @calendar.read(glance)
+  if now.sleep is some(sleep) { @airfield.wake(sleep) }
+  now
+}
