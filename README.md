@@ -84,7 +84,7 @@ These hold for every config, from a parsed sample or poll up to the report that'
 
 The rules about time are proved a step at a time, for each sample and each review. Whole histories are tested against models of a sensor and of the advisor. The components and the limits rest on a table of sines, which is only tested.
 
-The protocol's text, the names for a sensor that isn't `ok`, reading the config and its defaults, the clocks, the sockets, taking samples before polls and the limit on polls are only tested: mostly by the real `main` on a simulated network, and by test/run.py on the built program. The config's own rules are checked at startup.
+The protocol's text, the names for a sensor that isn't `ok`, reading the config and its defaults, the clocks, the sockets, taking samples before polls, answering polls during a flood of samples and the limit on polls are only tested: mostly by the real `main` on a simulated network, and by the scripts in test/ on the built program. The config's own rules are checked at startup.
 
 ## The code
 In src/, `compass` and `wind` do the arithmetic, `sensor` judges one instrument, `advisor` chooses a runway, and `airfield` joins them into reports. `airfield_terms` defines the words in its claims. `protocol` has the text, `calendar` keeps the two clocks in step and finds sleeps, `station` gives the airfield its time, and `serve` and `main` have the sockets.
