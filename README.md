@@ -79,7 +79,7 @@ These hold for every config, from a parsed sample or poll up to the report that'
 - **Advice is given.** The chosen runway is advised whenever it's within the limits. If a limit rules it out and another is within them, the advice is `wait` just when none qualifies. If every runway's wind is known, the advice is never `unavailable`, and it's `no_runway` just when all are known to be beyond the limits.
 - **The hold.** The advice moves just when a runway qualifies, as above, and only to such a runway. So while the chosen runway's wind is known, it never moves to one with less recent headwind, unless that one was better at every review for the config's `hold`. Each report makes a review, and no sample is accepted unless there was one in the last half second. The proof doesn't cover the wind between reviews. Which runway is picked, if several qualify, is only tested.
 - **Stuck sensors.** A sensor sticks just when its speed or its direction has stayed the same for a total of the config's `stuck`, not counting its rests in light air or the time that it was stale (see NOTES.md). It then holds no samples, stays stuck until that reading changes, and warms up again. Cups at 0 are only doubted if another sensor was working at the latest review, with a mean and a latest speed of 5 knots or more.
-- **Sleep.** A poll that finds the date further ahead than both a second and `stale` gets no wind and no runway. After such a sleep no sensor is working until it has warmed up again, and any sleep starts every hold again. That a sleep adds just its own length to the ages is only tested.
+- **Sleep.** If the date has jumped ahead by more than both a second and `stale`, the first sample or poll to come leaves no sensor working until one has warmed up again, and such a poll gets no wind and no runway. That a sleep adds its length to the ages, and starts every hold again, is only tested.
 - **Datagrams.** Parsing one, recording a sample, making a report and writing it as text never panic, and always end.
 
 The rules about time are proved a step at a time, for each sample and each review. Whole histories are tested against models of a sensor and of the advisor. The components and the limits rest on a table of sines, which is only tested.

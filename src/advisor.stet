@@ -123,6 +123,13 @@ pub fn Advisor.restart_holds(edit self) { @better_since = List.filled(@better_si
 // Of the rivals that qualify, returns the one with most headwind, or the first in a tie.
 fn Advisor.best_rival(self, outlooks: [Outlook], now: MonotonicTime) -> Int? {
   require outlooks.size == @better_since.size
+  claim if result is none {
+    every runway, outlook in outlooks {
+      if outlook is :usable(_, recent) and @better_since[runway] is some(since) {
+        not @qualifies(recent, now - since >= @reluctance.hold, outlooks)
+      }
+    }
+  }
 
   var best: (Int, Velocity)? = none
   for runway, outlook in outlooks {

@@ -14,6 +14,13 @@ spec fn is_working(airfield: Airfield, name: Str, now: MonotonicTime) -> Bool {
   airfield.sensors.get(name) is some(sensor) and sensor.is_working(now, airfield.config.seconds)
 }
 
+// Without more samples, no sensor is working at any time.
+pub spec fn Airfield.needs_warm_up(self) -> Bool {
+  every name: Text {
+    every time: MonotonicTime { not is_working(self, name, time) }
+  }
+}
+
 // One of the runway's sensors isn't stuck, has measured the wind lately, and has warmed up.
 spec fn is_observed(airfield: Airfield, runway: Runway, now: MonotonicTime) -> Bool {
   any name in runway.sensors { is_working(airfield, name, now) }

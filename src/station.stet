@@ -13,8 +13,17 @@ pub fn Station.new(config: Config, glance: Glance) -> Station {
   Station { airfield: Airfield.new(config), calendar: Calendar(glance) }
 }
 
+// The date has jumped ahead by over a second, and by more than `stale`.
+spec fn Station.finds_long_sleep(self, glance: Glance) -> Bool {
+  lead = @calendar.lead_of(glance)
+  lead >= 1001ms and lead > @airfield.config.seconds.stale
+}
+
 pub fn Station.record(edit self, reading: Reading, glance: Glance) -> Outcome {
   claim terminates
+
+  // A sample that comes first after a long sleep doesn't make any sensor's old wind fresh.
+  claim if (old self).finds_long_sleep(glance) { @airfield.needs_warm_up() }
 
   now = @catch_up(glance)
   @airfield.record(reading.sensor, reading.wind, now.date - reading.taken, now.time)
@@ -23,10 +32,10 @@ pub fn Station.record(edit self, reading: Reading, glance: Glance) -> Outcome {
 pub fn Station.report(edit self, runway: Str, glance: Glance) -> Report? {
   claim terminates
 
-  // A poll that finds a sleep longer than `stale` is given no wind from before it, and no runway.
-  spec lead = (old @calendar).lead_of(glance)
-  claim if lead >= 1001ms and lead > @airfield.config.seconds.stale {
-    if result is some(report) { report.evidence is none and report.advice is :unavailable }
+  // A poll that comes first after a long sleep is given no wind from before it, and no runway.
+  claim if (old self).finds_long_sleep(glance) {
+    @airfield.needs_warm_up()
+      and if result is some(report) { report.evidence is none and report.advice is :unavailable }
   }
 
   now = @catch_up(glance)
