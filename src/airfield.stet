@@ -285,7 +285,7 @@ fn Airfield.is_windy(self, name: Str, now: MonotonicTime) -> Bool {
   sensor = @sensors.get(name) else return false
   @health(name, now) is :ok
     and sensor.latest.wind.speed >= windy
-    and wind.mean_speed(@recent_samples(name, now).map(sample => sample.wind)) >= windy
+    and wind.mean_speed(@samples_in_window(name, now).map(sample => sample.wind)) >= windy
 }
 
 // The limits apply to gusts, and not just to the mean.
@@ -339,7 +339,7 @@ fn Airfield.pooled_samples(self, runway: Runway, now: MonotonicTime) -> List<Sam
     }
   }
 
-  runway.sensors.flat_map(name => @recent_samples(name, now))
+  runway.sensors.flat_map(name => @samples_in_window(name, now))
 }
 
 fn Evidence.of(
@@ -369,7 +369,7 @@ fn Evidence.of(
   }
 }
 
-fn Airfield.recent_samples(self, name: Str, now: MonotonicTime) -> List<Sample> {
+fn Airfield.samples_in_window(self, name: Str, now: MonotonicTime) -> List<Sample> {
   claim result == in_window(self, name, now)
   claim if @sensors.get(name) is some(sensor) {
     every sample in sensor.samples {
@@ -377,5 +377,5 @@ fn Airfield.recent_samples(self, name: Str, now: MonotonicTime) -> List<Sample> 
     }
   }
 
-  @sensors.get(name)?.recent_samples(now, @config.seconds) else []
+  @sensors.get(name)?.samples_in_window(now, @config.seconds) else []
 }

@@ -139,7 +139,7 @@ pub fn Sensor.record(
 
   // A sample is kept until it leaves the window, unless the sensor sticks.
   claim if succeeds and not @is_stuck() {
-    @samples == (old self).recent_samples(now, timing) + [sample]
+    @samples == (old self).samples_in_window(now, timing) + [sample]
   }
 
   claim if succeeds { @follows(old self, is_windy_elsewhere, timing) }
@@ -192,7 +192,7 @@ pub fn Sensor.cut_off(edit self) { @is_cut_off = true }
 
 pub fn Sensor.is_stuck(self) -> Bool { @vane is :stuck or @cups is :stuck }
 
-pub fn Sensor.recent_samples(self, now: MonotonicTime, timing: Timing) -> List<Sample> {
+pub fn Sensor.samples_in_window(self, now: MonotonicTime, timing: Timing) -> List<Sample> {
   @samples.filter(sample => sample.age(now) <= timing.window)
 }
 

@@ -54,8 +54,8 @@ test "a sensor that's cut off is stale, and warms up again however new its lates
 test "samples leave the window after two minutes" {
   sensor = running(500, lively)
   expect sensor.samples.size == 121 and sensor.samples[0].taken == at(380)
-  expect sensor.recent_samples(at(620), timing).size == 1
-  expect sensor.recent_samples(at(621), timing).is_empty()
+  expect sensor.samples_in_window(at(620), timing).size == 1
+  expect sensor.samples_in_window(at(621), timing).is_empty()
 }
 
 test "a repeated or overtaken sample changes nothing" {
@@ -255,7 +255,7 @@ test "a sensor agrees with a model that remembers everything" (
     heard.push(Heard { second, wind: reading.wind, is_windy })
     for later in second..second + 6 {
       expect sensor.health(at(later), brisk) == model_health(heard, later, brisk)
-      expect sensor.recent_samples(at(later), brisk) == model_samples(heard, later, brisk)
+      expect sensor.samples_in_window(at(later), brisk) == model_samples(heard, later, brisk)
     }
   }
 }
