@@ -1,11 +1,7 @@
 # Notes
 
 ## Open questions
-- **A brief gust beyond a limit.** The spec resists brief shifts, and also never keeps a runway that's beyond a limit. Here the limit wins, and it includes gusts: one sample beyond it rules a runway out at once, until that sample leaves the averaging window. Should the limits apply to the mean wind alone?
-- **A gust from a sensor that later sticks.** All of its samples are dropped, so if `window` is longer than `stuck`, a real gust from before the jam stops ruling out its runway early. The other choice is to keep the samples from before the jam.
-- **A gust that's refused as `too_soon`.** It counts for nothing, so a gust in an overtaken datagram, or from a sensor that sends over ten a second, can be missed. Should it still count toward the limits?
-- **Dead calm or a seized sensor?** A sensor that keeps reading 0 knots is believed unless another one measures a wind. So an airfield's only sensor, if it seizes at 0, reads as calm. The other choice is to report every long calm as unavailable.
-- **Who may send samples?** The spec names no credentials, so anyone who can reach the sensors' address can. It's separate from the displays' address, so that it can stay on a private interface.
+- **Should one strong gust from behind change the runway?** It can, if it outweighs the rest of the recent wind. In 270/2, one sample of 090/35 from a sensor that 09 and 27 share gives 09 more recent headwind. So 09 is advised at once, and stays so, with a 2-knot tailwind, for five minutes. The other choice is to leave the strongest sample out of the recent headwind.
 
 ## Rules that must always hold
 1. Winds just either side of north never average to south.
@@ -21,12 +17,13 @@
 - A runway's figures pool the samples of all its sensors, so a faster sensor counts for more. Samples from one that's stale or warming up count until they leave the window, as long as another is `ok`.
 - Directions are averaged as vectors, weighted by speed. The wind is `variable` if over half of it cancels out, and `calm` if every sample is under 1 knot.
 - A wind exactly at a limit is within it.
-- A refused sample counts for nothing, even if it holds a gust.
+- A refused sample counts for nothing.
 - A sensor is stuck if either its speed or its direction stops changing. Its direction may rest below 3 knots. Its speed may rest at 0, unless another sensor was `ok` at the latest review, with a mean and a latest speed of 5 knots or more. A rest doesn't count toward `stuck`, but the time before and after it adds up.
 - A silence between two equal readings counts toward `stuck` for no more than `stale`.
 - A stuck sensor stays so until the stuck reading changes. Then, as after being stale, it warms up again.
 - If the runways that qualify tie on mean headwind, the first in the config is advised.
 - When the chosen runway is beyond a limit and none is usable, the advice is `unavailable` if any runway's wind is.
+- Time that a runway spent as better counts toward its hold whether the chosen one was usable or not. If the hold ends at the very review where the chosen runway is usable again, the other is advised, provided that it qualifies.
 - When the advised runway's wind is unavailable, so is the advice, until that wind returns or another runway has been usable for the hold. Any usable runway counts as better than one whose wind is unknown.
 - The first advice comes as soon as every runway's wind is known, or else when one has been usable for the hold.
 - The advice is reviewed at each poll, and as samples arrive, up to twice a second. Any review at which a runway isn't better starts its hold again.

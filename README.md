@@ -19,8 +19,6 @@ The reply is one line, and the ages will vary:
 
     REPORT runway=27 wind=300 speed=11.5 gust=none headwind=9.9 crosswind=5.7 crosswind_from=right peak_crosswind=7.5 peak_tailwind=0.0 age=1.9 oldest=12.9 samples=12 sensors=east:missing,middle:ok limits=within advice=use:27
 
-Anyone who can reach the `--sensors` address can send samples, so keep it private.
-
 ## The config
 [airfield.json](airfield.json) is an example. Each of up to 32 `runways` is one direction of a strip, with a `name`, a `heading` in degrees, and the names of 1 to 8 `sensors`, which runways may share. A name is 1 to 16 letters, digits, `-` or `_`. Headings and winds must use the same north.
 
@@ -28,7 +26,7 @@ Anyone who can reach the `--sensors` address can send samples, so keep it privat
 |-|-|-|
 | `knots.max_crosswind`, `knots.max_tailwind` | required | The limits, including gusts |
 | `knots.change_margin` | 3 | How much more headwind another runway needs |
-| `seconds.hold` | 180 | How long it has to be better before it's advised. Keep this longer than `window`, since a brief shift stays in the average that long |
+| `seconds.hold` | 180 | How long it has to be better before it's advised (see The advice). Keep this longer than `window`, since one gust stays in the average and the peaks that long |
 | `seconds.window` | 120 | How long a sample counts, up to 600 |
 | `seconds.stale` | 15 | How long a sensor may be silent, and how long a sample is recent, up to `window` |
 | `seconds.warm_up` | 10 | How long a sensor has to report before it's relied on |
@@ -64,10 +62,18 @@ The *chosen* runway is the one that was last advised. Another is *better* if it 
 - While the chosen runway is within the limits, another qualifies once it has been better for `hold`, and then only at a review where it also has `change_margin` more recent headwind. Failing that test doesn't start its hold again.
 - While it's beyond a limit, a usable one qualifies at once if it has at least as much recent headwind, and otherwise once it has been better for `hold`. Until one does, the chosen runway is advised again as soon as it's usable.
 
-Of those that qualify, the one with most mean headwind is advised.
+Of those that qualify, the one with most mean headwind is advised. NOTES.md has the rules for the first advice, and for a chosen runway whose wind is unavailable.
 
 ## If the machine sleeps
 When the date jumps more than a second ahead of the steady clock, the whole jump counts as time in which no sample came, and every hold starts again. So after a sleep longer than `stale`, the wind is unavailable until a sensor has warmed up again. Setting the date forward has the same effect as a sleep.
+
+## Limits
+- The wind limits include gusts. One sample beyond a limit rules a runway out until that sample leaves the window.
+- A sensor that sticks loses all of its samples, so with `window` longer than `stuck` a real gust can be forgotten early.
+- A gust that's refused as `too_soon` is missed, so sensors should stay well under ten samples a second.
+- An airfield's only sensor, seized at 0, reads as calm.
+- Anyone who can reach the `--sensors` address can send samples, so keep it private.
+- A sleep of a second or less isn't noticed, even if `stale` is shorter than that.
 
 ## What's proved
 These hold for every config, from a parsed sample or poll up to the report that's then written as text. A *working* sensor is one that's neither stale, stuck nor warming up.
