@@ -1,17 +1,21 @@
 # Notes
 
 ## Open questions
-- **Should one strong gust from behind change the runway?** It can, if it outweighs the rest of the recent wind. In 270/2, one sample of 090/35 from a sensor that 09 and 27 share gives 09 more recent headwind. So 09 is advised at once, and stays so, with a 2-knot tailwind, for five minutes. The other choice is to leave the strongest sample out of the recent headwind.
+None.
 
 ## Rules that must always hold
 1. Winds just either side of north never average to south.
-2. A runway beyond a wind limit is never recommended, even to avoid a change.
+2. A runway beyond a wind limit for its surface is never recommended, even to avoid a change.
 3. Stale or missing readings are reported as unavailable, and never as calm.
-4. While the advised runway is within the limits, the advice moves to another only when the evidence has lasted, and the recent wind still shows it.
+4. While the advised runway is within the limits, the advice moves to another only when the evidence has lasted, and the recent wind still shows it. The exceptions are `USE` and closing the chosen runway.
 5. A sensor that appears stuck counts for nothing in a report or in the advice.
 6. No datagram stops the server.
-7. While the chosen runway's wind is known, the advice never moves to one with less recent headwind unless that one has been better for the hold.
+7. While the chosen runway's wind is known, the advice never moves to one with less recent headwind unless that one has been better for the hold. The exceptions are the same.
 8. Wind from before a sleep longer than `stale` is never, by itself, reported as fresh.
+9. A closed runway is never advised, even after a restart.
+10. No order gets a runway advised while its wind is unavailable, or beyond the limits for its surface.
+11. A repeated or overtaken order never undoes a later one.
+12. An order is saved before its `OK`, and a refused order changes nothing.
 
 ## Other rules
 - A runway's figures pool the samples of all its sensors, so a faster sensor counts for more. Samples from one that's stale or warming up count until they leave the window, as long as another is `ok`.
@@ -22,13 +26,19 @@
 - A silence between two equal readings counts toward `stuck` for no more than `stale`.
 - A stuck sensor stays so until the stuck reading changes. Then, as after being stale, it warms up again.
 - If the runways that qualify tie on mean headwind, the first in the config is advised.
-- When the chosen runway is beyond a limit and none is usable, the advice is `unavailable` if any runway's wind is.
+- When the chosen runway is beyond a limit and none is usable, the advice is `unavailable` if any open runway's wind is.
 - Time that a runway spent as better counts toward its hold whether the chosen one was usable or not. If the hold ends at the very review where the chosen runway is usable again, the other is advised, provided that it qualifies.
 - When the advised runway's wind is unavailable, so is the advice, until that wind returns or another runway has been usable for the hold. Any usable runway counts as better than one whose wind is unknown.
-- The first advice comes as soon as every runway's wind is known, or else when one has been usable for the hold.
-- The advice is reviewed at each poll, and as samples arrive, up to twice a second. Any review at which a runway isn't better starts its hold again.
-- Samples that are waiting go before polls, though a flood of them can't shut the polls out.
+- The first advice, and the first after the chosen runway is closed, comes as soon as every open runway's wind is known, or else when one has been usable for the hold.
+- The advice is reviewed at each poll and each newly accepted order, and as samples arrive, up to twice a second. Any review at which a runway isn't better starts its hold again.
+- Samples that are waiting go before polls and orders, though a flood of them can't shut those out.
 - Setting the date back, or forward by a second or less, doesn't change ages or holds. A jump is judged in whole milliseconds. New samples are dated by the new date, if it was set by over 10 ms.
 - A sleep longer than `stale` makes every sensor stale, even one whose clock is ahead. So may one that's up to 10 ms shorter. The chosen runway is kept, and so are the samples that are still in the window.
-- Nothing is saved. After a restart the sensors warm up again, and the runway is chosen afresh.
-- The exit code is 0 after SIGTERM, 2 for a bad option or config, and 1 for any other failure.
+- An order's number may have leading zeros, which replies leave out. A repeat has to have the same words in the same order, so `07` doesn't repeat `7`, but its spacing may differ.
+- An order may name a runway twice, except in `USE`. A word that can't be a runway's name makes it `malformed`.
+- Opening an open runway, or closing one that isn't chosen, doesn't start the other holds again. `USE` always does, even for the chosen runway.
+- A closed runway keeps its surface, and takes `WET` and `DRY`. Its sensors still count as other sensors for cups at 0. Reopening it doesn't put it back in use.
+- An order takes effect once it's saved. Until then, samples and polls are answered as before, and later orders wait.
+- Only the orders are saved, by the runways' names, so the config may be reordered. After a restart the sensors warm up again and every hold starts again. If no runway is in use, one is chosen afresh.
+- A state file that's empty, edited by hand or unreadable counts as damaged. If its folder is missing, the server starts, and orders get `not_saved`.
+- The exit code is 0 after SIGTERM, 2 for a bad option, config or state file, and 1 for any other failure.
