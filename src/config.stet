@@ -51,7 +51,18 @@ pub data Limits is Json {
   max_crosswind: Speed,
   max_tailwind: Speed,
   change_margin: Margin = 3,  // how much more headwind makes another runway better
+  wet_crosswind: Speed? = none,
+  wet_tailwind: Speed? = none,
 }
+  where (wet_crosswind is none) == (wet_tailwind is none), "needs both wet limits or neither",
+    is_no_higher(wet_crosswind, max_crosswind), "wet_crosswind can't be above max_crosswind",
+    is_no_higher(wet_tailwind, max_tailwind), "wet_tailwind can't be above max_tailwind"
+
+fn is_no_higher(wet: Speed?, dry: Speed) -> Bool {
+  if wet is some(limit) { limit <= dry } else { true }
+}
+
+pub fn Limits.has_wet(self) -> Bool { @wet_crosswind is not none }
 
 pub data Config is Json { runways: Runways, knots: Limits, seconds: Timing = Timing {} }
 

@@ -41,3 +41,15 @@ test "both limits have to be given, and a tie is never a reason to change" {
   expect json.try_decode<Limits>(`{"max_crosswind": 15, "max_tailwind": -1}`) is none
   expect json.try_decode<Limits>(limits.replace("}", `, "change_margin": 0}`)) is none
 }
+
+fn limits_with(wet: Str) -> Limits? { json.try_decode<Limits>(limits.replace("}", ", {wet}}")) }
+
+test "the wet limits come together, and neither is above its dry limit" {
+  expect not json.decode<Limits>(limits).has_wet()
+  expect limits_with(`"wet_crosswind": 15, "wet_tailwind": 5`)?.has_wet() == true
+  expect limits_with(`"wet_crosswind": 0, "wet_tailwind": 0`)?.has_wet() == true
+  expect limits_with(each(`"wet_crosswind": 10`, `"wet_tailwind": 2`)) is none
+  expect limits_with(`"wet_crosswind": 15.1, "wet_tailwind": 5`) is none
+  expect limits_with(`"wet_crosswind": 15, "wet_tailwind": 5.1`) is none
+  expect limits_with(`"wet_crosswind": 10, "wet_tailwind": -1`) is none
+}
