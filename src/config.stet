@@ -70,6 +70,8 @@ pub fn Config.find_runway(self, name: Str) -> Int? {
   @runways.find_where(runway => runway.name == name)
 }
 
+pub fn Config.has_runway(self, name: Str) -> Bool { @runways.any(runway => runway.name == name) }
+
 pub fn Config.has_sensor(self, name: Str) -> Bool {
   @runways.any(runway => runway.sensors.any(sensor => sensor == name))
 }
