@@ -2,14 +2,15 @@
 import ./wind { Knots, Velocity }
 
 // What the wind says about one runway. `headwind` is the mean of the whole window, and `recent` is
-// that of the samples that are no older than `stale`.
+// that of the samples that are no older than `stale`. A closed runway's wind has no say.
 pub type Outlook =
+  | closed
   | unknown
   | beyond_limits(recent: Velocity)
   | usable(headwind: Velocity, recent: Velocity)
 
 // `wait` means that the chosen runway is beyond the limits, and no usable one qualifies yet.
-// `no_runway` means that every one is known to be beyond them.
+// `no_runway` means that every open one is known to be beyond them.
 pub type Advice<Runway> = use(Runway) | wait | no_runway | unavailable
 
 // A rival has to have `margin` more headwind than the chosen runway, for all of `hold`.
@@ -51,7 +52,8 @@ pub fn Advisor.review(edit self, outlooks: [Outlook], now: MonotonicTime) -> Adv
 
   // Only a runway that's known to be within the limits is advised.
   claim if result is :use(runway) { @chosen == runway and outlooks[runway] is :usable(_, _) }
-  claim (result is :no_runway) == every outlook in outlooks { outlook is :beyond_limits(_) }
+  claim (result is :no_runway)
+    == every outlook in outlooks { outlook is :beyond_limits(_) | :closed }
 
   // A runway is advised if the chosen one is usable, or if a limit rules that out and a usable one
   // has as much recent headwind. The tower waits just when the usable ones are passed over.
@@ -91,8 +93,8 @@ pub fn Advisor.review(edit self, outlooks: [Outlook], now: MonotonicTime) -> Adv
     }
   }
 
-  // The first choice is made as soon as every runway is known and one is usable. Until then, it
-  // waits for the hold.
+  // The first choice is made as soon as every open runway is known and one is usable. Until then,
+  // it waits for the hold.
   claim if old @chosen is none and not outlooks.has(:unknown) {
     if outlooks.any(outlook => outlook is :usable(_, _)) { result is :use(_) }
   }
@@ -116,6 +118,14 @@ pub fn Advisor.review(edit self, outlooks: [Outlook], now: MonotonicTime) -> Adv
   }
 
   @advice(outlooks)
+}
+
+// Overrules the advisor's own choice. With none, the rules for the first choice apply again.
+pub fn Advisor.choose(edit self, runway: Int?) {
+  require if runway is some(position) { 0 <= position < @better_since.size }
+
+  @chosen = runway
+  @restart_holds()
 }
 
 pub fn Advisor.restart_holds(edit self) { @better_since = List.filled(@better_since.size, none) }
@@ -154,9 +164,9 @@ fn Advisor.qualifies(self, recent: Velocity, has_lasted: Bool, outlooks: [Outloo
     // One gust rules a runway out for a whole window, though the wind may still favor it.
     :beyond_limits(to_match) => has_lasted or recent >= to_match
 
-    // The first choice waits to hear of every runway, or it would go to whichever sensor starts
-    // first.
-    :unknown => has_lasted or (@chosen is none and not outlooks.has(:unknown))
+    // The first choice waits to hear of every open runway, or it would go to whichever sensor
+    // starts first.
+    :unknown | :closed => has_lasted or (@chosen is none and not outlooks.has(:unknown))
   }
 }
 
@@ -178,5 +188,9 @@ fn Advisor.advice(self, outlooks: [Outlook]) -> Advice<Int> {
   if @chosen is some(runway) and outlooks[runway] is :usable(_, _) { return :use(runway) }
   is_any_usable = outlooks.any(outlook => outlook is :usable(_, _))
   if @chosen_outlook(outlooks) is :beyond_limits(_) and is_any_usable { return :wait }
-  if outlooks.all(outlook => outlook is :beyond_limits(_)) { :no_runway } else { :unavailable }
+  if outlooks.all(outlook => outlook is :beyond_limits(_) | :closed) {
+    :no_runway
+  } else {
+    :unavailable
+  }
 }

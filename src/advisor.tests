@@ -87,7 +87,28 @@ test "the first choice doesn't go to whichever sensor starts first" {
   expect advisor.review([steady(-4), steady(4)], at(1)) == :use(1)
 }
 
-// The model keeps every review since the last change or sleep, and looks back through them.
+test "a closed runway delays nothing, and is no reason to hope for one" {
+  var advisor = Advisor(2, reluctance)
+  expect advisor.review([:closed, :closed], at(0)) == :no_runway
+  expect advisor.review([:beyond_limits(0), :closed], at(0)) == :no_runway
+  expect advisor.review([:unknown, :closed], at(0)) == :unavailable
+  expect advisor.review([steady(-4), :closed], at(0)) == :use(0)
+  expect advisor.review([:beyond_limits(0), :closed], at(1)) == :no_runway
+}
+
+test "a choice from outside starts every hold again, even if it's the same choice" {
+  var advisor = using_first()
+  outlooks: List<Outlook> = [steady(1), steady(9), steady(0)]
+  _ = advisor.review(outlooks, at(10))
+  runway = each(0, 2)
+  advisor.choose(runway)
+  expect advisor.review(outlooks, at(100)) == :use(runway)
+  expect advisor.review(outlooks, at(279)) == :use(runway)
+  expect advisor.review(outlooks, at(280)) == :use(1)
+}
+
+// The model keeps every review since the last change, outside choice or sleep, and looks back
+// through them.
 type Model { chosen: Int? = none, reviews: List<(Int, [Outlook; 3])> = [] }
 
 fn Model.beats_chosen(self, runway: Int, outlooks: [Outlook]) -> Bool {
@@ -114,7 +135,7 @@ fn Model.review(edit self, outlooks: [Outlook; 3], second: Int) -> Advice<Int> {
     qualifies = match @chosen.map(chosen => outlooks[chosen]) {
       some(:usable(_, other)) => has_lasted and recent >= other + 3
       some(:beyond_limits(other)) => has_lasted or recent >= other
-      some(:unknown) => has_lasted
+      some(:unknown | :closed) => has_lasted
       none => has_lasted or outlooks.all(each => each is not :unknown)
     }
 
@@ -123,7 +144,8 @@ fn Model.review(edit self, outlooks: [Outlook; 3], second: Int) -> Advice<Int> {
 
   if options.min() is some((_, runway)) { self = Model { chosen: runway } }
   if @chosen is some(chosen) and outlooks[chosen] is :usable(_, _) { return :use(chosen) }
-  if outlooks.all(outlook => outlook is :beyond_limits(_)) { return :no_runway }
+  open = outlooks.filter(outlook => outlook is not :closed)
+  if open.all(outlook => outlook is :beyond_limits(_)) { return :no_runway }
   if @chosen is some(chosen) and outlooks[chosen] is :beyond_limits(_) {
     if outlooks.any(outlook => outlook is :usable(_, _)) { return :wait }
   }
@@ -133,6 +155,7 @@ fn Model.review(edit self, outlooks: [Outlook; 3], second: Int) -> Advice<Int> {
 
 // There are few outlooks and pauses, so that ties and exact margins and holds are common.
 table Weather | outlook: Outlook {
+  shut        | :closed
   dark        | :unknown
   rough       | :beyond_limits(-2)
   gusty       | :beyond_limits(4)
@@ -145,16 +168,24 @@ table Weather | outlook: Outlook {
 }
 
 type Minutes = Int where 0 <= it <= 3
+type Position = Int where 0 <= it < 3
 
 test "the advisor agrees with a model that remembers everything" (
   steps: List<(Minutes, [Weather; 3])>,
   sleep_before: u8,
+  choose_before: u8,
+  choice: Position?,
 ) {
   var advisor = Advisor(3, reluctance), model = Model {}, second = 0
   for step, (minutes, [a, b, c]) in steps {
     if step == sleep_before {
       advisor.restart_holds()
       model.reviews.clear()
+    }
+
+    if step == choose_before {
+      advisor.choose(choice)
+      model = Model { chosen: choice }
     }
 
     second += 60 * minutes

@@ -45,9 +45,12 @@ pub data Evidence {
   oldest: Duration,
 }
 
+// A closed runway still reports its wind.
+pub type WindOutlook = Outlook where it is not :closed
+
 pub data Report {
   evidence: Evidence?,
-  outlook: Outlook,
+  outlook: WindOutlook,
   sensors: List<(Name, Health)>,
   advice: Advice<Name>,  // for the whole airfield
 }
@@ -289,7 +292,7 @@ fn Airfield.is_windy(self, name: Str, now: MonotonicTime) -> Bool {
 }
 
 // The limits apply to gusts, and not just to the mean.
-fn outlook(evidence: Evidence?, limits: Limits) -> Outlook {
+fn outlook(evidence: Evidence?, limits: Limits) -> WindOutlook {
   Evidence { summary, recent_headwind, .. } = evidence else return :unknown
   if summary.peak_crosswind > limits.max_crosswind or summary.peak_tailwind > limits.max_tailwind {
     return :beyond_limits(recent_headwind)

@@ -60,6 +60,7 @@ spec fn Evidence.describes(self, samples: [Sample], heading: Degrees, now: Monot
 // The runway's wind is unknown unless it's observed, and it's usable just when it's safe.
 spec fn is_true(outlook: Outlook, airfield: Airfield, runway: Runway, now: MonotonicTime) -> Bool {
   match outlook {
+    :closed => false
     :unknown => not is_observed(airfield, runway, now)
     :beyond_limits(recent) => is_observed(airfield, runway, now)
       and not is_safe(airfield, runway, now)

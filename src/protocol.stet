@@ -1,8 +1,8 @@
 // The text of each datagram. README.md describes it.
 must not panic
 
-import ./advisor { Advice, Outlook }
-import ./airfield { Evidence, Outcome, Report }
+import ./advisor { Advice }
+import ./airfield { Evidence, Outcome, Report, WindOutlook }
 import ./compass { Degrees }
 import ./config { Name }
 import ./wind { Direction, Knots, Speed, Wind }
@@ -105,11 +105,12 @@ fn direction_text(direction: Direction) -> Text {
   }
 }
 
-fn limits_text(outlook: Outlook) -> Str {
+fn limits_text(outlook: WindOutlook) -> Str {
   match outlook {
     :usable(_, _) => "within"
     :beyond_limits(_) => "beyond"
     :unknown => "unavailable"
+    :closed => panic("the type rules this out")
   }
 }
 
