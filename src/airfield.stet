@@ -5,18 +5,20 @@ part airfield_terms
 
 import ./advisor { Advice, Advisor, Outlook, Reluctance }
 import ./compass { Degrees }
-import ./config { Config, Limits, Name, Runway }
+import ./config { Config, Name, Runway }
+import ./orders { Number, Order, Orders, Verdict }
 import ./sensor { Health, Sample, Sensor }
 import ./wind { Knots, Summary, Velocity, Wind }
 
 // A wind of this much at one sensor rules out a dead calm at another.
 const windy: Knots = 5
 
-// Samples prompt a review of the advice at most this often. A poll always does.
+// Samples prompt a review of the advice at most this often. A poll or an order always does.
 const review_interval = 500ms
 
 pub type Airfield {
   pub readonly config: Config,
+  pub readonly orders: Orders,
   sensors: Map<Text, Sensor> = Map(),  // those that have sent a sample
   advisor: Advisor,
   reviewed: MonotonicTime = MonotonicTime.distant_past(),
@@ -25,13 +27,22 @@ pub type Airfield {
   claim @advisor.better_since.size == @config.runways.size
   claim @advisor.reluctance.margin == @config.knots.change_margin
   claim @advisor.reluctance.hold == @config.seconds.hold
+  claim @orders.fit(@config)
 
-pub fn Airfield.new(config: Config) -> Airfield {
-  claim result.config == config and result.sensors.is_empty() and result.advisor.chosen is none
+  // A closed runway is never the chosen one.
+  claim if @advisor.chosen is some(chosen) { not @orders.closed.has(@config.runways[chosen].name) }
+
+// `orders` are those from before a restart.
+pub fn Airfield.new(config: Config, orders: Orders) -> Airfield {
+  require orders.fit(config)
+  claim result.config == config and result.sensors.is_empty() and identical(result.orders, orders)
+  claim chosen_name(result) == orders.in_use
   claim every since in result.advisor.better_since { since is none }
 
   reluctance = Reluctance { margin: config.knots.change_margin, hold: config.seconds.hold }
-  Airfield { config, advisor: Advisor(config.runways.size, reluctance) }
+  var advisor = Advisor(config.runways.size, reluctance)
+  if orders.in_use is some(name) { advisor.choose(config.find_runway(name)) }
+  Airfield { config, orders, advisor }
 }
 
 pub type Outcome = accepted | unknown_sensor | refused(sensor.Refusal)
@@ -48,11 +59,15 @@ pub data Evidence {
 // A closed runway still reports its wind.
 pub type WindOutlook = Outlook where it is not :closed
 
+// What the tower has ordered. `last` and `in_use` are for the whole airfield.
+pub data Standing { is_closed: Bool, is_wet: Bool, last: Number, in_use: Name? }
+
 pub data Report {
   evidence: Evidence?,
   outlook: WindOutlook,
   sensors: List<(Name, Health)>,
   advice: Advice<Name>,  // for the whole airfield
+  standing: Standing,
 }
 
 // Records a wind that was measured `age` ago.
@@ -68,7 +83,7 @@ pub fn Airfield.record(
   // A sample is refused only for the reasons in the protocol, and then it counts for nothing.
   claim (result is :accepted) == is_acceptable(old self, name, age, now)
   claim if result is not :accepted { identical(@sensors, old @sensors) }
-  claim @config == old @config
+  claim @config == old @config and identical(@orders, old @orders)
 
   // An accepted wind is held under the time when it was measured, unless its sensor is stuck.
   claim if result is :accepted {
@@ -129,7 +144,8 @@ pub fn Airfield.record(
 // Nobody watched the wind during a sleep, so no runway is known to have stayed better. The caller's
 // later times include the sleep.
 pub fn Airfield.wake(edit self, sleep: Duration) {
-  claim @config == old @config and @advisor.chosen == old @advisor.chosen
+  claim @config == old @config and identical(@orders, old @orders)
+  claim @advisor.chosen == old @advisor.chosen
   claim every since in @advisor.better_since { since is none }
 
   // The sensors hold what they held, but none of them is working after a long sleep.
@@ -149,10 +165,50 @@ pub fn Airfield.wake(edit self, sleep: Duration) {
   }
 }
 
+pub fn Airfield.judge(self, order: Order) -> Verdict { @orders.judge(order, @config) }
+
+// Carries out the order if it's accepted.
+pub fn Airfield.obey(edit self, order: Order, now: MonotonicTime) {
+  claim terminates
+  claim identical(@sensors, old @sensors) and @config == old @config
+
+  // An accepted order takes effect, and the advice is then reviewed by the usual rules.
+  claim if (old self).judge(order) is :accepted {
+    any ordered: Airfield {
+      has_taken(old self, ordered, order)
+        and has_reviewed(ordered, self, now)
+        and identical(@orders, ordered.orders)
+    }
+  } else {
+    identical(self, old self)
+  }
+
+  // An order that's repeated or overtaken undoes nothing.
+  claim if order.number <= (old @orders).last_number() { identical(self, old self) }
+  claim @orders.last_number() >= (old @orders).last_number()
+
+  if @judge(order) is not :accepted { return }
+  @take_order(order)
+  _ = @review(now)
+}
+
+fn Airfield.take_order(edit self, order: Order) {
+  require @judge(order) is :accepted
+  claim has_taken(old self, self, order)
+
+  @orders = @orders.after(order)
+  if order.verb is :use {
+    @advisor.choose(@config.find_runway(order.runways[0]))
+  } else if @advisor.chosen is some(chosen) and @orders.closed.has(@config.runways[chosen].name) {
+    @advisor.choose(none)
+  }
+}
+
 // Returns none if there's no such runway.
 pub fn Airfield.report(edit self, name: Str, now: MonotonicTime) -> Report? {
   claim terminates
   claim identical(@sensors, old @sensors) and @config == old @config
+  claim identical(@orders, old @orders)
   claim (result is none) == every runway in @config.runways { runway.name != name }
 
   // No wind is reported, calm or otherwise, without a fresh sample.
@@ -188,7 +244,20 @@ pub fn Airfield.report(edit self, name: Str, now: MonotonicTime) -> Report? {
     }
   }
 
-  // No runway is advised blindly, or after a recent wind beyond a limit.
+  // It says what the orders have set.
+  claim if result is some(report) {
+    report.standing.is_closed == @orders.closed.any(closed => closed == name)
+      and report.standing.is_wet == @orders.wet.any(wet => wet == name)
+      and report.standing.last == (@orders.last?.number else 0)
+      and report.standing.in_use == @orders.in_use
+  }
+
+  // No runway is advised while it's closed, or blindly, or after a recent wind beyond a limit for
+  // its surface.
+  claim if result is some(report) and report.advice is :use(advised) {
+    not @orders.closed.has(advised)
+  }
+
   claim if result is some(report) and report.advice is :use(advised) {
     any runway in @config.runways {
       runway.name == advised and is_observed(self, runway, now) and is_safe(self, runway, now)
@@ -205,15 +274,18 @@ pub fn Airfield.report(edit self, name: Str, now: MonotonicTime) -> Report? {
 
   claim if result is none { identical(self, old self) }
 
-  // The tower waits just when the runway that's still chosen is beyond a limit, and another isn't.
+  // The tower waits just when the runway that's still chosen is beyond a limit, and an open one
+  // isn't.
   claim if result is some(report) {
     (report.advice is :wait) == is_waiting(old self, @advisor.chosen, now)
   }
 
-  // If every runway's wind is known and one is within the limits, a runway is advised or awaited.
-  // The tower is told that there's none just when all are known to be beyond them.
+  // If every open runway's wind is known and one is within the limits, a runway is advised or
+  // awaited. The tower is told that there's none just when all are known to be beyond them.
   claim if result is some(report) and is_all_observed(old self, now) {
-    if (any runway in @config.runways { is_safe(old self, runway, now) }) {
+    if (any runway in @config.runways {
+      is_open(self, runway) and is_safe(old self, runway, now)
+    }) {
       report.advice is :use(_) | :wait
     } else {
       report.advice is :no_runway
@@ -228,7 +300,7 @@ pub fn Airfield.report(edit self, name: Str, now: MonotonicTime) -> Report? {
   evidence = @evidence(runway, now)
   Report {
     evidence,
-    outlook: outlook(evidence, @config.knots),
+    outlook: @outlook(runway, evidence),
     sensors: runway.sensors.map(sensor => (sensor, @health(sensor, now))),
     advice: match advice {
       :use(chosen) => :use(@config.runways[chosen].name)
@@ -236,11 +308,18 @@ pub fn Airfield.report(edit self, name: Str, now: MonotonicTime) -> Report? {
       :no_runway => :no_runway
       :unavailable => :unavailable
     },
+    standing: Standing {
+      is_closed: @orders.closed.has(runway.name),
+      is_wet: @orders.wet.has(runway.name),
+      last: @orders.last_number(),
+      in_use: @orders.in_use,
+    },
   }
 }
 
 fn Airfield.review(edit self, now: MonotonicTime) -> Advice<Int> {
   claim identical(@sensors, old @sensors) and @config == old @config
+  claim identical(@orders, old @orders)
   claim if result is :use(chosen) {
     is_observed(self, @config.runways[chosen], now) and is_safe(self, @config.runways[chosen], now)
   }
@@ -253,7 +332,9 @@ fn Airfield.review(edit self, now: MonotonicTime) -> Advice<Int> {
   }
 
   claim (result is :no_runway) == every runway in @config.runways {
-    is_observed(old self, runway, now) and not is_safe(old self, runway, now)
+    if is_open(old self, runway) {
+      is_observed(old self, runway, now) and not is_safe(old self, runway, now)
+    }
   }
 
   claim (result is :wait) == is_waiting(old self, @advisor.chosen, now)
@@ -276,9 +357,18 @@ fn Airfield.review(edit self, now: MonotonicTime) -> Advice<Int> {
 
 fn Airfield.outlooks(self, now: MonotonicTime) -> List<Outlook> {
   claim result.size == @config.runways.size
-  claim every position, runway in @config.runways { is_true(result[position], self, runway, now) }
+  claim every position, runway in @config.runways {
+    if is_open(self, runway) {
+      is_true(result[position], self, runway, now)
+    } else {
+      result[position] is :closed
+    }
+  }
 
-  @config.runways.map(runway => outlook(@evidence(runway, now), @config.knots))
+  @config.runways.map(runway => {
+    if @orders.closed.has(runway.name) { return Outlook.closed }
+    @outlook(runway, @evidence(runway, now))
+  })
 }
 
 // The mean alone won't do, since it stays up for most of a window after the wind has dropped.
@@ -292,13 +382,23 @@ fn Airfield.is_windy(self, name: Str, now: MonotonicTime) -> Bool {
 }
 
 // The limits apply to gusts, and not just to the mean.
-fn outlook(evidence: Evidence?, limits: Limits) -> WindOutlook {
+fn Airfield.outlook(self, runway: Runway, evidence: Evidence?) -> WindOutlook {
   Evidence { summary, recent_headwind, .. } = evidence else return :unknown
-  if summary.peak_crosswind > limits.max_crosswind or summary.peak_tailwind > limits.max_tailwind {
+  (crosswind, tailwind) = @limits_for(runway)
+  if summary.peak_crosswind > crosswind or summary.peak_tailwind > tailwind {
     return :beyond_limits(recent_headwind)
   }
 
   :usable(summary.headwind, recent_headwind)
+}
+
+// The most crosswind and tailwind that the runway's surface allows.
+fn Airfield.limits_for(self, runway: Runway) -> (Knots, Knots) {
+  knots = @config.knots
+  if not @orders.wet.has(runway.name) { return (knots.max_crosswind, knots.max_tailwind) }
+  (some(crosswind), some(tailwind)) =
+    (knots.wet_crosswind, knots.wet_tailwind) else panic("the orders fit the config")
+  (crosswind, tailwind)
 }
 
 fn Airfield.health(self, name: Str, now: MonotonicTime) -> Health {
@@ -314,7 +414,7 @@ fn Airfield.evidence(self, runway: Runway, now: MonotonicTime) -> Evidence? {
     evidence.describes(samples_for(self, runway, now), runway.heading, now)
   }
 
-  claim is_true(outlook(result, @config.knots), self, runway, now)
+  claim is_true(@outlook(runway, result), self, runway, now)
   claim if result is some(evidence) {
     is_observed(self, runway, now)
       and stays_within(

@@ -1,5 +1,6 @@
 import json
 import ./config { Timing }
+import ./orders { Verb }
 import ./wind { Speed }
 
 // One strip, with a sensor at each end and one that both directions share.
@@ -7,14 +8,14 @@ const layout = """
   \{ "runways": [
     \{ "name": "09", "heading": 90, "sensors": ["west", "middle"] },
     \{ "name": "27", "heading": 270, "sensors": ["east", "middle"] }
-  ], "knots": \{ "max_crosswind": 15, "max_tailwind": 5 } }
+  ], "knots": \{ "max_crosswind": 15, "max_tailwind": 5, "wet_crosswind": 10, "wet_tailwind": 2 } }
   """
 
 // An airfield and its clock.
 type Trial { airfield: Airfield, second: Int = 0 }
 
 fn Trial.new(seconds: Timing = Timing {}) -> Trial {
-  Trial { airfield: Airfield.new(Config { ..json.decode<Config>(layout), seconds }) }
+  Trial { airfield: Airfield.new(Config { ..json.decode<Config>(layout), seconds }, Orders()) }
 }
 
 fn Trial.now(self) -> MonotonicTime { MonotonicTime.distant_past() + 24h + 1s * @second }
@@ -349,6 +350,131 @@ test "a runway within the limits is left only for one that the recent wind favor
   for change in changes_in(spells) {
     if change.was_within_limits {
       expect change.recent_gain >= 3 and change.was_better_for_hold
+    }
+  }
+}
+
+fn Trial.order(edit self, verb: Verb, runways: [Name]) {
+  order = orders.order(@airfield.orders.last_number() + 1, verb, runways)
+  expect @airfield.judge(order) is :accepted
+  @airfield.obey(order, @now())
+}
+
+test "a wind exactly at a wet limit is within it, and only the wet runway is judged by it" {
+  cases: List<(Degrees, Speed)> = [(360, 10), (180, 10), (90, 2)]
+  (direction, limit) = each(cases)
+  var trial = using_27()
+  trial.order(:wet, ["27"])
+  trial.run(1s, [:frozen("middle", direction, limit)])
+  expect trial.advice() == :use("27")
+  trial.run(1s, [:frozen("middle", direction, limit + 0.1)])
+  expect trial.report("27").outlook is :beyond_limits(_)
+  expect trial.report("09").outlook is :usable(_, _)
+  trial.order(:dry, ["27"])
+  expect trial.advice() == :use("27")
+}
+
+// With no orders, this reversal changes the advice after 263 seconds.
+test "a hold starts again after USE or a reopening, and not after an order that changes nothing" {
+  cases: List<(List<(Verb, Name)>, Duration)> = [
+    ([(:open, "09"), (:open, "27"), (:dry, "09")], 63s),
+    ([(:use, "27")], 180s),
+    ([(:close, "09"), (:open, "09")], 180s),
+  ]
+  (commands, expected) = each(cases)
+  var trial = using_27()
+  expect trial.time_to_change(200s, 90, 4) is none
+  for (verb, runway) in commands { trial.order(verb, [runway]) }
+  expect trial.time_to_change(10m, 90, 4) == expected
+}
+
+test "after the chosen runway is closed, the advice waits to hear of every open one" {
+  var trial = Trial()
+  trial.order(:use, ["27"])
+  trial.run(100s, [:lively("west", 90, 4)])
+  trial.order(:close, ["27", "09"])
+  trial.order(:open, ["27", "09"])
+  trial.run(179s, [:lively("west", 90, 4)])
+  expect trial.advice() == :unavailable
+  trial.run(1s, [:lively("west", 90, 4)])
+  expect trial.advice() == :use("09")
+}
+
+test "a closed runway's sensor still discredits cups at 0" {
+  var trial = Trial()
+  trial.order(:close, ["27"])
+  expect trial.doubts_calm(131s, [:lively("east", 270, 12)])
+}
+
+table Gust | direction: Degrees | speed: Speed | across: Int | down_27: Int {
+  west     | 270                | 2            | 0           | 2
+  brisk    | 270                | 4            | 0           | 4
+  east     | 90                 | 4            | 0           | -4
+  gale     | 90                 | 12           | 0           | -12
+  south    | 180                | 12           | 12          | 0
+  north    | 360                | 20           | 20          | 0
+}
+
+type Ends = east_end | west_end | both
+type Event = blow(SpellLength, Gust) | silence(SpellLength) | order(Verb, Ends) | restart
+type Events = List<Event> where it.size <= 16
+
+// It keeps its own record of the orders and of the winds that blew.
+test "no orders get a runway advised that's closed, unobserved or beyond its surface's limits" (
+  events: Events,
+) {
+  var trial = Trial(brisk), closed = Set<Name>(), wet = Set<Name>(), winds = List<(Int, Gust)>()
+  opening: Events = [:blow(3, :west)]
+  for event in opening + events {
+    match event {
+      :blow(seconds, gust) => for _ in 0..seconds {
+        trial.run(1s, [:frozen("middle", gust.direction, gust.speed)])
+        winds.push((trial.second, gust))
+      }
+      :silence(seconds) => trial.run(1s * seconds, [])
+      :order(verb, ends) => {
+        names: List<Name> = match ends {
+          :east_end => ["27"]
+          :west_end => ["09"]
+          :both => ["09", "27"]
+        }
+
+        if verb is :use and (names.size > 1 or closed.has(names[0])) { continue }
+        trial.order(verb, names)
+        for name in names {
+          match verb {
+            :close => _ = closed.add(name)
+            :open => _ = closed.swap_remove(name)
+            :wet => _ = wet.add(name)
+            :dry => _ = wet.swap_remove(name)
+            :use => {}
+          }
+        }
+      }
+      :restart => {
+        trial.airfield = Airfield.new(trial.airfield.config, trial.airfield.orders)
+        winds.clear()
+      }
+    }
+
+    winds.retain(((second, _)) => 1s * (trial.second - second) <= brisk.window)
+    runways: List<Name> = ["09", "27"]
+    fit = runways.filter(
+      name => not closed.has(name) and winds.all(((_, gust)) => {
+        tailwind = if name == "09" { gust.down_27 } else { -gust.down_27 }
+        if wet.has(name) {
+          gust.across <= 10 and tailwind <= 2
+        } else {
+          gust.across <= 15 and tailwind <= 5
+        }
+      })
+    )
+    is_fresh = winds.any(((second, _)) => 1s * (trial.second - second) <= brisk.stale)
+    match trial.advice() {
+      :use(name) => expect is_fresh and fit.has(name)
+      :wait => expect is_fresh and fit.size == 1
+      :no_runway => expect fit.is_empty()
+      :unavailable => expect closed.size < 2 and trial.report("09").evidence is none
     }
   }
 }

@@ -82,9 +82,33 @@ spec fn recent_tenths(airfield: Airfield, runway: Runway, now: MonotonicTime) ->
   wind.headwind_tenths(winds, runway.heading)
 }
 
+spec fn is_open(airfield: Airfield, runway: Runway) -> Bool {
+  not airfield.orders.closed.has(runway.name)
+}
+
+// A runway is only wet if the config has wet limits.
+spec fn crosswind_limit(airfield: Airfield, runway: Runway) -> Knots {
+  knots = airfield.config.knots
+  if airfield.orders.wet.has(runway.name) {
+    knots.wet_crosswind else 0
+  } else {
+    knots.max_crosswind
+  }
+}
+
+spec fn tailwind_limit(airfield: Airfield, runway: Runway) -> Knots {
+  knots = airfield.config.knots
+  if airfield.orders.wet.has(runway.name) { knots.wet_tailwind else 0 } else { knots.max_tailwind }
+}
+
 spec fn is_safe(airfield: Airfield, runway: Runway, now: MonotonicTime) -> Bool {
-  limits = airfield.config.knots
-  stays_within(airfield, runway, limits.max_crosswind, limits.max_tailwind, now)
+  stays_within(
+    airfield,
+    runway,
+    crosswind_limit(airfield, runway),
+    tailwind_limit(airfield, runway),
+    now,
+  )
 }
 
 // None of the runway's sensors holds a sample from the window that's beyond these components.
@@ -106,16 +130,24 @@ spec fn stays_within(
   }
 }
 
+// Closed runways don't count.
 spec fn is_all_observed(airfield: Airfield, now: MonotonicTime) -> Bool {
-  every runway in airfield.config.runways { is_observed(airfield, runway, now) }
+  every runway in airfield.config.runways {
+    if is_open(airfield, runway) { is_observed(airfield, runway, now) }
+  }
 }
 
 spec fn runway_at(airfield: Airfield, position: Int?) -> Runway? {
   airfield.config.runways.get(try position)
 }
 
+spec fn chosen_name(airfield: Airfield) -> Name? {
+  runway_at(airfield, airfield.advisor.chosen)?.name
+}
+
 spec fn is_usable(airfield: Airfield, position: Int?, now: MonotonicTime) -> Bool {
   runway_at(airfield, position) is some(runway)
+    and is_open(airfield, runway)
     and is_observed(airfield, runway, now)
     and is_safe(airfield, runway, now)
 }
@@ -159,7 +191,9 @@ spec fn is_waiting(airfield: Airfield, chosen: Int?, now: MonotonicTime) -> Bool
     and is_observed(airfield, runway, now)
     and not is_safe(airfield, runway, now)
     and any other in airfield.config.runways {
-      is_observed(airfield, other, now) and is_safe(airfield, other, now)
+      is_open(airfield, other)
+        and is_observed(airfield, other, now)
+        and is_safe(airfield, other, now)
     }
 }
 
@@ -199,6 +233,23 @@ spec fn has_reviewed(before: Airfield, after: Airfield, now: MonotonicTime) -> B
     and every name: Text { after.windy_sensors.has(name) == has_wind(before, name, now) }
 }
 
+// The order has taken effect. Only USE, and closing the chosen runway, touch the choice or a hold.
+spec fn has_taken(before: Airfield, after: Airfield, order: Order) -> Bool {
+  has_no_holds = every since in after.advisor.better_since { since is none }
+  after.orders.follow(before.orders, order)
+    and after.config == before.config
+    and identical(after.sensors, before.sensors)
+    and if order.verb is :use {
+      chosen_name(after) == order.runways[0] and has_no_holds
+    } else if order.verb is :close
+        and chosen_name(before) is some(name)
+        and order.runways.has(name) {
+          after.advisor.chosen is none and has_no_holds
+        } else {
+          after.advisor == before.advisor
+        }
+}
+
 // Peaks are no higher than they have to be, so a safe runway is never called beyond the limits.
 proof fn peaks_show_what_is_safe(
   airfield: Airfield,
@@ -207,17 +258,16 @@ proof fn peaks_show_what_is_safe(
   now: MonotonicTime,
 ) {
   spec winds = winds_of(samples_for(airfield, runway, now))
-  spec limits = airfield.config.knots
+  spec crosswind = crosswind_limit(airfield, runway)
+  spec tailwind = tailwind_limit(airfield, runway)
 
   require wind.describes(summary, winds, runway.heading)
 
   claim if is_safe(airfield, runway, now) {
-    summary.peak_crosswind <= limits.max_crosswind and summary.peak_tailwind <= limits.max_tailwind
+    summary.peak_crosswind <= crosswind and summary.peak_tailwind <= tailwind
   }
 
   if is_safe(airfield, runway, now) {
-    prove every reading in winds {
-      wind.is_within(reading, runway.heading, limits.max_crosswind, limits.max_tailwind)
-    }
+    prove every reading in winds { wind.is_within(reading, runway.heading, crosswind, tailwind) }
   }
 }

@@ -66,24 +66,25 @@ pub fn Orders.judge(self, order: Order, config: Config) -> Verdict {
   :accepted
 }
 
+// The order adds its runways to the set, or removes them, or else leaves it alone.
+spec fn is_updated(
+  after: Set<Name>,
+  before: Set<Name>,
+  order: Order,
+  adds: Verb,
+  removes: Verb,
+) -> Bool {
+  every name: Name {
+    is_changed = order.runways.has(name) and (order.verb == adds or order.verb == removes)
+    after.has(name) == if is_changed { order.verb == adds } else { before.has(name) }
+  }
+}
+
 // The order is the last, its runways have all changed, and nothing else has.
 pub spec fn Orders.follow(self, before: Orders, order: Order) -> Bool {
   @last == order
-    and (every name: Name {
-      is_named = order.runways.has(name)
-      @closed.has(name)
-          == (if is_named and order.verb is :close | :open {
-            order.verb is :close
-          } else {
-            before.closed.has(name)
-          })
-        and @wet.has(name)
-          == (if is_named and order.verb is :wet | :dry {
-            order.verb is :wet
-          } else {
-            before.wet.has(name)
-          })
-    })
+    and is_updated(@closed, before.closed, order, adds: :close, removes: :open)
+    and is_updated(@wet, before.wet, order, adds: :wet, removes: :dry)
     and if order.verb is :use {
       @in_use == order.runways[0]
     } else if before.in_use is some(name) and @closed.has(name) {
@@ -94,9 +95,9 @@ pub spec fn Orders.follow(self, before: Orders, order: Order) -> Bool {
 }
 
 // What's set once the order is accepted.
-pub fn Orders.after(self, order: Order) -> Orders {
+pub fn Orders.after(take self, order: Order) -> Orders {
   require not (order.verb is :use and @closed.has(order.runways[0]))
-  claim result.follow(self, order)
+  claim result.follow(old self, order)
 
   named = Set.of(order.runways)
   match order.verb {

@@ -53,12 +53,15 @@ test "a report's verdicts read back, and one with no evidence has no figures" (
   }
 }
 
+const untouched = airfield.Standing { is_closed: false, is_wet: false, last: 0, in_use: none }
+
 test "a report lists its sensors in order" {
   report = Report {
     evidence: none,
     outlook: :unknown,
     sensors: [("west", :stuck), ("east", :warming_up)],
     advice: :unavailable,
+    standing: untouched,
   }
 
   expect fields_of(report_reply(Poll { runway: "27", tag: none }, report))["sensors"]
@@ -70,7 +73,14 @@ type Age = Duration where 0s <= it <= 10m
 
 test "a report's figures read back" (summary: wind.Summary, samples: Size, age: Age, oldest: Age) {
   evidence = Evidence { summary, recent_headwind: 0, samples, age, oldest }
-  report = Report { evidence, outlook: :beyond_limits(0), sensors: [], advice: :no_runway }
+  report = Report {
+    evidence,
+    outlook: :beyond_limits(0),
+    sensors: [],
+    advice: :no_runway,
+    standing: untouched,
+  }
+
   fields = fields_of(report_reply(Poll { runway: "27", tag: none }, report))
   expect (fields["wind"] == "calm") == (summary.direction is :calm)
   expect (fields["wind"] == "variable") == (summary.direction is :variable)

@@ -4,6 +4,7 @@ import tasks
 import server/rate
 import ./calendar { Glance }
 import ./config { Config }
+import ./orders { Orders }
 import ./protocol
 import ./station { Station }
 
@@ -37,7 +38,8 @@ fn Turn.coming_end(self) -> tasks.Notify? {
 
 // Returns when it's canceled, or when a socket fails.
 pub fn serve(layout: Config, sensors: net.Socket, displays: net.Socket) {
-  with Tower = Station(layout, read_clocks()), SensorsTurn = Turn { ended: tasks.Notify.new() } {
+  with Tower = Station(layout, Orders(), read_clocks()),
+      SensorsTurn = Turn { ended: tasks.Notify.new() } {
     _ = tasks.race(() => answer_sensors(sensors), () => answer_displays(displays))
   }
 }

@@ -1,16 +1,19 @@
-// The airfield and its calendar. Samples and polls share the calendar, so that whichever comes
-// first after a sleep is the one that finds it.
+// The airfield and its calendar. Samples, polls and orders share the calendar, so that whichever
+// comes first after a sleep is the one that finds it.
 must not panic
 
 import ./airfield { Airfield, Outcome, Report }
 import ./calendar { Calendar, Glance, Present }
 import ./config { Config }
+import ./orders { Order, Orders, Verdict }
 import ./protocol { Reading }
 
 pub type Station { airfield: Airfield, calendar: Calendar }
 
-pub fn Station.new(config: Config, glance: Glance) -> Station {
-  Station { airfield: Airfield.new(config), calendar: Calendar(glance) }
+pub fn Station.new(config: Config, orders: Orders, glance: Glance) -> Station {
+  require orders.fit(config)
+
+  Station { airfield: Airfield.new(config, orders), calendar: Calendar(glance) }
 }
 
 // The date has jumped ahead by over a second, and by more than `stale`.
@@ -40,6 +43,20 @@ pub fn Station.report(edit self, runway: Str, glance: Glance) -> Report? {
 
   now = @catch_up(glance)
   @airfield.report(runway, now.time)
+}
+
+pub fn Station.orders(self) -> Orders { @airfield.orders }
+
+pub fn Station.judge(self, order: Order) -> Verdict { @airfield.judge(order) }
+
+pub fn Station.obey(edit self, order: Order, glance: Glance) {
+  claim terminates
+
+  // An order that comes first after a long sleep isn't reviewed by the wind from before it.
+  claim if (old self).finds_long_sleep(glance) { @airfield.needs_warm_up() }
+
+  now = @catch_up(glance)
+  @airfield.obey(order, now.time)
 }
 
 fn Station.catch_up(edit self, glance: Glance) -> Present {
