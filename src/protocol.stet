@@ -2,9 +2,10 @@
 must not panic
 
 import ./advisor { Advice }
-import ./airfield { Evidence, Outcome, Report, WindOutlook }
+import ./airfield { Evidence, Outcome, Report, Standing, WindOutlook }
 import ./compass { Degrees }
 import ./config { Name }
+import ./orders { Number, Order, Verb, Verdict }
 import ./wind { Direction, Knots, Speed, Wind }
 
 pub const max_request_size = 256
@@ -33,6 +34,14 @@ pub fn parse_reading(datagram: [u8]) -> Request<Reading> {
   :valid(reading_of(words[1..]) else return :malformed)
 }
 
+pub fn parse_order(datagram: [u8]) -> Request<Order> {
+  claim terminates
+
+  words = datagram.words().list()
+  ["ORDER", ..] = words else return :foreign
+  :valid(order_of(words[1..]) else return :malformed)
+}
+
 fn poll_of(fields: [[u8]]) -> Poll? {
   match fields {
     [runway] => Poll { runway: try name_of(runway), tag: none }
@@ -53,6 +62,26 @@ fn reading_of(fields: [[u8]]) -> Reading? {
   }
 }
 
+fn order_of(fields: [[u8]]) -> Order? {
+  [number, verb_word, _, ..] = fields else return none
+  verb = try verb_of(verb_word)
+  var runways = List<Name>()
+  for word in fields[2..] { runways.push(try name_of(word)) }
+  if number.size > orders.max_digits or (verb is :use and runways.size > 1) { return none }
+  Order { number: try Number.of(try number.parse_digits(10)), digits: number.size, verb, runways }
+}
+
+fn verb_of(word: [u8]) -> Verb? {
+  match word {
+    "CLOSE" => :close
+    "OPEN" => :open
+    "WET" => :wet
+    "DRY" => :dry
+    "USE" => :use
+    else => none
+  }
+}
+
 fn name_of(word: [u8]) -> Name? { Name.of(try word.utf8()) }
 
 pub const malformed_reply = "ERROR malformed\n"
@@ -65,15 +94,30 @@ pub fn reading_reply(outcome: Outcome) -> Text {
   }
 }
 
+pub fn order_reply(order: Order, verdict: Verdict, last: Number) -> Text {
+  match verdict {
+    :accepted | :repeated => "OK order={order.number}\n"
+    :refused(refusal) => "ERROR {refusal.name} order={order.number} last={last}\n"
+  }
+}
+
 pub fn unknown_runway_reply(poll: Poll) -> Text { "ERROR unknown_runway {echo(poll)}\n" }
 
-pub fn report_reply(poll: Poll, report: Report) -> Text {
+pub fn report_reply(poll: Poll, report: Report, has_tower: Bool = false) -> Text {
   claim terminates
 
   wind = if report.evidence is some(evidence) { wind_fields(evidence) } else { "wind=unavailable" }
   sensors = report.sensors.map(((name, health)) => "{name}:{health.name}").join(",")
   verdict = "limits={limits_text(report.outlook)} advice={advice_text(report.advice)}"
-  "REPORT {echo(poll)} {wind} sensors={sensors} {verdict}\n"
+  standing = if has_tower { " {standing_fields(report.standing)}" } else { "" }
+  "REPORT {echo(poll)} {wind} sensors={sensors} {verdict}{standing}\n"
+}
+
+fn standing_fields(standing: Standing) -> Text {
+  status = if standing.is_closed { "closed" } else { "open" }
+  surface = if standing.is_wet { "wet" } else { "dry" }
+  in_use = if standing.in_use is some(runway) { " in_use={runway}" } else { "" }
+  "status={status} surface={surface} last={standing.last}{in_use}"
 }
 
 fn echo(poll: Poll) -> Text {

@@ -7,15 +7,64 @@ test "a sample reads back as it was written" (wind: Wind, taken: UnixMs) {
   expect parse_poll(datagram) is :foreign
 }
 
-test "no reply is taken for a request" (poll: Poll, outcome: Outcome, report: Report) {
+type Runways = List<Name> where it.size >= 1
+
+test "an order reads back as it was written" (number: Number, verb: Verb, names: Runways) {
+  runways = if verb is :use { names[..1] } else { names[..] }
+  written = number.zero_pad(each(1, 9))
+  datagram = "ORDER  {written} {verb.name.upper_ascii()} {runways.join(" ")}\r\n"
+  expect parse_order(datagram) == :valid(Order { number, digits: written.size, verb, runways })
+  expect parse_poll(datagram) is :foreign and parse_reading(datagram) is :foreign
+}
+
+test "an order needs up to nine digits, a verb and the right number of names" {
+  for bad in [
+    "",
+    "1",
+    "1 CLOSE",
+    "1 USE",
+    "1 USE 27 36",
+    "1 USE 27 27",
+    "1 close 27",
+    "1 SHUT 27",
+    "CLOSE 27",
+    "-1 OPEN 27",
+    "+1 OPEN 27",
+    "1.0 OPEN 27",
+    "1_0 OPEN 27",
+    "1000000000 OPEN 27",
+    "0000000001 OPEN 27",
+    "1 WET 27 a=b",
+    "1 DRY 12345678901234567",
+  ] {
+    expect parse_order("ORDER {bad}") is :malformed
+  }
+
+  expect parse_order(each("", "order 1 USE 27", "ORDERS 1 USE 27", "WIND 27")) is :foreign
+}
+
+test "an order's reply has its number, without leading zeros" {
+  order = Order { number: 7, digits: 3, verb: :use, runways: ["27"] }
+  expect order_reply(order, each(Verdict.accepted, :repeated), last: 7) == "OK order=7\n"
+  expect order_reply(order, :refused(:not_saved), last: 6) == "ERROR not_saved order=7 last=6\n"
+}
+
+test "no reply is taken for a request" (
+  poll: Poll,
+  outcome: Outcome,
+  report: Report,
+  verdict: Verdict,
+) {
   replies: List<Text> = [
     malformed_reply,
     reading_reply(outcome),
     unknown_runway_reply(poll),
     report_reply(poll, report),
+    order_reply(orders.order(1, :use, [poll.runway]), verdict, last: 0),
   ]
   for reply in replies {
     expect parse_poll(reply) is :foreign and parse_reading(reply) is :foreign
+    expect parse_order(reply) is :foreign
   }
 }
 
@@ -53,7 +102,20 @@ test "a report's verdicts read back, and one with no evidence has no figures" (
   }
 }
 
-const untouched = airfield.Standing { is_closed: false, is_wet: false, last: 0, in_use: none }
+test "with a tower, a report is the same but for what the orders have set" (
+  poll: Poll,
+  report: Report,
+) {
+  reply = report_reply(poll, report, has_tower: true)
+  expect reply.starts_with("{report_reply(poll, report).trim_end()} status=")
+  fields = fields_of(reply)
+  expect fields["status"] == if report.standing.is_closed { "closed" } else { "open" }
+  expect fields["surface"] == if report.standing.is_wet { "wet" } else { "dry" }
+  expect fields["last"].to_int() == report.standing.last
+  expect fields.get("in_use") == report.standing.in_use
+}
+
+const untouched = Standing { is_closed: false, is_wet: false, last: 0, in_use: none }
 
 test "a report lists its sensors in order" {
   report = Report {
