@@ -1,6 +1,7 @@
 // The tower's orders: which are accepted, and what they set.
 must not panic
 
+import json { Json }
 import ./config { Config, Name }
 
 pub const max_digits = 9
@@ -23,6 +24,8 @@ pub type Orders {
   pub readonly last: Order? = none,
 }
   claim if @in_use is some(name) { not @closed.has(name) }
+
+pub Orders is Json { is_saved = true }
 
 pub fn Orders.new() -> Orders { Orders {} }
 

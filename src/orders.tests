@@ -1,6 +1,6 @@
 import json
 
-fn config_with(names: [Str], has_wet_limits: Bool = true) -> Config {
+pub fn config_with(names: [Str], has_wet_limits: Bool = true) -> Config {
   runways = names.map(name => "\{\"name\": \"{name}\", \"heading\": 90, \"sensors\": [\"west\"]}")
   wet = if has_wet_limits { `, "wet_crosswind": 10, "wet_tailwind": 2` } else { "" }
   knots = "\"max_crosswind\": 15, \"max_tailwind\": 5{wet}"

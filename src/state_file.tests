@@ -1,0 +1,76 @@
+import system { FakeDisk }
+import ./orders { config_with, given }
+
+with Fs, Disk, FileInfo, FileControl = FakeDisk.new()
+
+fn layout() -> Config { config_with(["09", "27", "18"]) }
+
+fn before() -> Orders {
+  given([(:close, ["18"]), (:wet, ["09", "27"]), (:use, ["27"])])
+}
+
+fn after() -> Orders { before().after(orders.order(4, :open, ["18"])) }
+
+test "any orders read back as they were saved" (orders: Orders) {
+  expect decode(encode(orders)) == orders
+}
+
+test "a missing file means no orders, and isn't created" {
+  expect load("state", layout()) == Orders() and Fs.files.is_empty()
+}
+
+test "a file from the first version that saved orders opens" {
+  Fs.files["state"] = concat([
+    `16c1f507 {"closed":["18"],"wet":["09","27"],"in_use":"27",`,
+    `"last":{"number":3,"digits":1,"verb":"use","runways":["27"]}}`,
+    "\n",
+  ])
+  expect load("state", layout()) == before()
+}
+
+test "a file that's cut short, added to or changed in any bit is damaged" {
+  contents = encode(before())
+  expect decode(contents + contents) is none
+  for at, byte in contents {
+    expect decode(contents[..at]) is none
+    for bit in 0..8 {
+      var changed = copy contents
+      changed[at] = byte ^ (u8(1) << bit)
+      expect decode(changed) is none
+    }
+  }
+}
+
+test "a closed runway can't be in use, whatever the checksum says" {
+  expect decode(with_checksum(`{"closed":["09"],"in_use":"27"}`)) is not none
+  expect decode(with_checksum(`{"closed":["27"],"in_use":"27"}`)) is none
+}
+
+test "a file that can't be used isn't taken for a missing one" {
+  expect replace("state", Orders(), before())
+  expect load("state", config_with(["09", "27"])) fails :misfit
+  Fs.files["state"] = []
+  expect load("state", layout()) fails :damaged
+  Fs.denied = ["state"]
+  expect load("state", layout()) fails :unreadable(_)
+}
+
+test "whichever step of a save fails, the file has the new orders just when it says so" {
+  was = each(Orders(), before())
+  if was != Orders() { expect replace("state", Orders(), was) }
+  step = each(0..8)
+  Fs.failing_changes = [step]
+  is_saved = replace("state", was, after())
+  if step == 0 { expect not is_saved }
+  Fs.failing_changes = []
+  if each(false, true) { Disk.restart(each(0..10)) }
+  expect load("state", layout()) == if is_saved { after() } else { was }
+}
+
+test "a refused order is taken back though a second step fails too" {
+  expect replace("state", Orders(), before())
+  Fs.failing_changes = [each(0..8), each(0..8)]
+  is_saved = replace("state", before(), after())
+  Fs.failing_changes = []
+  expect load("state", layout()) == if is_saved { after() } else { before() }
+}
