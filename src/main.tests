@@ -27,10 +27,10 @@ fn with_server(scene: fn()) { with_settings(usual_limits, scene) }
 // `settings` is the rest of the config, after the runways.
 fn with_settings(settings: Str, scene: fn()) { with_config(one_strip, settings, scene) }
 
-fn with_config(runways: Str, settings: Str, scene: fn()) {
+fn with_config(runways: Str, settings: Str, options: Str = arguments, scene: fn()) {
   scenarios.run(
     main,
-    settings: arguments.words().list(),
+    settings: options.words().list(),
     files: [("airfield.json", "\{ {runways}, {settings} }")],
     () => {
       udp_connect_to("display", displays_port)
@@ -585,5 +585,98 @@ test "a socket that fails stops the server with exit code 1" {
   scenarios.run(main, autostart: false, files: [("airfield.json", config)], () => {
     result = run_command(arguments)
     expect result.exit_code == 1 and result.stderr.contains("a socket failed")
+  })
+}
+
+const tower_port: net.Port = 8092
+const tower_arguments = "{arguments} --tower 127.0.0.1:8092 --state orders"
+
+const wet_limits =
+  `"knots": { "max_crosswind": 15, "max_tailwind": 5, "wet_crosswind": 10, "wet_tailwind": 2 }`
+
+const two_strips = Layout {
+  runways: """
+    "runways": [
+      \{ "name": "09", "heading": 90, "sensors": ["middle"] },
+      \{ "name": "27", "heading": 270, "sensors": ["middle"] },
+      \{ "name": "18", "heading": 180, "sensors": ["middle"] },
+      \{ "name": "36", "heading": 360, "sensors": ["middle"] }
+    ]
+    """,
+  sensors: ["middle"],
+}
+
+fn Layout.with_tower(self, limits: Str = wet_limits, scene: fn()) {
+  with_config(@runways, limits, tower_arguments, () => {
+    udp_connect_to("tower", tower_port)
+    scene()
+  })
+}
+
+fn Layout.watch_steady(self, seconds: Int, direction: Int, speed: Knots) -> List<(Int, Text)> {
+  @watch(seconds, (_, second) => wavering(direction, speed, second))
+}
+
+// The scene begins after 130 seconds of that wind.
+fn with_tower_in(direction: Int, speed: Knots, scene: fn()) {
+  two_strips.with_tower(() => {
+    expect two_strips.watch_steady(130, direction, speed) == [(0, "unavailable"), (10, "use:27")]
+    scene()
+  })
+}
+
+fn give_order(number: Int, command: Str) {
+  expect send("tower", "ORDER {number} {command}") == "OK order={number}\n"
+}
+
+// Polls, and returns the report from `limits` on.
+fn ending(runway: Str) -> Text {
+  rest = send("display", "WIND {runway}").cut_text(" limits=").1 else panic("a report has limits")
+  "limits={rest.trim_suffix("\n")}"
+}
+
+test "a closed runway reports its wind, and once it's reopened has to last the hold" {
+  with_tower_in(300, 10, () => {
+    expect ending("27") == "limits=within advice=use:27 status=open surface=dry last=0"
+    give_order(1, "CLOSE 09 27")
+    expect field("27", "wind") == "300"
+    expect ending("27") == "limits=within advice=use:36 status=closed surface=dry last=1"
+    expect two_strips.watch_steady(60, 300, 10) == [(0, "use:36")]
+    give_order(2, "OPEN 09 27")
+    expect two_strips.watch_steady(190, 300, 10) == [(0, "use:36"), (180, "use:27")]
+  })
+}
+
+test "orders that are repeated, overtaken, wrong or sent to the wrong address change nothing" {
+  with_tower_in(300, 10, () => {
+    for (sent, reply) in [
+      ("ORDER 1 CLOSE 18", "OK order=1"),
+      ("ORDER 2 OPEN 18", "OK order=2"),
+      ("ORDER 2 OPEN 18", "OK order=2"),
+      ("ORDER 1 CLOSE 18", "ERROR out_of_order order=1 last=2"),
+      ("ORDER 2 CLOSE 27", "ERROR out_of_order order=2 last=2"),
+      ("ORDER 4 CLOSE 27", "ERROR out_of_order order=4 last=2"),
+      ("ORDER 3 CLOSE 27 99", "ERROR unknown_runway order=3 last=2"),
+      ("ORDER 3 USE 27 36", "ERROR malformed"),
+    ] {
+      expect send("tower", sent) == "{reply}\n"
+    }
+
+    for client in ["display", "sensor"] { expect send(client, "ORDER 3 CLOSE 27") == "" }
+    for foreign in ["WIND 27", "SAMPLE middle 0 90 5", "ORDER 3 CLOSE 27".pad_end(257)] {
+      expect send("tower", foreign) == ""
+    }
+
+    expect send("tower", "ORDER 2 OPEN 18".pad_end(256)) == "OK order=2\n"
+    expect ending("27") == "limits=within advice=use:27 status=open surface=dry last=2"
+    expect field("18", "status") == "open"
+  })
+}
+
+test "--tower and --state come together or not at all" {
+  config = "\{ {one_strip}, {usual_limits} }"
+  scenarios.run(main, autostart: false, files: [("airfield.json", config)], () => {
+    result = run_command("{arguments} {each("--tower 127.0.0.1:8092", "--state orders")}")
+    expect result.exit_code == 2 and result.stderr.contains("together")
   })
 }

@@ -4,8 +4,9 @@ import tasks
 import server/rate
 import ./calendar { Glance }
 import ./config { Config }
-import ./orders { Orders }
+import ./orders { Order, Orders, Verdict }
 import ./protocol
+import ./state_file
 import ./station { Station }
 
 // A report is many times the size of its poll, and a poll's address can be forged. This limits what
@@ -17,10 +18,10 @@ const polls = rate.Rate { name: "polls", n: 20, per: 1s, burst: 200 }
 const samples_per_turn = config.max_runways * config.max_sensors_per_runway * 10
 const max_wait_for_turn = 1s
 
-shared port Tower = Station { record, report }
+shared port Airport = Station { record, report, orders, judge, obey }
 
-// A poll can take thousands of times as long as a sample. So polls stand back while the waiting
-// samples are answered, or those would pile up and be lost.
+// A poll or an order can take thousands of times as long as a sample. So they stand back while the
+// waiting samples are answered, or those would pile up and be lost.
 shared port SensorsTurn = Turn { begin, end, coming_end }
 
 type Turn { is_under_way: Bool = false, ended: tasks.Notify }
@@ -36,11 +37,26 @@ fn Turn.coming_end(self) -> tasks.Notify? {
   if @is_under_way { @ended } else { none }
 }
 
-// Returns when it's canceled, or when a socket fails.
-pub fn serve(layout: Config, sensors: net.Socket, displays: net.Socket) {
-  with Tower = Station(layout, Orders(), read_clocks()),
+// Where orders arrive, and the file that keeps them.
+pub data Tower { socket: net.Socket, state: Path }
+
+// Returns when it's canceled, or when a socket fails. `saved` is what earlier runs were ordered.
+pub fn serve(
+  layout: Config,
+  saved: Orders,
+  sensors: net.Socket,
+  displays: net.Socket,
+  tower: Tower?,
+) {
+  require saved.fit(layout)
+
+  with Airport = Station(layout, saved, read_clocks()),
       SensorsTurn = Turn { ended: tasks.Notify.new() } {
-    _ = tasks.race(() => answer_sensors(sensors), () => answer_displays(displays))
+    _ = tasks.race(
+      () => answer_sensors(sensors),
+      () => answer_displays(displays, has_tower: tower is not none),
+      () => if tower is some(given) { answer_orders(given) } else { _ = tasks.sleep(forever) },
+    )
   }
 }
 
@@ -59,9 +75,16 @@ fn answer_sensors(socket: net.Socket) {
   })
 }
 
-fn answer_displays(socket: net.Socket) {
+fn answer_displays(socket: net.Socket, has_tower: Bool) {
   receive_each(socket, (datagram, sender) => {
-    send_reply(socket, sender, answer_display(datagram, sender))
+    send_reply(socket, sender, answer_display(datagram, sender, has_tower))
+  })
+}
+
+// This is the only task that changes the orders, so a verdict still stands after the wait to save.
+fn answer_orders(tower: Tower) {
+  receive_each(tower.socket, (datagram, sender) => {
+    send_reply(tower.socket, sender, answer_order(datagram, tower.state))
   })
 }
 
@@ -97,11 +120,11 @@ fn answer_sensor(datagram: [u8]) -> Text? {
   match protocol.parse_reading(datagram) {
     :foreign => none
     :malformed => protocol.malformed_reply
-    :valid(reading) => protocol.reading_reply(Tower.record(reading, read_clocks()))
+    :valid(reading) => protocol.reading_reply(Airport.record(reading, read_clocks()))
   }
 }
 
-fn answer_display(datagram: [u8], sender: net.Peer) -> Text? {
+fn answer_display(datagram: [u8], sender: net.Peer, has_tower: Bool) -> Text? {
   endpoint = try sender.endpoint()
   if not rate.spend(polls, "{endpoint.address}", 1) { return none }
   match protocol.parse_poll(datagram) {
@@ -109,10 +132,31 @@ fn answer_display(datagram: [u8], sender: net.Peer) -> Text? {
     :malformed => protocol.malformed_reply
     :valid(poll) => {
       let_samples_go_first()
-      match Tower.report(poll.runway, read_clocks()) {
-        some(report) => protocol.report_reply(poll, report)
+      match Airport.report(poll.runway, read_clocks()) {
+        some(report) => protocol.report_reply(poll, report, has_tower)
         none => protocol.unknown_runway_reply(poll)
       }
     }
   }
+}
+
+fn answer_order(datagram: [u8], state: Path) -> Text? {
+  match protocol.parse_order(datagram) {
+    :foreign => none
+    :malformed => protocol.malformed_reply
+    :valid(order) => {
+      verdict = carry_out(order, state)
+      protocol.order_reply(order, verdict, Airport.orders().last_number())
+    }
+  }
+}
+
+fn carry_out(order: Order, state: Path) -> Verdict {
+  verdict = Airport.judge(order)
+  if verdict is not :accepted { return verdict }
+  before = Airport.orders()
+  if not state_file.replace(state, before, before.after(order)) { return :refused(:not_saved) }
+  let_samples_go_first()
+  Airport.obey(order, read_clocks())
+  :accepted
 }

@@ -64,7 +64,9 @@ test "a poll is answered within 2 seconds, though a sample is always waiting" wi
       }
     },
     () => {
-      with Udp = Flood { ends } { serve(json.decode<Config>(one_runway), sensors, displays) }
+      with Udp = Flood { ends } {
+        serve(json.decode<Config>(one_runway), Orders(), sensors, displays, none)
+      }
     },
   )
 }
