@@ -680,3 +680,81 @@ test "--tower and --state come together or not at all" {
     expect result.exit_code == 2 and result.stderr.contains("together")
   })
 }
+
+test "USE starts the hold again, but a repeat of it doesn't" {
+  (number, change) = each((1, 80), (2, 180))
+  with_tower_in(300, 10, () => {
+    give_order(1, "USE 36")
+    expect two_strips.watch_steady(100, 300, 10) == [(0, "use:36")]
+    give_order(number, "USE 36")
+    expect field("27", "in_use") == "36"
+    expect two_strips.watch_steady(190, 300, 10) == [(0, "use:36"), (change, "use:27")]
+    expect field("27", "in_use") == "36"
+  })
+}
+
+test "a runway beyond the limits may be in use until it's closed, but isn't advised" {
+  with_tower_in(300, 10, () => {
+    give_order(1, "USE 09")
+    expect ending("27") == "limits=within advice=use:27 status=open surface=dry last=1 in_use=09"
+    give_order(2, "CLOSE 09")
+    expect ending("27") == "limits=within advice=use:27 status=open surface=dry last=2"
+  })
+}
+
+test "a wet runway is judged by the wet limits at once, and the usual rules follow" {
+  with_tower_in(310, 18, () => {
+    give_order(1, "WET 09 27")
+    expect ending("27") == "limits=beyond advice=wait status=open surface=wet last=1"
+    expect two_strips.watch_steady(200, 310, 18) == [(0, "wait"), (180, "use:36")]
+    give_order(2, "WET 18 36")
+    expect two_strips.watch_steady(20, 310, 18) == [(0, "no_runway")]
+    give_order(3, "DRY 09 27 18 36")
+    expect two_strips.watch_steady(20, 310, 18) == [(0, "use:36")]
+  })
+}
+
+test "the wet limits apply to a gust from before the order" {
+  with_tower_in(270, 8, () => {
+    advice = two_strips.watch(30, (_, second) => if second == 0 {
+      "180 12"
+    } else {
+      wavering(270, 8, second)
+    })
+
+    expect advice == [(0, "use:27")]
+    give_order(1, "WET 09 27 18 36")
+    expect two_strips.watch_steady(100, 270, 8) == [(0, "wait"), (90, "use:27")]
+  })
+}
+
+test "a closed runway's missing wind delays nothing, and it can't be put in use" {
+  east_only = Layout { ..strip, sensors: ["east"] }
+  east_only.with_tower(usual_limits, () => {
+    expect east_only.watch_steady(130, 270, 8) == [(0, "unavailable")]
+    give_order(1, "CLOSE 09")
+    expect field("27", "advice") == "use:27"
+    give_order(2, "CLOSE 27")
+    expect field("27", "advice") == "no_runway"
+    expect send("tower", "ORDER 3 USE 27") == "ERROR closed order=3 last=2\n"
+    expect send("tower", "ORDER 3 WET 27") == "ERROR no_wet_limits order=3 last=2\n"
+  })
+}
+
+// No sample or poll comes between the orders, so only the first one's review can choose 36.
+test "an order reviews the advice, though nobody polls" {
+  with_tower_in(300, 10, () => {
+    give_order(1, "CLOSE 27")
+    give_order(2, "OPEN 27")
+    expect field("27", "advice") == "use:36"
+  })
+}
+
+test "an order that comes first after a sleep doesn't choose a runway by the old wind" {
+  with_tower_in(300, 10, () => {
+    move_clock(1h)
+    give_order(1, "CLOSE 27")
+    expect field("27", "advice") == "unavailable"
+    expect two_strips.watch_steady(12, 200, 4) == [(0, "unavailable"), (10, "use:18")]
+  })
+}
