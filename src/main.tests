@@ -1,8 +1,10 @@
 // These tests run the real main on a simulated network and clock.
 import tasks
 import server/scenarios {
-  checkpoint, kill, move_clock, run_command, send_sigterm, start, udp_connect_to, wait, write_bytes,
+  checkpoint, kill, move_clock, power_loss, read_file, read_file_bytes, run_command, send_sigterm,
+  set_disk_fault, start, udp_connect_to, wait, write_bytes, write_file,
 }
+import ./orders { Verb }
 import ./wind { Knots }
 
 with scenarios
@@ -756,5 +758,187 @@ test "an order that comes first after a sleep doesn't choose a runway by the old
     give_order(1, "CLOSE 27")
     expect field("27", "advice") == "unavailable"
     expect two_strips.watch_steady(12, 200, 4) == [(0, "unavailable"), (10, "use:18")]
+  })
+}
+
+test "the orders survive a restart, and the runway in use is then the chosen one" {
+  with_tower_in(300, 10, () => {
+    give_order(1, "CLOSE 18")
+    give_order(2, "WET 36")
+    give_order(3, "USE 36")
+    if each(true, false) { kill() } else { power_loss() }
+    start([])
+    expect send("display", "WIND 36")
+      == "REPORT runway=36 wind=unavailable sensors=middle:missing {no_verdict}"
+        + " status=open surface=wet last=3 in_use=36\n"
+    expect field("18", "status") == "closed"
+    give_order(3, "USE 36")
+    expect send("tower", "ORDER 3 USE 27") == "ERROR out_of_order order=3 last=3\n"
+    expect two_strips.watch_steady(200, 300, 10)
+      == [(0, "unavailable"), (10, "use:36"), (190, "use:27")]
+  })
+}
+
+test "a closed runway isn't advised after a restart, though it was in use" {
+  with_tower_in(300, 10, () => {
+    give_order(1, "USE 27")
+    give_order(2, "CLOSE 27")
+    send_sigterm()
+    start([])
+    expect two_strips.watch_steady(200, 300, 10) == [(0, "unavailable"), (10, "use:36")]
+  })
+}
+
+fn expect_refusal_to_start(reason: Str) {
+  before = read_file_bytes("orders")
+  result = run_command(tower_arguments)
+  expect result.exit_code == 2 and result.stdout == "" and result.stderr.contains(reason)
+  expect read_file_bytes("orders") == before
+}
+
+test "the server won't start if the config lacks a runway that's closed, wet or in use" {
+  two_strips.with_tower(() => {
+    give_order(1, "{each("CLOSE", "WET", "USE")} 18")
+    kill()
+    write_file("airfield.json", "\{ {one_strip}, {wet_limits} }")
+    expect_refusal_to_start("the config lacks")
+  })
+}
+
+test "the server won't start with a wet runway and no wet limits" {
+  two_strips.with_tower(() => {
+    give_order(1, "WET 18")
+    kill()
+    write_file("airfield.json", "\{ {two_strips.runways}, {usual_limits} }")
+    expect_refusal_to_start("no wet limits")
+  })
+}
+
+test "the server won't start with a damaged state file" {
+  two_strips.with_tower(() => {
+    give_order(1, "CLOSE 18")
+    kill()
+    saved = read_file("orders") else panic("the order was saved")
+    write_file("orders", each("", `{}`, saved.first_bytes(30), saved.replace("18", "36")))
+    expect_refusal_to_start("damaged")
+  })
+}
+
+test "the orders follow their runways into another config" {
+  two_strips.with_tower(() => {
+    give_order(1, "USE 36")
+    give_order(2, "WET 27")
+    give_order(3, "OPEN 18")
+    kill()
+    write_file("airfield.json", "\{ {crossing.runways}, {wet_limits} }")
+    start([])
+    give_order(3, "OPEN 18")
+    expect crossing.watch_steady(12, 300, 10) == [(0, "unavailable"), (10, "use:36")]
+    expect ending("27") == "limits=within advice=use:36 status=open surface=wet last=3 in_use=36"
+  })
+}
+
+// With :error_after, the new file may be in place when its last sync fails.
+test "an order that can't be saved changes nothing, and can be sent again" {
+  faults: List<scenarios.DiskFault> = [:full, :error, :error_after(1)]
+  two_strips.with_tower(() => {
+    give_order(1, "CLOSE 27")
+    set_disk_fault(each(faults))
+    expect send("tower", "ORDER 2 OPEN 27") == "ERROR not_saved order=2 last=1\n"
+    expect send("tower", "ORDER 2 USE 27") == "ERROR closed order=2 last=1\n"
+    give_order(1, "CLOSE 27")
+    if each(true, false) {
+      kill()
+      start([])
+    }
+
+    expect ending("27") == "{no_verdict} status=closed surface=dry last=1"
+    set_disk_fault(:ok)
+    give_order(2, "OPEN 27")
+    expect ending("27") == "{no_verdict} status=open surface=dry last=2"
+  })
+}
+
+test "samples and polls are answered while an order is being saved, and the next order waits" {
+  with_tower_in(300, 10, () => {
+    udp_connect_to("second tower", tower_port)
+    set_disk_fault(:slow(2s))
+    _ = tasks.all(
+      () => expect write_bytes("tower", "ORDER 1 CLOSE 27", 10s).bytes() == "OK order=1\n".bytes,
+      () => {
+        wait(1s)
+        expect write_bytes("second tower", "ORDER 1 WET 27", 10s).bytes()
+          == "ERROR out_of_order order=1 last=1\n".bytes
+      },
+      () => expect two_strips.watch_steady(2, 300, 10) == [(0, "use:27")],
+    )
+
+    expect ending("27") == "limits=within advice=use:36 status=closed surface=dry last=1"
+  })
+}
+
+test "of towers that send the same number at once, one wins, and a display sees all of it or none" {
+  commands = ["CLOSE 09 27", "WET 09 27", "USE 36"]
+  outcomes = [
+    "status=closed surface=dry last=1",
+    "status=open surface=wet last=1",
+    "status=open surface=dry last=1 in_use=36",
+  ]
+  two_strips.with_tower(() => {
+    for i in 0..3 { udp_connect_to("tower-{i}", tower_port) }
+    replies = simulate(only: [], () => tasks.map_index(4, i => {
+      if i == 3 { ending("27") } else { send("tower-{i}", "ORDER 1 {commands[i]}") }
+    }))
+
+    winner = replies.find("OK order=1\n") else panic("one order is accepted")
+    expect replies.count(reply => reply == "ERROR out_of_order order=1 last=1\n") == 2
+    after = "{no_verdict} {outcomes[winner]}"
+    expect replies[3] == after or replies[3] == "{no_verdict} status=open surface=dry last=0"
+    kill()
+    start([])
+    expect ending("27") == after and field("09", "surface") == field("27", "surface")
+  })
+}
+
+test "whatever fails, an order that got OK is kept, and one that got not_saved isn't" {
+  two_strips.with_tower(() => {
+    give_order(1, "CLOSE 27")
+    reply = simulate(() => write_bytes("tower", "ORDER 2 WET 09 27", 30s).bytes().utf8_lossy())
+    power_loss()
+    start([])
+    before = "{no_verdict} status=closed surface=dry last=1"
+    after = "{no_verdict} status=closed surface=wet last=2"
+    match reply {
+      "OK order=2\n" => expect ending("27") == after
+      "ERROR not_saved order=2 last=1\n" => expect ending("27") == before
+      else => expect reply == "" and [before, after].has(ending("27"))
+    }
+  })
+}
+
+test "whatever fails, an order that's sent again takes effect once, and outlasts a power cut" {
+  two_strips.with_tower(() => {
+    give_order(1, "CLOSE 27")
+    simulate(() => { _ = write_bytes("tower", "ORDER 2 WET 09 27", 30s) })
+    give_order(2, "WET 09 27")
+    power_loss()
+    start([])
+    expect ending("27") == "{no_verdict} status=closed surface=wet last=2"
+  })
+}
+
+type OrderDatagrams = List<(Int, Verb, List<u8>)> where it.size <= 8
+
+test "no datagram at the tower's address stops the server" (datagrams: OrderDatagrams) {
+  two_strips.with_tower(() => {
+    for (number, verb, rest) in datagrams {
+      word = verb.name.upper_ascii()
+      _ = send("tower", concat(["ORDER ", rest]))
+      _ = send("tower", concat(["ORDER {number} {word} ", rest]))
+      _ = send("tower", "ORDER {number} {word} 27")
+    }
+
+    last = field("27", "last")?.to_int() else panic("a report has the last number")
+    give_order(last + 1, "OPEN 27")
   })
 }
