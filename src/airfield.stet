@@ -34,7 +34,7 @@ pub type Airfield {
 
 // `orders` are those from before a restart.
 pub fn Airfield.new(config: Config, orders: Orders) -> Airfield {
-  require orders.fit(config)
+  proved require orders.fit(config)
   claim result.config == config and result.sensors.is_empty() and identical(result.orders, orders)
   claim chosen_name(result) == orders.in_use
   claim every since in result.advisor.better_since { since is none }
@@ -165,7 +165,7 @@ pub fn Airfield.wake(edit self, sleep: Duration) {
   }
 }
 
-pub fn Airfield.judge(self, order: Order) -> Verdict { @orders.judge(order, @config) }
+fn Airfield.judge(self, order: Order) -> Verdict { @orders.judge(order, @config) }
 
 // Carries out the order if it's accepted.
 pub fn Airfield.obey(edit self, order: Order, now: MonotonicTime) {
@@ -193,7 +193,7 @@ pub fn Airfield.obey(edit self, order: Order, now: MonotonicTime) {
 }
 
 fn Airfield.take_order(edit self, order: Order) {
-  require @judge(order) is :accepted
+  proved require @judge(order) is :accepted
   claim has_taken(old self, self, order)
 
   @orders = @orders.after(order)
@@ -394,6 +394,8 @@ fn Airfield.outlook(self, runway: Runway, evidence: Evidence?) -> WindOutlook {
 
 // The most crosswind and tailwind that the runway's surface allows.
 fn Airfield.limits_for(self, runway: Runway) -> (Knots, Knots) {
+  claim result == (crosswind_limit(self, runway), tailwind_limit(self, runway))
+
   knots = @config.knots
   if not @orders.wet.has(runway.name) { return (knots.max_crosswind, knots.max_tailwind) }
   (some(crosswind), some(tailwind)) =
@@ -425,6 +427,7 @@ fn Airfield.evidence(self, runway: Runway, now: MonotonicTime) -> Evidence? {
   if not runway.sensors.any(name => @health(name, now) is :ok) { return none }
   evidence = Evidence.of(@pooled_samples(runway, now), runway.heading, @config.seconds.stale, now)
   proof peaks_show_what_is_safe(self, runway, evidence.summary, now)
+  proof peaks_show_what_is_unsafe(self, runway, evidence.summary, now)
   evidence
 }
 

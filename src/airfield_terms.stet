@@ -86,6 +86,10 @@ spec fn is_open(airfield: Airfield, runway: Runway) -> Bool {
   not airfield.orders.closed.has(runway.name)
 }
 
+pub spec fn Airfield.is_all_closed(self) -> Bool {
+  every runway in @config.runways { not is_open(self, runway) }
+}
+
 // A runway is only wet if the config has wet limits.
 spec fn crosswind_limit(airfield: Airfield, runway: Runway) -> Knots {
   knots = airfield.config.knots
@@ -270,4 +274,17 @@ proof fn peaks_show_what_is_safe(
   if is_safe(airfield, runway, now) {
     prove every reading in winds { wind.is_within(reading, runway.heading, crosswind, tailwind) }
   }
+}
+
+// Nor are they too low, so a runway whose peaks are within its limits is safe.
+proof fn peaks_show_what_is_unsafe(
+  airfield: Airfield,
+  runway: Runway,
+  summary: Summary,
+  now: MonotonicTime,
+) {
+  require stays_within(airfield, runway, summary.peak_crosswind, summary.peak_tailwind, now)
+  claim is_safe(airfield, runway, now)
+    or summary.peak_crosswind > crosswind_limit(airfield, runway)
+    or summary.peak_tailwind > tailwind_limit(airfield, runway)
 }

@@ -18,7 +18,7 @@ const polls = rate.Rate { name: "polls", n: 20, per: 1s, burst: 200 }
 const samples_per_turn = config.max_runways * config.max_sensors_per_runway * 10
 const max_wait_for_turn = 1s
 
-shared port Airport = Station { record, report, orders, judge, obey }
+shared port Airport = Station { record, report, orders, obey }
 
 // A poll or an order can take thousands of times as long as a sample. So they stand back while the
 // waiting samples are answered, or those would pile up and be lost.
@@ -48,14 +48,18 @@ pub fn serve(
   displays: net.Socket,
   tower: Tower?,
 ) {
-  require saved.fit(layout)
+  proved require saved.fit(layout)
 
   with Airport = Station(layout, saved, read_clocks()),
       SensorsTurn = Turn { ended: tasks.Notify.new() } {
     _ = tasks.race(
       () => answer_sensors(sensors),
       () => answer_displays(displays, has_tower: tower is not none),
-      () => if tower is some(given) { answer_orders(given) } else { _ = tasks.sleep(forever) },
+      () => if tower is some(given) {
+        answer_orders(given, layout)
+      } else {
+        _ = tasks.sleep(forever)
+      },
     )
   }
 }
@@ -82,9 +86,9 @@ fn answer_displays(socket: net.Socket, has_tower: Bool) {
 }
 
 // This is the only task that changes the orders, so a verdict still stands after the wait to save.
-fn answer_orders(tower: Tower) {
+fn answer_orders(tower: Tower, layout: Config) {
   receive_each(tower.socket, (datagram, sender) => {
-    send_reply(tower.socket, sender, answer_order(datagram, tower.state))
+    send_reply(tower.socket, sender, answer_order(datagram, layout, tower.state))
   })
 }
 
@@ -140,21 +144,32 @@ fn answer_display(datagram: [u8], sender: net.Peer, has_tower: Bool) -> Text? {
   }
 }
 
-fn answer_order(datagram: [u8], state: Path) -> Text? {
+fn answer_order(datagram: [u8], layout: Config, state: Path) -> Text? {
   match protocol.parse_order(datagram) {
     :foreign => none
     :malformed => protocol.malformed_reply
     :valid(order) => {
-      verdict = carry_out(order, state)
+      verdict = carry_out(order, layout, state)
       protocol.order_reply(order, verdict, Airport.orders().last_number())
     }
   }
 }
 
-fn carry_out(order: Order, state: Path) -> Verdict {
-  verdict = Airport.judge(order)
-  if verdict is not :accepted { return verdict }
+fn carry_out(order: Order, layout: Config, state: Path) -> Verdict {
+  // What's saved is the outcome of this order, and only if it's acceptable.
+  claim before state_file.replace(_, earlier, later) {
+    Airport.orders returned earlier
+      and earlier.judge(order, layout) is :accepted
+      and later.follow(earlier, order)
+  }
+
+  // It takes effect just when it's accepted, and only once it has been saved.
+  claim before Airport.obey(_, _) { state_file.replace returned true }
+  claim (result is :accepted) == (Airport.obey(order: order) called)
+
   before = Airport.orders()
+  verdict = before.judge(order, layout)
+  if verdict is not :accepted { return verdict }
   if not state_file.replace(state, before, before.after(order)) { return :refused(:not_saved) }
   let_samples_go_first()
   Airport.obey(order, read_clocks())

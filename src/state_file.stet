@@ -47,10 +47,16 @@ pub fn load(path: Path, config: Config) -> Orders {
 
 // Returns whether `after` is safely on the disk. If it isn't, the file is left with `before`.
 pub fn replace(path: Path, before: Orders, after: Orders) -> Bool {
-  contents = encode(after)
-  io.save(path, contents) catch e {
+  claim if result {
+    any io.save(saved_at, contents, durable) returned _ {
+      saved_at == path and durable and contents == encode(after)
+    }
+  }
+
+  encoded = encode(after)
+  io.save(path, encoded) catch e {
     Log.line("can't save an order: {e}")
-    as_cleanup(() => take_back(path, contents, before)) catch failure {
+    as_cleanup(() => take_back(path, encoded, before)) catch failure {
       Log.line("the state file may hold a refused order: {failure}")
     }
 

@@ -5,13 +5,13 @@ must not panic
 import ./airfield { Airfield, Outcome, Report }
 import ./calendar { Calendar, Glance, Present }
 import ./config { Config }
-import ./orders { Order, Orders, Verdict }
+import ./orders { Order, Orders }
 import ./protocol { Reading }
 
 pub type Station { airfield: Airfield, calendar: Calendar }
 
 pub fn Station.new(config: Config, orders: Orders, glance: Glance) -> Station {
-  require orders.fit(config)
+  proved require orders.fit(config)
 
   Station { airfield: Airfield.new(config, orders), calendar: Calendar(glance) }
 }
@@ -38,7 +38,10 @@ pub fn Station.report(edit self, runway: Str, glance: Glance) -> Report? {
   // A poll that comes first after a long sleep is given no wind from before it, and no runway.
   claim if (old self).finds_long_sleep(glance) {
     @airfield.needs_warm_up()
-      and if result is some(report) { report.evidence is none and report.advice is :unavailable }
+      and if result is some(report) {
+        report.evidence is none
+          and report.advice == if @airfield.is_all_closed() { :no_runway } else { :unavailable }
+      }
   }
 
   now = @catch_up(glance)
@@ -46,8 +49,6 @@ pub fn Station.report(edit self, runway: Str, glance: Glance) -> Report? {
 }
 
 pub fn Station.orders(self) -> Orders { @airfield.orders }
-
-pub fn Station.judge(self, order: Order) -> Verdict { @airfield.judge(order) }
 
 pub fn Station.obey(edit self, order: Order, glance: Glance) {
   claim terminates
