@@ -1,6 +1,7 @@
 #!/usr/bin/env python3
 """Runs the built server on real sockets: a change of runway, junk, the fastest sensor, a flood of
-polls, a port that's taken, and the largest airfield, with polls and samples that come together."""
+polls, a port that's taken, and the largest airfield, with polls and samples that come together,
+and with the longest orders."""
 import contextlib
 import json
 import os
@@ -11,16 +12,18 @@ import subprocess
 import time
 
 DISPLAYS = int(os.environ["PORT"])
-SENSORS = DISPLAYS + 1
-LIMITS = {"max_crosswind": 15, "max_tailwind": 5}
+SENSORS, TOWER = DISPLAYS + 1, DISPLAYS + 2
+LIMITS = {"max_crosswind": 15, "max_tailwind": 5, "wet_crosswind": 10, "wet_tailwind": 2}
 
 
 @contextlib.contextmanager
-def server(runways, seconds):
+def server(runways, seconds, has_tower=False):
     with open("airfield.json", "w") as file:
         json.dump({"runways": runways, "knots": LIMITS, "seconds": seconds}, file)
     command = [os.environ["PROGRAM"], "--config", "airfield.json"]
     command += ["--sensors", f"127.0.0.1:{SENSORS}", "--displays", f"127.0.0.1:{DISPLAYS}"]
+    if has_tower:
+        command += ["--tower", f"127.0.0.1:{TOWER}", "--state", "orders"]
     process = subprocess.Popen(command, stdout=subprocess.PIPE)
     try:
         assert process.stdout.readline() == b"ready\n"
@@ -169,13 +172,32 @@ def check_that_samples_wait_for_one_poll_at_most(process, names, runways):
             assert replies.count(b"REPORT") == len(polled), replies
 
 
+def check_the_longest_orders(runways):
+    """Every runway is made wet, and then closed, with as many in each order as will fit."""
+    names = [runway["name"] for runway in runways]
+    orders = [f"USE {names[0]}"]
+    for verb in ["WET", "CLOSE"]:
+        orders += [f"{verb} {' '.join(names[at : at + 13])}" for at in range(0, len(names), 13)]
+
+    slowest = 0
+    with connect(TOWER) as tower:
+        for number, order in enumerate(orders, 1):
+            began = time.monotonic()
+            tower.send(f"ORDER {number:09} {order}".ljust(256).encode())
+            assert tower.recv(2000) == f"OK order={number}\n".encode()
+            slowest = max(slowest, time.monotonic() - began)
+            report = poll(names[-1], tag="x" * 16)
+    assert (report["status"], report["surface"], report["advice"]) == ("closed", "wet", "no_runway")
+    print(f"the slowest order took {slowest * 1000:.0f} ms")
+
+
 def check_the_largest_airfield():
     """Every runway has the most sensors, and each of those has a nearly full window."""
     names = [f"sensor-{i:09}" for i in range(32 * 8)]
     runways = [
         {"name": f"runway-{i:09}", "heading": i * 11, "sensors": names[i::32]} for i in range(32)
     ]
-    with server(runways, {"window": 600, "stale": 600}) as process:
+    with server(runways, {"window": 600, "stale": 600}, has_tower=True) as process:
         first = now_ms() - 590_000
         for i in range(5300):
             samples = [(name, first + i * 110, i % 7, 1 + i % 2) for name in names]
@@ -190,6 +212,7 @@ def check_the_largest_airfield():
 
         check_that_samples_wait_for_one_poll_at_most(process, names, runways)
         check_a_gust_among_polls(process, names, runways)
+        check_the_longest_orders(runways)
 
 
 check_a_change_of_runway()
