@@ -53,6 +53,14 @@ pub fn Station.orders(self) -> Orders { @airfield.orders }
 pub fn Station.obey(edit self, order: Order, glance: Glance) {
   claim terminates
 
+  // Finding a sleep doesn't change what becomes of the order.
+  spec before = old @airfield.orders
+  claim if before.judge(order, @airfield.config) is :accepted {
+    @airfield.orders.follow(before, order)
+  } else {
+    identical(@airfield.orders, before)
+  }
+
   // An order that comes first after a long sleep isn't reviewed by the wind from before it.
   claim if (old self).finds_long_sleep(glance) { @airfield.needs_warm_up() }
 
