@@ -1,6 +1,6 @@
 # Wind for Each Runway
 
-A UDP server for a control tower's training room. It takes timed samples from simulated wind sensors, and answers each display's poll with a runway's average wind, gusts, headwind and crosswind, the age of that evidence, and which runway to use.
+A UDP server for a control tower's training room. It takes timed samples from simulated wind sensors, and answers each display's poll with a runway's average wind, gusts, headwind and crosswind, the age of that evidence, and which runway to use. The tower can close a runway, mark it wet, and say which it's using.
 
 ## Running it
 
@@ -25,6 +25,7 @@ The reply is one line, and the ages will vary:
 | Setting | Default | Meaning |
 |-|-|-|
 | `knots.max_crosswind`, `knots.max_tailwind` | required | The limits, including gusts |
+| `knots.wet_crosswind`, `knots.wet_tailwind` | none | The limits for a wet runway. Give both or neither, and neither above its dry limit |
 | `knots.change_margin` | 3 | How much more headwind another runway needs |
 | `seconds.hold` | 180 | How long it has to be better before it's advised (see The advice). Keep this longer than `window`, since one gust stays in the average and the peaks that long |
 | `seconds.window` | 120 | How long a sample counts, up to 600 |
@@ -51,13 +52,36 @@ A request is one datagram of up to 256 bytes, with spaces between its words. A r
 | `peak_crosswind`, `peak_tailwind` | The worst in any one sample, rounded up. The limits apply to these |
 | `age`, `oldest`, `samples` | Seconds since the newest and the oldest sample were taken, and how many there are |
 | `sensors` | Each of the runway's, as `ok`, `warming_up`, `stuck`, `stale` or `missing`. The wind is unavailable unless one is `ok` |
-| `limits` | Whether this runway is `within` or `beyond` them, or `unavailable` |
-| `advice` | For the airfield: `use:` and a runway, `wait` if the chosen runway is beyond the limits and no usable one qualifies yet, `no_runway` if all are beyond the limits, or `unavailable` |
+| `limits` | Whether this runway is `within` or `beyond` those for its surface, or `unavailable` |
+| `advice` | For the airfield: `use:` and a runway, `wait` if the chosen runway is beyond the limits and no usable one qualifies yet, `no_runway` if every open one is beyond the limits or none is open, or `unavailable` |
+| `status`, `surface` | Only with `--tower`: whether this runway is `open` or `closed`, and `dry` or `wet` |
+| `last`, `in_use` | Only with `--tower`: the last accepted order's number, at first 0, and the runway in use, if there is one |
 
 One IP address gets 20 replies a second to its polls, in bursts of up to 200, and the rest are dropped. [NOTES.md](NOTES.md) has the finer rules.
 
+## The tower's orders
+To take orders, add two options, which come together or not at all: `--tower 127.0.0.1:9002 --state orders.state`.
+
+**`ORDER number verb runway...`** goes to the tower's address. Runways start open and dry. `USE` takes one runway, and the other verbs take one or more, which change together.
+
+| Verb | Effect |
+|-|-|
+| `CLOSE`, `OPEN` | A closed runway still reports its wind and limits, but the advice treats it as absent. Closing the chosen runway leaves none chosen and starts every hold again, and the rules for the first advice apply. A reopened runway starts its hold afresh |
+| `WET`, `DRY` | A wet runway is judged by the wet limits at once, over its whole window |
+| `USE` | The runway is *in use* until the next `USE`, or until it's closed. It becomes the chosen one, whatever the wind, and every hold starts again. It's advised only while it's usable, and the advice may move on while it stays in use |
+
+The number has up to nine digits, and has to be one more than the last accepted, starting at 1. An accepted order is saved, the advice is reviewed, and the reply is `OK order=7`. The last accepted order, repeated word for word, gets its `OK` again and does nothing, so if there's no reply, send it again.
+
+A refused order changes nothing. It gets `ERROR malformed`, or else `ERROR reason order=7 last=6`, with the first of these that applies:
+- `out_of_order` or `unknown_runway`
+- `closed`, for `USE` of a closed runway
+- `no_wet_limits`, for `WET` if the config has none
+- `not_saved`, if the state file couldn't be written. The log says why
+
+What the orders set, and the last order itself, survive a restart or a kill, and the runway in use is then the chosen one. A missing state file means no orders yet. Startup exits with 2, and leaves the file alone, if it's damaged, has a closed, wet or in-use runway that the config lacks, or has a wet one without wet limits. The file has a checksum, so don't edit it. To start afresh, stop the server and remove it.
+
 ## The advice
-The *chosen* runway is the one that was last advised. Another is *better* if it has `change_margin` more mean headwind, or is usable while the chosen one isn't. A runway's *recent headwind* is the mean headwind of its samples that are no older than `stale`, rounded as `headwind` is. It isn't reported.
+The *chosen* runway is the one that was last advised, unless an order or a restart has since changed that. A runway is *usable* if it's open and known to be within its limits. Another is *better* if it has `change_margin` more mean headwind, or is usable while the chosen one isn't. A runway's *recent headwind* is the mean headwind of its samples that are no older than `stale`, rounded as `headwind` is. It isn't reported.
 
 - While the chosen runway is within the limits, another qualifies once it has been better for `hold`, and then only at a review where it also has `change_margin` more recent headwind. Failing that test doesn't start its hold again.
 - While it's beyond a limit, a usable one qualifies at once if it has at least as much recent headwind, and otherwise once it has been better for `hold`. Until one does, the chosen runway is advised again as soon as it's usable.
@@ -72,25 +96,31 @@ When the date jumps more than a second ahead of the steady clock, the whole jump
 - A sensor that sticks loses all of its samples, so with `window` longer than `stuck` a real gust can be forgotten early.
 - A gust that's refused as `too_soon` is missed, so sensors should stay well under ten samples a second.
 - An airfield's only sensor, seized at 0, reads as calm.
+- One strong gust from behind can change the runway, if it outweighs the rest of the recent wind.
 - Anyone who can reach the `--sensors` address can send samples, so keep it private.
+- Anyone who can reach the tower's address can give orders.
+- If a save fails at its last step, the server puts the old state file back. On a disk that keeps failing, a power cut may then leave that file damaged. If it can't be put back at all, the log says so, and a restart before the next accepted order would carry out the refused one.
+- Each server needs a state file of its own, and nothing checks that.
 - A sleep of a second or less isn't noticed, even if `stale` is shorter than that.
 
 ## What's proved
-These hold for every config, from a parsed sample or poll up to the report that's then written as text. A *working* sensor is one that's neither stale, stuck nor warming up.
+These hold for every config, from a parsed sample, poll or order up to the report that's then written as text. A *working* sensor is one that's neither stale, stuck nor warming up.
 
 - **Samples.** A sample is accepted just when its sensor is known and it isn't too old, in the future or too soon. A sensor holds each one that it accepts for the whole window, unless it sticks, and holds no others.
 - **Figures.** A wind is reported, calm or otherwise, just when one of the runway's sensors is working. Its speed, gust, components, peaks, ages and count are those of exactly the samples that the runway's own sensors hold from the window. It's `calm` just when all of those are under 1 knot.
 - **North.** If those samples are all from the northern half of the compass, the reported direction isn't in the southern half. That it's accurate, that it lies among the readings, and when it's `variable` are only tested.
-- **Limits.** A runway is reported as `within` just when it has a working sensor and none of those samples is beyond a limit. Only such a runway is advised.
-- **Advice is given.** The chosen runway is advised whenever it's within the limits. If a limit rules it out and another is within them, the advice is `wait` just when none qualifies. If every runway's wind is known, the advice is never `unavailable`, and it's `no_runway` just when all are known to be beyond the limits.
-- **The hold.** The advice moves just when a runway qualifies, as above, and only to such a runway. So while the chosen runway's wind is known, it never moves to one with less recent headwind, unless that one was better at every review for the config's `hold`. Each report makes a review, and no sample is accepted unless there was one in the last half second. The proof doesn't cover the wind between reviews. Which runway is picked, if several qualify, is only tested.
+- **Limits.** A runway is reported as `within` just when it has a working sensor and none of those samples is beyond a limit for its surface. Only such a runway is advised, whatever has been ordered, and never a closed one.
+- **Advice is given.** The chosen runway is advised whenever it's within the limits. If a limit rules it out and an open one is within them, the advice is `wait` just when none qualifies. If every open runway's wind is known, the advice is never `unavailable`, and it's `no_runway` just when all the open ones are known to be beyond the limits, or none is open.
+- **The hold.** Apart from `USE` and closing the chosen runway, the advice moves just when a runway qualifies, as above, and only to such a runway. So while the chosen runway's wind is known, it never moves to one with less recent headwind, unless that one was better at every review for the config's `hold`. Each report and each accepted order makes a review, and no sample is accepted unless there was one in the last half second. The proof doesn't cover the wind between reviews. Which runway is picked, if several qualify, is only tested.
+- **Orders.** An order is acceptable just when its number is the next, its runways are known, and it neither uses a closed runway nor makes one wet without wet limits. Any other is a repeat of the last, or is refused for the first reason that applies, and changes nothing. So an old order never undoes a later one. An accepted order changes just what its verb says, for just its runways. `USE` and closing the chosen runway set the choice as above and start every hold again, and no other order touches either before its review. Samples, polls and sleeps leave the orders alone, and a report shows what they've set.
+- **Saving.** An order takes effect, and counts as accepted, only after a save of its outcome has succeeded. A server that starts with some orders has the runway in use as its chosen one. That the file reads back as it was saved, that a bad one is refused, and that a failed save leaves the old one are only tested. So a closed runway's staying closed across a restart is only tested.
 - **Stuck sensors.** A sensor sticks just when its speed or its direction has stayed the same for a total of the config's `stuck`, not counting its rests in light air or the time that it was stale (see NOTES.md). It then holds no samples, stays stuck until that reading changes, and warms up again. Cups at 0 are only doubted if another sensor was working at the latest review, with a mean and a latest speed of 5 knots or more.
-- **Sleep.** If the date has jumped ahead by more than both a second and `stale`, the first sample or poll to come leaves no sensor working until one has warmed up again, and such a poll gets no wind and no runway. That a sleep adds its length to the ages, and starts every hold again, is only tested.
-- **Datagrams.** Parsing one, recording a sample, making a report and writing it as text never panic, and always end.
+- **Sleep.** If the date has jumped ahead by more than both a second and `stale`, the first sample, poll or accepted order to come leaves no sensor working until one has warmed up again, and such a poll gets no wind and no runway. That a sleep adds its length to the ages, and starts every hold again, is only tested.
+- **Datagrams.** Parsing one, recording a sample, applying an order, making a report and writing it as text never panic, and always end.
 
 The rules about time are proved a step at a time, for each sample and each review. Whole histories are tested against models of a sensor and of the advisor. The components and the limits rest on a table of sines, which is only tested.
 
-The protocol's text, the names for a sensor that isn't `ok`, reading the config and its defaults, the clocks, the sockets, taking samples before polls, answering polls during a flood of samples and the limit on polls are only tested: mostly by the real `main` on a simulated network, and by the scripts in test/ on the built program. The config's own rules are checked at startup.
+The protocol's text, the names for a sensor that isn't `ok`, reading the config and its defaults, the clocks, the sockets, taking orders one at a time, taking samples before polls, answering polls during a flood of samples and the limit on polls are only tested: mostly by the real `main` on a simulated network, and by the scripts in test/ on the built program. The config's own rules are checked at startup.
 
 ## The code
-In src/, `compass` and `wind` do the arithmetic, `sensor` judges one instrument, `advisor` chooses a runway, and `airfield` joins them into reports. `airfield_terms` defines the words in its claims. `protocol` has the text, `calendar` keeps the two clocks in step and finds sleeps, `station` gives the airfield its time, and `serve` and `main` have the sockets.
+In src/, `compass` and `wind` do the arithmetic, `sensor` judges one instrument, `advisor` chooses a runway, `orders` judges the tower's orders and holds what they set, and `airfield` joins them into reports. `airfield_terms` defines the words in its claims. `protocol` has the text, `calendar` keeps the two clocks in step and finds sleeps, `station` gives the airfield its time, `state_file` saves the orders, and `serve` and `main` have the sockets.
