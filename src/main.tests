@@ -919,7 +919,10 @@ test "whatever fails, an order that got OK is kept, and one that got not_saved i
 test "whatever fails, an order that's sent again takes effect once, and outlasts a power cut" {
   two_strips.with_tower(() => {
     give_order(1, "CLOSE 27")
-    simulate(() => { _ = write_bytes("tower", "ORDER 2 WET 09 27", 30s) })
+
+    // This has its own socket, so that a duplicate of its reply isn't read as the retry's.
+    udp_connect_to("first try", tower_port)
+    simulate(() => { _ = write_bytes("first try", "ORDER 2 WET 09 27", 30s) })
     give_order(2, "WET 09 27")
     power_loss()
     start([])
