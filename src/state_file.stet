@@ -41,7 +41,7 @@ pub fn load(path: Path, config: Config) -> Orders {
   if not orders.fit(config) { fail Unusable.misfit }
 
   // The last run may have been killed before its last sync, and a repeat of that order gets an OK.
-  io.sync_parent(path) catch e { Log.line("can't sync the state file: {e}") }
+  sync(path) catch e { Log.line("can't sync the state file: {e}") }
   orders
 }
 
@@ -73,5 +73,13 @@ fn take_back(path: Path, refused: [u8], before: Orders) {
   if found != refused { return }
 
   // If syncs still fail, it's better that a power cut should damage the file, which is noticed.
-  io.save(path, encode(before)) catch _ { io.save(path, encode(before), durable: false) }
+  io.save(path, encode(before)) catch _ {
+    io.save(path, encode(before), durable: false)
+    sync(path)
+  }
+}
+
+fn sync(path: Path) {
+  io.sync(path)
+  io.sync_parent(path)
 }

@@ -67,10 +67,11 @@ test "whichever step of a save fails, the file has the new orders just when it s
   expect load("state", layout()) == if is_saved { after() } else { was }
 }
 
-test "a refused order is taken back though a second step fails too" {
+test "a refused order is taken back for good, though a second step fails too" {
   expect replace("state", Orders(), before())
   Fs.failing_changes = [each(0..8), each(0..8)]
   is_saved = replace("state", before(), after())
   Fs.failing_changes = []
+  if each(false, true) { Disk.restart(each(0..10)) }
   expect load("state", layout()) == if is_saved { after() } else { before() }
 }
