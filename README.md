@@ -99,7 +99,7 @@ When the date jumps more than a second ahead of the steady clock, the whole jump
 - One strong gust from behind can change the runway, if it outweighs the rest of the recent wind.
 - Anyone who can reach the `--sensors` address can send samples, so keep it private.
 - Anyone who can reach the tower's address can give orders.
-- If a save fails at its last step, the server puts the old state file back. On a disk that keeps failing, a power cut may then leave that file damaged. If it can't be put back at all, the log says so, and a restart before the next accepted order would carry out the refused one.
+- If a save fails at its last step, the server puts the old state file back, or failing that syncs the new one and accepts the order. While the disk keeps failing, a power cut may leave that file damaged. If the server can do neither, the log says so, and a restart before the next accepted order would carry out the refused one.
 - Each server needs a state file of its own, and nothing checks that.
 - A sleep of a second or less isn't noticed, even if `stale` is shorter than that.
 
@@ -113,7 +113,7 @@ These hold for every config, from a parsed sample, poll or order up to the repor
 - **Advice is given.** The chosen runway is advised whenever it's within the limits. If a limit rules it out and an open one is within them, the advice is `wait` just when none qualifies. If every open runway's wind is known, the advice is never `unavailable`, and it's `no_runway` just when all the open ones are known to be beyond the limits, or none is open.
 - **The hold.** Apart from `USE` and closing the chosen runway, the advice moves just when a runway qualifies, as above, and only to such a runway. So while the chosen runway's wind is known, it never moves to one with less recent headwind, unless that one was better at every review for the config's `hold`. Each report and each accepted order makes a review, and no sample is accepted unless there was one in the last half second. The proof doesn't cover the wind between reviews. Which runway is picked, if several qualify, is only tested.
 - **Orders.** An order is acceptable just when its number is the next, its runways are known, and it neither uses a closed runway nor makes one wet without wet limits. Any other is a repeat of the last, or is refused for the first reason that applies, and changes nothing. So an old order never undoes a later one. An accepted order changes just what its verb says, for just its runways. `USE` and closing the chosen runway set the choice as above and start every hold again, and no other order touches either before its review. Samples, polls and sleeps leave the orders alone, and a report shows what they've set.
-- **Saving.** An order takes effect, and counts as accepted, only after a save of its outcome has succeeded. A server that starts with some orders has the runway in use as its chosen one. That the file reads back as it was saved, that a bad one is refused, and that a failed save leaves the old one are only tested. So a closed runway's staying closed across a restart is only tested.
+- **Saving.** An order takes effect, and counts as accepted, only after its outcome has been written to the state file and synced. A server that starts with some orders has the runway in use as its chosen one. That the file reads back as it was saved, that a bad one is refused, and that a failed save leaves the old one are only tested. So a closed runway's staying closed across a restart is only tested.
 - **Stuck sensors.** A sensor sticks just when its speed or its direction has stayed the same for a total of the config's `stuck`, not counting its rests in light air or the time that it was stale (see NOTES.md). It then holds no samples, stays stuck until that reading changes, and warms up again. Cups at 0 are only doubted if another sensor was working at the latest review, with a mean and a latest speed of 5 knots or more.
 - **Sleep.** If the date has jumped ahead by more than both a second and `stale`, the first sample, poll or accepted order to come leaves no sensor working until one has warmed up again, and such a poll gets no wind and no runway. That a sleep adds its length to the ages, and starts every hold again, is only tested.
 - **Datagrams.** Parsing one, recording a sample, applying an order, making a report and writing it as text never panic, and always end.

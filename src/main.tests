@@ -903,6 +903,7 @@ test "of towers that send the same number at once, one wins, and a display sees 
 test "whatever fails, an order that got OK is kept, and one that got not_saved isn't" {
   two_strips.with_tower(() => {
     give_order(1, "CLOSE 27")
+    since = checkpoint()
     first = simulate(() => write_bytes("tower", "ORDER 2 WET 09 27", 30s).bytes().utf8_lossy())
 
     // If the network repeated the order, the second copy may be saved though the first wasn't.
@@ -914,9 +915,25 @@ test "whatever fails, an order that got OK is kept, and one that got not_saved i
     after = "{no_verdict} status=closed surface=wet last=2"
     match reply {
       "OK order=2\n" => expect ending("27") == after
+
+      // README.md gives this limit, for a disk that fails again as the server tries to recover.
+      "ERROR not_saved order=2 last=1\n" if since.was_logged("may hold a refused order") =>
+        expect [before, after].has(ending("27"))
       "ERROR not_saved order=2 last=1\n" => expect ending("27") == before
       else => expect reply == "" and [before, after].has(ending("27"))
     }
+  })
+}
+
+test "an order that's in the state file, and can't be taken back, gets OK" {
+  two_strips.with_tower(() => {
+    give_order(1, "CLOSE 27")
+    faults = "error(Disk.close, 1, failed(other)), disk_full(write, 2)"
+    simulate(replay: faults, () => give_order(2, "OPEN 27"))
+    expect field("27", "last") == "2"
+    power_loss()
+    start([])
+    expect ending("27") == "{no_verdict} status=open surface=dry last=2"
   })
 }
 

@@ -48,35 +48,54 @@ pub fn load(path: Path, config: Config) -> Orders {
 // Returns whether `after` is safely on the disk. If it isn't, the file is left with `before`.
 pub fn replace(path: Path, before: Orders, after: Orders) -> Bool {
   claim if result {
-    any io.save(saved_at, contents, durable) returned _ {
+    (any io.save(saved_at, contents, durable) returned _ {
       saved_at == path and durable and contents == encode(after)
-    }
+    })
+      or any settle(settled_at, contents, _) returned true {
+        settled_at == path and contents == encode(after)
+      }
   }
 
   encoded = encode(after)
   io.save(path, encoded) catch e {
     Log.line("can't save an order: {e}")
-    as_cleanup(() => take_back(path, encoded, before)) catch failure {
+    return as_cleanup(() => settle(path, encoded, before)) catch failure {
       Log.line("the state file may hold a refused order: {failure}")
+      false
     }
-
-    return false
   }
 
   true
 }
 
-// A save can fail at its last sync, with the new file already in place. A restart would then carry
-// out an order that was refused.
-fn take_back(path: Path, refused: [u8], before: Orders) {
-  found = io.read(path) catch io.Error { reason: :missing, .. } { return }
-  if found != refused { return }
-
-  // If syncs still fail, it's better that a power cut should damage the file, which is noticed.
-  io.save(path, encode(before)) catch _ {
-    io.save(path, encode(before), durable: false)
-    sync(path)
+// A save can fail at its last sync, with the new file already in place, and a restart would then
+// carry out an order that was refused. So this puts the old file back. If it can't, it syncs the
+// new one and returns true, since the order is then saved after all.
+fn settle(path: Path, encoded: [u8], before: Orders) -> Bool {
+  claim if succeeds and result {
+    io.sync(path) returned _
+      and io.sync_parent(path) returned _
+      and last holds(path, encoded) returned true
   }
+
+  may_be_in_place = holds(path, encoded) catch _ { true }
+  if not may_be_in_place { return false }
+  io.save(path, encode(before)) catch _ {
+    // If syncs still fail, it's better that a power cut should damage the file, which is noticed.
+    io.save(path, encode(before), durable: false) catch e {
+      Log.line("can't put the state file back: {e}")
+    }
+
+    sync(path)
+    return holds(path, encoded)
+  }
+
+  false
+}
+
+fn holds(path: Path, contents: [u8]) -> Bool {
+  found = io.read(path) catch io.Error { reason: :missing, .. } { return false }
+  found == contents
 }
 
 fn sync(path: Path) {

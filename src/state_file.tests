@@ -75,3 +75,11 @@ test "a refused order is taken back for good, though a second step fails too" {
   if each(false, true) { Disk.restart(each(0..10)) }
   expect load("state", layout()) == if is_saved { after() } else { before() }
 }
+
+test "a refused order is taken back though the file can't be read just then" {
+  expect replace("state", Orders(), before())
+  expect replace("state", before(), after())
+  Fs.read.answer_next(:failed(:other))
+  expect not settle("state", encode(after()), before())
+  expect load("state", layout()) == before()
+}
