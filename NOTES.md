@@ -1,7 +1,7 @@
 # Notes
 
 ## Open questions
-None.
+- **Should the server stop if a failing disk may have kept a refused order?** That happens only if a save fails with the new file already in place, and the server can then neither put the old one back nor confirm the new one. Today it replies `not_saved`, logs it and goes on reporting the wind. A restart before the next accepted order would then carry out the refused one, against rule 12, and against rule 9 if it was an `OPEN`. The other choice is to exit with no reply, which leaves the displays with no wind.
 
 ## Rules that must always hold
 1. Winds just either side of north never average to south.
