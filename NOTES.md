@@ -1,21 +1,23 @@
 # Notes
 
 ## Open questions
-- **Should the server stop if a failing disk may have kept a refused order?** That happens only if a save fails with the new file already in place, and the server can then neither put the old one back nor confirm the new one. Today it replies `not_saved`, logs it and goes on reporting the wind. A restart before the next accepted order would then carry out the refused one, against rule 12, and against rule 9 if it was an `OPEN`. The other choice is to exit with no reply, which leaves the displays with no wind.
+- **Should the return to the calm-wind runway wait if the wind has just picked up?** The wind is light by its mean over the window, and that runway needs no margin of recent headwind. So if 090/8 drops to 090/2 at second 0 and returns at 200, the advice still goes to 27 at 241, with 8 knots of tailwind if the limits allow that, and back to 09 at 438. The other choice is to require that the recent wind is light too.
 
 ## Rules that must always hold
 1. Winds just either side of north never average to south.
 2. A runway beyond a wind limit for its surface is never recommended, even to avoid a change.
 3. Stale or missing readings are reported as unavailable, and never as calm.
-4. While the advised runway is within the limits, the advice moves to another only when the evidence has lasted, and the recent wind still shows it. The exceptions are `USE` and closing the chosen runway.
+4. While the advised runway is within the limits, the advice moves to another only when the evidence has lasted, and the recent wind still shows it. The calm-wind runway in light wind needs only the first of those. The exceptions are `USE` and closing the chosen runway.
 5. A sensor that appears stuck counts for nothing in a report or in the advice.
 6. No datagram stops the server.
-7. While the chosen runway's wind is known, the advice never moves to one with less recent headwind unless that one has been better for the hold. The exceptions are the same.
+7. While the chosen runway's wind is known, the advice never moves to one with less recent headwind unless that one has been better for the hold. That goes for the calm-wind runway too. The exceptions are `USE` and closing the chosen runway.
 8. Wind from before a sleep longer than `stale` is never, by itself, reported as fresh.
 9. A closed runway is never advised, even after a restart.
 10. No order gets a runway advised while its wind is unavailable, or beyond the limits for its surface.
 11. A repeated or overtaken order never undoes a later one.
 12. An order is saved before its `OK`, and a refused order changes nothing.
+13. `not_saved` is never the reply to an order that the state file holds.
+14. `calm_runway` changes only the advice, and only in light wind.
 
 ## Other rules
 - A runway's figures pool the samples of all its sensors, so a faster sensor counts for more. Samples from one that's stale or warming up count until they leave the window, as long as another is `ok`.
@@ -29,7 +31,9 @@
 - When the chosen runway is beyond a limit and none is usable, the advice is `unavailable` if any open runway's wind is.
 - Time that a runway spent as better counts toward its hold whether the chosen one was usable or not. If the hold ends at the very review where the chosen runway is usable again, the other is advised, provided that it qualifies.
 - When the advised runway's wind is unavailable, so is the advice, until that wind returns or another runway has been usable for the hold. Any usable runway counts as better than one whose wind is unknown.
-- The first advice, and the first after the chosen runway is closed, comes as soon as every open runway's wind is known, or else when one has been usable for the hold.
+- The first advice, and the first after the chosen runway is closed, comes as soon as every open runway's wind is known, or else when one has been usable for the hold. In light wind it comes no sooner, but it goes to the calm-wind runway even if that isn't the one that lasted.
+- The calm-wind runway is preferred only while it's usable. If its wind is unavailable, the wind isn't light. A `calm_runway` of `null` is a bad config.
+- Its hold runs on as long as it's better, whether by light wind or by headwind. Another runway that qualifies sooner is still advised, which starts that hold again.
 - The advice is reviewed at each poll and each newly accepted order, and as samples arrive, up to twice a second. Any review at which a runway isn't better starts its hold again.
 - Samples that are waiting go before polls and orders, though a flood of them can't shut those out.
 - Setting the date back, or forward by a second or less, doesn't change ages or holds. A jump is judged in whole milliseconds. New samples are dated by the new date, if it was set by over 10 ms.
@@ -41,4 +45,5 @@
 - An order takes effect once it's saved. Until then, samples and polls are answered as before, and later orders wait.
 - Only the orders are saved, by the runways' names, so the config may be reordered. After a restart the sensors warm up again and every hold starts again. If no runway is in use, one is chosen afresh.
 - A state file that's empty, edited by hand or unreadable counts as damaged. If its folder is missing, the server starts, and orders get `not_saved`.
+- The old state file only counts as put back once it's synced, since a power cut could otherwise bring back the new one. After an unanswered order, every order whose save fails is unanswered too, until the old file is back or an order is saved.
 - The exit code is 0 after SIGTERM, 2 for a bad option, config or state file, and 1 for any other failure.
