@@ -44,13 +44,14 @@ pub data Timing is Json {
   hold: Period = 3m,      // how long another runway has to be better before it's advised
 } where stale <= window, "stale can't be longer than window"
 
-pub type Margin = Speed where it > 0, "must be over 0"
+pub type PositiveSpeed = Speed where it > 0, "must be over 0"
 
 // The limits have no defaults, since only the airfield knows what's safe there.
 pub data Limits is Json {
   max_crosswind: Speed,
   max_tailwind: Speed,
-  change_margin: Margin = 3,  // how much more headwind makes another runway better
+  change_margin: PositiveSpeed = 3,  // how much more headwind makes another runway better
+  light_wind: PositiveSpeed = 5,     // a mean speed under this at the calm-wind runway is light
   wet_crosswind: Speed? = none,
   wet_tailwind: Speed? = none,
 }
@@ -64,7 +65,16 @@ fn is_no_higher(wet: Speed?, dry: Speed) -> Bool {
 
 pub fn Limits.has_wet(self) -> Bool { @wet_crosswind is not none }
 
-pub data Config is Json { runways: Runways, knots: Limits, seconds: Timing = Timing {} }
+pub data Config {
+  runways: Runways,
+  calm_runway: Name? = none,  // the one that's preferred in light wind
+  knots: Limits,
+  seconds: Timing = Timing {},
+}
+  where if calm_runway is some(name) { runways.any(runway => runway.name == name) },
+    "calm_runway must be one of the runways"
+
+pub Config is Json { null_is_none = false }
 
 pub fn Config.find_runway(self, name: Str) -> Int? {
   @runways.find_where(runway => runway.name == name)

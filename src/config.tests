@@ -42,7 +42,7 @@ test "both limits have to be given, and a tie is never a reason to change" {
   expect json.try_decode<Limits>(limits.replace("}", `, "change_margin": 0}`)) is none
 }
 
-fn limits_with(wet: Str) -> Limits? { json.try_decode<Limits>(limits.replace("}", ", {wet}}")) }
+fn limits_with(more: Str) -> Limits? { json.try_decode<Limits>(limits.replace("}", ", {more}}")) }
 
 test "the wet limits come together, and neither is above its dry limit" {
   expect not json.decode<Limits>(limits).has_wet()
@@ -52,4 +52,21 @@ test "the wet limits come together, and neither is above its dry limit" {
   expect limits_with(`"wet_crosswind": 15.1, "wet_tailwind": 5`) is none
   expect limits_with(`"wet_crosswind": 15, "wet_tailwind": 5.1`) is none
   expect limits_with(`"wet_crosswind": 10, "wet_tailwind": -1`) is none
+}
+
+test "light_wind is a speed over 0, by default 5" {
+  expect json.decode<Limits>(limits).light_wind == 5
+  expect limits_with(`"light_wind": 0.1`)?.light_wind == 0.1
+  expect limits_with(`"light_wind": 250`)?.light_wind == 250
+  expect limits_with("\"light_wind\": {each("0", "-1", "250.1", "5.05", "null", `"low"`)}") is none
+}
+
+fn with_calm_runway(value: Str) -> Config? {
+  runways = "\"runways\": [{runway("09")}, {runway("27")}]"
+  json.try_decode<Config>("\{{runways}, \"calm_runway\": {value}, \"knots\": {limits}}")
+}
+
+test "calm_runway names one of the runways" {
+  expect with_calm_runway(`"27"`)?.calm_runway == "27"
+  expect with_calm_runway(each(`"99"`, `"9"`, `""`, `"west"`, "27", `["27"]`, "null")) is none
 }
