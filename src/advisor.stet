@@ -32,21 +32,40 @@ pub fn Advisor.new(runways: Size, reluctance: Reluctance) -> Advisor {
   Advisor { reluctance, better_since: List.filled(runways, none) }
 }
 
-spec fn beats(rival: Outlook, current: Outlook, margin: Knots) -> Bool {
-  rival is :usable(more, _) and if current is :usable(less, _) { more >= less + margin }
+// Headwind doesn't count between the preferred runway and another.
+spec fn Advisor.is_beaten_by(self, rival: Int, outlooks: [Outlook], preferred: Int?) -> Bool {
+  @chosen != rival
+    and outlooks[rival] is :usable(more, _)
+    and if @chosen_outlook(outlooks) is :usable(less, _) {
+      preferred == rival or (preferred != @chosen and more >= less + @reluctance.margin)
+    }
 }
 
 // Only against a usable runway does the recent wind have to show the margin too.
-spec fn still_beats(rival: Outlook, current: Outlook, margin: Knots) -> Bool {
-  rival is :usable(_, more) and if current is :usable(_, less) { more >= less + margin }
+spec fn Advisor.is_still_beaten_by(self, rival: Int, outlooks: [Outlook], preferred: Int?) -> Bool {
+  outlooks[rival] is :usable(_, more)
+    and if @chosen_outlook(outlooks) is :usable(_, less) {
+      preferred == rival or more >= less + @reluctance.margin
+    }
+}
+
+spec fn Advisor.has_waited(self, rival: Int, now: MonotonicTime) -> Bool {
+  now - (@better_since[rival] else now) >= @reluctance.hold
 }
 
 spec fn can_stand_in(rival: Outlook, current: Outlook) -> Bool {
   rival is :usable(_, more) and current is :beyond_limits(less) and more >= less
 }
 
-pub fn Advisor.review(edit self, outlooks: [Outlook], now: MonotonicTime) -> Advice<Int> {
+// `preferred` is the calm-wind runway, while the wind is light. It still has to be usable.
+pub fn Advisor.review(
+  edit self,
+  outlooks: [Outlook],
+  now: MonotonicTime,
+  preferred: Int? = none,
+) -> Advice<Int> {
   require outlooks.size == @better_since.size
+  require if preferred is some(runway) { 0 <= runway < outlooks.size }
   claim @better_since.size == outlooks.size and @reluctance == old @reluctance
   spec before = (old self).chosen_outlook(outlooks)
 
@@ -68,27 +87,28 @@ pub fn Advisor.review(edit self, outlooks: [Outlook], now: MonotonicTime) -> Adv
   // in, it has been better for the hold.
   claim if old @chosen is not none and @chosen != old @chosen {
     @chosen is some(runway)
-      and beats(outlooks[runway], before, @reluctance.margin)
-      and still_beats(outlooks[runway], before, @reluctance.margin)
-      and (can_stand_in(outlooks[runway], before)
-        or now - ((old @better_since)[runway] else now) >= @reluctance.hold)
+      and (old self).is_beaten_by(runway, outlooks, preferred)
+      and (old self).is_still_beaten_by(runway, outlooks, preferred)
+      and (can_stand_in(outlooks[runway], before) or (old self).has_waited(runway, now))
   }
 
   // That time is dropped at any review where the runway isn't better, and at every change.
   claim every runway, time in @better_since {
     if time is some(since) {
       @chosen == old @chosen
-        and beats(outlooks[runway], before, @reluctance.margin)
+        and (old self).is_beaten_by(runway, outlooks, preferred)
         and since == ((old @better_since)[runway] else now)
     }
   }
 
   // Otherwise it's kept, and only the recent wind holds back a runway that has lasted the hold.
   claim if @chosen == old @chosen {
-    every runway, outlook in outlooks {
-      if beats(outlook, before, @reluctance.margin) and @chosen != runway {
+    every runway in 0..outlooks.size {
+      if (old self).is_beaten_by(runway, outlooks, preferred) {
         @better_since[runway] is some(since)
-          and if still_beats(outlook, before, @reluctance.margin) { now - since < @reluctance.hold }
+          and if (old self).is_still_beaten_by(runway, outlooks, preferred) {
+            now - since < @reluctance.hold
+          }
       }
     }
   }
@@ -100,7 +120,21 @@ pub fn Advisor.review(edit self, outlooks: [Outlook], now: MonotonicTime) -> Adv
   }
 
   claim if old @chosen is none and outlooks.has(:unknown) and @chosen is some(runway) {
-    now - ((old @better_since)[runway] else now) >= @reluctance.hold
+    any lasting, outlook in outlooks {
+      outlook is :usable(_, _)
+        and (old self).has_waited(lasting, now)
+        and (lasting == runway or preferred == runway)
+    }
+  }
+
+  // The preferred runway is the first choice, and wins any change that it qualifies for.
+  claim if preferred is some(runway) and @chosen != old @chosen {
+    if (old self).is_beaten_by(runway, outlooks, preferred)
+        and (old @chosen is none
+          or can_stand_in(outlooks[runway], before)
+          or (old self).has_waited(runway, now)) {
+      @chosen == runway
+    }
   }
 
   // The choice only moves to a usable runway, which is then advised.
@@ -108,11 +142,11 @@ pub fn Advisor.review(edit self, outlooks: [Outlook], now: MonotonicTime) -> Adv
 
   current = @chosen_outlook(outlooks)
   for runway, outlook in outlooks {
-    is_rival = @chosen != runway and is_better(outlook, current, @reluctance.margin)
+    is_rival = @chosen != runway and @is_better(runway, outlook, current, preferred)
     @better_since[runway] = if is_rival { @better_since[runway] else now } else { none }
   }
 
-  if @best_rival(outlooks, now) is some(runway) {
+  if @best_rival(outlooks, now, preferred) is some(runway) {
     @chosen = runway
     @restart_holds()
   }
@@ -130,13 +164,15 @@ pub fn Advisor.choose(edit self, runway: Int?) {
 
 pub fn Advisor.restart_holds(edit self) { @better_since = List.filled(@better_since.size, none) }
 
-// Of the rivals that qualify, returns the one with most headwind, or the first in a tie.
-fn Advisor.best_rival(self, outlooks: [Outlook], now: MonotonicTime) -> Int? {
+// Of the rivals that qualify, returns the preferred one, or else the one with most headwind, or the
+// first in a tie.
+fn Advisor.best_rival(self, outlooks: [Outlook], now: MonotonicTime, preferred: Int?) -> Int? {
   require outlooks.size == @better_since.size
+  require if preferred is some(runway) { 0 <= runway < outlooks.size }
   claim if result is none {
     every runway, outlook in outlooks {
       if outlook is :usable(_, recent) and @better_since[runway] is some(since) {
-        not @qualifies(recent, now - since >= @reluctance.hold, outlooks)
+        not @qualifies(recent, now - since >= @reluctance.hold, preferred == runway, outlooks)
       }
     }
   }
@@ -145,23 +181,38 @@ fn Advisor.best_rival(self, outlooks: [Outlook], now: MonotonicTime) -> Int? {
   for runway, outlook in outlooks {
     :usable(headwind, recent) = outlook else continue
     since = @better_since[runway] else continue
-    if not @qualifies(recent, has_lasted: now - since >= @reluctance.hold, outlooks) { continue }
+    has_lasted = now - since >= @reluctance.hold
+    if not @qualifies(recent, has_lasted, is_preferred: preferred == runway, outlooks) { continue }
+    if preferred == runway { return runway }
     if best is some((_, most)) and most >= headwind { continue }
     best = (runway, headwind)
+  }
+
+  // The first choice goes to the preferred runway even if it's another that has lasted.
+  is_first_choice = @chosen is none and best is not none
+  if is_first_choice and preferred is some(runway) and outlooks[runway] is :usable(_, _) {
+    return runway
   }
 
   best?.0
 }
 
 // Whether a better runway, which has that recent headwind, may replace the chosen one.
-fn Advisor.qualifies(self, recent: Velocity, has_lasted: Bool, outlooks: [Outlook]) -> Bool {
+fn Advisor.qualifies(
+  self,
+  recent: Velocity,
+  has_lasted: Bool,
+  is_preferred: Bool,
+  outlooks: [Outlook],
+) -> Bool {
   require outlooks.size == @better_since.size
 
   match @chosen_outlook(outlooks) {
     // A strong shift keeps the window's mean up long after it has ended.
-    :usable(_, to_beat) => has_lasted and recent - to_beat >= @reluctance.margin
+    :usable(_, to_beat) => has_lasted and (is_preferred or recent - to_beat >= @reluctance.margin)
 
-    // One gust rules a runway out for a whole window, though the wind may still favor it.
+    // One gust rules a runway out for a whole window, though the wind may still favor it. So even
+    // the preferred runway isn't taken at once with less recent headwind.
     :beyond_limits(to_match) => has_lasted or recent >= to_match
 
     // The first choice waits to hear of every open runway, or it would go to whichever sensor
@@ -176,10 +227,12 @@ fn Advisor.chosen_outlook(self, outlooks: [Outlook]) -> Outlook {
   if @chosen is some(runway) { outlooks[runway] } else { :unknown }
 }
 
-fn is_better(rival: Outlook, current: Outlook, margin: Knots) -> Bool {
+// Whether that runway, whose outlook is `rival`, is better than the chosen one.
+fn Advisor.is_better(self, runway: Int, rival: Outlook, current: Outlook, preferred: Int?) -> Bool {
   :usable(rival_headwind, _) = rival else return false
   :usable(current_headwind, _) = current else return true
-  rival_headwind - current_headwind >= margin
+  if preferred == runway { return true }
+  preferred != @chosen and rival_headwind - current_headwind >= @reluctance.margin
 }
 
 fn Advisor.advice(self, outlooks: [Outlook]) -> Advice<Int> {

@@ -107,33 +107,84 @@ test "a choice from outside starts every hold again, even if it's the same choic
   expect advisor.review(outlooks, at(280)) == :use(1)
 }
 
+test "the preferred runway needs the hold but no margin, and headwind doesn't then beat it" {
+  var advisor = using_first()
+  outlooks: List<Outlook> = [steady(4), steady(-4), steady(0)]
+  expect advisor.review(outlooks, at(10), preferred: 1) == :use(0)
+  expect advisor.review(outlooks, at(189), preferred: 1) == :use(0)
+  expect advisor.review(outlooks, at(190), preferred: 1) == :use(1)
+  expect advisor.review(outlooks, at(200), preferred: 1) == :use(1)
+  expect advisor.review(outlooks, at(1000), preferred: 1) == :use(1)
+  expect advisor.review(outlooks, at(1001)) == :use(1)
+  expect advisor.review(outlooks, at(1180)) == :use(1)
+  expect advisor.review(outlooks, at(1181)) == :use(0)
+}
+
+test "the preferred runway wins if it qualifies with another, but not if that one does sooner" {
+  (light_from, winner) = each((10, 2), (11, 1))
+  var advisor = using_first()
+  outlooks: List<Outlook> = [steady(0), steady(4), steady(-4)]
+  _ = advisor.review(outlooks, at(10))
+  _ = advisor.review(outlooks, at(light_from), preferred: 2)
+  expect advisor.review(outlooks, at(190), preferred: 2) == :use(winner)
+}
+
+test "the preferred runway stands in at once only if it has as much recent headwind" {
+  expect using_first().review([:beyond_limits(1), steady(4), steady(1)], at(1), preferred: 2)
+    == :use(2)
+  expect using_first().review([:beyond_limits(1), steady(4), steady(0.9)], at(1), preferred: 2)
+    == :use(1)
+
+  var advisor = using_first()
+  outlooks: List<Outlook> = [:beyond_limits(1), :closed, steady(0.9)]
+  expect advisor.review(outlooks, at(10), preferred: 2) == :wait
+  expect advisor.review(outlooks, at(189), preferred: 2) == :wait
+  expect advisor.review(outlooks, at(190), preferred: 2) == :use(2)
+}
+
+test "a preferred runway that isn't usable is passed over, or given up" {
+  unusable = each(Outlook.closed, :beyond_limits(0))
+  expect Advisor(2, reluctance).review([unusable, steady(1)], at(0), preferred: 0) == :use(1)
+  expect using_first().review([:beyond_limits(0), steady(1), :closed], at(1), preferred: 0)
+    == :use(1)
+}
+
+test "the first choice comes no sooner for a preferred runway, but goes to it though it came late" {
+  var advisor = Advisor(3, reluctance)
+  expect advisor.review([steady(4), :unknown, :unknown], at(0)) == :unavailable
+  outlooks: List<Outlook> = [steady(4), steady(-4), :unknown]
+  expect advisor.review(outlooks, at(179), preferred: 1) == :unavailable
+  expect advisor.review(outlooks, at(180), preferred: 1) == :use(1)
+}
+
 // The model keeps every review since the last change, outside choice or sleep, and looks back
 // through them.
-type Model { chosen: Int? = none, reviews: List<(Int, [Outlook; 3])> = [] }
+type Model { chosen: Int? = none, reviews: List<(Int, [Outlook; 3], Int?)> = [] }
 
-fn Model.beats_chosen(self, runway: Int, outlooks: [Outlook]) -> Bool {
+fn Model.beats_chosen(self, runway: Int, outlooks: [Outlook], preferred: Int?) -> Bool {
   :usable(headwind, _) = outlooks[runway] else return false
   chosen = @chosen else return true
-  if outlooks[chosen] is :usable(other, _) { headwind >= other + 3 } else { true }
+  :usable(other, _) = outlooks[chosen] else return true
+  if preferred == chosen { false } else { preferred == runway or headwind >= other + 3 }
 }
 
 fn Model.has_lasted(self, runway: Int, second: Int) -> Bool {
-  for _, (then, outlooks) in reverse @reviews {
-    if not @beats_chosen(runway, outlooks) { return false }
+  for _, (then, outlooks, preferred) in reverse @reviews {
+    if not @beats_chosen(runway, outlooks, preferred) { return false }
     if second - then >= 180 { return true }
   }
 
   false
 }
 
-fn Model.review(edit self, outlooks: [Outlook; 3], second: Int) -> Advice<Int> {
-  @reviews.push((second, outlooks))
+fn Model.review(edit self, outlooks: [Outlook; 3], second: Int, preferred: Int?) -> Advice<Int> {
+  @reviews.push((second, outlooks, preferred))
   var options = List<(Knots, Int)>()
   for runway, outlook in outlooks {
     :usable(headwind, recent) = outlook else continue
     has_lasted = @has_lasted(runway, second)
     qualifies = match @chosen.map(chosen => outlooks[chosen]) {
-      some(:usable(_, other)) => has_lasted and recent >= other + 3
+      some(:usable(_, other)) => has_lasted and (preferred == runway or recent >= other + 3)
       some(:beyond_limits(other)) => has_lasted or recent >= other
       some(:unknown | :closed) => has_lasted
       none => has_lasted or outlooks.all(each => each is not :unknown)
@@ -142,7 +193,13 @@ fn Model.review(edit self, outlooks: [Outlook; 3], second: Int) -> Advice<Int> {
     if qualifies { options.push((-headwind, runway)) }
   }
 
-  if options.min() is some((_, runway)) { self = Model { chosen: runway } }
+  if options.min() is some((_, runway)) {
+    calm_wins = preferred is some(calm)
+      and outlooks[calm] is :usable(_, _)
+      and (@chosen is none or options.any(((_, option)) => option == calm))
+    self = Model { chosen: if calm_wins { preferred } else { runway } }
+  }
+
   if @chosen is some(chosen) and outlooks[chosen] is :usable(_, _) { return :use(chosen) }
   open = outlooks.filter(outlook => outlook is not :closed)
   if open.all(outlook => outlook is :beyond_limits(_)) { return :no_runway }
@@ -171,13 +228,14 @@ type Minutes = Int where 0 <= it <= 3
 type Position = Int where 0 <= it < 3
 
 test "the advisor agrees with a model that remembers everything" (
-  steps: List<(Minutes, [Weather; 3])>,
+  steps: List<(Minutes, [Weather; 3], Bool)>,
   sleep_before: u8,
   choose_before: u8,
   choice: Position?,
+  calm_runway: Position?,
 ) {
   var advisor = Advisor(3, reluctance), model = Model {}, second = 0
-  for step, (minutes, [a, b, c]) in steps {
+  for step, (minutes, [a, b, c], is_light) in steps {
     if step == sleep_before {
       advisor.restart_holds()
       model.reviews.clear()
@@ -190,6 +248,8 @@ test "the advisor agrees with a model that remembers everything" (
 
     second += 60 * minutes
     outlooks = [a.outlook, b.outlook, c.outlook]
-    expect advisor.review(outlooks, at(second)) == model.review(outlooks, second)
+    preferred: Int? = if is_light { calm_runway } else { none }
+    expect advisor.review(outlooks, at(second), preferred)
+      == model.review(outlooks, second, preferred)
   }
 }
