@@ -350,9 +350,22 @@ fn Airfield.review(edit self, now: MonotonicTime) -> Advice<Int> {
   }
 
   outlooks = @outlooks(now)
+  preferred = @preferred(now)
   @reviewed = now
   @windy_sensors = @sensors.keys().filter(name => @is_windy(name, now))
-  @advisor.review(outlooks, now)
+  @advisor.review(outlooks, now, preferred)
+}
+
+// The calm-wind runway, if the wind is light.
+fn Airfield.preferred(self, now: MonotonicTime) -> Int? {
+  claim if result is some(position) { is_preferred(self, position, now) }
+  claim every position in 0..@config.runways.size {
+    if is_preferred(self, position, now) { result == position }
+  }
+
+  position = try @config.find_runway(try @config.calm_runway)
+  evidence = try @evidence(@config.runways[position], now)
+  if evidence.summary.speed < @config.knots.light_wind { position } else { none }
 }
 
 fn Airfield.outlooks(self, now: MonotonicTime) -> List<Outlook> {

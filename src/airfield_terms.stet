@@ -156,10 +156,22 @@ spec fn is_usable(airfield: Airfield, position: Int?, now: MonotonicTime) -> Boo
     and is_safe(airfield, runway, now)
 }
 
-// It's usable, and either the chosen runway isn't, or it has more headwind by the config's margin.
+// It's the calm-wind runway, and its wind is known to be light.
+spec fn is_preferred(airfield: Airfield, position: Int?, now: MonotonicTime) -> Bool {
+  runway_at(airfield, position) is some(runway)
+    and airfield.config.calm_runway == runway.name
+    and is_observed(airfield, runway, now)
+    and wind.speed_tenths(winds_of(samples_for(airfield, runway, now)))
+      < airfield.config.knots.light_wind.units
+}
+
+// It's usable, and either the chosen runway isn't, or it's preferred, or neither is preferred and
+// it has more headwind by the config's margin.
 spec fn is_better(airfield: Airfield, position: Int, now: MonotonicTime) -> Bool {
   if not is_usable(airfield, position, now) { return false }
   if not is_usable(airfield, airfield.advisor.chosen, now) { return true }
+  if is_preferred(airfield, airfield.advisor.chosen, now) { return false }
+  if is_preferred(airfield, position, now) { return true }
   runway_at(airfield, position) is some(rival)
     and runway_at(airfield, airfield.advisor.chosen) is some(chosen)
     and headwind_tenths(airfield, rival, now) - headwind_tenths(airfield, chosen, now)
@@ -172,18 +184,26 @@ spec fn has_lasted(airfield: Airfield, position: Int, now: MonotonicTime) -> Boo
     and now - (airfield.advisor.better_since[position] else now) >= airfield.config.seconds.hold
 }
 
+spec fn has_any_lasted(airfield: Airfield, now: MonotonicTime) -> Bool {
+  any position in 0..airfield.config.runways.size { has_lasted(airfield, position, now) }
+}
+
 // It qualifies to replace the chosen runway, by README.md's rules.
 spec fn is_due(airfield: Airfield, position: Int, now: MonotonicTime) -> Bool {
   if not is_better(airfield, position, now) { return false }
   rival = runway_at(airfield, position) else return false
   is_lasting = has_lasted(airfield, position, now)
+  is_calm = is_preferred(airfield, position, now)
   chosen = runway_at(airfield, airfield.advisor.chosen)
-    else return is_lasting or is_all_observed(airfield, now)
+    else return is_lasting
+      or is_all_observed(airfield, now)
+      or (is_calm and has_any_lasted(airfield, now))
+
   if not is_observed(airfield, chosen, now) { return is_lasting }
 
   gain = recent_tenths(airfield, rival, now) - recent_tenths(airfield, chosen, now)
   if is_safe(airfield, chosen, now) {
-    is_lasting and gain >= airfield.config.knots.change_margin.units
+    is_lasting and (is_calm or gain >= airfield.config.knots.change_margin.units)
   } else {
     is_lasting or gain >= 0
   }
@@ -201,14 +221,20 @@ spec fn is_waiting(airfield: Airfield, chosen: Int?, now: MonotonicTime) -> Bool
     }
 }
 
-// The choice moves just when a runway is due, and only to such a runway. A runway's time runs from
-// the first of an unbroken series of reviews at which it was better than the same choice.
+// The choice moves just when a runway is due, and only to such a runway, which is the preferred one
+// if that's due. A runway's time runs from the first of an unbroken series of reviews at which it
+// was better than the same choice.
 spec fn is_fair_review(before: Airfield, after: Advisor, now: MonotonicTime) -> Bool {
   runways = before.config.runways.size
   if after.better_since.size != runways { return false }
   if after.chosen != before.advisor.chosen {
     return after.chosen is some(chosen)
       and is_due(before, chosen, now)
+      and (every position in 0..runways {
+        if is_preferred(before, position, now) and is_due(before, position, now) {
+          chosen == position
+        }
+      })
       and every since in after.better_since { since is none }
   }
 

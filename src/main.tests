@@ -966,3 +966,150 @@ test "no datagram at the tower's address stops the server" (datagrams: OrderData
     give_order(last + 1, "OPEN 27")
   })
 }
+
+const roomy_limits = `"max_crosswind": 15, "max_tailwind": 10`
+
+fn calm_settings(runway: Str = "27", knots: Str = roomy_limits) -> Text {
+  "\"calm_runway\": \"{runway}\", \"knots\": \{ {knots} }"
+}
+
+// The scene begins after 130 seconds of that wind, in which `first` was the only advice.
+fn with_calm_runway(
+  direction: Int,
+  speed: Knots,
+  first: Str,
+  settings: Str = calm_settings(),
+  scene: fn(),
+) {
+  two_strips.with_tower(settings, () => {
+    expect two_strips.watch_steady(130, direction, speed)
+      == [(0, "unavailable"), (10, "use:{first}")]
+    scene()
+  })
+}
+
+test "in light wind the first advice is the calm-wind runway, and it stays despite a tailwind" {
+  with_calm_runway(90, 4, first: "27", () => {
+    expect two_strips.watch_steady(501, 90, 4) == [(0, "use:27")]
+    expect field("27", "headwind") == "-4.0" and field("09", "headwind") == "4.0"
+  })
+}
+
+test "without calm_runway, light wind changes nothing, whatever light_wind says" {
+  settings = "\"knots\": \{ {roomy_limits}{each("", `, "light_wind": 20`)} }"
+  with_calm_runway(90, 4, first: "09", settings, () => {
+    expect two_strips.watch_steady(501, 90, 4) == [(0, "use:09")]
+  })
+}
+
+test "a wind of exactly light_wind isn't light" {
+  (light_wind, runway) = each(("", "09"), (`, "light_wind": 5.1`, "27"))
+  with_calm_runway(90, 5, first: runway, calm_settings(knots: "{roomy_limits}{light_wind}"), () => {
+    expect two_strips.watch_steady(501, 90, 5) == [(0, "use:{runway}")]
+  })
+}
+
+test "the advice goes back to the calm-wind runway once the wind has been light for the hold" {
+  with_calm_runway(90, 8, first: "09", () => {
+    expect two_strips.watch_steady(501, 90, 2) == [(0, "use:09"), (241, "use:27")]
+  })
+}
+
+test "a lull that's shorter than the hold doesn't bring the calm-wind runway back" {
+  with_calm_runway(90, 8, first: "09", () => {
+    advice =
+      two_strips.watch(501, (_, second) => wavering(90, if second < 100 { 2 } else { 8 }, second))
+    expect advice == [(0, "use:09")]
+  })
+}
+
+// NOTES.md asks the owner about this.
+test "a lull that lasted the hold brings the calm-wind runway back, though the wind is rising" {
+  with_calm_runway(90, 8, first: "09", () => {
+    advice =
+      two_strips.watch(501, (_, second) => wavering(90, if second < 200 { 2 } else { 8 }, second))
+    expect advice == [(0, "use:09"), (241, "use:27"), (438, "use:09")]
+  })
+}
+
+test "another runway's hold begins when the wind stops being light" {
+  with_calm_runway(90, 2, first: "27", () => {
+    expect two_strips.watch_steady(501, 90, 8) == [(0, "use:27"), (238, "use:09")]
+  })
+}
+
+test "the calm-wind runway comes back after USE, ahead of one with more headwind" {
+  with_calm_runway(180, 4, first: "27", () => {
+    give_order(1, "USE 09")
+    expect two_strips.watch_steady(501, 180, 4) == [(0, "use:09"), (180, "use:27")]
+    expect ending("27") == "limits=within advice=use:27 status=open surface=dry last=1 in_use=09"
+  })
+}
+
+test "the calm-wind runway isn't advised while it's closed, and then has to last the hold" {
+  with_calm_runway(180, 4, first: "27", () => {
+    give_order(1, "CLOSE 27")
+    expect two_strips.watch_steady(200, 180, 4) == [(0, "use:18")]
+    give_order(2, "OPEN 27")
+    expect two_strips.watch_steady(200, 180, 4) == [(0, "use:18"), (180, "use:27")]
+  })
+}
+
+test "the calm-wind runway is given up if a light wind is beyond its wet limits" {
+  settings = calm_settings(knots: "{roomy_limits}, \"wet_crosswind\": 10, \"wet_tailwind\": 2")
+  with_calm_runway(90, 4, first: "27", settings, () => {
+    give_order(1, "WET 27")
+    expect two_strips.watch_steady(200, 90, 4) == [(0, "use:09")]
+  })
+}
+
+test "closing the chosen runway sends the advice straight to the calm-wind runway" {
+  with_calm_runway(180, 4, first: "27", () => {
+    give_order(1, "USE 09")
+    give_order(2, "CLOSE 09")
+    expect field("27", "advice") == "use:27"
+  })
+}
+
+test "after a restart, the runway in use comes before the calm-wind runway, until the hold ends" {
+  with_calm_runway(180, 4, first: "27", () => {
+    give_order(1, "USE 09")
+    kill()
+    start([])
+    expect two_strips.watch_steady(200, 180, 4)
+      == [(0, "unavailable"), (10, "use:09"), (190, "use:27")]
+  })
+}
+
+test "only the calm-wind runway's own wind says whether the wind is light" {
+  cases: List<(Knots, Knots, Text)> = [(9, 4, "use:27"), (1, 6, "use:09")]
+  (west, east, first) = each(cases)
+  with_config(strip.runways, calm_settings(), () => {
+    advice = strip.watch(
+      20,
+      (sensor, second) => wavering(90, if sensor == "west" { west } else { east }, second),
+    )
+    expect advice == [(0, "unavailable"), (10, first)]
+  })
+}
+
+test "a calm-wind runway whose sensor is silent isn't taken to be in light wind" {
+  west_only = Layout { ..strip, sensors: ["west"] }
+  with_config(strip.runways, calm_settings(), () => {
+    expect strip.watch_steady(20, 90, 2) == [(0, "unavailable"), (10, "use:27")]
+    expect west_only.watch_steady(220, 90, 2)
+      == [(0, "use:27"), (14, "unavailable"), (194, "use:09")]
+  })
+}
+
+test "a bad calm_runway or light_wind stops the server from starting" {
+  (settings, reason) = each(
+    (calm_settings("99"), "calm_runway must be one of the runways"),
+    (calm_settings(knots: "{roomy_limits}, \"light_wind\": 0"), "light_wind: must be over 0"),
+  )
+  config = "\{ {two_strips.runways}, {settings} }"
+  scenarios.run(main, autostart: false, files: [("airfield.json", config)], () => {
+    result = run_command(tower_arguments)
+    expect result.exit_code == 2 and result.stderr.contains(reason)
+  })
+}
