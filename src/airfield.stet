@@ -349,6 +349,15 @@ fn Airfield.review(edit self, now: MonotonicTime) -> Advice<Int> {
     }
   }
 
+  // Nor is it taken off a usable runway before the hold, or off the calm-wind one in light wind.
+  claim if is_usable(old self, old @advisor.chosen, now)
+      and @advisor.chosen != old @advisor.chosen {
+    not is_preferred(old self, old @advisor.chosen, now)
+      and @advisor.chosen is some(taken)
+      and (old @advisor.better_since)[taken] is some(since)
+      and now - since >= @config.seconds.hold
+  }
+
   outlooks = @outlooks(now)
   preferred = @preferred(now)
   @reviewed = now

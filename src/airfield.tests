@@ -14,8 +14,9 @@ const layout = """
 // An airfield and its clock.
 type Trial { airfield: Airfield, second: Int = 0 }
 
-fn Trial.new(seconds: Timing = Timing {}) -> Trial {
-  Trial { airfield: Airfield.new(Config { ..json.decode<Config>(layout), seconds }, Orders()) }
+fn Trial.new(seconds: Timing = Timing {}, calm_runway: Name? = none) -> Trial {
+  config = Config { ..json.decode<Config>(layout), seconds, calm_runway }
+  Trial { airfield: Airfield.new(config, Orders()) }
 }
 
 fn Trial.now(self) -> MonotonicTime { MonotonicTime.distant_past() + 24h + 1s * @second }
@@ -422,8 +423,10 @@ type Events = List<Event> where it.size <= 16
 // It keeps its own record of the orders and of the winds that blew.
 test "no orders get a runway advised that's closed, unobserved or beyond its surface's limits" (
   events: Events,
+  has_calm_runway: Bool,
 ) {
-  var trial = Trial(brisk), closed = Set<Name>(), wet = Set<Name>(), winds = List<(Int, Gust)>()
+  var trial = Trial(brisk, calm_runway: if has_calm_runway { "27" } else { none })
+  var closed = Set<Name>(), wet = Set<Name>(), winds = List<(Int, Gust)>()
   opening: Events = [:blow(3, :west)]
   for event in opening + events {
     match event {
@@ -477,4 +480,58 @@ test "no orders get a runway advised that's closed, unobserved or beyond its sur
       :unavailable => expect closed.size < 2 and trial.report("09").evidence is none
     }
   }
+}
+
+// Returns both runways' reports after each second's samples.
+fn reports_in(spells: Spells, calm_runway: Name?) -> List<[Report; 2]> {
+  var trial = Trial(brisk, calm_runway), reports = List<[Report; 2]>()
+  for (seconds, [west, east]) in spells {
+    for _ in 0..seconds {
+      trial.run(1s, [
+        :frozen("west", west.direction, west.speed),
+        :frozen("east", east.direction, east.speed),
+      ])
+      reports.push([trial.report("09"), trial.report("27")])
+    }
+  }
+
+  reports
+}
+
+test "a calm-wind runway changes only the advice, and not even that until the wind is light" (
+  spells: Spells,
+) {
+  without = reports_in(spells, calm_runway: none)
+  var has_been_light = false
+  for second, reports in reports_in(spells, calm_runway: "27") {
+    if reports[1].evidence is some(evidence) and evidence.summary.speed < 5 {
+      has_been_light = true
+    }
+
+    for at, report in reports {
+      plain = without[second][at]
+      expect Report { ..report, advice: plain.advice } == plain
+      expect has_been_light or report.advice == plain.advice
+    }
+  }
+}
+
+// Its mean is 4.95 or 4.925.
+test "the mean speed is rounded as it's reported before it's judged light" {
+  cases: List<(Duration, Knots, Name)> = [(2s, 5, "09"), (1s, 4.9, "27")]
+  (at_five, speed, advised) = each(cases)
+  var trial = Trial(Timing { warm_up: 3s }, calm_runway: "27")
+  trial.run(4s - at_five, [:frozen("middle", 90, 4.9)])
+  trial.run(at_five, [:frozen("middle", 90, 5)])
+  expect trial.report("27").evidence?.summary.speed == speed and trial.advice() == :use(advised)
+}
+
+test "a gust that rules out the chosen runway doesn't send the tower downwind to the calm-wind one" {
+  var trial = Trial(calm_runway: "27")
+  trial.run(2m, [:lively("middle", 90, 4)])
+  trial.order(:use, ["09"])
+  trial.run(1s, [:frozen("west", 180, 20)])
+  expect trial.report("27").outlook is :usable(_, _) and trial.advice() == :wait
+  expect trial.time_to_change(10m, 90, 4) == 121s and trial.advice() == :use("09")
+  expect trial.time_to_change(10m, 90, 4) == 58s and trial.advice() == :use("27")
 }
