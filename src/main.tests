@@ -838,9 +838,8 @@ test "the orders follow their runways into another config" {
   })
 }
 
-// With :error_after, the new file may be in place when its last sync fails.
 test "an order that can't be saved changes nothing, and can be sent again" {
-  faults: List<scenarios.DiskFault> = [:full, :error, :error_after(1)]
+  faults: List<scenarios.DiskFault> = [:full, :error]
   two_strips.with_tower(() => {
     give_order(1, "CLOSE 27")
     set_disk_fault(each(faults))
@@ -856,6 +855,35 @@ test "an order that can't be saved changes nothing, and can be sent again" {
     set_disk_fault(:ok)
     give_order(2, "OPEN 27")
     expect ending("27") == "{no_verdict} status=open surface=dry last=2"
+  })
+}
+
+// The new file is in place when its last sync fails, and every later sync fails too.
+test "an order that can be neither taken back nor confirmed gets no reply, and can be sent again" {
+  two_strips.with_tower(() => {
+    give_order(1, "CLOSE 18")
+    set_disk_fault(:error_after(1))
+    for _ in 0..2 {
+      since = checkpoint()
+      expect write_bytes("tower", "ORDER 2 OPEN 18", 30s).bytes().is_empty()
+      expect since.was_logged("can't recover the state file")
+      expect since.was_logged("order 2 gets no reply")
+    }
+
+    expect send("tower", "ORDER 2 USE 18") == "ERROR closed order=2 last=1\n"
+    give_order(1, "CLOSE 18")
+    if each(true, false) {
+      kill()
+      start([])
+    }
+
+    expect ending("18") == "{no_verdict} status=closed surface=dry last=1"
+    set_disk_fault(:ok)
+    give_order(2, "OPEN 18")
+    expect ending("18") == "{no_verdict} status=open surface=dry last=2"
+    power_loss()
+    start([])
+    expect ending("18") == "{no_verdict} status=open surface=dry last=2"
   })
 }
 
@@ -903,7 +931,6 @@ test "of towers that send the same number at once, one wins, and a display sees 
 test "whatever fails, an order that got OK is kept, and one that got not_saved isn't" {
   two_strips.with_tower(() => {
     give_order(1, "CLOSE 27")
-    since = checkpoint()
     first = simulate(() => write_bytes("tower", "ORDER 2 WET 09 27", 30s).bytes().utf8_lossy())
 
     // If the network repeated the order, the second copy may be saved though the first wasn't.
@@ -915,10 +942,6 @@ test "whatever fails, an order that got OK is kept, and one that got not_saved i
     after = "{no_verdict} status=closed surface=wet last=2"
     match reply {
       "OK order=2\n" => expect ending("27") == after
-
-      // README.md gives this limit, for a disk that fails again as the server tries to recover.
-      "ERROR not_saved order=2 last=1\n" if since.was_logged("may hold a refused order") =>
-        expect [before, after].has(ending("27"))
       "ERROR not_saved order=2 last=1\n" => expect ending("27") == before
       else => expect reply == "" and [before, after].has(ending("27"))
     }

@@ -6,7 +6,7 @@ import ./calendar { Glance }
 import ./config { Config }
 import ./orders { Order, Orders, Verdict }
 import ./protocol
-import ./state_file
+import ./state_file { StateFile }
 import ./station { Station }
 
 // A report is many times the size of its poll, and a poll's address can be forged. This limits what
@@ -87,8 +87,9 @@ fn answer_displays(socket: net.Socket, has_tower: Bool) {
 
 // This is the only task that changes the orders, so a verdict still stands after the wait to save.
 fn answer_orders(tower: Tower, layout: Config) {
+  var state = StateFile(tower.state)
   receive_each(tower.socket, (datagram, sender) => {
-    send_reply(tower.socket, sender, answer_order(datagram, layout, tower.state))
+    send_reply(tower.socket, sender, answer_order(datagram, layout, edit state))
   })
 }
 
@@ -144,33 +145,46 @@ fn answer_display(datagram: [u8], sender: net.Peer, has_tower: Bool) -> Text? {
   }
 }
 
-fn answer_order(datagram: [u8], layout: Config, state: Path) -> Text? {
+fn answer_order(datagram: [u8], layout: Config, edit state: StateFile) -> Text? {
   match protocol.parse_order(datagram) {
     :foreign => none
     :malformed => protocol.malformed_reply
     :valid(order) => {
-      verdict = carry_out(order, layout, state)
+      verdict = try carry_out(order, layout, edit state)
       protocol.order_reply(order, verdict, Airport.orders().last_number())
     }
   }
 }
 
-fn carry_out(order: Order, layout: Config, state: Path) -> Verdict {
+// Returns none if the state file may or may not hold the order, since either reply could be wrong.
+fn carry_out(order: Order, layout: Config, edit state: StateFile) -> Verdict? {
   // What's saved is the outcome of this order, and only if it's acceptable.
-  claim before state_file.replace(_, earlier, later) {
+  claim before StateFile.replace(_, earlier, later) {
     Airport.orders returned earlier
       and earlier.judge(order, layout) is :accepted
       and later.follow(earlier, order)
   }
 
   // It takes effect just when it's accepted, and only once it has been saved.
-  claim before Airport.obey(_, _) { state_file.replace returned true }
-  claim (result is :accepted) == (Airport.obey(order: order) called)
+  claim before Airport.obey(_, _) { StateFile.replace returned :saved }
+  claim (result is some(:accepted)) == (Airport.obey(order: order) called)
+
+  // It's `not_saved` just when the file is known not to hold it, and unanswered just when in doubt.
+  claim (result is some(:refused(:not_saved))) == (StateFile.replace returned :not_saved)
+  claim (result is none) == (StateFile.replace returned :in_doubt)
 
   before = Airport.orders()
   verdict = before.judge(order, layout)
   if verdict is not :accepted { return verdict }
-  if not state_file.replace(state, before, before.after(order)) { return :refused(:not_saved) }
+  match state.replace(before, before.after(order)) {
+    :saved => {}
+    :not_saved => return :refused(:not_saved)
+    :in_doubt => {
+      Log.line("order {order.number} gets no reply, since the state file may or may not hold it")
+      return none
+    }
+  }
+
   let_samples_go_first()
   Airport.obey(order, read_clocks())
   :accepted

@@ -45,52 +45,86 @@ pub fn load(path: Path, config: Config) -> Orders {
   orders
 }
 
-// Returns whether `after` is safely on the disk. If it isn't, the file is left with `before`.
-pub fn replace(path: Path, before: Orders, after: Orders) -> Bool {
-  claim if result {
+// After `not_saved` the file has the old orders. After `in_doubt` a restart may find either.
+pub type Outcome = saved | not_saved | in_doubt
+
+// Reading the file can't end a doubt, since a power cut may undo what's read.
+pub type StateFile { pub readonly path: Path, is_in_doubt: Bool = false }
+
+pub fn StateFile.new(path: Path) -> StateFile { StateFile { path } }
+
+pub fn StateFile.replace(edit self, before: Orders, after: Orders) -> Outcome {
+  claim if result is :saved {
     (any io.save(saved_at, contents, durable) returned _ {
-      saved_at == path and durable and contents == encode(after)
+      saved_at == @path and durable and contents == encode(after)
     })
-      or any settle(settled_at, contents, _) returned true {
-        settled_at == path and contents == encode(after)
+      or any StateFile.settle(file, contents, _) returned :saved {
+        file.path == @path and contents == encode(after)
       }
   }
 
-  encoded = encode(after)
-  io.save(path, encoded) catch e {
-    Log.line("can't save an order: {e}")
-    return as_cleanup(() => settle(path, encoded, before)) catch failure {
-      Log.line("the state file may hold a refused order: {failure}")
-      false
+  claim if result is :not_saved {
+    any StateFile.settle(file, contents, earlier) returned :not_saved {
+      file == old self and contents == encode(after) and identical(earlier, before)
     }
   }
 
-  true
+  claim @path == old @path and @is_in_doubt == (result is :in_doubt)
+
+  encoded = encode(after)
+  io.save(@path, encoded) catch e {
+    Log.line("can't save an order: {e}")
+    outcome = as_cleanup(() => @settle(encoded, before)) catch failure {
+      Log.line("can't recover the state file: {failure}")
+      Outcome.in_doubt
+    }
+
+    @is_in_doubt = outcome is :in_doubt
+    return outcome
+  }
+
+  @is_in_doubt = false
+  :saved
+}
+
+spec fn was_synced(path: Path) -> Bool {
+  io.sync(path) returned _ and io.sync_parent(path) returned _
 }
 
 // A save can fail at its last sync, with the new file already in place, and a restart would then
 // carry out an order that was refused. So this puts the old file back. If it can't, it syncs the
-// new one and returns true, since the order is then saved after all.
-fn settle(path: Path, encoded: [u8], before: Orders) -> Bool {
-  claim if succeeds and result {
-    io.sync(path) returned _
-      and io.sync_parent(path) returned _
-      and last holds(path, encoded) returned true
+// new one, and the order is then saved after all.
+fn StateFile.settle(self, encoded: [u8], before: Orders) -> Outcome {
+  claim if succeeds and result is :saved {
+    was_synced(@path) and last holds(@path, encoded) returned true
   }
 
-  may_be_in_place = holds(path, encoded) catch _ { true }
-  if not may_be_in_place { return false }
-  io.save(path, encode(before)) catch _ {
+  // The old orders have been saved again, or else the file was seen not to hold the new ones. That
+  // sight needs a sync if the file has been in doubt, or has been written since the failed save.
+  claim if succeeds and result is :not_saved {
+    (any io.save(saved_at, contents, durable) returned _ {
+      saved_at == @path and durable and contents == encode(before)
+    })
+      or (last holds(@path, encoded) returned false
+        and (was_synced(@path) or (not @is_in_doubt and io.save never called)))
+  }
+
+  may_be_in_place = @is_in_doubt or (holds(@path, encoded) catch _ { true })
+  if not may_be_in_place { return :not_saved }
+  io.save(@path, encode(before)) catch _ {
     // If syncs still fail, it's better that a power cut should damage the file, which is noticed.
-    io.save(path, encode(before), durable: false) catch e {
+    io.save(@path, encode(before), durable: false) catch e {
       Log.line("can't put the state file back: {e}")
     }
 
-    sync(path)
-    return holds(path, encoded)
+    sync(@path)
+    if holds(@path, encoded) { return :saved }
+
+    // It may still hold an earlier order that went unanswered.
+    if @is_in_doubt and not holds(@path, encode(before)) { return :in_doubt }
   }
 
-  false
+  :not_saved
 }
 
 fn holds(path: Path, contents: [u8]) -> Bool {

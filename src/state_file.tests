@@ -11,6 +11,8 @@ fn before() -> Orders {
 
 fn after() -> Orders { before().after(orders.order(4, :open, ["18"])) }
 
+fn save(was: Orders, orders: Orders) -> Outcome { StateFile("state").replace(was, orders) }
+
 test "any orders read back as they were saved" (orders: Orders) {
   expect decode(encode(orders)) == orders
 }
@@ -47,7 +49,7 @@ test "a closed runway can't be in use, whatever the checksum says" {
 }
 
 test "a file that can't be used isn't taken for a missing one" {
-  expect replace("state", Orders(), before())
+  expect save(Orders(), before()) is :saved
   expect load("state", config_with(["09", "27"])) fails :misfit
   Fs.files["state"] = []
   expect load("state", layout()) fails :damaged
@@ -57,29 +59,59 @@ test "a file that can't be used isn't taken for a missing one" {
 
 test "whichever step of a save fails, the file has the new orders just when it says so" {
   was = each(Orders(), before())
-  if was != Orders() { expect replace("state", Orders(), was) }
+  if was != Orders() { expect save(Orders(), was) is :saved }
   step = each(0..8)
   Fs.failing_changes = [step]
-  is_saved = replace("state", was, after())
-  if step == 0 { expect not is_saved }
+  outcome = save(was, after())
+  expect outcome is not :in_doubt
+  if step == 0 { expect outcome is :not_saved }
   Fs.failing_changes = []
   if each(false, true) { Disk.restart(each(0..10)) }
-  expect load("state", layout()) == if is_saved { after() } else { was }
+  expect load("state", layout()) == if outcome is :saved { after() } else { was }
 }
 
 test "a refused order is taken back for good, though a second step fails too" {
-  expect replace("state", Orders(), before())
+  expect save(Orders(), before()) is :saved
   Fs.failing_changes = [each(0..8), each(0..8)]
-  is_saved = replace("state", before(), after())
+  outcome = save(before(), after())
+  expect outcome is not :in_doubt
   Fs.failing_changes = []
   if each(false, true) { Disk.restart(each(0..10)) }
-  expect load("state", layout()) == if is_saved { after() } else { before() }
+  expect load("state", layout()) == if outcome is :saved { after() } else { before() }
 }
 
 test "a refused order is taken back though the file can't be read just then" {
-  expect replace("state", Orders(), before())
-  expect replace("state", before(), after())
+  expect save(Orders(), before()) is :saved
+  expect save(before(), after()) is :saved
   Fs.read.answer_next(:failed(:other))
-  expect not settle("state", encode(after()), before())
+  expect StateFile("state").settle(encode(after()), before()) is :not_saved
   expect load("state", layout()) == before()
+}
+
+// The old file reads back at once, but a power cut can still bring back the new one.
+test "a file that's put back but can't be synced stays in doubt, until a save works" {
+  var file = StateFile("state")
+  expect file.replace(Orders(), before()) is :saved
+  Fs.syncs_before_failure = 1
+  for _ in 0..2 {
+    expect file.replace(before(), after()) is :in_doubt
+    expect holds("state", encode(before()))
+  }
+
+  Fs.syncs_before_failure = none
+  Fs.failing_changes = [0]
+  expect file.replace(before(), after()) is :not_saved
+  Fs.free_bytes = 0
+  expect file.replace(before(), after()) is :not_saved
+  Disk.restart(each(0..10))
+  expect load("state", layout()) == before()
+}
+
+test "while the file holds an unanswered order, no other with its number is refused" {
+  expect save(Orders(), after()) is :saved
+  Fs.free_bytes = 0
+  var file = StateFile { path: "state", is_in_doubt: true }
+  padded = before().after(orders.Order { ..orders.order(4, :open, ["18"]), digits: 2 })
+  expect file.replace(before(), padded) is :in_doubt
+  expect file.replace(before(), after()) is :saved
 }
