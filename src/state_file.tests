@@ -115,3 +115,30 @@ test "while the file holds an unanswered order, no other with its number is refu
   expect file.replace(before(), padded) is :in_doubt
   expect file.replace(before(), after()) is :saved
 }
+
+type Gap = Int where 0 <= it <= 24
+type Faults = List<Gap> where it.size <= 6
+type Syncs = Int where 0 <= it <= 4
+type Attempts = List<(Faults, Syncs?)> where it.size <= 3
+
+// Any calls may fail, reads too, and the syncs may fail for good.
+test "however often the disk defeats an order, it's never found after not_saved" (
+  attempts: Attempts,
+  power_cut: u8?,
+) {
+  var file = StateFile("state"), outcome = Outcome.not_saved
+  expect file.replace(Orders(), before()) is :saved
+  for (faults, syncs) in attempts {
+    Fs.failing_calls = faults.map(gap => Int(gap))
+    Fs.syncs_before_failure = syncs.map(count => Int(count))
+    outcome = file.replace(before(), after())
+    if outcome is :saved { break }
+  }
+
+  Fs.failing_calls = []
+  Fs.syncs_before_failure = none
+  if power_cut is some(seed) { Disk.restart(seed) }
+  if outcome is not :in_doubt {
+    expect holds("state", encode(after())) == (outcome is :saved)
+  }
+}
