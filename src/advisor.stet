@@ -33,7 +33,7 @@ pub fn Advisor.new(runways: Size, reluctance: Reluctance) -> Advisor {
 }
 
 // Headwind doesn't count between the preferred runway and another.
-spec fn Advisor.is_beaten_by(self, rival: Int, outlooks: [Outlook], preferred: Int?) -> Bool {
+pub spec fn Advisor.is_beaten_by(self, rival: Int, outlooks: [Outlook], preferred: Int?) -> Bool {
   @chosen != rival
     and outlooks[rival] is :usable(more, _)
     and if @chosen_outlook(outlooks) is :usable(less, _) {
@@ -164,21 +164,48 @@ pub fn Advisor.choose(edit self, runway: Int?) {
 
 pub fn Advisor.restart_holds(edit self) { @better_since = List.filled(@better_since.size, none) }
 
+spec fn Advisor.is_due(
+  self,
+  rival: Int,
+  outlooks: [Outlook],
+  now: MonotonicTime,
+  preferred: Int?,
+) -> Bool {
+  outlooks[rival] is :usable(_, recent)
+    and @better_since[rival] is some(since)
+    and @qualifies(recent, now - since >= @reluctance.hold, preferred == rival, outlooks)
+}
+
 // Of the rivals that qualify, returns the preferred one, or else the one with most headwind, or the
 // first in a tie.
 fn Advisor.best_rival(self, outlooks: [Outlook], now: MonotonicTime, preferred: Int?) -> Int? {
   require outlooks.size == @better_since.size
   require if preferred is some(runway) { 0 <= runway < outlooks.size }
   claim if result is none {
-    every runway, outlook in outlooks {
-      if outlook is :usable(_, recent) and @better_since[runway] is some(since) {
-        not @qualifies(recent, now - since >= @reluctance.hold, preferred == runway, outlooks)
+    every runway in 0..outlooks.size { not @is_due(runway, outlooks, now, preferred) }
+  }
+
+  claim if result is some(best) {
+    0 <= best < outlooks.size
+      and outlooks[best] is :usable(_, _)
+      and any runway in 0..outlooks.size {
+        @is_due(runway, outlooks, now, preferred)
+          and (best == runway or (best == preferred and @chosen is none))
       }
-    }
+  }
+
+  claim if result is some(best)
+      and preferred is some(runway)
+      and outlooks[runway] is :usable(_, _) {
+    if @chosen is none or @is_due(runway, outlooks, now, preferred) { best == runway }
   }
 
   var best: (Int, Velocity)? = none
   for runway, outlook in outlooks {
+    invariant if preferred is some(calm) and calm < runway {
+      not @is_due(calm, outlooks, now, preferred)
+    }
+
     :usable(headwind, recent) = outlook else continue
     since = @better_since[runway] else continue
     has_lasted = now - since >= @reluctance.hold

@@ -77,6 +77,8 @@ pub data Config {
 pub Config is Json { null_is_none = false }
 
 pub fn Config.find_runway(self, name: Str) -> Int? {
+  claim every position, runway in @runways { (runway.name == name) == (result == position) }
+
   @runways.find_where(runway => runway.name == name)
 }
 

@@ -99,14 +99,16 @@ fn StateFile.settle(self, encoded: [u8], before: Orders) -> Outcome {
     was_synced(@path) and last holds(@path, encoded) returned true
   }
 
-  // The old orders have been saved again, or else the file was seen not to hold the new ones. That
-  // sight needs a sync if the file has been in doubt, or has been written since the failed save.
+  // The old orders have been saved again, or synced and read back, or else the file was seen not to
+  // hold the new ones. That sight needs a sync too, if anything was written first.
   claim if succeeds and result is :not_saved {
     (any io.save(saved_at, contents, durable) returned _ {
       saved_at == @path and durable and contents == encode(before)
     })
-      or (last holds(@path, encoded) returned false
-        and (was_synced(@path) or (not @is_in_doubt and io.save never called)))
+      or (was_synced(@path) and last holds(@path, encode(before)) returned true)
+      or (not @is_in_doubt
+        and last holds(@path, encoded) returned false
+        and (was_synced(@path) or io.save never called))
   }
 
   may_be_in_place = @is_in_doubt or (holds(@path, encoded) catch _ { true })
