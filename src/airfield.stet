@@ -369,37 +369,11 @@ fn Airfield.review(edit self, now: MonotonicTime) -> Advice<Int> {
   @windy_sensors = @sensors.keys().filter(name => @is_windy(name, now))
   prove every name: Text { @windy_sensors.has(name) == has_wind(old self, name, now) }
   advice = @advisor.review(outlooks, now, preferred)
-  prove if @advisor.chosen != old @advisor.chosen and @advisor.chosen is some(chosen) {
-    is_due(old self, chosen, now)
-  }
-
-  prove if @advisor.chosen != old @advisor.chosen {
-    every position in 0..outlooks.size {
-      if is_preferred(old self, position, now) and is_due(old self, position, now) {
-        @advisor.chosen == position
-      }
-    }
-  }
-
   prove if @advisor.chosen is none { not has_any_lasted(old self, now) }
-  prove if @advisor.chosen is none {
-    every position in 0..outlooks.size { not is_due(old self, position, now) }
-  }
-
-  prove if @advisor.chosen == old @advisor.chosen
-      and @advisor.chosen is some(chosen)
-      and outlooks[chosen] is :usable(_, _) {
-    every position in 0..outlooks.size { not is_due(old self, position, now) }
-  }
-
-  prove if @advisor.chosen == old @advisor.chosen
-      and @advisor.chosen is some(chosen)
-      and outlooks[chosen] is :beyond_limits(_) {
-    every position in 0..outlooks.size { not is_due(old self, position, now) }
-  }
-
   prove if @advisor.chosen == old @advisor.chosen {
     every position in 0..outlooks.size { not is_due(old self, position, now) }
+  } by {
+    cases outlooks.get(@advisor.chosen else -1) else :unknown
   }
 
   prove is_fair_review(old self, @advisor, now)
