@@ -960,6 +960,20 @@ test "an order that's in the state file, and can't be taken back, gets OK" {
   })
 }
 
+test "an unanswered order that's still in the state file takes effect only at a restart" {
+  two_strips.with_tower(() => {
+    give_order(1, "CLOSE 18")
+    faults =
+      "error(Disk.close, 1, failed(other)), disk_full(write, 2), error(Fs.read, 2, failed(other))"
+    simulate(replay: faults, () => expect send("tower", "ORDER 2 OPEN 18") == "")
+    expect ending("18") == "{no_verdict} status=closed surface=dry last=1"
+    kill()
+    start([])
+    expect ending("18") == "{no_verdict} status=open surface=dry last=2"
+    give_order(2, "OPEN 18")
+  })
+}
+
 test "whatever fails, an order that's sent again takes effect once, and outlasts a power cut" {
   two_strips.with_tower(() => {
     give_order(1, "CLOSE 27")

@@ -1,6 +1,6 @@
 #!/usr/bin/env python3
 """Gives the built server orders, with a real state file: kills in the middle of a run of orders, a
-folder that's missing, and state files that can't be used."""
+folder that's missing, a file that can't be recovered, and state files that can't be used."""
 import contextlib
 import json
 import os
@@ -78,6 +78,20 @@ def check_a_missing_folder():
         assert poll("27")["status"] == "closed"
 
 
+def check_a_file_that_cannot_be_recovered():
+    """A folder in the file's place can be neither replaced nor read."""
+    with server("blocked"), socket.socket(socket.AF_INET, socket.SOCK_DGRAM) as tower:
+        tower.settimeout(10)
+        tower.connect(("127.0.0.1", TOWER))
+        os.mkdir("blocked")
+        tower.send(b"ORDER 1 CLOSE 27")
+        tower.send(b"ORDER 2 CLOSE 09")  # Orders are taken in turn, so its reply would be second.
+        assert tower.recv(2000) == b"ERROR out_of_order order=2 last=0\n"
+        assert poll("27")["status"] == "open"
+        os.rmdir("blocked")
+        assert ask(TOWER, "ORDER 1 CLOSE 27") == "OK order=1\n"
+
+
 def check_files_that_cannot_be_used():
     good = pathlib.Path("later/orders").read_bytes()
     for contents in [b"", good[:-2], good.replace(b'"27"', b'"09"'), b"\xff" * 1_000_000]:
@@ -93,4 +107,5 @@ with open("airfield.json", "w") as file:
     json.dump({"runways": runways, "knots": {"max_crosswind": 15, "max_tailwind": 5}}, file)
 check_kills()
 check_a_missing_folder()
+check_a_file_that_cannot_be_recovered()
 check_files_that_cannot_be_used()
