@@ -24,9 +24,11 @@ The reply is one line, and the ages will vary:
 
 | Setting | Default | Meaning |
 |-|-|-|
+| `calm_runway` | none | The name of the runway that's preferred in light wind (see The advice) |
 | `knots.max_crosswind`, `knots.max_tailwind` | required | The limits, including gusts |
 | `knots.wet_crosswind`, `knots.wet_tailwind` | none | The limits for a wet runway. Give both or neither, and neither above its dry limit |
 | `knots.change_margin` | 3 | How much more headwind another runway needs |
+| `knots.light_wind` | 5 | The wind is light below this mean speed, which has to be over 0. It does nothing without `calm_runway` |
 | `seconds.hold` | 180 | How long it has to be better before it's advised (see The advice). Keep this longer than `window`, since one gust stays in the average and the peaks that long |
 | `seconds.window` | 120 | How long a sample counts, up to 600 |
 | `seconds.stale` | 15 | How long a sensor may be silent, and how long a sample is recent, up to `window` |
@@ -78,6 +80,8 @@ A refused order changes nothing. It gets `ERROR malformed`, or else `ERROR reaso
 - `no_wet_limits`, for `WET` if the config has none
 - `not_saved`, if the state file couldn't be written. The log says why
 
+If a save fails at its last step, the server puts the old state file back, or failing that syncs the new one and accepts the order. If it can be sure of neither, it logs that, keeps running and sends no reply. The order doesn't take effect in that run unless it's sent again, but **an unanswered order may take effect at a restart.**
+
 What the orders set, and the last order itself, survive a restart or a kill, and the runway in use is then the chosen one. A missing state file means no orders yet. Startup exits with 2, and leaves the file alone, if it's damaged, has a closed, wet or in-use runway that the config lacks, or has a wet one without wet limits. The file has a checksum, so don't edit it. To start afresh, stop the server and remove it.
 
 ## The advice
@@ -87,6 +91,12 @@ The *chosen* runway is the one that was last advised, unless an order or a resta
 - While it's beyond a limit, a usable one qualifies at once if it has at least as much recent headwind, and otherwise once it has been better for `hold`. Until one does, the chosen runway is advised again as soon as it's usable.
 
 Of those that qualify, the one with most mean headwind is advised. NOTES.md has the rules for the first advice, and for a chosen runway whose wind is unavailable.
+
+The wind is *light* while the mean speed at `calm_runway`, rounded as `speed` is, is under `light_wind`. That runway is then preferred, whatever the headwinds, as long as it's usable:
+- The first advice goes to it.
+- It's better than the chosen runway, and needs no margin of headwind, mean or recent. So the advice goes back to it after `hold`, also after a `USE`. It replaces a runway that's beyond a limit any sooner only if it has as much recent headwind.
+- If it qualifies at the same review as others, it wins.
+- Once it's chosen, more headwind doesn't make another runway better. That one's hold begins when the wind stops being light.
 
 ## If the machine sleeps
 When the date jumps more than a second ahead of the steady clock, the whole jump counts as time in which no sample came, and every hold starts again. So after a sleep longer than `stale`, the wind is unavailable until a sensor has warmed up again. Setting the date forward has the same effect as a sleep.
@@ -99,7 +109,8 @@ When the date jumps more than a second ahead of the steady clock, the whole jump
 - One strong gust from behind can change the runway, if it outweighs the rest of the recent wind.
 - Anyone who can reach the `--sensors` address can send samples, so keep it private.
 - Anyone who can reach the tower's address can give orders.
-- If a save fails at its last step, the server puts the old state file back, or failing that syncs the new one and accepts the order. While the disk keeps failing, a power cut may leave that file damaged. If the server can do neither, the log says so, and a restart before the next accepted order would carry out the refused one.
+- While the disk keeps failing, a power cut may leave the state file damaged.
+- A restarted server doesn't know that an order went unanswered. If the disk is still failing, a repeat may get `not_saved`, and a power cut may yet bring back the unanswered one.
 - Each server needs a state file of its own, and nothing checks that.
 - A sleep of a second or less isn't noticed, even if `stale` is shorter than that.
 
@@ -111,9 +122,10 @@ These hold for every config, from a parsed sample, poll or order up to the repor
 - **North.** If those samples are all from the northern half of the compass, the reported direction isn't in the southern half. That it's accurate, that it lies among the readings, and when it's `variable` are only tested.
 - **Limits.** A runway is reported as `within` just when it has a working sensor and none of those samples is beyond a limit for its surface. Only such a runway is advised, whatever has been ordered, and never a closed one.
 - **Advice is given.** The chosen runway is advised whenever it's within the limits. If a limit rules it out and an open one is within them, the advice is `wait` just when none qualifies. If every open runway's wind is known, the advice is never `unavailable`, and it's `no_runway` just when all the open ones are known to be beyond the limits, or none is open.
-- **The hold.** Apart from `USE` and closing the chosen runway, the advice moves just when a runway qualifies, as above, and only to such a runway. So while the chosen runway's wind is known, it never moves to one with less recent headwind, unless that one was better at every review for the config's `hold`. Each report and each accepted order makes a review, and no sample is accepted unless there was one in the last half second. The proof doesn't cover the wind between reviews. Which runway is picked, if several qualify, is only tested.
+- **The hold.** Apart from `USE` and closing the chosen runway, the advice moves just when a runway qualifies, as above, and only to such a runway. So while the chosen runway's wind is known, it never moves to one with less recent headwind, unless that one was better at every review for the config's `hold`. Each report and each accepted order makes a review, and no sample is accepted unless there was one in the last half second. The proof doesn't cover the wind between reviews. Which runway is picked, if several qualify and none is preferred, is only tested.
+- **Light wind.** The calm-wind runway is preferred, in the four ways above, just when it's usable and the mean speed of its own samples is under `light_wind`. Otherwise, or without `calm_runway`, the choice follows the usual rules. All else on this list holds with the preference too, so it never gets an unfit runway advised, or takes the advice off a usable one before the hold.
 - **Orders.** An order is acceptable just when its number is the next, its runways are known, and it neither uses a closed runway nor makes one wet without wet limits. Any other is a repeat of the last, or is refused for the first reason that applies, and changes nothing. So an old order never undoes a later one. An accepted order changes just what its verb says, for just its runways. `USE` and closing the chosen runway set the choice as above and start every hold again, and no other order touches either before its review. Samples, polls and sleeps leave the orders alone, and a report shows what they've set.
-- **Saving.** An order takes effect, and counts as accepted, only after its outcome has been written to the state file and synced. A server that starts with some orders has the runway in use as its chosen one. That the file reads back as it was saved, that a bad one is refused, and that a failed save leaves the old one are only tested. So a closed runway's staying closed across a restart is only tested.
+- **Saving.** An order takes effect, and counts as accepted, only after its outcome has been written to the state file and synced. It gets `not_saved` only after the old orders have been saved again or read back, or the file has been read and doesn't hold it. After any other failed save, it's left with no verdict and no effect. A server that starts with some orders has the runway in use as its chosen one. That the file reads back as it was saved, that a bad one is refused, that a restart after `not_saved` doesn't find the order, and that no verdict means no reply are only tested. So a closed runway's staying closed across a restart is only tested.
 - **Stuck sensors.** A sensor sticks just when its speed or its direction has stayed the same for a total of the config's `stuck`, not counting its rests in light air or the time that it was stale (see NOTES.md). It then holds no samples, stays stuck until that reading changes, and warms up again. Cups at 0 are only doubted if another sensor was working at the latest review, with a mean and a latest speed of 5 knots or more.
 - **Sleep.** If the date has jumped ahead by more than both a second and `stale`, the first sample, poll or accepted order to come leaves no sensor working until one has warmed up again, and such a poll gets no wind and no runway. That a sleep adds its length to the ages, and starts every hold again, is only tested.
 - **Datagrams.** Parsing one, recording a sample, applying an order, making a report and writing it as text never panic, and always end.
