@@ -103,36 +103,44 @@ When the date jumps more than a second ahead of the steady clock, the whole jump
 
 ## Limits
 - The wind limits include gusts. One sample beyond a limit rules a runway out until that sample leaves the window.
-- A sensor that sticks loses all of its samples, so with `window` longer than `stuck` a real gust can be forgotten early.
+- A sensor that sticks loses all of its samples, so a real gust can be forgotten early, even with the default times.
 - A gust that's refused as `too_soon` is missed, so sensors should stay well under ten samples a second.
 - An airfield's only sensor, seized at 0, reads as calm.
 - One strong gust from behind can change the runway, if it outweighs the rest of the recent wind.
 - Anyone who can reach the `--sensors` address can send samples, so keep it private.
 - Anyone who can reach the tower's address can give orders.
 - While the disk keeps failing, a power cut may leave the state file damaged.
-- A restarted server doesn't know that an order went unanswered. If the disk is still failing, a repeat may get `not_saved`, and a power cut may yet bring back the unanswered one.
+- A restarted server doesn't know that an order went unanswered. If the disk is still failing, a power cut may bring that order back after its repeat got `not_saved`, or lose it after its repeat got `OK`.
 - Each server needs a state file of its own, and nothing checks that.
 - A sleep of a second or less isn't noticed, even if `stale` is shorter than that.
 
 ## What's proved
-These hold for every config, from a parsed sample, poll or order up to the report that's then written as text. A *working* sensor is one that's neither stale, stuck nor warming up.
+These rules are proved for every config, except where they say otherwise. A *working* sensor is one that's neither stale, stuck nor warming up. A *review* is a moment when the server reconsiders its advice.
 
 - **Samples.** A sample is accepted just when its sensor is known and it isn't too old, in the future or too soon. A sensor holds each one that it accepts for the whole window, unless it sticks, and holds no others.
 - **Figures.** A wind is reported, calm or otherwise, just when one of the runway's sensors is working. Its speed, gust, components, peaks, ages and count are those of exactly the samples that the runway's own sensors hold from the window. It's `calm` just when all of those are under 1 knot.
 - **North.** If those samples are all from the northern half of the compass, the reported direction isn't in the southern half. That it's accurate, that it lies among the readings, and when it's `variable` are only tested.
 - **Limits.** A runway is reported as `within` just when it has a working sensor and none of those samples is beyond a limit for its surface. Only such a runway is advised, whatever has been ordered, and never a closed one.
-- **Advice is given.** The chosen runway is advised whenever it's within the limits. If a limit rules it out and an open one is within them, the advice is `wait` just when none qualifies. If every open runway's wind is known, the advice is never `unavailable`, and it's `no_runway` just when all the open ones are known to be beyond the limits, or none is open.
-- **The hold.** Apart from `USE` and closing the chosen runway, the advice moves just when a runway qualifies, as above, and only to such a runway. So while the chosen runway's wind is known, it never moves to one with less recent headwind, unless that one was better at every review for the config's `hold`. Each report and each accepted order makes a review, and no sample is accepted unless there was one in the last half second. The proof doesn't cover the wind between reviews. Which runway is picked, if several qualify and none is preferred, is only tested.
-- **Light wind.** The calm-wind runway is preferred, in the four ways above, just when it's usable and the mean speed of its own samples is under `light_wind`. Otherwise, or without `calm_runway`, the choice follows the usual rules. All else on this list holds with the preference too, so it never gets an unfit runway advised, or takes the advice off a usable one before the hold.
-- **Orders.** An order is acceptable just when its number is the next, its runways are known, and it neither uses a closed runway nor makes one wet without wet limits. Any other is a repeat of the last, or is refused for the first reason that applies, and changes nothing. So an old order never undoes a later one. An accepted order changes just what its verb says, for just its runways. `USE` and closing the chosen runway set the choice as above and start every hold again, and no other order touches either before its review. Samples, polls and sleeps leave the orders alone, and a report shows what they've set.
-- **Saving.** An order takes effect, and counts as accepted, only after its outcome has been written to the state file and synced. It gets `not_saved` only after the old orders have been saved again or read back, or the file has been read and doesn't hold it. After any other failed save, it's left with no verdict and no effect. A server that starts with some orders has the runway in use as its chosen one. That the file reads back as it was saved, that a bad one is refused, that a restart after `not_saved` doesn't find the order, and that no verdict means no reply are only tested. So a closed runway's staying closed across a restart is only tested.
-- **Stuck sensors.** A sensor sticks just when its speed or its direction has stayed the same for a total of the config's `stuck`, not counting its rests in light air or the time that it was stale (see NOTES.md). It then holds no samples, stays stuck until that reading changes, and warms up again. Cups at 0 are only doubted if another sensor was working at the latest review, with a mean and a latest speed of 5 knots or more.
-- **Sleep.** If the date has jumped ahead by more than both a second and `stale`, the first sample, poll or accepted order to come leaves no sensor working until one has warmed up again, and such a poll gets no wind and no runway. That a sleep adds its length to the ages, and starts every hold again, is only tested.
+- **Advice is given.** The chosen runway is advised whenever it's within the limits. If it's beyond one and another is usable, the advice is `wait` just when none qualifies. The advice is `no_runway` just when all the open runways are known to be beyond the limits, or none is open. It's never `unavailable` while every open runway's wind is known.
+- **The hold.** Apart from `USE` and closing the chosen runway, the choice moves just when a runway qualifies (see The advice), and only to such a runway. So while the chosen runway's wind is known, it never moves to one with less recent headwind, unless that one was better at every review for the whole `hold`. Which runway wins, if several qualify and none of them is preferred, is only tested.
+- **Reviews.** Each report and each accepted order makes a review, and no sample is accepted unless there was one in the last half second. Nothing is proved about the wind between reviews.
+- **Light wind.** The calm-wind runway is preferred, in the four ways under The advice, just when it's usable and the mean speed of its own samples is under `light_wind`. The other rules here still hold, and the preference never takes the advice off a usable runway before the hold.
+- **Orders.** An order is acceptable just when its number is the next, its runways are known, and it neither uses a closed runway nor makes one wet without wet limits. Any other changes nothing: it's a repeat of the last, or is refused for the first reason that applies. So an old order never undoes a later one.
+- **What an order does.** It changes just what its verb says, for just its runways. `USE` and closing the chosen runway set the choice as described and start every hold again. Other orders affect the choice and the holds only through a review. Samples, polls and sleeps leave the orders alone, and a report shows what they've set.
+- **Saving.** A new order takes effect only after it has been saved and synced, or the server has recovered from a failed save and judged it saved. That recovery is only tested, and so is the rule that the state file never holds an order that got `not_saved`.
+- **Restarts.** Given the saved orders, the airfield starts with them, and with the runway in use as its chosen one. Reading them back, refusing a damaged file and handing them to the airfield are only tested. So it's only tested that a closed runway stays closed across a restart.
+- **Stuck sensors.** A sensor sticks just when its speed or its direction has stayed the same for a total of `stuck`, not counting its rests in light air or the time that it was stale (see NOTES.md). It then holds no samples, stays stuck until that reading changes, and warms up again. A speed of 0 counts toward that only if another sensor was working at the latest review, with a mean and a latest speed of 5 knots or more.
+- **Sleep.** Once the date has jumped ahead by more than both a second and `stale`, no sensor is working until it has warmed up again. If a poll comes first, it gets no wind and no runway. That a sleep adds its length to the ages, and starts every hold again, is only tested.
 - **Datagrams.** Parsing one, recording a sample, applying an order, making a report and writing it as text never panic, and always end.
 
-The rules about time are proved a step at a time, for each sample and each review. Whole histories are tested against models of a sensor and of the advisor. The components and the limits rest on a table of sines, which is only tested.
+These are only tested, mostly by the real `main` on a simulated network, and by the scripts in test/ on the built program:
+- **What goes into the rules:** reading the config and its defaults, what a request's text means, the clocks, and working out a sample's age from its time. The config's own rules are checked at startup.
+- **What comes out:** which reply is sent, if any, and its text. That includes an order's `OK`, the reason that a sample is refused, and the word for a sensor that isn't `ok`.
+- **Whole histories.** The rules about time are proved for one sample or one review at a time. Long runs are tested against models of a sensor and of the advisor.
+- **The table of sines,** on which the components and the limits rest.
+- **The sockets:** taking orders one at a time, taking samples before polls, answering polls during a flood of samples, and the limit on polls.
 
-The protocol's text, the names for a sensor that isn't `ok`, reading the config and its defaults, the clocks, the sockets, taking orders one at a time, taking samples before polls, answering polls during a flood of samples and the limit on polls are only tested: mostly by the real `main` on a simulated network, and by the scripts in test/ on the built program. The config's own rules are checked at startup.
+[REVIEWS.md](REVIEWS.md) lists the known bugs.
 
 ## The code
 In src/, `compass` and `wind` do the arithmetic, `sensor` judges one instrument, `advisor` chooses a runway, `orders` judges the tower's orders and holds what they set, and `airfield` joins them into reports. `airfield_terms` defines the words in its claims. `protocol` has the text, `calendar` keeps the two clocks in step and finds sleeps, `station` gives the airfield its time, `state_file` saves the orders, and `serve` and `main` have the sockets.
