@@ -52,3 +52,48 @@ In a scratch copy, all 149 claims were still proved with these six slips made to
 - A restart drops the orders that it has read.
 - A sample is given a tenth of its real age.
 - An unknown sensor is told `too_old`.
+
+## 2027-01-09, a second review, of 6b1b898
+Two more bugs, neither of which needs a fault. The code hasn't changed since the review above, so its bugs stand too.
+
+All of this was seen on the built program, in real time. Unless it says otherwise, the airfield is the ticket's without `calm_runway`: four runways that share `middle`, limits of 15 and 10 knots, and the default times. A wind such as 270/8 alternates as in the ticket.
+
+### Bugs
+**1. With a slow or late sensor, the advice doesn't follow a lasting change of wind, though every report says that the sensor is `ok`.**
+
+Let `middle` send every 15 seconds, with times exactly 15,000 ms apart, each sample a few milliseconds after its time. It reads 270/8, and from second 30 on, 090/8. Poll `WIND 27` at seconds 23, 28, 33 and so on.
+
+- Right: `use:09` once 09 has been better for the hold, at about second 280. README.md lets a sensor be silent for `stale`, which is 15 seconds. A sensor that sends every 14 seconds gets `use:09` by 283.
+- Seen: still `use:27` when I stopped at 560, with `headwind=-8.0`. Every sample got `OK` and all 108 polls had `sensors=middle:ok`, so nothing warns the tower.
+- The same happens if the sensor sends every 10 seconds and its clock is 5 seconds behind, so that it's never silent for anything like `stale`. With its clock 4 seconds behind, the advice is `use:09` by 258.
+- The outcome depends on when the displays poll. With a poll half a second before each sample, both sensors did get `use:09`.
+
+**2. Datagrams that should be ignored use up a machine's polls.** This one is minor.
+
+From one IP address, send `HELLO` to the displays' address 250 times, and then `WIND 27`.
+
+- Right: a report. README.md says that a datagram that begins with any other word "is ignored", and that an address gets 20 replies a second to its polls. This one has had none.
+- Seen: no reply.
+- A user could meet this by pointing simulated sensors at the wrong port, on a machine that also has a display. With 40 stray samples a second, 25 of that display's 55 polls, sent one a second, went unanswered.
+
+### For the owner to decide
+Each of these follows README.md or NOTES.md, but could hurt a user.
+
+1. **One dead sensor can send the first advice downwind.** Give 09, 27 and 18 a sensor each, in 270/8. Let 18's send nothing, and start 27's five seconds after 09's. The first advice is `use:09` at second 190, with 8 knots of tailwind, though 27 has been usable for 175 seconds with 16 knots more headwind. It's `use:27` only from 371. Without runway 18, it's `use:27` from 15. Should the first advice go to the best usable runway, as it does to the calm-wind one?
+2. **A restart brings back a `USE` that the advice had left.** In 270/8, after `USE 09`, the advice moves to 27 at second 191. Restart at 220, and it's `use:09` from 231 to 412, with 8 knots of tailwind.
+3. **A restart forgets a gust.** With only 09 and 27, in 270/8, one sample of 180/40 at second 20 gives `no_runway`, which should last until 140. Restart at 25, and it's `use:27` from 36, with `peak_crosswind=0.2`.
+4. **Recurring gusts can keep the tower waiting, though another runway is always usable.** In 250/8, with one sample of 200/18 every 125 seconds, the advice is `wait` for 120 seconds and `use:27` for 5, over and over for the ten minutes that I ran it. Runway 18 is within the limits throughout, but those 5 seconds start its hold again.
+5. **Short outages can keep the advice on a tailwind.** If the sensor is silent for 16 seconds in every 170, no hold ever ends. After 270/8 turned to 090/8 at second 30, the advice was still `use:27` at 780.
+6. **The calm-wind runway can bring two changes in ten seconds, again and again.** With `calm_runway` 27 and a tailwind limit of 5, in 090/4, send one sample of 090/5.5 every 310 seconds. The advice goes to 09 at second 30, to 27 at 330, to 09 at 340, to 27 at 640 and to 09 at 650. Without `calm_runway` it stays `use:09`. Should the return wait longer after a gust?
+7. **A jammed sensor that twitches is never set aside.** One whose reading moves by a degree and a tenth of a knot every 100 seconds stayed `ok` for the eight minutes that I ran it.
+8. **A stranger leaves no trace.** From a second address, `ORDER 2 OPEN 27` undid the tower's `CLOSE`, and nothing was logged. Ten samples a second from there, dated 900 ms ahead, got all 20 of the real sensor's samples of 180/40 refused as `too_soon`, and the report had `middle:ok` and `use:27`.
+9. **The largest airfield can't keep up with the polls that one address is allowed.** With 256 sensors and full ten-minute windows, at 19 polls a second, replies were 22 seconds late after a minute. No sample was lost, and each order took under 0.4 seconds.
+
+### What else was tried
+Nothing more was wrong.
+- SIGTERM during a save, with the next server started before the last had gone: 5,500 times, and 36 more with slow syncs. No acknowledged order was lost.
+- One port for two options, a host name, a config from a pipe, and config keys that are misspelled, misplaced or repeated. The config, `/dev/null`, a dangling link and a loop of links as the state file.
+- Empty, oversized and two-line datagrams queued among good samples, senders that vanish before their reply, and about 60,000 requests with extreme or odd words.
+- The limit on polls, and polls from 250,000 addresses. After 900,000 samples and 3,000 orders, the server held under 4 MB.
+
+I didn't try a real sleep, a power cut, or any address but loopback.
