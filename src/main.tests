@@ -1,8 +1,9 @@
 // These tests run the real main on a simulated network and clock.
+import file_details
 import tasks
 import server/scenarios {
-  checkpoint, kill, move_clock, power_loss, read_file, read_file_bytes, run_command, send_sigterm,
-  set_disk_fault, start, udp_connect_to, wait, write_bytes, write_file,
+  checkpoint, kill, main_host, move_clock, power_loss, read_file, read_file_bytes, run_command,
+  send_sigterm, set_disk_fault, start, udp_connect_to, wait, write_bytes, write_file,
 }
 import ./orders { Verb }
 import ./wind { Knots }
@@ -821,6 +822,37 @@ test "the server won't start with a damaged state file" {
     saved = read_file("orders") else panic("the order was saved")
     write_file("orders", each("", `{}`, saved.first_bytes(30), saved.replace("18", "36")))
     expect_refusal_to_start("damaged")
+  })
+}
+
+test "the server won't start while the state file's folder is missing" {
+  options = "{arguments} --tower 127.0.0.1:8092 --state {each("disk/orders", "link")}"
+  config = "\{ {two_strips.runways}, {usual_limits} }"
+  scenarios.run(main, autostart: false, files: [("airfield.json", config)], () => {
+    main_host().run_function(() => {
+      io.make_folders("disk")
+      file_details.make_symlink("disk/orders", "link")
+    })
+
+    udp_connect_to("display", displays_port)
+    udp_connect_to("tower", tower_port)
+    first_start = checkpoint()
+    start(options.words().map(word => Text(word)))
+    give_order(1, "CLOSE 27")
+    send_sigterm()
+
+    main_host().run_function(() => io.rename("disk", "away"))
+    result = run_command(options)
+    expect result.exit_code == 2 and result.stdout == ""
+    expect result.stderr.contains("folder is missing")
+    expect not main_host().run_function(() => io.exists("disk"))
+    expect first_start.was_logged("no state file yet")
+
+    main_host().run_function(() => io.rename("away", "disk"))
+    restart = checkpoint()
+    start([])
+    expect ending("27") == "{no_verdict} status=closed surface=dry last=1"
+    expect not restart.was_logged("no state file yet")
   })
 }
 

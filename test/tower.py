@@ -65,15 +65,27 @@ def check_kills():
             time.sleep(rng.random() * 0.003)
 
 
+def expect_refusal_to_start(state):
+    run = subprocess.run(command(state), capture_output=True, timeout=10)
+    assert (run.returncode, run.stdout) == (2, b""), run
+    return run.stderr
+
+
 def check_a_missing_folder():
-    with server("later/orders"):
-        assert ask(TOWER, "ORDER 1 CLOSE 27") == "ERROR not_saved order=1 last=0\n"
-        assert poll("27")["status"] == "open"
-        os.mkdir("later")
+    os.symlink("later/orders", "link")
+    for state in ["later/orders", "link"]:
+        assert b"folder is missing" in expect_refusal_to_start(state)
+        assert not os.path.exists("later")
+
+    os.mkdir("later")
+    with server("link"):
         assert ask(TOWER, "ORDER 1 CLOSE 27") == "OK order=1\n"
-        os.rename("later", "away")
-        assert ask(TOWER, "ORDER 2 OPEN 27") == "ERROR not_saved order=2 last=1\n"
-        os.rename("away", "later")
+    for state in ["later/orders", "link"]:
+        with server(state):
+            os.rename("later", "away")
+            assert ask(TOWER, "ORDER 2 OPEN 27") == "ERROR not_saved order=2 last=1\n"
+            assert poll("27")["status"] == "closed"
+            os.rename("away", "later")
     with server("later/orders"):
         assert poll("27")["status"] == "closed"
 
@@ -96,10 +108,9 @@ def check_files_that_cannot_be_used():
     good = pathlib.Path("later/orders").read_bytes()
     for contents in [b"", good[:-2], good.replace(b'"27"', b'"09"'), b"\xff" * 1_000_000]:
         pathlib.Path("bad").write_bytes(contents)
-        run = subprocess.run(command("bad"), capture_output=True, timeout=10)
-        assert (run.returncode, run.stdout) == (2, b""), run
+        expect_refusal_to_start("bad")
         assert pathlib.Path("bad").read_bytes() == contents
-    assert subprocess.run(command("later"), capture_output=True, timeout=10).returncode == 2
+    expect_refusal_to_start("later")
 
 
 with open("airfield.json", "w") as file:
