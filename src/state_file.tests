@@ -1,3 +1,4 @@
+import file_details
 import system { FakeDisk }
 import ./orders { config_with, given }
 
@@ -19,6 +20,45 @@ test "any orders read back as they were saved" (orders: Orders) {
 
 test "a missing file means no orders, and isn't created" {
   expect load("state", layout()) == Orders() and Fs.files.is_empty()
+}
+
+// Each leads to mount/data/state.
+table Route   | path: Str {
+  direct      | "mount/data/state"
+  link        | "etc/link"
+  two_links   | "etc/link-to-link"
+  folder_link | "etc/folder/state"
+}
+
+fn Route.make(self) -> Path {
+  io.make_folders("mount/data")
+  io.make_folders("etc")
+  file_details.make_symlink("../mount/data/state", "etc/link")
+  file_details.make_symlink("link", "etc/link-to-link")
+  file_details.make_symlink("../mount/data", "etc/folder")
+  system.any_path(@path)
+}
+
+// The file's folder may go, or one above it, or the right to look in either.
+type Outage = moved | replaced_by_file | replaced_by_dead_link | denied
+
+test "however the saved orders get out of reach, a restart doesn't go ahead without them" {
+  path = each(Route.all).make()
+  expect load(path, layout()) == Orders()
+  expect StateFile(path).replace(Orders(), before()) is :saved
+  expect load(path, layout()) == before()
+
+  folder: Path = if each(true, false) { "mount" } else { "mount/data" }
+  outage = each(Outage.all)
+  if outage is not :denied { io.rename(folder, "away") }
+  match outage {
+    :moved => {}
+    :replaced_by_file => io.save(folder, "")
+    :replaced_by_dead_link => file_details.make_symlink("nowhere", folder)
+    :denied => file_details.chmod(folder, 0)
+  }
+
+  expect load(path, layout()) fails _
 }
 
 test "a file from the first version that saved orders opens" {
