@@ -44,6 +44,6 @@
 - A closed runway keeps its surface, and takes `WET` and `DRY`. Its sensors still count as other sensors for cups at 0. Reopening it doesn't put it back in use.
 - An order takes effect once it's saved. Until then, samples and polls are answered as before, and later orders wait.
 - Only the orders are saved, by the runways' names, so the config may be reordered. After a restart the sensors warm up again and every hold starts again. If no runway is in use, one is chosen afresh.
-- A state file that's empty, edited by hand or unreadable counts as damaged. If its folder is missing, the server starts, and orders get `not_saved`.
+- A state file that's empty, edited by hand or unreadable counts as damaged. At startup, a link that a save can't follow, and that leads to no file, counts as a missing folder. If the folder goes missing later, orders get `not_saved`.
 - The old state file only counts as put back once it's synced, since a power cut could otherwise bring back the new one. After an unanswered order, every order whose save fails is unanswered too, until the old file is back or an order is saved.
-- The exit code is 0 after SIGTERM, 2 for a bad option, config or state file, and 1 for any other failure.
+- The exit code is 0 after SIGTERM, 2 for a bad option, config or state file, or a missing state folder, and 1 for any other failure.

@@ -82,7 +82,7 @@ A refused order changes nothing. It gets `ERROR malformed`, or else `ERROR reaso
 
 If a save fails at its last step, the server puts the old state file back, or failing that syncs the new one and accepts the order. If it can be sure of neither, it logs that, keeps running and sends no reply. The order doesn't take effect in that run unless it's sent again, but **an unanswered order may take effect at a restart.**
 
-What the orders set, and the last order itself, survive a restart or a kill, and the runway in use is then the chosen one. A missing state file means no orders yet. Startup exits with 2, and leaves the file alone, if it's damaged, has a closed, wet or in-use runway that the config lacks, or has a wet one without wet limits. The file has a checksum, so don't edit it. To start afresh, stop the server and remove it.
+What the orders set, and the last order itself, survive a restart or a kill, and the runway in use is then the chosen one. If the state file's folder is there without the file, the server logs that and starts with no orders. Startup exits with 2 if that folder is missing, also where a link leads into it. It does so too, and leaves the file alone, if the file is damaged, has a closed, wet or in-use runway that the config lacks, or has a wet one without wet limits. The file has a checksum, so don't edit it. To start afresh, stop the server and remove it.
 
 ## The advice
 The *chosen* runway is the one that was last advised, unless an order or a restart has since changed that. A runway is *usable* if it's open and known to be within its limits. Another is *better* if it has `change_margin` more mean headwind, or is usable while the chosen one isn't. A runway's *recent headwind* is the mean headwind of its samples that are no older than `stale`, rounded as `headwind` is. It isn't reported.
@@ -109,6 +109,7 @@ When the date jumps more than a second ahead of the steady clock, the whole jump
 - One strong gust from behind can change the runway, if it outweighs the rest of the recent wind.
 - Anyone who can reach the `--sensors` address can send samples, so keep it private.
 - Anyone who can reach the tower's address can give orders.
+- An empty folder can't be told from a first start, and a mount point is empty until its disk is there. So keep the state file in a folder below the mount point, and not directly in it.
 - While the disk keeps failing, a power cut may leave the state file damaged.
 - A restarted server doesn't know that an order went unanswered. If the disk is still failing, a power cut may bring that order back after its repeat got `not_saved`, or lose it after its repeat got `OK`.
 - Each server needs a state file of its own, and nothing checks that.
@@ -128,7 +129,7 @@ These rules are proved for every config, except where they say otherwise. A *wor
 - **Orders.** An order is acceptable just when its number is the next, its runways are known, and it neither uses a closed runway nor makes one wet without wet limits. Any other changes nothing: it's a repeat of the last, or is refused for the first reason that applies. So an old order never undoes a later one.
 - **What an order does.** It changes just what its verb says, for just its runways. `USE` and closing the chosen runway set the choice as described and start every hold again. Other orders affect the choice and the holds only through a review. Samples, polls and sleeps leave the orders alone, and a report shows what they've set.
 - **Saving.** A new order takes effect only after it has been saved and synced, or the server has recovered from a failed save and judged it saved. That recovery is only tested, and so is the rule that the state file never holds an order that got `not_saved`.
-- **Restarts.** Given the saved orders, the airfield starts with them, and with the runway in use as its chosen one. Reading them back, refusing a damaged file and handing them to the airfield are only tested. So it's only tested that a closed runway stays closed across a restart.
+- **Restarts.** Given the saved orders, the airfield starts with them, and with the runway in use as its chosen one. Reading them back, refusing a damaged file or a missing folder, and handing them to the airfield are only tested. So it's only tested that a closed runway stays closed across a restart.
 - **Stuck sensors.** A sensor sticks just when its speed or its direction has stayed the same for a total of `stuck`, not counting its rests in light air or the time that it was stale (see NOTES.md). It then holds no samples, stays stuck until that reading changes, and warms up again. A speed of 0 counts toward that only if another sensor was working at the latest review, with a mean and a latest speed of 5 knots or more.
 - **Sleep.** Once the date has jumped ahead by more than both a second and `stale`, no sensor is working until it has warmed up again. If a poll comes first, it gets no wind and no runway. That a sleep adds its length to the ages, and starts every hold again, is only tested.
 - **Datagrams.** Parsing one, recording a sample, applying an order, making a report and writing it as text never panic, and always end.

@@ -1,15 +1,18 @@
 // Keeps the tower's orders across restarts. The file is one line: a checksum, and then JSON.
 import crc
+import file_details
 import io
 import json
+import unix { FileInfo }
 import ./config { Config }
 import ./orders { Orders }
 
-pub type Unusable = unreadable(io.Error) | damaged | misfit
+pub type Unusable = no_folder | unreadable(io.Error) | damaged | misfit
 
 pub Unusable is Shown {
   fn text(self) -> LogLine {
     match self {
+      :no_folder => "the state file's folder is missing, or can't be reached"
       :unreadable(error) => "can't read the state file: {error}"
       :damaged => "the state file is damaged"
       :misfit =>
@@ -32,9 +35,13 @@ fn decode(contents: [u8]) -> Orders? {
 pub fn load(path: Path, config: Config) -> Orders {
   claim if succeeds { result.fit(config) }
 
+  // This comes first, or a disk that arrived just after the read would pass for a first start.
+  had_folder = has_folder(path)
   contents = io.read(path) catch e {
-    if e.reason is :missing { return Orders() }
-    fail Unusable.unreadable(e)
+    if e.reason is not :missing { fail Unusable.unreadable(e) }
+    if not had_folder { fail Unusable.no_folder }
+    Log.line("there's no state file yet, so no orders are in effect")
+    return Orders()
   }
 
   orders = decode(contents) else fail Unusable.damaged
@@ -43,6 +50,13 @@ pub fn load(path: Path, config: Config) -> Orders {
   // The last run may have been killed before its last sync, and a repeat of that order gets an OK.
   sync(path) catch e { Log.line("can't sync the state file: {e}") }
   orders
+}
+
+// Whether there's a folder where a save would put the file. A link that leads into a missing one is
+// `denied`, like any other that a save can't follow.
+fn has_folder(path: Path) -> Bool {
+  file = file_details.resolve_link(path) catch _ { return false }
+  FileInfo.open_parent(file, :read) is :ok(_)
 }
 
 // After `not_saved` the file has the old orders. After `in_doubt` a restart may find either.
