@@ -147,6 +147,17 @@ test "a file that's put back but can't be synced stays in doubt, until a save wo
   expect load("state", layout()) == before()
 }
 
+// The new file is in place but not synced, and there's no room to put the old one back.
+test "an order that recovery finds saved outlasts a power cut, by any route to the file" {
+  path = each(Route.all).make()
+  expect StateFile(path).replace(Orders(), before()) is :saved
+  io.save(path, encode(after()), durable: false)
+  Fs.free_bytes = 0
+  expect StateFile(path).settle(encode(after()), before()) is :saved
+  Disk.restart(each(0..10))
+  expect load(path, layout()) == after()
+}
+
 test "while the file holds an unanswered order, no other with its number is refused" {
   expect save(Orders(), after()) is :saved
   Fs.free_bytes = 0
