@@ -102,7 +102,9 @@ pub fn StateFile.replace(edit self, before: Orders, after: Orders) -> Outcome {
 }
 
 spec fn was_synced(path: Path) -> Bool {
-  io.sync(path) returned _ and io.sync_parent(path) returned _
+  io.sync(path) returned _ and any file_details.resolve_link(given) returned file {
+    given == path and io.sync_parent(file) returned _
+  }
 }
 
 // A save can fail at its last sync, with the new file already in place, and a restart would then
@@ -150,5 +152,5 @@ fn holds(path: Path, contents: [u8]) -> Bool {
 
 fn sync(path: Path) {
   io.sync(path)
-  io.sync_parent(path)
+  io.sync_parent(file_details.resolve_link(path))
 }

@@ -36,6 +36,7 @@ fn Route.make(self) -> Path {
   file_details.make_symlink("../mount/data/state", "etc/link")
   file_details.make_symlink("link", "etc/link-to-link")
   file_details.make_symlink("../mount/data", "etc/folder")
+  io.sync("etc")
   system.any_path(@path)
 }
 
