@@ -1162,6 +1162,19 @@ test "only the calm-wind runway's own wind says whether the wind is light" {
   })
 }
 
+test "cups that are seized at 0 don't attract the advice to the calm-wind runway" {
+  cases: List<(Knots, Knots, Text)> = [(20, 0, "use:09"), (4, 0, "use:27"), (6, 4, "use:27")]
+  (west, east, advised) = each(cases)
+  strip.with_tower(calm_settings(), () => {
+    advice = strip.watch(401, (sensor, second) => {
+      speed = if sensor == "west" { west } else { east }
+      if speed == 0 { "90 0" } else { wavering(90, speed, second) }
+    })
+
+    expect advice == [(0, "unavailable"), (10, advised)]
+  })
+}
+
 test "a calm-wind runway whose sensor is silent isn't taken to be in light wind" {
   west_only = Layout { ..strip, sensors: ["west"] }
   with_config(strip.runways, calm_settings(), () => {
