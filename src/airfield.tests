@@ -516,6 +516,42 @@ test "a calm-wind runway changes only the advice, and not even that until the wi
   }
 }
 
+type Windy = Speed where 5.1 <= it <= 30
+
+// The run outlasts the time that the cups take to be found stuck, and a hold after that.
+test "a calm-wind runway changes nothing while its cups are seized in a real wind" (
+  direction: Degrees,
+  speed: Windy,
+) {
+  (seized, working) =
+    each(("east", "west"), ("east", "middle"), ("east", "west middle"), ("middle", "west east"))
+  var feeds: List<Feed> = [:frozen(seized, 90, 0)]
+  for name in working.words() { feeds.push(:lively(name, direction, speed)) }
+
+  timing = Timing { ..brisk, stuck: 8s }
+  var trial = Trial(timing, calm_runway: "27"), plain = Trial(timing)
+  for _ in 0..20 {
+    trial.run(1s, feeds)
+    plain.run(1s, feeds)
+    expect trial.advice() == plain.advice()
+  }
+}
+
+test "cups at 0 are doubted only while both they and a sensor that has wind are ok" {
+  var trial = Trial(calm_runway: "27")
+  calm: List<Feed> = [:lively("middle", 90, 2)]
+  (seized, blowing) = (Feed.frozen("east", 90, 0), Feed.lively("west", 90, 12))
+  trial.run(20s, calm + [seized, blowing])
+  expect trial.advice() == :use("09")
+
+  // The other falls silent, and the hold runs from when it's stale.
+  rest = calm + [each(seized, blowing)]
+  trial.run(195s, rest)
+  expect trial.advice() == :use("09")
+  trial.run(1s, rest)
+  expect trial.advice() == :use("27")
+}
+
 // Its mean is 4.95 or 4.925.
 test "the mean speed is rounded as it's reported before it's judged light" {
   cases: List<(Duration, Knots, Name)> = [(2s, 5, "09"), (1s, 4.9, "27")]

@@ -163,6 +163,17 @@ spec fn is_preferred(airfield: Airfield, position: Int?, now: MonotonicTime) -> 
     and is_observed(airfield, runway, now)
     and wind.speed_tenths(winds_of(samples_for(airfield, runway, now)))
       < airfield.config.knots.light_wind.units
+    and not may_be_seized(airfield, runway, now)
+}
+
+// One of the runway's working sensors reads 0, while some other sensor has wind.
+spec fn may_be_seized(airfield: Airfield, runway: Runway, now: MonotonicTime) -> Bool {
+  any name in runway.sensors {
+    is_working(airfield, name, now)
+      and airfield.sensors.get(name) is some(sensor)
+      and sensor.latest.wind.speed == 0
+      and any other, _ in airfield.sensors { other != name and has_wind(airfield, other, now) }
+  }
 }
 
 // It's usable, and either the chosen runway isn't, or it's preferred, or neither is preferred and
