@@ -388,8 +388,21 @@ fn Airfield.preferred(self, now: MonotonicTime) -> Int? {
   }
 
   position = try @config.find_runway(try @config.calm_runway)
-  evidence = try @evidence(@config.runways[position], now)
-  if evidence.summary.speed < @config.knots.light_wind { position } else { none }
+  runway = @config.runways[position]
+  evidence = try @evidence(runway, now)
+  is_light = evidence.summary.speed < @config.knots.light_wind
+  if is_light and not @has_doubtful_cups(runway, now) { position } else { none }
+}
+
+// Cups that are seized at 0 take a while to be found stuck, and until then they look like a calm.
+fn Airfield.has_doubtful_cups(self, runway: Runway, now: MonotonicTime) -> Bool {
+  claim result == may_be_seized(self, runway, now)
+
+  reads_zero = runway.sensors.any(name => {
+    @health(name, now) is :ok and @sensors.get(name)?.latest.wind.speed == 0
+  })
+
+  reads_zero and @sensors.any((name, _) => @is_windy(name, now))
 }
 
 fn Airfield.outlooks(self, now: MonotonicTime) -> List<Outlook> {
