@@ -1092,12 +1092,25 @@ test "a lull that's shorter than the hold doesn't bring the calm-wind runway bac
   })
 }
 
-// NOTES.md asks the owner about this.
-test "a lull that lasted the hold brings the calm-wind runway back, though the wind is rising" {
+test "a lull that has ended doesn't bring the calm-wind runway back, though it lasted the hold" {
+  cases: List<(Knots, Knots, Int)> = [(5.5, 0.5, 100), (8, 2, 200)]
+  (wind, lull, ends) = each(cases)
+  with_calm_runway(90, wind, first: "09", () => {
+    advice = two_strips.watch(501, (_, second) => {
+      wavering(90, if second < ends { lull } else { wind }, second)
+    })
+
+    expect advice == [(0, "use:09")]
+  })
+}
+
+test "a puff delays the calm-wind runway until the recent wind is light, and not for another hold" {
   with_calm_runway(90, 8, first: "09", () => {
-    advice =
-      two_strips.watch(501, (_, second) => wavering(90, if second < 200 { 2 } else { 8 }, second))
-    expect advice == [(0, "use:09"), (241, "use:27"), (438, "use:09")]
+    advice = two_strips.watch(501, (_, second) => {
+      wavering(90, if 225 <= second <= 244 { 8 } else { 2 }, second)
+    })
+
+    expect advice == [(0, "use:09"), (252, "use:27")]
   })
 }
 
