@@ -358,6 +358,16 @@ fn Airfield.review(edit self, now: MonotonicTime) -> Advice<Int> {
       and now - since >= @config.seconds.hold
   }
 
+  // The recent wind still gives a reason for such a change: it favors the new runway, or is light.
+  claim if is_usable(old self, old @advisor.chosen, now)
+      and @advisor.chosen != old @advisor.chosen {
+    runway_at(old self, old @advisor.chosen) is some(left)
+      and runway_at(old self, @advisor.chosen) is some(taken)
+      and (recent_tenths(old self, taken, now) - recent_tenths(old self, left, now)
+          >= @config.knots.change_margin.units
+        or (@config.calm_runway == taken.name and is_recently_light(old self, taken, now)))
+  }
+
   outlooks = @outlooks(now)
   preferred = @preferred(now)
   prove every position in 0..outlooks.size {

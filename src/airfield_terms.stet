@@ -82,6 +82,11 @@ spec fn recent_tenths(airfield: Airfield, runway: Runway, now: MonotonicTime) ->
   wind.headwind_tenths(winds, runway.heading)
 }
 
+spec fn is_recently_light(airfield: Airfield, runway: Runway, now: MonotonicTime) -> Bool {
+  winds = winds_within(samples_for(airfield, runway, now), airfield.config.seconds.stale, now)
+  wind.speed_tenths(winds) < airfield.config.knots.light_wind.units
+}
+
 spec fn is_open(airfield: Airfield, runway: Runway) -> Bool {
   not airfield.orders.closed.has(runway.name)
 }
@@ -214,7 +219,8 @@ spec fn is_due(airfield: Airfield, position: Int, now: MonotonicTime) -> Bool {
 
   gain = recent_tenths(airfield, rival, now) - recent_tenths(airfield, chosen, now)
   if is_safe(airfield, chosen, now) {
-    is_lasting and (is_calm or gain >= airfield.config.knots.change_margin.units)
+    is_still_calm = is_calm and is_recently_light(airfield, rival, now)
+    is_lasting and (is_still_calm or gain >= airfield.config.knots.change_margin.units)
   } else {
     is_lasting or gain >= 0
   }
