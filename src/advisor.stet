@@ -9,6 +9,11 @@ pub type Outlook =
   | beyond_limits(recent: Velocity)
   | usable(headwind: Velocity, recent: Velocity)
 
+// What a review goes by. `preferred` is the calm-wind runway, while the wind is light. It still has
+// to be usable.
+pub data View { outlooks: List<Outlook>, preferred: Int? = none }
+  where if preferred is some(runway) { 0 <= runway < outlooks.size }
+
 // `wait` means that the chosen runway is beyond the limits, and no usable one qualifies yet.
 // `no_runway` means that every open one is known to be beyond them.
 pub type Advice<Runway> = use(Runway) | wait | no_runway | unavailable
@@ -33,7 +38,8 @@ pub fn Advisor.new(runways: Size, reluctance: Reluctance) -> Advisor {
 }
 
 // Headwind doesn't count between the preferred runway and another.
-pub spec fn Advisor.is_beaten_by(self, rival: Int, outlooks: [Outlook], preferred: Int?) -> Bool {
+pub spec fn Advisor.is_beaten_by(self, rival: Int, view: View) -> Bool {
+  View { outlooks, preferred } = view
   @chosen != rival
     and outlooks[rival] is :usable(more, _)
     and if @chosen_outlook(outlooks) is :usable(less, _) {
@@ -42,7 +48,8 @@ pub spec fn Advisor.is_beaten_by(self, rival: Int, outlooks: [Outlook], preferre
 }
 
 // Only against a usable runway does the recent wind have to show the margin too.
-spec fn Advisor.is_still_beaten_by(self, rival: Int, outlooks: [Outlook], preferred: Int?) -> Bool {
+spec fn Advisor.is_still_beaten_by(self, rival: Int, view: View) -> Bool {
+  View { outlooks, preferred } = view
   outlooks[rival] is :usable(_, more)
     and if @chosen_outlook(outlooks) is :usable(_, less) {
       preferred == rival or more >= less + @reluctance.margin
@@ -57,15 +64,10 @@ spec fn can_stand_in(rival: Outlook, current: Outlook) -> Bool {
   rival is :usable(_, more) and current is :beyond_limits(less) and more >= less
 }
 
-// `preferred` is the calm-wind runway, while the wind is light. It still has to be usable.
-pub fn Advisor.review(
-  edit self,
-  outlooks: [Outlook],
-  now: MonotonicTime,
-  preferred: Int? = none,
-) -> Advice<Int> {
-  require outlooks.size == @better_since.size
-  require if preferred is some(runway) { 0 <= runway < outlooks.size }
+pub fn Advisor.review(edit self, view: View, now: MonotonicTime) -> Advice<Int> {
+  require view.outlooks.size == @better_since.size
+  spec outlooks = view.outlooks
+  spec preferred = view.preferred
   claim @better_since.size == outlooks.size and @reluctance == old @reluctance
   spec before = (old self).chosen_outlook(outlooks)
 
@@ -87,8 +89,8 @@ pub fn Advisor.review(
   // in, it has been better for the hold.
   claim if old @chosen is not none and @chosen != old @chosen {
     @chosen is some(runway)
-      and (old self).is_beaten_by(runway, outlooks, preferred)
-      and (old self).is_still_beaten_by(runway, outlooks, preferred)
+      and (old self).is_beaten_by(runway, view)
+      and (old self).is_still_beaten_by(runway, view)
       and (can_stand_in(outlooks[runway], before) or (old self).has_waited(runway, now))
   }
 
@@ -96,7 +98,7 @@ pub fn Advisor.review(
   claim every runway, time in @better_since {
     if time is some(since) {
       @chosen == old @chosen
-        and (old self).is_beaten_by(runway, outlooks, preferred)
+        and (old self).is_beaten_by(runway, view)
         and since == ((old @better_since)[runway] else now)
     }
   }
@@ -104,11 +106,9 @@ pub fn Advisor.review(
   // Otherwise it's kept, and only the recent wind holds back a runway that has lasted the hold.
   claim if @chosen == old @chosen {
     every runway in 0..outlooks.size {
-      if (old self).is_beaten_by(runway, outlooks, preferred) {
+      if (old self).is_beaten_by(runway, view) {
         @better_since[runway] is some(since)
-          and if (old self).is_still_beaten_by(runway, outlooks, preferred) {
-            now - since < @reluctance.hold
-          }
+          and if (old self).is_still_beaten_by(runway, view) { now - since < @reluctance.hold }
       }
     }
   }
@@ -129,7 +129,7 @@ pub fn Advisor.review(
 
   // The preferred runway is the first choice, and wins any change that it qualifies for.
   claim if preferred is some(runway) and @chosen != old @chosen {
-    if (old self).is_beaten_by(runway, outlooks, preferred)
+    if (old self).is_beaten_by(runway, view)
         and (old @chosen is none
           or can_stand_in(outlooks[runway], before)
           or (old self).has_waited(runway, now)) {
@@ -140,18 +140,17 @@ pub fn Advisor.review(
   // The choice only moves to a usable runway, which is then advised.
   claim if @chosen != old @chosen { result is :use(_) }
 
-  current = @chosen_outlook(outlooks)
-  for runway, outlook in outlooks {
-    is_rival = @chosen != runway and @is_better(runway, outlook, current, preferred)
+  for runway in 0..view.outlooks.size {
+    is_rival = @is_better(runway, view)
     @better_since[runway] = if is_rival { @better_since[runway] else now } else { none }
   }
 
-  if @best_rival(outlooks, now, preferred) is some(runway) {
+  if @best_rival(view, now) is some(runway) {
     @chosen = runway
     @restart_holds()
   }
 
-  @advice(outlooks)
+  @advice(view.outlooks)
 }
 
 // Overrules the advisor's own choice. With none, the rules for the first choice apply again.
@@ -164,77 +163,62 @@ pub fn Advisor.choose(edit self, runway: Int?) {
 
 pub fn Advisor.restart_holds(edit self) { @better_since = List.filled(@better_since.size, none) }
 
-spec fn Advisor.is_due(
-  self,
-  rival: Int,
-  outlooks: [Outlook],
-  now: MonotonicTime,
-  preferred: Int?,
-) -> Bool {
-  outlooks[rival] is :usable(_, recent)
-    and @better_since[rival] is some(since)
-    and @qualifies(recent, now - since >= @reluctance.hold, preferred == rival, outlooks)
+spec fn Advisor.is_due(self, rival: Int, view: View, now: MonotonicTime) -> Bool {
+  @better_since[rival] is some(since) and @qualifies(rival, now - since >= @reluctance.hold, view)
 }
 
 // Of the rivals that qualify, returns the preferred one, or else the one with most headwind, or the
 // first in a tie.
-fn Advisor.best_rival(self, outlooks: [Outlook], now: MonotonicTime, preferred: Int?) -> Int? {
-  require outlooks.size == @better_since.size
-  require if preferred is some(runway) { 0 <= runway < outlooks.size }
+fn Advisor.best_rival(self, view: View, now: MonotonicTime) -> Int? {
+  require view.outlooks.size == @better_since.size
   claim if result is none {
-    every runway in 0..outlooks.size { not @is_due(runway, outlooks, now, preferred) }
+    every runway in 0..view.outlooks.size { not @is_due(runway, view, now) }
   }
 
   claim if result is some(best) {
-    0 <= best < outlooks.size
-      and outlooks[best] is :usable(_, _)
-      and any runway in 0..outlooks.size {
-        @is_due(runway, outlooks, now, preferred)
-          and (best == runway or (best == preferred and @chosen is none))
+    0 <= best < view.outlooks.size
+      and view.outlooks[best] is :usable(_, _)
+      and any runway in 0..view.outlooks.size {
+        @is_due(runway, view, now)
+          and (best == runway or (best == view.preferred and @chosen is none))
       }
   }
 
   claim if result is some(best)
-      and preferred is some(runway)
-      and outlooks[runway] is :usable(_, _) {
-    if @chosen is none or @is_due(runway, outlooks, now, preferred) { best == runway }
+      and view.preferred is some(runway)
+      and view.outlooks[runway] is :usable(_, _) {
+    if @chosen is none or @is_due(runway, view, now) { best == runway }
   }
 
   var best: (Int, Velocity)? = none
-  for runway, outlook in outlooks {
-    invariant if preferred is some(calm) and calm < runway {
-      not @is_due(calm, outlooks, now, preferred)
-    }
+  for runway, outlook in view.outlooks {
+    invariant if view.preferred is some(calm) and calm < runway { not @is_due(calm, view, now) }
 
-    :usable(headwind, recent) = outlook else continue
+    :usable(headwind, _) = outlook else continue
     since = @better_since[runway] else continue
     has_lasted = now - since >= @reluctance.hold
-    if not @qualifies(recent, has_lasted, is_preferred: preferred == runway, outlooks) { continue }
-    if preferred == runway { return runway }
+    if not @qualifies(runway, has_lasted, view) { continue }
+    if view.preferred == runway { return runway }
     if best is some((_, most)) and most >= headwind { continue }
     best = (runway, headwind)
   }
 
   // The first choice goes to the preferred runway even if it's another that has lasted.
   is_first_choice = @chosen is none and best is not none
-  if is_first_choice and preferred is some(runway) and outlooks[runway] is :usable(_, _) {
+  if is_first_choice and view.preferred is some(runway) and view.outlooks[runway] is :usable(_, _) {
     return runway
   }
 
   best?.0
 }
 
-// Whether a better runway, which has that recent headwind, may replace the chosen one.
-fn Advisor.qualifies(
-  self,
-  recent: Velocity,
-  has_lasted: Bool,
-  is_preferred: Bool,
-  outlooks: [Outlook],
-) -> Bool {
-  require outlooks.size == @better_since.size
+// Whether that runway, which is better, may replace the chosen one.
+fn Advisor.qualifies(self, runway: Int, has_lasted: Bool, view: View) -> Bool {
+  require 0 <= runway < view.outlooks.size == @better_since.size
 
-  match @chosen_outlook(outlooks) {
+  :usable(_, recent) = view.outlooks[runway] else return false
+  is_preferred = view.preferred == runway
+  match @chosen_outlook(view.outlooks) {
     // A strong shift keeps the window's mean up long after it has ended.
     :usable(_, to_beat) => has_lasted and (is_preferred or recent - to_beat >= @reluctance.margin)
 
@@ -244,7 +228,7 @@ fn Advisor.qualifies(
 
     // The first choice waits to hear of every open runway, or it would go to whichever sensor
     // starts first.
-    :unknown | :closed => has_lasted or (@chosen is none and not outlooks.has(:unknown))
+    :unknown | :closed => has_lasted or (@chosen is none and not view.outlooks.has(:unknown))
   }
 }
 
@@ -254,12 +238,15 @@ fn Advisor.chosen_outlook(self, outlooks: [Outlook]) -> Outlook {
   if @chosen is some(runway) { outlooks[runway] } else { :unknown }
 }
 
-// Whether that runway, whose outlook is `rival`, is better than the chosen one.
-fn Advisor.is_better(self, runway: Int, rival: Outlook, current: Outlook, preferred: Int?) -> Bool {
-  :usable(rival_headwind, _) = rival else return false
-  :usable(current_headwind, _) = current else return true
-  if preferred == runway { return true }
-  preferred != @chosen and rival_headwind - current_headwind >= @reluctance.margin
+// Whether that runway is better than the chosen one.
+fn Advisor.is_better(self, runway: Int, view: View) -> Bool {
+  require 0 <= runway < view.outlooks.size == @better_since.size
+
+  if @chosen == runway { return false }
+  :usable(rival_headwind, _) = view.outlooks[runway] else return false
+  :usable(current_headwind, _) = @chosen_outlook(view.outlooks) else return true
+  if view.preferred == runway { return true }
+  view.preferred != @chosen and rival_headwind - current_headwind >= @reluctance.margin
 }
 
 fn Advisor.advice(self, outlooks: [Outlook]) -> Advice<Int> {

@@ -5,156 +5,161 @@ fn at(seconds: Int) -> MonotonicTime { MonotonicTime.distant_past() + 24h + 1s *
 // A usable runway whose wind hasn't shifted.
 fn steady(headwind: Velocity) -> Outlook { :usable(headwind, headwind) }
 
+fn Advisor.see(
+  edit self,
+  outlooks: [Outlook],
+  now: MonotonicTime,
+  preferred: Int? = none,
+) -> Advice<Int> {
+  @review(View { outlooks, preferred }, now)
+}
+
 // An advisor for three runways, which has chosen the first.
 fn using_first() -> Advisor {
   var advisor = Advisor(3, reluctance)
-  expect advisor.review([steady(5), steady(5), steady(0)], at(0)) == :use(0)
+  expect advisor.see([steady(5), steady(5), steady(0)], at(0)) == :use(0)
   advisor
 }
 
 test "a better runway is advised once it has been better for the whole hold" {
   var advisor = using_first()
   outlooks: List<Outlook> = [steady(1), steady(4), steady(3.9)]
-  expect advisor.review(outlooks, at(10)) == :use(0)
-  expect advisor.review(outlooks, at(189)) == :use(0)
-  expect advisor.review(outlooks, at(190)) == :use(1)
+  expect advisor.see(outlooks, at(10)) == :use(0)
+  expect advisor.see(outlooks, at(189)) == :use(0)
+  expect advisor.see(outlooks, at(190)) == :use(1)
 }
 
 test "a lapse starts the hold again" {
   var advisor = using_first()
   better: List<Outlook> = [steady(1), steady(9), :unknown]
-  _ = advisor.review(better, at(10))
-  _ = advisor.review(
-    [steady(1), each(steady(3.9), :unknown, :beyond_limits(-2)), :unknown],
-    at(100),
-  )
-  _ = advisor.review(better, at(101))
-  expect advisor.review(better, at(280)) == :use(0)
-  expect advisor.review(better, at(281)) == :use(1)
+  _ = advisor.see(better, at(10))
+  _ = advisor.see([steady(1), each(steady(3.9), :unknown, :beyond_limits(-2)), :unknown], at(100))
+  _ = advisor.see(better, at(101))
+  expect advisor.see(better, at(280)) == :use(0)
+  expect advisor.see(better, at(281)) == :use(1)
 }
 
 test "a runway that has lasted waits for the recent wind, and its hold doesn't start again" {
   var advisor = using_first()
   faded: List<Outlook> = [steady(1), :usable(9, 3.9), :unknown]
-  expect advisor.review(faded, at(10)) == :use(0)
-  expect advisor.review(faded, at(190)) == :use(0)
-  expect advisor.review([steady(1), :usable(9, 4), :unknown], at(191)) == :use(1)
+  expect advisor.see(faded, at(10)) == :use(0)
+  expect advisor.see(faded, at(190)) == :use(0)
+  expect advisor.see([steady(1), :usable(9, 4), :unknown], at(191)) == :use(1)
 }
 
 test "two rivals that take turns at being best don't hold each other back" {
   var advisor = using_first()
-  _ = advisor.review([steady(0), steady(9), steady(8)], at(0))
-  _ = advisor.review([steady(0), steady(8), steady(9)], at(100))
-  expect advisor.review([steady(0), steady(8), steady(9)], at(180)) == :use(2)
+  _ = advisor.see([steady(0), steady(9), steady(8)], at(0))
+  _ = advisor.see([steady(0), steady(8), steady(9)], at(100))
+  expect advisor.see([steady(0), steady(8), steady(9)], at(180)) == :use(2)
 }
 
 test "a runway beyond the limits is given up at once, even if no other will do" {
-  expect using_first().review([:beyond_limits(-2), steady(-4), steady(-2)], at(1)) == :use(2)
-  expect using_first().review([:beyond_limits(-2), :beyond_limits(-2), :unknown], at(1))
+  expect using_first().see([:beyond_limits(-2), steady(-4), steady(-2)], at(1)) == :use(2)
+  expect using_first().see([:beyond_limits(-2), :beyond_limits(-2), :unknown], at(1))
     == :unavailable
 
   var advisor = using_first()
-  expect advisor.review([:beyond_limits(-2), :beyond_limits(-2), :beyond_limits(-2)], at(1))
+  expect advisor.see([:beyond_limits(-2), :beyond_limits(-2), :beyond_limits(-2)], at(1))
     == :no_runway
-  expect advisor.review([steady(0), steady(1), steady(2)], at(2)) == :use(0)
+  expect advisor.see([steady(0), steady(1), steady(2)], at(2)) == :use(0)
 }
 
 test "a runway with less recent headwind replaces one beyond the limits only after the hold" {
   var advisor = using_first()
   outlooks: List<Outlook> = [:beyond_limits(4), :usable(9, 3.9), :unknown]
-  expect advisor.review(outlooks, at(10)) == :wait
-  expect advisor.review(outlooks, at(189)) == :wait
-  expect advisor.review(outlooks, at(190)) == :use(1)
+  expect advisor.see(outlooks, at(10)) == :wait
+  expect advisor.see(outlooks, at(189)) == :wait
+  expect advisor.see(outlooks, at(190)) == :use(1)
 }
 
 test "of the runways that qualify, the one with most mean headwind is picked" {
-  expect using_first().review([:beyond_limits(4), :usable(9, 3.9), :usable(1, 4)], at(1)) == :use(2)
-  expect using_first().review([:beyond_limits(4), :usable(1, 9), :usable(2, 4)], at(1)) == :use(2)
+  expect using_first().see([:beyond_limits(4), :usable(9, 3.9), :usable(1, 4)], at(1)) == :use(2)
+  expect using_first().see([:beyond_limits(4), :usable(1, 9), :usable(2, 4)], at(1)) == :use(2)
 }
 
 test "a short outage doesn't change the runway, but a long one does" {
   var advisor = using_first()
   outage: List<Outlook> = [:unknown, steady(5), steady(0)]
-  expect advisor.review(outage, at(10)) == :unavailable
-  expect advisor.review([steady(5), steady(5), steady(0)], at(100)) == :use(0)
-  expect advisor.review(outage, at(110)) == :unavailable
-  expect advisor.review(outage, at(290)) == :use(1)
+  expect advisor.see(outage, at(10)) == :unavailable
+  expect advisor.see([steady(5), steady(5), steady(0)], at(100)) == :use(0)
+  expect advisor.see(outage, at(110)) == :unavailable
+  expect advisor.see(outage, at(290)) == :use(1)
 }
 
 test "the first choice doesn't go to whichever sensor starts first" {
   var advisor = Advisor(2, reluctance)
-  expect advisor.review([steady(-4), :unknown], at(0)) == :unavailable
-  expect advisor.review([steady(-4), steady(4)], at(1)) == :use(1)
+  expect advisor.see([steady(-4), :unknown], at(0)) == :unavailable
+  expect advisor.see([steady(-4), steady(4)], at(1)) == :use(1)
 }
 
 test "a closed runway delays nothing, and is no reason to hope for one" {
   var advisor = Advisor(2, reluctance)
-  expect advisor.review([:closed, :closed], at(0)) == :no_runway
-  expect advisor.review([:beyond_limits(0), :closed], at(0)) == :no_runway
-  expect advisor.review([:unknown, :closed], at(0)) == :unavailable
-  expect advisor.review([steady(-4), :closed], at(0)) == :use(0)
-  expect advisor.review([:beyond_limits(0), :closed], at(1)) == :no_runway
+  expect advisor.see([:closed, :closed], at(0)) == :no_runway
+  expect advisor.see([:beyond_limits(0), :closed], at(0)) == :no_runway
+  expect advisor.see([:unknown, :closed], at(0)) == :unavailable
+  expect advisor.see([steady(-4), :closed], at(0)) == :use(0)
+  expect advisor.see([:beyond_limits(0), :closed], at(1)) == :no_runway
 }
 
 test "a choice from outside starts every hold again, even if it's the same choice" {
   var advisor = using_first()
   outlooks: List<Outlook> = [steady(1), steady(9), steady(0)]
-  _ = advisor.review(outlooks, at(10))
+  _ = advisor.see(outlooks, at(10))
   runway = each(0, 2)
   advisor.choose(runway)
-  expect advisor.review(outlooks, at(100)) == :use(runway)
-  expect advisor.review(outlooks, at(279)) == :use(runway)
-  expect advisor.review(outlooks, at(280)) == :use(1)
+  expect advisor.see(outlooks, at(100)) == :use(runway)
+  expect advisor.see(outlooks, at(279)) == :use(runway)
+  expect advisor.see(outlooks, at(280)) == :use(1)
 }
 
 test "the preferred runway needs the hold but no margin, and headwind doesn't then beat it" {
   var advisor = using_first()
   outlooks: List<Outlook> = [steady(4), steady(-4), steady(0)]
-  expect advisor.review(outlooks, at(10), preferred: 1) == :use(0)
-  expect advisor.review(outlooks, at(189), preferred: 1) == :use(0)
-  expect advisor.review(outlooks, at(190), preferred: 1) == :use(1)
-  expect advisor.review(outlooks, at(200), preferred: 1) == :use(1)
-  expect advisor.review(outlooks, at(1000), preferred: 1) == :use(1)
-  expect advisor.review(outlooks, at(1001)) == :use(1)
-  expect advisor.review(outlooks, at(1180)) == :use(1)
-  expect advisor.review(outlooks, at(1181)) == :use(0)
+  expect advisor.see(outlooks, at(10), preferred: 1) == :use(0)
+  expect advisor.see(outlooks, at(189), preferred: 1) == :use(0)
+  expect advisor.see(outlooks, at(190), preferred: 1) == :use(1)
+  expect advisor.see(outlooks, at(200), preferred: 1) == :use(1)
+  expect advisor.see(outlooks, at(1000), preferred: 1) == :use(1)
+  expect advisor.see(outlooks, at(1001)) == :use(1)
+  expect advisor.see(outlooks, at(1180)) == :use(1)
+  expect advisor.see(outlooks, at(1181)) == :use(0)
 }
 
 test "the preferred runway wins if it qualifies with another, but not if that one does sooner" {
   (light_from, winner) = each((10, 2), (11, 1))
   var advisor = using_first()
   outlooks: List<Outlook> = [steady(0), steady(4), steady(-4)]
-  _ = advisor.review(outlooks, at(10))
-  _ = advisor.review(outlooks, at(light_from), preferred: 2)
-  expect advisor.review(outlooks, at(190), preferred: 2) == :use(winner)
+  _ = advisor.see(outlooks, at(10))
+  _ = advisor.see(outlooks, at(light_from), preferred: 2)
+  expect advisor.see(outlooks, at(190), preferred: 2) == :use(winner)
 }
 
 test "the preferred runway stands in at once only if it has as much recent headwind" {
-  expect using_first().review([:beyond_limits(1), steady(4), steady(1)], at(1), preferred: 2)
+  expect using_first().see([:beyond_limits(1), steady(4), steady(1)], at(1), preferred: 2)
     == :use(2)
-  expect using_first().review([:beyond_limits(1), steady(4), steady(0.9)], at(1), preferred: 2)
+  expect using_first().see([:beyond_limits(1), steady(4), steady(0.9)], at(1), preferred: 2)
     == :use(1)
 
   var advisor = using_first()
   outlooks: List<Outlook> = [:beyond_limits(1), :closed, steady(0.9)]
-  expect advisor.review(outlooks, at(10), preferred: 2) == :wait
-  expect advisor.review(outlooks, at(189), preferred: 2) == :wait
-  expect advisor.review(outlooks, at(190), preferred: 2) == :use(2)
+  expect advisor.see(outlooks, at(10), preferred: 2) == :wait
+  expect advisor.see(outlooks, at(189), preferred: 2) == :wait
+  expect advisor.see(outlooks, at(190), preferred: 2) == :use(2)
 }
 
 test "a preferred runway that isn't usable is passed over, or given up" {
   unusable = each(Outlook.closed, :beyond_limits(0))
-  expect Advisor(2, reluctance).review([unusable, steady(1)], at(0), preferred: 0) == :use(1)
-  expect using_first().review([:beyond_limits(0), steady(1), :closed], at(1), preferred: 0)
-    == :use(1)
+  expect Advisor(2, reluctance).see([unusable, steady(1)], at(0), preferred: 0) == :use(1)
+  expect using_first().see([:beyond_limits(0), steady(1), :closed], at(1), preferred: 0) == :use(1)
 }
 
 test "the first choice comes no sooner for a preferred runway, but goes to it though it came late" {
   var advisor = Advisor(3, reluctance)
-  expect advisor.review([steady(4), :unknown, :unknown], at(0)) == :unavailable
+  expect advisor.see([steady(4), :unknown, :unknown], at(0)) == :unavailable
   outlooks: List<Outlook> = [steady(4), steady(-4), :unknown]
-  expect advisor.review(outlooks, at(179), preferred: 1) == :unavailable
-  expect advisor.review(outlooks, at(180), preferred: 1) == :use(1)
+  expect advisor.see(outlooks, at(179), preferred: 1) == :unavailable
+  expect advisor.see(outlooks, at(180), preferred: 1) == :use(1)
 }
 
 // The model keeps every review since the last change, outside choice or sleep, and looks back
@@ -249,7 +254,6 @@ test "the advisor agrees with a model that remembers everything" (
     second += 60 * minutes
     outlooks = [a.outlook, b.outlook, c.outlook]
     preferred: Int? = if is_light { calm_runway } else { none }
-    expect advisor.review(outlooks, at(second), preferred)
-      == model.review(outlooks, second, preferred)
+    expect advisor.see(outlooks, at(second), preferred) == model.review(outlooks, second, preferred)
   }
 }

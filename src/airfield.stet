@@ -3,7 +3,7 @@ must not panic
 
 part airfield_terms
 
-import ./advisor { Advice, Advisor, Outlook, Reluctance }
+import ./advisor { Advice, Advisor, Outlook, Reluctance, View }
 import ./compass { Degrees }
 import ./config { Config, Name, Runway }
 import ./orders { Number, Order, Orders, Verdict }
@@ -368,17 +368,17 @@ fn Airfield.review(edit self, now: MonotonicTime) -> Advice<Int> {
         or (@config.calm_runway == taken.name and is_recently_light(old self, taken, now)))
   }
 
-  outlooks = @outlooks(now)
-  preferred = @preferred(now)
+  view = View { outlooks: @outlooks(now), preferred: @preferred(now) }
+  spec outlooks = view.outlooks
   prove every position in 0..outlooks.size {
-    is_better(self, position, now) == @advisor.is_beaten_by(position, outlooks, preferred)
+    is_better(self, position, now) == @advisor.is_beaten_by(position, view)
   }
 
   prove is_all_observed(self, now) == not outlooks.has(:unknown)
   @reviewed = now
   @windy_sensors = @sensors.keys().filter(name => @is_windy(name, now))
   prove every name: Text { @windy_sensors.has(name) == has_wind(old self, name, now) }
-  advice = @advisor.review(outlooks, now, preferred)
+  advice = @advisor.review(view, now)
   prove if @advisor.chosen is none { not has_any_lasted(old self, now) }
   prove if @advisor.chosen == old @advisor.chosen {
     every position in 0..outlooks.size { not is_due(old self, position, now) }
