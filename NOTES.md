@@ -1,13 +1,13 @@
 # Notes
 
 ## Open questions
-- **Should the return to the calm-wind runway wait if the wind has just picked up?** The wind is light by its mean over the window, and that runway needs no margin of recent headwind. So if 090/8 drops to 090/2 at second 0 and returns at 200, the advice still goes to 27 at 241, with 8 knots of tailwind if the limits allow that, and back to 09 at 438. The other choice is to require that the recent wind is light too.
+None.
 
 ## Rules that must always hold
 1. Winds just either side of north never average to south.
 2. A runway beyond a wind limit for its surface is never recommended, even to avoid a change.
 3. Stale or missing readings are reported as unavailable, and never as calm.
-4. While the advised runway is within the limits, the advice moves to another only when the evidence has lasted, and the recent wind still shows it. The calm-wind runway in light wind needs only the first of those. The exceptions are `USE` and closing the chosen runway.
+4. While the advised runway is within the limits, the advice moves to another only when the evidence has lasted, and the recent wind still shows it. The exceptions are `USE` and closing the chosen runway.
 5. A sensor that appears stuck counts for nothing in a report or in the advice.
 6. No datagram stops the server.
 7. While the chosen runway's wind is known, the advice never moves to one with less recent headwind unless that one has been better for the hold. That goes for the calm-wind runway too. The exceptions are `USE` and closing the chosen runway.

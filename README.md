@@ -94,7 +94,8 @@ Of those that qualify, the one with most mean headwind is advised. NOTES.md has 
 
 The wind is *light* while the mean speed at `calm_runway`, rounded as `speed` is, is under `light_wind`. But it isn't light while one of that runway's sensors is `ok` with a latest speed of 0, and any other sensor is `ok` with a mean and a latest speed of 5 knots or more, since the first may be seized. In light wind the calm-wind runway is preferred, whatever the headwinds, as long as it's usable:
 - The first advice goes to it.
-- It's better than the chosen runway, and needs no margin of headwind, mean or recent. So the advice goes back to it after `hold`, also after a `USE`. It replaces a runway that's beyond a limit any sooner only if it has as much recent headwind.
+- It's better than the chosen runway, with no margin of mean headwind. So the advice goes back to it after `hold`, also after a `USE`.
+- To replace a usable runway without `change_margin` more recent headwind, its *recent wind* has to be light too: the mean speed of its samples that are no older than `stale`, rounded as `speed` is, has to be under `light_wind`. Failing that doesn't start its hold again. It replaces a runway that's beyond a limit any sooner only if it has as much recent headwind.
 - If it qualifies at the same review as others, it wins.
 - Once it's chosen, more headwind doesn't make another runway better. That one's hold begins when the wind stops being light.
 
@@ -125,7 +126,7 @@ These rules are proved for every config, except where they say otherwise. A *wor
 - **Advice is given.** The chosen runway is advised whenever it's within the limits. If it's beyond one and another is usable, the advice is `wait` just when none qualifies. The advice is `no_runway` just when all the open runways are known to be beyond the limits, or none is open. It's never `unavailable` while every open runway's wind is known.
 - **The hold.** Apart from `USE` and closing the chosen runway, the choice moves just when a runway qualifies (see The advice), and only to such a runway. So while the chosen runway's wind is known, it never moves to one with less recent headwind, unless that one was better at every review for the whole `hold`. Which runway wins, if several qualify and none of them is preferred, is only tested.
 - **Reviews.** Each report and each accepted order makes a review, and no sample is accepted unless there was one in the last half second. Nothing is proved about the wind between reviews.
-- **Light wind.** The calm-wind runway is preferred, in the four ways under The advice, just when it's usable, the mean speed of its own samples is under `light_wind`, and none of its working sensors reads 0 while another sensor has wind. The other rules here still hold, and the preference never takes the advice off a usable runway before the hold.
+- **Light wind.** The calm-wind runway is preferred, in the ways under The advice, just when it's usable, the mean speed of its own samples is under `light_wind`, and none of its working sensors reads 0 while another sensor has wind. The other rules here still hold, and the preference never takes the advice off a usable runway before the hold, or while the recent wind is neither light nor in its favor by the margin.
 - **Orders.** An order is acceptable just when its number is the next, its runways are known, and it neither uses a closed runway nor makes one wet without wet limits. Any other changes nothing: it's a repeat of the last, or is refused for the first reason that applies. So an old order never undoes a later one.
 - **What an order does.** It changes just what its verb says, for just its runways. `USE` and closing the chosen runway set the choice as described and start every hold again. Other orders affect the choice and the holds only through a review. Samples, polls and sleeps leave the orders alone, and a report shows what they've set.
 - **Saving.** A new order takes effect only after it has been saved and synced, or the server has recovered from a failed save and judged it saved. That recovery is only tested, and so is the rule that the state file never holds an order that got `not_saved`.

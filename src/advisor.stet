@@ -9,10 +9,12 @@ pub type Outlook =
   | beyond_limits(recent: Velocity)
   | usable(headwind: Velocity, recent: Velocity)
 
-// What a review goes by. `preferred` is the calm-wind runway, while the wind is light. It still has
-// to be usable.
-pub data View { outlooks: List<Outlook>, preferred: Int? = none }
-  where if preferred is some(runway) { 0 <= runway < outlooks.size }
+// What a review goes by.
+pub data View {
+  outlooks: List<Outlook>,
+  preferred: Int?,        // the calm-wind runway, in light wind. It still has to be usable
+  is_recent_light: Bool,  // whether that runway's recent wind is light too
+} where if preferred is some(runway) { 0 <= runway < outlooks.size }
 
 // `wait` means that the chosen runway is beyond the limits, and no usable one qualifies yet.
 // `no_runway` means that every open one is known to be beyond them.
@@ -39,7 +41,7 @@ pub fn Advisor.new(runways: Size, reluctance: Reluctance) -> Advisor {
 
 // Headwind doesn't count between the preferred runway and another.
 pub spec fn Advisor.is_beaten_by(self, rival: Int, view: View) -> Bool {
-  View { outlooks, preferred } = view
+  View { outlooks, preferred, .. } = view
   @chosen != rival
     and outlooks[rival] is :usable(more, _)
     and if @chosen_outlook(outlooks) is :usable(less, _) {
@@ -47,12 +49,12 @@ pub spec fn Advisor.is_beaten_by(self, rival: Int, view: View) -> Bool {
     }
 }
 
-// Only against a usable runway does the recent wind have to show the margin too.
+// Only against a usable runway does the recent wind have to show the margin too, or be light.
 spec fn Advisor.is_still_beaten_by(self, rival: Int, view: View) -> Bool {
-  View { outlooks, preferred } = view
+  View { outlooks, preferred, is_recent_light } = view
   outlooks[rival] is :usable(_, more)
     and if @chosen_outlook(outlooks) is :usable(_, less) {
-      preferred == rival or more >= less + @reluctance.margin
+      (preferred == rival and is_recent_light) or more >= less + @reluctance.margin
     }
 }
 
@@ -132,7 +134,7 @@ pub fn Advisor.review(edit self, view: View, now: MonotonicTime) -> Advice<Int> 
     if (old self).is_beaten_by(runway, view)
         and (old @chosen is none
           or can_stand_in(outlooks[runway], before)
-          or (old self).has_waited(runway, now)) {
+          or ((old self).has_waited(runway, now) and (old self).is_still_beaten_by(runway, view))) {
       @chosen == runway
     }
   }
@@ -217,10 +219,10 @@ fn Advisor.qualifies(self, runway: Int, has_lasted: Bool, view: View) -> Bool {
   require 0 <= runway < view.outlooks.size == @better_since.size
 
   :usable(_, recent) = view.outlooks[runway] else return false
-  is_preferred = view.preferred == runway
+  is_still_calm = view.preferred == runway and view.is_recent_light
   match @chosen_outlook(view.outlooks) {
-    // A strong shift keeps the window's mean up long after it has ended.
-    :usable(_, to_beat) => has_lasted and (is_preferred or recent - to_beat >= @reluctance.margin)
+    // A strong shift or a deep lull shows in the window's mean long after it has ended.
+    :usable(_, to_beat) => has_lasted and (is_still_calm or recent - to_beat >= @reluctance.margin)
 
     // One gust rules a runway out for a whole window, though the wind may still favor it. So even
     // the preferred runway isn't taken at once with less recent headwind.

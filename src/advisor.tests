@@ -11,7 +11,7 @@ fn Advisor.see(
   now: MonotonicTime,
   preferred: Int? = none,
 ) -> Advice<Int> {
-  @review(View { outlooks, preferred }, now)
+  @review(View { outlooks, preferred, is_recent_light: true }, now)
 }
 
 // An advisor for three runways, which has chosen the first.
@@ -126,6 +126,23 @@ test "the preferred runway needs the hold but no margin, and headwind doesn't th
   expect advisor.see(outlooks, at(1181)) == :use(0)
 }
 
+test "the preferred runway waits until the recent wind is light, or favors it by the margin" {
+  picked_up = View {
+    outlooks: [steady(1), :usable(0, 3.9), :unknown],
+    preferred: 1,
+    is_recent_light: false,
+  }
+
+  var advisor = using_first()
+  expect advisor.review(picked_up, at(10)) == :use(0)
+  expect advisor.review(picked_up, at(190)) == :use(0)
+  view = each(
+    View { ..picked_up, is_recent_light: true },
+    View { ..picked_up, outlooks: [steady(1), :usable(0, 4), :unknown] },
+  )
+  expect advisor.review(view, at(191)) == :use(1)
+}
+
 test "the preferred runway wins if it qualifies with another, but not if that one does sooner" {
   (light_from, winner) = each((10, 2), (11, 1))
   var advisor = using_first()
@@ -164,9 +181,10 @@ test "the first choice comes no sooner for a preferred runway, but goes to it th
 
 // The model keeps every review since the last change, outside choice or sleep, and looks back
 // through them.
-type Model { chosen: Int? = none, reviews: List<(Int, [Outlook; 3], Int?)> = [] }
+type Model { chosen: Int? = none, reviews: List<(Int, View)> = [] }
 
-fn Model.beats_chosen(self, runway: Int, outlooks: [Outlook], preferred: Int?) -> Bool {
+fn Model.beats_chosen(self, runway: Int, view: View) -> Bool {
+  View { outlooks, preferred, .. } = view
   :usable(headwind, _) = outlooks[runway] else return false
   chosen = @chosen else return true
   :usable(other, _) = outlooks[chosen] else return true
@@ -174,22 +192,24 @@ fn Model.beats_chosen(self, runway: Int, outlooks: [Outlook], preferred: Int?) -
 }
 
 fn Model.has_lasted(self, runway: Int, second: Int) -> Bool {
-  for _, (then, outlooks, preferred) in reverse @reviews {
-    if not @beats_chosen(runway, outlooks, preferred) { return false }
+  for _, (then, view) in reverse @reviews {
+    if not @beats_chosen(runway, view) { return false }
     if second - then >= 180 { return true }
   }
 
   false
 }
 
-fn Model.review(edit self, outlooks: [Outlook; 3], second: Int, preferred: Int?) -> Advice<Int> {
-  @reviews.push((second, outlooks, preferred))
+fn Model.review(edit self, view: View, second: Int) -> Advice<Int> {
+  View { outlooks, preferred, is_recent_light } = view
+  @reviews.push((second, view))
   var options = List<(Knots, Int)>()
   for runway, outlook in outlooks {
     :usable(headwind, recent) = outlook else continue
     has_lasted = @has_lasted(runway, second)
     qualifies = match @chosen.map(chosen => outlooks[chosen]) {
-      some(:usable(_, other)) => has_lasted and (preferred == runway or recent >= other + 3)
+      some(:usable(_, other)) =>
+        has_lasted and (recent >= other + 3 or (preferred == runway and is_recent_light))
       some(:beyond_limits(other)) => has_lasted or recent >= other
       some(:unknown | :closed) => has_lasted
       none => has_lasted or outlooks.all(each => each is not :unknown)
@@ -233,14 +253,14 @@ type Minutes = Int where 0 <= it <= 3
 type Position = Int where 0 <= it < 3
 
 test "the advisor agrees with a model that remembers everything" (
-  steps: List<(Minutes, [Weather; 3], Bool)>,
+  steps: List<(Minutes, [Weather; 3], Bool, Bool)>,
   sleep_before: u8,
   choose_before: u8,
   choice: Position?,
   calm_runway: Position?,
 ) {
   var advisor = Advisor(3, reluctance), model = Model {}, second = 0
-  for step, (minutes, [a, b, c], is_light) in steps {
+  for step, (minutes, [a, b, c], is_light, is_recent_light) in steps {
     if step == sleep_before {
       advisor.restart_holds()
       model.reviews.clear()
@@ -252,8 +272,8 @@ test "the advisor agrees with a model that remembers everything" (
     }
 
     second += 60 * minutes
-    outlooks = [a.outlook, b.outlook, c.outlook]
     preferred: Int? = if is_light { calm_runway } else { none }
-    expect advisor.see(outlooks, at(second), preferred) == model.review(outlooks, second, preferred)
+    view = View { outlooks: [a.outlook, b.outlook, c.outlook], preferred, is_recent_light }
+    expect advisor.review(view, at(second)) == model.review(view, second)
   }
 }

@@ -368,7 +368,9 @@ fn Airfield.review(edit self, now: MonotonicTime) -> Advice<Int> {
         or (@config.calm_runway == taken.name and is_recently_light(old self, taken, now)))
   }
 
-  view = View { outlooks: @outlooks(now), preferred: @preferred(now) }
+  preferred = @preferred(now)
+  is_recent_light = preferred is some(calm) and @has_light_recent_wind(@config.runways[calm], now)
+  view = View { outlooks: @outlooks(now), preferred, is_recent_light }
   spec outlooks = view.outlooks
   prove every position in 0..outlooks.size {
     is_better(self, position, now) == @advisor.is_beaten_by(position, view)
@@ -402,6 +404,14 @@ fn Airfield.preferred(self, now: MonotonicTime) -> Int? {
   evidence = try @evidence(runway, now)
   is_light = evidence.summary.speed < @config.knots.light_wind
   if is_light and not @has_doubtful_cups(runway, now) { position } else { none }
+}
+
+fn Airfield.has_light_recent_wind(self, runway: Runway, now: MonotonicTime) -> Bool {
+  proved require is_observed(self, runway, now)
+  claim result == is_recently_light(self, runway, now)
+
+  recent = recent_winds(@pooled_samples(runway, now), @config.seconds.stale, now)
+  wind.mean_speed(recent) < @config.knots.light_wind
 }
 
 // Cups that are seized at 0 take a while to be found stuck, and until then they look like a calm.
@@ -525,14 +535,17 @@ fn Evidence.of(
   }
 
   ages = samples.map(sample => sample.age(now))
-  recent = samples.filter(sample => now - sample.taken <= stale).map(sample => sample.wind)
   Evidence {
     summary: wind.summarize(samples.map(sample => sample.wind), heading),
-    recent_headwind: wind.mean_headwind(recent, heading),
+    recent_headwind: wind.mean_headwind(recent_winds(samples, stale, now), heading),
     samples: samples.size,
     age: ages.min() else panic("there's a sample"),
     oldest: ages.max() else panic("there's a sample"),
   }
+}
+
+fn recent_winds(samples: [Sample], stale: Duration, now: MonotonicTime) -> List<Wind> {
+  samples.filter(sample => now - sample.taken <= stale).map(sample => sample.wind)
 }
 
 fn Airfield.samples_in_window(self, name: Str, now: MonotonicTime) -> List<Sample> {
