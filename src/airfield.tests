@@ -571,3 +571,86 @@ test "a gust that rules out the chosen runway doesn't send the tower downwind to
   expect trial.time_to_change(10m, 90, 4) == 121s and trial.advice() == :use("09")
   expect trial.time_to_change(10m, 90, 4) == 58s and trial.advice() == :use("27")
 }
+
+// How a sensor sends: the gaps between its samples, over and over, how long each takes to arrive,
+// and when it starts. None of them is more than `stale`.
+data Pace { gaps: [Gap; 2], lag: Lag, start: Lag }
+type Gap = Int where 1 <= it <= 4
+type Lag = Int where 0 <= it <= 4
+
+fn Pace.is_sampling(self, second: Int) -> Bool {
+  turn = (second - @start).floor_mod(@gaps[0] + @gaps[1])
+  turn == 0 or turn == @gaps[0]
+}
+
+const leisurely = Timing { window: 30s, stale: 4s, warm_up: 1s, stuck: 1h, hold: 20s }
+
+// The paces of the sensors at the two ends, and how often a display polls, if it does.
+data Traffic { paces: [Pace; 2], poll_every: SpellLength? }
+
+// The tower puts `first` in use at second 0, once both sensors have been sending for a window.
+// Returns the seconds at which the choice moved, whether or not a display saw it.
+fn Traffic.moves(
+  self,
+  first: Name,
+  calm_runway: Name?,
+  wind_at: fn(Str, Int) -> Wind,
+) -> List<Int> {
+  var trial = Trial(leisurely, calm_runway), moves = List<Int>()
+  for second in -30..100 {
+    trial.second = second
+    if second == 0 { trial.order(:use, [first]) }
+    before = trial.airfield.advisor.chosen
+    for (name, pace) in [("west", @paces[0]), ("east", @paces[1])] {
+      if not pace.is_sampling(second - pace.lag) { continue }
+      wind = wind_at(name, second - pace.lag)
+      expect trial.airfield.record(name, wind, 1s * pace.lag, trial.now()) == :accepted
+    }
+
+    if @poll_every is some(interval) and second % interval == 0 {
+      if trial.advice() is :use(name) { expect trial.report(name).evidence is not none }
+    }
+
+    if second >= 0 and trial.airfield.advisor.chosen != before { moves.push(second) }
+  }
+
+  moves
+}
+
+// In each, the other runway is better than the first all along.
+table Reason | first: Str | calm_runway: Str? | west: Speed | east: Speed {
+  headwind   | "27"       | none              | 4           | 4
+  light_wind | "09"       | "27"              | 2           | 2
+  seized     | "27"       | "27"              | 12          | 0
+}
+
+// The hold may have to wait for one sample to begin, and for another to end.
+test "at any pace of samples and polls, a better runway is taken after the hold, and kept" (
+  traffic: Traffic,
+  reason: Reason,
+) {
+  first = Name.of(reason.first) else panic("that's a name")
+  moves = traffic.moves(first, reason.calm_runway.map(name => Name(name)), (sensor, _) => {
+    Wind { direction: 90, speed: if sensor == "west" { reason.west } else { reason.east } }
+  })
+
+  expect moves is [second] and 20 <= second <= 20 + 2 * 4
+}
+
+type ShiftLength = Int where 0 <= it <= 60
+
+// A sample is recent for `stale`, and the next may be awaited for as long again.
+test "at any pace of samples and polls, a shift moves the choice only while it's recent" (
+  traffic: Traffic,
+  lasts: ShiftLength,
+) {
+  moves = traffic.moves("27", none, (_, second) => {
+    if 0 <= second < lasts {
+      Wind { direction: 90, speed: 5 }
+    } else {
+      Wind { direction: 270, speed: 1 }
+    }
+  })
+
+  for second in moves { expect 20 <= second < lasts + 2 * 4 }
+}
