@@ -6,7 +6,7 @@ None.
 ## Rules that must always hold
 1. Winds just either side of north never average to south.
 2. A runway beyond a wind limit for its surface is never recommended, even to avoid a change.
-3. Stale or missing readings are reported as unavailable, and never as calm.
+3. Stale or missing readings are reported as unavailable, and never as calm. They never get a runway advised.
 4. While the advised runway is within the limits, the advice moves to another only when the evidence has lasted, and the recent wind still shows it. The exceptions are `USE` and closing the chosen runway.
 5. A sensor that appears stuck counts for nothing in a report or in the advice.
 6. No datagram stops the server.
@@ -34,7 +34,9 @@ None.
 - The first advice, and the first after the chosen runway is closed, comes as soon as every open runway's wind is known, or else when one has been usable for the hold. In light wind it comes no sooner, but it goes to the calm-wind runway even if that isn't the one that lasted.
 - The calm-wind runway is preferred only while it's usable. If its wind is unavailable, the wind isn't light. A `calm_runway` of `null` is a bad config.
 - Its hold runs on as long as it's better, whether by light wind or by headwind. Another runway that qualifies sooner is still advised, which starts that hold again.
-- The advice is reviewed at each poll and each newly accepted order, and as samples arrive, up to twice a second. Any review at which a runway isn't better starts its hold again.
+- The advice is reviewed at each poll and each newly accepted order, and as samples arrive, up to twice a second. It's also reviewed just after a sample that ends a runway's wait. Any review at which a runway isn't better, either then or as last known, starts its hold again.
+- A sensor that was `ok` is *awaited* for `stale` after it goes stale, since a sample that's in time could still come. *As last known* means with each such sensor taken as it was at its last `ok` moment. That can keep a hold running, but it never starts one.
+- While the chosen runway is awaited, and was usable, another replaces it only if it passes rule 4 against its wind as last known. So if its sensor has really died, a change may come up to `stale` later than the hold alone would say.
 - Samples that are waiting go before polls and orders, though a flood of them can't shut those out.
 - Setting the date back, or forward by a second or less, doesn't change ages or holds. A jump is judged in whole milliseconds. New samples are dated by the new date, if it was set by over 10 ms.
 - A sleep longer than `stale` makes every sensor stale, even one whose clock is ahead. So may one that's up to 10 ms shorter. The chosen runway is kept, and so are the samples that are still in the window.

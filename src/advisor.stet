@@ -16,6 +16,13 @@ pub data View {
   is_recent_light: Bool,  // whether that runway's recent wind is light too
 } where if preferred is some(runway) { 0 <= runway < outlooks.size }
 
+// It differs from the present at most in knowing more of the runways.
+pub spec fn View.fills_in(self, present: View) -> Bool {
+  @outlooks.size == present.outlooks.size and every runway, outlook in present.outlooks {
+    outlook is :unknown or @outlooks[runway] == outlook
+  }
+}
+
 // `wait` means that the chosen runway is beyond the limits, and no usable one qualifies yet.
 // `no_runway` means that every open one is known to be beyond them.
 pub type Advice<Runway> = use(Runway) | wait | no_runway | unavailable
@@ -58,6 +65,14 @@ spec fn Advisor.is_still_beaten_by(self, rival: Int, view: View) -> Bool {
     }
 }
 
+// If the chosen runway was usable when it was last known, the rival has to beat that too.
+spec fn Advisor.may_leave_for(self, rival: Int, view: View, last_known: View) -> Bool {
+  @is_still_beaten_by(rival, view)
+    and if @chosen_outlook(last_known.outlooks) is :usable(_, _) {
+      @is_beaten_by(rival, last_known) and @is_still_beaten_by(rival, last_known)
+    }
+}
+
 spec fn Advisor.has_waited(self, rival: Int, now: MonotonicTime) -> Bool {
   now - (@better_since[rival] else now) >= @reluctance.hold
 }
@@ -66,8 +81,11 @@ spec fn can_stand_in(rival: Outlook, current: Outlook) -> Bool {
   rival is :usable(_, more) and current is :beyond_limits(less) and more >= less
 }
 
-pub fn Advisor.review(edit self, view: View, now: MonotonicTime) -> Advice<Int> {
+// `last_known` is the view as it would be if the sensors that are awaited were still `ok`. It can
+// keep a hold running, or put off a change, but it never gets a runway chosen or advised.
+pub fn Advisor.review(edit self, view: View, last_known: View, now: MonotonicTime) -> Advice<Int> {
   require view.outlooks.size == @better_since.size
+  proved require last_known.fills_in(view)
   spec outlooks = view.outlooks
   spec preferred = view.preferred
   claim @better_since.size == outlooks.size and @reluctance == old @reluctance
@@ -92,16 +110,20 @@ pub fn Advisor.review(edit self, view: View, now: MonotonicTime) -> Advice<Int> 
   claim if old @chosen is not none and @chosen != old @chosen {
     @chosen is some(runway)
       and (old self).is_beaten_by(runway, view)
-      and (old self).is_still_beaten_by(runway, view)
+      and (old self).may_leave_for(runway, view, last_known)
       and (can_stand_in(outlooks[runway], before) or (old self).has_waited(runway, now))
   }
 
-  // That time is dropped at any review where the runway isn't better, and at every change.
+  // That time is dropped at any review where the runway isn't better, now or as last known, and at
+  // every change.
   claim every runway, time in @better_since {
     if time is some(since) {
       @chosen == old @chosen
-        and (old self).is_beaten_by(runway, view)
-        and since == ((old @better_since)[runway] else now)
+        and if (old self).is_beaten_by(runway, view) {
+          since == ((old @better_since)[runway] else now)
+        } else {
+          (old self).is_beaten_by(runway, last_known) and since == (old @better_since)[runway]
+        }
     }
   }
 
@@ -110,8 +132,17 @@ pub fn Advisor.review(edit self, view: View, now: MonotonicTime) -> Advice<Int> 
     every runway in 0..outlooks.size {
       if (old self).is_beaten_by(runway, view) {
         @better_since[runway] is some(since)
-          and if (old self).is_still_beaten_by(runway, view) { now - since < @reluctance.hold }
+          and if (old self).may_leave_for(runway, view, last_known) {
+            now - since < @reluctance.hold
+          }
       }
+    }
+  }
+
+  // The wait for a sample doesn't start a hold again.
+  claim every runway, time in old @better_since {
+    if @chosen == old @chosen and time is not none and (old self).is_beaten_by(runway, last_known) {
+      @better_since[runway] == time
     }
   }
 
@@ -134,7 +165,8 @@ pub fn Advisor.review(edit self, view: View, now: MonotonicTime) -> Advice<Int> 
     if (old self).is_beaten_by(runway, view)
         and (old @chosen is none
           or can_stand_in(outlooks[runway], before)
-          or ((old self).has_waited(runway, now) and (old self).is_still_beaten_by(runway, view))) {
+          or ((old self).has_waited(runway, now)
+            and (old self).may_leave_for(runway, view, last_known))) {
       @chosen == runway
     }
   }
@@ -143,11 +175,14 @@ pub fn Advisor.review(edit self, view: View, now: MonotonicTime) -> Advice<Int> 
   claim if @chosen != old @chosen { result is :use(_) }
 
   for runway in 0..view.outlooks.size {
-    is_rival = @is_better(runway, view)
-    @better_since[runway] = if is_rival { @better_since[runway] else now } else { none }
+    if @is_better(runway, view) {
+      @better_since[runway] = @better_since[runway] else now
+    } else if not @is_better(runway, last_known) {
+      @better_since[runway] = none
+    }
   }
 
-  if @best_rival(view, now) is some(runway) {
+  if @best_rival(view, last_known, now) is some(runway) {
     @chosen = runway
     @restart_holds()
   }
@@ -165,23 +200,32 @@ pub fn Advisor.choose(edit self, runway: Int?) {
 
 pub fn Advisor.restart_holds(edit self) { @better_since = List.filled(@better_since.size, none) }
 
-spec fn Advisor.is_due(self, rival: Int, view: View, now: MonotonicTime) -> Bool {
-  @better_since[rival] is some(since) and @qualifies(rival, now - since >= @reluctance.hold, view)
+fn Advisor.is_due(self, rival: Int, view: View, last_known: View, now: MonotonicTime) -> Bool {
+  require view.outlooks.size == last_known.outlooks.size == @better_since.size
+  require 0 <= rival < @better_since.size
+
+  since = @better_since[rival] else return false
+  has_lasted = now - since >= @reluctance.hold
+
+  // The wait for the chosen runway's next sample is no way around the test of the recent wind.
+  was_usable = @chosen_outlook(last_known.outlooks) is :usable(_, _)
+  @qualifies(rival, has_lasted, view)
+    and (not was_usable or @qualifies(rival, has_lasted, last_known))
 }
 
 // Of the rivals that qualify, returns the preferred one, or else the one with most headwind, or the
 // first in a tie.
-fn Advisor.best_rival(self, view: View, now: MonotonicTime) -> Int? {
-  require view.outlooks.size == @better_since.size
+fn Advisor.best_rival(self, view: View, last_known: View, now: MonotonicTime) -> Int? {
+  require view.outlooks.size == last_known.outlooks.size == @better_since.size
   claim if result is none {
-    every runway in 0..view.outlooks.size { not @is_due(runway, view, now) }
+    every runway in 0..view.outlooks.size { not @is_due(runway, view, last_known, now) }
   }
 
   claim if result is some(best) {
     0 <= best < view.outlooks.size
       and view.outlooks[best] is :usable(_, _)
       and any runway in 0..view.outlooks.size {
-        @is_due(runway, view, now)
+        @is_due(runway, view, last_known, now)
           and (best == runway or (best == view.preferred and @chosen is none))
       }
   }
@@ -189,17 +233,17 @@ fn Advisor.best_rival(self, view: View, now: MonotonicTime) -> Int? {
   claim if result is some(best)
       and view.preferred is some(runway)
       and view.outlooks[runway] is :usable(_, _) {
-    if @chosen is none or @is_due(runway, view, now) { best == runway }
+    if @chosen is none or @is_due(runway, view, last_known, now) { best == runway }
   }
 
   var best: (Int, Velocity)? = none
   for runway, outlook in view.outlooks {
-    invariant if view.preferred is some(calm) and calm < runway { not @is_due(calm, view, now) }
+    invariant if view.preferred is some(calm) and calm < runway {
+      not @is_due(calm, view, last_known, now)
+    }
 
     :usable(headwind, _) = outlook else continue
-    since = @better_since[runway] else continue
-    has_lasted = now - since >= @reluctance.hold
-    if not @qualifies(runway, has_lasted, view) { continue }
+    if not @is_due(runway, view, last_known, now) { continue }
     if view.preferred == runway { return runway }
     if best is some((_, most)) and most >= headwind { continue }
     best = (runway, headwind)
@@ -214,11 +258,12 @@ fn Advisor.best_rival(self, view: View, now: MonotonicTime) -> Int? {
   best?.0
 }
 
-// Whether that runway, which is better, may replace the chosen one.
+// Whether that runway may replace the chosen one.
 fn Advisor.qualifies(self, runway: Int, has_lasted: Bool, view: View) -> Bool {
   require 0 <= runway < view.outlooks.size == @better_since.size
 
   :usable(_, recent) = view.outlooks[runway] else return false
+  if not @is_better(runway, view) { return false }
   is_still_calm = view.preferred == runway and view.is_recent_light
   match @chosen_outlook(view.outlooks) {
     // A strong shift or a deep lull shows in the window's mean long after it has ended.

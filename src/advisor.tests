@@ -11,7 +11,8 @@ fn Advisor.see(
   now: MonotonicTime,
   preferred: Int? = none,
 ) -> Advice<Int> {
-  @review(View { outlooks, preferred, is_recent_light: true }, now)
+  view = View { outlooks, preferred, is_recent_light: true }
+  @review(view, view, now)
 }
 
 // An advisor for three runways, which has chosen the first.
@@ -134,13 +135,13 @@ test "the preferred runway waits until the recent wind is light, or favors it by
   }
 
   var advisor = using_first()
-  expect advisor.review(picked_up, at(10)) == :use(0)
-  expect advisor.review(picked_up, at(190)) == :use(0)
+  expect advisor.review(picked_up, picked_up, at(10)) == :use(0)
+  expect advisor.review(picked_up, picked_up, at(190)) == :use(0)
   view = each(
     View { ..picked_up, is_recent_light: true },
     View { ..picked_up, outlooks: [steady(1), :usable(0, 4), :unknown] },
   )
-  expect advisor.review(view, at(191)) == :use(1)
+  expect advisor.review(view, view, at(191)) == :use(1)
 }
 
 test "the preferred runway wins if it qualifies with another, but not if that one does sooner" {
@@ -181,7 +182,7 @@ test "the first choice comes no sooner for a preferred runway, but goes to it th
 
 // The model keeps every review since the last change, outside choice or sleep, and looks back
 // through them.
-type Model { chosen: Int? = none, reviews: List<(Int, View)> = [] }
+type Model { chosen: Int? = none, reviews: List<(Int, View, View)> = [] }
 
 fn Model.beats_chosen(self, runway: Int, view: View) -> Bool {
   View { outlooks, preferred, .. } = view
@@ -192,26 +193,36 @@ fn Model.beats_chosen(self, runway: Int, view: View) -> Bool {
 }
 
 fn Model.has_lasted(self, runway: Int, second: Int) -> Bool {
-  for _, (then, view) in reverse @reviews {
-    if not @beats_chosen(runway, view) { return false }
-    if second - then >= 180 { return true }
+  for _, (then, view, last_known) in reverse @reviews {
+    if @beats_chosen(runway, view) {
+      if second - then >= 180 { return true }
+    } else if not @beats_chosen(runway, last_known) {
+      return false
+    }
   }
 
   false
 }
 
-fn Model.review(edit self, view: View, second: Int) -> Advice<Int> {
-  View { outlooks, preferred, is_recent_light } = view
-  @reviews.push((second, view))
+// Whether a usable chosen runway is kept from that one, however long it has been better.
+fn Model.holds_out(self, runway: Int, view: View) -> Bool {
+  some(:usable(_, other)) = @chosen.map(chosen => view.outlooks[chosen]) else return false
+  :usable(_, recent) = view.outlooks[runway] else return true
+  is_still_calm = view.preferred == runway and view.is_recent_light
+  not @beats_chosen(runway, view) or (recent < other + 3 and not is_still_calm)
+}
+
+fn Model.review(edit self, view: View, last_known: View, second: Int) -> Advice<Int> {
+  View { outlooks, preferred, .. } = view
+  @reviews.push((second, view, last_known))
   var options = List<(Knots, Int)>()
   for runway, outlook in outlooks {
     :usable(headwind, recent) = outlook else continue
+    if @holds_out(runway, view) or @holds_out(runway, last_known) { continue }
     has_lasted = @has_lasted(runway, second)
     qualifies = match @chosen.map(chosen => outlooks[chosen]) {
-      some(:usable(_, other)) =>
-        has_lasted and (recent >= other + 3 or (preferred == runway and is_recent_light))
       some(:beyond_limits(other)) => has_lasted or recent >= other
-      some(:unknown | :closed) => has_lasted
+      some(:usable(_, _) | :unknown | :closed) => has_lasted
       none => has_lasted or outlooks.all(each => each is not :unknown)
     }
 
@@ -252,15 +263,18 @@ table Weather | outlook: Outlook {
 type Minutes = Int where 0 <= it <= 3
 type Position = Int where 0 <= it < 3
 
+// An awaited sensor may hide a runway's wind, or the only reason to doubt that the wind is light.
+type Hidden = runway(Position) | doubt
+
 test "the advisor agrees with a model that remembers everything" (
-  steps: List<(Minutes, [Weather; 3], Bool, Bool)>,
+  steps: List<(Minutes, [Weather; 3], Bool, Bool, Hidden?)>,
   sleep_before: u8,
   choose_before: u8,
   choice: Position?,
   calm_runway: Position?,
 ) {
   var advisor = Advisor(3, reluctance), model = Model {}, second = 0
-  for step, (minutes, [a, b, c], is_light, is_recent_light) in steps {
+  for step, (minutes, [a, b, c], is_light, is_recent_light, hidden) in steps {
     if step == sleep_before {
       advisor.restart_holds()
       model.reviews.clear()
@@ -273,7 +287,13 @@ test "the advisor agrees with a model that remembers everything" (
 
     second += 60 * minutes
     preferred: Int? = if is_light { calm_runway } else { none }
-    view = View { outlooks: [a.outlook, b.outlook, c.outlook], preferred, is_recent_light }
-    expect advisor.review(view, at(second)) == model.review(view, second)
+    var view = View { outlooks: [a.outlook, b.outlook, c.outlook], preferred, is_recent_light }
+    last_known = if hidden is some(:doubt) { View { ..view, preferred: none } } else { view }
+    if hidden is some(:runway(runway)) {
+      view.outlooks[runway] = :unknown
+      if preferred == runway { view.preferred = none }
+    }
+
+    expect advisor.review(view, last_known, at(second)) == model.review(view, last_known, second)
   }
 }

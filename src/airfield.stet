@@ -112,15 +112,18 @@ pub fn Airfield.record(
       none => after.is_new(after.latest)
       some(before) => after.follows(
         before,
-        @windy_sensors.any(other => other != name),
+        was_windy_elsewhere(old self, name, now),
         @config.seconds,
       ) and (after.is_stuck() or after.samples == in_window(old self, name, now) + [after.latest])
     }
   }
 
   // A sample only changes the advice by a review, and isn't accepted if one is overdue.
-  claim has_reviewed(old self, self, now)
-    or (@advisor, @reviewed, @windy_sensors) == old (@advisor, @reviewed, @windy_sensors)
+  claim any earlier: Airfield {
+    has_reviewed_or_not(old self, earlier, now)
+      and has_reviewed_or_not(Airfield { ..earlier, sensors: @sensors }, self, now)
+  }
+
   claim if result is :accepted { now - @reviewed < 500ms }
 
   if not @config.has_sensor(name) { return :unknown_sensor }
@@ -131,6 +134,7 @@ pub fn Airfield.record(
   // count toward a change of runway.
   if now - @reviewed >= review_interval { _ = @review(now) }
 
+  was_stale = @health(name, now) is :stale
   is_windy_elsewhere = @windy_sensors.any(other => other != name)
   if edit @sensors.get(name) is some(known) {
     known.record(sample, is_windy_elsewhere, now, timing) catch refusal { return :refused(refusal) }
@@ -138,7 +142,21 @@ pub fn Airfield.record(
     @sensors[name] = Sensor.new(sample)
   }
 
+  if was_stale and @ends_wait(name, now) { _ = @review(now) }
   :accepted
+}
+
+// Whether a stale sensor's new sample has made a runway's wind known again, or has come too late
+// for a runway's hold. A late sensor may be stale again by the next review, so this can't wait.
+fn Airfield.ends_wait(self, name: Str, now: MonotonicTime) -> Bool {
+  is_back = @health(name, now) is :ok
+  for position, runway in @config.runways {
+    is_needed = runway.sensors.any(sensor => sensor == name)
+      and runway.sensors.all(sensor => sensor == name or @health(sensor, now) is not :ok)
+    if is_needed and (is_back or @advisor.better_since[position] is not none) { return true }
+  }
+
+  false
 }
 
 // Nobody watched the wind during a sleep, so no runway is known to have stayed better. The caller's
@@ -268,7 +286,7 @@ pub fn Airfield.report(edit self, name: Str, now: MonotonicTime) -> Report? {
   claim if result is some(report) {
     has_reviewed(old self, self, now) and match report.advice {
       :use(advised) => @advisor.chosen is some(chosen) and @config.runways[chosen].name == advised
-      :wait | :no_runway | :unavailable => not is_usable(old self, @advisor.chosen, now)
+      :wait | :no_runway | :unavailable => not is_usable(old self, @advisor.chosen, now, :present)
     }
   }
 
@@ -328,7 +346,7 @@ fn Airfield.review(edit self, now: MonotonicTime) -> Advice<Int> {
   claim if result is :use(chosen) {
     @advisor.chosen == chosen
   } else {
-    not is_usable(old self, @advisor.chosen, now)
+    not is_usable(old self, @advisor.chosen, now, :present)
   }
 
   claim (result is :no_runway) == every runway in @config.runways {
@@ -350,16 +368,16 @@ fn Airfield.review(edit self, now: MonotonicTime) -> Advice<Int> {
   }
 
   // Nor is it taken off a usable runway before the hold, or off the calm-wind one in light wind.
-  claim if is_usable(old self, old @advisor.chosen, now)
+  claim if is_usable(old self, old @advisor.chosen, now, :present)
       and @advisor.chosen != old @advisor.chosen {
-    not is_preferred(old self, old @advisor.chosen, now)
+    not is_preferred(old self, old @advisor.chosen, now, :present)
       and @advisor.chosen is some(taken)
       and (old @advisor.better_since)[taken] is some(since)
       and now - since >= @config.seconds.hold
   }
 
   // The recent wind still gives a reason for such a change: it favors the new runway, or is light.
-  claim if is_usable(old self, old @advisor.chosen, now)
+  claim if is_usable(old self, old @advisor.chosen, now, :present)
       and @advisor.chosen != old @advisor.chosen {
     runway_at(old self, old @advisor.chosen) is some(left)
       and runway_at(old self, @advisor.chosen) is some(taken)
@@ -368,19 +386,22 @@ fn Airfield.review(edit self, now: MonotonicTime) -> Advice<Int> {
         or (@config.calm_runway == taken.name and is_recently_light(old self, taken, now)))
   }
 
-  preferred = @preferred(now)
-  is_recent_light = preferred is some(calm) and @has_light_recent_wind(@config.runways[calm], now)
-  view = View { outlooks: @outlooks(now), preferred, is_recent_light }
+  view = @view(@outlooks(now), now, :present)
+  last_known = @last_known(view, now)
   spec outlooks = view.outlooks
   prove every position in 0..outlooks.size {
-    is_better(self, position, now) == @advisor.is_beaten_by(position, view)
+    is_better(self, position, now, :present) == @advisor.is_beaten_by(position, view)
+  }
+
+  prove every position in 0..outlooks.size {
+    is_better(self, position, now, :last_known) == @advisor.is_beaten_by(position, last_known)
   }
 
   prove is_all_observed(self, now) == not outlooks.has(:unknown)
   @reviewed = now
   @windy_sensors = @sensors.keys().filter(name => @is_windy(name, now))
   prove every name: Text { @windy_sensors.has(name) == has_wind(old self, name, now) }
-  advice = @advisor.review(view, now)
+  advice = @advisor.review(view, last_known, now)
   prove if @advisor.chosen is none { not has_any_lasted(old self, now) }
   prove if @advisor.chosen == old @advisor.chosen {
     every position in 0..outlooks.size { not is_due(old self, position, now) }
@@ -392,18 +413,67 @@ fn Airfield.review(edit self, now: MonotonicTime) -> Advice<Int> {
   advice
 }
 
+// A review goes by the present, but it also asks how things stood when each sensor that's awaited
+// was last `ok`.
+type Basis = present | last_known
+
+fn Airfield.last_known(self, present: View, now: MonotonicTime) -> View {
+  proved require shows(present, self, now, :present)
+  claim shows(result, self, now, :last_known) and result.fills_in(present)
+
+  if @sensors.all((_, sensor) => sensor.awaited_since(now, @config.seconds) is none) {
+    return present
+  }
+
+  outlooks = List.filled_by(present.outlooks.size, position => {
+    if present.outlooks[position] is not :unknown { return present.outlooks[position] }
+    runway = @config.runways[position]
+    @outlook(runway, @evidence(runway, @runway_time(runway, now, :last_known)))
+  })
+
+  @view(outlooks, now, :last_known)
+}
+
+fn Airfield.view(self, take outlooks: List<Outlook>, now: MonotonicTime, basis: Basis) -> View {
+  proved require are_true(outlooks, self, now, basis)
+  claim shows(result, self, now, basis) and result.outlooks == old outlooks
+
+  calm = @preferred(now, basis)
+    else return View { outlooks, preferred: none, is_recent_light: false }
+  runway = @config.runways[calm]
+  is_recent_light = @has_light_recent_wind(runway, @runway_time(runway, now, basis))
+  View { outlooks, preferred: calm, is_recent_light }
+}
+
+// The time as of which a sensor is judged.
+fn Airfield.sensor_time(self, name: Str, now: MonotonicTime, basis: Basis) -> MonotonicTime {
+  claim result == sensor_as_of(self, name, now, basis)
+
+  if basis is :present { return now }
+  @sensors.get(name)?.awaited_since(now, @config.seconds) else now
+}
+
+// The time as of which a runway is judged.
+fn Airfield.runway_time(self, runway: Runway, now: MonotonicTime, basis: Basis) -> MonotonicTime {
+  claim result == as_of(self, runway, now, basis)
+
+  if basis is :present { return now }
+  working = runway.sensors.filter(name => @health(name, @sensor_time(name, now, basis)) is :ok)
+  working.map(name => @sensor_time(name, now, basis)).max() else now
+}
+
 // The calm-wind runway, if the wind is light.
-fn Airfield.preferred(self, now: MonotonicTime) -> Int? {
-  claim if result is some(position) { is_preferred(self, position, now) }
+fn Airfield.preferred(self, now: MonotonicTime, basis: Basis) -> Int? {
+  claim if result is some(position) { is_preferred(self, position, now, basis) }
   claim every position in 0..@config.runways.size {
-    if is_preferred(self, position, now) { result == position }
+    if is_preferred(self, position, now, basis) { result == position }
   }
 
   position = try @config.find_runway(try @config.calm_runway)
   runway = @config.runways[position]
-  evidence = try @evidence(runway, now)
+  evidence = try @evidence(runway, @runway_time(runway, now, basis))
   is_light = evidence.summary.speed < @config.knots.light_wind
-  if is_light and not @has_doubtful_cups(runway, now) { position } else { none }
+  if is_light and not @has_doubtful_cups(runway, now, basis) { position } else { none }
 }
 
 fn Airfield.has_light_recent_wind(self, runway: Runway, now: MonotonicTime) -> Bool {
@@ -415,25 +485,19 @@ fn Airfield.has_light_recent_wind(self, runway: Runway, now: MonotonicTime) -> B
 }
 
 // Cups that are seized at 0 take a while to be found stuck, and until then they look like a calm.
-fn Airfield.has_doubtful_cups(self, runway: Runway, now: MonotonicTime) -> Bool {
-  claim result == may_be_seized(self, runway, now)
+fn Airfield.has_doubtful_cups(self, runway: Runway, now: MonotonicTime, basis: Basis) -> Bool {
+  claim result == may_be_seized(self, runway, now, basis)
 
   reads_zero = runway.sensors.any(name => {
-    @health(name, now) is :ok and @sensors.get(name)?.latest.wind.speed == 0
+    @health(name, @sensor_time(name, now, basis)) is :ok
+      and @sensors.get(name)?.latest.wind.speed == 0
   })
 
-  reads_zero and @sensors.any((name, _) => @is_windy(name, now))
+  reads_zero and @sensors.any((name, _) => @is_windy(name, @sensor_time(name, now, basis)))
 }
 
 fn Airfield.outlooks(self, now: MonotonicTime) -> List<Outlook> {
-  claim result.size == @config.runways.size
-  claim every position, runway in @config.runways {
-    if is_open(self, runway) {
-      is_true(result[position], self, runway, now)
-    } else {
-      result[position] is :closed
-    }
-  }
+  claim are_true(result, self, now, :present)
 
   @config.runways.map(runway => {
     if @orders.closed.has(runway.name) { return Outlook.closed }

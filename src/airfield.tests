@@ -654,3 +654,21 @@ test "at any pace of samples and polls, a shift moves the choice only while it's
 
   for second in moves { expect 20 <= second < lasts + 2 * 4 }
 }
+
+// With no gap, 63 seconds of the hold are left. A backlog comes after it, and warms the sensor up
+// again before the next review is due.
+test "a longer gap starts the hold again, however soon the sensor is ok after it" {
+  cases: List<(Int, Duration)> = [(15, 36s), (16, 180s)]
+  (gap, expected) = each(cases)
+  var trial = using_27()
+  expect trial.time_to_change(200s, 90, 4) is none
+  trial.run(1s * (gap + 12), [])
+  expect trial.advice() == :unavailable
+  for age in reverse 0..=12 {
+    wind = Wind { direction: 89 + age % 3, speed: if age % 2 == 0 { 4 } else { 3.9 } }
+    expect trial.airfield.record("middle", wind, 1s * age, trial.now()) == :accepted
+  }
+
+  expect trial.advice() == :use("27")
+  expect trial.time_to_change(10m, 90, 4) == expected
+}

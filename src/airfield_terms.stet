@@ -26,6 +26,37 @@ spec fn is_observed(airfield: Airfield, runway: Runway, now: MonotonicTime) -> B
   any name in runway.sensors { is_working(airfield, name, now) }
 }
 
+// As last known, a sensor that's awaited is judged as of the moment before it went stale.
+spec fn sensor_as_of(
+  airfield: Airfield,
+  name: Str,
+  now: MonotonicTime,
+  basis: Basis,
+) -> MonotonicTime {
+  timing = airfield.config.seconds
+  if basis is :last_known
+      and airfield.sensors.get(name) is some(sensor)
+      and sensor.is_awaited(now, timing) {
+    sensor.latest.taken + timing.stale
+  } else {
+    now
+  }
+}
+
+// A runway is judged as of the last of those moments at which it had a working sensor.
+spec fn as_of(
+  airfield: Airfield,
+  runway: Runway,
+  now: MonotonicTime,
+  basis: Basis,
+) -> MonotonicTime {
+  if basis is :present { return now }
+  working = runway.sensors.filter(
+    name => is_working(airfield, name, sensor_as_of(airfield, name, now, basis))
+  )
+  working.map(name => sensor_as_of(airfield, name, now, basis)).max() else now
+}
+
 spec fn in_window(airfield: Airfield, name: Str, now: MonotonicTime) -> [Sample] {
   sensor = airfield.sensors.get(name) else return []
   sensor.samples.filter(sample => now - sample.taken <= airfield.config.seconds.window)
@@ -70,6 +101,34 @@ spec fn is_true(outlook: Outlook, airfield: Airfield, runway: Runway, now: Monot
       and headwind.units == headwind_tenths(airfield, runway, now)
       and recent.units == recent_tenths(airfield, runway, now)
   }
+}
+
+spec fn are_true(
+  outlooks: [Outlook],
+  airfield: Airfield,
+  now: MonotonicTime,
+  basis: Basis,
+) -> Bool {
+  outlooks.size == airfield.config.runways.size
+    and every position, runway in airfield.config.runways {
+      if is_open(airfield, runway) {
+        is_true(outlooks[position], airfield, runway, as_of(airfield, runway, now, basis))
+      } else {
+        outlooks[position] is :closed
+      }
+    }
+}
+
+// All that the view tells the advisor is true.
+spec fn shows(view: View, airfield: Airfield, now: MonotonicTime, basis: Basis) -> Bool {
+  are_true(view.outlooks, airfield, now, basis)
+    and every position, runway in airfield.config.runways {
+      (view.preferred == position) == is_preferred(airfield, position, now, basis)
+        and if view.preferred == position {
+          view.is_recent_light
+            == is_recently_light(airfield, runway, as_of(airfield, runway, now, basis))
+        }
+    }
 }
 
 spec fn headwind_tenths(airfield: Airfield, runway: Runway, now: MonotonicTime) -> Int {
@@ -154,49 +213,76 @@ spec fn chosen_name(airfield: Airfield) -> Name? {
   runway_at(airfield, airfield.advisor.chosen)?.name
 }
 
-spec fn is_usable(airfield: Airfield, position: Int?, now: MonotonicTime) -> Bool {
+spec fn is_usable(airfield: Airfield, position: Int?, now: MonotonicTime, basis: Basis) -> Bool {
   runway_at(airfield, position) is some(runway)
     and is_open(airfield, runway)
-    and is_observed(airfield, runway, now)
-    and is_safe(airfield, runway, now)
+    and is_observed(airfield, runway, as_of(airfield, runway, now, basis))
+    and is_safe(airfield, runway, as_of(airfield, runway, now, basis))
 }
 
 // It's the calm-wind runway, and its wind is known to be light.
-spec fn is_preferred(airfield: Airfield, position: Int?, now: MonotonicTime) -> Bool {
-  runway_at(airfield, position) is some(runway)
-    and airfield.config.calm_runway == runway.name
-    and is_observed(airfield, runway, now)
-    and wind.speed_tenths(winds_of(samples_for(airfield, runway, now)))
+spec fn is_preferred(airfield: Airfield, position: Int?, now: MonotonicTime, basis: Basis) -> Bool {
+  runway = runway_at(airfield, position) else return false
+  time = as_of(airfield, runway, now, basis)
+  airfield.config.calm_runway == runway.name
+    and is_observed(airfield, runway, time)
+    and wind.speed_tenths(winds_of(samples_for(airfield, runway, time)))
       < airfield.config.knots.light_wind.units
-    and not may_be_seized(airfield, runway, now)
+    and not may_be_seized(airfield, runway, now, basis)
 }
 
 // One of the runway's working sensors reads 0, while some other sensor has wind.
-spec fn may_be_seized(airfield: Airfield, runway: Runway, now: MonotonicTime) -> Bool {
+spec fn may_be_seized(
+  airfield: Airfield,
+  runway: Runway,
+  now: MonotonicTime,
+  basis: Basis,
+) -> Bool {
   any name in runway.sensors {
-    is_working(airfield, name, now)
+    is_working(airfield, name, sensor_as_of(airfield, name, now, basis))
       and airfield.sensors.get(name) is some(sensor)
       and sensor.latest.wind.speed == 0
-      and any other, _ in airfield.sensors { other != name and has_wind(airfield, other, now) }
+      and any other, _ in airfield.sensors {
+        other != name and has_wind(airfield, other, sensor_as_of(airfield, other, now, basis))
+      }
   }
 }
 
 // It's usable, and either the chosen runway isn't, or it's preferred, or neither is preferred and
 // it has more headwind by the config's margin.
-spec fn is_better(airfield: Airfield, position: Int, now: MonotonicTime) -> Bool {
-  if not is_usable(airfield, position, now) { return false }
-  if not is_usable(airfield, airfield.advisor.chosen, now) { return true }
-  if is_preferred(airfield, airfield.advisor.chosen, now) { return false }
-  if is_preferred(airfield, position, now) { return true }
+spec fn is_better(airfield: Airfield, position: Int, now: MonotonicTime, basis: Basis) -> Bool {
+  if not is_usable(airfield, position, now, basis) { return false }
+  if not is_usable(airfield, airfield.advisor.chosen, now, basis) { return true }
+  if is_preferred(airfield, airfield.advisor.chosen, now, basis) { return false }
+  if is_preferred(airfield, position, now, basis) { return true }
   runway_at(airfield, position) is some(rival)
     and runway_at(airfield, airfield.advisor.chosen) is some(chosen)
-    and headwind_tenths(airfield, rival, now) - headwind_tenths(airfield, chosen, now)
+    and headwind_tenths(airfield, rival, as_of(airfield, rival, now, basis))
+        - headwind_tenths(airfield, chosen, as_of(airfield, chosen, now, basis))
       >= airfield.config.knots.change_margin.units
+}
+
+// It's better, and the recent wind still shows that: by the margin of headwind, or by being light.
+spec fn is_still_better(
+  airfield: Airfield,
+  position: Int,
+  now: MonotonicTime,
+  basis: Basis,
+) -> Bool {
+  rival = runway_at(airfield, position) else return false
+  chosen = runway_at(airfield, airfield.advisor.chosen) else return false
+  time = as_of(airfield, rival, now, basis)
+  gain = recent_tenths(airfield, rival, time)
+    - recent_tenths(airfield, chosen, as_of(airfield, chosen, now, basis))
+  is_better(airfield, position, now, basis)
+    and (gain >= airfield.config.knots.change_margin.units
+      or (is_preferred(airfield, position, now, basis)
+        and is_recently_light(airfield, rival, time)))
 }
 
 // It's better, and has been for the config's hold.
 spec fn has_lasted(airfield: Airfield, position: Int, now: MonotonicTime) -> Bool {
-  is_better(airfield, position, now)
+  is_better(airfield, position, now, :present)
     and now - (airfield.advisor.better_since[position] else now) >= airfield.config.seconds.hold
 }
 
@@ -206,23 +292,25 @@ spec fn has_any_lasted(airfield: Airfield, now: MonotonicTime) -> Bool {
 
 // It qualifies to replace the chosen runway, by README.md's rules.
 spec fn is_due(airfield: Airfield, position: Int, now: MonotonicTime) -> Bool {
-  if not is_better(airfield, position, now) { return false }
+  if not is_better(airfield, position, now, :present) { return false }
   rival = runway_at(airfield, position) else return false
   is_lasting = has_lasted(airfield, position, now)
-  is_calm = is_preferred(airfield, position, now)
+  is_calm = is_preferred(airfield, position, now, :present)
   chosen = runway_at(airfield, airfield.advisor.chosen)
     else return is_lasting
       or is_all_observed(airfield, now)
       or (is_calm and has_any_lasted(airfield, now))
 
-  if not is_observed(airfield, chosen, now) { return is_lasting }
+  if is_usable(airfield, airfield.advisor.chosen, now, :last_known)
+      and not is_still_better(airfield, position, now, :last_known) {
+    return false
+  }
 
-  gain = recent_tenths(airfield, rival, now) - recent_tenths(airfield, chosen, now)
+  if not is_observed(airfield, chosen, now) { return is_lasting }
   if is_safe(airfield, chosen, now) {
-    is_still_calm = is_calm and is_recently_light(airfield, rival, now)
-    is_lasting and (is_still_calm or gain >= airfield.config.knots.change_margin.units)
+    is_lasting and is_still_better(airfield, position, now, :present)
   } else {
-    is_lasting or gain >= 0
+    is_lasting or recent_tenths(airfield, rival, now) >= recent_tenths(airfield, chosen, now)
   }
 }
 
@@ -240,7 +328,8 @@ spec fn is_waiting(airfield: Airfield, chosen: Int?, now: MonotonicTime) -> Bool
 
 // The choice moves just when a runway is due, and only to such a runway, which is the preferred one
 // if that's due. A runway's time runs from the first of an unbroken series of reviews at which it
-// was better than the same choice.
+// was better than the same choice, or after the first would have been but for the wait for a
+// sample.
 spec fn is_fair_review(before: Airfield, after: Advisor, now: MonotonicTime) -> Bool {
   runways = before.config.runways.size
   if after.better_since.size != runways { return false }
@@ -248,7 +337,7 @@ spec fn is_fair_review(before: Airfield, after: Advisor, now: MonotonicTime) -> 
     return after.chosen is some(chosen)
       and is_due(before, chosen, now)
       and (every position in 0..runways {
-        if is_preferred(before, position, now) and is_due(before, position, now) {
+        if is_preferred(before, position, now, :present) and is_due(before, position, now) {
           chosen == position
         }
       })
@@ -257,8 +346,10 @@ spec fn is_fair_review(before: Airfield, after: Advisor, now: MonotonicTime) -> 
 
   every position in 0..runways {
     not is_due(before, position, now)
-      and if is_better(before, position, now) {
+      and if is_better(before, position, now, :present) {
         after.better_since[position] == (before.advisor.better_since[position] else now)
+      } else if is_better(before, position, now, :last_known) {
+        after.better_since[position] == before.advisor.better_since[position]
       } else {
         after.better_since[position] is none
       }
@@ -278,6 +369,19 @@ spec fn has_reviewed(before: Airfield, after: Airfield, now: MonotonicTime) -> B
   after.reviewed == now
     and is_fair_review(before, after.advisor, now)
     and every name: Text { after.windy_sensors.has(name) == has_wind(before, name, now) }
+}
+
+spec fn has_reviewed_or_not(before: Airfield, after: Airfield, now: MonotonicTime) -> Bool {
+  has_reviewed(before, after, now)
+    or (after.advisor == before.advisor
+      and after.reviewed == before.reviewed
+      and after.windy_sensors == before.windy_sensors)
+}
+
+// Another sensor had wind at the latest review before a sample from this one is added.
+spec fn was_windy_elsewhere(airfield: Airfield, name: Str, now: MonotonicTime) -> Bool {
+  if now - airfield.reviewed < 500ms { return airfield.windy_sensors.any(other => other != name) }
+  any other, _ in airfield.sensors { other != name and has_wind(airfield, other, now) }
 }
 
 // The order has taken effect. Only USE, and closing the chosen runway, touch the choice or a hold.

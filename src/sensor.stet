@@ -188,6 +188,21 @@ pub fn Sensor.record(
   @is_cut_off = false
 }
 
+// It was working until it went stale, and a sample that's in time could still be on its way. Such
+// a sample is taken up to `stale` after the latest, and is accepted for `stale` after that.
+pub spec fn Sensor.is_awaited(self, now: MonotonicTime, timing: Timing) -> Bool {
+  @is_working(@latest.taken, timing) and timing.stale < now - @latest.taken <= timing.stale * 2
+}
+
+// If it's awaited, returns the last moment at which it was `ok`.
+pub fn Sensor.awaited_since(self, now: MonotonicTime, timing: Timing) -> MonotonicTime? {
+  claim result == if @is_awaited(now, timing) { @latest.taken + timing.stale } else { none }
+
+  last_ok = @latest.taken + timing.stale
+  is_awaited = 0s < now - last_ok <= timing.stale and @health(last_ok, timing) is :ok
+  if is_awaited { last_ok } else { none }
+}
+
 pub fn Sensor.cut_off(edit self) { @is_cut_off = true }
 
 pub fn Sensor.is_stuck(self) -> Bool { @vane is :stuck or @cups is :stuck }
