@@ -937,6 +937,25 @@ test "samples and polls are answered while an order is being saved, and the next
   })
 }
 
+test "a gust counts though the disk has stalled in a save, and only the order waits" {
+  two_strips.with_tower(roomy_settings, () => {
+    main_host().run_function(() => io.make_folders("disk"))
+    start("{arguments} --tower 127.0.0.1:8092 --state disk/orders".words().map(word => Text(word)))
+    expect two_strips.watch_steady(20, 270, 8) == [(0, "unavailable"), (10, "use:27")]
+    set_disk_fault(:stalled("disk"))
+    expect send("tower", "ORDER 1 CLOSE 18") == ""
+    advice = two_strips.watch(20, (_, second) => {
+      if second == 2 { "180 40" } else { wavering(270, 8, second) }
+    })
+
+    expect advice == [(0, "use:27"), (2, "wait")] and field("27", "peak_crosswind") == "40.0"
+    expect ending("27") == "limits=beyond advice=wait status=open surface=dry last=0"
+    set_disk_fault(:ok)
+    expect send("tower", "just listening") == "OK order=1\n"
+    expect field("27", "advice") == "no_runway"
+  })
+}
+
 test "of towers that send the same number at once, one wins, and a display sees all of it or none" {
   commands = ["CLOSE 09 27", "WET 09 27", "USE 36"]
   outcomes = [
