@@ -1,11 +1,13 @@
 #!/usr/bin/env python3
 """Only orders wait for a disk that has stalled. strace holds up one step of a save for 20 seconds,
-while a sensor sends a gust and a display polls. Each step has a server of its own."""
+while a sensor sends a gust and a display polls. Each step has a server of its own. Any other call
+could stall too, so strace also shows which thread makes each one."""
 import concurrent.futures
 import contextlib
 import json
 import os
 import pathlib
+import re
 import signal
 import socket
 import subprocess
@@ -70,6 +72,22 @@ def check_a_stall(host, calls):
         assert poll(display)["advice"] == "no_runway"
 
 
+def check_that_no_answering_thread_uses_the_disk(host, faults, reply):
+    with server(host, ["-y", *faults]) as (sensor, display, tower):
+        tower.send(b"ORDER 1 CLOSE 18")
+        tower.send(b"ORDER 9 CLOSE 18")  # This gets a reply, even if the first doesn't.
+        assert tower.recv(2000).startswith(reply), faults
+        assert ask(sensor, f"SAMPLE middle {time.time_ns() // 1_000_000} 270 8") == "OK\n"
+        poll(display)
+
+    calls = pathlib.Path(f"{host}.trace").read_text().split('"ready', 1)[1].splitlines()
+    answering = {call.split()[0] for call in calls if re.search(r'"(OK\\n|REPORT )', call)}
+    on_disk = [call for call in calls if re.search(rf"{host}[/>]", call)]
+    assert answering and on_disk
+    for call in on_disk:
+        assert call.split()[0] not in answering, call
+
+
 if subprocess.run("strace -f true", shell=True, capture_output=True).returncode != 0:
     pathlib.Path(os.environ["SKIP_FILE"]).write_text("strace can't run here")
     sys.exit()
@@ -77,6 +95,12 @@ if subprocess.run("strace -f true", shell=True, capture_output=True).returncode 
 with open("airfield.json", "w") as file:
     runways = [{"name": f"{n:02}", "heading": n * 10, "sensors": ["middle"]} for n in [9, 27, 18, 36]]
     json.dump({"runways": runways, "knots": {"max_crosswind": 15, "max_tailwind": 10}}, file)
+for host, faults, reply in [
+    ("127.0.0.4", [], b"OK"),
+    ("127.0.0.5", ["-e", "inject=fsync:error=EIO:when=2"], b"ERROR not_saved"),
+    ("127.0.0.6", ["-e", "inject=fsync:error=EIO:when=2+"], b"ERROR out_of_order"),
+]:
+    check_that_no_answering_thread_uses_the_disk(host, faults, reply)
 with concurrent.futures.ThreadPoolExecutor(3) as pool:
     steps = ["pwrite64", "/^rename", "fsync"]
     list(pool.map(check_a_stall, ["127.0.0.1", "127.0.0.2", "127.0.0.3"], steps))
