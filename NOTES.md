@@ -18,6 +18,7 @@ None.
 12. An order is saved before its `OK`, and a refused order changes nothing.
 13. `not_saved` is never the reply to an order that the state file holds.
 14. `calm_runway` changes only the advice, and only in light wind.
+15. Only orders wait for the disk.
 
 ## Other rules
 - A runway's figures pool the samples of all its sensors, so a faster sensor counts for more. Samples from one that's stale or warming up count until they leave the window, as long as another is `ok`.
@@ -44,7 +45,7 @@ None.
 - An order may name a runway twice, except in `USE`. A word that can't be a runway's name makes it `malformed`.
 - Opening an open runway, or closing one that isn't chosen, doesn't start the other holds again. `USE` always does, even for the chosen runway.
 - A closed runway keeps its surface, and takes `WET` and `DRY`. Its sensors still count as other sensors for cups at 0. Reopening it doesn't put it back in use.
-- An order takes effect once it's saved. Until then, samples and polls are answered as before, and later orders wait.
+- An order takes effect once it's saved. Until then, samples and polls are answered as before, whichever step of the save or its recovery stalls, and later orders wait. After SIGTERM, the exit waits for that step too.
 - Only the orders are saved, by the runways' names, so the config may be reordered. After a restart the sensors warm up again and every hold starts again. If no runway is in use, one is chosen afresh.
 - A state file that's empty, edited by hand or unreadable counts as damaged. At startup, a link that a save can't follow, and that leads to no file, counts as a missing folder. If the folder goes missing later, orders get `not_saved`.
 - The old state file only counts as put back once it's synced, since a power cut could otherwise bring back the new one. After an unanswered order, every order whose save fails is unanswered too, until the old file is back or an order is saved.

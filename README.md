@@ -133,7 +133,7 @@ These rules are proved for every config, except where they say otherwise. A *wor
 - **Light wind.** The calm-wind runway is preferred, in the ways under The advice, just when it's usable, the mean speed of its own samples is under `light_wind`, and none of its working sensors reads 0 while another sensor has wind. The other rules here still hold, and the preference never takes the advice off a usable runway before the hold, or while the recent wind is neither light nor in its favor by the margin.
 - **Orders.** An order is acceptable just when its number is the next, its runways are known, and it neither uses a closed runway nor makes one wet without wet limits. Any other changes nothing: it's a repeat of the last, or is refused for the first reason that applies. So an old order never undoes a later one.
 - **What an order does.** It changes just what its verb says, for just its runways. `USE` and closing the chosen runway set the choice as described and start every hold again. Other orders affect the choice and the holds only through a review. Samples, polls and sleeps leave the orders alone, and a report shows what they've set.
-- **Saving.** A new order takes effect only after it has been saved and synced, or the server has recovered from a failed save and judged it saved. That recovery is only tested, and so is the rule that the state file never holds an order that got `not_saved`.
+- **Saving.** A new order takes effect only after it has been saved and synced, or the server has recovered from a failed save and judged it saved. That recovery is only tested, and so are handing the result back from the thread that saves, and the rule that the state file never holds an order that got `not_saved`.
 - **Restarts.** Given the saved orders, the airfield starts with them, and with the runway in use as its chosen one. Reading them back, refusing a damaged file or a missing folder, and handing them to the airfield are only tested. So it's only tested that a closed runway stays closed across a restart.
 - **Stuck sensors.** A sensor sticks just when its speed or its direction has stayed the same for a total of `stuck`, not counting its rests in light air or the time that it was stale (see NOTES.md). It then holds no samples, stays stuck until that reading changes, and warms up again. A speed of 0 counts toward that only if another sensor was working at the latest review, with a mean and a latest speed of 5 knots or more.
 - **Sleep.** Once the date has jumped ahead by more than both a second and `stale`, no sensor is working until it has warmed up again. If a poll comes first, it gets no wind and no runway. That a sleep adds its length to the ages, and starts every hold again, is only tested.
@@ -144,9 +144,9 @@ These are only tested, mostly by the real `main` on a simulated network, and by 
 - **What comes out:** which reply is sent, if any, and its text. That includes an order's `OK`, the reason that a sample is refused, and the word for a sensor that isn't `ok`.
 - **Whole histories.** The rules about time are proved for one sample or one review at a time. Long runs are tested against models of a sensor and of the advisor.
 - **The table of sines,** on which the components and the limits rest.
-- **The sockets:** taking orders one at a time, taking samples before polls, answering polls during a flood of samples, and the limit on polls.
+- **The sockets:** taking orders one at a time, taking samples before polls, answering polls during a flood of samples, answering both while the disk has stalled (test/stall.py, which needs strace), and the limit on polls.
 
 [REVIEWS.md](REVIEWS.md) lists the known bugs.
 
 ## The code
-In src/, `compass` and `wind` do the arithmetic, `sensor` judges one instrument, `advisor` chooses a runway, `orders` judges the tower's orders and holds what they set, and `airfield` joins them into reports. `airfield_terms` defines the words in its claims. `protocol` has the text, `calendar` keeps the two clocks in step and finds sleeps, `station` gives the airfield its time, `state_file` saves the orders, and `serve` and `main` have the sockets.
+In src/, `compass` and `wind` do the arithmetic, `sensor` judges one instrument, `advisor` chooses a runway, `orders` judges the tower's orders and holds what they set, and `airfield` joins them into reports. `airfield_terms` defines the words in its claims. `protocol` has the text, `calendar` keeps the two clocks in step and finds sleeps, `station` gives the airfield its time, `state_file` saves the orders on a thread of its own, and `serve` and `main` have the sockets.

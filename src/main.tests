@@ -951,7 +951,7 @@ test "a gust counts though the disk has stalled in a save, and only the order wa
     expect advice == [(0, "use:27"), (2, "wait")] and field("27", "peak_crosswind") == "40.0"
     expect ending("27") == "limits=beyond advice=wait status=open surface=dry last=0"
     set_disk_fault(:ok)
-    expect send("tower", "just listening") == "OK order=1\n"
+    expect write_bytes("tower", "just listening", 1s).bytes() == "OK order=1\n".bytes
     expect field("27", "advice") == "no_runway"
   })
 }

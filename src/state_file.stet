@@ -1,4 +1,5 @@
 // Keeps the tower's orders across restarts. The file is one line: a checksum, and then JSON.
+import cores
 import crc
 import file_details
 import io
@@ -67,7 +68,47 @@ pub type StateFile { pub readonly path: Path, is_in_doubt: Bool = false }
 
 pub fn StateFile.new(path: Path) -> StateFile { StateFile { path } }
 
-pub fn StateFile.replace(edit self, before: Orders, after: Orders) -> Outcome {
+// Carries the result of a save back from the thread that made it.
+locked port Handback = Tray { put, get }
+
+type Tray { held: (StateFile, Outcome)? = none }
+
+fn Tray.put(edit self, take file: StateFile, outcome: Outcome) {
+  claim @held == (old file, outcome)
+
+  @held = (file, outcome)
+}
+
+fn Tray.get(self) -> (StateFile, Outcome)? {
+  claim result == @held
+
+  @held
+}
+
+// Saves on a thread of its own, so a disk that has stalled holds up only the caller, which has to
+// be main's own task. `cores.without_blocking` won't do: under file limits, a rename still blocks.
+pub fn StateFile.save(edit self, before: Orders, after: Orders) -> Outcome {
+  claim before StateFile.replace(file, earlier, later) {
+    file == old self and identical(earlier, before) and identical(later, after)
+  }
+
+  claim before Tray.put(_, _, outcome) { StateFile.replace returned outcome }
+  claim Tray.get returned some((self, result))
+
+  with Handback = Tray {} {
+    cores.each(2, core => if core == 1 {
+      var file = copy self
+      outcome = file.replace(before, after)
+      Handback.put(file, outcome)
+    })
+
+    (file, outcome) = Handback.get() else panic("the other thread has finished")
+    self = file
+    outcome
+  }
+}
+
+fn StateFile.replace(edit self, before: Orders, after: Orders) -> Outcome {
   claim if result is :saved {
     (any io.save(saved_at, contents, durable) returned _ {
       saved_at == @path and durable and contents == encode(after)
