@@ -57,7 +57,7 @@ pub spec fn Advisor.is_beaten_by(self, rival: Int, view: View) -> Bool {
 }
 
 // Only against a usable runway does the recent wind have to show the margin too, or be light.
-spec fn Advisor.is_still_beaten_by(self, rival: Int, view: View) -> Bool {
+pub spec fn Advisor.is_still_beaten_by(self, rival: Int, view: View) -> Bool {
   View { outlooks, preferred, is_recent_light } = view
   outlooks[rival] is :usable(_, more)
     and if @chosen_outlook(outlooks) is :usable(_, less) {

@@ -118,9 +118,12 @@ pub fn Airfield.record(
     }
   }
 
-  // A sample only changes the advice by a review, and isn't accepted if one is overdue.
+  // A sample only changes the advice by a review before it's added, or one after, and isn't
+  // accepted if one is overdue.
   claim any earlier: Airfield {
-    has_reviewed_or_not(old self, earlier, now)
+    earlier.config == @config
+      and identical(earlier.orders, @orders)
+      and has_reviewed_or_not(old self, earlier, now)
       and has_reviewed_or_not(Airfield { ..earlier, sensors: @sensors }, self, now)
   }
 
@@ -389,14 +392,8 @@ fn Airfield.review(edit self, now: MonotonicTime) -> Advice<Int> {
   view = @view(@outlooks(now), now, :present)
   last_known = @last_known(view, now)
   spec outlooks = view.outlooks
-  prove every position in 0..outlooks.size {
-    is_better(self, position, now, :present) == @advisor.is_beaten_by(position, view)
-  }
-
-  prove every position in 0..outlooks.size {
-    is_better(self, position, now, :last_known) == @advisor.is_beaten_by(position, last_known)
-  }
-
+  proof advisor_ranks_alike(self, view, now, :present)
+  proof advisor_ranks_alike(self, last_known, now, :last_known)
   prove is_all_observed(self, now) == not outlooks.has(:unknown)
   @reviewed = now
   @windy_sensors = @sensors.keys().filter(name => @is_windy(name, now))
@@ -422,16 +419,31 @@ fn Airfield.last_known(self, present: View, now: MonotonicTime) -> View {
   claim shows(result, self, now, :last_known) and result.fills_in(present)
 
   if @sensors.all((_, sensor) => sensor.awaited_since(now, @config.seconds) is none) {
+    prove every name: Text { sensor_as_of(self, name, now, :last_known) == now }
+    prove every runway in @config.runways { as_of(self, runway, now, :last_known) == now }
     return present
   }
 
-  outlooks = List.filled_by(present.outlooks.size, position => {
-    if present.outlooks[position] is not :unknown { return present.outlooks[position] }
-    runway = @config.runways[position]
-    @outlook(runway, @evidence(runway, @runway_time(runway, now, :last_known)))
+  outlooks = List.filled_by(@config.runways.size, position => {
+    @last_known_outlook(@config.runways[position], present.outlooks[position], now)
   })
 
   @view(outlooks, now, :last_known)
+}
+
+fn Airfield.last_known_outlook(
+  self,
+  runway: Runway,
+  present: Outlook,
+  now: MonotonicTime,
+) -> Outlook {
+  claim present is :unknown or result == present
+  claim if is_true(present, self, runway, now) {
+    is_true(result, self, runway, as_of(self, runway, now, :last_known))
+  }
+
+  if present is not :unknown { return present }
+  @outlook(runway, @evidence(runway, @runway_time(runway, now, :last_known)))
 }
 
 fn Airfield.view(self, take outlooks: List<Outlook>, now: MonotonicTime, basis: Basis) -> View {
@@ -497,6 +509,7 @@ fn Airfield.has_doubtful_cups(self, runway: Runway, now: MonotonicTime, basis: B
 }
 
 fn Airfield.outlooks(self, now: MonotonicTime) -> List<Outlook> {
+  claim result.size == @config.runways.size
   claim are_true(result, self, now, :present)
 
   @config.runways.map(runway => {

@@ -50,6 +50,8 @@ spec fn as_of(
   now: MonotonicTime,
   basis: Basis,
 ) -> MonotonicTime {
+  claim if is_observed(airfield, runway, now) { result == now }
+
   if basis is :present { return now }
   working = runway.sensors.filter(
     name => is_working(airfield, name, sensor_as_of(airfield, name, now, basis))
@@ -399,6 +401,26 @@ spec fn has_taken(before: Airfield, after: Airfield, order: Order) -> Bool {
         } else {
           after.advisor == before.advisor
         }
+}
+
+// Given a true view, the advisor's terms agree with the airfield's.
+proof fn advisor_ranks_alike(airfield: Airfield, view: View, now: MonotonicTime, basis: Basis) {
+  spec rules = airfield.advisor
+  spec is_chosen_usable = is_usable(airfield, rules.chosen, now, basis)
+
+  require shows(view, airfield, now, basis)
+
+  claim is_chosen_usable
+    == (rules.chosen is some(chosen) and view.outlooks[chosen] is :usable(_, _))
+  claim every position in 0..view.outlooks.size {
+    is_better(airfield, position, now, basis) == rules.is_beaten_by(position, view)
+  }
+
+  claim every position in 0..view.outlooks.size {
+    if is_chosen_usable and rules.is_beaten_by(position, view) {
+      is_still_better(airfield, position, now, basis) == rules.is_still_beaten_by(position, view)
+    }
+  }
 }
 
 // Peaks are no higher than they have to be, so a safe runway is never called beyond the limits.
