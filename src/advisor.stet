@@ -200,23 +200,17 @@ pub fn Advisor.choose(edit self, runway: Int?) {
 
 pub fn Advisor.restart_holds(edit self) { @better_since = List.filled(@better_since.size, none) }
 
-fn Advisor.is_due(self, rival: Int, view: View, last_known: View, now: MonotonicTime) -> Bool {
-  require view.outlooks.size == last_known.outlooks.size == @better_since.size
-  require 0 <= rival < @better_since.size
-
-  since = @better_since[rival] else return false
-  has_lasted = now - since >= @reluctance.hold
-
-  // The wait for the chosen runway's next sample is no way around the test of the recent wind.
-  was_usable = @chosen_outlook(last_known.outlooks) is :usable(_, _)
-  @qualifies(rival, has_lasted, view)
-    and (not was_usable or @qualifies(rival, has_lasted, last_known))
+spec fn Advisor.is_due(self, rival: Int, view: View, last_known: View, now: MonotonicTime) -> Bool {
+  @better_since[rival] is some(since)
+    and @qualifies(rival, now - since >= @reluctance.hold, view)
+    and @may_leave_for(rival, view, last_known)
 }
 
 // Of the rivals that qualify, returns the preferred one, or else the one with most headwind, or the
 // first in a tie.
 fn Advisor.best_rival(self, view: View, last_known: View, now: MonotonicTime) -> Int? {
   require view.outlooks.size == last_known.outlooks.size == @better_since.size
+  proved require last_known.fills_in(view)
   claim if result is none {
     every runway in 0..view.outlooks.size { not @is_due(runway, view, last_known, now) }
   }
@@ -236,6 +230,7 @@ fn Advisor.best_rival(self, view: View, last_known: View, now: MonotonicTime) ->
     if @chosen is none or @is_due(runway, view, last_known, now) { best == runway }
   }
 
+  was_usable = @chosen_outlook(last_known.outlooks) is :usable(_, _)
   var best: (Int, Velocity)? = none
   for runway, outlook in view.outlooks {
     invariant if view.preferred is some(calm) and calm < runway {
@@ -243,7 +238,12 @@ fn Advisor.best_rival(self, view: View, last_known: View, now: MonotonicTime) ->
     }
 
     :usable(headwind, _) = outlook else continue
-    if not @is_due(runway, view, last_known, now) { continue }
+    since = @better_since[runway] else continue
+    has_lasted = now - since >= @reluctance.hold
+    if not @qualifies(runway, has_lasted, view) { continue }
+
+    // The wait for the chosen runway's next sample is no way around the test of the recent wind.
+    if was_usable and not @qualifies(runway, has_lasted, last_known) { continue }
     if view.preferred == runway { return runway }
     if best is some((_, most)) and most >= headwind { continue }
     best = (runway, headwind)
