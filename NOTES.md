@@ -18,7 +18,7 @@ None.
 12. An order is saved before its `OK`, and a refused order changes nothing.
 13. `not_saved` is never the reply to an order that the state file holds.
 14. `calm_runway` changes only the advice, and only in light wind.
-15. Only orders wait for the disk.
+15. Only orders wait for the disk, unless the system refuses a thread for the save.
 
 ## Other rules
 - A runway's figures pool the samples of all its sensors, so a faster sensor counts for more. Samples from one that's stale or warming up count until they leave the window, as long as another is `ok`.

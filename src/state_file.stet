@@ -68,6 +68,10 @@ pub type StateFile { pub readonly path: Path, is_in_doubt: Bool = false }
 
 pub fn StateFile.new(path: Path) -> StateFile { StateFile { path } }
 
+data SaveRequest {}
+
+locked port Saver = cores.Crew<SaveRequest>
+
 // Carries the result of a save back from the thread that made it.
 locked port Handback = Tray { put, get }
 
@@ -93,16 +97,21 @@ pub fn StateFile.save(edit self, before: Orders, after: Orders) -> Outcome {
   }
 
   claim before Tray.put(_, _, outcome) { StateFile.replace returned outcome }
-  claim Tray.get returned some((self, result))
+  claim Tray.get returned some((self, result)) or StateFile.replace returned result
 
-  with Handback = Tray {} {
-    cores.each(2, core => if core == 1 {
-      var file = copy self
-      outcome = file.replace(before, after)
-      Handback.put(file, outcome)
-    })
+  with Saver = cores.Crew<SaveRequest>.new(1), Handback = Tray {} {
+    _ = cores.with_threads(
+      Saver,
+      () => Saver.start(SaveRequest {}),
+      _ => {
+        var file = copy self
+        outcome = file.replace(before, after)
+        Handback.put(file, outcome)
+      },
+    )
 
-    (file, outcome) = Handback.get() else panic("the other thread has finished")
+    // If the system has no thread to spare, it's better to risk a stall than to refuse the order.
+    (file, outcome) = Handback.get() else return @replace(before, after)
     self = file
     outcome
   }

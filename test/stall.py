@@ -88,6 +88,17 @@ def check_that_no_answering_thread_uses_the_disk(host, faults, reply):
         assert call.split()[0] not in answering, call
 
 
+def check_that_an_order_is_saved_with_no_thread_to_spare(host, earlier_host):
+    """An earlier trace shows how many threads it takes to start."""
+    startup = pathlib.Path(f"{earlier_host}.trace").read_text().split('"ready', 1)[0]
+    needed = len(re.findall(r" clone3?\(", startup))
+    with server(host, ["-e", f"inject=/^clone:error=EAGAIN:when={needed + 1}+"]) as clients:
+        _, display, tower = clients
+        assert ask(tower, "ORDER 1 CLOSE 27") == "OK order=1\n"
+        assert poll(display)["status"] == "closed" and os.path.exists(f"{host}/orders")
+    assert "(INJECTED)" in pathlib.Path(f"{host}.trace").read_text()
+
+
 if subprocess.run("strace -f true", shell=True, capture_output=True).returncode != 0:
     pathlib.Path(os.environ["SKIP_FILE"]).write_text("strace can't run here")
     sys.exit()
@@ -101,6 +112,7 @@ for host, faults, reply in [
     ("127.0.0.6", ["-e", "inject=fsync:error=EIO:when=2+"], b"ERROR out_of_order"),
 ]:
     check_that_no_answering_thread_uses_the_disk(host, faults, reply)
+check_that_an_order_is_saved_with_no_thread_to_spare("127.0.0.7", earlier_host="127.0.0.4")
 with concurrent.futures.ThreadPoolExecutor(3) as pool:
     steps = ["pwrite64", "/^rename", "fsync"]
     list(pool.map(check_a_stall, ["127.0.0.1", "127.0.0.2", "127.0.0.3"], steps))
