@@ -100,7 +100,7 @@ The wind is *light* while the mean speed at `calm_runway`, rounded as `speed` is
 - Once it's chosen, more headwind doesn't make another runway better. That one's hold begins when the wind stops being light.
 
 ## Slow and late sensors
-A sensor that's slow, or whose clock is behind, can be `stale` while its next sample is on its way. A poll then gets no wind from it, and no runway is advised on its word. But as long as its samples are accepted, and are no more than `stale` apart by their own times, that wait doesn't start a hold again. So a lasting change of wind is followed after the hold, however seldom the displays poll. A longer gap starts the hold again.
+A sensor that's slow, or whose clock is behind, can be `stale` while its next sample is on its way. A poll then gets no wind from it, and no runway is advised on its word. But as long as its samples are accepted, and are no more than `stale` apart by their own times, that wait doesn't start a hold again. So a lasting change of wind is followed after the hold, however seldom the displays poll. A longer gap starts the hold again. Nor does the wait for a usable chosen runway's sample let another qualify without the test of the recent wind.
 
 ## If the machine sleeps
 When the date jumps more than a second ahead of the steady clock, the whole jump counts as time in which no sample came, and every hold starts again. So after a sleep longer than `stale`, the wind is unavailable until a sensor has warmed up again. Setting the date forward has the same effect as a sleep.
@@ -127,7 +127,7 @@ These rules are proved for every config, except where they say otherwise. A *wor
 - **North.** If those samples are all from the northern half of the compass, the reported direction isn't in the southern half. That it's accurate, that it lies among the readings, and when it's `variable` are only tested.
 - **Limits.** A runway is reported as `within` just when it has a working sensor and none of those samples is beyond a limit for its surface. Only such a runway is advised, whatever has been ordered, and never a closed one.
 - **Advice is given.** The chosen runway is advised whenever it's within the limits. If it's beyond one and another is usable, the advice is `wait` just when none qualifies. The advice is `no_runway` just when all the open runways are known to be beyond the limits, or none is open. It's never `unavailable` while every open runway's wind is known.
-- **The hold.** Apart from `USE` and closing the chosen runway, the choice moves just when a runway qualifies (see The advice), and only to such a runway. So while the chosen runway's wind is known, it never moves to one with less recent headwind, unless that one was better at every review for the whole `hold`, either then or as last known. Which runway wins, if several qualify and none of them is preferred, is only tested.
+- **The hold.** Apart from `USE` and closing the chosen runway, the choice moves just when a runway qualifies (see The advice, and Slow and late sensors), and only to such a runway. So while the chosen runway's wind is known, it never moves to one with less recent headwind, unless that one was better at every review for the whole `hold`, either then or as last known. Which runway wins, if several qualify and none of them is preferred, is only tested.
 - **Waits.** A review never starts a hold again for a runway that's better as last known, unless the choice moves. Nor does it leave a runway that was usable as last known, unless the recent wind as last known shows a reason. That a review follows the sample that ends a wait is only tested, and so is following a lasting change at any pace of samples and polls.
 - **Reviews.** Each report and each accepted order makes a review, and no sample is accepted unless there was one in the last half second. Nothing is proved about the wind between reviews.
 - **Light wind.** The calm-wind runway is preferred, in the ways under The advice, just when it's usable, the mean speed of its own samples is under `light_wind`, and none of its working sensors reads 0 while another sensor has wind. The other rules here still hold, and the preference never takes the advice off a usable runway before the hold, or while the recent wind is neither light nor in its favor by the margin.
@@ -146,7 +146,7 @@ These are only tested, mostly by the real `main` on a simulated network, and by 
 - **The table of sines,** on which the components and the limits rest.
 - **The sockets:** taking orders one at a time, taking samples before polls, answering polls during a flood of samples, answering both while the disk has stalled (test/stall.py, which needs strace), and the limit on polls.
 
-[REVIEWS.md](REVIEWS.md) lists the known bugs.
+One bug is known: datagrams that the displays' address ignores still use up their sender's polls. [REVIEWS.md](REVIEWS.md) has it, and some points for the owner.
 
 ## The code
 In src/, `compass` and `wind` do the arithmetic, `sensor` judges one instrument, `advisor` chooses a runway, `orders` judges the tower's orders and holds what they set, and `airfield` joins them into reports. `airfield_terms` defines the words in its claims. `protocol` has the text, `calendar` keeps the two clocks in step and finds sleeps, `station` gives the airfield its time, `state_file` saves the orders on a thread of its own, and `serve` and `main` have the sockets.

@@ -1,4 +1,5 @@
 # Reviews
+Since these reviews, the first one's two bugs and its points 1 to 3 have been fixed, and so has the second one's bug 1. An airfield's only sensor, seized at 0, still brings the calm-wind runway. The rest stands.
 
 ## 2027-01-09, of ef012fb
 Two bugs, both of which need a failing disk. None in the figures, or in the advice on a healthy one.
