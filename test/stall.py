@@ -8,6 +8,7 @@ import json
 import os
 import pathlib
 import re
+import select
 import signal
 import socket
 import subprocess
@@ -68,15 +69,21 @@ def check_a_stall(host, calls):
             seen = [report[name] for name in ["peak_crosswind", "limits", "advice", "last"]]
             assert seen == ["40.0", "beyond", "wait", "0"], (calls, report)
 
+        # strace counts each thread's calls apart, so the second sync may stall too.
+        for _ in blow(40):
+            if select.select([tower], [], [], 0)[0]:
+                break
         assert tower.recv(2000) == b"OK order=1\n" and time.monotonic() - began >= 20
         assert poll(display)["advice"] == "no_runway"
 
 
-def check_that_no_answering_thread_uses_the_disk(host, faults, reply):
+def check_that_no_answering_thread_uses_the_disk(host, reply, faults=(), is_blocked=False):
     with server(host, ["-y", *faults]) as (sensor, display, tower):
+        if is_blocked:
+            os.mkdir(f"{host}/orders")  # This can be neither replaced nor read.
         tower.send(b"ORDER 1 CLOSE 18")
         tower.send(b"ORDER 9 CLOSE 18")  # This gets a reply, even if the first doesn't.
-        assert tower.recv(2000).startswith(reply), faults
+        assert tower.recv(2000).startswith(reply), reply
         assert ask(sensor, f"SAMPLE middle {time.time_ns() // 1_000_000} 270 8") == "OK\n"
         poll(display)
 
@@ -106,12 +113,10 @@ if subprocess.run("strace -f true", shell=True, capture_output=True).returncode 
 with open("airfield.json", "w") as file:
     runways = [{"name": f"{n:02}", "heading": n * 10, "sensors": ["middle"]} for n in [9, 27, 18, 36]]
     json.dump({"runways": runways, "knots": {"max_crosswind": 15, "max_tailwind": 10}}, file)
-for host, faults, reply in [
-    ("127.0.0.4", [], b"OK"),
-    ("127.0.0.5", ["-e", "inject=fsync:error=EIO:when=2"], b"ERROR not_saved"),
-    ("127.0.0.6", ["-e", "inject=fsync:error=EIO:when=2+"], b"ERROR out_of_order"),
-]:
-    check_that_no_answering_thread_uses_the_disk(host, faults, reply)
+failing_renames = ["-e", "inject=/^rename:error=EIO"]
+check_that_no_answering_thread_uses_the_disk("127.0.0.4", b"OK")
+check_that_no_answering_thread_uses_the_disk("127.0.0.5", b"ERROR not_saved", failing_renames)
+check_that_no_answering_thread_uses_the_disk("127.0.0.6", b"ERROR out_of_order", is_blocked=True)
 check_that_an_order_is_saved_with_no_thread_to_spare("127.0.0.7", earlier_host="127.0.0.4")
 with concurrent.futures.ThreadPoolExecutor(3) as pool:
     steps = ["pwrite64", "/^rename", "fsync"]
