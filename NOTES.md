@@ -1,24 +1,15 @@
 # Notes
 
-## Open questions
-None.
-
 ## Rules that must always hold
 1. Winds just either side of north never average to south.
-2. A runway beyond a wind limit for its surface is never recommended, even to avoid a change.
-3. Stale or missing readings are reported as unavailable, and never as calm. They never get a runway advised.
-4. While the advised runway is within the limits, the advice moves to another only when the evidence has lasted, and the recent wind still shows it. The exceptions are `USE` and closing the chosen runway.
+2. A runway is only ever advised while it's open and known to be within the limits for its surface. Neither avoiding a change, nor an order, nor a restart makes an exception.
+3. Stale or missing readings are reported as unavailable, and never as calm. That includes the wind from before a sleep longer than `stale`.
+4. While the chosen runway is within the limits, the advice moves only when the evidence has lasted for the hold and the recent wind still shows it. While it's beyond them, the advice moves to less recent headwind only after the hold. The exceptions are `USE` and closing the chosen runway.
 5. A sensor that appears stuck counts for nothing in a report or in the advice.
 6. No datagram stops the server.
-7. While the chosen runway's wind is known, the advice never moves to one with less recent headwind unless that one has been better for the hold. That goes for the calm-wind runway too. The exceptions are `USE` and closing the chosen runway.
-8. Wind from before a sleep longer than `stale` is never, by itself, reported as fresh.
-9. A closed runway is never advised, even after a restart.
-10. No order gets a runway advised while its wind is unavailable, or beyond the limits for its surface.
-11. A repeated or overtaken order never undoes a later one.
-12. An order is saved before its `OK`, and a refused order changes nothing.
-13. `not_saved` is never the reply to an order that the state file holds.
-14. `calm_runway` changes only the advice, and only in light wind.
-15. Only orders wait for the disk, unless the system refuses a thread for the save.
+7. A repeated or overtaken order never undoes a later one.
+8. An order is saved before its `OK`. A refused order changes nothing, so `not_saved` is never the reply to one that the state file holds.
+9. Only orders wait for the disk, unless the system refuses a thread for the save, when a stall holds up everything.
 
 ## Other rules
 - A runway's figures pool the samples of all its sensors, so a faster sensor counts for more. Samples from one that's stale or warming up count until they leave the window, as long as another is `ok`.
@@ -45,7 +36,7 @@ None.
 - An order may name a runway twice, except in `USE`. A word that can't be a runway's name makes it `malformed`.
 - Opening an open runway, or closing one that isn't chosen, doesn't start the other holds again. `USE` always does, even for the chosen runway.
 - A closed runway keeps its surface, and takes `WET` and `DRY`. Its sensors still count as other sensors for cups at 0. Reopening it doesn't put it back in use.
-- An order takes effect once it's saved. Until then, samples and polls are answered as before, whichever step of the save or its recovery stalls, and later orders wait. After SIGTERM, the exit waits for that step too.
+- An order takes effect once it's saved. Later orders wait for that, and after SIGTERM the exit waits for the step of the save that's under way.
 - Only the orders are saved, by the runways' names, so the config may be reordered. After a restart the sensors warm up again and every hold starts again. If no runway is in use, one is chosen afresh.
 - A state file that's empty, edited by hand or unreadable counts as damaged. At startup, a link that a save can't follow, and that leads to no file, counts as a missing folder. If the folder goes missing later, orders get `not_saved`.
 - The old state file only counts as put back once it's synced, since a power cut could otherwise bring back the new one. After an unanswered order, every order whose save fails is unanswered too, until the old file is back or an order is saved.

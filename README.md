@@ -24,7 +24,7 @@ The reply is one line, and the ages will vary:
 
 | Setting | Default | Meaning |
 |-|-|-|
-| `calm_runway` | none | The name of the runway that's preferred in light wind (see The advice) |
+| `calm_runway` | none | The runway that's preferred in light wind. It affects only the advice, and only then |
 | `knots.max_crosswind`, `knots.max_tailwind` | required | The limits, including gusts |
 | `knots.wet_crosswind`, `knots.wet_tailwind` | none | The limits for a wet runway. Give both or neither, and neither above its dry limit |
 | `knots.change_margin` | 3 | How much more headwind another runway needs |
