@@ -6,68 +6,16 @@ import server/scenarios {
   send_sigterm, set_disk_fault, start, udp_connect_to, wait, write_bytes, write_file,
 }
 import ./orders { Verb }
+import ./scenes/helpers {
+  Setup, blow, crossing, displays_port, ending, field, give_order, no_verdict, one_sensor,
+  plain_options, roomy, sample, send, tower_options, tower_port, towered, two_sensors, wavering,
+}
 import ./wind { Knots }
 
 with scenarios
 
-const displays_port: net.Port = 8090
-const sensors_port: net.Port = 8091
-const arguments = "--config airfield.json --sensors 127.0.0.1:8091 --displays 127.0.0.1:8090"
-
-const one_strip = """
-  "runways": [
-    \{ "name": "09", "heading": 90, "sensors": ["west"] },
-    \{ "name": "27", "heading": 270, "sensors": ["west"] }
-  ]
-  """
-
-const usual_limits = `"knots": { "max_crosswind": 15, "max_tailwind": 5 }`
-
-const no_verdict = "limits=unavailable advice=unavailable"
-
-fn with_server(scene: fn()) { with_settings(usual_limits, scene) }
-
-// `settings` is the rest of the config, after the runways.
-fn with_settings(settings: Str, scene: fn()) { with_config(one_strip, settings, scene) }
-
-fn with_config(runways: Str, settings: Str, options: Str = arguments, scene: fn()) {
-  scenarios.run(
-    main,
-    settings: options.words().list(),
-    files: [("airfield.json", "\{ {runways}, {settings} }")],
-    () => {
-      udp_connect_to("display", displays_port)
-      udp_connect_to("sensor", sensors_port)
-      scene()
-    },
-  )
-}
-
-// Sends one datagram, and returns the reply, which is empty if there's none.
-fn send(client: Str, datagram: [u8]) -> Text {
-  write_bytes(client, datagram, 100ms).bytes().utf8_lossy()
-}
-
-fn sample(wind: Str, age: Duration = 0s) -> Text {
-  send("sensor", "SAMPLE west {(Clock.now() - age).ms()} {wind}\n")
-}
-
-// Sends each wind in turn, five seconds apart.
-fn blow(winds: [Str]) {
-  for wind in winds {
-    wait(5s)
-    expect sample(wind) == "OK\n"
-  }
-}
-
-// Polls, and returns one field of the report.
-fn field(runway: Str, name: Str) -> Text? {
-  words = send("display", "WIND {runway}").words().list()
-  words.filter_map(word => word.strip_prefix("{name}=")).first()
-}
-
 test "a report has the wind for its runway, and the age of the evidence" {
-  with_server(() => {
+  one_sensor.play(() => {
     blow(["350 8", "10 8", "360 20.0"])
     wait(2s)
     expect send("display", "WIND 27 a7")
@@ -80,7 +28,7 @@ test "a report has the wind for its runway, and the age of the evidence" {
 }
 
 test "a measured calm is calm, until the sensor falls silent" {
-  with_server(() => {
+  one_sensor.play(() => {
     blow(["0 0", "270 0.4"])
     expect field("27", "wind") == "unavailable" and field("27", "sensors") == "west:warming_up"
     blow(["0 0"])
@@ -92,7 +40,7 @@ test "a measured calm is calm, until the sensor falls silent" {
 }
 
 test "the advice outlasts a brief shift, but not a lasting one" {
-  with_server(() => {
+  one_sensor.play(() => {
     blow(["270 4", "275 3", "270 4"])
     expect field("09", "advice") == "use:27" and field("09", "limits") == "within"
     for _ in 0..12 { blow(["90 4", "95 3"]) }
@@ -106,65 +54,9 @@ test "the advice outlasts a brief shift, but not a lasting one" {
   })
 }
 
-data Layout { runways: Text, sensors: List<Text> }
-
-const strip = Layout {
-  runways: """
-    "runways": [
-      \{ "name": "09", "heading": 90, "sensors": ["west"] },
-      \{ "name": "27", "heading": 270, "sensors": ["east"] }
-    ]
-    """,
-  sensors: ["west", "east"],
-}
-
-const crossing = Layout {
-  runways: """
-    "runways": [
-      \{ "name": "27", "heading": 270, "sensors": ["middle"] },
-      \{ "name": "36", "heading": 360, "sensors": ["middle"] }
-    ]
-    """,
-  sensors: ["middle"],
-}
-
-// It alternates around that wind, so that nothing sticks.
-fn wavering(direction: Int, speed: Knots, second: Int) -> Text {
-  if second % 2 == 0 { return "{direction - 1} {speed - 0.1}" }
-  "{(direction + 1) % 360} {speed + 0.1}"
-}
-
-// Each second, every sensor sends its wind, and then a display polls. Returns each advice with the
-// second when it began.
-fn Layout.watch(self, seconds: Int, wind_at: fn(Str, Int) -> Text) -> List<(Int, Text)> {
-  began = Clock.monotonic()
-  var changes = List<(Int, Text)>()
-  for second in 0..seconds {
-    for sensor in @sensors {
-      datagram = "SAMPLE {sensor} {Clock.now().ms()} {wind_at(sensor, second)}"
-      expect send("sensor", datagram) == "OK\n"
-    }
-
-    advice = field("27", "advice") else panic("a report has advice")
-    if changes.last()?.1 != advice { changes.push((second, advice)) }
-    wait(began + 1s * (second + 1) - Clock.monotonic())
-  }
-
-  changes
-}
-
-// The scene begins after 130 seconds of a west wind.
-fn Layout.using_27(self, speed: Knots, scene: fn()) {
-  with_config(@runways, usual_limits, () => {
-    expect @watch(130, (_, second) => wavering(270, speed, second))
-      == [(0, "unavailable"), (10, "use:27")]
-    scene()
-  })
-}
-
 test "one gust that passes both ends of a strip doesn't send the tower downwind" {
-  strip.using_27(4, () => {
-    advice = strip.watch(400, (sensor, second) => {
+  two_sensors.play_after(270, 4, () => {
+    advice = two_sensors.watch(400, (sensor, second) => {
       if (sensor, second) is ("west", 0) | ("east", 3) { return "180 20" }
       wavering(270, 4, second)
     })
@@ -174,21 +66,21 @@ test "one gust that passes both ends of a strip doesn't send the tower downwind"
 }
 
 test "a gust at the chosen runway alone is waited out, though the other is within the limits" {
-  strip.using_27(4, () => {
-    advice = strip.watch(120, (sensor, second) => {
+  two_sensors.play_after(270, 4, () => {
+    advice = two_sensors.watch(120, (sensor, second) => {
       if (sensor, second) is ("east", 0) { return "180 20" }
       expect field("09", "limits") == "within"
       wavering(270, 4, second)
     })
 
     expect advice == [(0, "wait")]
-    expect strip.watch(200, (_, second) => wavering(270, 4, second)) == [(0, "use:27")]
+    expect two_sensors.watch(200, (_, second) => wavering(270, 4, second)) == [(0, "use:27")]
   })
 }
 
 test "a lasting crosswind gives way to a runway with less headwind after the hold" {
-  strip.using_27(4, () => {
-    advice = strip.watch(200, (sensor, second) => {
+  two_sensors.play_after(270, 4, () => {
+    advice = two_sensors.watch(200, (sensor, second) => {
       if sensor == "east" { wavering(200, 20, second) } else { wavering(270, 4, second) }
     })
 
@@ -197,14 +89,14 @@ test "a lasting crosswind gives way to a runway with less headwind after the hol
 }
 
 test "a strong reversal changes the runway as soon as the recent wind shows it" {
-  strip.using_27(4, () => {
-    advice = strip.watch(200, (_, second) => wavering(90, 12, second))
+  two_sensors.play_after(270, 4, () => {
+    advice = two_sensors.watch(200, (_, second) => wavering(90, 12, second))
     expect advice == [(0, "wait"), (3, "use:09")]
   })
 }
 
 test "a shift that has ended doesn't change the runway" {
-  crossing.using_27(2, () => {
+  crossing.play_after(270, 2, () => {
     advice = crossing.watch(500, (_, second) => {
       if second < 150 { wavering(360, 14, second) } else { wavering(270, 2, second) }
     })
@@ -214,15 +106,10 @@ test "a shift that has ended doesn't change the runway" {
 }
 
 test "the same shift changes the runway if it stays" {
-  crossing.using_27(2, () => {
+  crossing.play_after(270, 2, () => {
     advice = crossing.watch(300, (_, second) => wavering(360, 14, second))
     expect advice == [(0, "use:27"), (217, "use:36")]
   })
-}
-
-// Each setting is tried on both sides of its default.
-fn with_seconds(seconds: Str, scene: fn()) {
-  with_settings("{usual_limits}, \"seconds\": \{ {seconds} }", scene)
 }
 
 // Sends the two winds in turn, five seconds apart, for that many seconds.
@@ -230,10 +117,11 @@ fn alternate(seconds: Int, winds: [Str; 2]) {
   for turn in 0..seconds / 5 { blow([winds[turn % 2]]) }
 }
 
-// The window is so short that 09 is better from the second sample of the shift.
+// Each setting is tried on both sides of its default. The window is so short that 09 is better
+// from the second sample of the shift.
 test "the config's hold is obeyed" {
   hold = each(30, 300)
-  with_seconds("\"hold\": {hold}, \"window\": 7, \"stale\": 7", () => {
+  Setup { ..one_sensor, hold, window: 7, stale: 7 }.play(() => {
     blow(["270 4", "275 3", "270 4", "90 4", "95 3"])
     expect field("27", "advice") == "use:27"
     alternate(hold - 10, ["90 4", "95 3"])
@@ -245,13 +133,12 @@ test "the config's hold is obeyed" {
 
 // A headwind of half the margin is enough for 09, since 27 has as much tailwind.
 test "the config's change_margin is obeyed" {
-  (margin, nearly, enough) = each(
-    ("2", ["90 0.9", "91 0.8"], ["90 1", "91 1.1"]),
-    ("8", ["90 3.9", "91 3.8"], ["90 4", "91 4.1"]),
-  )
-  knots = "\"max_crosswind\": 15, \"max_tailwind\": 5, \"change_margin\": {margin}"
-  seconds = `"hold": 20, "window": 7, "stale": 7`
-  with_settings("\"knots\": \{ {knots} }, \"seconds\": \{ {seconds} }", () => {
+  cases: List<(Knots, [Str; 2], [Str; 2])> = [
+    (2, ["90 0.9", "91 0.8"], ["90 1", "91 1.1"]),
+    (8, ["90 3.9", "91 3.8"], ["90 4", "91 4.1"]),
+  ]
+  (change_margin, nearly, enough) = each(cases)
+  Setup { ..one_sensor, change_margin, hold: 20, window: 7, stale: 7 }.play(() => {
     blow(["270 4", "275 3", "270 4"])
     expect field("27", "advice") == "use:27"
     alternate(60, nearly)
@@ -264,7 +151,7 @@ test "the config's change_margin is obeyed" {
 test "the config's stuck is obeyed, by the vane and by the cups" {
   stuck = each(30, 300)
   jammed = each(["270 8", "270 9"], ["270 8", "275 8"])
-  with_seconds("\"stuck\": {stuck}", () => {
+  Setup { ..one_sensor, stuck }.play(() => {
     alternate(stuck - 10, jammed)
     blow([jammed[0]])
     expect field("27", "sensors") == "west:ok"
@@ -275,7 +162,7 @@ test "the config's stuck is obeyed, by the vane and by the cups" {
 
 test "the config's warm_up, stale and window are obeyed" {
   (warm_up, stale, window) = each((5, 8, 20), (20, 40, 200))
-  with_seconds("\"warm_up\": {warm_up}, \"stale\": {stale}, \"window\": {window}", () => {
+  Setup { ..one_sensor, warm_up, stale, window }.play(() => {
     alternate(warm_up, ["270 8", "275 9"])
     expect field("27", "sensors") == "west:warming_up"
     blow(["280 7"])
@@ -296,16 +183,16 @@ test "the config's warm_up, stale and window are obeyed" {
 }
 
 test "the config's limits are obeyed" {
-  (crosswind, tailwind) = each((10, 2), (25, 10))
+  cases: List<(Knots, Knots)> = [(10, 2), (25, 10)]
+  (max_crosswind, max_tailwind) = each(cases)
   direction = each(180, 360, 90)
-  limit = if direction == 90 { tailwind } else { crosswind }
-  knots = "\"max_crosswind\": {crosswind}, \"max_tailwind\": {tailwind}"
-  with_settings("\"knots\": \{ {knots} }", () => {
+  limit = if direction == 90 { max_tailwind } else { max_crosswind }
+  Setup { ..one_sensor, max_crosswind, max_tailwind }.play(() => {
     blow(["270 1", "275 2", "270 1"])
     expect field("27", "advice") == "use:27"
     blow(["{direction} {limit}"])
     expect field("27", "limits") == "within" and field("27", "advice") == "use:27"
-    blow(["{direction} {limit}.1"])
+    blow(["{direction} {limit + 0.1}"])
     expect field("27", "limits") == "beyond"
     expect field("27", "advice") == if direction == 90 { "use:09" } else { "no_runway" }
   })
@@ -313,7 +200,7 @@ test "the config's limits are obeyed" {
 
 test "displays that poll as a gust arrives see all of it or none of it" {
   (gust, advice) = each(("90 6", "wait"), ("90 12", "use:09"))
-  with_server(() => {
+  one_sensor.play(() => {
     blow(["270 4", "275 3", "270 4"])
     wait(1s)
     for i in 1..4 { udp_connect_to("display-{i}", displays_port) }
@@ -334,7 +221,7 @@ test "displays that poll as a gust arrives see all of it or none of it" {
 }
 
 test "setting the clock back doesn't freshen old readings, or block new ones" {
-  with_server(() => {
+  one_sensor.play(() => {
     blow(["270 8", "275 9", "270 8"])
     wait(20s)
     move_clock(each(-20s, -1h))
@@ -345,7 +232,7 @@ test "setting the clock back doesn't freshen old readings, or block new ones" {
 }
 
 test "a sample's age is from when it was taken, and setting the date by a second doesn't add to it" {
-  with_server(() => {
+  one_sensor.play(() => {
     blow(["270 8", "275 9", "270 8"])
     wait(10s)
     expect sample("275 9", age: 4s) == "OK\n"
@@ -359,13 +246,13 @@ test "a sample's age is from when it was taken, and setting the date by a second
 
 // The steady clock stops while the machine sleeps, so a sleep is a jump in the date alone.
 test "after a sleep the wind is unavailable, until new samples have warmed up" {
-  strip.using_27(4, () => {
+  two_sensors.play_after(270, 4, () => {
     move_clock(1h)
     expect send("display", "WIND 27")
       == "REPORT runway=27 wind=unavailable sensors=east:stale {no_verdict}\n"
-    expect strip.watch(10, (_, second) => wavering(280, 4, second)) == [(0, "unavailable")]
+    expect two_sensors.watch(10, (_, second) => wavering(280, 4, second)) == [(0, "unavailable")]
     expect field("27", "sensors") == "east:warming_up"
-    expect strip.watch(2, (_, second) => wavering(280, 4, second)) == [(0, "use:27")]
+    expect two_sensors.watch(2, (_, second) => wavering(280, 4, second)) == [(0, "use:27")]
     expect field("27", "wind") == "280" and field("27", "samples") == "12"
   })
 }
@@ -377,7 +264,7 @@ test "a sleep starts the hold again, and keeps the chosen runway" {
     (1h, [(0, "unavailable"), (10, "use:27"), (190, "use:36")]),
   ]
   (sleep, expected) = each(cases)
-  crossing.using_27(2, () => {
+  crossing.play_after(270, 2, () => {
     expect crossing.watch(200, (_, second) => wavering(360, 14, second)) == [(0, "use:27")]
     move_clock(sleep)
     expect crossing.watch(200, (_, second) => wavering(360, 14, second)) == expected
@@ -385,10 +272,10 @@ test "a sleep starts the hold again, and keeps the chosen runway" {
 }
 
 test "a gust from before a sleep counts until it leaves the window" {
-  strip.using_27(4, () => {
-    expect strip.watch(1, (_, _) => "180 20") == [(0, "no_runway")]
+  two_sensors.play_after(270, 4, () => {
+    expect two_sensors.watch(1, (_, _) => "180 20") == [(0, "no_runway")]
     move_clock(1m)
-    expect strip.watch(70, (_, second) => wavering(270, 4, second))
+    expect two_sensors.watch(70, (_, second) => wavering(270, 4, second))
       == [(0, "unavailable"), (10, "no_runway"), (59, "use:27")]
   })
 }
@@ -403,7 +290,7 @@ test "no wind from before a sleep longer than stale is reported as fresh" (
   first: FirstArrival,
   was_date_set_back: Bool,
 ) {
-  with_server(() => {
+  one_sensor.play(() => {
     blow(["270 8", "275 9", "270 8"])
     wait(1s)
     expect sample("275 9", age: -lead) == "OK\n"
@@ -427,7 +314,7 @@ type Jumps = List<JumpInTenths> where it.size <= 3
 test "each jump forward of over a second adds its whole length to an age, and no other does" (
   jumps: Jumps,
 ) {
-  with_server(() => {
+  one_sensor.play(() => {
     blow(["270 8", "275 9", "270 8"])
     var tenths = 1
     for jump in jumps {
@@ -439,7 +326,7 @@ test "each jump forward of over a second adds its whole length to an age, and no
 }
 
 test "after a restart the wind is unavailable" {
-  with_server(() => {
+  one_sensor.play(() => {
     blow(["270 8", "275 9", "270 8"])
     kill()
     start([])
@@ -448,7 +335,7 @@ test "after a restart the wind is unavailable" {
 }
 
 test "a bad sample is refused, and only the sensors' address takes samples" {
-  with_server(() => {
+  one_sensor.play(() => {
     for bad in ["361 5", "-1 5", "90 -1", "90 250.1", "90 5.25", "90 nan", "90", "90 5 x"] {
       expect sample(bad) == "ERROR malformed\n"
     }
@@ -468,7 +355,7 @@ test "a bad sample is refused, and only the sensors' address takes samples" {
 }
 
 test "with no readings, the wind is unavailable" {
-  with_server(() => {
+  one_sensor.play(() => {
     expect send("display", "WIND 27\n")
       == "REPORT runway=27 wind=unavailable sensors=west:missing {no_verdict}\n"
     expect send("display", "WIND 09 a7")
@@ -477,7 +364,7 @@ test "with no readings, the wind is unavailable" {
 }
 
 test "a bad poll is refused, and anything else is ignored" {
-  with_server(() => {
+  one_sensor.play(() => {
     expect send("display", "WIND 18 a7") == "ERROR unknown_runway runway=18 tag=a7\n"
     for bad in ["WIND", "WIND 27 a b", "WIND 27 a=b", "WIND 12345678901234567"] {
       expect send("display", bad) == "ERROR malformed\n"
@@ -492,7 +379,7 @@ test "a bad poll is refused, and anything else is ignored" {
 }
 
 test "a request of 256 bytes is answered, and the sensors' address ignores anything else" {
-  with_server(() => {
+  one_sensor.play(() => {
     expect send("display", "WIND 27".pad_end(256)).starts_with("REPORT")
     datagram = "SAMPLE west {Clock.now().ms()} 90 5"
     for foreign in [datagram.pad_end(257), "WIND 27", "OK", "ERROR malformed", " "] {
@@ -509,7 +396,7 @@ type Datagrams = List<Datagram> where it.size <= 8
 type Age = Duration where -2s <= it <= 20s
 
 test "no datagram stops the server" (datagrams: Datagrams) {
-  with_server(() => {
+  one_sensor.play(() => {
     blow(["270 8", "275 9", "270 8"])
     for datagram in datagrams {
       bytes = match datagram {
@@ -539,7 +426,7 @@ fn flood(polls: Size) -> Int {
 }
 
 test "a flood of polls from one machine is cut off, but not its samples or its later polls" {
-  with_server(() => {
+  one_sensor.play(() => {
     since = Clock.monotonic()
     answered = flood(300)
     expect 200 <= answered <= 200 + (Clock.monotonic() - since) / 50ms
@@ -550,7 +437,7 @@ test "a flood of polls from one machine is cut off, but not its samples or its l
 }
 
 test "a machine that has used up its polls gets 20 more each second" {
-  with_server(() => {
+  one_sensor.play(() => {
     since = Clock.monotonic()
     first = flood(300)
     wait(5s)
@@ -560,22 +447,21 @@ test "a machine that has used up its polls gets 20 more each second" {
 }
 
 test "a bad config stops the server from starting" {
-  config = `{"runways": [{"name": "09", "heading": 900, "sensors": ["west"]}]}`
-  scenarios.run(main, autostart: false, files: [("airfield.json", config)], () => {
-    result = run_command(arguments)
+  Setup { runways: [("09", 900, "west")] }.play(autostart: false, () => {
+    result = run_command(plain_options)
     expect result.exit_code == 2 and result.stderr.contains("heading must be 0 to 360")
   })
 }
 
 test "a missing option stops the server from starting" {
-  scenarios.run(main, autostart: false, () => {
+  one_sensor.play(autostart: false, () => {
     result = run_command("--config airfield.json --sensors 127.0.0.1:8091")
     expect result.exit_code == 2 and result.stderr.contains("--displays")
   })
 }
 
 test "SIGTERM stops the server at once" {
-  with_server(() => {
+  one_sensor.play(() => {
     since = checkpoint()
     send_sigterm()
     expect since.exit_codes() == [0] and checkpoint().at - since.at < 1000
@@ -584,74 +470,26 @@ test "SIGTERM stops the server at once" {
 
 test "a socket that fails stops the server with exit code 1" {
   Udp.receive.answer_next(:closed)
-  config = "\{ {one_strip}, {usual_limits} }"
-  scenarios.run(main, autostart: false, files: [("airfield.json", config)], () => {
-    result = run_command(arguments)
+  one_sensor.play(autostart: false, () => {
+    result = run_command(plain_options)
     expect result.exit_code == 1 and result.stderr.contains("a socket failed")
   })
 }
 
-const tower_port: net.Port = 8092
-const tower_arguments = "{arguments} --tower 127.0.0.1:8092 --state orders"
-
-const wet_limits =
-  `"knots": { "max_crosswind": 15, "max_tailwind": 5, "wet_crosswind": 10, "wet_tailwind": 2 }`
-
-const two_strips = Layout {
-  runways: """
-    "runways": [
-      \{ "name": "09", "heading": 90, "sensors": ["middle"] },
-      \{ "name": "27", "heading": 270, "sensors": ["middle"] },
-      \{ "name": "18", "heading": 180, "sensors": ["middle"] },
-      \{ "name": "36", "heading": 360, "sensors": ["middle"] }
-    ]
-    """,
-  sensors: ["middle"],
-}
-
-fn Layout.with_tower(self, limits: Str = wet_limits, scene: fn()) {
-  with_config(@runways, limits, tower_arguments, () => {
-    udp_connect_to("tower", tower_port)
-    scene()
-  })
-}
-
-fn Layout.watch_steady(self, seconds: Int, direction: Int, speed: Knots) -> List<(Int, Text)> {
-  @watch(seconds, (_, second) => wavering(direction, speed, second))
-}
-
-// The scene begins after 130 seconds of that wind.
-fn with_tower_in(direction: Int, speed: Knots, scene: fn()) {
-  two_strips.with_tower(() => {
-    expect two_strips.watch_steady(130, direction, speed) == [(0, "unavailable"), (10, "use:27")]
-    scene()
-  })
-}
-
-fn give_order(number: Int, command: Str) {
-  expect send("tower", "ORDER {number} {command}") == "OK order={number}\n"
-}
-
-// Polls, and returns the report from `limits` on.
-fn ending(runway: Str) -> Text {
-  rest = send("display", "WIND {runway}").cut_text(" limits=").1 else panic("a report has limits")
-  "limits={rest.trim_suffix("\n")}"
-}
-
 test "a closed runway reports its wind, and once it's reopened has to last the hold" {
-  with_tower_in(300, 10, () => {
+  towered.play_after(300, 10, () => {
     expect ending("27") == "limits=within advice=use:27 status=open surface=dry last=0"
     give_order(1, "CLOSE 09 27")
     expect field("27", "wind") == "300"
     expect ending("27") == "limits=within advice=use:36 status=closed surface=dry last=1"
-    expect two_strips.watch_steady(60, 300, 10) == [(0, "use:36")]
+    expect towered.watch_steady(60, 300, 10) == [(0, "use:36")]
     give_order(2, "OPEN 09 27")
-    expect two_strips.watch_steady(190, 300, 10) == [(0, "use:36"), (180, "use:27")]
+    expect towered.watch_steady(190, 300, 10) == [(0, "use:36"), (180, "use:27")]
   })
 }
 
 test "orders that are repeated, overtaken, wrong or sent to the wrong address change nothing" {
-  with_tower_in(300, 10, () => {
+  towered.play_after(300, 10, () => {
     for (sent, reply) in [
       ("ORDER 1 CLOSE 18", "OK order=1"),
       ("ORDER 2 OPEN 18", "OK order=2"),
@@ -677,27 +515,26 @@ test "orders that are repeated, overtaken, wrong or sent to the wrong address ch
 }
 
 test "--tower and --state come together or not at all" {
-  config = "\{ {one_strip}, {usual_limits} }"
-  scenarios.run(main, autostart: false, files: [("airfield.json", config)], () => {
-    result = run_command("{arguments} {each("--tower 127.0.0.1:8092", "--state orders")}")
+  one_sensor.play(autostart: false, () => {
+    result = run_command("{plain_options} {each("--tower 127.0.0.1:8092", "--state orders")}")
     expect result.exit_code == 2 and result.stderr.contains("together")
   })
 }
 
 test "USE starts the hold again, but a repeat of it doesn't" {
   (number, change) = each((1, 80), (2, 180))
-  with_tower_in(300, 10, () => {
+  towered.play_after(300, 10, () => {
     give_order(1, "USE 36")
-    expect two_strips.watch_steady(100, 300, 10) == [(0, "use:36")]
+    expect towered.watch_steady(100, 300, 10) == [(0, "use:36")]
     give_order(number, "USE 36")
     expect field("27", "in_use") == "36"
-    expect two_strips.watch_steady(190, 300, 10) == [(0, "use:36"), (change, "use:27")]
+    expect towered.watch_steady(190, 300, 10) == [(0, "use:36"), (change, "use:27")]
     expect field("27", "in_use") == "36"
   })
 }
 
 test "a runway beyond the limits may be in use until it's closed, but isn't advised" {
-  with_tower_in(300, 10, () => {
+  towered.play_after(300, 10, () => {
     give_order(1, "USE 09")
     expect ending("27") == "limits=within advice=use:27 status=open surface=dry last=1 in_use=09"
     give_order(2, "CLOSE 09")
@@ -706,20 +543,20 @@ test "a runway beyond the limits may be in use until it's closed, but isn't advi
 }
 
 test "a wet runway is judged by the wet limits at once, and the usual rules follow" {
-  with_tower_in(310, 18, () => {
+  towered.play_after(310, 18, () => {
     give_order(1, "WET 09 27")
     expect ending("27") == "limits=beyond advice=wait status=open surface=wet last=1"
-    expect two_strips.watch_steady(200, 310, 18) == [(0, "wait"), (180, "use:36")]
+    expect towered.watch_steady(200, 310, 18) == [(0, "wait"), (180, "use:36")]
     give_order(2, "WET 18 36")
-    expect two_strips.watch_steady(20, 310, 18) == [(0, "no_runway")]
+    expect towered.watch_steady(20, 310, 18) == [(0, "no_runway")]
     give_order(3, "DRY 09 27 18 36")
-    expect two_strips.watch_steady(20, 310, 18) == [(0, "use:36")]
+    expect towered.watch_steady(20, 310, 18) == [(0, "use:36")]
   })
 }
 
 test "the wet limits apply to a gust from before the order" {
-  with_tower_in(270, 8, () => {
-    advice = two_strips.watch(30, (_, second) => if second == 0 {
+  towered.play_after(270, 8, () => {
+    advice = towered.watch(30, (_, second) => if second == 0 {
       "180 12"
     } else {
       wavering(270, 8, second)
@@ -727,14 +564,13 @@ test "the wet limits apply to a gust from before the order" {
 
     expect advice == [(0, "use:27")]
     give_order(1, "WET 09 27 18 36")
-    expect two_strips.watch_steady(100, 270, 8) == [(0, "wait"), (90, "use:27")]
+    expect towered.watch_steady(100, 270, 8) == [(0, "wait"), (90, "use:27")]
   })
 }
 
 test "a closed runway's missing wind delays nothing, and it can't be put in use" {
-  east_only = Layout { ..strip, sensors: ["east"] }
-  east_only.with_tower(usual_limits, () => {
-    expect east_only.watch_steady(130, 270, 8) == [(0, "unavailable")]
+  Setup { ..two_sensors, options: tower_options() }.play(() => {
+    expect two_sensors.watch_steady(130, 270, 8, silent: ["west"]) == [(0, "unavailable")]
     give_order(1, "CLOSE 09")
     expect field("27", "advice") == "use:27"
     give_order(2, "CLOSE 27")
@@ -746,7 +582,7 @@ test "a closed runway's missing wind delays nothing, and it can't be put in use"
 
 // No sample or poll comes between the orders, so only the first one's review can choose 36.
 test "an order reviews the advice, though nobody polls" {
-  with_tower_in(300, 10, () => {
+  towered.play_after(300, 10, () => {
     give_order(1, "CLOSE 27")
     give_order(2, "OPEN 27")
     expect field("27", "advice") == "use:36"
@@ -754,16 +590,16 @@ test "an order reviews the advice, though nobody polls" {
 }
 
 test "an order that comes first after a sleep doesn't choose a runway by the old wind" {
-  with_tower_in(300, 10, () => {
+  towered.play_after(300, 10, () => {
     move_clock(1h)
     give_order(1, "CLOSE 27")
     expect field("27", "advice") == "unavailable"
-    expect two_strips.watch_steady(12, 200, 4) == [(0, "unavailable"), (10, "use:18")]
+    expect towered.watch_steady(12, 200, 4) == [(0, "unavailable"), (10, "use:18")]
   })
 }
 
 test "the orders survive a restart, and the runway in use is then the chosen one" {
-  with_tower_in(300, 10, () => {
+  towered.play_after(300, 10, () => {
     give_order(1, "CLOSE 18")
     give_order(2, "WET 36")
     give_order(3, "USE 36")
@@ -775,48 +611,48 @@ test "the orders survive a restart, and the runway in use is then the chosen one
     expect field("18", "status") == "closed"
     give_order(3, "USE 36")
     expect send("tower", "ORDER 3 USE 27") == "ERROR out_of_order order=3 last=3\n"
-    expect two_strips.watch_steady(200, 300, 10)
+    expect towered.watch_steady(200, 300, 10)
       == [(0, "unavailable"), (10, "use:36"), (190, "use:27")]
   })
 }
 
 test "a closed runway isn't advised after a restart, though it was in use" {
-  with_tower_in(300, 10, () => {
+  towered.play_after(300, 10, () => {
     give_order(1, "USE 27")
     give_order(2, "CLOSE 27")
     send_sigterm()
     start([])
-    expect two_strips.watch_steady(200, 300, 10) == [(0, "unavailable"), (10, "use:36")]
+    expect towered.watch_steady(200, 300, 10) == [(0, "unavailable"), (10, "use:36")]
   })
 }
 
 fn expect_refusal_to_start(reason: Str) {
   before = read_file_bytes("orders")
-  result = run_command(tower_arguments)
+  result = run_command(tower_options())
   expect result.exit_code == 2 and result.stdout == "" and result.stderr.contains(reason)
   expect read_file_bytes("orders") == before
 }
 
 test "the server won't start if the config lacks a runway that's closed, wet or in use" {
-  two_strips.with_tower(() => {
+  towered.play(() => {
     give_order(1, "{each("CLOSE", "WET", "USE")} 18")
     kill()
-    write_file("airfield.json", "\{ {one_strip}, {wet_limits} }")
+    write_file("airfield.json", Setup { ..towered, runways: one_sensor.runways }.config())
     expect_refusal_to_start("the config lacks")
   })
 }
 
 test "the server won't start with a wet runway and no wet limits" {
-  two_strips.with_tower(() => {
+  towered.play(() => {
     give_order(1, "WET 18")
     kill()
-    write_file("airfield.json", "\{ {two_strips.runways}, {usual_limits} }")
+    write_file("airfield.json", Setup { runways: towered.runways }.config())
     expect_refusal_to_start("no wet limits")
   })
 }
 
 test "the server won't start with a damaged state file" {
-  two_strips.with_tower(() => {
+  towered.play(() => {
     give_order(1, "CLOSE 18")
     kill()
     saved = read_file("orders") else panic("the order was saved")
@@ -826,18 +662,15 @@ test "the server won't start with a damaged state file" {
 }
 
 test "the server won't start while the state file's folder is missing" {
-  options = "{arguments} --tower 127.0.0.1:8092 --state {each("disk/orders", "link")}"
-  config = "\{ {two_strips.runways}, {usual_limits} }"
-  scenarios.run(main, autostart: false, files: [("airfield.json", config)], () => {
+  options = tower_options(state: each("disk/orders", "link"))
+  Setup { runways: towered.runways, options }.play(autostart: false, () => {
     main_host().run_function(() => {
       io.make_folders("disk")
       file_details.make_symlink("disk/orders", "link")
     })
 
-    udp_connect_to("display", displays_port)
-    udp_connect_to("tower", tower_port)
     first_start = checkpoint()
-    start(options.words().map(word => Text(word)))
+    start([])
     give_order(1, "CLOSE 27")
     send_sigterm()
 
@@ -857,12 +690,12 @@ test "the server won't start while the state file's folder is missing" {
 }
 
 test "the orders follow their runways into another config" {
-  two_strips.with_tower(() => {
+  towered.play(() => {
     give_order(1, "USE 36")
     give_order(2, "WET 27")
     give_order(3, "OPEN 18")
     kill()
-    write_file("airfield.json", "\{ {crossing.runways}, {wet_limits} }")
+    write_file("airfield.json", Setup { ..towered, runways: crossing.runways }.config())
     start([])
     give_order(3, "OPEN 18")
     expect crossing.watch_steady(12, 300, 10) == [(0, "unavailable"), (10, "use:36")]
@@ -872,7 +705,7 @@ test "the orders follow their runways into another config" {
 
 test "an order that can't be saved changes nothing, and can be sent again" {
   faults: List<scenarios.DiskFault> = [:full, :error]
-  two_strips.with_tower(() => {
+  towered.play(() => {
     give_order(1, "CLOSE 27")
     set_disk_fault(each(faults))
     expect send("tower", "ORDER 2 OPEN 27") == "ERROR not_saved order=2 last=1\n"
@@ -892,7 +725,7 @@ test "an order that can't be saved changes nothing, and can be sent again" {
 
 // The new file is in place when its last sync fails, and every later sync fails too.
 test "an order that can be neither taken back nor confirmed gets no reply, and can be sent again" {
-  two_strips.with_tower(() => {
+  towered.play(() => {
     give_order(1, "CLOSE 18")
     set_disk_fault(:error_after(1))
     for _ in 0..2 {
@@ -920,7 +753,7 @@ test "an order that can be neither taken back nor confirmed gets no reply, and c
 }
 
 test "samples and polls are answered while an order is being saved, and the next order waits" {
-  with_tower_in(300, 10, () => {
+  towered.play_after(300, 10, () => {
     udp_connect_to("second tower", tower_port)
     set_disk_fault(:slow(2s))
     _ = tasks.all(
@@ -930,7 +763,7 @@ test "samples and polls are answered while an order is being saved, and the next
         expect write_bytes("second tower", "ORDER 1 WET 27", 10s).bytes()
           == "ERROR out_of_order order=1 last=1\n".bytes
       },
-      () => expect two_strips.watch_steady(2, 300, 10) == [(0, "use:27")],
+      () => expect towered.watch_steady(2, 300, 10) == [(0, "use:27")],
     )
 
     expect ending("27") == "limits=within advice=use:36 status=closed surface=dry last=1"
@@ -938,13 +771,13 @@ test "samples and polls are answered while an order is being saved, and the next
 }
 
 test "a gust counts though the disk has stalled in a save, and only the order waits" {
-  two_strips.with_tower(roomy_settings, () => {
+  Setup { ..roomy, options: tower_options(state: "disk/orders") }.play(autostart: false, () => {
     main_host().run_function(() => io.make_folders("disk"))
-    start("{arguments} --tower 127.0.0.1:8092 --state disk/orders".words().map(word => Text(word)))
-    expect two_strips.watch_steady(20, 270, 8) == [(0, "unavailable"), (10, "use:27")]
+    start([])
+    expect roomy.watch_steady(20, 270, 8) == [(0, "unavailable"), (10, "use:27")]
     set_disk_fault(:stalled("disk"))
     expect send("tower", "ORDER 1 CLOSE 18") == ""
-    advice = two_strips.watch(20, (_, second) => {
+    advice = roomy.watch(20, (_, second) => {
       if second == 2 { "180 40" } else { wavering(270, 8, second) }
     })
 
@@ -963,7 +796,7 @@ test "of towers that send the same number at once, one wins, and a display sees 
     "status=open surface=wet last=1",
     "status=open surface=dry last=1 in_use=36",
   ]
-  two_strips.with_tower(() => {
+  towered.play(() => {
     for i in 0..3 { udp_connect_to("tower-{i}", tower_port) }
     replies = simulate(only: [], () => tasks.map_index(4, i => {
       if i == 3 { ending("27") } else { send("tower-{i}", "ORDER 1 {commands[i]}") }
@@ -980,7 +813,7 @@ test "of towers that send the same number at once, one wins, and a display sees 
 }
 
 test "whatever fails, an order that got OK is kept, and one that got not_saved isn't" {
-  two_strips.with_tower(() => {
+  towered.play(() => {
     give_order(1, "CLOSE 27")
     first = simulate(() => write_bytes("tower", "ORDER 2 WET 09 27", 30s).bytes().utf8_lossy())
 
@@ -1000,7 +833,7 @@ test "whatever fails, an order that got OK is kept, and one that got not_saved i
 }
 
 test "an order that's in the state file, and can't be taken back, gets OK" {
-  two_strips.with_tower(() => {
+  towered.play(() => {
     give_order(1, "CLOSE 27")
     faults = "error(Disk.close, 1, failed(other)), disk_full(write, 2)"
     simulate(replay: faults, () => give_order(2, "OPEN 27"))
@@ -1012,7 +845,7 @@ test "an order that's in the state file, and can't be taken back, gets OK" {
 }
 
 test "an unanswered order that's still in the state file takes effect only at a restart" {
-  two_strips.with_tower(() => {
+  towered.play(() => {
     give_order(1, "CLOSE 18")
     faults =
       "error(Disk.close, 1, failed(other)), disk_full(write, 2), error(Fs.read, 2, failed(other))"
@@ -1026,7 +859,7 @@ test "an unanswered order that's still in the state file takes effect only at a 
 }
 
 test "whatever fails, an order that's sent again takes effect once, and outlasts a power cut" {
-  two_strips.with_tower(() => {
+  towered.play(() => {
     give_order(1, "CLOSE 27")
 
     // This has its own socket, so that a duplicate of its reply isn't read as the retry's.
@@ -1042,7 +875,7 @@ test "whatever fails, an order that's sent again takes effect once, and outlasts
 type OrderDatagrams = List<(Int, Verb, List<u8>)> where it.size <= 8
 
 test "no datagram at the tower's address stops the server" (datagrams: OrderDatagrams) {
-  two_strips.with_tower(() => {
+  towered.play(() => {
     for (number, verb, rest) in datagrams {
       word = verb.name.upper_ascii()
       _ = send("tower", concat(["ORDER ", rest]))
@@ -1055,58 +888,41 @@ test "no datagram at the tower's address stops the server" (datagrams: OrderData
   })
 }
 
-const roomy_limits = `"max_crosswind": 15, "max_tailwind": 10`
-
-fn calm_settings(runway: Str = "27", knots: Str = roomy_limits) -> Text {
-  "\"calm_runway\": \"{runway}\", \"knots\": \{ {knots} }"
-}
-
-// The scene begins after 130 seconds of that wind, in which `first` was the only advice.
-fn with_calm_runway(
-  direction: Int,
-  speed: Knots,
-  first: Str,
-  settings: Str = calm_settings(),
-  scene: fn(),
-) {
-  two_strips.with_tower(settings, () => {
-    expect two_strips.watch_steady(130, direction, speed)
-      == [(0, "unavailable"), (10, "use:{first}")]
-    scene()
-  })
-}
+const calm_27 = Setup { ..roomy, calm_runway: "27" }
+const calm_east_end = Setup { ..two_sensors, max_tailwind: 10, calm_runway: "27" }
 
 test "in light wind the first advice is the calm-wind runway, and it stays despite a tailwind" {
-  with_calm_runway(90, 4, first: "27", () => {
-    expect two_strips.watch_steady(501, 90, 4) == [(0, "use:27")]
+  calm_27.play_after(90, 4, first: "27", () => {
+    expect calm_27.watch_steady(501, 90, 4) == [(0, "use:27")]
     expect field("27", "headwind") == "-4.0" and field("09", "headwind") == "4.0"
   })
 }
 
 test "without calm_runway, light wind changes nothing, whatever light_wind says" {
-  settings = "\"knots\": \{ {roomy_limits}{each("", `, "light_wind": 20`)} }"
-  with_calm_runway(90, 4, first: "09", settings, () => {
-    expect two_strips.watch_steady(501, 90, 4) == [(0, "use:09")]
+  cases: List<Knots?> = [none, 20]
+  Setup { ..roomy, light_wind: each(cases) }.play_after(90, 4, first: "09", () => {
+    expect roomy.watch_steady(501, 90, 4) == [(0, "use:09")]
   })
 }
 
 test "a wind of exactly light_wind isn't light" {
-  (light_wind, runway) = each(("", "09"), (`, "light_wind": 5.1`, "27"))
-  with_calm_runway(90, 5, first: runway, calm_settings(knots: "{roomy_limits}{light_wind}"), () => {
-    expect two_strips.watch_steady(501, 90, 5) == [(0, "use:{runway}")]
+  cases: List<(Knots?, Text)> = [(none, "09"), (5.1, "27")]
+  (light_wind, runway) = each(cases)
+  Setup { ..calm_27, light_wind }.play_after(90, 5, first: runway, () => {
+    expect calm_27.watch_steady(501, 90, 5) == [(0, "use:{runway}")]
   })
 }
 
 test "the advice goes back to the calm-wind runway once the wind has been light for the hold" {
-  with_calm_runway(90, 8, first: "09", () => {
-    expect two_strips.watch_steady(501, 90, 2) == [(0, "use:09"), (241, "use:27")]
+  calm_27.play_after(90, 8, first: "09", () => {
+    expect calm_27.watch_steady(501, 90, 2) == [(0, "use:09"), (241, "use:27")]
   })
 }
 
 test "a lull that's shorter than the hold doesn't bring the calm-wind runway back" {
-  with_calm_runway(90, 8, first: "09", () => {
+  calm_27.play_after(90, 8, first: "09", () => {
     advice =
-      two_strips.watch(501, (_, second) => wavering(90, if second < 100 { 2 } else { 8 }, second))
+      calm_27.watch(501, (_, second) => wavering(90, if second < 100 { 2 } else { 8 }, second))
     expect advice == [(0, "use:09")]
   })
 }
@@ -1114,8 +930,8 @@ test "a lull that's shorter than the hold doesn't bring the calm-wind runway bac
 test "a lull that has ended doesn't bring the calm-wind runway back, though it lasted the hold" {
   cases: List<(Knots, Knots, Int)> = [(5.5, 0.5, 100), (8, 2, 200)]
   (wind, lull, ends) = each(cases)
-  with_calm_runway(90, wind, first: "09", () => {
-    advice = two_strips.watch(501, (_, second) => {
+  calm_27.play_after(90, wind, first: "09", () => {
+    advice = calm_27.watch(501, (_, second) => {
       wavering(90, if second < ends { lull } else { wind }, second)
     })
 
@@ -1124,8 +940,8 @@ test "a lull that has ended doesn't bring the calm-wind runway back, though it l
 }
 
 test "a puff delays the calm-wind runway until the recent wind is light, and not for another hold" {
-  with_calm_runway(90, 8, first: "09", () => {
-    advice = two_strips.watch(501, (_, second) => {
+  calm_27.play_after(90, 8, first: "09", () => {
+    advice = calm_27.watch(501, (_, second) => {
       wavering(90, if 225 <= second <= 244 { 8 } else { 2 }, second)
     })
 
@@ -1134,38 +950,37 @@ test "a puff delays the calm-wind runway until the recent wind is light, and not
 }
 
 test "another runway's hold begins when the wind stops being light" {
-  with_calm_runway(90, 2, first: "27", () => {
-    expect two_strips.watch_steady(501, 90, 8) == [(0, "use:27"), (238, "use:09")]
+  calm_27.play_after(90, 2, first: "27", () => {
+    expect calm_27.watch_steady(501, 90, 8) == [(0, "use:27"), (238, "use:09")]
   })
 }
 
 test "the calm-wind runway comes back after USE, ahead of one with more headwind" {
-  with_calm_runway(180, 4, first: "27", () => {
+  calm_27.play_after(180, 4, first: "27", () => {
     give_order(1, "USE 09")
-    expect two_strips.watch_steady(501, 180, 4) == [(0, "use:09"), (180, "use:27")]
+    expect calm_27.watch_steady(501, 180, 4) == [(0, "use:09"), (180, "use:27")]
     expect ending("27") == "limits=within advice=use:27 status=open surface=dry last=1 in_use=09"
   })
 }
 
 test "the calm-wind runway isn't advised while it's closed, and then has to last the hold" {
-  with_calm_runway(180, 4, first: "27", () => {
+  calm_27.play_after(180, 4, first: "27", () => {
     give_order(1, "CLOSE 27")
-    expect two_strips.watch_steady(200, 180, 4) == [(0, "use:18")]
+    expect calm_27.watch_steady(200, 180, 4) == [(0, "use:18")]
     give_order(2, "OPEN 27")
-    expect two_strips.watch_steady(200, 180, 4) == [(0, "use:18"), (180, "use:27")]
+    expect calm_27.watch_steady(200, 180, 4) == [(0, "use:18"), (180, "use:27")]
   })
 }
 
 test "the calm-wind runway is given up if a light wind is beyond its wet limits" {
-  settings = calm_settings(knots: "{roomy_limits}, \"wet_crosswind\": 10, \"wet_tailwind\": 2")
-  with_calm_runway(90, 4, first: "27", settings, () => {
+  Setup { ..calm_27, wet_crosswind: 10, wet_tailwind: 2 }.play_after(90, 4, first: "27", () => {
     give_order(1, "WET 27")
-    expect two_strips.watch_steady(200, 90, 4) == [(0, "use:09")]
+    expect calm_27.watch_steady(200, 90, 4) == [(0, "use:09")]
   })
 }
 
 test "closing the chosen runway sends the advice straight to the calm-wind runway" {
-  with_calm_runway(180, 4, first: "27", () => {
+  calm_27.play_after(180, 4, first: "27", () => {
     give_order(1, "USE 09")
     give_order(2, "CLOSE 09")
     expect field("27", "advice") == "use:27"
@@ -1173,11 +988,11 @@ test "closing the chosen runway sends the advice straight to the calm-wind runwa
 }
 
 test "after a restart, the runway in use comes before the calm-wind runway, until the hold ends" {
-  with_calm_runway(180, 4, first: "27", () => {
+  calm_27.play_after(180, 4, first: "27", () => {
     give_order(1, "USE 09")
     kill()
     start([])
-    expect two_strips.watch_steady(200, 180, 4)
+    expect calm_27.watch_steady(200, 180, 4)
       == [(0, "unavailable"), (10, "use:09"), (190, "use:27")]
   })
 }
@@ -1185,8 +1000,8 @@ test "after a restart, the runway in use comes before the calm-wind runway, unti
 test "only the calm-wind runway's own wind says whether the wind is light" {
   cases: List<(Knots, Knots, Text)> = [(9, 4, "use:27"), (1, 6, "use:09")]
   (west, east, first) = each(cases)
-  with_config(strip.runways, calm_settings(), () => {
-    advice = strip.watch(
+  calm_east_end.play(() => {
+    advice = calm_east_end.watch(
       20,
       (sensor, second) => wavering(90, if sensor == "west" { west } else { east }, second),
     )
@@ -1197,8 +1012,8 @@ test "only the calm-wind runway's own wind says whether the wind is light" {
 test "cups that are seized at 0 don't attract the advice to the calm-wind runway" {
   cases: List<(Knots, Knots, Text)> = [(20, 0, "use:09"), (4, 0, "use:27"), (6, 4, "use:27")]
   (west, east, advised) = each(cases)
-  strip.with_tower(calm_settings(), () => {
-    advice = strip.watch(401, (sensor, second) => {
+  Setup { ..calm_east_end, options: tower_options() }.play(() => {
+    advice = calm_east_end.watch(401, (sensor, second) => {
       speed = if sensor == "west" { west } else { east }
       if speed == 0 { "90 0" } else { wavering(90, speed, second) }
     })
@@ -1208,27 +1023,23 @@ test "cups that are seized at 0 don't attract the advice to the calm-wind runway
 }
 
 test "a calm-wind runway whose sensor is silent isn't taken to be in light wind" {
-  west_only = Layout { ..strip, sensors: ["west"] }
-  with_config(strip.runways, calm_settings(), () => {
-    expect strip.watch_steady(20, 90, 2) == [(0, "unavailable"), (10, "use:27")]
-    expect west_only.watch_steady(220, 90, 2)
+  calm_east_end.play(() => {
+    expect calm_east_end.watch_steady(20, 90, 2) == [(0, "unavailable"), (10, "use:27")]
+    expect calm_east_end.watch_steady(220, 90, 2, silent: ["east"])
       == [(0, "use:27"), (14, "unavailable"), (194, "use:09")]
   })
 }
 
 test "a bad calm_runway or light_wind stops the server from starting" {
-  (settings, reason) = each(
-    (calm_settings("99"), "calm_runway must be one of the runways"),
-    (calm_settings(knots: "{roomy_limits}, \"light_wind\": 0"), "light_wind: must be over 0"),
+  (setup, reason) = each(
+    (Setup { ..roomy, calm_runway: "99" }, "calm_runway must be one of the runways"),
+    (Setup { ..roomy, calm_runway: "27", light_wind: 0 }, "light_wind: must be over 0"),
   )
-  config = "\{ {two_strips.runways}, {settings} }"
-  scenarios.run(main, autostart: false, files: [("airfield.json", config)], () => {
-    result = run_command(tower_arguments)
+  setup.play(autostart: false, () => {
+    result = run_command(tower_options())
     expect result.exit_code == 2 and result.stderr.contains(reason)
   })
 }
-
-const roomy_settings = "\"knots\": \{ {roomy_limits} }"
 
 // 270/8 turns to 090/8 at second 30.
 fn reversal(second: Int, turn: Int) -> Text {
@@ -1257,7 +1068,7 @@ fn poll_slow_sensor(period: Int, lag: Duration, is_polled: fn(Int) -> Bool) -> M
 test "the advice follows a sensor that's slow or late, however seldom the displays poll" {
   (period, lag, last_27, first_09) = each((15, 20ms, 238, 248), (10, 5s, 243, 263))
   interval = each(5, 280)
-  two_strips.with_tower(roomy_settings, () => {
+  roomy.play(() => {
     for second, report in poll_slow_sensor(period, lag, second => (second - 23) % interval == 0) {
       expect report.contains("sensors=middle:ok")
       if second <= last_27 { expect report.contains("advice=use:27") }
@@ -1267,7 +1078,7 @@ test "the advice follows a sensor that's slow or late, however seldom the displa
 }
 
 test "a poll that finds a late sensor stale gets no wind, and doesn't start the hold again" {
-  two_strips.with_tower(roomy_settings, () => {
+  roomy.play(() => {
     for second, report in poll_slow_sensor(10, 8s, second => second % 5 == 3) {
       if second % 10 == 8 {
         expect report.contains("wind=unavailable sensors=middle:stale {no_verdict}")
@@ -1281,12 +1092,11 @@ test "a poll that finds a late sensor stale gets no wind, and doesn't start the 
 }
 
 test "a gap of more than stale between samples starts the hold again" {
-  two_strips.with_tower(roomy_settings, () => {
-    expect two_strips.watch(154, (_, second) => reversal(second, second))
+  roomy.play(() => {
+    expect roomy.watch(154, (_, second) => reversal(second, second))
       == [(0, "unavailable"), (10, "use:27")]
-    expect Layout { ..two_strips, sensors: [] }.watch_steady(16, 90, 8)
-      == [(0, "use:27"), (168 - 154, "unavailable")]
-    expect two_strips.watch_steady(200, 90, 8)
+    expect roomy.watch(16, (_, _) => none) == [(0, "use:27"), (168 - 154, "unavailable")]
+    expect roomy.watch_steady(200, 90, 8)
       == [(0, "unavailable"), (180 - 170, "use:27"), (360 - 170, "use:09")]
   })
 }
