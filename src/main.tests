@@ -7,8 +7,9 @@ import server/scenarios {
 }
 import ./orders { Verb }
 import ./scenes/helpers {
-  Setup, blow, crossing, displays_port, ending, field, give_order, no_verdict, one_sensor,
-  plain_options, roomy, sample, send, tower_options, tower_port, towered, two_sensors, wavering,
+  Setup, blow, crossing, displays_port, ending, expect_exit, field, give_order, no_verdict,
+  one_sensor, plain_options, roomy, sample, send, tower_options, tower_port, towered, two_sensors,
+  wavering,
 }
 import ./wind { Knots }
 
@@ -447,17 +448,12 @@ test "a machine that has used up its polls gets 20 more each second" {
 }
 
 test "a bad config stops the server from starting" {
-  Setup { runways: [("09", 900, "west")] }.play(autostart: false, () => {
-    result = run_command(plain_options)
-    expect result.exit_code == 2 and result.stderr.contains("heading must be 0 to 360")
-  })
+  Setup { runways: [("09", 900, "west")] }.expect_failed_start("heading must be 0 to 360")
 }
 
 test "a missing option stops the server from starting" {
-  one_sensor.play(autostart: false, () => {
-    result = run_command("--config airfield.json --sensors 127.0.0.1:8091")
-    expect result.exit_code == 2 and result.stderr.contains("--displays")
-  })
+  options = "--config airfield.json --sensors 127.0.0.1:8091"
+  Setup { ..one_sensor, options }.expect_failed_start("--displays")
 }
 
 test "SIGTERM stops the server at once" {
@@ -470,10 +466,7 @@ test "SIGTERM stops the server at once" {
 
 test "a socket that fails stops the server with exit code 1" {
   Udp.receive.answer_next(:closed)
-  one_sensor.play(autostart: false, () => {
-    result = run_command(plain_options)
-    expect result.exit_code == 1 and result.stderr.contains("a socket failed")
-  })
+  one_sensor.expect_failed_start("a socket failed", exit_code: 1)
 }
 
 test "a closed runway reports its wind, and once it's reopened has to last the hold" {
@@ -515,10 +508,8 @@ test "orders that are repeated, overtaken, wrong or sent to the wrong address ch
 }
 
 test "--tower and --state come together or not at all" {
-  one_sensor.play(autostart: false, () => {
-    result = run_command("{plain_options} {each("--tower 127.0.0.1:8092", "--state orders")}")
-    expect result.exit_code == 2 and result.stderr.contains("together")
-  })
+  options = "{plain_options} {each("--tower 127.0.0.1:8092", "--state orders")}"
+  Setup { ..one_sensor, options }.expect_failed_start("together")
 }
 
 test "USE starts the hold again, but a repeat of it doesn't" {
@@ -626,19 +617,12 @@ test "a closed runway isn't advised after a restart, though it was in use" {
   })
 }
 
-fn expect_refusal_to_start(reason: Str) {
-  before = read_file_bytes("orders")
-  result = run_command(tower_options())
-  expect result.exit_code == 2 and result.stdout == "" and result.stderr.contains(reason)
-  expect read_file_bytes("orders") == before
-}
-
 test "the server won't start if the config lacks a runway that's closed, wet or in use" {
   towered.play(() => {
     give_order(1, "{each("CLOSE", "WET", "USE")} 18")
     kill()
     write_file("airfield.json", Setup { ..towered, runways: one_sensor.runways }.config())
-    expect_refusal_to_start("the config lacks")
+    expect_exit(tower_options(), "the config lacks")
   })
 }
 
@@ -647,7 +631,7 @@ test "the server won't start with a wet runway and no wet limits" {
     give_order(1, "WET 18")
     kill()
     write_file("airfield.json", Setup { runways: towered.runways }.config())
-    expect_refusal_to_start("no wet limits")
+    expect_exit(tower_options(), "no wet limits")
   })
 }
 
@@ -657,7 +641,7 @@ test "the server won't start with a damaged state file" {
     kill()
     saved = read_file("orders") else panic("the order was saved")
     write_file("orders", each("", `{}`, saved.first_bytes(30), saved.replace("18", "36")))
-    expect_refusal_to_start("damaged")
+    expect_exit(tower_options(), "damaged")
   })
 }
 
@@ -675,9 +659,7 @@ test "the server won't start while the state file's folder is missing" {
     send_sigterm()
 
     main_host().run_function(() => io.rename("disk", "away"))
-    result = run_command(options)
-    expect result.exit_code == 2 and result.stdout == ""
-    expect result.stderr.contains("folder is missing")
+    expect_exit(options, "folder is missing")
     expect not main_host().run_function(() => io.exists("disk"))
     expect first_start.was_logged("no state file yet")
 
@@ -1035,10 +1017,7 @@ test "a bad calm_runway or light_wind stops the server from starting" {
     (Setup { ..roomy, calm_runway: "99" }, "calm_runway must be one of the runways"),
     (Setup { ..roomy, calm_runway: "27", light_wind: 0 }, "light_wind: must be over 0"),
   )
-  setup.play(autostart: false, () => {
-    result = run_command(tower_options())
-    expect result.exit_code == 2 and result.stderr.contains(reason)
-  })
+  setup.expect_failed_start(reason)
 }
 
 // 270/8 turns to 090/8 at second 30.

@@ -112,6 +112,21 @@ pub fn Setup.play_after(self, direction: Int, speed: Knots, first: Str = "27", s
   })
 }
 
+// Tries a first start, on a machine that has only the config.
+pub fn Setup.expect_failed_start(self, reason: Str, exit_code: u8 = 2) {
+  @play(autostart: false, () => expect_exit(@options, reason, exit_code))
+}
+
+// Runs the server, which has to exit for that reason and leave the state file as it was. With an
+// exit code of 2, it mustn't have said that it's ready.
+pub fn expect_exit(options: Str, reason: Str, exit_code: u8 = 2) {
+  before = read_file_bytes("orders")
+  result = run_command(options)
+  expect result.exit_code == exit_code and result.stderr.contains(reason)
+  if exit_code == 2 { expect result.stdout == "" }
+  expect read_file_bytes("orders") == before
+}
+
 // Sends one datagram, and returns the reply, which is empty if there's none.
 pub fn send(client: Str, datagram: [u8]) -> Text {
   write_bytes(client, datagram, 100ms).bytes().utf8_lossy()
