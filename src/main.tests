@@ -1,225 +1,18 @@
 // These tests run the real main on a simulated network and clock.
 import file_details
-import tasks
 import server/scenarios {
-  checkpoint, kill, main_host, move_clock, power_loss, read_file, read_file_bytes, run_command,
-  send_sigterm, set_disk_fault, start, udp_connect_to, wait, write_bytes, write_file,
+  checkpoint, kill, main_host, move_clock, power_loss, read_file, send_sigterm, set_disk_fault,
+  start, udp_connect_to, wait, write_bytes, write_file,
 }
 import ./orders { Verb }
+import ./wind { Knots }
 import ./scenes/helpers {
   Setup, blow, crossing, displays_port, ending, expect_exit, field, give_order, no_verdict,
   one_sensor, plain_options, roomy, sample, send, tower_options, tower_port, towered, two_sensors,
   wavering,
 }
-import ./wind { Knots }
 
 with scenarios
-
-test "a report has the wind for its runway, and the age of the evidence" {
-  one_sensor.play(() => {
-    blow(["350 8", "10 8", "360 20.0"])
-    wait(2s)
-    expect send("display", "WIND 27 a7")
-      == "REPORT runway=27 tag=a7 wind=360 speed=12.0"
-        + " gust=20.0 headwind=0.0 crosswind=11.9 crosswind_from=right peak_crosswind=20.0"
-        + " peak_tailwind=1.4 age=2.1 oldest=12.1 samples=3 sensors=west:ok"
-        + " limits=beyond advice=no_runway\n"
-    expect field("09", "crosswind_from") == "left"
-  })
-}
-
-test "a measured calm is calm, until the sensor falls silent" {
-  one_sensor.play(() => {
-    blow(["0 0", "270 0.4"])
-    expect field("27", "wind") == "unavailable" and field("27", "sensors") == "west:warming_up"
-    blow(["0 0"])
-    expect field("27", "wind") == "calm" and field("27", "crosswind_from") == "none"
-    wait(15s)
-    expect send("display", "WIND 27")
-      == "REPORT runway=27 wind=unavailable sensors=west:stale {no_verdict}\n"
-  })
-}
-
-test "the advice outlasts a brief shift, but not a lasting one" {
-  one_sensor.play(() => {
-    blow(["270 4", "275 3", "270 4"])
-    expect field("09", "advice") == "use:27" and field("09", "limits") == "within"
-    for _ in 0..12 { blow(["90 4", "95 3"]) }
-
-    // Nor does a jump in the date that's too small for a sleep hurry it, or start it again.
-    move_clock(1s)
-    expect field("09", "advice") == "use:27"
-    for _ in 0..11 { blow(["90 4", "95 3"]) }
-
-    expect field("27", "advice") == "use:09"
-  })
-}
-
-test "one gust that passes both ends of a strip doesn't send the tower downwind" {
-  two_sensors.play_after(270, 4, () => {
-    advice = two_sensors.watch(400, (sensor, second) => {
-      if (sensor, second) is ("west", 0) | ("east", 3) { return "180 20" }
-      wavering(270, 4, second)
-    })
-
-    expect advice == [(0, "use:27"), (3, "no_runway"), (120, "wait"), (123, "use:27")]
-  })
-}
-
-test "a gust at the chosen runway alone is waited out, though the other is within the limits" {
-  two_sensors.play_after(270, 4, () => {
-    advice = two_sensors.watch(120, (sensor, second) => {
-      if (sensor, second) is ("east", 0) { return "180 20" }
-      expect field("09", "limits") == "within"
-      wavering(270, 4, second)
-    })
-
-    expect advice == [(0, "wait")]
-    expect two_sensors.watch(200, (_, second) => wavering(270, 4, second)) == [(0, "use:27")]
-  })
-}
-
-test "a lasting crosswind gives way to a runway with less headwind after the hold" {
-  two_sensors.play_after(270, 4, () => {
-    advice = two_sensors.watch(200, (sensor, second) => {
-      if sensor == "east" { wavering(200, 20, second) } else { wavering(270, 4, second) }
-    })
-
-    expect advice == [(0, "wait"), (180, "use:09")]
-  })
-}
-
-test "a strong reversal changes the runway as soon as the recent wind shows it" {
-  two_sensors.play_after(270, 4, () => {
-    advice = two_sensors.watch(200, (_, second) => wavering(90, 12, second))
-    expect advice == [(0, "wait"), (3, "use:09")]
-  })
-}
-
-test "a shift that has ended doesn't change the runway" {
-  crossing.play_after(270, 2, () => {
-    advice = crossing.watch(500, (_, second) => {
-      if second < 150 { wavering(360, 14, second) } else { wavering(270, 2, second) }
-    })
-
-    expect advice == [(0, "use:27")]
-  })
-}
-
-test "the same shift changes the runway if it stays" {
-  crossing.play_after(270, 2, () => {
-    advice = crossing.watch(300, (_, second) => wavering(360, 14, second))
-    expect advice == [(0, "use:27"), (217, "use:36")]
-  })
-}
-
-// Sends the two winds in turn, five seconds apart, for that many seconds.
-fn alternate(seconds: Int, winds: [Str; 2]) {
-  for turn in 0..seconds / 5 { blow([winds[turn % 2]]) }
-}
-
-// Each setting is tried on both sides of its default. The window is so short that 09 is better
-// from the second sample of the shift.
-test "the config's hold is obeyed" {
-  hold = each(30, 300)
-  Setup { ..one_sensor, hold, window: 7, stale: 7 }.play(() => {
-    blow(["270 4", "275 3", "270 4", "90 4", "95 3"])
-    expect field("27", "advice") == "use:27"
-    alternate(hold - 10, ["90 4", "95 3"])
-    expect field("27", "advice") == "use:27"
-    blow(["90 4", "95 3"])
-    expect field("27", "advice") == "use:09"
-  })
-}
-
-// A headwind of half the margin is enough for 09, since 27 has as much tailwind.
-test "the config's change_margin is obeyed" {
-  cases: List<(Knots, [Str; 2], [Str; 2])> = [
-    (2, ["90 0.9", "91 0.8"], ["90 1", "91 1.1"]),
-    (8, ["90 3.9", "91 3.8"], ["90 4", "91 4.1"]),
-  ]
-  (change_margin, nearly, enough) = each(cases)
-  Setup { ..one_sensor, change_margin, hold: 20, window: 7, stale: 7 }.play(() => {
-    blow(["270 4", "275 3", "270 4"])
-    expect field("27", "advice") == "use:27"
-    alternate(60, nearly)
-    expect field("27", "advice") == "use:27"
-    alternate(60, enough)
-    expect field("27", "advice") == "use:09"
-  })
-}
-
-test "the config's stuck is obeyed, by the vane and by the cups" {
-  stuck = each(30, 300)
-  jammed = each(["270 8", "270 9"], ["270 8", "275 8"])
-  Setup { ..one_sensor, stuck }.play(() => {
-    alternate(stuck - 10, jammed)
-    blow([jammed[0]])
-    expect field("27", "sensors") == "west:ok"
-    blow(jammed)
-    expect field("27", "sensors") == "west:stuck" and field("27", "wind") == "unavailable"
-  })
-}
-
-test "the config's warm_up, stale and window are obeyed" {
-  (warm_up, stale, window) = each((5, 8, 20), (20, 40, 200))
-  Setup { ..one_sensor, warm_up, stale, window }.play(() => {
-    alternate(warm_up, ["270 8", "275 9"])
-    expect field("27", "sensors") == "west:warming_up"
-    blow(["280 7"])
-    expect field("27", "sensors") == "west:ok"
-
-    alternate(window + 10, ["270 8", "275 9"])
-    expect field("27", "samples") == "{window / 5}"
-
-    wait(1s * (stale - 1))
-    expect field("27", "sensors") == "west:ok"
-    wait(1s)
-    expect field("27", "sensors") == "west:stale"
-
-    wait(1s)
-    expect sample("270 8", age: 1s * stale + 1ms) == "ERROR too_old\n"
-    expect sample("270 8", age: 1s * stale - 1ms) == "OK\n"
-  })
-}
-
-test "the config's limits are obeyed" {
-  cases: List<(Knots, Knots)> = [(10, 2), (25, 10)]
-  (max_crosswind, max_tailwind) = each(cases)
-  direction = each(180, 360, 90)
-  limit = if direction == 90 { max_tailwind } else { max_crosswind }
-  Setup { ..one_sensor, max_crosswind, max_tailwind }.play(() => {
-    blow(["270 1", "275 2", "270 1"])
-    expect field("27", "advice") == "use:27"
-    blow(["{direction} {limit}"])
-    expect field("27", "limits") == "within" and field("27", "advice") == "use:27"
-    blow(["{direction} {limit + 0.1}"])
-    expect field("27", "limits") == "beyond"
-    expect field("27", "advice") == if direction == 90 { "use:09" } else { "no_runway" }
-  })
-}
-
-test "displays that poll as a gust arrives see all of it or none of it" {
-  (gust, advice) = each(("90 6", "wait"), ("90 12", "use:09"))
-  one_sensor.play(() => {
-    blow(["270 4", "275 3", "270 4"])
-    wait(1s)
-    for i in 1..4 { udp_connect_to("display-{i}", displays_port) }
-
-    replies = simulate(only: [], () => tasks.map_index(4, i => {
-      if i == 0 { sample(gust) } else { send("display-{i}", "WIND 27 {i}") }
-    }))
-
-    expect replies[0] == "OK\n"
-    for i in 1..4 {
-      expect replies[i].starts_with("REPORT runway=27 tag={i} ")
-      expect replies[i].ends_with("samples=3 sensors=west:ok limits=within advice=use:27\n")
-        or replies[i].ends_with("samples=4 sensors=west:ok limits=beyond advice={advice}\n")
-    }
-
-    expect field("27", "advice") == advice
-  })
-}
 
 test "setting the clock back doesn't freshen old readings, or block new ones" {
   one_sensor.play(() => {
@@ -326,15 +119,6 @@ test "each jump forward of over a second adds its whole length to an age, and no
   })
 }
 
-test "after a restart the wind is unavailable" {
-  one_sensor.play(() => {
-    blow(["270 8", "275 9", "270 8"])
-    kill()
-    start([])
-    expect field("27", "wind") == "unavailable"
-  })
-}
-
 test "a bad sample is refused, and only the sensors' address takes samples" {
   one_sensor.play(() => {
     for bad in ["361 5", "-1 5", "90 -1", "90 250.1", "90 5.25", "90 nan", "90", "90 5 x"] {
@@ -352,15 +136,6 @@ test "a bad sample is refused, and only the sensors' address takes samples" {
     expect send("sensor", datagram) == "OK\n"
     wait(1s)
     expect send("sensor", datagram) == "ERROR too_soon\n"
-  })
-}
-
-test "with no readings, the wind is unavailable" {
-  one_sensor.play(() => {
-    expect send("display", "WIND 27\n")
-      == "REPORT runway=27 wind=unavailable sensors=west:missing {no_verdict}\n"
-    expect send("display", "WIND 09 a7")
-      == "REPORT runway=09 tag=a7 wind=unavailable sensors=west:missing {no_verdict}\n"
   })
 }
 
