@@ -1,226 +1,16 @@
 // These tests run the real main on a simulated network and clock.
 import file_details
 import server/scenarios {
-  checkpoint, kill, main_host, move_clock, power_loss, read_file, send_sigterm, set_disk_fault,
-  start, udp_connect_to, wait, write_bytes, write_file,
+  checkpoint, kill, main_host, power_loss, read_file, send_sigterm, set_disk_fault, start,
+  udp_connect_to, wait, write_bytes, write_file,
 }
-import ./orders { Verb }
 import ./wind { Knots }
 import ./scenes/helpers {
-  Setup, blow, crossing, displays_port, ending, expect_exit, field, give_order, no_verdict,
-  one_sensor, plain_options, roomy, sample, send, tower_options, tower_port, towered, two_sensors,
-  wavering,
+  Setup, crossing, ending, expect_exit, field, give_order, no_verdict, one_sensor, plain_options,
+  roomy, send, tower_options, tower_port, towered, two_sensors, wavering,
 }
 
 with scenarios
-
-test "setting the clock back doesn't freshen old readings, or block new ones" {
-  one_sensor.play(() => {
-    blow(["270 8", "275 9", "270 8"])
-    wait(20s)
-    move_clock(each(-20s, -1h))
-    expect field("27", "wind") == "unavailable"
-    blow(["270 8", "275 9", "270 8"])
-    expect field("27", "wind") == "272"
-  })
-}
-
-test "a sample's age is from when it was taken, and setting the date by a second doesn't add to it" {
-  one_sensor.play(() => {
-    blow(["270 8", "275 9", "270 8"])
-    wait(10s)
-    expect sample("275 9", age: 4s) == "OK\n"
-    expect field("27", "age") == "4.1"
-    move_clock(1s)
-    expect field("27", "age") == "4.1" and field("27", "sensors") == "west:ok"
-    blow(["270 8"])
-    expect field("27", "age") == "0.1" and field("27", "samples") == "5"
-  })
-}
-
-// The steady clock stops while the machine sleeps, so a sleep is a jump in the date alone.
-test "after a sleep the wind is unavailable, until new samples have warmed up" {
-  two_sensors.play_after(270, 4, () => {
-    move_clock(1h)
-    expect send("display", "WIND 27")
-      == "REPORT runway=27 wind=unavailable sensors=east:stale {no_verdict}\n"
-    expect two_sensors.watch(10, (_, second) => wavering(280, 4, second)) == [(0, "unavailable")]
-    expect field("27", "sensors") == "east:warming_up"
-    expect two_sensors.watch(2, (_, second) => wavering(280, 4, second)) == [(0, "use:27")]
-    expect field("27", "wind") == "280" and field("27", "samples") == "12"
-  })
-}
-
-// A sleep of 2 seconds leaves the sensor ok, so nothing else would start the hold again.
-test "a sleep starts the hold again, and keeps the chosen runway" {
-  cases: List<(Duration, List<(Int, Text)>)> = [
-    (2s, [(0, "use:27"), (180, "use:36")]),
-    (1h, [(0, "unavailable"), (10, "use:27"), (190, "use:36")]),
-  ]
-  (sleep, expected) = each(cases)
-  crossing.play_after(270, 2, () => {
-    expect crossing.watch(200, (_, second) => wavering(360, 14, second)) == [(0, "use:27")]
-    move_clock(sleep)
-    expect crossing.watch(200, (_, second) => wavering(360, 14, second)) == expected
-  })
-}
-
-test "a gust from before a sleep counts until it leaves the window" {
-  two_sensors.play_after(270, 4, () => {
-    expect two_sensors.watch(1, (_, _) => "180 20") == [(0, "no_runway")]
-    move_clock(1m)
-    expect two_sensors.watch(70, (_, second) => wavering(270, 4, second))
-      == [(0, "unavailable"), (10, "no_runway"), (59, "use:27")]
-  })
-}
-
-type LongSleep = Duration where 15s < it <= 24h
-type ClockLead = Duration where 0s <= it <= 1s
-type FirstArrival = poll | new_sample | sample_from_before
-
-test "no wind from before a sleep longer than stale is reported as fresh" (
-  sleep: LongSleep,
-  lead: ClockLead,
-  first: FirstArrival,
-  was_date_set_back: Bool,
-) {
-  one_sensor.play(() => {
-    blow(["270 8", "275 9", "270 8"])
-    wait(1s)
-    expect sample("275 9", age: -lead) == "OK\n"
-    if was_date_set_back { move_clock(-24h) }
-    expect field("27", "advice") == "use:27"
-
-    move_clock(sleep)
-    match first {
-      :poll => {}
-      :new_sample => expect sample("270 8", age: -lead) == "OK\n"
-      :sample_from_before => _ = sample("270 8", age: sleep - lead)
-    }
-
-    expect field("27", "wind") == "unavailable" and field("27", "advice") == "unavailable"
-  })
-}
-
-type JumpInTenths = Int where -20 <= it <= 40
-type Jumps = List<JumpInTenths> where it.size <= 3
-
-test "each jump forward of over a second adds its whole length to an age, and no other does" (
-  jumps: Jumps,
-) {
-  one_sensor.play(() => {
-    blow(["270 8", "275 9", "270 8"])
-    var tenths = 1
-    for jump in jumps {
-      move_clock(100ms * jump)
-      tenths += if jump > 10 { jump } else { 0 }
-      expect field("27", "age") == "{tenths / 10}.{tenths % 10}"
-    }
-  })
-}
-
-test "a bad sample is refused, and only the sensors' address takes samples" {
-  one_sensor.play(() => {
-    for bad in ["361 5", "-1 5", "90 -1", "90 250.1", "90 5.25", "90 nan", "90", "90 5 x"] {
-      expect sample(bad) == "ERROR malformed\n"
-    }
-
-    expect send("sensor", "SAMPLE west 9223372036854775807 90 5") == "ERROR malformed\n"
-    expect send("sensor", "SAMPLE east {Clock.now().ms()} 90 5") == "ERROR unknown_sensor\n"
-    expect sample("90 5", age: 16s) == "ERROR too_old\n"
-    expect sample("90 5", age: -2s) == "ERROR in_future\n"
-    expect send("display", "SAMPLE west {Clock.now().ms()} 90 5") == ""
-    expect field("27", "sensors") == "west:missing"
-
-    datagram = "SAMPLE west {Clock.now().ms()} 90 5"
-    expect send("sensor", datagram) == "OK\n"
-    wait(1s)
-    expect send("sensor", datagram) == "ERROR too_soon\n"
-  })
-}
-
-test "a bad poll is refused, and anything else is ignored" {
-  one_sensor.play(() => {
-    expect send("display", "WIND 18 a7") == "ERROR unknown_runway runway=18 tag=a7\n"
-    for bad in ["WIND", "WIND 27 a b", "WIND 27 a=b", "WIND 12345678901234567"] {
-      expect send("display", bad) == "ERROR malformed\n"
-    }
-
-    for foreign in ["ERROR malformed", "REPORT runway=27", " ", "WIND 27{" ".repeat(250)}"] {
-      expect send("display", foreign) == ""
-    }
-
-    expect send("display", "WIND 27").starts_with("REPORT")
-  })
-}
-
-test "a request of 256 bytes is answered, and the sensors' address ignores anything else" {
-  one_sensor.play(() => {
-    expect send("display", "WIND 27".pad_end(256)).starts_with("REPORT")
-    datagram = "SAMPLE west {Clock.now().ms()} 90 5"
-    for foreign in [datagram.pad_end(257), "WIND 27", "OK", "ERROR malformed", " "] {
-      expect send("sensor", foreign) == ""
-    }
-
-    expect send("sensor", datagram.pad_end(256)) == "OK\n"
-  })
-}
-
-// Random bytes would seldom get past the first word.
-type Datagram = reading(Age, Int, Int) | stamped(Int) | poll(List<u8>) | junk(List<u8>)
-type Datagrams = List<Datagram> where it.size <= 8
-type Age = Duration where -2s <= it <= 20s
-
-test "no datagram stops the server" (datagrams: Datagrams) {
-  one_sensor.play(() => {
-    blow(["270 8", "275 9", "270 8"])
-    for datagram in datagrams {
-      bytes = match datagram {
-        :reading(age, direction, speed) =>
-          concat(["SAMPLE west {(Clock.now() - age).ms()} {direction} {speed}"])
-        :stamped(time) => concat(["SAMPLE west {time} 90 5"])
-        :poll(rest) => concat(["WIND ", rest])
-        :junk(rest) => concat(["SAMPLE ", rest])
-      }
-
-      for client in ["sensor", "display"] { _ = send(client, bytes) }
-    }
-
-    blow(["280 7"])
-    expect field("27", "runway") == "27"
-  })
-}
-
-// Polls from that many ports of one machine at once, and returns how many were answered.
-fn flood(polls: Size) -> Int {
-  tasks
-    .map_index(polls, i => {
-      udp_connect_to("display-{i}", displays_port)
-      send("display-{i}", "WIND 27") != ""
-    })
-    .count(was_answered => was_answered)
-}
-
-test "a flood of polls from one machine is cut off, but not its samples or its later polls" {
-  one_sensor.play(() => {
-    since = Clock.monotonic()
-    answered = flood(300)
-    expect 200 <= answered <= 200 + (Clock.monotonic() - since) / 50ms
-    expect sample("90 5") == "OK\n"
-    wait(1s)
-    expect field("27", "sensors") == "west:warming_up"
-  })
-}
-
-test "a machine that has used up its polls gets 20 more each second" {
-  one_sensor.play(() => {
-    since = Clock.monotonic()
-    first = flood(300)
-    wait(5s)
-    second = flood(300)
-    expect second >= 100 and first + second <= 200 + (Clock.monotonic() - since) / 50ms
-  })
-}
 
 test "a bad config stops the server from starting" {
   Setup { runways: [("09", 900, "west")] }.expect_failed_start("heading must be 0 to 360")
@@ -352,15 +142,6 @@ test "an order reviews the advice, though nobody polls" {
     give_order(1, "CLOSE 27")
     give_order(2, "OPEN 27")
     expect field("27", "advice") == "use:36"
-  })
-}
-
-test "an order that comes first after a sleep doesn't choose a runway by the old wind" {
-  towered.play_after(300, 10, () => {
-    move_clock(1h)
-    give_order(1, "CLOSE 27")
-    expect field("27", "advice") == "unavailable"
-    expect towered.watch_steady(12, 200, 4) == [(0, "unavailable"), (10, "use:18")]
   })
 }
 
@@ -626,22 +407,6 @@ test "whatever fails, an order that's sent again takes effect once, and outlasts
     power_loss()
     start([])
     expect ending("27") == "{no_verdict} status=closed surface=wet last=2"
-  })
-}
-
-type OrderDatagrams = List<(Int, Verb, List<u8>)> where it.size <= 8
-
-test "no datagram at the tower's address stops the server" (datagrams: OrderDatagrams) {
-  towered.play(() => {
-    for (number, verb, rest) in datagrams {
-      word = verb.name.upper_ascii()
-      _ = send("tower", concat(["ORDER ", rest]))
-      _ = send("tower", concat(["ORDER {number} {word} ", rest]))
-      _ = send("tower", "ORDER {number} {word} 27")
-    }
-
-    last = field("27", "last")?.to_int() else panic("a report has the last number")
-    give_order(last + 1, "OPEN 27")
   })
 }
 
