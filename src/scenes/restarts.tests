@@ -1,0 +1,108 @@
+// What a restart keeps, and the state files that it refuses.
+import file_details
+import io
+import server/scenarios {
+  checkpoint, kill, main_host, power_loss, read_file, send_sigterm, start, write_file,
+}
+import ./helpers {
+  Setup, crossing, ending, expect_exit, field, give_order, no_verdict, one_sensor, send,
+  tower_options, towered,
+}
+
+with scenarios
+
+test "the orders survive a restart, and the runway in use is then the chosen one" {
+  towered.play_after(300, 10, () => {
+    give_order(1, "CLOSE 18")
+    give_order(2, "WET 36")
+    give_order(3, "USE 36")
+    if each(true, false) { kill() } else { power_loss() }
+    start([])
+    expect send("display", "WIND 36")
+      == "REPORT runway=36 wind=unavailable sensors=middle:missing {no_verdict}"
+        + " status=open surface=wet last=3 in_use=36\n"
+    expect field("18", "status") == "closed"
+    give_order(3, "USE 36")
+    expect send("tower", "ORDER 3 USE 27") == "ERROR out_of_order order=3 last=3\n"
+    expect towered.watch_steady(200, 300, 10)
+      == [(0, "unavailable"), (10, "use:36"), (190, "use:27")]
+  })
+}
+
+test "a closed runway isn't advised after a restart, though it was in use" {
+  towered.play_after(300, 10, () => {
+    give_order(1, "USE 27")
+    give_order(2, "CLOSE 27")
+    send_sigterm()
+    start([])
+    expect towered.watch_steady(200, 300, 10) == [(0, "unavailable"), (10, "use:36")]
+  })
+}
+
+test "the orders follow their runways into another config" {
+  towered.play(() => {
+    give_order(1, "USE 36")
+    give_order(2, "WET 27")
+    give_order(3, "OPEN 18")
+    kill()
+    write_file("airfield.json", Setup { ..towered, runways: crossing.runways }.config())
+    start([])
+    give_order(3, "OPEN 18")
+    expect crossing.watch_steady(12, 300, 10) == [(0, "unavailable"), (10, "use:36")]
+    expect ending("27") == "limits=within advice=use:36 status=open surface=wet last=3 in_use=36"
+  })
+}
+
+test "the server won't start if the config lacks a runway that's closed, wet or in use" {
+  towered.play(() => {
+    give_order(1, "{each("CLOSE", "WET", "USE")} 18")
+    kill()
+    write_file("airfield.json", Setup { ..towered, runways: one_sensor.runways }.config())
+    expect_exit(tower_options(), "the config lacks")
+  })
+}
+
+test "the server won't start with a wet runway and no wet limits" {
+  towered.play(() => {
+    give_order(1, "WET 18")
+    kill()
+    write_file("airfield.json", Setup { runways: towered.runways }.config())
+    expect_exit(tower_options(), "no wet limits")
+  })
+}
+
+test "the server won't start with a damaged state file" {
+  towered.play(() => {
+    give_order(1, "CLOSE 18")
+    kill()
+    saved = read_file("orders") else panic("the order was saved")
+    write_file("orders", each("", `{}`, saved.first_bytes(30), saved.replace("18", "36")))
+    expect_exit(tower_options(), "damaged")
+  })
+}
+
+test "the server won't start while the state file's folder is missing" {
+  options = tower_options(state: each("disk/orders", "link"))
+  Setup { runways: towered.runways, options }.play(autostart: false, () => {
+    main_host().run_function(() => {
+      io.make_folders("disk")
+      file_details.make_symlink("disk/orders", "link")
+    })
+
+    first_start = checkpoint()
+    start([])
+    give_order(1, "CLOSE 27")
+    send_sigterm()
+
+    main_host().run_function(() => io.rename("disk", "away"))
+    expect_exit(options, "folder is missing")
+    expect not main_host().run_function(() => io.exists("disk"))
+    expect first_start.was_logged("no state file yet")
+
+    main_host().run_function(() => io.rename("away", "disk"))
+    restart = checkpoint()
+    start([])
+    expect ending("27") == "{no_verdict} status=closed surface=dry last=1"
+    expect not restart.was_logged("no state file yet")
+  })
+}
