@@ -139,6 +139,16 @@ test "cups that are seized at 0 don't attract the advice to the calm-wind runway
   })
 }
 
+test "cups that seize in a steady wind never take the advice to the calm-wind runway" {
+  Setup { ..calm_east_end, options: tower_options() }.play_after(90, 20, first: "09", () => {
+    advice = calm_east_end.watch(400, (sensor, second) => {
+      if sensor == "east" { "90 0" } else { wavering(90, 20, second) }
+    })
+
+    expect advice == [(0, "use:09")]
+  })
+}
+
 test "a calm-wind runway whose sensor is silent isn't taken to be in light wind" {
   calm_east_end.play(() => {
     expect calm_east_end.watch_steady(20, 90, 2) == [(0, "unavailable"), (10, "use:27")]

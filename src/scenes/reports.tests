@@ -1,7 +1,7 @@
 // What a report says, with and without readings.
 import tasks
 import server/scenarios { kill, start, udp_connect_to, wait }
-import ./helpers { blow, displays_port, field, no_verdict, one_sensor, sample, send }
+import ./helpers { blow, displays_port, field, no_verdict, one_sensor, roomy, sample, send }
 
 with scenarios
 
@@ -67,5 +67,17 @@ test "displays that poll as a gust arrives see all of it or none of it" {
     }
 
     expect field("27", "advice") == advice
+  })
+}
+
+test "winds that mostly cancel out are variable, and still have their components" {
+  roomy.play(() => {
+    _ = roomy.watch(12, (_, second) => if second % 2 == 0 { "90 4" } else { "270 6" })
+    report = send("display", "WIND 27")
+    expect report.contains(
+      " wind=variable speed=5.0 gust=none headwind=1.0 crosswind=0.0 crosswind_from=none"
+        + " peak_crosswind=0.0 peak_tailwind=4.0 "
+    )
+    expect report.contains(" samples=12 sensors=middle:ok limits=within advice=use:27 ")
   })
 }

@@ -5,8 +5,8 @@ import server/scenarios {
   checkpoint, kill, main_host, power_loss, read_file, send_sigterm, start, write_file,
 }
 import ./helpers {
-  Setup, crossing, ending, expect_exit, field, give_order, no_verdict, one_sensor, send,
-  tower_options, towered,
+  Setup, crossing, ending, expect_exit, field, give_order, no_verdict, one_sensor, roomy, send,
+  tower_options, towered, wavering,
 }
 
 with scenarios
@@ -104,5 +104,38 @@ test "the server won't start while the state file's folder is missing" {
     start([])
     expect ending("27") == "{no_verdict} status=closed surface=dry last=1"
     expect not restart.was_logged("no state file yet")
+  })
+}
+
+test "after a restart, a repeat still needs the same words, but not the same spacing" {
+  roomy.play(() => {
+    expect send("tower", "ORDER 01 CLOSE 27 27") == "OK order=1\n"
+    kill()
+    start([])
+    for (sent, reply) in [
+      ("ORDER 01  CLOSE 27 27", "OK order=1"),
+      ("ORDER 1 CLOSE 27 27", "ERROR out_of_order order=1 last=1"),
+      ("ORDER 01 CLOSE 27", "ERROR out_of_order order=1 last=1"),
+      ("ORDER 002 WET 27", "ERROR no_wet_limits order=2 last=1"),
+      ("ORDER 002 DRY 27", "OK order=2"),
+    ] {
+      expect send("tower", sent) == "{reply}\n"
+    }
+
+    expect ending("27") == "{no_verdict} status=closed surface=dry last=2"
+  })
+}
+
+test "a restart forgets a gust" {
+  one_strip = Setup { ..roomy, runways: [("09", 90, "middle"), ("27", 270, "middle")] }
+  one_strip.play(() => {
+    advice = one_strip.watch(26, (_, second) => {
+      if second == 20 { "180 40" } else { wavering(270, 8, second) }
+    })
+
+    expect advice == [(0, "unavailable"), (10, "use:27"), (20, "no_runway")]
+    kill()
+    start([])
+    expect one_strip.watch_steady(20, 270, 8) == [(0, "unavailable"), (36 - 26, "use:27")]
   })
 }
