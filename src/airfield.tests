@@ -266,20 +266,24 @@ test "no runway is advised until a gust across both has left the window" {
   expect trial.time_to_change(10m, 270, 4) == 121s and trial.advice() == :use("27")
 }
 
-table Breeze | direction: Degrees | speed: Speed | down_27: Int {
-  light_west | 270                | 1            | 1
-  west       | 270                | 4            | 4
-  light_east | 90                 | 1            | -1
-  east       | 90                 | 4            | -4
-  east_gale  | 90                 | 12           | -12
-  cross_gale | 180                | 20           | 0
+// `across` is the crosswind on the strip, and `down_27` is the headwind on 27.
+table Breeze   | direction: Degrees | speed: Speed | across: Int | down_27: Int {
+  faint_west   | 270                | 1            | 0           | 1
+  light_west   | 270                | 2            | 0           | 2
+  west         | 270                | 4            | 0           | 4
+  faint_east   | 90                 | 1            | 0           | -1
+  east         | 90                 | 4            | 0           | -4
+  strong_east  | 90                 | 12           | 0           | -12
+  strong_south | 180                | 12           | 12          | 0
+  south_gale   | 180                | 20           | 20          | 0
+  north_gale   | 360                | 20           | 20          | 0
 }
 
 // A spell has a wind for 09's sensor and one for 27's. It may be one gust, or outlast the hold.
 type SpellLength = Int where 1 <= it <= 12
 type Spells = List<(SpellLength, [Breeze; 2])> where it.size <= 8
 
-const brisk = Timing { window: 8s, stale: 3s, warm_up: 1s, hold: 6s }
+const short_times = Timing { window: 8s, stale: 3s, warm_up: 1s, hold: 6s }
 
 // A change of runway. `recent_gain` is how much more recent headwind the new one had.
 data Change { was_within_limits: Bool, recent_gain: F64, was_better_for_hold: Bool }
@@ -302,12 +306,13 @@ fn Logbook.poll(edit self, edit trial: Trial) {
   @better_since = if is_better { @better_since else trial.second } else { none }
   if current.advice != :use(other) { return }
 
-  recent = @winds.filter(((second, _)) => 1s * (trial.second - second) <= brisk.stale)
+  recent = @winds.filter(((second, _)) => 1s * (trial.second - second) <= short_times.stale)
   lead_of_27 = F64(recent.sum(((_, ends)) => ends[0].down_27 + ends[1].down_27)) / F64(recent.size)
   @changes.push(Change {
     was_within_limits: is_within,
     recent_gain: if other == "27" { lead_of_27 } else { -lead_of_27 },
-    was_better_for_hold: @better_since is some(since) and 1s * (trial.second - since) >= brisk.hold,
+    was_better_for_hold: @better_since is some(since)
+      and 1s * (trial.second - since) >= short_times.hold,
   })
 
   @advised = other
@@ -320,7 +325,7 @@ fn mean_headwind(report: Report) -> Knots {
 
 // It polls before each second's samples as well as after, so that it sees every review.
 fn changes_in(spells: Spells) -> List<Change> {
-  var trial = Trial(brisk), logbook = Logbook {}
+  var trial = Trial(short_times), logbook = Logbook {}
   opening: Spells = [(10, [:west, :west])]
   for (seconds, ends) in opening + spells {
     for _ in 0..seconds {
@@ -407,17 +412,8 @@ test "a closed runway's sensor still discredits cups at 0" {
   expect trial.doubts_calm(131s, [:lively("east", 270, 12)])
 }
 
-table Gust | direction: Degrees | speed: Speed | across: Int | down_27: Int {
-  west     | 270                | 2            | 0           | 2
-  brisk    | 270                | 4            | 0           | 4
-  east     | 90                 | 4            | 0           | -4
-  gale     | 90                 | 12           | 0           | -12
-  south    | 180                | 12           | 12          | 0
-  north    | 360                | 20           | 20          | 0
-}
-
 type Ends = east_end | west_end | both
-type Event = blow(SpellLength, Gust) | silence(SpellLength) | order(Verb, Ends) | restart
+type Event = blow(SpellLength, Breeze) | silence(SpellLength) | order(Verb, Ends) | restart
 type Events = List<Event> where it.size <= 16
 
 // It keeps its own record of the orders and of the winds that blew.
@@ -425,14 +421,14 @@ test "no orders get a runway advised that's closed, unobserved or beyond its sur
   events: Events,
   has_calm_runway: Bool,
 ) {
-  var trial = Trial(brisk, calm_runway: if has_calm_runway { "27" } else { none })
-  var closed = Set<Name>(), wet = Set<Name>(), winds = List<(Int, Gust)>()
-  opening: Events = [:blow(3, :west)]
+  var trial = Trial(short_times, calm_runway: if has_calm_runway { "27" } else { none })
+  var closed = Set<Name>(), wet = Set<Name>(), winds = List<(Int, Breeze)>()
+  opening: Events = [:blow(3, :light_west)]
   for event in opening + events {
     match event {
-      :blow(seconds, gust) => for _ in 0..seconds {
-        trial.run(1s, [:frozen("middle", gust.direction, gust.speed)])
-        winds.push((trial.second, gust))
+      :blow(seconds, breeze) => for _ in 0..seconds {
+        trial.run(1s, [:frozen("middle", breeze.direction, breeze.speed)])
+        winds.push((trial.second, breeze))
       }
       :silence(seconds) => trial.run(1s * seconds, [])
       :order(verb, ends) => {
@@ -460,19 +456,19 @@ test "no orders get a runway advised that's closed, unobserved or beyond its sur
       }
     }
 
-    winds.retain(((second, _)) => 1s * (trial.second - second) <= brisk.window)
+    winds.retain(((second, _)) => 1s * (trial.second - second) <= short_times.window)
     runways: List<Name> = ["09", "27"]
     fit = runways.filter(
-      name => not closed.has(name) and winds.all(((_, gust)) => {
-        tailwind = if name == "09" { gust.down_27 } else { -gust.down_27 }
+      name => not closed.has(name) and winds.all(((_, breeze)) => {
+        tailwind = if name == "09" { breeze.down_27 } else { -breeze.down_27 }
         if wet.has(name) {
-          gust.across <= 10 and tailwind <= 2
+          breeze.across <= 10 and tailwind <= 2
         } else {
-          gust.across <= 15 and tailwind <= 5
+          breeze.across <= 15 and tailwind <= 5
         }
       })
     )
-    is_fresh = winds.any(((second, _)) => 1s * (trial.second - second) <= brisk.stale)
+    is_fresh = winds.any(((second, _)) => 1s * (trial.second - second) <= short_times.stale)
     match trial.advice() {
       :use(name) => expect is_fresh and fit.has(name)
       :wait => expect is_fresh and fit.size == 1
@@ -484,7 +480,7 @@ test "no orders get a runway advised that's closed, unobserved or beyond its sur
 
 // Returns both runways' reports after each second's samples.
 fn reports_in(spells: Spells, calm_runway: Name?) -> List<[Report; 2]> {
-  var trial = Trial(brisk, calm_runway), reports = List<[Report; 2]>()
+  var trial = Trial(short_times, calm_runway), reports = List<[Report; 2]>()
   for (seconds, [west, east]) in spells {
     for _ in 0..seconds {
       trial.run(1s, [
@@ -528,7 +524,7 @@ test "a calm-wind runway changes nothing while its cups are seized in a real win
   var feeds: List<Feed> = [:frozen(seized, 90, 0)]
   for name in working.words() { feeds.push(:lively(name, direction, speed)) }
 
-  timing = Timing { ..brisk, stuck: 8s }
+  timing = Timing { ..short_times, stuck: 8s }
   var trial = Trial(timing, calm_runway: "27"), plain = Trial(timing)
   for _ in 0..20 {
     trial.run(1s, feeds)
