@@ -9,12 +9,15 @@ pub type Outlook =
   | beyond_limits(recent: Velocity)
   | usable(headwind: Velocity, recent: Velocity)
 
+// The calm-wind runway in light wind, and whether its recent wind is light too. It still has to be
+// usable.
+pub data Preference { runway: Int, is_recent_light: Bool }
+
 // What a review goes by.
-pub data View {
-  outlooks: List<Outlook>,
-  preferred: Int?,        // the calm-wind runway, in light wind. It still has to be usable
-  is_recent_light: Bool,  // whether that runway's recent wind is light too
-} where if preferred is some(runway) { 0 <= runway < outlooks.size }
+pub data View { outlooks: List<Outlook>, preference: Preference? }
+  where if preference is some(calm) { 0 <= calm.runway < outlooks.size }
+
+fn View.prefers(self, runway: Int) -> Bool { @preference?.runway == runway }
 
 // It differs from the present at most in knowing more of the runways.
 pub spec fn View.fills_in(self, present: View) -> Bool {
@@ -48,7 +51,8 @@ pub fn Advisor.new(runways: Size, reluctance: Reluctance) -> Advisor {
 
 // Headwind doesn't count between the preferred runway and another.
 pub spec fn Advisor.is_beaten_by(self, rival: Int, view: View) -> Bool {
-  View { outlooks, preferred, .. } = view
+  outlooks = view.outlooks
+  preferred = view.preference?.runway
   @chosen != rival
     and outlooks[rival] is :usable(more, _)
     and if @chosen_outlook(outlooks) is :usable(less, _) {
@@ -58,10 +62,11 @@ pub spec fn Advisor.is_beaten_by(self, rival: Int, view: View) -> Bool {
 
 // Only against a usable runway does the recent wind have to show the margin too, or be light.
 pub spec fn Advisor.is_still_beaten_by(self, rival: Int, view: View) -> Bool {
-  View { outlooks, preferred, is_recent_light } = view
+  View { outlooks, preference } = view
   outlooks[rival] is :usable(_, more)
     and if @chosen_outlook(outlooks) is :usable(_, less) {
-      (preferred == rival and is_recent_light) or more >= less + @reluctance.margin
+      (preference is some(calm) and calm.runway == rival and calm.is_recent_light)
+        or more >= less + @reluctance.margin
     }
 }
 
@@ -87,7 +92,7 @@ pub fn Advisor.review(edit self, view: View, last_known: View, now: MonotonicTim
   require view.outlooks.size == @better_since.size
   proved require last_known.fills_in(view)
   spec outlooks = view.outlooks
-  spec preferred = view.preferred
+  spec preferred = view.preference?.runway
   claim @better_since.size == outlooks.size and @reluctance == old @reluctance
   spec before = (old self).chosen_outlook(outlooks)
 
@@ -220,12 +225,12 @@ fn Advisor.best_rival(self, view: View, last_known: View, now: MonotonicTime) ->
       and view.outlooks[best] is :usable(_, _)
       and any runway in 0..view.outlooks.size {
         @is_due(runway, view, last_known, now)
-          and (best == runway or (best == view.preferred and @chosen is none))
+          and (best == runway or (best == view.preference?.runway and @chosen is none))
       }
   }
 
   claim if result is some(best)
-      and view.preferred is some(runway)
+      and view.preference?.runway is some(runway)
       and view.outlooks[runway] is :usable(_, _) {
     if @chosen is none or @is_due(runway, view, last_known, now) { best == runway }
   }
@@ -233,7 +238,7 @@ fn Advisor.best_rival(self, view: View, last_known: View, now: MonotonicTime) ->
   was_usable = @chosen_outlook(last_known.outlooks) is :usable(_, _)
   var best: (Int, Velocity)? = none
   for runway, outlook in view.outlooks {
-    invariant if view.preferred is some(calm) and calm < runway {
+    invariant if view.preference?.runway is some(calm) and calm < runway {
       not @is_due(calm, view, last_known, now)
     }
 
@@ -244,14 +249,16 @@ fn Advisor.best_rival(self, view: View, last_known: View, now: MonotonicTime) ->
 
     // The wait for the chosen runway's next sample is no way around the test of the recent wind.
     if was_usable and not @qualifies(runway, has_lasted, last_known) { continue }
-    if view.preferred == runway { return runway }
+    if view.prefers(runway) { return runway }
     if best is some((_, most)) and most >= headwind { continue }
     best = (runway, headwind)
   }
 
   // The first choice goes to the preferred runway even if it's another that has lasted.
   is_first_choice = @chosen is none and best is not none
-  if is_first_choice and view.preferred is some(runway) and view.outlooks[runway] is :usable(_, _) {
+  if is_first_choice
+      and view.preference?.runway is some(runway)
+      and view.outlooks[runway] is :usable(_, _) {
     return runway
   }
 
@@ -264,7 +271,7 @@ fn Advisor.qualifies(self, runway: Int, has_lasted: Bool, view: View) -> Bool {
 
   :usable(_, recent) = view.outlooks[runway] else return false
   if not @is_better(runway, view) { return false }
-  is_still_calm = view.preferred == runway and view.is_recent_light
+  is_still_calm = view.preference == Preference { runway, is_recent_light: true }
   match @chosen_outlook(view.outlooks) {
     // A strong shift or a deep lull shows in the window's mean long after it has ended.
     :usable(_, to_beat) => has_lasted and (is_still_calm or recent - to_beat >= @reluctance.margin)
@@ -292,8 +299,8 @@ fn Advisor.is_better(self, runway: Int, view: View) -> Bool {
   if @chosen == runway { return false }
   :usable(rival_headwind, _) = view.outlooks[runway] else return false
   :usable(current_headwind, _) = @chosen_outlook(view.outlooks) else return true
-  if view.preferred == runway { return true }
-  view.preferred != @chosen and rival_headwind - current_headwind >= @reluctance.margin
+  if view.prefers(runway) { return true }
+  view.preference?.runway != @chosen and rival_headwind - current_headwind >= @reluctance.margin
 }
 
 fn Advisor.advice(self, outlooks: [Outlook]) -> Advice<Int> {

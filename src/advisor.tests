@@ -11,7 +11,8 @@ fn Advisor.see(
   now: MonotonicTime,
   preferred: Int? = none,
 ) -> Advice<Int> {
-  view = View { outlooks, preferred, is_recent_light: true }
+  preference = preferred.map(runway => Preference { runway, is_recent_light: true })
+  view = View { outlooks, preference }
   @review(view, view, now)
 }
 
@@ -130,15 +131,14 @@ test "the preferred runway needs the hold but no margin, and headwind doesn't th
 test "the preferred runway waits until the recent wind is light, or favors it by the margin" {
   picked_up = View {
     outlooks: [steady(1), :usable(0, 3.9), :unknown],
-    preferred: 1,
-    is_recent_light: false,
+    preference: Preference { runway: 1, is_recent_light: false },
   }
 
   var advisor = using_first()
   expect advisor.review(picked_up, picked_up, at(10)) == :use(0)
   expect advisor.review(picked_up, picked_up, at(190)) == :use(0)
   view = each(
-    View { ..picked_up, is_recent_light: true },
+    View { ..picked_up, preference: Preference { runway: 1, is_recent_light: true } },
     View { ..picked_up, outlooks: [steady(1), :usable(0, 4), :unknown] },
   )
   expect advisor.review(view, view, at(191)) == :use(1)
@@ -185,7 +185,8 @@ test "the first choice comes no sooner for a preferred runway, but goes to it th
 type Model { chosen: Int? = none, reviews: List<(Int, View, View)> = [] }
 
 fn Model.beats_chosen(self, runway: Int, view: View) -> Bool {
-  View { outlooks, preferred, .. } = view
+  outlooks = view.outlooks
+  preferred = view.preference?.runway
   :usable(headwind, _) = outlooks[runway] else return false
   chosen = @chosen else return true
   :usable(other, _) = outlooks[chosen] else return true
@@ -208,12 +209,13 @@ fn Model.has_lasted(self, runway: Int, second: Int) -> Bool {
 fn Model.holds_out(self, runway: Int, view: View) -> Bool {
   some(:usable(_, other)) = @chosen.map(chosen => view.outlooks[chosen]) else return false
   :usable(_, recent) = view.outlooks[runway] else return true
-  is_still_calm = view.preferred == runway and view.is_recent_light
+  is_still_calm = view.preference is some(calm) and calm.runway == runway and calm.is_recent_light
   not @beats_chosen(runway, view) or (recent < other + 3 and not is_still_calm)
 }
 
 fn Model.review(edit self, view: View, last_known: View, second: Int) -> Advice<Int> {
-  View { outlooks, preferred, .. } = view
+  outlooks = view.outlooks
+  preferred = view.preference?.runway
   @reviews.push((second, view, last_known))
   var options = List<(Knots, Int)>()
   for runway, outlook in outlooks {
@@ -287,11 +289,12 @@ test "the advisor agrees with a model that remembers everything" (
 
     second += 60 * minutes
     preferred: Int? = if is_light { calm_runway } else { none }
-    var view = View { outlooks: [a.outlook, b.outlook, c.outlook], preferred, is_recent_light }
-    last_known = if hidden is some(:doubt) { View { ..view, preferred: none } } else { view }
+    preference = preferred.map(runway => Preference { runway, is_recent_light })
+    var view = View { outlooks: [a.outlook, b.outlook, c.outlook], preference }
+    last_known = if hidden is some(:doubt) { View { ..view, preference: none } } else { view }
     if hidden is some(:runway(runway)) {
       view.outlooks[runway] = :unknown
-      if preferred == runway { view.preferred = none }
+      if preferred == runway { view.preference = none }
     }
 
     expect advisor.review(view, last_known, at(second)) == model.review(view, last_known, second)

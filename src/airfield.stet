@@ -3,7 +3,7 @@ must not panic
 
 part airfield_terms
 
-import ./advisor { Advice, Advisor, Outlook, Reluctance, View }
+import ./advisor { Advice, Advisor, Outlook, Preference, Reluctance, View }
 import ./compass { Degrees }
 import ./config { Config, Name, Runway }
 import ./orders { Number, Order, Orders, Verdict }
@@ -450,11 +450,10 @@ fn Airfield.view(self, take outlooks: List<Outlook>, now: MonotonicTime, basis: 
   proved require are_true(outlooks, self, now, basis)
   claim shows(result, self, now, basis) and result.outlooks == old outlooks
 
-  calm = @preferred(now, basis)
-    else return View { outlooks, preferred: none, is_recent_light: false }
+  calm = @preferred(now, basis) else return View { outlooks, preference: none }
   runway = @config.runways[calm]
   is_recent_light = @has_light_recent_wind(runway, @runway_time(runway, now, basis))
-  View { outlooks, preferred: calm, is_recent_light }
+  View { outlooks, preference: Preference { runway: calm, is_recent_light } }
 }
 
 // The time as of which a sensor is judged.

@@ -125,9 +125,9 @@ spec fn are_true(
 spec fn shows(view: View, airfield: Airfield, now: MonotonicTime, basis: Basis) -> Bool {
   are_true(view.outlooks, airfield, now, basis)
     and every position, runway in airfield.config.runways {
-      (view.preferred == position) == is_preferred(airfield, position, now, basis)
-        and if view.preferred == position {
-          view.is_recent_light
+      (view.preference?.runway == position) == is_preferred(airfield, position, now, basis)
+        and if view.preference is some(calm) and calm.runway == position {
+          calm.is_recent_light
             == is_recently_light(airfield, runway, as_of(airfield, runway, now, basis))
         }
     }
