@@ -416,11 +416,8 @@ type Ends = east_end | west_end | both
 type Event = blow(SpellLength, Breeze) | silence(SpellLength) | order(Verb, Ends) | restart
 type Events = List<Event> where it.size <= 16
 
-// It keeps its own record of the orders and of the winds that blew.
-test "no orders get a runway advised that's closed, unobserved or beyond its surface's limits" (
-  events: Events,
-  has_calm_runway: Bool,
-) {
+// It keeps its own record of the orders and of the winds that blew. Returns the last advice.
+fn check_advice_after_each(events: Events, has_calm_runway: Bool) -> Advice<Name> {
   var trial = Trial(short_times, calm_runway: if has_calm_runway { "27" } else { none })
   var closed = Set<Name>(), wet = Set<Name>(), winds = List<(Int, Breeze)>()
   opening: Events = [:blow(3, :light_west)]
@@ -476,6 +473,21 @@ test "no orders get a runway advised that's closed, unobserved or beyond its sur
       :unavailable => expect closed.size < 2 and trial.report("09").evidence is none
     }
   }
+
+  trial.advice()
+}
+
+test "no orders get a runway advised that's closed, unobserved or beyond its surface's limits" (
+  events: Events,
+  has_calm_runway: Bool,
+) {
+  _ = check_advice_after_each(events, has_calm_runway)
+}
+
+// Generated events seldom come to this.
+test "an order can leave the tower waiting, while the recent wind favors the wet runway" {
+  events: Events = [:blow(1, :east), :blow(4, :west), :order(:wet, :east_end)]
+  expect check_advice_after_each(events, has_calm_runway: each(false, true)) == :wait
 }
 
 // Returns both runways' reports after each second's samples.
