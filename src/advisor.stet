@@ -1,4 +1,6 @@
 // Decides which runway to use. A runway is its position in the config.
+part advisor_terms
+
 import ./wind { Knots, Velocity }
 
 // What the wind says about one runway. `headwind` is the mean of the whole window, and `recent` is
@@ -18,13 +20,6 @@ pub data View { outlooks: List<Outlook>, preference: Preference? }
   where if preference is some(calm) { 0 <= calm.runway < outlooks.size }
 
 fn View.prefers(self, runway: Int) -> Bool { @preference?.runway == runway }
-
-// It differs from the present at most in knowing more of the runways.
-pub spec fn View.fills_in(self, present: View) -> Bool {
-  @outlooks.size == present.outlooks.size and every runway, outlook in present.outlooks {
-    outlook is :unknown or @outlooks[runway] == outlook
-  }
-}
 
 // `wait` means that the chosen runway is beyond the limits, and no usable one qualifies yet.
 // `no_runway` means that every open one is known to be beyond them.
@@ -49,43 +44,6 @@ pub fn Advisor.new(runways: Size, reluctance: Reluctance) -> Advisor {
   Advisor { reluctance, better_since: List.filled(runways, none) }
 }
 
-// Headwind doesn't count between the preferred runway and another.
-pub spec fn Advisor.is_beaten_by(self, rival: Int, view: View) -> Bool {
-  outlooks = view.outlooks
-  preferred = view.preference?.runway
-  @chosen != rival
-    and outlooks[rival] is :usable(more, _)
-    and if @chosen_outlook(outlooks) is :usable(less, _) {
-      preferred == rival or (preferred != @chosen and more >= less + @reluctance.margin)
-    }
-}
-
-// Only against a usable runway does the recent wind have to show the margin too, or be light.
-pub spec fn Advisor.is_still_beaten_by(self, rival: Int, view: View) -> Bool {
-  View { outlooks, preference } = view
-  outlooks[rival] is :usable(_, more)
-    and if @chosen_outlook(outlooks) is :usable(_, less) {
-      (preference is some(calm) and calm.runway == rival and calm.is_recent_light)
-        or more >= less + @reluctance.margin
-    }
-}
-
-// If the chosen runway was usable when it was last known, the rival has to beat that too.
-spec fn Advisor.may_leave_for(self, rival: Int, view: View, last_known: View) -> Bool {
-  @is_still_beaten_by(rival, view)
-    and if @chosen_outlook(last_known.outlooks) is :usable(_, _) {
-      @is_beaten_by(rival, last_known) and @is_still_beaten_by(rival, last_known)
-    }
-}
-
-spec fn Advisor.has_waited(self, rival: Int, now: MonotonicTime) -> Bool {
-  now - (@better_since[rival] else now) >= @reluctance.hold
-}
-
-spec fn can_stand_in(rival: Outlook, current: Outlook) -> Bool {
-  rival is :usable(_, more) and current is :beyond_limits(less) and more >= less
-}
-
 // `last_known` is the view as it would be if the sensors that are awaited were still `ok`. It can
 // keep a hold running, or put off a change, but it never gets a runway chosen or advised.
 pub fn Advisor.review(edit self, view: View, last_known: View, now: MonotonicTime) -> Advice<Int> {
@@ -94,7 +52,7 @@ pub fn Advisor.review(edit self, view: View, last_known: View, now: MonotonicTim
   spec outlooks = view.outlooks
   spec preferred = view.preference?.runway
   claim @better_since.size == outlooks.size and @reluctance == old @reluctance
-  spec before = (old self).chosen_outlook(outlooks)
+  spec before = (old self).outlook_of_choice(outlooks)
 
   // Only a runway that's known to be within the limits is advised.
   claim if result is :use(runway) { @chosen == runway and outlooks[runway] is :usable(_, _) }
@@ -116,7 +74,7 @@ pub fn Advisor.review(edit self, view: View, last_known: View, now: MonotonicTim
     @chosen is some(runway)
       and (old self).is_beaten_by(runway, view)
       and (old self).may_leave_for(runway, view, last_known)
-      and (can_stand_in(outlooks[runway], before) or (old self).has_waited(runway, now))
+      and (can_stand_in(outlooks[runway], before) or (old self).has_lasted(runway, now))
   }
 
   // That time is dropped at any review where the runway isn't better, now or as last known, and at
@@ -144,7 +102,7 @@ pub fn Advisor.review(edit self, view: View, last_known: View, now: MonotonicTim
     }
   }
 
-  // The wait for a sample doesn't start a hold again.
+  // A late sample doesn't start a hold again.
   claim every runway, time in old @better_since {
     if @chosen == old @chosen and time is not none and (old self).is_beaten_by(runway, last_known) {
       @better_since[runway] == time
@@ -152,7 +110,7 @@ pub fn Advisor.review(edit self, view: View, last_known: View, now: MonotonicTim
   }
 
   // The first choice is made as soon as every open runway is known and one is usable. Until then,
-  // it waits for the hold.
+  // it needs the hold.
   claim if old @chosen is none and not outlooks.has(:unknown) {
     if outlooks.any(outlook => outlook is :usable(_, _)) { result is :use(_) }
   }
@@ -160,7 +118,7 @@ pub fn Advisor.review(edit self, view: View, last_known: View, now: MonotonicTim
   claim if old @chosen is none and outlooks.has(:unknown) and @chosen is some(runway) {
     any lasting, outlook in outlooks {
       outlook is :usable(_, _)
-        and (old self).has_waited(lasting, now)
+        and (old self).has_lasted(lasting, now)
         and (lasting == runway or preferred == runway)
     }
   }
@@ -170,7 +128,7 @@ pub fn Advisor.review(edit self, view: View, last_known: View, now: MonotonicTim
     if (old self).is_beaten_by(runway, view)
         and (old @chosen is none
           or can_stand_in(outlooks[runway], before)
-          or ((old self).has_waited(runway, now)
+          or ((old self).has_lasted(runway, now)
             and (old self).may_leave_for(runway, view, last_known))) {
       @chosen == runway
     }
@@ -205,85 +163,97 @@ pub fn Advisor.choose(edit self, runway: Int?) {
 
 pub fn Advisor.restart_holds(edit self) { @better_since = List.filled(@better_since.size, none) }
 
-spec fn Advisor.is_due(self, rival: Int, view: View, last_known: View, now: MonotonicTime) -> Bool {
-  @better_since[rival] is some(since)
-    and @qualifies(rival, now - since >= @reluctance.hold, view)
-    and @may_leave_for(rival, view, last_known)
-}
-
-// Of the rivals that qualify, returns the preferred one, or else the one with most headwind, or the
-// first in a tie.
+// Of the runways that qualify, returns the preferred one, or else the one with most headwind, or
+// the first in a tie.
 fn Advisor.best_rival(self, view: View, last_known: View, now: MonotonicTime) -> Int? {
   require view.outlooks.size == last_known.outlooks.size == @better_since.size
-  proved require last_known.fills_in(view)
-  claim if result is none {
-    every runway in 0..view.outlooks.size { not @is_due(runway, view, last_known, now) }
-  }
+  claim (result is none)
+    == every runway in 0..view.outlooks.size { not @is_due(runway, view, last_known, now) }
 
   claim if result is some(best) {
-    0 <= best < view.outlooks.size
-      and view.outlooks[best] is :usable(_, _)
-      and any runway in 0..view.outlooks.size {
-        @is_due(runway, view, last_known, now)
-          and (best == runway or (best == view.preference?.runway and @chosen is none))
-      }
+    0 <= best < view.outlooks.size and @is_due(best, view, last_known, now)
   }
 
-  claim if result is some(best)
-      and view.preference?.runway is some(runway)
-      and view.outlooks[runway] is :usable(_, _) {
-    if @chosen is none or @is_due(runway, view, last_known, now) { best == runway }
+  claim if view.preference is some(calm) and @is_due(calm.runway, view, last_known, now) {
+    result == calm.runway
   }
 
-  was_usable = @chosen_outlook(last_known.outlooks) is :usable(_, _)
-  var best: (Int, Velocity)? = none
+  var rivals = List<(Int, Velocity)>()
   for runway, outlook in view.outlooks {
-    invariant if view.preference?.runway is some(calm) and calm < runway {
-      not @is_due(calm, view, last_known, now)
+    invariant every (rival, _) in rivals {
+      0 <= rival < runway and @is_due(rival, view, last_known, now)
     }
 
-    :usable(headwind, _) = outlook else continue
-    since = @better_since[runway] else continue
-    has_lasted = now - since >= @reluctance.hold
-    if not @qualifies(runway, has_lasted, view) { continue }
+    invariant every rival in 0..runway {
+      if @is_due(rival, view, last_known, now) { rivals.any(((listed, _)) => listed == rival) }
+    }
 
-    // The wait for the chosen runway's next sample is no way around the test of the recent wind.
-    if was_usable and not @qualifies(runway, has_lasted, last_known) { continue }
-    if view.prefers(runway) { return runway }
-    if best is some((_, most)) and most >= headwind { continue }
-    best = (runway, headwind)
+    if outlook is :usable(headwind, _) and @qualifies(runway, view, last_known, now) {
+      rivals.push((runway, headwind))
+    }
   }
 
-  // The first choice goes to the preferred runway even if it's another that has lasted.
-  is_first_choice = @chosen is none and best is not none
-  if is_first_choice
-      and view.preference?.runway is some(runway)
-      and view.outlooks[runway] is :usable(_, _) {
-    return runway
-  }
-
-  best?.0
+  rivals.max_by(((runway, headwind)) => (view.prefers(runway), headwind))?.0
 }
 
 // Whether that runway may replace the chosen one.
-fn Advisor.qualifies(self, runway: Int, has_lasted: Bool, view: View) -> Bool {
+fn Advisor.qualifies(self, runway: Int, view: View, last_known: View, now: MonotonicTime) -> Bool {
+  require view.outlooks.size == last_known.outlooks.size == @better_since.size
+  require 0 <= runway < @better_since.size
+  claim result == @is_due(runway, view, last_known, now)
+
+  @is_better(runway, view)
+    and (@is_hold_over(runway, now) or @may_skip_hold(runway, view, now))
+    and @passes_recent_wind(runway, view)
+    and @passes_recent_wind(runway, last_known)
+}
+
+fn Advisor.is_hold_over(self, runway: Int, now: MonotonicTime) -> Bool {
+  require 0 <= runway < @better_since.size
+
+  now - (@better_since[runway] else now) >= @reluctance.hold
+}
+
+fn Advisor.may_skip_hold(self, runway: Int, view: View, now: MonotonicTime) -> Bool {
   require 0 <= runway < view.outlooks.size == @better_since.size
 
-  :usable(_, recent) = view.outlooks[runway] else return false
-  if not @is_better(runway, view) { return false }
-  is_still_calm = view.preference == Preference { runway, is_recent_light: true }
-  match @chosen_outlook(view.outlooks) {
-    // A strong shift or a deep lull shows in the window's mean long after it has ended.
-    :usable(_, to_beat) => has_lasted and (is_still_calm or recent - to_beat >= @reluctance.margin)
+  chosen = @chosen else return @may_be_first_choice(runway, view, now)
 
-    // One gust rules a runway out for a whole window, though the wind may still favor it. So even
-    // the preferred runway isn't taken at once with less recent headwind.
-    :beyond_limits(to_match) => has_lasted or recent >= to_match
+  // One gust rules a runway out for a whole window, though the wind may still favor it. So even the
+  // preferred runway isn't taken at once with less recent headwind.
+  view.outlooks[chosen] is :beyond_limits(to_match)
+    and view.outlooks[runway] is :usable(_, recent)
+    and recent >= to_match
+}
 
-    // The first choice waits to hear of every open runway, or it would go to whichever sensor
-    // starts first.
-    :unknown | :closed => has_lasted or (@chosen is none and not view.outlooks.has(:unknown))
+// The first choice is put off until every open runway is known, or it would go to whichever sensor
+// starts first. If a hold ends before that, the preferred runway can still be the one that's
+// chosen.
+fn Advisor.may_be_first_choice(self, runway: Int, view: View, now: MonotonicTime) -> Bool {
+  require view.outlooks.size == @better_since.size
+
+  not view.outlooks.has(:unknown) or (view.prefers(runway) and @is_any_hold_over(view, now))
+}
+
+fn Advisor.is_any_hold_over(self, view: View, now: MonotonicTime) -> Bool {
+  require view.outlooks.size == @better_since.size
+
+  for runway in 0..view.outlooks.size {
+    if @is_better(runway, view) and @is_hold_over(runway, now) { return true }
   }
+
+  false
+}
+
+// A strong shift or a deep lull shows in the window's mean long after it has ended. So a usable
+// runway is only left for one that's better in the recent wind too.
+fn Advisor.passes_recent_wind(self, runway: Int, view: View) -> Bool {
+  require 0 <= runway < view.outlooks.size == @better_since.size
+
+  :usable(_, to_beat) = @chosen_outlook(view.outlooks) else return true
+  :usable(_, recent) = view.outlooks[runway] else return false
+  is_still_calm = view.preference == Preference { runway, is_recent_light: true }
+  @is_better(runway, view) and (is_still_calm or recent - to_beat >= @reluctance.margin)
 }
 
 fn Advisor.chosen_outlook(self, outlooks: [Outlook]) -> Outlook {
