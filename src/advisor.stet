@@ -1,5 +1,5 @@
 // Decides which runway to use. A runway is its position in the config.
-part advisor_terms
+part advisor/terms
 
 import ./wind { Knots, Velocity }
 

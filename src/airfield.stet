@@ -1,7 +1,7 @@
 // All that the server knows, and the reports that it makes from that.
 must not panic
 
-part airfield_terms
+part airfield/reports, airfield/samples, airfield/terms, airfield/tower
 
 import ./advisor { Advice, Advisor, Outlook, Preference, Reluctance, View }
 import ./compass { Degrees }
@@ -12,9 +12,6 @@ import ./wind { Knots, Summary, Velocity, Wind }
 
 // A wind of this much at one sensor rules out a dead calm at another.
 const windy: Knots = 5
-
-// Samples prompt a review of the advice at most this often. A poll or an order always does.
-const review_interval = 500ms
 
 pub type Airfield {
   pub readonly config: Config,
@@ -45,8 +42,6 @@ pub fn Airfield.new(config: Config, orders: Orders) -> Airfield {
   Airfield { config, orders, advisor }
 }
 
-pub type Outcome = accepted | unknown_sensor | refused(sensor.Refusal)
-
 // `age` is how long ago the newest sample was taken, and `oldest` is the same for the oldest.
 pub data Evidence {
   summary: Summary,
@@ -58,109 +53,6 @@ pub data Evidence {
 
 // A closed runway still reports its wind.
 pub type WindOutlook = Outlook where it is not :closed
-
-// What the tower has ordered. `last` and `in_use` are for the whole airfield.
-pub data Standing { is_closed: Bool, is_wet: Bool, last: Number, in_use: Name? }
-
-pub data Report {
-  evidence: Evidence?,
-  outlook: WindOutlook,
-  sensors: List<(Name, Health)>,
-  advice: Advice<Name>,  // for the whole airfield
-  standing: Standing,
-}
-
-// Records a wind that was measured `age` ago.
-pub fn Airfield.record(
-  edit self,
-  name: Str,
-  wind: Wind,
-  age: Duration,
-  now: MonotonicTime,
-) -> Outcome {
-  claim terminates
-
-  // A sample is refused only for the reasons in the protocol, and then it counts for nothing.
-  claim (result is :accepted) == is_acceptable(old self, name, age, now)
-  claim if result is not :accepted { identical(@sensors, old @sensors) }
-  claim @config == old @config and identical(@orders, old @orders)
-
-  // An accepted wind is held under the time when it was measured, unless its sensor is stuck.
-  claim if result is :accepted {
-    @sensors.get(name) is some(sensor)
-      and sensor.latest == Sample { taken: now - age, wind }
-      and (sensor.is_stuck() or sensor.samples.has(sensor.latest))
-  }
-
-  // No sensor loses a sample from the window, unless it sticks.
-  claim every other, before in old @sensors {
-    @sensors.get(other) is some(after) and every sample in before.samples {
-      if now - sample.taken <= @config.seconds.window {
-        after.is_stuck() or after.samples.has(sample)
-      }
-    }
-  }
-
-  // No sensor gains any other sample. This one is judged by the config's times, and its cups may
-  // rest at 0 unless another sensor had wind at the latest review.
-  claim every other: Text {
-    other == name or @sensors.get(other) == (old @sensors).get(other)
-  }
-
-  claim if result is :accepted and @sensors.get(name) is some(after) {
-    match (old @sensors).get(name) {
-      none => after.is_new(after.latest)
-      some(before) => after.follows(
-        before,
-        was_windy_elsewhere(old self, name, now),
-        @config.seconds,
-      ) and (after.is_stuck() or after.samples == in_window(old self, name, now) + [after.latest])
-    }
-  }
-
-  // A sample only changes the advice by a review before it's added, or one after, and isn't
-  // accepted if one is overdue.
-  claim any earlier: Airfield {
-    earlier.config == @config
-      and identical(earlier.orders, @orders)
-      and has_reviewed_or_not(old self, earlier, now)
-      and has_reviewed_or_not(Airfield { ..earlier, sensors: @sensors }, self, now)
-  }
-
-  claim if result is :accepted { now - @reviewed < 500ms }
-
-  if not @config.has_sensor(name) { return :unknown_sensor }
-  timing = @config.seconds
-  sample = Sample.dated(wind, age, now, timing) catch refusal { return :refused(refusal) }
-
-  // This comes before the sample is added, so that a silence that it ends is seen, and doesn't
-  // count toward a change of runway.
-  if now - @reviewed >= review_interval { _ = @review(now) }
-
-  was_stale = @health(name, now) is :stale
-  is_windy_elsewhere = @windy_sensors.any(other => other != name)
-  if edit @sensors.get(name) is some(known) {
-    known.record(sample, is_windy_elsewhere, now, timing) catch refusal { return :refused(refusal) }
-  } else {
-    @sensors[name] = Sensor.new(sample)
-  }
-
-  if was_stale and @ends_wait(name, now) { _ = @review(now) }
-  :accepted
-}
-
-// Whether a stale sensor's new sample has made a runway's wind known again, or has come too late
-// for a runway's hold. A late sensor may be stale again by the next review, so this can't wait.
-fn Airfield.ends_wait(self, name: Str, now: MonotonicTime) -> Bool {
-  is_back = @health(name, now) is :ok
-  for position, runway in @config.runways {
-    is_needed = runway.sensors.any(sensor => sensor == name)
-      and runway.sensors.all(sensor => sensor == name or @health(sensor, now) is not :ok)
-    if is_needed and (is_back or @advisor.better_since[position] is not none) { return true }
-  }
-
-  false
-}
 
 // Nobody watched the wind during a sleep, so no runway is known to have stayed better. The caller's
 // later times include the sleep.
@@ -183,158 +75,6 @@ pub fn Airfield.wake(edit self, sleep: Duration) {
   @advisor.restart_holds()
   if sleep > @config.seconds.stale {
     for _, edit sensor in @sensors { sensor.cut_off() }
-  }
-}
-
-fn Airfield.judge(self, order: Order) -> Verdict { @orders.judge(order, @config) }
-
-// Carries out the order if it's accepted.
-pub fn Airfield.obey(edit self, order: Order, now: MonotonicTime) {
-  claim terminates
-  claim identical(@sensors, old @sensors) and @config == old @config
-
-  // An accepted order takes effect, and the advice is then reviewed by the usual rules.
-  claim if (old self).judge(order) is :accepted {
-    any ordered: Airfield {
-      has_taken(old self, ordered, order)
-        and has_reviewed(ordered, self, now)
-        and identical(@orders, ordered.orders)
-    }
-  } else {
-    identical(self, old self)
-  }
-
-  // An order that's repeated or overtaken undoes nothing.
-  claim if order.number <= (old @orders).last_number() { identical(self, old self) }
-  claim @orders.last_number() >= (old @orders).last_number()
-
-  if @judge(order) is not :accepted { return }
-  @take_order(order)
-  _ = @review(now)
-}
-
-fn Airfield.take_order(edit self, order: Order) {
-  proved require @judge(order) is :accepted
-  claim has_taken(old self, self, order)
-
-  @orders = @orders.after(order)
-  if order.verb is :use {
-    @advisor.choose(@config.find_runway(order.runways[0]))
-  } else if @advisor.chosen is some(chosen) and @orders.closed.has(@config.runways[chosen].name) {
-    @advisor.choose(none)
-  }
-}
-
-// Returns none if there's no such runway.
-pub fn Airfield.report(edit self, name: Str, now: MonotonicTime) -> Report? {
-  claim terminates
-  claim identical(@sensors, old @sensors) and @config == old @config
-  claim identical(@orders, old @orders)
-  claim (result is none) == every runway in @config.runways { runway.name != name }
-
-  // No wind is reported, calm or otherwise, without a fresh sample.
-  claim if result is some(report) and report.evidence is not none {
-    any runway in @config.runways { runway.name == name and is_observed(self, runway, now) }
-  }
-
-  // A wind is reported whenever there's a working sensor, from just the runway's own samples in the
-  // window. What the report says of the limits is true.
-  claim every runway in @config.runways {
-    if runway.name == name and result is some(report) {
-      (report.evidence is not none) == is_observed(self, runway, now)
-        and is_true(report.outlook, self, runway, now)
-        and if report.evidence is some(evidence) {
-          evidence.describes(samples_for(self, runway, now), runway.heading, now)
-        }
-    }
-  }
-
-  // It lists the runway's sensors in order, and just the working ones are `ok`.
-  claim every runway in @config.runways {
-    if runway.name == name and result is some(report) {
-      report.sensors.size == runway.sensors.size and every at, (sensor, health) in report.sensors {
-        sensor == runway.sensors[at] and (health is :ok) == is_working(self, sensor, now)
-      }
-    }
-  }
-
-  // If the runway's samples are all from the north, the reported wind isn't from the south.
-  claim every runway in @config.runways {
-    if runway.name == name and result is some(report) and report.evidence is some(evidence) {
-      wind.stays_northerly(winds_of(samples_for(self, runway, now)), evidence.summary.direction)
-    }
-  }
-
-  // It says what the orders have set.
-  claim if result is some(report) {
-    report.standing.is_closed == @orders.closed.any(closed => closed == name)
-      and report.standing.is_wet == @orders.wet.any(wet => wet == name)
-      and report.standing.last == (@orders.last?.number else 0)
-      and report.standing.in_use == @orders.in_use
-  }
-
-  // No runway is advised while it's closed, or blindly, or after a recent wind beyond a limit for
-  // its surface.
-  claim if result is some(report) and report.advice is :use(advised) {
-    not @orders.closed.has(advised)
-  }
-
-  claim if result is some(report) and report.advice is :use(advised) {
-    any runway in @config.runways {
-      runway.name == advised and is_observed(self, runway, now) and is_safe(self, runway, now)
-    }
-  }
-
-  // Each report reviews the choice of runway, and its advice is that choice if it's usable.
-  claim if result is some(report) {
-    has_reviewed(old self, self, now) and match report.advice {
-      :use(advised) => @advisor.chosen is some(chosen) and @config.runways[chosen].name == advised
-      :wait | :no_runway | :unavailable => not is_usable(old self, @advisor.chosen, now, :present)
-    }
-  }
-
-  claim if result is none { identical(self, old self) }
-
-  // The tower waits just when the runway that's still chosen is beyond a limit, and an open one
-  // isn't.
-  claim if result is some(report) {
-    (report.advice is :wait) == is_waiting(old self, @advisor.chosen, now)
-  }
-
-  // If every open runway's wind is known and one is within the limits, a runway is advised or
-  // awaited. The tower is told that there's none just when all are known to be beyond them.
-  claim if result is some(report) and is_all_observed(old self, now) {
-    if (any runway in @config.runways {
-      is_open(self, runway) and is_safe(old self, runway, now)
-    }) {
-      report.advice is :use(_) | :wait
-    } else {
-      report.advice is :no_runway
-    }
-  }
-
-  claim if result is some(report) and report.advice is :no_runway { is_all_observed(old self, now) }
-
-  position = try @config.find_runway(name)
-  advice = @review(now)
-  runway = @config.runways[position]
-  evidence = @evidence(runway, now)
-  Report {
-    evidence,
-    outlook: @outlook(runway, evidence),
-    sensors: runway.sensors.map(sensor => (sensor, @health(sensor, now))),
-    advice: match advice {
-      :use(chosen) => :use(@config.runways[chosen].name)
-      :wait => :wait
-      :no_runway => :no_runway
-      :unavailable => :unavailable
-    },
-    standing: Standing {
-      is_closed: @orders.closed.has(runway.name),
-      is_wet: @orders.wet.has(runway.name),
-      last: @orders.last_number(),
-      in_use: @orders.in_use,
-    },
   }
 }
 

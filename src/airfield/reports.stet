@@ -1,0 +1,126 @@
+// Makes the report for a poll.
+part of airfield
+
+// What the tower has ordered. `last` and `in_use` are for the whole airfield.
+pub data Standing { is_closed: Bool, is_wet: Bool, last: Number, in_use: Name? }
+
+pub data Report {
+  evidence: Evidence?,
+  outlook: WindOutlook,
+  sensors: List<(Name, Health)>,
+  advice: Advice<Name>,  // for the whole airfield
+  standing: Standing,
+}
+
+// Returns none if there's no such runway.
+pub fn Airfield.report(edit self, name: Str, now: MonotonicTime) -> Report? {
+  claim terminates
+  claim identical(@sensors, old @sensors) and @config == old @config
+  claim identical(@orders, old @orders)
+  claim (result is none) == every runway in @config.runways { runway.name != name }
+
+  // No wind is reported, calm or otherwise, without a fresh sample.
+  claim if result is some(report) and report.evidence is not none {
+    any runway in @config.runways { runway.name == name and is_observed(self, runway, now) }
+  }
+
+  // A wind is reported whenever there's a working sensor, from just the runway's own samples in the
+  // window. What the report says of the limits is true.
+  claim every runway in @config.runways {
+    if runway.name == name and result is some(report) {
+      (report.evidence is not none) == is_observed(self, runway, now)
+        and is_true(report.outlook, self, runway, now)
+        and if report.evidence is some(evidence) {
+          evidence.describes(samples_for(self, runway, now), runway.heading, now)
+        }
+    }
+  }
+
+  // It lists the runway's sensors in order, and just the working ones are `ok`.
+  claim every runway in @config.runways {
+    if runway.name == name and result is some(report) {
+      report.sensors.size == runway.sensors.size and every at, (sensor, health) in report.sensors {
+        sensor == runway.sensors[at] and (health is :ok) == is_working(self, sensor, now)
+      }
+    }
+  }
+
+  // If the runway's samples are all from the north, the reported wind isn't from the south.
+  claim every runway in @config.runways {
+    if runway.name == name and result is some(report) and report.evidence is some(evidence) {
+      wind.stays_northerly(winds_of(samples_for(self, runway, now)), evidence.summary.direction)
+    }
+  }
+
+  // It says what the orders have set.
+  claim if result is some(report) {
+    report.standing.is_closed == @orders.closed.any(closed => closed == name)
+      and report.standing.is_wet == @orders.wet.any(wet => wet == name)
+      and report.standing.last == (@orders.last?.number else 0)
+      and report.standing.in_use == @orders.in_use
+  }
+
+  // No runway is advised while it's closed, or blindly, or after a recent wind beyond a limit for
+  // its surface.
+  claim if result is some(report) and report.advice is :use(advised) {
+    not @orders.closed.has(advised)
+  }
+
+  claim if result is some(report) and report.advice is :use(advised) {
+    any runway in @config.runways {
+      runway.name == advised and is_observed(self, runway, now) and is_safe(self, runway, now)
+    }
+  }
+
+  // Each report reviews the choice of runway, and its advice is that choice if it's usable.
+  claim if result is some(report) {
+    has_reviewed(old self, self, now) and match report.advice {
+      :use(advised) => @advisor.chosen is some(chosen) and @config.runways[chosen].name == advised
+      :wait | :no_runway | :unavailable => not is_usable(old self, @advisor.chosen, now, :present)
+    }
+  }
+
+  claim if result is none { identical(self, old self) }
+
+  // The tower waits just when the runway that's still chosen is beyond a limit, and an open one
+  // isn't.
+  claim if result is some(report) {
+    (report.advice is :wait) == is_waiting(old self, @advisor.chosen, now)
+  }
+
+  // If every open runway's wind is known and one is within the limits, a runway is advised or
+  // awaited. The tower is told that there's none just when all are known to be beyond them.
+  claim if result is some(report) and is_all_observed(old self, now) {
+    if (any runway in @config.runways {
+      is_open(self, runway) and is_safe(old self, runway, now)
+    }) {
+      report.advice is :use(_) | :wait
+    } else {
+      report.advice is :no_runway
+    }
+  }
+
+  claim if result is some(report) and report.advice is :no_runway { is_all_observed(old self, now) }
+
+  position = try @config.find_runway(name)
+  advice = @review(now)
+  runway = @config.runways[position]
+  evidence = @evidence(runway, now)
+  Report {
+    evidence,
+    outlook: @outlook(runway, evidence),
+    sensors: runway.sensors.map(sensor => (sensor, @health(sensor, now))),
+    advice: match advice {
+      :use(chosen) => :use(@config.runways[chosen].name)
+      :wait => :wait
+      :no_runway => :no_runway
+      :unavailable => :unavailable
+    },
+    standing: Standing {
+      is_closed: @orders.closed.has(runway.name),
+      is_wet: @orders.wet.has(runway.name),
+      last: @orders.last_number(),
+      in_use: @orders.in_use,
+    },
+  }
+}
