@@ -1,7 +1,13 @@
-// All that the server knows, and the reports that it makes from that.
+// All that the server knows, and the review that keeps its advice up to date. Its other jobs have a
+// part each.
 must not panic
 
-part airfield/reports, airfield/samples, airfield/terms, airfield/tower
+part airfield/measures
+part airfield/reports
+part airfield/samples
+part airfield/terms
+part airfield/tower
+part airfield/views
 
 import ./advisor { Advice, Advisor, Outlook, Preference, Reluctance, View }
 import ./compass { Degrees }
@@ -9,9 +15,6 @@ import ./config { Config, Name, Runway }
 import ./orders { Number, Order, Orders, Verdict }
 import ./sensor { Health, Sample, Sensor }
 import ./wind { Knots, Summary, Velocity, Wind }
-
-// A wind of this much at one sensor rules out a dead calm at another.
-const windy: Knots = 5
 
 pub type Airfield {
   pub readonly config: Config,
@@ -41,18 +44,6 @@ pub fn Airfield.new(config: Config, orders: Orders) -> Airfield {
   if orders.in_use is some(name) { advisor.choose(config.find_runway(name)) }
   Airfield { config, orders, advisor }
 }
-
-// `age` is how long ago the newest sample was taken, and `oldest` is the same for the oldest.
-pub data Evidence {
-  summary: Summary,
-  recent_headwind: Velocity,  // the mean of the samples that are no older than `stale`
-  samples: Int,
-  age: Duration,
-  oldest: Duration,
-}
-
-// A closed runway still reports its wind.
-pub type WindOutlook = Outlook where it is not :closed
 
 // Nobody watched the wind during a sleep, so no runway is known to have stayed better. The caller's
 // later times include the sleep.
@@ -148,229 +139,4 @@ fn Airfield.review(edit self, now: MonotonicTime) -> Advice<Int> {
 
   prove is_fair_review(old self, @advisor, now)
   advice
-}
-
-// A review goes by the present, but it also asks how things stood when each sensor that's awaited
-// was last `ok`.
-type Basis = present | last_known
-
-fn Airfield.last_known(self, present: View, now: MonotonicTime) -> View {
-  proved require shows(present, self, now, :present)
-  claim shows(result, self, now, :last_known) and result.fills_in(present)
-
-  if @sensors.all((_, sensor) => sensor.awaited_since(now, @config.seconds) is none) {
-    prove every name: Text { sensor_as_of(self, name, now, :last_known) == now }
-    prove every runway in @config.runways { as_of(self, runway, now, :last_known) == now }
-    return present
-  }
-
-  outlooks = List.filled_by(@config.runways.size, position => {
-    @last_known_outlook(@config.runways[position], present.outlooks[position], now)
-  })
-
-  @view(outlooks, now, :last_known)
-}
-
-fn Airfield.last_known_outlook(
-  self,
-  runway: Runway,
-  present: Outlook,
-  now: MonotonicTime,
-) -> Outlook {
-  claim present is :unknown or result == present
-  claim if is_true(present, self, runway, now) {
-    is_true(result, self, runway, as_of(self, runway, now, :last_known))
-  }
-
-  if present is not :unknown { return present }
-  @outlook(runway, @evidence(runway, @runway_time(runway, now, :last_known)))
-}
-
-fn Airfield.view(self, take outlooks: List<Outlook>, now: MonotonicTime, basis: Basis) -> View {
-  proved require are_true(outlooks, self, now, basis)
-  claim shows(result, self, now, basis) and result.outlooks == old outlooks
-
-  calm = @preferred(now, basis) else return View { outlooks, preference: none }
-  runway = @config.runways[calm]
-  is_recent_light = @has_light_recent_wind(runway, @runway_time(runway, now, basis))
-  View { outlooks, preference: Preference { runway: calm, is_recent_light } }
-}
-
-// The time as of which a sensor is judged.
-fn Airfield.sensor_time(self, name: Str, now: MonotonicTime, basis: Basis) -> MonotonicTime {
-  claim result == sensor_as_of(self, name, now, basis)
-
-  if basis is :present { return now }
-  @sensors.get(name)?.awaited_since(now, @config.seconds) else now
-}
-
-// The time as of which a runway is judged.
-fn Airfield.runway_time(self, runway: Runway, now: MonotonicTime, basis: Basis) -> MonotonicTime {
-  claim result == as_of(self, runway, now, basis)
-
-  if basis is :present { return now }
-  working = runway.sensors.filter(name => @health(name, @sensor_time(name, now, basis)) is :ok)
-  working.map(name => @sensor_time(name, now, basis)).max() else now
-}
-
-// The calm-wind runway, if the wind is light.
-fn Airfield.preferred(self, now: MonotonicTime, basis: Basis) -> Int? {
-  claim if result is some(position) { is_preferred(self, position, now, basis) }
-  claim every position in 0..@config.runways.size {
-    if is_preferred(self, position, now, basis) { result == position }
-  }
-
-  position = try @config.find_runway(try @config.calm_runway)
-  runway = @config.runways[position]
-  evidence = try @evidence(runway, @runway_time(runway, now, basis))
-  is_light = evidence.summary.speed < @config.knots.light_wind
-  if is_light and not @has_doubtful_cups(runway, now, basis) { position } else { none }
-}
-
-fn Airfield.has_light_recent_wind(self, runway: Runway, now: MonotonicTime) -> Bool {
-  proved require is_observed(self, runway, now)
-  claim result == is_recently_light(self, runway, now)
-
-  recent = recent_winds(@pooled_samples(runway, now), @config.seconds.stale, now)
-  wind.mean_speed(recent) < @config.knots.light_wind
-}
-
-// Cups that are seized at 0 take a while to be found stuck, and until then they look like a calm.
-fn Airfield.has_doubtful_cups(self, runway: Runway, now: MonotonicTime, basis: Basis) -> Bool {
-  claim result == may_be_seized(self, runway, now, basis)
-
-  reads_zero = runway.sensors.any(name => {
-    @health(name, @sensor_time(name, now, basis)) is :ok
-      and @sensors.get(name)?.latest.wind.speed == 0
-  })
-
-  reads_zero and @sensors.any((name, _) => @is_windy(name, @sensor_time(name, now, basis)))
-}
-
-fn Airfield.outlooks(self, now: MonotonicTime) -> List<Outlook> {
-  claim result.size == @config.runways.size
-  claim are_true(result, self, now, :present)
-
-  @config.runways.map(runway => {
-    if @orders.closed.has(runway.name) { return Outlook.closed }
-    @outlook(runway, @evidence(runway, now))
-  })
-}
-
-// The mean alone won't do, since it stays up for most of a window after the wind has dropped.
-fn Airfield.is_windy(self, name: Str, now: MonotonicTime) -> Bool {
-  claim result == has_wind(self, name, now)
-
-  sensor = @sensors.get(name) else return false
-  @health(name, now) is :ok
-    and sensor.latest.wind.speed >= windy
-    and wind.mean_speed(@samples_in_window(name, now).map(sample => sample.wind)) >= windy
-}
-
-// The limits apply to gusts, and not just to the mean.
-fn Airfield.outlook(self, runway: Runway, evidence: Evidence?) -> WindOutlook {
-  Evidence { summary, recent_headwind, .. } = evidence else return :unknown
-  (crosswind, tailwind) = @limits_for(runway)
-  if summary.peak_crosswind > crosswind or summary.peak_tailwind > tailwind {
-    return :beyond_limits(recent_headwind)
-  }
-
-  :usable(summary.headwind, recent_headwind)
-}
-
-// The most crosswind and tailwind that the runway's surface allows.
-fn Airfield.limits_for(self, runway: Runway) -> (Knots, Knots) {
-  claim result == (crosswind_limit(self, runway), tailwind_limit(self, runway))
-
-  knots = @config.knots
-  if not @orders.wet.has(runway.name) { return (knots.max_crosswind, knots.max_tailwind) }
-  (some(crosswind), some(tailwind)) =
-    (knots.wet_crosswind, knots.wet_tailwind) else panic("the orders fit the config")
-  (crosswind, tailwind)
-}
-
-fn Airfield.health(self, name: Str, now: MonotonicTime) -> Health {
-  @sensors.get(name)?.health(now, @config.seconds) else :missing
-}
-
-// One working sensor is enough. What the others measured in the window still counts, so that a
-// gust isn't forgotten when the sensor that saw it falls silent.
-fn Airfield.evidence(self, runway: Runway, now: MonotonicTime) -> Evidence? {
-  claim (result is not none) == runway.sensors.any(name => @health(name, now) is :ok)
-  claim (result is not none) == is_observed(self, runway, now)
-  claim if result is some(evidence) {
-    evidence.describes(samples_for(self, runway, now), runway.heading, now)
-  }
-
-  claim is_true(@outlook(runway, result), self, runway, now)
-  claim if result is some(evidence) {
-    is_observed(self, runway, now)
-      and stays_within(
-        self, runway, evidence.summary.peak_crosswind, evidence.summary.peak_tailwind, now,
-      )
-  }
-
-  if not runway.sensors.any(name => @health(name, now) is :ok) { return none }
-  evidence = Evidence.of(@pooled_samples(runway, now), runway.heading, @config.seconds.stale, now)
-  proof peaks_show_what_is_safe(self, runway, evidence.summary, now)
-  proof peaks_show_what_is_unsafe(self, runway, evidence.summary, now)
-  evidence
-}
-
-fn Airfield.pooled_samples(self, runway: Runway, now: MonotonicTime) -> List<Sample> {
-  claim result == samples_for(self, runway, now)
-  claim if runway.sensors.any(name => @health(name, now) is :ok) {
-    any sample in result { now - sample.taken <= @config.seconds.stale }
-  }
-
-  claim every name in runway.sensors {
-    if @sensors.get(name) is some(sensor) {
-      every sample in sensor.samples {
-        if now - sample.taken <= @config.seconds.window { result.has(sample) }
-      }
-    }
-  }
-
-  runway.sensors.flat_map(name => @samples_in_window(name, now))
-}
-
-fn Evidence.of(
-  samples: [Sample],
-  heading: Degrees,
-  stale: Duration,
-  now: MonotonicTime,
-) -> Evidence {
-  proved require samples.any(sample => now - sample.taken <= stale)
-  claim result.describes(samples, heading, now)
-  claim result.recent_headwind.units
-    == wind.headwind_tenths(winds_within(samples, stale, now), heading)
-  claim every sample in samples {
-    wind.is_within(
-      sample.wind, heading, result.summary.peak_crosswind, result.summary.peak_tailwind,
-    )
-  }
-
-  ages = samples.map(sample => sample.age(now))
-  Evidence {
-    summary: wind.summarize(samples.map(sample => sample.wind), heading),
-    recent_headwind: wind.mean_headwind(recent_winds(samples, stale, now), heading),
-    samples: samples.size,
-    age: ages.min() else panic("there's a sample"),
-    oldest: ages.max() else panic("there's a sample"),
-  }
-}
-
-fn recent_winds(samples: [Sample], stale: Duration, now: MonotonicTime) -> List<Wind> {
-  samples.filter(sample => now - sample.taken <= stale).map(sample => sample.wind)
-}
-
-fn Airfield.samples_in_window(self, name: Str, now: MonotonicTime) -> List<Sample> {
-  claim result == in_window(self, name, now)
-  claim if @sensors.get(name) is some(sensor) {
-    every sample in sensor.samples {
-      if now - sample.taken <= @config.seconds.window { result.has(sample) }
-    }
-  }
-
-  @sensors.get(name)?.samples_in_window(now, @config.seconds) else []
 }
