@@ -632,7 +632,7 @@ table Reason | first: Str | calm_runway: Str? | west: Speed | east: Speed {
   seized     | "27"       | "27"              | 12          | 0
 }
 
-// The hold may have to wait for one sample to begin, and for another to end.
+// The hold may need one more sample to begin, and another to end.
 test "at any pace of samples and polls, a better runway is taken after the hold, and kept" (
   traffic: Traffic,
   reason: Reason,

@@ -25,7 +25,7 @@ pub fn Sample.dated(wind: Wind, age: Duration, now: MonotonicTime, timing: Timin
 }
 
 // A sample from a clock that's a little ahead is new.
-pub fn Sample.age(self, now: MonotonicTime) -> Duration { max(now - @taken, 0s) }
+pub fn Sample.age(self, time: MonotonicTime) -> Duration { max(time - @taken, 0s) }
 
 // The vane, which gives the direction, or the cups, which give the speed. Either can jam by itself.
 // Once a part is stuck, it stays so until it moves, whatever the weather does.
@@ -119,10 +119,10 @@ pub spec fn Sensor.follows(self, before: Sensor, is_windy_elsewhere: Bool, timin
 }
 
 // It isn't stuck, has measured the wind lately, and has warmed up.
-pub spec fn Sensor.is_working(self, now: MonotonicTime, timing: Timing) -> Bool {
+pub spec fn Sensor.is_working(self, time: MonotonicTime, timing: Timing) -> Bool {
   not @is_stuck()
     and not @is_cut_off
-    and now - @latest.taken <= timing.stale
+    and time - @latest.taken <= timing.stale
     and @latest.taken - @reporting_since >= timing.warm_up
 }
 
@@ -207,17 +207,17 @@ pub fn Sensor.cut_off(edit self) { @is_cut_off = true }
 
 pub fn Sensor.is_stuck(self) -> Bool { @vane is :stuck or @cups is :stuck }
 
-pub fn Sensor.samples_in_window(self, now: MonotonicTime, timing: Timing) -> List<Sample> {
-  @samples.filter(sample => sample.age(now) <= timing.window)
+pub fn Sensor.samples_in_window(self, time: MonotonicTime, timing: Timing) -> List<Sample> {
+  @samples.filter(sample => sample.age(time) <= timing.window)
 }
 
-pub fn Sensor.health(self, now: MonotonicTime, timing: Timing) -> Health {
-  claim (result is :ok) == @is_working(now, timing)
-  claim (result is :stale) == (now - @latest.taken > timing.stale or @is_cut_off)
+pub fn Sensor.health(self, time: MonotonicTime, timing: Timing) -> Health {
+  claim (result is :ok) == @is_working(time, timing)
+  claim (result is :stale) == (time - @latest.taken > timing.stale or @is_cut_off)
   claim (result is :stuck) == (@is_stuck() and result is not :stale)
   claim result is not :missing
 
-  if @latest.age(now) > timing.stale or @is_cut_off { return :stale }
+  if @latest.age(time) > timing.stale or @is_cut_off { return :stale }
   if @is_stuck() { return :stuck }
   if @latest.taken - @reporting_since < timing.warm_up { return :warming_up }
   :ok

@@ -17,100 +17,100 @@ pub data Evidence {
 // A closed runway still reports its wind.
 pub type WindOutlook = Outlook where it is not :closed
 
-fn Airfield.health(self, name: Str, now: MonotonicTime) -> Health {
-  @sensors.get(name)?.health(now, @config.seconds) else :missing
+fn Airfield.health(self, name: Str, time: MonotonicTime) -> Health {
+  @sensors.get(name)?.health(time, @config.seconds) else :missing
 }
 
-fn Airfield.samples_in_window(self, name: Str, now: MonotonicTime) -> List<Sample> {
-  claim result == in_window(self, name, now)
+fn Airfield.samples_in_window(self, name: Str, time: MonotonicTime) -> List<Sample> {
+  claim result == in_window(self, name, time)
   claim if @sensors.get(name) is some(sensor) {
     every sample in sensor.samples {
-      if now - sample.taken <= @config.seconds.window { result.has(sample) }
+      if time - sample.taken <= @config.seconds.window { result.has(sample) }
     }
   }
 
-  @sensors.get(name)?.samples_in_window(now, @config.seconds) else []
+  @sensors.get(name)?.samples_in_window(time, @config.seconds) else []
 }
 
 // The mean alone won't do, since it stays up for most of a window after the wind has dropped.
-fn Airfield.is_windy(self, name: Str, now: MonotonicTime) -> Bool {
-  claim result == has_wind(self, name, now)
+fn Airfield.is_windy(self, name: Str, time: MonotonicTime) -> Bool {
+  claim result == has_wind(self, name, time)
 
   sensor = @sensors.get(name) else return false
-  @health(name, now) is :ok
+  @health(name, time) is :ok
     and sensor.latest.wind.speed >= windy
-    and wind.mean_speed(@samples_in_window(name, now).map(sample => sample.wind)) >= windy
+    and wind.mean_speed(@samples_in_window(name, time).map(sample => sample.wind)) >= windy
 }
 
 // One working sensor is enough. What the others measured in the window still counts, so that a
 // gust isn't forgotten when the sensor that saw it falls silent.
-fn Airfield.evidence(self, runway: Runway, now: MonotonicTime) -> Evidence? {
-  claim (result is not none) == runway.sensors.any(name => @health(name, now) is :ok)
-  claim (result is not none) == is_observed(self, runway, now)
+fn Airfield.evidence(self, runway: Runway, time: MonotonicTime) -> Evidence? {
+  claim (result is not none) == runway.sensors.any(name => @health(name, time) is :ok)
+  claim (result is not none) == is_observed(self, runway, time)
   claim if result is some(evidence) {
-    evidence.describes(samples_for(self, runway, now), runway.heading, now)
+    evidence.describes(samples_for(self, runway, time), runway.heading, time)
   }
 
-  claim is_true(@outlook(runway, result), self, runway, now)
+  claim is_true(@outlook(runway, result), self, runway, time)
   claim if result is some(evidence) {
-    is_observed(self, runway, now)
+    is_observed(self, runway, time)
       and stays_within(
-        self, runway, evidence.summary.peak_crosswind, evidence.summary.peak_tailwind, now,
+        self, runway, evidence.summary.peak_crosswind, evidence.summary.peak_tailwind, time,
       )
   }
 
-  if not runway.sensors.any(name => @health(name, now) is :ok) { return none }
-  evidence = Evidence.of(@pooled_samples(runway, now), runway.heading, @config.seconds.stale, now)
-  proof peaks_show_what_is_safe(self, runway, evidence.summary, now)
-  proof peaks_show_what_is_unsafe(self, runway, evidence.summary, now)
+  if not runway.sensors.any(name => @health(name, time) is :ok) { return none }
+  evidence = Evidence.of(@pooled_samples(runway, time), runway.heading, @config.seconds.stale, time)
+  proof peaks_show_what_is_safe(self, runway, evidence.summary, time)
+  proof peaks_show_what_is_unsafe(self, runway, evidence.summary, time)
   evidence
 }
 
-fn Airfield.pooled_samples(self, runway: Runway, now: MonotonicTime) -> List<Sample> {
-  claim result == samples_for(self, runway, now)
-  claim if runway.sensors.any(name => @health(name, now) is :ok) {
-    any sample in result { now - sample.taken <= @config.seconds.stale }
+fn Airfield.pooled_samples(self, runway: Runway, time: MonotonicTime) -> List<Sample> {
+  claim result == samples_for(self, runway, time)
+  claim if runway.sensors.any(name => @health(name, time) is :ok) {
+    any sample in result { time - sample.taken <= @config.seconds.stale }
   }
 
   claim every name in runway.sensors {
     if @sensors.get(name) is some(sensor) {
       every sample in sensor.samples {
-        if now - sample.taken <= @config.seconds.window { result.has(sample) }
+        if time - sample.taken <= @config.seconds.window { result.has(sample) }
       }
     }
   }
 
-  runway.sensors.flat_map(name => @samples_in_window(name, now))
+  runway.sensors.flat_map(name => @samples_in_window(name, time))
 }
 
 fn Evidence.of(
   samples: [Sample],
   heading: Degrees,
   stale: Duration,
-  now: MonotonicTime,
+  time: MonotonicTime,
 ) -> Evidence {
-  proved require samples.any(sample => now - sample.taken <= stale)
-  claim result.describes(samples, heading, now)
+  proved require samples.any(sample => time - sample.taken <= stale)
+  claim result.describes(samples, heading, time)
   claim result.recent_headwind.units
-    == wind.headwind_tenths(winds_within(samples, stale, now), heading)
+    == wind.headwind_tenths(winds_within(samples, stale, time), heading)
   claim every sample in samples {
     wind.is_within(
       sample.wind, heading, result.summary.peak_crosswind, result.summary.peak_tailwind,
     )
   }
 
-  ages = samples.map(sample => sample.age(now))
+  ages = samples.map(sample => sample.age(time))
   Evidence {
     summary: wind.summarize(samples.map(sample => sample.wind), heading),
-    recent_headwind: wind.mean_headwind(recent_winds(samples, stale, now), heading),
+    recent_headwind: wind.mean_headwind(recent_winds(samples, stale, time), heading),
     samples: samples.size,
     age: ages.min() else panic("there's a sample"),
     oldest: ages.max() else panic("there's a sample"),
   }
 }
 
-fn recent_winds(samples: [Sample], stale: Duration, now: MonotonicTime) -> List<Wind> {
-  samples.filter(sample => now - sample.taken <= stale).map(sample => sample.wind)
+fn recent_winds(samples: [Sample], stale: Duration, time: MonotonicTime) -> List<Wind> {
+  samples.filter(sample => time - sample.taken <= stale).map(sample => sample.wind)
 }
 
 // The limits apply to gusts, and not just to the mean.

@@ -88,8 +88,8 @@ pub fn Airfield.report(edit self, name: Str, now: MonotonicTime) -> Report? {
     (report.advice is :wait) == is_waiting(old self, @advisor.chosen, now)
   }
 
-  // If every open runway's wind is known and one is within the limits, a runway is advised or
-  // awaited. The tower is told that there's none just when all are known to be beyond them.
+  // If every open runway's wind is known and one is within the limits, the advice is a runway or
+  // `wait`. The tower is told that there's none just when all are known to be beyond them.
   claim if result is some(report) and is_all_observed(old self, now) {
     if (any runway in @config.runways {
       is_open(self, runway) and is_safe(old self, runway, now)

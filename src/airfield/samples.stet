@@ -81,13 +81,13 @@ pub fn Airfield.record(
     @sensors[name] = Sensor.new(sample)
   }
 
-  if was_stale and @ends_wait(name, now) { _ = @review(now) }
+  if was_stale and @ends_outage(name, now) { _ = @review(now) }
   :accepted
 }
 
 // Whether a stale sensor's new sample has made a runway's wind known again, or has come too late
-// for a runway's hold. A late sensor may be stale again by the next review, so this can't wait.
-fn Airfield.ends_wait(self, name: Str, now: MonotonicTime) -> Bool {
+// for a runway's hold. A late sensor may be stale again by the next review, so one is due at once.
+fn Airfield.ends_outage(self, name: Str, now: MonotonicTime) -> Bool {
   is_back = @health(name, now) is :ok
   for position, runway in @config.runways {
     is_needed = runway.sensors.any(sensor => sensor == name)

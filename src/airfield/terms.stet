@@ -10,8 +10,8 @@ spec fn is_acceptable(airfield: Airfield, name: Str, age: Duration, now: Monoton
     and if airfield.sensors.get(name) is some(sensor) { now - age - sensor.latest.taken >= 100ms }
 }
 
-spec fn is_working(airfield: Airfield, name: Str, now: MonotonicTime) -> Bool {
-  airfield.sensors.get(name) is some(sensor) and sensor.is_working(now, airfield.config.seconds)
+spec fn is_working(airfield: Airfield, name: Str, time: MonotonicTime) -> Bool {
+  airfield.sensors.get(name) is some(sensor) and sensor.is_working(time, airfield.config.seconds)
 }
 
 // Without more samples, no sensor is working at any time.
@@ -22,8 +22,8 @@ pub spec fn Airfield.needs_warm_up(self) -> Bool {
 }
 
 // One of the runway's sensors isn't stuck, has measured the wind lately, and has warmed up.
-spec fn is_observed(airfield: Airfield, runway: Runway, now: MonotonicTime) -> Bool {
-  any name in runway.sensors { is_working(airfield, name, now) }
+spec fn is_observed(airfield: Airfield, runway: Runway, time: MonotonicTime) -> Bool {
+  any name in runway.sensors { is_working(airfield, name, time) }
 }
 
 // As last known, a sensor that's awaited is judged as of the moment before it went stale.
@@ -59,49 +59,49 @@ spec fn as_of(
   working.map(name => sensor_as_of(airfield, name, now, basis)).max() else now
 }
 
-spec fn in_window(airfield: Airfield, name: Str, now: MonotonicTime) -> [Sample] {
+spec fn in_window(airfield: Airfield, name: Str, time: MonotonicTime) -> [Sample] {
   sensor = airfield.sensors.get(name) else return []
-  sensor.samples.filter(sample => now - sample.taken <= airfield.config.seconds.window)
+  sensor.samples.filter(sample => time - sample.taken <= airfield.config.seconds.window)
 }
 
 // What the runway's own sensors hold from the window, each sample once.
-spec fn samples_for(airfield: Airfield, runway: Runway, now: MonotonicTime) -> [Sample] {
+spec fn samples_for(airfield: Airfield, runway: Runway, time: MonotonicTime) -> [Sample] {
   claim every sample in result {
-    now - sample.taken <= airfield.config.seconds.window and any name in runway.sensors {
+    time - sample.taken <= airfield.config.seconds.window and any name in runway.sensors {
       airfield.sensors.get(name) is some(sensor) and sensor.samples.has(sample)
     }
   }
 
-  runway.sensors.flat_map(name => in_window(airfield, name, now))
+  runway.sensors.flat_map(name => in_window(airfield, name, time))
 }
 
 spec fn winds_of(samples: [Sample]) -> [Wind] { samples.map(sample => sample.wind) }
 
-spec fn winds_within(samples: [Sample], age: Duration, now: MonotonicTime) -> [Wind] {
-  winds_of(samples.filter(sample => now - sample.taken <= age))
+spec fn winds_within(samples: [Sample], age: Duration, time: MonotonicTime) -> [Wind] {
+  winds_of(samples.filter(sample => time - sample.taken <= age))
 }
 
 // The figures are those of exactly these samples. One from a clock that's ahead has an age of 0.
-spec fn Evidence.describes(self, samples: [Sample], heading: Degrees, now: MonotonicTime) -> Bool {
+spec fn Evidence.describes(self, samples: [Sample], heading: Degrees, time: MonotonicTime) -> Bool {
   wind.describes(@summary, winds_of(samples), heading)
     and @samples == samples.size
-    and (every sample in samples { @age <= max(now - sample.taken, 0s) <= @oldest })
-    and (any sample in samples { max(now - sample.taken, 0s) == @age })
-    and (any sample in samples { max(now - sample.taken, 0s) == @oldest })
+    and (every sample in samples { @age <= max(time - sample.taken, 0s) <= @oldest })
+    and (any sample in samples { max(time - sample.taken, 0s) == @age })
+    and (any sample in samples { max(time - sample.taken, 0s) == @oldest })
 }
 
 // The runway's wind is unknown unless it's observed, and it's usable just when it's safe.
-spec fn is_true(outlook: Outlook, airfield: Airfield, runway: Runway, now: MonotonicTime) -> Bool {
+spec fn is_true(outlook: Outlook, airfield: Airfield, runway: Runway, time: MonotonicTime) -> Bool {
   match outlook {
     :closed => false
-    :unknown => not is_observed(airfield, runway, now)
-    :beyond_limits(recent) => is_observed(airfield, runway, now)
-      and not is_safe(airfield, runway, now)
-      and recent.units == recent_tenths(airfield, runway, now)
-    :usable(headwind, recent) => is_observed(airfield, runway, now)
-      and is_safe(airfield, runway, now)
-      and headwind.units == headwind_tenths(airfield, runway, now)
-      and recent.units == recent_tenths(airfield, runway, now)
+    :unknown => not is_observed(airfield, runway, time)
+    :beyond_limits(recent) => is_observed(airfield, runway, time)
+      and not is_safe(airfield, runway, time)
+      and recent.units == recent_tenths(airfield, runway, time)
+    :usable(headwind, recent) => is_observed(airfield, runway, time)
+      and is_safe(airfield, runway, time)
+      and headwind.units == headwind_tenths(airfield, runway, time)
+      and recent.units == recent_tenths(airfield, runway, time)
   }
 }
 
@@ -133,18 +133,18 @@ spec fn shows(view: View, airfield: Airfield, now: MonotonicTime, basis: Basis) 
     }
 }
 
-spec fn headwind_tenths(airfield: Airfield, runway: Runway, now: MonotonicTime) -> Int {
-  wind.headwind_tenths(winds_of(samples_for(airfield, runway, now)), runway.heading)
+spec fn headwind_tenths(airfield: Airfield, runway: Runway, time: MonotonicTime) -> Int {
+  wind.headwind_tenths(winds_of(samples_for(airfield, runway, time)), runway.heading)
 }
 
 // The runway's recent headwind.
-spec fn recent_tenths(airfield: Airfield, runway: Runway, now: MonotonicTime) -> Int {
-  winds = winds_within(samples_for(airfield, runway, now), airfield.config.seconds.stale, now)
+spec fn recent_tenths(airfield: Airfield, runway: Runway, time: MonotonicTime) -> Int {
+  winds = winds_within(samples_for(airfield, runway, time), airfield.config.seconds.stale, time)
   wind.headwind_tenths(winds, runway.heading)
 }
 
-spec fn is_recently_light(airfield: Airfield, runway: Runway, now: MonotonicTime) -> Bool {
-  winds = winds_within(samples_for(airfield, runway, now), airfield.config.seconds.stale, now)
+spec fn is_recently_light(airfield: Airfield, runway: Runway, time: MonotonicTime) -> Bool {
+  winds = winds_within(samples_for(airfield, runway, time), airfield.config.seconds.stale, time)
   wind.speed_tenths(winds) < airfield.config.knots.light_wind.units
 }
 
@@ -171,13 +171,13 @@ spec fn tailwind_limit(airfield: Airfield, runway: Runway) -> Knots {
   if airfield.orders.wet.has(runway.name) { knots.wet_tailwind else 0 } else { knots.max_tailwind }
 }
 
-spec fn is_safe(airfield: Airfield, runway: Runway, now: MonotonicTime) -> Bool {
+spec fn is_safe(airfield: Airfield, runway: Runway, time: MonotonicTime) -> Bool {
   stays_within(
     airfield,
     runway,
     crosswind_limit(airfield, runway),
     tailwind_limit(airfield, runway),
-    now,
+    time,
   )
 }
 
@@ -187,12 +187,12 @@ spec fn stays_within(
   runway: Runway,
   crosswind: Knots,
   tailwind: Knots,
-  now: MonotonicTime,
+  time: MonotonicTime,
 ) -> Bool {
   every name in runway.sensors {
     if airfield.sensors.get(name) is some(sensor) {
       every sample in sensor.samples {
-        if now - sample.taken <= airfield.config.seconds.window {
+        if time - sample.taken <= airfield.config.seconds.window {
           wind.is_within(sample.wind, runway.heading, crosswind, tailwind)
         }
       }
@@ -330,8 +330,7 @@ spec fn is_waiting(airfield: Airfield, chosen: Int?, now: MonotonicTime) -> Bool
 
 // The choice moves just when a runway is due, and only to such a runway, which is the preferred one
 // if that's due. A runway's time runs from the first of an unbroken series of reviews at which it
-// was better than the same choice, or after the first would have been but for the wait for a
-// sample.
+// was better than the same choice, or after the first would have been but for a late sample.
 spec fn is_fair_review(before: Airfield, after: Advisor, now: MonotonicTime) -> Bool {
   runways = before.config.runways.size
   if after.better_since.size != runways { return false }
@@ -360,11 +359,11 @@ spec fn is_fair_review(before: Airfield, after: Advisor, now: MonotonicTime) -> 
 
 // Only a working sensor whose mean and latest speed are both 5 knots or more rules out a dead calm
 // at another.
-spec fn has_wind(airfield: Airfield, name: Str, now: MonotonicTime) -> Bool {
-  is_working(airfield, name, now)
+spec fn has_wind(airfield: Airfield, name: Str, time: MonotonicTime) -> Bool {
+  is_working(airfield, name, time)
     and airfield.sensors.get(name) is some(sensor)
     and sensor.latest.wind.speed >= 5
-    and wind.speed_tenths(winds_of(in_window(airfield, name, now))) >= 50
+    and wind.speed_tenths(winds_of(in_window(airfield, name, time))) >= 50
 }
 
 spec fn has_reviewed(before: Airfield, after: Airfield, now: MonotonicTime) -> Bool {
@@ -428,19 +427,19 @@ proof fn peaks_show_what_is_safe(
   airfield: Airfield,
   runway: Runway,
   summary: Summary,
-  now: MonotonicTime,
+  time: MonotonicTime,
 ) {
-  spec winds = winds_of(samples_for(airfield, runway, now))
+  spec winds = winds_of(samples_for(airfield, runway, time))
   spec crosswind = crosswind_limit(airfield, runway)
   spec tailwind = tailwind_limit(airfield, runway)
 
   require wind.describes(summary, winds, runway.heading)
 
-  claim if is_safe(airfield, runway, now) {
+  claim if is_safe(airfield, runway, time) {
     summary.peak_crosswind <= crosswind and summary.peak_tailwind <= tailwind
   }
 
-  if is_safe(airfield, runway, now) {
+  if is_safe(airfield, runway, time) {
     prove every reading in winds { wind.is_within(reading, runway.heading, crosswind, tailwind) }
   }
 }
@@ -450,10 +449,10 @@ proof fn peaks_show_what_is_unsafe(
   airfield: Airfield,
   runway: Runway,
   summary: Summary,
-  now: MonotonicTime,
+  time: MonotonicTime,
 ) {
-  require stays_within(airfield, runway, summary.peak_crosswind, summary.peak_tailwind, now)
-  claim is_safe(airfield, runway, now)
+  require stays_within(airfield, runway, summary.peak_crosswind, summary.peak_tailwind, time)
+  claim is_safe(airfield, runway, time)
     or summary.peak_crosswind > crosswind_limit(airfield, runway)
     or summary.peak_tailwind > tailwind_limit(airfield, runway)
 }

@@ -78,11 +78,11 @@ fn Airfield.preferred(self, now: MonotonicTime, basis: Basis) -> Int? {
   if is_light and not @has_doubtful_cups(runway, now, basis) { position } else { none }
 }
 
-fn Airfield.has_light_recent_wind(self, runway: Runway, now: MonotonicTime) -> Bool {
-  proved require is_observed(self, runway, now)
-  claim result == is_recently_light(self, runway, now)
+fn Airfield.has_light_recent_wind(self, runway: Runway, time: MonotonicTime) -> Bool {
+  proved require is_observed(self, runway, time)
+  claim result == is_recently_light(self, runway, time)
 
-  recent = recent_winds(@pooled_samples(runway, now), @config.seconds.stale, now)
+  recent = recent_winds(@pooled_samples(runway, time), @config.seconds.stale, time)
   wind.mean_speed(recent) < @config.knots.light_wind
 }
 
