@@ -120,14 +120,14 @@ fn Airfield.review(edit self, now: MonotonicTime) -> Advice<Int> {
         or (@config.calm_runway == taken.name and is_recently_light(old self, taken, now)))
   }
 
-  view = @view(@outlooks(now), now, :present)
-  last_known = @last_known(view, now)
+  windy_now = @sensors.keys().filter(name => @is_windy(name, now))
+  (view, last_known) = @views(now, windy_now)
   spec outlooks = view.outlooks
   proof advisor_ranks_alike(self, view, now, :present)
   proof advisor_ranks_alike(self, last_known, now, :last_known)
   prove is_all_observed(self, now) == not outlooks.has(:unknown)
   @reviewed = now
-  @windy_sensors = @sensors.keys().filter(name => @is_windy(name, now))
+  @windy_sensors = windy_now
   prove every name: Text { @windy_sensors.has(name) == has_wind(old self, name, now) }
   advice = @advisor.review(view, last_known, now)
   prove if @advisor.chosen is none { not has_any_lasted(old self, now) }

@@ -42,6 +42,10 @@ fn Airfield.is_windy(self, name: Str, time: MonotonicTime) -> Bool {
     and wind.mean_speed(@samples_in_window(name, time).map(sample => sample.wind)) >= windy
 }
 
+fn Airfield.has_working_sensor(self, runway: Runway, time: MonotonicTime) -> Bool {
+  runway.sensors.any(name => @health(name, time) is :ok)
+}
+
 // One working sensor is enough. What the others measured in the window still counts, so that a
 // gust isn't forgotten when the sensor that saw it falls silent.
 fn Airfield.evidence(self, runway: Runway, time: MonotonicTime) -> Evidence? {
@@ -59,7 +63,7 @@ fn Airfield.evidence(self, runway: Runway, time: MonotonicTime) -> Evidence? {
       )
   }
 
-  if not runway.sensors.any(name => @health(name, time) is :ok) { return none }
+  if not @has_working_sensor(runway, time) { return none }
   evidence = Evidence.of(@pooled_samples(runway, time), runway.heading, @config.seconds.stale, time)
   proof peaks_show_what_is_safe(self, runway, evidence.summary, time)
   proof peaks_show_what_is_unsafe(self, runway, evidence.summary, time)

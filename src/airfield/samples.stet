@@ -74,9 +74,9 @@ pub fn Airfield.record(
   if now - @reviewed >= review_interval { _ = @review(now) }
 
   was_stale = @health(name, now) is :stale
-  is_windy_elsewhere = @windy_sensors.any(other => other != name)
+  rules_out_calm = is_windy_elsewhere(name, @windy_sensors)
   if edit @sensors.get(name) is some(known) {
-    known.record(sample, is_windy_elsewhere, now, timing) catch refusal { return :refused(refusal) }
+    known.record(sample, rules_out_calm, now, timing) catch refusal { return :refused(refusal) }
   } else {
     @sensors[name] = Sensor.new(sample)
   }

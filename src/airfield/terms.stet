@@ -26,6 +26,39 @@ spec fn is_observed(airfield: Airfield, runway: Runway, time: MonotonicTime) -> 
   any name in runway.sensors { is_working(airfield, name, time) }
 }
 
+// A review goes by the present, but it also asks how things stood when each sensor that's awaited
+// was last `ok`.
+spec type Basis = present | last_known
+
+// It has just the sensors that are awaited, each with the time before it went stale.
+spec fn lists_awaited(
+  awaited: Map<Text, MonotonicTime>,
+  airfield: Airfield,
+  now: MonotonicTime,
+) -> Bool {
+  timing = airfield.config.seconds
+  every name: Text {
+    if airfield.sensors.get(name) is some(sensor) and sensor.is_awaited(now, timing) {
+      awaited.get(name) == sensor.latest.taken + timing.stale
+    } else {
+      not awaited.has(name)
+    }
+  }
+}
+
+spec fn lists_windy(names: [Text], airfield: Airfield, now: MonotonicTime) -> Bool {
+  every name: Text { names.has(name) == has_wind(airfield, name, now) }
+}
+
+spec fn Vantage.suits(self, airfield: Airfield) -> Bool {
+  lists_windy(@windy_now, airfield, @now)
+    and (@awaited.is_empty() or lists_awaited(@awaited, airfield, @now))
+}
+
+spec fn Vantage.basis(self) -> Basis {
+  if @awaited.is_empty() { :present } else { :last_known }
+}
+
 // As last known, a sensor that's awaited is judged as of the moment before it went stale.
 spec fn sensor_as_of(
   airfield: Airfield,
@@ -121,16 +154,37 @@ spec fn are_true(
     }
 }
 
+// The closed runways are marked, and the others may be yet to be measured.
+spec fn are_true_or_unknown(outlooks: [Outlook], airfield: Airfield, now: MonotonicTime) -> Bool {
+  outlooks.size == airfield.config.runways.size
+    and every position, runway in airfield.config.runways {
+      if is_open(airfield, runway) {
+        outlooks[position] is :unknown or is_true(outlooks[position], airfield, runway, now)
+      } else {
+        outlooks[position] is :closed
+      }
+    }
+}
+
 // All that the view tells the advisor is true.
 spec fn shows(view: View, airfield: Airfield, now: MonotonicTime, basis: Basis) -> Bool {
   are_true(view.outlooks, airfield, now, basis)
-    and every position, runway in airfield.config.runways {
-      (view.preference?.runway == position) == is_preferred(airfield, position, now, basis)
-        and if view.preference is some(calm) and calm.runway == position {
-          calm.is_recent_light
-            == is_recently_light(airfield, runway, as_of(airfield, runway, now, basis))
-        }
-    }
+    and is_true_preference(view.preference, airfield, now, basis)
+}
+
+spec fn is_true_preference(
+  preference: Preference?,
+  airfield: Airfield,
+  now: MonotonicTime,
+  basis: Basis,
+) -> Bool {
+  every position, runway in airfield.config.runways {
+    (preference?.runway == position) == is_preferred(airfield, position, now, basis)
+      and if preference is some(calm) and calm.runway == position {
+        calm.is_recent_light
+          == is_recently_light(airfield, runway, as_of(airfield, runway, now, basis))
+      }
+  }
 }
 
 spec fn headwind_tenths(airfield: Airfield, runway: Runway, time: MonotonicTime) -> Int {
@@ -400,6 +454,23 @@ spec fn has_taken(before: Airfield, after: Airfield, order: Order) -> Bool {
         } else {
           after.advisor == before.advisor
         }
+}
+
+// While no sensor is awaited, the present is also how things stood as last known.
+proof fn views_agree(airfield: Airfield, present: View, now: MonotonicTime) {
+  require every _, sensor in airfield.sensors {
+    not sensor.is_awaited(now, airfield.config.seconds)
+  }
+
+  require shows(present, airfield, now, :present)
+  claim shows(present, airfield, now, :last_known)
+
+  prove every name: Text { sensor_as_of(airfield, name, now, :last_known) == now }
+  prove every runway in airfield.config.runways { as_of(airfield, runway, now, :last_known) == now }
+  prove every runway in airfield.config.runways {
+    may_be_seized(airfield, runway, now, :last_known)
+      == may_be_seized(airfield, runway, now, :present)
+  }
 }
 
 // Given a true view, the advisor's terms agree with the airfield's.

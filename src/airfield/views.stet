@@ -1,109 +1,120 @@
-// Builds the views that the advisor goes by.
+// Builds the two views that the advisor goes by: the present, and how things stood as last known.
 part of airfield
 
-// A review goes by the present, but it also asks how things stood when each sensor that's awaited
-// was last `ok`.
-type Basis = present | last_known
+// Each sensor is judged as of `now`, unless it's listed in `awaited` with the last time at which it
+// was `ok`. The present lists none.
+data Vantage {
+  now: MonotonicTime,
+  windy_now: List<Text>,  // the sensors that have wind as of `now`
+  awaited: Map<Text, MonotonicTime> = Map(),
+}
 
-fn Airfield.last_known(self, present: View, now: MonotonicTime) -> View {
-  proved require shows(present, self, now, :present)
-  claim shows(result, self, now, :last_known) and result.fills_in(present)
+fn Vantage.time_of(self, sensor: Str) -> MonotonicTime { @awaited.get(sensor) else @now }
 
-  if @sensors.all((_, sensor) => sensor.awaited_since(now, @config.seconds) is none) {
-    prove every name: Text { sensor_as_of(self, name, now, :last_known) == now }
-    prove every runway in @config.runways { as_of(self, runway, now, :last_known) == now }
-    return present
-  }
+// Returns the present view, and the one as last known.
+fn Airfield.views(self, now: MonotonicTime, windy_now: [Text]) -> (View, View) {
+  proved require lists_windy(windy_now, self, now)
+  claim shows(result.0, self, now, :present) and shows(result.1, self, now, :last_known)
+  claim result.1.fills_in(result.0)
 
-  outlooks = List.filled_by(@config.runways.size, position => {
-    @last_known_outlook(@config.runways[position], present.outlooks[position], now)
+  unmeasured = @config.runways.map(runway => {
+    if @orders.closed.has(runway.name) { Outlook.closed } else { Outlook.unknown }
   })
 
-  @view(outlooks, now, :last_known)
-}
+  present = @view(Vantage { now, windy_now }, known: unmeasured)
+  awaited = @awaited_sensors(now)
 
-fn Airfield.last_known_outlook(
-  self,
-  runway: Runway,
-  present: Outlook,
-  now: MonotonicTime,
-) -> Outlook {
-  claim present is :unknown or result == present
-  claim if is_true(present, self, runway, now) {
-    is_true(result, self, runway, as_of(self, runway, now, :last_known))
+  // Only an awaited sensor can make the views differ, so without one there's no more to measure.
+  if awaited.is_empty() {
+    proof views_agree(self, present, now)
+    return (present, present)
   }
 
-  if present is not :unknown { return present }
-  @outlook(runway, @evidence(runway, @runway_time(runway, now, :last_known)))
+  (present, @view(Vantage { now, windy_now, awaited }, known: present.outlooks))
 }
 
-fn Airfield.view(self, take outlooks: List<Outlook>, now: MonotonicTime, basis: Basis) -> View {
-  proved require are_true(outlooks, self, now, basis)
-  claim shows(result, self, now, basis) and result.outlooks == old outlooks
+fn Airfield.awaited_sensors(self, now: MonotonicTime) -> Map<Text, MonotonicTime> {
+  claim lists_awaited(result, self, now)
 
-  calm = @preferred(now, basis) else return View { outlooks, preference: none }
-  runway = @config.runways[calm]
-  is_recent_light = @has_light_recent_wind(runway, @runway_time(runway, now, basis))
-  View { outlooks, preference: Preference { runway: calm, is_recent_light } }
-}
-
-// The time as of which a sensor is judged.
-fn Airfield.sensor_time(self, name: Str, now: MonotonicTime, basis: Basis) -> MonotonicTime {
-  claim result == sensor_as_of(self, name, now, basis)
-
-  if basis is :present { return now }
-  @sensors.get(name)?.awaited_since(now, @config.seconds) else now
-}
-
-// The time as of which a runway is judged.
-fn Airfield.runway_time(self, runway: Runway, now: MonotonicTime, basis: Basis) -> MonotonicTime {
-  claim result == as_of(self, runway, now, basis)
-
-  if basis is :present { return now }
-  working = runway.sensors.filter(name => @health(name, @sensor_time(name, now, basis)) is :ok)
-  working.map(name => @sensor_time(name, now, basis)).max() else now
-}
-
-// The calm-wind runway, if the wind is light.
-fn Airfield.preferred(self, now: MonotonicTime, basis: Basis) -> Int? {
-  claim if result is some(position) { is_preferred(self, position, now, basis) }
-  claim every position in 0..@config.runways.size {
-    if is_preferred(self, position, now, basis) { result == position }
+  var awaited = Map<Text, MonotonicTime>()
+  for name, sensor in @sensors {
+    if sensor.awaited_since(now, @config.seconds) is some(last_ok) { awaited[name] = last_ok }
   }
+
+  awaited
+}
+
+// Measuring a runway reads all of its samples, so this only measures those that aren't yet `known`.
+fn Airfield.view(self, vantage: Vantage, known: [Outlook]) -> View {
+  proved require vantage.suits(self)
+  proved require are_true_or_unknown(known, self, vantage.now)
+  claim shows(result, self, vantage.now, vantage.basis())
+  claim every position, outlook in known {
+    outlook is :unknown or result.outlooks[position] == outlook
+  }
+
+  outlooks = List.filled_by(known.size, position => {
+    if known[position] is not :unknown { return known[position] }
+    runway = @config.runways[position]
+    @outlook(runway, @evidence(runway, @runway_time(runway, vantage)))
+  })
+
+  View { outlooks, preference: @preference(vantage) }
+}
+
+// The time as of which a runway is judged, which is the last at which it had a working sensor.
+fn Airfield.runway_time(self, runway: Runway, vantage: Vantage) -> MonotonicTime {
+  proved require vantage.suits(self)
+  claim result == as_of(self, runway, vantage.now, vantage.basis())
+
+  if @has_working_sensor(runway, vantage.now) { return vantage.now }
+  runway.sensors.filter_map(name => vantage.awaited.get(name)).max() else vantage.now
+}
+
+// Returns none unless there's a calm-wind runway, and its wind is light.
+fn Airfield.preference(self, vantage: Vantage) -> Preference? {
+  proved require vantage.suits(self)
+  claim if result is some(calm) { 0 <= calm.runway < @config.runways.size }
+  claim is_true_preference(result, self, vantage.now, vantage.basis())
 
   position = try @config.find_runway(try @config.calm_runway)
   runway = @config.runways[position]
-  evidence = try @evidence(runway, @runway_time(runway, now, basis))
-  is_light = evidence.summary.speed < @config.knots.light_wind
-  if is_light and not @has_doubtful_cups(runway, now, basis) { position } else { none }
+  time = @runway_time(runway, vantage)
+  if not @has_working_sensor(runway, time) { return none }
+  samples = @pooled_samples(runway, time)
+  is_light = @is_light(samples.map(sample => sample.wind))
+  if not is_light or @has_doubtful_cups(runway, vantage) { return none }
+  is_recent_light = @is_light(recent_winds(samples, @config.seconds.stale, time))
+  Preference { runway: position, is_recent_light }
 }
 
-fn Airfield.has_light_recent_wind(self, runway: Runway, time: MonotonicTime) -> Bool {
-  proved require is_observed(self, runway, time)
-  claim result == is_recently_light(self, runway, time)
+fn Airfield.is_light(self, winds: [Wind]) -> Bool {
+  proved require not winds.is_empty()
 
-  recent = recent_winds(@pooled_samples(runway, time), @config.seconds.stale, time)
-  wind.mean_speed(recent) < @config.knots.light_wind
+  wind.mean_speed(winds) < @config.knots.light_wind
 }
 
 // Cups that are seized at 0 take a while to be found stuck, and until then they look like a calm.
-fn Airfield.has_doubtful_cups(self, runway: Runway, now: MonotonicTime, basis: Basis) -> Bool {
-  claim result == may_be_seized(self, runway, now, basis)
+fn Airfield.has_doubtful_cups(self, runway: Runway, vantage: Vantage) -> Bool {
+  proved require vantage.suits(self)
+  claim result == may_be_seized(self, runway, vantage.now, vantage.basis())
 
-  reads_zero = runway.sensors.any(name => {
-    @health(name, @sensor_time(name, now, basis)) is :ok
-      and @sensors.get(name)?.latest.wind.speed == 0
+  at_zero = runway.sensors.filter(name => {
+    @health(name, vantage.time_of(name)) is :ok and @sensors.get(name)?.latest.wind.speed == 0
   })
 
-  reads_zero and @sensors.any((name, _) => @is_windy(name, @sensor_time(name, now, basis)))
+  if at_zero.is_empty() { return false }
+  were_windy = vantage.awaited.keys().filter(name => @is_windy(name, vantage.time_of(name)))
+  windy_sensors = vantage.windy_now + were_windy
+  prove every name: Text {
+    windy_sensors.has(name)
+      == has_wind(self, name, sensor_as_of(self, name, vantage.now, vantage.basis()))
+  }
+
+  at_zero.any(name => is_windy_elsewhere(name, windy_sensors))
 }
 
-fn Airfield.outlooks(self, now: MonotonicTime) -> List<Outlook> {
-  claim result.size == @config.runways.size
-  claim are_true(result, self, now, :present)
-
-  @config.runways.map(runway => {
-    if @orders.closed.has(runway.name) { return Outlook.closed }
-    @outlook(runway, @evidence(runway, now))
-  })
+// Whether another sensor has wind, which rules out a dead calm at this one.
+fn is_windy_elsewhere(name: Str, windy_sensors: [Text]) -> Bool {
+  windy_sensors.any(other => other != name)
 }
