@@ -40,6 +40,7 @@ pub spec fn is_within(wind: Wind, heading: Int, crosswind: Knots, tailwind: Knot
     and -wind.speed.units * cosine(off_the_nose) <= tailwind.units * scale
 }
 
+// Winds from either side of north never average to the southern half of the compass.
 pub spec fn stays_northerly(winds: [Wind], average: Direction) -> Bool {
   if winds.all(wind => wind.direction <= 90 or wind.direction >= 270) {
     if average is :from(direction) { direction <= 90 or direction >= 270 }
@@ -105,17 +106,15 @@ spec fn has_peaks(summary: Summary, winds: [Wind], heading: Degrees) -> Bool {
 
 pub fn summarize(winds: [Wind], heading: Degrees) -> Summary {
   require not winds.is_empty()
-  claim (result.direction is :calm) == every wind in winds { wind.speed < 1 }
+  claim describes(result, winds, heading) by {
+    // Taking the peaks first keeps the search short.
+    prove every wind in winds {
+      is_within(wind, heading, result.peak_crosswind, result.peak_tailwind)
+    }
 
-  // Winds from either side of north never average to the southern half of the compass.
-  claim stays_northerly(winds, result.direction)
-
-  // The peaks cover every reading.
-  claim every wind in winds {
-    is_within(wind, heading, result.peak_crosswind, result.peak_tailwind)
+    prove has_peaks(result, winds, heading)
+    prove has_gust(result, winds)
   }
-
-  claim describes(result, winds, heading)
 
   speed = mean_speed(winds)
   top_speed = peak(winds, wind => wind.speed.units * scale)

@@ -49,7 +49,6 @@ fn Airfield.has_working_sensor(self, runway: Runway, time: MonotonicTime) -> Boo
 // One working sensor is enough. What the others measured in the window still counts, so that a
 // gust isn't forgotten when the sensor that saw it falls silent.
 fn Airfield.evidence(self, runway: Runway, time: MonotonicTime) -> Evidence? {
-  claim (result is not none) == runway.sensors.any(name => @health(name, time) is :ok)
   claim (result is not none) == is_observed(self, runway, time)
   claim if result is some(evidence) {
     evidence.describes(samples_for(self, runway, time), runway.heading, time)
@@ -57,10 +56,9 @@ fn Airfield.evidence(self, runway: Runway, time: MonotonicTime) -> Evidence? {
 
   claim is_true(@outlook(runway, result), self, runway, time)
   claim if result is some(evidence) {
-    is_observed(self, runway, time)
-      and stays_within(
-        self, runway, evidence.summary.peak_crosswind, evidence.summary.peak_tailwind, time,
-      )
+    stays_within(
+      self, runway, evidence.summary.peak_crosswind, evidence.summary.peak_tailwind, time,
+    )
   }
 
   if not @has_working_sensor(runway, time) { return none }

@@ -1,4 +1,4 @@
-// Makes the report for a poll.
+// Makes the report for a poll. Its first three claims are the three rules of SPEC.md.
 part of airfield
 
 // What the tower has ordered. `last` and `in_use` are for the whole airfield.
@@ -14,22 +14,38 @@ pub data Report {
 
 // Returns none if there's no such runway.
 pub fn Airfield.report(edit self, name: Str, now: MonotonicTime) -> Report? {
+  // SPEC.md's first rule: winds just either side of north never average to south.
+  claim every runway in @config.runways {
+    if runway.name == name and result is some(report) and report.evidence is some(evidence) {
+      wind.stays_northerly(winds_of(samples_for(self, runway, now)), evidence.summary.direction)
+    }
+  }
+
+  // SPEC.md's second rule: a runway is never advised beyond a limit for its surface, or blindly.
+  claim if result is some(report) and report.advice is :use(advised) {
+    any runway in @config.runways {
+      runway.name == advised and is_observed(self, runway, now) and is_safe(self, runway, now)
+    }
+  }
+
+  // SPEC.md's third rule: a wind is reported, calm or otherwise, just when there's a working
+  // sensor.
+  claim every runway in @config.runways {
+    if runway.name == name and result is some(report) {
+      (report.evidence is not none) == is_observed(self, runway, now)
+    }
+  }
+
   claim terminates
   claim identical(@sensors, old @sensors) and @config == old @config
   claim identical(@orders, old @orders)
   claim (result is none) == every runway in @config.runways { runway.name != name }
 
-  // No wind is reported, calm or otherwise, without a fresh sample.
-  claim if result is some(report) and report.evidence is not none {
-    any runway in @config.runways { runway.name == name and is_observed(self, runway, now) }
-  }
-
-  // A wind is reported whenever there's a working sensor, from just the runway's own samples in the
-  // window. What the report says of the limits is true.
+  // The figures are from just the runway's own samples in the window, and what the report says of
+  // the limits is true.
   claim every runway in @config.runways {
     if runway.name == name and result is some(report) {
-      (report.evidence is not none) == is_observed(self, runway, now)
-        and is_true(report.outlook, self, runway, now)
+      is_true(report.outlook, self, runway, now)
         and if report.evidence is some(evidence) {
           evidence.describes(samples_for(self, runway, now), runway.heading, now)
         }
@@ -45,13 +61,6 @@ pub fn Airfield.report(edit self, name: Str, now: MonotonicTime) -> Report? {
     }
   }
 
-  // If the runway's samples are all from the north, the reported wind isn't from the south.
-  claim every runway in @config.runways {
-    if runway.name == name and result is some(report) and report.evidence is some(evidence) {
-      wind.stays_northerly(winds_of(samples_for(self, runway, now)), evidence.summary.direction)
-    }
-  }
-
   // It says what the orders have set.
   claim if result is some(report) {
     report.standing.is_closed == @orders.closed.any(closed => closed == name)
@@ -60,16 +69,9 @@ pub fn Airfield.report(edit self, name: Str, now: MonotonicTime) -> Report? {
       and report.standing.in_use == @orders.in_use
   }
 
-  // No runway is advised while it's closed, or blindly, or after a recent wind beyond a limit for
-  // its surface.
+  // A closed runway is never advised.
   claim if result is some(report) and report.advice is :use(advised) {
     not @orders.closed.has(advised)
-  }
-
-  claim if result is some(report) and report.advice is :use(advised) {
-    any runway in @config.runways {
-      runway.name == advised and is_observed(self, runway, now) and is_safe(self, runway, now)
-    }
   }
 
   // Each report reviews the choice of runway, and its advice is that choice if it's usable.
