@@ -10,7 +10,7 @@ import tasks
 import ./config { Config }
 import ./orders { Orders }
 import ./serve { Tower }
-import ./state_file
+import ./startup
 
 data Options is cli.Cli {
   config: cli.File,       // the airfield, in JSON
@@ -26,7 +26,7 @@ fn main() -> u8 {
   options = cli.read<Options>("runway-wind") catch e { return cli.report(e) }
   config = settings.json_file<Config>(options.config.path())
   saved = if options.state is some(file) {
-    state_file.load(file.path(), config) catch e { return io.report(2, "runway-wind: {e}") }
+    startup.load_orders(file.path(), config) catch e { return io.report(2, "runway-wind: {e}") }
   } else {
     Orders()
   }

@@ -1,64 +1,9 @@
-// Keeps the tower's orders across restarts. The file is one line: a checksum, and then JSON.
+// Saves the tower's orders, and recovers from a save that fails.
 import cores
-import crc
 import file_details
 import io
-import json
-import unix { FileInfo }
-import ./config { Config }
 import ./orders { Orders }
-
-pub type Unusable = no_folder | unreadable(io.Error) | damaged | misfit
-
-pub Unusable is Shown {
-  fn text(self) -> LogLine {
-    match self {
-      :no_folder => "the state file's folder is missing, or can't be reached"
-      :unreadable(error) => "can't read the state file: {error}"
-      :damaged => "the state file is damaged"
-      :misfit =>
-        "the state file has a runway that the config lacks, or a wet one with no wet limits"
-    }
-  }
-}
-
-// Without the checksum, one changed byte could open a closed runway and still be valid JSON.
-fn with_checksum(body: [u8]) -> List<u8> { concat(["{crc.crc32c(0, body).hex(8)} ", body]) }
-
-fn encode(orders: Orders) -> List<u8> { with_checksum("{json.encode(orders)}\n") }
-
-fn decode(contents: [u8]) -> Orders? {
-  body = try contents.cut(' ').1
-  if with_checksum(body) != contents { return none }
-  json.try_decode<Orders>(try body.utf8())
-}
-
-pub fn load(path: Path, config: Config) -> Orders {
-  claim if succeeds { result.fit(config) }
-
-  // This comes first, or a disk that arrived just after the read would pass for a first start.
-  had_folder = has_folder(path)
-  contents = io.read(path) catch e {
-    if e.reason is not :missing { fail Unusable.unreadable(e) }
-    if not had_folder { fail Unusable.no_folder }
-    Log.line("there's no state file yet, so no orders are in effect")
-    return Orders()
-  }
-
-  orders = decode(contents) else fail Unusable.damaged
-  if not orders.fit(config) { fail Unusable.misfit }
-
-  // The last run may have been killed before its last sync, and a repeat of that order gets an OK.
-  sync(path) catch e { Log.line("can't sync the state file: {e}") }
-  orders
-}
-
-// Whether there's a folder where a save would put the file. A link that leads into a missing one is
-// `denied`, like any other that a save can't follow.
-fn has_folder(path: Path) -> Bool {
-  file = file_details.resolve_link(path) catch _ { return false }
-  FileInfo.open_parent(file, :read) is :ok(_)
-}
+import ./state_format { encode }
 
 // After `not_saved` the file has the old orders. After `in_doubt` a restart may find either.
 pub type Outcome = saved | not_saved | in_doubt
@@ -200,7 +145,7 @@ fn holds(path: Path, contents: [u8]) -> Bool {
   found == contents
 }
 
-fn sync(path: Path) {
+pub fn sync(path: Path) {
   io.sync(path)
   io.sync_parent(file_details.resolve_link(path))
 }

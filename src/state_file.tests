@@ -1,36 +1,32 @@
 import file_details
 import system { FakeDisk }
+import ./config { Config }
 import ./orders { config_with, given }
+import ./startup { load_orders }
 
 with Fs, Disk, FileInfo, FileControl = FakeDisk.new()
 
-fn layout() -> Config { config_with(["09", "27", "18"]) }
+pub fn layout() -> Config { config_with(["09", "27", "18"]) }
 
-fn before() -> Orders {
+pub fn before() -> Orders {
   given([(:close, ["18"]), (:wet, ["09", "27"]), (:use, ["27"])])
 }
 
 fn after() -> Orders { before().after(orders.order(4, :open, ["18"])) }
 
-fn save(was: Orders, orders: Orders) -> Outcome { StateFile("state").replace(was, orders) }
-
-test "any orders read back as they were saved" (orders: Orders) {
-  expect decode(encode(orders)) == orders
-}
-
-test "a missing file means no orders, and isn't created" {
-  expect load("state", layout()) == Orders() and Fs.files.is_empty()
+pub fn save(was: Orders, orders: Orders, path: Path = "state") -> Outcome {
+  StateFile(path).replace(was, orders)
 }
 
 // Each leads to mount/data/state.
-table Route   | path: Str {
-  direct      | "mount/data/state"
-  link        | "etc/link"
-  two_links   | "etc/link-to-link"
-  folder_link | "etc/folder/state"
+pub table Route | path: Str {
+  direct        | "mount/data/state"
+  link          | "etc/link"
+  two_links     | "etc/link-to-link"
+  folder_link   | "etc/folder/state"
 }
 
-fn Route.make(self) -> Path {
+pub fn Route.make(self) -> Path {
   io.make_folders("mount/data")
   io.make_folders("etc")
   file_details.make_symlink("../mount/data/state", "etc/link")
@@ -38,64 +34,6 @@ fn Route.make(self) -> Path {
   file_details.make_symlink("../mount/data", "etc/folder")
   io.sync("etc")
   system.any_path(@path)
-}
-
-// The file's folder may go, or one above it, or the right to look in either.
-type Outage = moved | replaced_by_file | replaced_by_dead_link | denied
-
-test "however the saved orders get out of reach, a restart doesn't go ahead without them" {
-  path = each(Route.all).make()
-  expect load(path, layout()) == Orders()
-  expect StateFile(path).replace(Orders(), before()) is :saved
-  expect load(path, layout()) == before()
-
-  folder: Path = if each(true, false) { "mount" } else { "mount/data" }
-  outage = each(Outage.all)
-  if outage is not :denied { io.rename(folder, "away") }
-  match outage {
-    :moved => {}
-    :replaced_by_file => io.save(folder, "")
-    :replaced_by_dead_link => file_details.make_symlink("nowhere", folder)
-    :denied => file_details.chmod(folder, 0)
-  }
-
-  expect load(path, layout()) fails _
-}
-
-test "a file from the first version that saved orders opens" {
-  Fs.files["state"] = concat([
-    `16c1f507 {"closed":["18"],"wet":["09","27"],"in_use":"27",`,
-    `"last":{"number":3,"digits":1,"verb":"use","runways":["27"]}}`,
-    "\n",
-  ])
-  expect load("state", layout()) == before()
-}
-
-test "a file that's cut short, added to or changed in any bit is damaged" {
-  contents = encode(before())
-  expect decode(contents + contents) is none
-  for at, byte in contents {
-    expect decode(contents[..at]) is none
-    for bit in 0..8 {
-      var changed = copy contents
-      changed[at] = byte ^ (u8(1) << bit)
-      expect decode(changed) is none
-    }
-  }
-}
-
-test "a closed runway can't be in use, whatever the checksum says" {
-  expect decode(with_checksum(`{"closed":["09"],"in_use":"27"}`)) is not none
-  expect decode(with_checksum(`{"closed":["27"],"in_use":"27"}`)) is none
-}
-
-test "a file that can't be used isn't taken for a missing one" {
-  expect save(Orders(), before()) is :saved
-  expect load("state", config_with(["09", "27"])) fails :misfit
-  Fs.files["state"] = []
-  expect load("state", layout()) fails :damaged
-  Fs.denied = ["state"]
-  expect load("state", layout()) fails :unreadable(_)
 }
 
 test "whichever step of a save fails, the file has the new orders just when it says so" {
@@ -108,7 +46,7 @@ test "whichever step of a save fails, the file has the new orders just when it s
   if step == 0 { expect outcome is :not_saved }
   Fs.failing_changes = []
   if each(false, true) { Disk.restart(each(0..10)) }
-  expect load("state", layout()) == if outcome is :saved { after() } else { was }
+  expect load_orders("state", layout()) == if outcome is :saved { after() } else { was }
 }
 
 test "a refused order is taken back for good, though a second step fails too" {
@@ -118,7 +56,7 @@ test "a refused order is taken back for good, though a second step fails too" {
   expect outcome is not :in_doubt
   Fs.failing_changes = []
   if each(false, true) { Disk.restart(each(0..10)) }
-  expect load("state", layout()) == if outcome is :saved { after() } else { before() }
+  expect load_orders("state", layout()) == if outcome is :saved { after() } else { before() }
 }
 
 test "a refused order is taken back though the file can't be read just then" {
@@ -126,7 +64,7 @@ test "a refused order is taken back though the file can't be read just then" {
   expect save(before(), after()) is :saved
   Fs.read.answer_next(:failed(:other))
   expect StateFile("state").settle(encode(after()), before()) is :not_saved
-  expect load("state", layout()) == before()
+  expect load_orders("state", layout()) == before()
 }
 
 // The old file reads back at once, but a power cut can still bring back the new one.
@@ -145,7 +83,7 @@ test "a file that's put back but can't be synced stays in doubt, until a save wo
   Fs.free_bytes = 0
   expect file.replace(before(), after()) is :not_saved
   Disk.restart(each(0..10))
-  expect load("state", layout()) == before()
+  expect load_orders("state", layout()) == before()
 }
 
 // The new file is in place but not synced, and there's no room to put the old one back.
@@ -156,7 +94,7 @@ test "an order that recovery finds saved outlasts a power cut, by any route to t
   Fs.free_bytes = 0
   expect StateFile(path).settle(encode(after()), before()) is :saved
   Disk.restart(each(0..10))
-  expect load(path, layout()) == after()
+  expect load_orders(path, layout()) == after()
 }
 
 test "while the file holds an unanswered order, no other with its number is refused" {
