@@ -6,6 +6,7 @@ import ./calendar { Glance }
 import ./config { Config }
 import ./orders { Order, Orders, Verdict }
 import ./protocol
+import ./saver
 import ./state_file { StateFile }
 import ./station { Station }
 
@@ -51,7 +52,7 @@ pub fn serve(
   proved require saved.fit(layout)
 
   // Any other use of the disk could hold up the samples and the polls.
-  claim never uses files except [StateFile.save]
+  claim never uses files except [saver.save_on_thread]
 
   with Airport = Station(layout, saved, read_clocks()),
       SensorsTurn = Turn { ended: tasks.Notify.new() } {
@@ -163,24 +164,24 @@ fn answer_order(datagram: [u8], layout: Config, edit state: StateFile) -> Text? 
 // Returns none if the state file may or may not hold the order, since either reply could be wrong.
 fn carry_out(order: Order, layout: Config, edit state: StateFile) -> Verdict? {
   // What's saved is the outcome of this order, and only if it's acceptable.
-  claim before StateFile.save(_, earlier, later) {
+  claim before saver.save_on_thread(_, earlier, later) {
     Airport.orders returned earlier
       and earlier.judge(order, layout) is :accepted
       and later.follow(earlier, order)
   }
 
   // It takes effect just when it's accepted, and only once it has been saved.
-  claim before Airport.obey(_, _) { StateFile.save returned :saved }
+  claim before Airport.obey(_, _) { saver.save_on_thread returned :saved }
   claim (result is some(:accepted)) == (Airport.obey(order: order) called)
 
   // It's `not_saved` just when the file is known not to hold it, and unanswered just when in doubt.
-  claim (result is some(:refused(:not_saved))) == (StateFile.save returned :not_saved)
-  claim (result is none) == (StateFile.save returned :in_doubt)
+  claim (result is some(:refused(:not_saved))) == (saver.save_on_thread returned :not_saved)
+  claim (result is none) == (saver.save_on_thread returned :in_doubt)
 
   before = Airport.orders()
   verdict = before.judge(order, layout)
   if verdict is not :accepted { return verdict }
-  match state.save(before, before.after(order)) {
+  match saver.save_on_thread(edit state, before, before.after(order)) {
     :saved => {}
     :not_saved => return :refused(:not_saved)
     :in_doubt => {

@@ -1,5 +1,4 @@
 // Saves the tower's orders, and recovers from a save that fails.
-import cores
 import file_details
 import io
 import ./orders { Orders }
@@ -13,67 +12,20 @@ pub type StateFile { pub readonly path: Path, is_in_doubt: Bool = false }
 
 pub fn StateFile.new(path: Path) -> StateFile { StateFile { path } }
 
-data SaveRequest {}
-
-locked port Saver = cores.Crew<SaveRequest>
-
-// Carries the result of a save back from the thread that made it.
-locked port Handback = Tray { put, get }
-
-type Tray { held: (StateFile, Outcome)? = none }
-
-fn Tray.put(edit self, take file: StateFile, outcome: Outcome) {
-  claim @held == (old file, outcome)
-
-  @held = (file, outcome)
-}
-
-fn Tray.get(self) -> (StateFile, Outcome)? {
-  claim result == @held
-
-  @held
-}
-
-// Saves on a thread of its own, so a disk that has stalled holds up only the caller, which has to
-// be main's own task. `cores.without_blocking` won't do: under file limits, a rename still blocks.
+// Saves the orders `after`, in place of `before`. It blocks its thread for as long as the disk
+// takes.
 pub fn StateFile.save(edit self, before: Orders, after: Orders) -> Outcome {
-  claim before StateFile.replace(file, earlier, later) {
-    file == old self and identical(earlier, before) and identical(later, after)
-  }
-
-  claim before Tray.put(_, _, outcome) { StateFile.replace returned outcome }
-  claim Tray.get returned some((self, result)) or StateFile.replace returned result
-
-  with Saver = cores.Crew<SaveRequest>.new(1), Handback = Tray {} {
-    _ = cores.with_threads(
-      Saver,
-      () => Saver.start(SaveRequest {}),
-      _ => {
-        var file = copy self
-        outcome = file.replace(before, after)
-        Handback.put(file, outcome)
-      },
-    )
-
-    // If the system has no thread to spare, it's better to risk a stall than to refuse the order.
-    (file, outcome) = Handback.get() else return @replace(before, after)
-    self = file
-    outcome
-  }
-}
-
-fn StateFile.replace(edit self, before: Orders, after: Orders) -> Outcome {
   claim if result is :saved {
     (any io.save(saved_at, contents, durable) returned _ {
       saved_at == @path and durable and contents == encode(after)
     })
-      or any StateFile.settle(file, contents, _) returned :saved {
+      or any StateFile.recover(file, contents, _) returned :saved {
         file.path == @path and contents == encode(after)
       }
   }
 
   claim if result is :not_saved {
-    any StateFile.settle(file, contents, earlier) returned :not_saved {
+    any StateFile.recover(file, contents, earlier) returned :not_saved {
       file == old self and contents == encode(after) and identical(earlier, before)
     }
   }
@@ -83,7 +35,7 @@ fn StateFile.replace(edit self, before: Orders, after: Orders) -> Outcome {
   encoded = encode(after)
   io.save(@path, encoded) catch e {
     Log.line("can't save an order: {e}")
-    outcome = as_cleanup(() => @settle(encoded, before)) catch failure {
+    outcome = as_cleanup(() => @recover(encoded, before)) catch failure {
       Log.line("can't recover the state file: {failure}")
       Outcome.in_doubt
     }
@@ -105,7 +57,7 @@ spec fn was_synced(path: Path) -> Bool {
 // A save can fail at its last sync, with the new file already in place, and a restart would then
 // carry out an order that was refused. So this puts the old file back. If it can't, it syncs the
 // new one, and the order is then saved after all.
-fn StateFile.settle(self, encoded: [u8], before: Orders) -> Outcome {
+fn StateFile.recover(self, encoded: [u8], before: Orders) -> Outcome {
   claim if succeeds and result is :saved {
     was_synced(@path) and last holds(@path, encoded) returned true
   }

@@ -15,7 +15,7 @@ pub fn before() -> Orders {
 fn after() -> Orders { before().after(orders.order(4, :open, ["18"])) }
 
 pub fn save(was: Orders, orders: Orders, path: Path = "state") -> Outcome {
-  StateFile(path).replace(was, orders)
+  StateFile(path).save(was, orders)
 }
 
 // Each leads to mount/data/state.
@@ -63,25 +63,25 @@ test "a refused order is taken back though the file can't be read just then" {
   expect save(Orders(), before()) is :saved
   expect save(before(), after()) is :saved
   Fs.read.answer_next(:failed(:other))
-  expect StateFile("state").settle(encode(after()), before()) is :not_saved
+  expect StateFile("state").recover(encode(after()), before()) is :not_saved
   expect load_orders("state", layout()) == before()
 }
 
 // The old file reads back at once, but a power cut can still bring back the new one.
 test "a file that's put back but can't be synced stays in doubt, until a save works" {
   var file = StateFile("state")
-  expect file.replace(Orders(), before()) is :saved
+  expect file.save(Orders(), before()) is :saved
   Fs.syncs_before_failure = 1
   for _ in 0..2 {
-    expect file.replace(before(), after()) is :in_doubt
+    expect file.save(before(), after()) is :in_doubt
     expect holds("state", encode(before()))
   }
 
   Fs.syncs_before_failure = none
   Fs.failing_changes = [0]
-  expect file.replace(before(), after()) is :not_saved
+  expect file.save(before(), after()) is :not_saved
   Fs.free_bytes = 0
-  expect file.replace(before(), after()) is :not_saved
+  expect file.save(before(), after()) is :not_saved
   Disk.restart(each(0..10))
   expect load_orders("state", layout()) == before()
 }
@@ -89,10 +89,10 @@ test "a file that's put back but can't be synced stays in doubt, until a save wo
 // The new file is in place but not synced, and there's no room to put the old one back.
 test "an order that recovery finds saved outlasts a power cut, by any route to the file" {
   path = each(Route.all).make()
-  expect StateFile(path).replace(Orders(), before()) is :saved
+  expect StateFile(path).save(Orders(), before()) is :saved
   io.save(path, encode(after()), durable: false)
   Fs.free_bytes = 0
-  expect StateFile(path).settle(encode(after()), before()) is :saved
+  expect StateFile(path).recover(encode(after()), before()) is :saved
   Disk.restart(each(0..10))
   expect load_orders(path, layout()) == after()
 }
@@ -102,8 +102,8 @@ test "while the file holds an unanswered order, no other with its number is refu
   Fs.free_bytes = 0
   var file = StateFile { path: "state", is_in_doubt: true }
   padded = before().after(orders.Order { ..orders.order(4, :open, ["18"]), digits: 2 })
-  expect file.replace(before(), padded) is :in_doubt
-  expect file.replace(before(), after()) is :saved
+  expect file.save(before(), padded) is :in_doubt
+  expect file.save(before(), after()) is :saved
 }
 
 type Gap = Int where 0 <= it <= 24
@@ -117,11 +117,11 @@ test "however often the disk defeats an order, it's never found after not_saved"
   power_cut: u8?,
 ) {
   var file = StateFile("state"), outcome = Outcome.not_saved
-  expect file.replace(Orders(), before()) is :saved
+  expect file.save(Orders(), before()) is :saved
   for (faults, syncs) in attempts {
     Fs.failing_calls = faults.map(gap => Int(gap))
     Fs.syncs_before_failure = syncs.map(count => Int(count))
-    outcome = file.replace(before(), after())
+    outcome = file.save(before(), after())
     if outcome is :saved { break }
   }
 
