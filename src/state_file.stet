@@ -76,20 +76,26 @@ fn StateFile.recover(self, encoded: [u8], before: Orders) -> Outcome {
 
   may_be_in_place = @is_in_doubt or (holds(@path, encoded) catch _ { true })
   if not may_be_in_place { return :not_saved }
-  io.save(@path, encode(before)) catch _ {
-    // If syncs still fail, it's better that a power cut should damage the file, which is noticed.
-    io.save(@path, encode(before), durable: false) catch e {
-      Log.line("can't put the state file back: {e}")
-    }
+  if @put_back(before) { return :not_saved }
 
-    sync(@path)
-    if holds(@path, encoded) { return :saved }
-
-    // It may still hold an earlier order that went unanswered.
-    if @is_in_doubt and not holds(@path, encode(before)) { return :in_doubt }
+  // If syncs still fail, it's better that a power cut should damage the file, which is noticed.
+  io.save(@path, encode(before), durable: false) catch e {
+    Log.line("can't put the state file back: {e}")
   }
 
-  :not_saved
+  // Whichever file is now in place decides the outcome, once it's synced.
+  sync(@path)
+  if holds(@path, encoded) { return :saved }
+
+  // After a doubt it may be neither, but one with an earlier order that went unanswered.
+  is_old_file = not @is_in_doubt or holds(@path, encode(before))
+  if is_old_file { :not_saved } else { :in_doubt }
+}
+
+// Returns whether those orders were saved and synced.
+fn StateFile.put_back(self, before: Orders) -> Bool {
+  io.save(@path, encode(before)) catch _ { return false }
+  true
 }
 
 fn holds(path: Path, contents: [u8]) -> Bool {
