@@ -1,32 +1,22 @@
 #!/usr/bin/env python3
 """A flood of samples can't shut out the polls. For 5 seconds, three processes send one sensor's
 samples as fast as they can, while a display polls ten times a second."""
-import json
 import multiprocessing
-import os
-import socket
-import subprocess
 import time
 
-DISPLAYS = int(os.environ["PORT"])
-SENSORS = DISPLAYS + 1
-
-
-def connect(port):
-    client = socket.socket(socket.AF_INET, socket.SOCK_DGRAM)
-    client.connect(("127.0.0.1", port))
-    return client
+from harness import SENSORS, connect, now_ms, running, write_config
 
 
 def flood(until):
     sensor = connect(SENSORS)
+    sensor.settimeout(None)  # A timeout would add a system call to each send.
     while time.time() < until:
-        sample = f"SAMPLE west {time.time_ns() // 1_000_000} 270 4".encode()
+        sample = f"SAMPLE west {now_ms()} 270 4".encode()
         for _ in range(100):
             sensor.send(sample)
 
 
-def check_polls_in_a_flood():
+def check_polls_in_a_flood(server):
     until = time.time() + 5
     flooders = [
         multiprocessing.get_context("fork").Process(target=flood, args=[until], daemon=True)
@@ -35,32 +25,21 @@ def check_polls_in_a_flood():
     for flooder in flooders:
         flooder.start()
 
-    display = connect(DISPLAYS)
-    display.settimeout(10)
     slowest = 0
     while time.time() < until:
         began = time.monotonic()
-        display.send(b"WIND 27")
-        reply = display.recv(2000)
+        report = server.poll("27")
         slowest = max(slowest, time.monotonic() - began)
         time.sleep(0.1)
 
     for flooder in flooders:
         flooder.join()
         assert flooder.exitcode == 0
-    assert reply.startswith(b"REPORT runway=27 ") and b"west:warming_up" in reply, reply
+    assert (report["runway"], report["sensors"]) == ("27", "west:warming_up"), report
     assert slowest <= 2, f"a poll took {slowest:.1f} s"
     print(f"the slowest poll took {slowest * 1000:.0f} ms")
 
 
-with open("airfield.json", "w") as file:
-    runways = [{"name": "27", "heading": 270, "sensors": ["west"]}]
-    json.dump({"runways": runways, "knots": {"max_crosswind": 15, "max_tailwind": 5}}, file)
-command = [os.environ["PROGRAM"], "--config", "airfield.json"]
-command += ["--sensors", f"127.0.0.1:{SENSORS}", "--displays", f"127.0.0.1:{DISPLAYS}"]
-server = subprocess.Popen(command, stdout=subprocess.PIPE)
-try:
-    assert server.stdout.readline() == b"ready\n"
-    check_polls_in_a_flood()
-finally:
-    server.kill()
+write_config([("27", 270, ["west"])])
+with running() as flooded:
+    check_polls_in_a_flood(flooded)
