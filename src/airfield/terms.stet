@@ -346,7 +346,7 @@ spec fn has_any_lasted(airfield: Airfield, now: MonotonicTime) -> Bool {
   any position in 0..airfield.config.runways.size { has_lasted(airfield, position, now) }
 }
 
-// It qualifies to replace the chosen runway, by README.md's rules.
+// It qualifies to replace the chosen runway, by the rules in README.md and NOTES.md.
 spec fn is_due(airfield: Airfield, position: Int, now: MonotonicTime) -> Bool {
   if not is_better(airfield, position, now, :present) { return false }
   rival = runway_at(airfield, position) else return false
