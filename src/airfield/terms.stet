@@ -466,7 +466,6 @@ proof fn views_agree(airfield: Airfield, present: View, now: MonotonicTime) {
   claim shows(present, airfield, now, :last_known)
 
   prove every name: Text { sensor_as_of(airfield, name, now, :last_known) == now }
-  prove every runway in airfield.config.runways { as_of(airfield, runway, now, :last_known) == now }
   prove every runway in airfield.config.runways {
     may_be_seized(airfield, runway, now, :last_known)
       == may_be_seized(airfield, runway, now, :present)
