@@ -115,7 +115,7 @@ Take care when you run it:
 - **North.** If a runway's samples are all from the northern half of the compass, its reported wind isn't from the southern half.
 - **Wind limits.** Only a usable runway is ever advised, whatever has been ordered. A report's `limits` is true of the samples that the runway's sensors hold.
 - **Stale readings.** A wind is reported, calm or otherwise, just when one of the runway's sensors is `ok`. After the machine has slept for longer than both a second and `stale`, none is `ok` until it has warmed up again.
-- **Figures.** Samples are accepted, and sensors stick, by the rules here and in NOTES.md. A sensor holds each accepted sample for the whole window, unless it sticks. A report's speeds, ages and count are those of exactly those samples.
+- **Figures.** Samples are accepted, and sensors stick, by the rules here and in NOTES.md. A sensor holds each accepted sample for the whole window, unless it sticks. A report's speeds, ages and count come from exactly the samples that the runway's own sensors hold from the window.
 - **Advice.** Each time that the server reconsiders, the choice moves just when those rules say that a runway qualifies, including the rules for light wind and late sensors. Each kind of advice is given just when it applies.
 - **Orders.** An order is accepted just when it should be, changes only what its verb says, and takes effect only once the save has reported success. An old order never undoes a later one.
 - **Datagrams.** Parsing one, recording a sample, applying an order and making a report never panic, and always end.
